@@ -1,0 +1,30 @@
+# Notes
+
+## Open questions about the spec
+- **What if the only answer contradicts a decision made by phone?** Say a father phones to say that he'll collect, and the mother then answers "walks home". Read to the letter, all current answers match, so the child may be settled. But that would silently override the father. The brief says "only when" and not "whenever", so the child is unsettled until reception decides again, the answers match the decision, or the guardian who phoned answers again.
+- **Should an answer that agrees with a decision end it?** The brief says that any later answer does. So if two guardians had differed and a third then agrees with the decision, the child is unsettled again. The page warns before that.
+- **Does a former guardian's answer still count?** It doesn't, on a notice that isn't closed. The child's history says that it was withdrawn.
+
+## Rules that must always hold
+Who may see and do what:
+- **A guardian** sees only the notices that concern their children, and in those only their own children's rows and messages. They answer and write for those children alone, and only in their own name.
+- **Reception** sees every child and notice. Only reception keeps the roster, says who is whose guardian, sends notices and records decisions. It can't answer in a guardian's name.
+- **An admin** can do all that reception can, and gives out roles.
+- **Anyone else** sees nothing. Nobody can join without an invitation.
+- Only reception sees another person's phone number or email address.
+
+Answers:
+1. A guardian sees a notice once, with a row for each of their children that it concerns.
+2. One guardian's answer is enough.
+3. If two guardians' current answers differ, the child is unsettled until they match or reception decides.
+4. A later answer never overrides another guardian's, whether that was given here or by phone.
+5. A child is settled only when all current answers match, or reception has recorded a decision since the last one.
+6. Each child on a notice is counted exactly once, as agreed, unsettled or silent.
+7. Nobody decides over an answer or a message that they haven't been shown, and nobody answers over a decision that they haven't been shown.
+8. An answer, a decision or a message is never edited or removed.
+9. A notice's words and choices never change once it's sent, and every answer or decision is one of those choices.
+10. Nothing is added to a closed notice.
+
+## Other rules
+- Dates and times are Japan's, whatever the device's time zone.
+- A notice is about one day, and has a deadline no later than that day. After the deadline guardians can't answer, and are told to phone. Reception can still decide, and anyone can still write, until the notice closes at the end of its day.
