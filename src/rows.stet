@@ -1,0 +1,12 @@
+// The rows that the server saves. A form shows the message that follows each `where`.
+
+pub type Name = Text
+  where not it.is_blank() and it.char_count() <= 100, "Enter a name of up to 100 characters."
+
+pub type Reading = Text where it.char_count() <= 100, "Keep the reading to 100 characters."
+
+pub type ClassName = Text
+  where not it.is_blank() and it.char_count() <= 40, "Enter a class of up to 40 characters."
+
+// `reading` is the name in kana, since a name in kanji can't be sorted or said without it.
+pub data Child { name: Name, reading: Reading, class_name: ClassName, has_left: Bool = false }
