@@ -26,3 +26,6 @@
 .sign-in-again[open] { display: grid; gap: 1rem }
 .sign-in-again > .row { order: -1 }
 .sign-in-again::backdrop { background: var(--background) }
+
+.field { display: grid; gap: .375rem }
+.phone { display: inline-flex; align-items: center; gap: .25rem; white-space: nowrap }

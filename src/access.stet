@@ -4,22 +4,40 @@ import calls
 import server/backend { User }
 import server/private_rows { Private }
 import ./roles { Role }
-import ./rows { Child }
+import ./rows { Child, Relation }
 import ./state { State }
 
 pub fn is_reception(user: User) -> Bool { user.role >= Role.reception.rank() }
 pub fn is_admin(user: User) -> Bool { user.role >= Role.admin.rank() }
 
 // Returns what's in one of a child's rows, or none if `user` may not see that child.
-pub fn open<T>(user: User, stored: Private<T>) -> read T? {
+pub fn open<T>(db: State, user: User, stored: Private<T>) -> read T? {
   from stored
 
-  if not is_reception(user) { return none }
+  claim (result is not none)
+    == (user.role >= 1 or db.guardians.row((stored.owner, user.id)) is not none)
+
+  if not (is_reception(user) or db.is_guardian(user.id, stored.owner)) { return none }
   stored.read(private_rows.read_as(stored.owner))
 }
 
 // Someone else's child is refused in the same words as one who doesn't exist.
 pub fn child(db: State, user: User, id: Str) -> Child {
-  if db.children.get(id) is some(stored) and open(user, stored) is some(found) { return found }
+  if db.children.get(id) is some(stored) and open(db, user, stored) is some(found) { return found }
   fail calls.not_found()
+}
+
+// A child's guardians, by their ids. They may know of each other.
+pub fn guardians(db: State, user: User, child_id: Str) -> List<(Text, Relation)> {
+  _ = child(db, user, child_id)
+  db.guardians.all().under(child_id).map(row => (row.key().1, row.value()))
+}
+
+// Guardians may not be on speaking terms, so only reception sees another person's number.
+pub fn phone(db: State, user: User, person_id: Str) -> Text {
+  claim result.is_empty() or user.role >= 1 or user.id == person_id
+
+  if not is_reception(user) and user.id != person_id { return "" }
+  stored = db.phones.get(person_id) else return ""
+  stored.read(private_rows.read_as(person_id)) else ""
 }

@@ -1,12 +1,18 @@
 // Signing in, and a user's own account. Nobody joins by themselves: reception invites each person.
 import server/backend { Password, Session, User }
+import server/private_rows { Private }
 import ./access
-import ./rows
+import ./rows { Name, Phone }
 import ./state { database, State }
 
-pub type UserName = rows.Name
-
 pub fn name_of(db: State, user_id: Str) -> Text { db.names.get(user_id) else "" }
+
+pub data Contact { name: Name, phone: Phone }
+
+pub fn save_contact(edit db: State, user_id: Str, contact: Contact) {
+  db.names.put(user_id, contact.name)
+  db.phones.put(user_id, Private(user_id, contact.phone))
+}
 
 pub data Me { name: Text, is_reception: Bool, is_admin: Bool }
 

@@ -5,12 +5,13 @@ import unicode
 import server/backend { Staff, Tx, User }
 import server/private_rows { Private }
 import ./access
+import ./account
 import ./rows { Child, ClassName, Name, Reading }
 import ./state { State }
 
 pub data Details { name: Name, reading: Reading, class_name: ClassName, has_left: Bool = false }
 
-pub data ListedChild { key id: Text, details: Details }
+pub data ListedChild { key id: Text, details: Details, guardian_names: List<Text> }
 
 pub ListedChild is fields.Fields
 pub Details is fields.Fields
@@ -40,7 +41,11 @@ export mutation update(staff: Staff, edit db: State, id: Text, change: Edit<Deta
 }
 
 fn describe(db: State, user: User, id: Str) -> ListedChild {
-  ListedChild { id, details: details_of(access.child(db, user, id)) }
+  ListedChild {
+    id,
+    details: details_of(access.child(db, user, id)),
+    guardian_names: access.guardians(db, user, id).map(it => account.name_of(db, it.0)),
+  }
 }
 
 fn details_of(child: Child) -> Details {

@@ -17,8 +17,8 @@ import ./people
 import ./routes
 import ./state { database }
 
-// Only access.open can look inside a child's rows. This doesn't cover a copy of what it returns.
-claim never uses private_rows.read_as except [access.open]
+// Only these can look inside a private row. That doesn't cover a copy of what they return.
+claim never uses private_rows.read_as except [access.open, access.phone]
 
 fn main() {
   system.private_file_modes()  // so that this machine's other users can't read what it saves

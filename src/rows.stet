@@ -10,3 +10,7 @@ pub type ClassName = Text
 
 // `reading` is the name in kana, since a name in kanji can't be sorted or said without it.
 pub data Child { name: Name, reading: Reading, class_name: ClassName, has_left: Bool = false }
+
+pub type Relation = mother | father | grandparent | other
+
+pub type Phone = Text where it.char_count() <= 30, "Keep the phone number to 30 characters."

@@ -5,12 +5,31 @@ import server/private_rows { Private }
 import server/saved_state
 import server/store
 import ./roles { Role }
-import ./rows { Child, Name }
+import ./rows { Child, Name, Phone, Relation }
 
-// The owner of a Private row is the child that it's about. access.stet says who may open one.
+pub data GuardianIndexes { person: store.Index<Text> }
+
+pub GuardianIndexes is store.Indexes<(Text, Text), Relation> {
+  fn add_keys(edit self, ids: (Text, Text), _relation: Relation) { @person.add(ids.1) }
+}
+
+// A Private row's owner is the child or the user that it's about. access.stet says who may open it.
 pub type State {
   pub names: store.Table<Text, Name> = store.Table(),               // by user id
+  pub phones: store.Table<Text, Private<Phone>> = store.Table(),    // by user id
   pub children: store.Table<Text, Private<Child>> = store.Table(),  // by id
+
+  // By child and user.
+  pub guardians: store.Table<(Text, Text), Relation, store.InMemory, GuardianIndexes> =
+    store.Table(),
+}
+
+pub fn State.is_guardian(self, user_id: Str, child_id: Str) -> Bool {
+  @guardians.has((child_id, user_id))
+}
+
+pub fn State.children_of(self, user_id: Str) -> List<Text> {
+  @guardians.all_with_key(it => it.person, user_id).keys().map(ids => ids.0)
 }
 
 pub State is store.Tables
@@ -34,13 +53,18 @@ pub State is saved_state.Stored {
   // This runs after every change, whichever mutation or job made it. If a rule is broken, nothing
   // is saved. state.tests breaks each of them on purpose.
   fn rules(before: State, after: State, edit tx: saved_state.Tx) {
-    State { names, children } = after
+    State { names, phones, children, guardians } = after
     is_reception = tx.role >= Role.reception.rank()
 
-    only_own_name = names.all_changes(before.names, (id, _, _) => id == tx.user_id)
-    tx.guard_rule("only reception can set someone else's name", is_reception or only_own_name)
+    only_own_contact = names.all_changes(before.names, (id, _, _) => id == tx.user_id)
+      and phones.all_changes(before.phones, (id, _, _) => id == tx.user_id)
+    tx.guard_rule(
+      "only reception can set someone else's name or phone",
+      is_reception or only_own_contact,
+    )
 
     same_roster = children.all_changes(before.children, (_, _, _) => false)
+      and guardians.all_changes(before.guardians, (_, _, _) => false)
     tx.guard_rule("only reception keeps the roster", is_reception or same_roster)
 
     own_rows = children.all_changes(before.children, (id, _, child) => child?.owner == id)

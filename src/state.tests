@@ -19,14 +19,17 @@ fn is_allowed(user_id: Str, make_edit: fn(edit State)) -> Bool {
   tx.broken_rule is none
 }
 
-test "only reception can set someone else's name" {
+test "only reception can set someone else's name or phone" {
   expect is_allowed(each("mom", "desk"), db => db.names.put("mom", "Yuko"))
   expect not is_allowed("dad", db => db.names.put("mom", "Yuko"))
+  expect not is_allowed("dad", db => db.phones.put("mom", Private("mom", "090")))
 }
 
 test "only reception keeps the roster" {
   expect is_allowed("desk", db => db.children.put("ren", Private("ren", hana)))
   expect not is_allowed("mom", db => db.children.put("ren", Private("ren", hana)))
+  expect is_allowed("desk", db => db.guardians.put(("hana", "mal"), :other))
+  expect not is_allowed("mal", db => db.guardians.put(("hana", "mal"), :other))
 }
 
 test "a child's row is their own, and is never removed" {

@@ -3,26 +3,33 @@ import editing { Draft }
 import messages
 import widgets/toasts
 import ../../src/children { Details, ListedChild }
+import ../../src/guardians
+import ./guardian_list { GuardianList }
 import ./layout { Field, Shell }
+import ./words
 
 table Say    | text: Literal? {
+  guardians  | `Guardians`
   details    | `Details`
   name       | `Name`
   reading    | `Reading in kana`
   class_name | `Class`
   has_left   | `Has left the school, and gets no new notices`
-  save       | `Save`
-  saved      | `Saved.`
 }
 
 Say is translated
 
 view ChildScreen(id: Text) at "/children/{id}" in Shell {
   live child = await Server.children.one(id)
+  live listed = await Server.guardians.of_child(id)
 
   <title>{@child.details.name}</title>
   <hgroup><h1>{@child.details.name}</h1><p>{@child.details.class_name}</p></hgroup>
   <div class="columns">
+    <section class="wide">
+      <h2>{say(:guardians)}</h2>
+      <GuardianList child={@child} listed={@listed}/>
+    </section>
     <section>
       <h2>{say(:details)}</h2>
       <DetailsForm child={@child}/>
@@ -38,12 +45,12 @@ view DetailsForm(child: ListedChild) {
     key={child.id}
     on.submit={
       await Server.children.update(child.id, form)
-      toasts.show(say(:saved), kind: :success)
+      toasts.show(words.saved(), kind: :success)
     }
   >
     <ChildFields child={edit @draft}/>
     <label><input type="checkbox" checked={edit @draft.has_left}/>{say(:has_left)}</label>
-    <div><button>{say(:save)}</button></div>
+    <div><button>{words.save()}</button></div>
   </form>
 }
 

@@ -1,6 +1,7 @@
 // Reception's roster.
 import editing { Draft }
 import icons { Icon }
+import locale
 import messages
 import router
 import extra/data_table { DataTable }
@@ -8,13 +9,15 @@ import widgets/dialog
 import ../../src/children { Details, ListedChild }
 import ./child_screen { ChildFields }
 import ./layout { Shell }
+import ./words
 
 table Say              | text: Literal? {
   title                | `Children`
   enrolled(count: Int) | `{count, plural, one {# child is} other {# children are}} enrolled.`
   add_child            | `Add a child`
   add                  | `Add`
-  cancel               | `Cancel`
+  guardians            | `Guardians`
+  no_guardian          | `No guardian yet`
   name                 | `Name`
   class_name           | `Class`
   has_left             | `Has left`
@@ -28,6 +31,7 @@ view ChildrenScreen() at "/children" in Shell {
   live columns = [
     data_table.column("details.name", say(:name), sortable: false, also_shows: ["details.reading"]),
     data_table.column("details.class_name", say(:class_name), filter: true),
+    data_table.column("guardian_names", say(:guardians), sortable: false, cell_class: "wrap"),
   ]
   live table = data_table.table(@roster, child => child.id, @columns)
   var is_adding = false
@@ -46,6 +50,10 @@ view ChildrenScreen() at "/children" in Shell {
     view cell(child, field) {
       match field {
         "details.name" => <NameCell child={child}/>
+        "guardian_names" if child.guardian_names.is_empty() => <span class="badge warning">
+          {say(:no_guardian)}
+        </span>
+        "guardian_names" => "{locale.list(child.guardian_names)}"
         else => "{@table.cell_text(child, field)}"
       }
     }
@@ -75,7 +83,7 @@ view NewChildDialog(on.close) {
       <h2>{say(:add_child)}</h2>
       <ChildFields child={edit @draft}/>
       <footer>
-        <button type="button" on.click={on.close()}>{say(:cancel)}</button>
+        <button type="button" on.click={on.close()}>{words.cancel()}</button>
         <button class="primary">{say(:add)}</button>
       </footer>
     </form>

@@ -70,3 +70,9 @@ fn current(section: Str) -> Literal? {
 // An input and its label. If what's typed is refused, Stet puts the reason after the label, inside
 // the div.
 pub view Field(label: Str, ...input) {<div><label>{label} <input .../></label></div>}
+
+pub view PhoneLink(number: Str) {
+  if not number.is_blank() {
+    <a class="phone" href="tel:{number.replace(" ", "")}"><Icon name={icons.phone}/>{number}</a>
+  }
+}

@@ -1,0 +1,84 @@
+import test_tabs { css }
+import server/scenarios { TestClient, anonymous, checkpoint }
+import ./account { mailed_code, signed_in }
+import ./children { enroll }
+import ./main { play }
+import ./people { id_of, invited }
+import ./reset
+
+// Invites a child's guardian, who accepts. Returns them signed in, and their id.
+pub fn new_guardian(
+  desk: TestClient,
+  child_id: Str,
+  name: Name,
+  relation: Relation,
+  phone: Phone = "",
+) -> (TestClient, Text) {
+  since = checkpoint()
+  newcomer = Newcomer { name, email: "{name.lower_ascii()}@example.com", phone, relation }
+  desk.send(Server.guardians.invite(child_id, newcomer))
+  anonymous().send(Server.reset.set_password(mailed_code(name, since), "a-password"))
+  (signed_in(name), id_of(desk, name.lower_ascii()))
+}
+
+test "reception invites a mother, and then adds her to a sibling" with scenarios, test_tabs {
+  play(() => {
+    desk = signed_in("admin")
+    (hana, ren) = (enroll(desk, "Hana", "Grade 5"), enroll(desk, "Ren", "Grade 6"))
+    tab = desk.open_tab("/children/{hana}")
+    expect tab.is_visible("Nobody can answer for this child yet.")
+    tab.click("Add a guardian")
+    tab.type("Their name", "Yuko")
+    tab.type("Their email", "yuko@example.com")
+    tab.type("Their phone", "090-1234-5678")
+    tab.click("Send invitation")
+    expect tab.is_visible("Mother · yuko@example.com") and tab.is_visible("Invited")
+    expect tab.attribute("090-1234-5678", "href") == "tel:090-1234-5678"
+
+    tab.click("Children")
+    expect tab.texts(css("td:last-child")) == ["Yuko", "No guardian yet"]
+
+    tab.visit("/children/{ren}")
+    tab.click("Add a guardian")
+    tab.click("Has an account")
+    tab.type("Their name", "yu")
+    tab.click("Yuko (yuko@example.com)")
+    tab.click("Add")
+    expect tab.texts(css("li strong")) == ["Yuko"]
+
+    tab.click("Remove Yuko")
+    tab.click(css("dialog button", text: "Remove"))
+    expect tab.is_visible("Nobody can answer for this child yet.")
+    expect desk.send(Server.guardians.of_child(hana)).size == 1
+  })
+}
+
+test "an invitation to an address that's in use links nobody" with scenarios {
+  play(() => {
+    desk = signed_in("admin")
+    (hana, ren) = (enroll(desk, "Hana", "Grade 5"), enroll(desk, "Ren", "Grade 6"))
+    newcomer = Newcomer { name: "Yuko", email: "yuko@example.com", phone: "", relation: :mother }
+    desk.send(Server.guardians.invite(hana, newcomer))
+    same_address = Newcomer { ..newcomer, email: "Yuko@example.com" }
+    expect desk.send(Server.guardians.invite(ren, same_address)) fails e and e.field == "email"
+    expect desk.send(Server.guardians.of_child(ren)).is_empty()
+  })
+}
+
+test "nobody can make themselves a guardian" with scenarios {
+  play(() => {
+    (hana, (mal, mal_id)) = (enroll(signed_in("admin"), "Hana", "Grade 5"), invited("mal"))
+    expect mal.send(Server.guardians.add(hana, mal_id, :other)) fails e and e.kind is :forbidden
+  })
+}
+
+test "someone who is disabled stops being a guardian, and can't be added again" with scenarios {
+  play(() => {
+    desk = signed_in("admin")
+    hana = enroll(desk, "Hana", "Grade 5")
+    (_, dad_id) = new_guardian(desk, hana, "Ken", :father)
+    desk.send(Server.people.set_disabled(dad_id, true))
+    expect desk.send(Server.guardians.of_child(hana)).is_empty()
+    expect desk.send(Server.guardians.add(hana, dad_id, :father)) fails e and e.kind is :invalid
+  })
+}
