@@ -14,3 +14,17 @@ pub data Child { name: Name, reading: Reading, class_name: ClassName, has_left: 
 pub type Relation = mother | father | grandparent | other
 
 pub type Phone = Text where it.char_count() <= 30, "Keep the phone number to 30 characters."
+
+pub type Note = Text where it.char_count() <= 500, "Keep the note to 500 characters."
+
+// `spoke_with` is the guardian who was on the phone, or none if it was someone else.
+pub data Decision { choice: Int, spoke_with: Text?, note: Note }
+
+// A choice is known by its position among the notice's.
+pub type Act =
+  | answered(choice: Int)
+  | decided(Decision)
+  | withdrew(guardian_id: Text)  // They're no longer a guardian, so their answer stops counting.
+
+// One thing that someone did about a child on a notice.
+pub data Entry { author_id: Text, at: Moment, act: Act }

@@ -1,0 +1,159 @@
+// How a child stands on a notice. That's never saved, but is worked out from the child's *thread*,
+// which is every entry about them on that notice, oldest first.
+import ./rows { Decision, Entry }
+
+// `agreed` is by the guardians' answers and `decided` is by phone. Either one is settled.
+pub type Standing = silent | unsettled | agreed(choice: Int) | decided(choice: Int)
+
+pub fn Standing.choice(self) -> Int? {
+  match self {
+    :agreed(choice) | :decided(choice) => choice
+    :silent | :unsettled => none
+  }
+}
+
+// `position` is the answer's place in its thread.
+pub data Answer { position: Int, guardian_id: Text, choice: Int }
+
+pub fn of(thread: [Entry]) -> Standing {
+  answers = current_answers(thread)
+  if latest_decision(thread) is some((position, decision)) {
+    since = answers.filter(answer => answer.position > position)
+    if since.is_empty() { return :decided(decision.choice) }
+
+    // What a guardian said by phone is theirs to change, and nobody else's.
+    is_replaced = since.any(answer => decision.spoke_with == answer.guardian_id)
+    if not is_replaced and since.any(answer => answer.choice != decision.choice) {
+      return :unsettled
+    }
+  }
+
+  first = answers.first() else return :silent
+  if answers.all(answer => answer.choice == first.choice) {
+    :agreed(first.choice)
+  } else {
+    :unsettled
+  }
+}
+
+// Each guardian's latest answer, unless it has been withdrawn.
+pub fn current_answers(thread: [Entry]) -> List<Answer> {
+  claim every answer in result {
+    0 <= answer.position < thread.size
+      and current_at(thread, answer.position) == answer.choice
+      and thread[answer.position].author_id == answer.guardian_id
+  }
+
+  claim every at in 0..thread.size {
+    if current_at(thread, at) is not none {
+      any answer in result { answer.position == at }
+    }
+  }
+
+  var answers = List<Answer>()
+  for position, entry in thread {
+    :answered(choice) = entry.act else continue
+    if not thread[position + 1..].any(later => ends_answer_of(later, entry.author_id)) {
+      answers.push(Answer { position, guardian_id: entry.author_id, choice })
+    }
+  }
+
+  answers
+}
+
+fn ends_answer_of(entry: Entry, guardian_id: Str) -> Bool {
+  match entry.act {
+    :answered(_) => entry.author_id == guardian_id
+    :withdrew(id) => id == guardian_id
+    else => false
+  }
+}
+
+pub fn latest_decision(thread: [Entry]) -> (Int, Decision)? {
+  claim if result is some((at, decision)) { last_decision_at(thread, at) == decision }
+  claim if result is none { every entry in thread { entry.act is not :decided(_) } }
+
+  for position, entry in reverse thread {
+    if entry.act is :decided(decision) { return (position, decision) }
+  }
+
+  none
+}
+
+// ## The rules, as the brief gives them
+
+// The choice at `at`, if that's an answer which its guardian hasn't changed and still stands by.
+spec fn current_at(thread: [Entry], at: Int) -> Int? {
+  if not (0 <= at < thread.size) { return none }
+  :answered(choice) = thread[at].act else return none
+  guardian_id = thread[at].author_id
+  is_current = every later in at + 1..thread.size {
+    not (thread[later].act is :answered(_) and thread[later].author_id == guardian_id)
+      and not (thread[later].act is :withdrew(id) and id == guardian_id)
+  }
+
+  if is_current { choice } else { none }
+}
+
+// The decision at `at`, if there's no later one.
+spec fn last_decision_at(thread: [Entry], at: Int) -> Decision? {
+  if not (0 <= at < thread.size) { return none }
+  :decided(decision) = thread[at].act else return none
+  if every later in at + 1..thread.size { thread[later].act is not :decided(_) } {
+    decision
+  } else {
+    none
+  }
+}
+
+spec fn is_answered_after(thread: [Entry], at: Int) -> Bool {
+  any later in at + 1..thread.size { current_at(thread, later) is not none }
+}
+
+spec fn all_answers_are(thread: [Entry], choice: Int) -> Bool {
+  (any at in 0..thread.size { current_at(thread, at) == choice }) and every at in 0..thread.size {
+    if current_at(thread, at) is some(other) { other == choice }
+  }
+}
+
+// Whether the last decision is `choice`, and came after the last current answer.
+spec fn is_decided(thread: [Entry], choice: Int) -> Bool {
+  any at in 0..thread.size {
+    last_decision_at(thread, at)?.choice == choice and not is_answered_after(thread, at)
+  }
+}
+
+// Whether the last decision isn't `choice`, and whoever phoned it in hasn't answered since.
+spec fn would_override_phone(thread: [Entry], choice: Int) -> Bool {
+  any at in 0..thread.size {
+    last_decision_at(thread, at) is some(decision)
+      and decision.choice != choice
+      and every later in at + 1..thread.size {
+        current_at(thread, later) is none or decision.spoke_with != thread[later].author_id
+      }
+  }
+}
+
+// These say exactly when a child has each standing, so `unsettled` is every other case.
+pub proof fn follows_the_brief(thread: [Entry], choice: Int) {
+  claim (of(thread) == :decided(choice)) == is_decided(thread, choice)
+  claim (of(thread) == :agreed(choice))
+    == (all_answers_are(thread, choice)
+      and not is_decided(thread, choice)
+      and not would_override_phone(thread, choice))
+  claim (of(thread) is :silent) == every at in 0..thread.size {
+    current_at(thread, at) is none and thread[at].act is not :decided(_)
+  }
+}
+
+// The harm to avoid is that a child is sent home one way when a guardian has asked for another,
+// and nobody at reception has looked at it since.
+pub proof fn nobody_is_overridden(thread: [Entry], at: Int) {
+  claim if current_at(thread, at) is some(asked)
+      and of(thread).choice() is some(settled)
+      and settled != asked {
+    any later in at + 1..thread.size {
+      thread[later].act is :decided(decision) and decision.choice == settled
+    }
+  }
+}
