@@ -29,3 +29,9 @@
 
 .field { display: grid; gap: .375rem }
 .phone { display: inline-flex; align-items: center; gap: .25rem; white-space: nowrap }
+.pair { display: grid; grid-template-columns: 3fr 2fr; gap: .75rem }
+.toggle[aria-pressed=true] { background: var(--primary); color: var(--primary-foreground) }
+
+/* Notices */
+.when { display: flex; flex-wrap: wrap; align-items: center; gap: .25rem .875rem; color: var(--muted-foreground) }
+.when > span { display: inline-flex; align-items: center; gap: .3rem }

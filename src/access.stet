@@ -4,7 +4,7 @@ import calls
 import server/backend { User }
 import server/private_rows { Private }
 import ./roles { Role }
-import ./rows { Child, Relation }
+import ./rows { Child, Notice, Relation }
 import ./state { State }
 
 pub fn is_reception(user: User) -> Bool { user.role >= Role.reception.rank() }
@@ -40,4 +40,24 @@ pub fn phone(db: State, user: User, person_id: Str) -> Text {
   if not is_reception(user) and user.id != person_id { return "" }
   stored = db.phones.get(person_id) else return ""
   stored.read(private_rows.read_as(person_id)) else ""
+}
+
+// The children on a notice whom `user` may see.
+pub fn children_on(db: State, user: User, notice_id: Str) -> List<Text> {
+  if is_reception(user) {
+    return db.recipients.all().under(notice_id).map(row => row.key().1)
+  }
+
+  own_children_on(db, user, notice_id)
+}
+
+// The user's own children on a notice. Someone at reception may have children here too.
+pub fn own_children_on(db: State, user: User, notice_id: Str) -> List<Text> {
+  db.children_of(user.id).filter(child_id => db.recipients.has((notice_id, child_id)))
+}
+
+// A guardian can't tell a notice for other families from one that doesn't exist.
+pub fn notice(db: State, user: User, id: Str) -> Notice {
+  if not is_reception(user) and own_children_on(db, user, id).is_empty() { fail calls.not_found() }
+  db.notices.get(id) else fail calls.not_found()
 }

@@ -1,4 +1,6 @@
 // The rows that the server saves. A form shows the message that follows each `where`.
+import time
+import ../share/school_time
 
 pub type Name = Text
   where not it.is_blank() and it.char_count() <= 100, "Enter a name of up to 100 characters."
@@ -14,6 +16,25 @@ pub data Child { name: Name, reading: Reading, class_name: ClassName, has_left: 
 pub type Relation = mother | father | grandparent | other
 
 pub type Phone = Text where it.char_count() <= 30, "Keep the phone number to 30 characters."
+
+pub type Title = Text
+  where not it.is_blank() and it.char_count() <= 100, "Enter a title of up to 100 characters."
+
+pub type Body = Text where it.char_count() <= 4_000, "Keep the notice to 4,000 characters."
+pub type ChoiceLabel = Text where it.char_count() <= 60, "Keep each choice to 60 characters."
+
+// What a notice says, which is fixed once it's sent. `day` is the day that it's about.
+pub data Wording { title: Title, body: Body, choices: List<ChoiceLabel>, day: time.Date }
+
+pub data Notice { wording: Wording, deadline: Moment, sent_at: Moment, is_cancelled: Bool = false }
+
+pub type Phase = open | past_deadline | closed | cancelled
+
+pub fn Notice.phase(self, now: Moment) -> Phase {
+  if @is_cancelled { return :cancelled }
+  if school_time.date(now) > @wording.day { return :closed }
+  if now > @deadline { :past_deadline } else { :open }
+}
 
 pub type Note = Text where it.char_count() <= 500, "Keep the note to 500 characters."
 

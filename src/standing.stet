@@ -71,7 +71,9 @@ fn ends_answer_of(entry: Entry, guardian_id: Str) -> Bool {
 
 pub fn latest_decision(thread: [Entry]) -> (Int, Decision)? {
   claim if result is some((at, decision)) { last_decision_at(thread, at) == decision }
-  claim if result is none { every entry in thread { entry.act is not :decided(_) } }
+  claim if result is none {
+    every entry in thread { entry.act is not :decided(_) }
+  }
 
   for position, entry in reverse thread {
     if entry.act is :decided(decision) { return (position, decision) }

@@ -1,16 +1,29 @@
 // What the server saves, and the rules that every change has to follow. Rows are held in memory,
 // and each change is synced to a log on disk before the reply is sent.
+import time
 import server/members
 import server/private_rows { Private }
 import server/saved_state
 import server/store
 import ./roles { Role }
-import ./rows { Child, Name, Phone, Relation }
+import ./rows { Child, Name, Notice, Phone, Relation }
 
 pub data GuardianIndexes { person: store.Index<Text> }
 
 pub GuardianIndexes is store.Indexes<(Text, Text), Relation> {
   fn add_keys(edit self, ids: (Text, Text), _relation: Relation) { @person.add(ids.1) }
+}
+
+pub data NoticeIndexes { day: store.Index<time.Date> }
+
+pub NoticeIndexes is store.Indexes<Text, Notice> {
+  fn add_keys(edit self, _id: Text, notice: Notice) { @day.add(notice.wording.day) }
+}
+
+pub data RecipientIndexes { child: store.Index<Text> }
+
+pub RecipientIndexes is store.Indexes<(Text, Text), ()> {
+  fn add_keys(edit self, ids: (Text, Text), _row: ()) { @child.add(ids.1) }
 }
 
 // A Private row's owner is the child or the user that it's about. access.stet says who may open it.
@@ -22,6 +35,11 @@ pub type State {
   // By child and user.
   pub guardians: store.Table<(Text, Text), Relation, store.InMemory, GuardianIndexes> =
     store.Table(),
+
+  pub notices: store.Table<Text, Notice, store.InMemory, NoticeIndexes> = store.Table(),  // by id
+
+  // The children that each notice concerns, by notice and child.
+  pub recipients: store.Table<(Text, Text), (), store.InMemory, RecipientIndexes> = store.Table(),
 }
 
 pub fn State.is_guardian(self, user_id: Str, child_id: Str) -> Bool {
@@ -53,7 +71,7 @@ pub State is saved_state.Stored {
   // This runs after every change, whichever mutation or job made it. If a rule is broken, nothing
   // is saved. state.tests breaks each of them on purpose.
   fn rules(before: State, after: State, edit tx: saved_state.Tx) {
-    State { names, phones, children, guardians } = after
+    State { names, phones, children, guardians, notices, recipients } = after
     is_reception = tx.role >= Role.reception.rank()
 
     only_own_contact = names.all_changes(before.names, (id, _, _) => id == tx.user_id)
@@ -69,5 +87,19 @@ pub State is saved_state.Stored {
 
     own_rows = children.all_changes(before.children, (id, _, child) => child?.owner == id)
     tx.guard_rule("a child's row is their own, and is never removed", own_rows)
+
+    same_notices = notices.all_changes(before.notices, (_, _, _) => false)
+      and recipients.all_changes(before.recipients, (_, _, _) => false)
+    tx.guard_rule("only reception sends notices", is_reception or same_notices)
+
+    same_words = notices.all_changes(before.notices, (_, old_notice, new_notice) => {
+      old_notice is none or old_notice?.wording == new_notice?.wording
+    })
+
+    tx.guard_rule("a notice's words and choices never change", same_words)
+    tx.guard_rule(
+      "no child is taken off a notice",
+      recipients.all_old_rows(before.recipients, _ => false),
+    )
   }
 }

@@ -1,11 +1,23 @@
 // These tests break each rule in `State.rules` on purpose. The mutations never do, so nothing else
 // would notice if a rule were weakened or removed.
+import ./rows
 
 const hana = Child { name: "Hana", reading: "", class_name: "Grade 5" }
+
+const wording = rows.Wording {
+  title: "Going home",
+  body: "",
+  choices: ["Walks home", "Collected"],
+  day: time.date(Moment.epoch()),
+}
+
+const notice = Notice { wording, deadline: Moment.epoch() + 1h, sent_at: Moment.epoch() }
 
 fn sample_state() -> State {
   var sample = State {}
   sample.children.insert("hana", Private("hana", hana))
+  sample.notices.insert("tonight", notice)
+  sample.recipients.insert(("tonight", "hana"), ())
   sample
 }
 
@@ -35,4 +47,21 @@ test "only reception keeps the roster" {
 test "a child's row is their own, and is never removed" {
   expect not is_allowed("desk", db => db.children.put("ren", Private("hana", hana)))
   expect not is_allowed("desk", db => db.children.remove("hana"))
+}
+
+test "only reception sends notices" {
+  expect is_allowed("desk", db => db.notices.put("other", notice))
+  expect not is_allowed("mom", db => db.notices.put("other", notice))
+  expect not is_allowed("mom", db => db.recipients.put(("tonight", "ren"), ()))
+}
+
+test "a notice's words and choices never change, and no child is taken off it" {
+  swapped = rows.Wording { ..wording, choices: ["Collected", "Walks home"] }
+  expect not is_allowed("desk", db => db.notices.put("tonight", Notice {
+    ..notice,
+    wording: swapped,
+  }))
+
+  expect not is_allowed("desk", db => db.notices.remove("tonight"))
+  expect not is_allowed("desk", db => db.recipients.remove(("tonight", "hana")))
 }

@@ -5,6 +5,8 @@ import site
 import ./layout { Layout }
 import ./account_screen
 import ./children_screen
+import ./compose_screen
+import ./desk_screen
 import ./home_screen
 import ./people_screen
 import ./reset_screens

@@ -10,6 +10,7 @@ import ./sign_in { SignInAgain }
 
 table Say       | text: Literal? {
   app_name      | `One Reply`
+  desk          | `Desk`
   children      | `Children`
   people        | `People`
   account       | `Account`
@@ -46,6 +47,9 @@ pub view Shell(children: view()) in Layout {
       <a class="brand" href="/"><Icon name={icons.backpack}/>{say(:app_name)}</a>
       <nav>
         if @me.is_reception {
+          <a href="/desk" aria-current={current("desk")}>
+            <Icon name={icons.clipboard_list}/>{say(:desk)}
+          </a>
           <a href="/children" aria-current={current("children")}>
             <Icon name={icons.graduation_cap}/>{say(:children)}
           </a>

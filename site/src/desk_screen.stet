@@ -1,0 +1,35 @@
+// Reception's list of notices.
+import icons { Icon }
+import messages
+import ../../src/desk { Summary }
+import ./layout { Shell }
+import ./notice_parts { When }
+
+table Say      | text: Literal? {
+  title        | `Reception desk`
+  new_notice   | `New notice`
+  none_current | `There are no notices for today or later.`
+}
+
+Say is translated
+
+view DeskScreen() at "/desk" in Shell {
+  live current = await Server.desk.current()
+
+  <title>{say(:title)}</title>
+  <header>
+    <h1>{say(:title)}</h1>
+    <a class="button primary" href="/desk/new"><Icon name={icons.plus}/>{say(:new_notice)}</a>
+  </header>
+  if @current.is_empty() { <p class="empty">{say(:none_current)}</p> }
+  for summary in @current key summary.heading.id { <SummaryCard summary={summary}/> }
+}
+
+view SummaryCard(summary: Summary) {
+  <article class="card summary">
+    <div>
+      <h2>{summary.heading.title}</h2>
+      <When heading={summary.heading}/>
+    </div>
+  </article>
+}
