@@ -4,7 +4,7 @@ import calls
 import server/backend { User }
 import server/private_rows { Private }
 import ./roles { Role }
-import ./rows { Child, Notice, Relation }
+import ./rows { Child, Entry, Notice, Relation }
 import ./state { State }
 
 pub fn is_reception(user: User) -> Bool { user.role >= Role.reception.rank() }
@@ -60,4 +60,34 @@ pub fn own_children_on(db: State, user: User, notice_id: Str) -> List<Text> {
 pub fn notice(db: State, user: User, id: Str) -> Notice {
   if not is_reception(user) and own_children_on(db, user, id).is_empty() { fail calls.not_found() }
   db.notices.get(id) else fail calls.not_found()
+}
+
+// The notices that concern any of the user's own children, each once.
+pub fn own_notices(db: State, user: User) -> Set<Text> {
+  var ids = Set<Text>()
+  for child_id in db.children_of(user.id) {
+    for row in db.recipients.all_with_key(it => it.child, child_id) { ids.add(row.key().0) }
+  }
+
+  ids
+}
+
+// Every entry about a child on a notice, oldest first.
+pub fn thread(db: State, user: User, notice_id: Str, child_id: Str) -> List<Entry> {
+  _ = child(db, user, child_id)
+  if not db.recipients.has((notice_id, child_id)) { fail calls.not_found() }
+  var entries = List<Entry>()
+  for row in db.entries.all().under((notice_id, child_id)) {
+    stored = row.value()
+    entries.push(open(db, user, stored) else fail calls.not_found())
+  }
+
+  entries
+}
+
+// Reception can see every child, but may answer only for its own.
+pub fn check_guardian(db: State, user: User, child_id: Str) {
+  if not db.is_guardian(user.id, child_id) {
+    fail calls.not_found("You aren't listed as this child's guardian. Please ask reception.")
+  }
 }

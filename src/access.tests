@@ -1,9 +1,14 @@
 import server/access_test { Customer }
-import server/scenarios { anonymous }
+import server/scenarios { TestClient, anonymous }
 import server/two_worlds
 import ./account { signed_in }
+import ./children { enroll }
+import ./guardians { new_guardian }
 import ./main { play }
+import ./notices { going_home }
 import ./people { invited }
+import ./rows { Name }
+import ./school { says, walks }
 
 // This fails if a user can see or change what's another's, or use what's only for staff. It finds
 // each export by itself.
@@ -37,12 +42,13 @@ const only_for_admins = """
 // This is called for each of two users, on one server. If the test can't make an export work, it
 // prints a line to add here, and a release waits for that.
 fn set_up_users(name: Str) -> Customer {
-  (user, signed_out, admin) = (invited(name).0, invited("old-{name}").0, signed_in("admin"))
+  (signed_out, admin) = (invited("old-{name}").0, signed_in("admin"))
+  people = set_up_family(admin, name)
   expect signed_out.post("/_calls/sign_out", "").status() == 204
   ((clerk, _), (leaver, leaver_id)) =
     (invited("clerk-{name}", :reception), invited("left-{name}", :reception))
   Customer {
-    people: [user],
+    people,
     staff: [copy admin, copy clerk],  // They may see every user's data.
     staff_only: [
       "/_calls/people/*", "/_calls/children/*", "/_calls/guardians/*", "/_calls/notices/*",
@@ -52,3 +58,19 @@ fn set_up_users(name: Str) -> Customer {
     leavers: [(leaver, admin.new_call(Server.people.set_disabled(leaver_id, true)))],
   }
 }
+
+// Returns the guardians of a child who is on a notice, which one of them has answered.
+fn set_up_family(office: TestClient, name: Str) -> List<TestClient> {
+  child_id = enroll(office, named("child-{name}"), "Grade 5")
+  (mother, _) = new_guardian(office, child_id, named(name), :mother)
+  (father, _) = new_guardian(office, child_id, named("father-{name}"), :father)
+  _ = office.send(Server.notices.send(notices.NewNotice {
+    ..going_home([child_id]),
+    title: named("for-{name}"),
+  }))
+
+  says(mother, child_id, walks)
+  [mother, father]
+}
+
+fn named(text: Str) -> Name { Name.of(Text(text)) else panic("it's short enough") }

@@ -6,6 +6,7 @@ import ./account_mail
 import ./children
 import ./desk
 import ./guardians
+import ./inbox
 import ./notices
 import ./people
 import ./reset
@@ -24,6 +25,7 @@ pub fn add(edit router: backend.Router) {
   children.add_routes(edit router)
   desk.add_routes(edit router)
   guardians.add_routes(edit router)
+  inbox.add_routes(edit router)
   notices.add_routes(edit router)
   people.add_routes(edit router)
   reset.add_routes(edit router)

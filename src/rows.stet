@@ -1,4 +1,5 @@
 // The rows that the server saves. A form shows the message that follows each `where`.
+import calls
 import time
 import ../share/school_time
 
@@ -34,6 +35,20 @@ pub fn Notice.phase(self, now: Moment) -> Phase {
   if @is_cancelled { return :cancelled }
   if school_time.date(now) > @wording.day { return :closed }
   if now > @deadline { :past_deadline } else { :open }
+}
+
+pub fn Notice.check_not_closed(self, now: Moment) {
+  match @phase(now) {
+    :closed => fail calls.invalid("This notice is closed, since its day has passed.")
+    :cancelled => fail calls.invalid("Reception has cancelled this notice.")
+    :open | :past_deadline => {}
+  }
+}
+
+pub fn Notice.check_offers(self, choice: Int) {
+  if not (0 <= choice < @wording.choices.size) {
+    fail calls.invalid("That isn't one of the choices.")
+  }
 }
 
 pub type Note = Text where it.char_count() <= 500, "Keep the note to 500 characters."

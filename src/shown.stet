@@ -4,7 +4,9 @@ import time { Date }
 import server/backend { User }
 import ../share/school_time
 import ./access
-import ./rows { Phase }
+import ./account
+import ./rows { Entry, Phase, Relation }
+import ./standing { Standing }
 import ./state { State }
 
 pub data Heading {
@@ -32,3 +34,63 @@ pub fn heading(db: State, user: User, id: Str, now: Moment) -> Heading {
     phase: notice.phase(now),
   }
 }
+
+pub data Guardian { key id: Text, name: Text, relation: Relation, phone: Text }
+pub data Answer { key guardian_id: Text, name: Text, choice: Int }
+
+pub type Happening =
+  | answered(choice: Int)
+  | decided(choice: Int, spoke_with: Text?, note: Text)
+  | withdrew(name: Text)
+
+pub data Event { key position: Int, author: Text, at: Moment, what: Happening }
+
+// One child on one notice. `answers` has the current ones, and `history` has everything.
+pub data Row {
+  key child_id: Text,
+  name: Text,
+  reading: Text,
+  class_name: Text,
+  standing: Standing,
+  guardians: List<Guardian>,
+  answers: List<Answer>,
+  history: List<Event>,
+}
+
+pub fn row(db: State, user: User, child_id: Str, thread: [Entry]) -> Row {
+  child = access.child(db, user, child_id)
+  Row {
+    child_id,
+    name: child.name,
+    reading: child.reading,
+    class_name: child.class_name,
+    standing: standing.of(thread),
+    guardians: access.guardians(db, user, child_id).map(((id, relation)) => {
+      Guardian { id, name: account.name_of(db, id), relation, phone: access.phone(db, user, id) }
+    }),
+    answers: standing.current_answers(thread).map(answer => Answer {
+      guardian_id: answer.guardian_id,
+      name: account.name_of(db, answer.guardian_id),
+      choice: answer.choice,
+    }),
+    history: List.filled_by(thread.size, position => event(db, position, thread[position])),
+  }
+}
+
+fn event(db: State, position: Int, entry: Entry) -> Event {
+  what: Happening = match entry.act {
+    :answered(choice) => :answered(choice)
+    :decided(decision) => :decided(
+      decision.choice,
+      decision.spoke_with.map(id => account.name_of(db, id)),
+      decision.note,
+    )
+    :withdrew(guardian_id) => :withdrew(account.name_of(db, guardian_id))
+  }
+
+  Event { position, author: account.name_of(db, entry.author_id), at: entry.at, what }
+}
+
+// What a person had been shown of a thread when they acted on it. The page passes this back in
+// place of the ids, and the server refuses if `revision` has moved on.
+pub data Basis { notice_id: Text, child_id: Text, revision: Int }

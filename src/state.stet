@@ -6,7 +6,7 @@ import server/private_rows { Private }
 import server/saved_state
 import server/store
 import ./roles { Role }
-import ./rows { Child, Name, Notice, Phone, Relation }
+import ./rows { Act, Child, Entry, Name, Notice, Phone, Relation }
 
 pub data GuardianIndexes { person: store.Index<Text> }
 
@@ -40,6 +40,14 @@ pub type State {
 
   // The children that each notice concerns, by notice and child.
   pub recipients: store.Table<(Text, Text), (), store.InMemory, RecipientIndexes> = store.Table(),
+
+  // By notice, child and id, which keeps each thread together and in order.
+  pub entries: store.Table<(Text, Text, Text), Private<Entry>> = store.Table(),
+}
+
+pub fn State.record(edit self, edit tx: saved_state.Tx, notice_id: Str, child_id: Str, act: Act) {
+  entry = Entry { author_id: tx.user_id, at: tx.now, act }
+  @entries.insert((notice_id, child_id, tx.new_id()), Private(child_id, entry))
 }
 
 pub fn State.is_guardian(self, user_id: Str, child_id: Str) -> Bool {
@@ -71,7 +79,7 @@ pub State is saved_state.Stored {
   // This runs after every change, whichever mutation or job made it. If a rule is broken, nothing
   // is saved. state.tests breaks each of them on purpose.
   fn rules(before: State, after: State, edit tx: saved_state.Tx) {
-    State { names, phones, children, guardians, notices, recipients } = after
+    State { names, phones, children, guardians, notices, recipients, entries } = after
     is_reception = tx.role >= Role.reception.rank()
 
     only_own_contact = names.all_changes(before.names, (id, _, _) => id == tx.user_id)
@@ -101,5 +109,50 @@ pub State is saved_state.Stored {
       "no child is taken off a notice",
       recipients.all_old_rows(before.recipients, _ => false),
     )
+
+    tx.guard_rule(
+      "an entry is never edited or removed",
+      entries.all_old_rows(before.entries, _ => false),
+    )
+
+    is_signed = all_new_entries(before, after, (_, _, entry) => {
+      entry.author_id == tx.user_id and entry.at == tx.now
+    })
+
+    tx.guard_rule("an entry has its true author and time", is_signed)
+
+    is_entitled = all_new_entries(before, after, (_, child_id, entry) => match entry.act {
+      :answered(_) => before.is_guardian(tx.user_id, child_id)
+      :decided(_) | :withdrew(_) => is_reception
+    })
+
+    tx.guard_rule("only a child's guardian answers, and only reception decides", is_entitled)
+
+    is_offered = all_new_entries(before, after, (notice_id, child_id, entry) => {
+      notice = notices.get(notice_id) else return false
+      recipients.has((notice_id, child_id)) and match entry.act {
+        :answered(choice) => 0 <= choice < notice.wording.choices.size
+        :decided(decision) => 0 <= decision.choice < notice.wording.choices.size
+        else => true
+      }
+    })
+
+    tx.guard_rule("an entry is for a child and a choice that the notice has", is_offered)
+
+    is_in_time = all_new_entries(before, after, (notice_id, _, entry) => {
+      phase = before.notices.get(notice_id)?.phase(tx.now)
+      phase == :open or (phase == :past_deadline and entry.act is not :answered(_))
+    })
+
+    tx.guard_rule("answers stop at the deadline, and everything stops once it's closed", is_in_time)
   }
+}
+
+// Whether each entry that has been saved belongs to the child in its key, and passes `rule`. That's
+// given the notice's id, the child's id and the entry.
+fn all_new_entries(before: State, after: State, rule: fn(Text, Text, Entry) -> Bool) -> Bool {
+  after.entries.all_changes(before.entries, ((notice_id, child_id, _), _, stored) => {
+    added = stored else return true
+    added.read(private_rows.read_as(child_id)) is some(entry) and rule(notice_id, child_id, entry)
+  })
 }

@@ -13,19 +13,26 @@ const wording = rows.Wording {
 
 const notice = Notice { wording, deadline: Moment.epoch() + 1h, sent_at: Moment.epoch() }
 
+fn entry_by(author_id: Str, act: Act, at: Moment = Moment.epoch()) -> Private<Entry> {
+  Private("hana", Entry { author_id, at, act })
+}
+
+// Hana's mother has answered tonight's notice, and her father hasn't.
 fn sample_state() -> State {
   var sample = State {}
   sample.children.insert("hana", Private("hana", hana))
   sample.notices.insert("tonight", notice)
   sample.recipients.insert(("tonight", "hana"), ())
+  for id in ["mom", "dad"] { sample.guardians.insert(("hana", id), :other) }
+  sample.entries.insert(("tonight", "hana", "1"), entry_by("mom", :answered(0)))
   sample
 }
 
 // Returns whether the rules let `user_id` make this edit. The user "desk" is at reception.
-fn is_allowed(user_id: Str, make_edit: fn(edit State)) -> Bool {
+fn is_allowed(user_id: Str, now: Moment = Moment.epoch(), make_edit: fn(edit State)) -> Bool {
   before = sample_state()
   role = if user_id == "desk" { Role.reception } else { Role.guardian }
-  var after = copy before, tx = saved_state.fake_tx(user_id, Moment.epoch(), role.rank())
+  var after = copy before, tx = saved_state.fake_tx(user_id, now, role.rank())
   make_edit(edit after)
   saved_state.run_rules(before, after, edit tx)
   tx.broken_rule is none
@@ -64,4 +71,51 @@ test "a notice's words and choices never change, and no child is taken off it" {
 
   expect not is_allowed("desk", db => db.notices.remove("tonight"))
   expect not is_allowed("desk", db => db.recipients.remove(("tonight", "hana")))
+}
+
+const next_key: (Text, Text, Text) = ("tonight", "hana", "2")
+
+fn may_record(user_id: Str, act: Act, after: Duration = 0s) -> Bool {
+  now = Moment.epoch() + after
+  is_allowed(user_id, now, db => db.entries.put(next_key, entry_by(user_id, act, now)))
+}
+
+fn decision(choice: Int) -> Act {
+  :decided(rows.Decision { choice, spoke_with: none, note: "" })
+}
+
+test "an entry is never edited or removed" {
+  key: (Text, Text, Text) = ("tonight", "hana", "1")
+  user_id = each("mom", "dad", "desk")
+  expect not is_allowed(user_id, db => db.entries.put(key, entry_by(user_id, :answered(1))))
+  expect not is_allowed(user_id, db => db.entries.remove(key))
+}
+
+test "an entry has its true author and time" {
+  expect not is_allowed("dad", db => db.entries.put(next_key, entry_by("mom", :answered(1))))
+  postdated = entry_by("dad", :answered(1), Moment.epoch() + 1s)
+  expect not is_allowed("dad", db => db.entries.put(next_key, postdated))
+}
+
+test "only a child's guardian answers, and only reception decides" {
+  expect may_record("dad", :answered(1)) and may_record("desk", decision(1))
+  expect not may_record(each("mal", "desk"), :answered(1))
+  expect not may_record("dad", decision(1)) and not may_record("dad", :withdrew("mom"))
+}
+
+test "an entry is for a child and a choice that the notice has" {
+  choice = each(-1, 2)
+  expect not may_record("dad", :answered(choice)) and not may_record("desk", decision(choice))
+  for_ren = Private("ren", Entry { author_id: "desk", at: Moment.epoch(), act: decision(0) })
+  expect not is_allowed("desk", db => db.entries.put(("tonight", "ren", "2"), for_ren))
+  expect not is_allowed("desk", db => db.entries.put(next_key, for_ren))
+}
+
+test "answers stop at the deadline, and everything stops once it's closed" {
+  expect may_record("dad", :answered(1), after: 1h)
+    and not may_record("dad", :answered(1), after: 61m)
+
+  // The epoch is 09:00 in Japan.
+  expect may_record("desk", decision(1), after: 899m)
+    and not may_record("desk", decision(1), after: 15h)
 }

@@ -1,0 +1,87 @@
+// A guardian's notices, and their answers to them.
+import calls { Seen }
+import time
+import server/backend { Now, Tx, User }
+import ../share/school_time
+import ./access
+import ./rows { Entry, Notice }
+import ./shown { Basis, Heading, Row }
+import ./standing
+import ./state { State }
+
+pub data OwnRow { row: Row, my_choice: Int?, basis: Basis }
+
+// A notice, with a row for each of the guardian's children that it concerns.
+pub data Letter { heading: Heading, rows: List<OwnRow> }
+
+// The notices for today and later, with the soonest first.
+export query current(user: User, db: State, now: Now) -> List<Letter> {
+  today = school_time.date(now)
+  ids_by_day(db, user)
+    .filter(((day, _)) => day >= today)
+    .map(((_, id)) => letter(db, user, id, now))
+}
+
+fn ids_by_day(db: State, user: User) -> List<(time.Date, Text)> {
+  var ids = List<(time.Date, Text)>()
+  for id in access.own_notices(db, user) { ids.push((access.notice(db, user, id).wording.day, id)) }
+  ids.sorted()
+}
+
+fn letter(db: State, user: User, notice_id: Str, now: Moment) -> Letter {
+  own_rows = access.own_children_on(db, user, notice_id).map(child_id => {
+    thread = access.thread(db, user, notice_id, child_id)
+    OwnRow {
+      row: shown.row(db, user, child_id, thread),
+      my_choice: choice_of(user.id, thread),
+      basis: Basis { notice_id, child_id, revision: revision_for(user.id, thread) },
+    }
+  })
+
+  Letter { heading: shown.heading(db, user, notice_id, now), rows: own_rows }
+}
+
+fn choice_of(guardian_id: Str, thread: [Entry]) -> Int? {
+  standing.current_answers(thread).first_where(answer => answer.guardian_id == guardian_id)?.choice
+}
+
+// An answer undoes a decision and the guardian's own last answer, so they have to have seen those.
+// It undoes nobody else's, so two guardians who answer at once are both heard.
+fn revision_for(guardian_id: Str, thread: [Entry]) -> Int {
+  latest = thread.find_last_where(entry => {
+    entry.act is :decided(_) or (entry.act is :answered(_) and entry.author_id == guardian_id)
+  })
+
+  (latest else -1) + 1
+}
+
+export mutation answer(user: User, edit db: State, edit tx: Tx, seen: Seen<Basis>, choice: Int) {
+  Basis { notice_id, child_id, .. } = seen.value
+  access.check_guardian(db, user, child_id)
+  thread = access.thread(db, user, notice_id, child_id)
+  check_answerable(access.notice(db, user, notice_id), choice, tx.now)
+  seen.check_unchanged(
+    Basis { notice_id, child_id, revision: revision_for(user.id, thread) },
+    "Something has been recorded for this child since you looked. Please check it, and answer again.",
+  )
+
+  if not is_repeat(user.id, thread, choice) {
+    db.record(edit tx, notice_id, child_id, :answered(choice))
+  }
+}
+
+fn check_answerable(notice: Notice, choice: Int, now: Moment) {
+  notice.check_not_closed(now)
+  if notice.phase(now) is :past_deadline {
+    fail calls.invalid("The deadline has passed. Please phone reception.")
+  }
+
+  notice.check_offers(choice)
+}
+
+// Pressing one's own answer again mustn't undo a decision that agrees with it.
+fn is_repeat(guardian_id: Str, thread: [Entry], choice: Int) -> Bool {
+  is_disputed =
+    standing.latest_decision(thread) is some((_, decision)) and decision.choice != choice
+  choice_of(guardian_id, thread) == choice and not is_disputed
+}

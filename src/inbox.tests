@@ -1,0 +1,98 @@
+import tasks
+import server/scenarios { anonymous, kill, start, wait }
+import ./main { play }
+import ./notices { going_home, march }
+import ./school { answering, collected, open_school, own_row, says, walks }
+
+with scenarios
+
+test "a guardian gets a notice once, with a row for each of their own children" {
+  play(() => {
+    school = open_school()
+    _ = school.office.send(Server.notices.send(going_home([school.ren, school.ren], march(2))))
+    names_for = [school.yuko, school.ken, school.emi].map(guardian => {
+      guardian.send(Server.inbox.current()).map(it => it.rows.map(own => own.row.name).join(" "))
+    })
+
+    expect names_for == [["Hana Ren", "Ren"], ["Hana"], ["Sora"]]
+    expect school.office.send(Server.inbox.current()).is_empty()
+  })
+}
+
+test "two guardians who answer at once are both heard" {
+  play(() => {
+    school = open_school()
+    guardians = [school.yuko, school.ken]
+    answers = [
+      answering(school.yuko, school.hana, walks),
+      answering(school.ken, school.hana, collected),
+    ]
+    simulate(only: [], () => {
+      replies = tasks.map_index(2, i => guardians[i].post_call(answers[i]))
+      expect replies.all(reply => reply.status() == 200)
+      expect own_row(school.yuko, school.hana).row.standing is :unsettled
+    })
+  })
+}
+
+test "an answer that arrives late doesn't undo the same guardian's newer one" {
+  play(() => {
+    school = open_school()
+    delayed = answering(school.yuko, school.hana, walks)
+    says(school.yuko, school.hana, collected)
+    expect school.yuko.send(delayed) fails e and e.code == "changed_elsewhere"
+    expect own_row(school.ken, school.hana).row.standing == :agreed(collected)
+  })
+}
+
+test "an answer is saved once, even if the server crashes or its disk fails" {
+  play(() => {
+    school = open_school()
+    call = answering(school.yuko, school.hana, walks)
+    same_press = school.yuko.with_header("idempotency-key", "first-answer")
+    _ = simulate(() => same_press.post_call(call))
+    same_press.send(call)
+    kill()
+    start([])
+    row = own_row(school.ken, school.hana).row
+    expect row.standing == :agreed(walks) and row.history.size == 1
+  })
+}
+
+test "nobody but a child's guardian can answer for them" {
+  play(() => {
+    school = open_school()
+    for_ren = answering(school.yuko, school.ren, walks)
+    for stranger in [school.ken, school.emi, school.office] {
+      expect stranger.send(for_ren) fails e and e.kind is :not_found
+    }
+
+    expect anonymous().send(for_ren) fails e and e.kind is :signed_out
+    expect own_row(school.yuko, school.ren).row.standing is :silent
+  })
+}
+
+test "an answer has to be one of the choices, for a child on that notice" {
+  play(() => {
+    school = open_school()
+    expect says(school.yuko, school.hana, each(-1, 2)) fails e
+      and e.message == "That isn't one of the choices."
+    for_ren = school.office.send(Server.notices.send(going_home([school.ren], march(2))))
+    basis = Basis { notice_id: for_ren, child_id: school.hana, revision: 0 }
+    expect school.yuko.send(Server.inbox.answer(Seen.of(basis), walks)) fails e
+      and e.kind is :not_found
+  })
+}
+
+test "after the deadline a guardian is told to phone, and the next day that it's closed" {
+  play(() => {
+    school = open_school()
+    late = answering(school.yuko, school.hana, walks)
+    wait(121m)
+    expect school.yuko.send(late) fails e
+      and e.message == "The deadline has passed. Please phone reception."
+    wait(4h)
+    expect school.yuko.send(late) fails e
+      and e.message == "This notice is closed, since its day has passed."
+  })
+}
