@@ -35,3 +35,41 @@
 /* Notices */
 .when { display: flex; flex-wrap: wrap; align-items: center; gap: .25rem .875rem; color: var(--muted-foreground) }
 .when > span { display: inline-flex; align-items: center; gap: .3rem }
+.typed { white-space: pre-wrap; overflow-wrap: anywhere }
+[data-standing=unsettled] { --standing: var(--destructive) }
+[data-standing=silent] { --standing: var(--warning) }
+[data-standing=agreed] { --standing: var(--success) }
+
+/* A guardian's notices */
+.letters { display: grid; gap: 1.25rem; width: 100%; max-width: 42rem; margin-inline: auto }
+.letter { padding: 0; overflow: hidden }
+.letter-top { display: grid; gap: .5rem; padding: 1.25rem }
+.letter-top h2 { font-size: 1.25rem }
+.own-row {
+  display: grid; gap: .75rem; padding: 1rem 1.25rem;
+  border-block-start: 1px solid var(--border); box-shadow: inset 4px 0 var(--standing);
+}
+.own-row h3 small { margin-inline-start: .5rem; font-weight: normal }
+.own-row .badge { white-space: normal; font-size: .875rem }
+.choices { display: grid; grid-template-columns: repeat(auto-fit, minmax(14rem, 1fr)); gap: .5rem }
+.choices button {
+  justify-content: start; gap: .75rem; width: 100%; height: auto; min-height: 3.5rem; padding: .5rem 1rem;
+  font-size: 1rem; text-align: start; white-space: normal;
+}
+.choices button svg { flex: none; width: 1.25rem; height: 1.25rem; color: var(--muted-foreground) }
+.choices button[aria-pressed=true] {
+  border-color: var(--primary); box-shadow: 0 0 0 1px var(--primary);
+  background: color-mix(in oklab, var(--primary) 9%, var(--card));
+}
+.choices button[aria-pressed=true] svg { color: var(--primary-text) }
+.choices button:disabled { opacity: .75 }
+.quiet { border: 0; padding: 0 }
+.quiet > summary { width: fit-content; gap: .5rem; padding: 0; color: var(--muted-foreground); font-weight: normal }
+
+/* A child's history, as a line with a dot for each event */
+.history { display: grid; gap: .75rem; margin: .5rem .25rem 0; padding: 0; list-style: none; border-inline-start: 2px solid var(--border) }
+.history > li { position: relative; padding-inline-start: 1rem }
+.history > li::before {
+  content: ""; position: absolute; inset: .45rem auto auto -5px; width: 8px; height: 8px;
+  border-radius: 50%; background: var(--muted-foreground);
+}

@@ -14,11 +14,12 @@ pub fn save_contact(edit db: State, user_id: Str, contact: Contact) {
   db.phones.put(user_id, Private(user_id, contact.phone))
 }
 
-pub data Me { name: Text, is_reception: Bool, is_admin: Bool }
+pub data Me { name: Text, is_guardian: Bool, is_reception: Bool, is_admin: Bool }
 
 export query me(user: User, db: State) -> Me {
   Me {
     name: name_of(db, user.id),
+    is_guardian: not db.children_of(user.id).is_empty(),
     is_reception: access.is_reception(user),
     is_admin: access.is_admin(user),
   }

@@ -1,7 +1,9 @@
 import tasks
-import server/scenarios { anonymous, kill, start, wait }
+import test_tabs { css }
+import server/scenarios { anonymous, becomes_true, kill, start, wait }
 import ./main { play }
 import ./notices { going_home, march }
+import ./people { invited }
 import ./school { answering, collected, open_school, own_row, says, walks }
 
 with scenarios
@@ -94,5 +96,72 @@ test "after the deadline a guardian is told to phone, and the next day that it's
     wait(4h)
     expect school.yuko.send(late) fails e
       and e.message == "This notice is closed, since its day has passed."
+  })
+}
+
+// ## Through the page
+
+test "a mother answers for each child, and sees the father's different answer arrive"
+    with test_tabs {
+  play(() => {
+    school = open_school()
+    tab = school.yuko.open_tab("/")
+    expect tab.texts(css("h3")) == ["Hana Grade 5", "Ren Grade 6"]
+      and tab.is_visible("2 replies need you.")
+    tab.click("Hana: Walks home")
+    tab.click("Ren: Collected")
+    expect tab.texts(css(".own-row .badge")) == ["Walks home", "Collected"]
+    expect tab.is_visible("Nothing is waiting for you.")
+
+    fathers = school.ken.open_tab("/")
+    expect fathers.is_visible("Nothing is waiting for you.")
+      and not fathers.has_text(css("body"), "Ren")
+    fathers.click("Hana: Collected")
+    expect becomes_true(5s, () => tab.texts(css(".own-row .badge")) == ["Unsettled", "Collected"])
+    expect tab.is_visible("The answers differ. Please agree on one, or phone reception.")
+    expect tab.is_visible("1 reply needs you.")
+    expect tab.texts(css("[aria-label=Hana] .choices small")) == ["Chosen by Yuko", "Chosen by Ken"]
+    expect tab.attribute("Hana: Walks home", "aria-pressed") == "true"
+    expect tab.attribute("Hana: Collected", "aria-pressed") == "false"
+
+    tab.click("Hana: Collected")
+    expect tab.texts(css("[aria-label=Hana] .choices small")) == ["Chosen by Ken and Yuko"]
+    tab.click(css("[aria-label=Hana] summary"))
+    expect tab.texts(css("[aria-label=Hana] .history p"))
+      == ["Yuko answered “Walks home”", "Ken answered “Collected”", "Yuko answered “Collected”"]
+  })
+}
+
+test "an answer is given once, whatever the network does" with test_tabs {
+  play(() => {
+    school = open_school()
+    tab = school.ken.open_tab("/")
+    tab.set_network(each(:lost_request(1), :lost_reply(1), :repeat(5s)))
+    tab.click("Hana: Collected")
+    wait(45s)
+    expect tab.texts(css(".own-row .badge")) == ["Collected"]
+    expect own_row(school.yuko, school.hana).row.history.size == 1
+  })
+}
+
+test "a page that's left open past the deadline stops offering answers" with test_tabs {
+  play(() => {
+    school = open_school()
+    wait(119m)
+    tab = school.ken.open_tab("/")
+    expect not tab.is_disabled("Hana: Collected")
+    wait(3m)
+    expect tab.is_disabled("Hana: Collected")
+    expect tab.is_visible(
+      "The deadline has passed. To answer or make a change, please phone reception."
+    )
+  })
+}
+
+test "someone with no children is told whom to ask, and reception goes to its desk" with test_tabs {
+  play(() => {
+    tab = invited("mal").0.open_tab("/")
+    expect tab.is_visible("You aren't listed as anyone's guardian. Please ask reception.")
+    expect invited("clerk", :reception).0.open_tab("/").address() == "/desk"
   })
 }

@@ -7,7 +7,7 @@ import ./account_screen
 import ./children_screen
 import ./compose_screen
 import ./desk_screen
-import ./home_screen
+import ./inbox_screen
 import ./people_screen
 import ./reset_screens
 import ./sign_in { SignInForm }

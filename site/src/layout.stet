@@ -10,6 +10,7 @@ import ./sign_in { SignInAgain }
 
 table Say       | text: Literal? {
   app_name      | `One Reply`
+  notices       | `Notices`
   desk          | `Desk`
   children      | `Children`
   people        | `People`
@@ -46,6 +47,9 @@ pub view Shell(children: view()) in Layout {
     <header>
       <a class="brand" href="/"><Icon name={icons.backpack}/>{say(:app_name)}</a>
       <nav>
+        if @me.is_guardian or not @me.is_reception {
+          <a href="/" aria-current={current("")}><Icon name={icons.mail}/>{say(:notices)}</a>
+        }
         if @me.is_reception {
           <a href="/desk" aria-current={current("desk")}>
             <Icon name={icons.clipboard_list}/>{say(:desk)}

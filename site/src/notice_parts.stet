@@ -5,6 +5,7 @@ import messages
 import time { Date }
 import ../../share/school_time
 import ../../src/shown { Heading }
+import ../../src/standing { Standing }
 
 table Say                        | text: Literal? {
   today                          | `Today`
@@ -13,6 +14,9 @@ table Say                        | text: Literal? {
   closed                         | `Closed`
   cancelled                      | `Cancelled`
   day(date: Text, weekday: Text) | `{weekday}, {date}`
+  silent                         | `No answer`
+  unsettled                      | `Unsettled`
+  agreed                         | `Agreed`
 }
 
 Say is translated
@@ -41,4 +45,40 @@ pub view When(heading: Heading) {
       :cancelled => <span class="badge danger">{say(:cancelled)}</span>
     }
   </p>
+}
+
+pub fn label_of(heading: Heading, choice: Int) -> Text { heading.choices[choice] }
+
+// The three groups that reception sorts children into, with the most pressing first.
+pub type Kind = unsettled | silent | agreed
+
+pub fn kind_of(standing: Standing) -> Kind {
+  match standing {
+    :unsettled => :unsettled
+    :silent => :silent
+    :agreed(_) | :decided(_) => :agreed
+  }
+}
+
+pub fn kind_text(kind: Kind) -> Text {
+  say(match kind {
+    :unsettled => :unsettled
+    :silent => :silent
+    :agreed => :agreed
+  })
+}
+
+pub view StandingBadge(heading: Heading, standing: Standing) {
+  match standing {
+    :silent => <span class="badge warning"><Icon name={icons.circle_dashed}/>{say(:silent)}</span>
+    :unsettled => <span class="badge danger">
+      <Icon name={icons.triangle_alert}/>{say(:unsettled)}
+    </span>
+    :agreed(choice) => <span class="badge success">
+      <Icon name={icons.check}/>{label_of(heading, choice)}
+    </span>
+    :decided(choice) => <span class="badge success">
+      <Icon name={icons.phone}/>{label_of(heading, choice)}
+    </span>
+  }
 }

@@ -1,0 +1,35 @@
+// What has been said about a child on a notice, oldest first.
+import messages
+import ../../src/shown { Event, Heading }
+import ./notice_parts { label_of, moment_text }
+
+table Say                            | text: Literal? {
+  answered(name: Text, choice: Text) | `{name} answered “{choice}”`
+  decided(name: Text, choice: Text)  | `{name} at reception recorded “{choice}”`
+  decided_with(name: Text, choice: Text, guardian: Text) | `{name} at reception recorded “{choice}” after speaking with {guardian}`
+  withdrew(name: Text)               | `{name} is no longer a guardian, so their answer was withdrawn`
+}
+
+Say is translated
+
+pub view History(heading: Heading, events: List<Event>) {
+  <ol class="history">
+    for event in events { <li><EventLine heading={heading} happened={event}/></li> }
+  </ol>
+}
+
+pub view EventLine(heading: Heading, happened: Event) {
+  <p>{sentence(heading, happened)}</p>
+  if happened.what is :decided(_, _, note) and not note.is_blank() { <p class="typed">{note}</p> }
+  <small class="muted">{moment_text(happened.at)}</small>
+}
+
+fn sentence(heading: Heading, event: Event) -> Text {
+  say(match event.what {
+    :answered(choice) => :answered(event.author, label_of(heading, choice))
+    :decided(choice, some(guardian), _) =>
+      :decided_with(event.author, label_of(heading, choice), guardian)
+    :decided(choice, none, _) => :decided(event.author, label_of(heading, choice))
+    :withdrew(name) => :withdrew(name)
+  })
+}

@@ -1,0 +1,73 @@
+// One child's row on a guardian's notice, where they answer.
+import calls
+import icons { Icon }
+import locale
+import messages
+import ../../src/inbox { OwnRow }
+import ../../src/shown { Heading, Row }
+import ./history { History }
+import ./notice_parts { StandingBadge, kind_of }
+
+table Say                              | text: Literal? {
+  choice_for(name: Text, choice: Text) | `{name}: {choice}`
+  chosen_by(names: Text)               | `Chosen by {names}`
+  differ                               | `The answers differ. Please agree on one, or phone reception.`
+  must_phone                           | `The deadline has passed. To answer or make a change, please phone reception.`
+  history                              | `History`
+}
+
+Say is translated
+
+pub view OwnRowCard(heading: Heading, own: OwnRow) {
+  live row = own.row
+
+  <section class="own-row" aria-label={@row.name} data-standing={kind_of(@row.standing).name}>
+    <div class="row">
+      <h3>{@row.name} <small class="muted">{@row.class_name}</small></h3>
+      <div class="end" role="status">
+        <StandingBadge heading={heading} standing={@row.standing}/>
+      </div>
+    </div>
+    <Choices heading={heading} own={own}/>
+    if heading.phase is :past_deadline {
+      <p class="muted">{say(:must_phone)}</p>
+    } else if heading.phase is :open and @row.standing is :unsettled {
+      <p class="alert danger">{say(:differ)}</p>
+    }
+    if not @row.history.is_empty() {
+      <details class="quiet">
+        <summary>{say(:history)}</summary>
+        <History heading={heading} events={@row.history}/>
+      </details>
+    }
+  </section>
+}
+
+// These are one form's buttons, so that a second choice can't be pressed while the first is sent.
+view Choices(heading: Heading, own: OwnRow) {
+  live decision = calls.deciding_on(own.basis)
+
+  <form class="choices" on.submit={await Server.inbox.answer(@decision.seen, form)}>
+    for i, label in heading.choices key i {
+      is_mine = own.my_choice == i
+      <button
+        name="choice"
+        value="{i}"
+        aria-label={say(:choice_for(own.row.name, label))}
+        aria-pressed={is_mine}
+        disabled={heading.phase is not :open}
+      >
+        <Icon name={if is_mine { icons.circle_check_big } else { icons.circle }}/>
+        <span>{label} <ChosenBy row={own.row} choice={i}/></span>
+      </button>
+    }
+  </form>
+}
+
+view ChosenBy(row: Row, choice: Int) {
+  live names = row.answers.filter(answer => answer.choice == choice).map(answer => answer.name)
+
+  if not @names.is_empty() {
+    <small class="under">{say(:chosen_by(locale.list(@names)))}</small>
+  }
+}
