@@ -57,7 +57,7 @@ test "reception sends a notice to a class and one more child" with scenarios, te
 
     sent = office.send(Server.desk.current())
     expect sent[0].heading.choices == ["Will attend", "Will be absent", "Will be late"]
-    expect sent[0].child_count == 3
+    expect sent[0].tally.silent == 3
   })
 }
 
