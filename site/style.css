@@ -73,3 +73,40 @@
   content: ""; position: absolute; inset: .45rem auto auto -5px; width: 8px; height: 8px;
   border-radius: 50%; background: var(--muted-foreground);
 }
+
+.by-phone { display: flex; gap: .75rem; padding: .75rem 1rem; border-radius: var(--radius); background: var(--muted) }
+.by-phone > svg { flex: none; margin-block-start: .2rem }
+
+/* Reception's list of notices */
+.summary { position: relative; display: flex; flex-wrap: wrap; align-items: center; gap: 1rem 2rem }
+.summary:hover { border-color: var(--primary) }
+.summary > div:first-child { display: grid; gap: .375rem; flex: 1 1 20rem }
+.summary h2 a { color: inherit; text-decoration: none }
+.summary h2 a::after { content: ""; position: absolute; inset: 0 }
+.tally { display: grid; gap: .5rem; flex: 0 1 22rem }
+.tally .bar { display: flex; gap: 2px; height: .625rem; overflow: hidden; border-radius: 1rem }
+.tally .bar > span { background: var(--standing) }
+.tally ul { display: flex; justify-content: space-between; gap: 1rem; margin: 0; padding: 0; list-style: none }
+.tally b { font-size: 1.125rem; color: var(--standing) }
+.zero[data-standing] { --standing: var(--muted-foreground); color: var(--muted-foreground) }
+
+/* A notice's board */
+.tiles { display: grid; grid-template-columns: 1fr 1fr 2fr; gap: .75rem }
+.tile {
+  display: flex; align-items: start; justify-content: space-between; gap: 1.5rem; padding: .875rem 1.125rem;
+  border: 1px solid var(--border); border-radius: var(--radius); background: var(--card);
+  box-shadow: inset 4px 0 var(--standing); text-align: start;
+}
+.tile[aria-pressed=true] { border-color: var(--standing); background: color-mix(in oklab, var(--standing) 10%, var(--card)) }
+.figure { display: grid; flex: none }
+.figure strong { font-size: 2rem; line-height: 1.2; color: var(--standing) }
+.by-choice { display: grid; gap: .125rem; flex: 0 1 16rem; align-self: center }
+.by-choice > span { display: flex; justify-content: space-between; gap: 1rem }
+.answer { display: block }
+td.outcome, th:has(+ th:last-child) { text-align: start }
+.child-sheet[open] { display: grid; align-content: start; gap: 1.25rem; width: min(32rem, 100vw) }
+.radios { display: flex; flex-direction: row; flex-wrap: wrap; gap: .5rem 1.25rem }
+@media (width < 40rem) {
+  .tiles { grid-template-columns: 1fr 1fr }
+  .tile[data-standing=agreed] { grid-column: 1 / -1 }
+}

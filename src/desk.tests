@@ -1,7 +1,10 @@
 import calls { ExportCall }
 import tasks
-import server/scenarios { wait }
+import test_tabs { BrowserTab, css }
+import server/scenarios { becomes_true, wait }
+import ./children { enroll }
 import ./main { play }
+import ./notices { going_home, march }
 import ./people { invited }
 import ./school { School, answering, collected, open_school, own_row, says, walks }
 import ./standing { Standing }
@@ -111,5 +114,98 @@ test "reception can decide after the deadline, until the day is over" {
     expect school.office.send(deciding(school, school.sora, collected)) fails e
       and e.message.contains("closed")
     expect desk_row(school, school.sora).standing == :decided(walks)
+  })
+}
+
+// ## Through the page
+
+pub fn open_board(school: School) -> BrowserTab {
+  school.office.open_tab("/desk/notices/{school.notice}")
+}
+
+// Unsettled, silent and agreed.
+pub fn figures(tab: BrowserTab) -> List<Text> { tab.texts(css(".figure strong")) }
+
+test "the desk and the board count each group, and list those who need a call first"
+    with test_tabs {
+  play(() => {
+    var school = open_school()
+    others = [rows.Name("Aoi"), rows.Name("Mei"), rows.Name("Yui")].map(
+      name => enroll(school.office, name, "Grade 6")
+    )
+    _ = school.office.send(Server.notices.send(going_home([school.sora], march(2))))
+    wait(6h)  // Tonight's notice closes.
+    tomorrow = notices.NewNotice {
+      ..going_home(
+        [school.hana, school.ren] + others + [enroll(school.office, "Kai", "Grade 4")],
+        march(2),
+      ),
+      title: "Typhoon",
+    }
+
+    school.notice = school.office.send(Server.notices.send(tomorrow))
+    says(school.yuko, school.hana, walks)
+    says(school.ken, school.hana, collected)
+    says(school.yuko, school.ren, collected)
+    school.office.send(deciding(school, others[0], collected))
+    school.office.send(deciding(school, others[2], walks))
+
+    tab = school.office.open_tab("/desk")
+    expect tab.texts(css(".tally li"))
+      == ["0 Unsettled", "1 No answer", "0 Agreed", "1 Unsettled", "2 No answer", "3 Agreed"]
+    expect tab.attribute(css(".summary:last-of-type .bar > [data-standing=agreed]"), "style")
+      == "flex-grow: 3;"
+
+    tab.click("Typhoon")
+    expect figures(tab) == ["1", "2", "3"]
+    expect tab.texts(css(".by-choice > span")) == ["Walks home 1", "Collected 2"]
+    expect tab.texts(css(".row-link")) == ["Hana", "Kai", "Mei", "Yui", "Aoi", "Ren"]
+    expect tab.texts(css("td .badge"))
+      == ["Unsettled", "No answer", "No answer", "Walks home", "Collected", "Collected"]
+    expect tab.texts(css(".answer")) == ["Yuko: Walks home", "Ken: Collected", "Yuko: Collected"]
+
+    tab.click(css(".tile[data-standing=silent]"))
+    expect tab.texts(css(".row-link")) == ["Kai", "Mei"] and figures(tab) == ["1", "2", "3"]
+  })
+}
+
+test "reception phones about an unsettled child, and both parents see the decision" with test_tabs {
+  play(() => {
+    school = divided_school()
+    (tab, fathers) = (open_board(school), school.ken.open_tab("/"))
+    tab.click("Hana")
+    expect tab.texts(css("dialog .list li"))
+      == ["Yuko · Mother Walks home 090-1111-1111", "Ken · Father Collected 090-2222-2222"]
+    tab.click("Record decision")
+    expect figures(tab) == ["1", "2", "0"]
+
+    tab.click(css("label", text: "Walks home"))
+    tab.click(css("label", text: "Ken"))
+    tab.type("Note, which the guardians will see", "Ken is working late.")
+    tab.click("Record decision")
+    expect figures(tab) == ["0", "2", "1"] and tab.is_visible("Recorded for Hana.")
+
+    expect becomes_true(5s, () => fathers.texts(css(".own-row .badge")) == ["Walks home"])
+    expect fathers.texts(css(".by-phone p")) == [
+      "Admin at reception recorded “Walks home” after speaking with Ken",
+      "Ken is working late.",
+    ]
+  })
+}
+
+test "an answer that comes during the call stops the decision once" with test_tabs {
+  play(() => {
+    school = open_school()
+    tab = open_board(school)
+    tab.click("Hana")
+    tab.click(css("label", text: "Walks home"))
+    tab.click("Someone else")
+    says(school.ken, school.hana, collected)
+    expect becomes_true(5s, () => tab.is_visible("Ken answered “Collected”"))
+    tab.click("Record decision")
+    expect tab.has_text(css("dialog"), "has changed since")
+    expect desk_row(school, school.hana).standing == :agreed(collected)
+    tab.click("Record decision")
+    expect desk_row(school, school.hana).standing == :decided(walks)
   })
 }

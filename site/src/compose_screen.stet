@@ -74,8 +74,8 @@ view ComposeScreen() at "/desk/new" in Shell {
   </header>
   <form
     on.submit={
-      _ = await Server.notices.send(form)
-      router.push("/desk")
+      id = await Server.notices.send(form)
+      router.push("/desk/notices/{id}")
     }
   >
     <div class="columns">

@@ -4,6 +4,7 @@ import messages
 import ../../src/desk { Summary }
 import ./layout { Shell }
 import ./notice_parts { When }
+import ./tally_parts { TallyBar }
 
 table Say      | text: Literal? {
   title        | `Reception desk`
@@ -28,8 +29,9 @@ view DeskScreen() at "/desk" in Shell {
 view SummaryCard(summary: Summary) {
   <article class="card summary">
     <div>
-      <h2>{summary.heading.title}</h2>
+      <h2><a href="/desk/notices/{summary.heading.id}">{summary.heading.title}</a></h2>
       <When heading={summary.heading}/>
     </div>
+    <TallyBar tally={summary.tally}/>
   </article>
 }

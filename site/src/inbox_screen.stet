@@ -4,7 +4,7 @@ import router
 import ../../src/account
 import ../../src/inbox { Letter }
 import ./layout { Shell }
-import ./notice_parts { When }
+import ./notice_parts { When, is_over }
 import ./own_row { OwnRowCard }
 
 table Say             | text: Literal? {
@@ -38,7 +38,7 @@ view InboxScreen() at "/" in Shell {
 }
 
 fn waiting_in(letter: Letter) -> Int {
-  if letter.heading.phase is :closed | :cancelled { return 0 }
+  if is_over(letter.heading) { return 0 }
   letter.rows.count(own => own.row.standing is :silent | :unsettled)
 }
 

@@ -47,6 +47,8 @@ pub view When(heading: Heading) {
   </p>
 }
 
+pub fn is_over(heading: Heading) -> Bool { heading.phase is :closed | :cancelled }
+
 pub fn label_of(heading: Heading, choice: Int) -> Text { heading.choices[choice] }
 
 // The three groups that reception sorts children into, with the most pressing first.

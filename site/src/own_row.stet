@@ -5,7 +5,7 @@ import locale
 import messages
 import ../../src/inbox { OwnRow }
 import ../../src/shown { Heading, Row }
-import ./history { History }
+import ./history { EventLine, History }
 import ./notice_parts { StandingBadge, kind_of }
 
 table Say                              | text: Literal? {
@@ -13,6 +13,7 @@ table Say                              | text: Literal? {
   chosen_by(names: Text)               | `Chosen by {names}`
   differ                               | `The answers differ. Please agree on one, or phone reception.`
   must_phone                           | `The deadline has passed. To answer or make a change, please phone reception.`
+  decided                              | `Settled by phone. Another answer may make it unsettled again.`
   history                              | `History`
 }
 
@@ -28,11 +29,16 @@ pub view OwnRowCard(heading: Heading, own: OwnRow) {
         <StandingBadge heading={heading} standing={@row.standing}/>
       </div>
     </div>
+    if @row.standing is :decided(_) or @row.standing is :unsettled {
+      <LastDecision heading={heading} row={@row}/>
+    }
     <Choices heading={heading} own={own}/>
     if heading.phase is :past_deadline {
       <p class="muted">{say(:must_phone)}</p>
     } else if heading.phase is :open and @row.standing is :unsettled {
       <p class="alert danger">{say(:differ)}</p>
+    } else if heading.phase is :open and @row.standing is :decided(_) {
+      <p class="muted">{say(:decided)}</p>
     }
     if not @row.history.is_empty() {
       <details class="quiet">
@@ -41,6 +47,16 @@ pub view OwnRowCard(heading: Heading, own: OwnRow) {
       </details>
     }
   </section>
+}
+
+// An unsettled child's answers may all match each other, and differ only from this.
+view LastDecision(heading: Heading, row: Row) {
+  event = row.history.last_where(it => it.what is :decided(_, _, _)) else return
+
+  <div class="by-phone">
+    <Icon name={icons.phone}/>
+    <div><EventLine heading={heading} happened={event}/></div>
+  </div>
 }
 
 // These are one form's buttons, so that a second choice can't be pressed while the first is sent.

@@ -1,0 +1,28 @@
+// One notice as reception sees it, with every child on it.
+import ../../src/desk
+import ./board_table { BoardTable }
+import ./child_sheet { ChildSheet }
+import ./layout { Shell }
+import ./notice_parts { Kind, When }
+import ./tally_parts { TallyTiles }
+
+// `show` is the group that the table is narrowed to, and `child` is the one whose sheet is open.
+view BoardScreen(
+  id: Text,
+  edit show: Kind? = none,
+  edit child: Text? = none,
+) at "/desk/notices/{id}" in Shell {
+  live board = await Server.desk.board(id)
+  live heading = @board.heading
+
+  <title>{@heading.title}</title>
+  <header>
+    <hgroup><h1>{@heading.title}</h1><When heading={@heading}/></hgroup>
+  </header>
+  if not @heading.body.is_blank() { <p class="typed muted">{@heading.body}</p> }
+  <TallyTiles heading={@heading} tally={@board.tally} show={edit @show}/>
+  <BoardTable board={@board} show={@show} on.open={@child = value}/>
+  if @board.rows.first_where(row => row.child_id == @child) is some(row) {
+    <ChildSheet heading={@heading} row={row} key={row.child_id} on.close={@child = none}/>
+  }
+}

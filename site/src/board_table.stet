@@ -1,0 +1,93 @@
+// The children on a notice, with those who need a call first.
+import fields
+import messages
+import extra/data_table { DataTable }
+import ../../src/desk { Board }
+import ../../src/shown { Heading, Row }
+import ./notice_parts { Kind, StandingBadge, kind_of, label_of }
+
+table Say                          | text: Literal? {
+  children                         | `Children on this notice`
+  child                            | `Child`
+  class_name                       | `Class`
+  standing                         | `Outcome`
+  answers                          | `Guardians' answers`
+  answer(name: Text, choice: Text) | `{name}: {choice}`
+  no_guardian                      | `No guardian here`
+  nobody                           | `No child is in this group.`
+}
+
+Say is translated
+
+// What the table sorts and searches. `position` leads back to the board's row.
+data Line { position: Int, id: Text, name: Text, reading: Text, class_name: Text, rank: Int }
+
+Line is fields.Fields
+
+// The unsettled come first and then the silent. The rest go by what was agreed.
+fn rank_of(row: Row) -> Int {
+  match row.standing {
+    :unsettled => -2
+    :silent => -1
+    :agreed(choice) | :decided(choice) => choice
+  }
+}
+
+fn lines_of(rows: [Row], show: Kind?) -> List<Line> {
+  var lines = List<Line>()
+  for position, row in rows {
+    if show is some(kind) and kind != kind_of(row.standing) { continue }
+    Row { child_id, name, reading, class_name, .. } = row
+    lines.push(Line {
+      position,
+      id: child_id,
+      name,
+      reading: if reading.is_empty() { name } else { reading },
+      class_name,
+      rank: rank_of(row),
+    })
+  }
+
+  lines
+}
+
+pub view BoardTable(board: Board, show: Kind?, on.open: Text) {
+  live lines = lines_of(board.rows, show)
+  live columns = [
+    data_table.column("reading", say(:child), also_shows: ["name"]),
+    data_table.column("class_name", say(:class_name), filter: true),
+    data_table.column("rank", say(:standing), cell_class: "outcome", searchable: false),
+    data_table.column("answers", say(:answers), cell_class: "wrap", has_data: false),
+  ]
+  live table = data_table.table(
+    @lines,
+    line => line.id,
+    @columns,
+    default_sort: "rank,class_name,reading",
+    is_paged: false,
+  )
+
+  <DataTable table={@table} label={say(:children)} empty={say(:nobody)}>
+    view cell(line, field) {
+      row = board.rows.get(line.position) else return
+      match field {
+        "reading" => <NameCell row={row} on.open={on.open(line.id)}/>
+        "rank" => <StandingBadge heading={board.heading} standing={row.standing}/>
+        "answers" => <Answers heading={board.heading} row={row}/>
+        else => "{@table.cell_text(line, field)}"
+      }
+    }
+  </DataTable>
+}
+
+view NameCell(row: Row, on.open) {
+  <button class="link row-link" on.click={on.open()}>{row.name}</button>
+  <small class="under">{row.reading}</small>
+}
+
+view Answers(heading: Heading, row: Row) {
+  if row.guardians.is_empty() { <span class="muted">{say(:no_guardian)}</span> }
+  for answer in row.answers {
+    <span class="answer">{say(:answer(answer.name, label_of(heading, answer.choice)))}</span>
+  }
+}

@@ -1,0 +1,105 @@
+// All that reception needs during a call about one child.
+import calls
+import icons { Icon }
+import messages
+import widgets/dialog
+import widgets/toasts
+import ../../src/desk
+import ../../src/shown { Basis, Heading, Row }
+import ./history { History }
+import ./layout { Field, PhoneLink }
+import ./notice_parts { StandingBadge, is_over, label_of }
+import ./words
+
+table Say              | text: Literal? {
+  close                | `Close`
+  guardians            | `Guardians`
+  no_guardian          | `This child has no guardian here.`
+  no_answer            | `Hasn't answered`
+  history              | `History`
+  by_phone             | `Decision by phone`
+  outcome              | `What was decided`
+  spoke_with           | `Who you spoke with`
+  someone_else         | `Someone else`
+  note                 | `Note, which the guardians will see`
+  record               | `Record decision`
+  recorded(name: Text) | `Recorded for {name}.`
+}
+
+Say is translated
+
+pub view ChildSheet(heading: Heading, row: Row, on.close) {
+  live decision = calls.deciding_on(Basis {
+    notice_id: heading.id,
+    child_id: row.child_id,
+    revision: row.history.size,
+  })
+
+  <dialog.Sheet side={:right} class="child-sheet" aria-label={row.name} on.close={on.close()}>
+    <div class="row">
+      <hgroup><h2>{row.name}</h2><p>"{row.class_name} {row.reading}"</p></hgroup>
+      <div class="end"><StandingBadge heading={heading} standing={row.standing}/></div>
+      <button class="ghost icon" aria-label={say(:close)} on.click={on.close()}>
+        <Icon name={icons.x}/>
+      </button>
+    </div>
+    <Guardians heading={heading} row={row}/>
+    if not row.history.is_empty() {
+      <section><h3>{say(:history)}</h3><History heading={heading} events={row.history}/></section>
+    }
+    if not is_over(heading) {
+      <form
+        class="card"
+        on.submit={
+          await Server.desk.decide(@decision.seen, form)
+          form.reset()
+          toasts.show(say(:recorded(row.name)), kind: :success)
+          on.close()
+        }
+      >
+        <h3>{say(:by_phone)}</h3>
+        <DecisionFields heading={heading} row={row}/>
+        <button class="primary"><Icon name={icons.phone}/>{say(:record)}</button>
+      </form>
+    }
+  </dialog.Sheet>
+}
+
+view Guardians(heading: Heading, row: Row) {
+  <section>
+    <h3>{say(:guardians)}</h3>
+    if row.guardians.is_empty() { <p class="muted">{say(:no_guardian)}</p> }
+    <ul class="list">
+      for guardian in row.guardians {
+        answer = row.answers.first_where(it => it.guardian_id == guardian.id)
+        <li>
+          <div>
+            "{guardian.name} · {words.relation(guardian.relation)}"
+            <small>{answer.map(it => label_of(heading, it.choice)) else say(:no_answer)}</small>
+          </div>
+          <PhoneLink number={guardian.phone}/>
+        </li>
+      }
+    </ul>
+  </section>
+}
+
+// Nothing is chosen at first, so that a hurried press can't record a guess.
+view DecisionFields(heading: Heading, row: Row) {
+  <fieldset name="choice" class="radios">
+    <legend>{say(:outcome)}</legend>
+    for i, label in heading.choices key i {
+      <label><input type="radio" name="choice" value="{i}" required/>{label}</label>
+    }
+  </fieldset>
+  <fieldset name="spoke_with" class="radios">
+    <legend>{say(:spoke_with)}</legend>
+    for guardian in row.guardians {
+      <label>
+        <input type="radio" name="spoke_with" value={guardian.id} required/>{guardian.name}
+      </label>
+    }
+    <label><input type="radio" name="spoke_with" value="" required/>{say(:someone_else)}</label>
+  </fieldset>
+  <Field label={say(:note)} name="note" autocomplete="off"/>
+}
