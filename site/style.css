@@ -77,6 +77,19 @@
 .by-phone { display: flex; gap: .75rem; padding: .75rem 1rem; border-radius: var(--radius); background: var(--muted) }
 .by-phone > svg { flex: none; margin-block-start: .2rem }
 
+/* Messages */
+.messages { display: grid; gap: .5rem; margin: 0; padding: 0; list-style: none }
+.bubble { width: fit-content; max-width: 90%; padding: .5rem .875rem; border-radius: .25rem 1rem 1rem; background: var(--muted) }
+.bubble.reply {
+  margin-inline-start: auto; border-radius: 1rem .25rem 1rem 1rem;
+  background: color-mix(in oklab, var(--primary) 10%, var(--card));
+}
+.receipt { display: flex; align-items: center; gap: .25rem; margin-block-start: -.375rem }
+.message-form { display: grid; grid-template-columns: 1fr auto; align-items: start; gap: .5rem }
+.message-form textarea { min-height: 0; resize: none }
+.message-form .form-error { grid-column: 1 / -1 }
+.latest { display: -webkit-box; -webkit-box-orient: vertical; -webkit-line-clamp: 2; max-width: 22rem; overflow: hidden; overflow-wrap: anywhere }
+
 /* Reception's list of notices */
 .summary { position: relative; display: flex; flex-wrap: wrap; align-items: center; gap: 1rem 2rem }
 .summary:hover { border-color: var(--primary) }
@@ -103,7 +116,7 @@
 .by-choice { display: grid; gap: .125rem; flex: 0 1 16rem; align-self: center }
 .by-choice > span { display: flex; justify-content: space-between; gap: 1rem }
 .answer { display: block }
-td.outcome, th:has(+ th:last-child) { text-align: start }
+td.outcome, th:nth-child(3) { text-align: start }
 .child-sheet[open] { display: grid; align-content: start; gap: 1.25rem; width: min(32rem, 100vw) }
 .radios { display: flex; flex-direction: row; flex-wrap: wrap; gap: .5rem 1.25rem }
 @media (width < 40rem) {

@@ -1,15 +1,16 @@
-// What reception sees of the notices that it has sent, and the decisions that it records.
+// What reception sees of the notices that it has sent, and its decisions and replies.
 import calls { Seen }
 import server/backend { Now, Staff, Tx, User }
 import ../share/school_time
 import ./access
-import ./rows { Decision, Note }
+import ./rows { Decision, Message, Note, Notice }
 import ./shown { Basis, Heading, Row }
 import ./standing
 import ./state { State }
 import ./tally { Tally }
 
-pub data Summary { heading: Heading, tally: Tally }
+// `unread` counts the children about whom there's a message that reception hasn't read.
+pub data Summary { heading: Heading, tally: Tally, unread: Int }
 
 // The notices for today and later, with the soonest first.
 export query current(staff: Staff, db: State, now: Now) -> List<Summary> {
@@ -19,9 +20,12 @@ export query current(staff: Staff, db: State, now: Now) -> List<Summary> {
 
 fn summary(db: State, user: User, id: Str, now: Moment) -> Summary {
   heading = shown.heading(db, user, id, now)
-  standings = access.children_on(db, user, id)
-    .map(child_id => standing.of(access.thread(db, user, id, child_id)))
-  Summary { heading, tally: tally.of(standings, heading.choices.size) }
+  threads = access.children_on(db, user, id).map(child_id => access.thread(db, user, id, child_id))
+  Summary {
+    heading,
+    tally: tally.of(threads.map(thread => standing.of(thread)), heading.choices.size),
+    unread: threads.count(thread => shown.has_unread(thread)),
+  }
 }
 
 pub data Board { heading: Heading, tally: Tally, rows: List<Row> }
@@ -38,8 +42,7 @@ export query board(staff: Staff, db: State, now: Now, id: Text) -> Board {
   }
 }
 
-// Records what was settled by phone. `seen`'s revision is the size of the row's history, so an
-// answer that comes during the call stops this until it has been read.
+// Records what was settled by phone.
 export mutation decide(
   staff: Staff,
   edit db: State,
@@ -49,12 +52,8 @@ export mutation decide(
   spoke_with: Text?,
   note: Note,
 ) {
-  user = User.of_staff(staff)
   Basis { notice_id, child_id, .. } = seen.value
-  notice = access.notice(db, user, notice_id)
-  notice.check_not_closed(tx.now)
-  notice.check_offers(choice)
-  check_up_to_date(db, user, seen)
+  notice_to_act_on(db, staff, seen, tx.now).check_offers(choice)
   if spoke_with is some(guardian_id) and not db.is_guardian(guardian_id, child_id) {
     fail calls.invalid("They're no longer this child's guardian.", field: "spoke_with")
   }
@@ -62,11 +61,27 @@ export mutation decide(
   db.record(edit tx, notice_id, child_id, :decided(Decision { choice, spoke_with, note }))
 }
 
-fn check_up_to_date(db: State, user: User, seen: Seen<Basis>) {
+export mutation reply(staff: Staff, edit db: State, edit tx: Tx, seen: Seen<Basis>, text: Message) {
+  _ = notice_to_act_on(db, staff, seen, tx.now)
+  db.record(edit tx, seen.value.notice_id, seen.value.child_id, :replied(text))
+}
+
+export mutation mark_read(staff: Staff, edit db: State, edit tx: Tx, seen: Seen<Basis>) {
+  _ = notice_to_act_on(db, staff, seen, tx.now)
+  db.record(edit tx, seen.value.notice_id, seen.value.child_id, :read)
+}
+
+// Reception's revision is the size of the child's history, so anything that comes in during a call
+// stops them until they've been shown it.
+fn notice_to_act_on(db: State, staff: Staff, seen: Seen<Basis>, now: Moment) -> Notice {
+  user = User.of_staff(staff)
   Basis { notice_id, child_id, .. } = seen.value
-  revision = access.thread(db, user, notice_id, child_id).size
+  notice = access.notice(db, user, notice_id)
+  notice.check_not_closed(now)
   seen.check_unchanged(
-    Basis { notice_id, child_id, revision },
+    Basis { notice_id, child_id, revision: access.thread(db, user, notice_id, child_id).size },
     "Something new has come in about this child. Please read it, and try again.",
   )
+
+  notice
 }

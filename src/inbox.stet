@@ -1,10 +1,10 @@
-// A guardian's notices, and their answers to them.
+// A guardian's notices, and their answers and messages.
 import calls { Seen }
 import time
 import server/backend { Now, Tx, User }
 import ../share/school_time
 import ./access
-import ./rows { Entry, Notice }
+import ./rows { Entry, Message, Notice }
 import ./shown { Basis, Heading, Row }
 import ./standing
 import ./state { State }
@@ -84,4 +84,19 @@ fn is_repeat(guardian_id: Str, thread: [Entry], choice: Int) -> Bool {
   is_disputed =
     standing.latest_decision(thread) is some((_, decision)) and decision.choice != choice
   choice_of(guardian_id, thread) == choice and not is_disputed
+}
+
+// A message is about one child, since a brother and a sister may not have the same guardians.
+export mutation write(
+  user: User,
+  edit db: State,
+  edit tx: Tx,
+  notice_id: Text,
+  child_id: Text,
+  text: Message,
+) {
+  access.check_guardian(db, user, child_id)
+  _ = access.thread(db, user, notice_id, child_id)
+  access.notice(db, user, notice_id).check_not_closed(tx.now)
+  db.record(edit tx, notice_id, child_id, :wrote(text))
 }

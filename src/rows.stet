@@ -51,6 +51,9 @@ pub fn Notice.check_offers(self, choice: Int) {
   }
 }
 
+pub type Message = Text
+  where not it.is_blank() and it.char_count() <= 1_000, "Enter a message of up to 1,000 characters."
+
 pub type Note = Text where it.char_count() <= 500, "Keep the note to 500 characters."
 
 // `spoke_with` is the guardian who was on the phone, or none if it was someone else.
@@ -60,6 +63,9 @@ pub data Decision { choice: Int, spoke_with: Text?, note: Note }
 pub type Act =
   | answered(choice: Int)
   | decided(Decision)
+  | wrote(Message)               // A guardian's message.
+  | replied(Message)             // Reception's message.
+  | read                         // Reception has read the messages so far.
   | withdrew(guardian_id: Text)  // They're no longer a guardian, so their answer stops counting.
 
 // One thing that someone did about a child on a notice.

@@ -41,6 +41,9 @@ pub data Answer { key guardian_id: Text, name: Text, choice: Int }
 pub type Happening =
   | answered(choice: Int)
   | decided(choice: Int, spoke_with: Text?, note: Text)
+  | wrote(text: Text)
+  | replied(text: Text)
+  | read
   | withdrew(name: Text)
 
 pub data Event { key position: Int, author: Text, at: Moment, what: Happening }
@@ -55,6 +58,7 @@ pub data Row {
   guardians: List<Guardian>,
   answers: List<Answer>,
   history: List<Event>,
+  has_unread: Bool,
 }
 
 pub fn row(db: State, user: User, child_id: Str, thread: [Entry]) -> Row {
@@ -74,7 +78,14 @@ pub fn row(db: State, user: User, child_id: Str, thread: [Entry]) -> Row {
       choice: answer.choice,
     }),
     history: List.filled_by(thread.size, position => event(db, position, thread[position])),
+    has_unread: has_unread(thread),
   }
+}
+
+// Reception can't reply or decide without having been shown the thread, so those count as reading.
+pub fn has_unread(thread: [Entry]) -> Bool {
+  latest = thread.last_where(entry => entry.act is :wrote(_) | :replied(_) | :read | :decided(_))
+  latest is some(entry) and entry.act is :wrote(_)
 }
 
 fn event(db: State, position: Int, entry: Entry) -> Event {
@@ -85,6 +96,9 @@ fn event(db: State, position: Int, entry: Entry) -> Event {
       decision.spoke_with.map(id => account.name_of(db, id)),
       decision.note,
     )
+    :wrote(text) => :wrote(text)
+    :replied(text) => :replied(text)
+    :read => :read
     :withdrew(guardian_id) => :withdrew(account.name_of(db, guardian_id))
   }
 

@@ -122,11 +122,14 @@ pub State is saved_state.Stored {
     tx.guard_rule("an entry has its true author and time", is_signed)
 
     is_entitled = all_new_entries(before, after, (_, child_id, entry) => match entry.act {
-      :answered(_) => before.is_guardian(tx.user_id, child_id)
-      :decided(_) | :withdrew(_) => is_reception
+      :answered(_) | :wrote(_) => before.is_guardian(tx.user_id, child_id)
+      :decided(_) | :replied(_) | :read | :withdrew(_) => is_reception
     })
 
-    tx.guard_rule("only a child's guardian answers, and only reception decides", is_entitled)
+    tx.guard_rule(
+      "only a child's guardian answers or writes, and only reception does the rest",
+      is_entitled,
+    )
 
     is_offered = all_new_entries(before, after, (notice_id, child_id, entry) => {
       notice = notices.get(notice_id) else return false

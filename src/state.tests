@@ -97,9 +97,11 @@ test "an entry has its true author and time" {
   expect not is_allowed("dad", db => db.entries.put(next_key, postdated))
 }
 
-test "only a child's guardian answers, and only reception decides" {
+test "only a child's guardian answers or writes, and only reception does the rest" {
   expect may_record("dad", :answered(1)) and may_record("desk", decision(1))
   expect not may_record(each("mal", "desk"), :answered(1))
+  expect may_record("dad", :wrote("Hello")) and not may_record(each("mal", "desk"), :wrote("Hello"))
+  expect not may_record("dad", :replied("Hello")) and not may_record("dad", :read)
   expect not may_record("dad", decision(1)) and not may_record("dad", :withdrew("mom"))
 }
 

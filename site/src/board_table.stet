@@ -1,5 +1,6 @@
 // The children on a notice, with those who need a call first.
 import fields
+import icons { Icon }
 import messages
 import extra/data_table { DataTable }
 import ../../src/desk { Board }
@@ -14,13 +15,23 @@ table Say                          | text: Literal? {
   answers                          | `Guardians' answers`
   answer(name: Text, choice: Text) | `{name}: {choice}`
   no_guardian                      | `No guardian here`
+  message                          | `Latest message`
+  unread                           | `Unread`
   nobody                           | `No child is in this group.`
 }
 
 Say is translated
 
 // What the table sorts and searches. `position` leads back to the board's row.
-data Line { position: Int, id: Text, name: Text, reading: Text, class_name: Text, rank: Int }
+data Line {
+  position: Int,
+  id: Text,
+  name: Text,
+  reading: Text,
+  class_name: Text,
+  rank: Int,
+  has_unread: Bool,
+}
 
 Line is fields.Fields
 
@@ -45,6 +56,7 @@ fn lines_of(rows: [Row], show: Kind?) -> List<Line> {
       reading: if reading.is_empty() { name } else { reading },
       class_name,
       rank: rank_of(row),
+      has_unread: row.has_unread,
     })
   }
 
@@ -58,6 +70,7 @@ pub view BoardTable(board: Board, show: Kind?, on.open: Text) {
     data_table.column("class_name", say(:class_name), filter: true),
     data_table.column("rank", say(:standing), cell_class: "outcome", searchable: false),
     data_table.column("answers", say(:answers), cell_class: "wrap", has_data: false),
+    data_table.column("has_unread", say(:message), cell_class: "wrap", searchable: false),
   ]
   live table = data_table.table(
     @lines,
@@ -74,6 +87,7 @@ pub view BoardTable(board: Board, show: Kind?, on.open: Text) {
         "reading" => <NameCell row={row} on.open={on.open(line.id)}/>
         "rank" => <StandingBadge heading={board.heading} standing={row.standing}/>
         "answers" => <Answers heading={board.heading} row={row}/>
+        "has_unread" => <LatestMessage row={row}/>
         else => "{@table.cell_text(line, field)}"
       }
     }
@@ -90,4 +104,16 @@ view Answers(heading: Heading, row: Row) {
   for answer in row.answers {
     <span class="answer">{say(:answer(answer.name, label_of(heading, answer.choice)))}</span>
   }
+}
+
+view LatestMessage(row: Row) {
+  latest = row.history.last_where(event => event.what is :wrote(_)) else return
+  :wrote(text) = latest.what else return
+
+  <span class="latest" class.muted={not row.has_unread}>
+    if row.has_unread {
+      <span class="badge primary"><Icon name={icons.message_circle}/>{say(:unread)}</span>" "
+    }
+    {text}
+  </span>
 }

@@ -6,6 +6,7 @@ import widgets/dialog
 import widgets/toasts
 import ../../src/desk
 import ../../src/shown { Basis, Heading, Row }
+import ./conversation { MessageForm, Messages }
 import ./history { History }
 import ./layout { Field, PhoneLink }
 import ./notice_parts { StandingBadge, is_over, label_of }
@@ -16,6 +17,9 @@ table Say              | text: Literal? {
   guardians            | `Guardians`
   no_guardian          | `This child has no guardian here.`
   no_answer            | `Hasn't answered`
+  messages             | `Messages`
+  write                | `Message to the guardians`
+  mark_read            | `Mark as read`
   history              | `History`
   by_phone             | `Decision by phone`
   outcome              | `What was decided`
@@ -44,9 +48,20 @@ pub view ChildSheet(heading: Heading, row: Row, on.close) {
       </button>
     </div>
     <Guardians heading={heading} row={row}/>
-    if not row.history.is_empty() {
-      <section><h3>{say(:history)}</h3><History heading={heading} events={row.history}/></section>
-    }
+    <section class="stack">
+      <h3>{say(:messages)}</h3>
+      <Messages row={row}/>
+      if not is_over(heading) {
+        if row.has_unread {
+          <div>
+            <button class="small" on.click={await Server.desk.mark_read(@decision.seen)}>
+              <Icon name={icons.check_check}/>{say(:mark_read)}
+            </button>
+          </div>
+        }
+        <MessageForm label={say(:write)} on.send={await Server.desk.reply(@decision.seen, value)}/>
+      }
+    </section>
     if not is_over(heading) {
       <form
         class="card"
@@ -61,6 +76,9 @@ pub view ChildSheet(heading: Heading, row: Row, on.close) {
         <DecisionFields heading={heading} row={row}/>
         <button class="primary"><Icon name={icons.phone}/>{say(:record)}</button>
       </form>
+    }
+    if not row.history.is_empty() {
+      <section><h3>{say(:history)}</h3><History heading={heading} events={row.history}/></section>
     }
   </dialog.Sheet>
 }

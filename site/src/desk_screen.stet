@@ -6,10 +6,11 @@ import ./layout { Shell }
 import ./notice_parts { When }
 import ./tally_parts { TallyBar }
 
-table Say      | text: Literal? {
-  title        | `Reception desk`
-  new_notice   | `New notice`
-  none_current | `There are no notices for today or later.`
+table Say            | text: Literal? {
+  title              | `Reception desk`
+  new_notice         | `New notice`
+  none_current       | `There are no notices for today or later.`
+  unread(count: Int) | `Unread messages about {count, plural, one {# child} other {# children}}`
 }
 
 Say is translated
@@ -31,6 +32,13 @@ view SummaryCard(summary: Summary) {
     <div>
       <h2><a href="/desk/notices/{summary.heading.id}">{summary.heading.title}</a></h2>
       <When heading={summary.heading}/>
+      if summary.unread > 0 {
+        <p>
+          <span class="badge primary">
+            <Icon name={icons.message_circle}/>{say(:unread(summary.unread))}
+          </span>
+        </p>
+      }
     </div>
     <TallyBar tally={summary.tally}/>
   </article>

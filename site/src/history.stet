@@ -8,6 +8,9 @@ table Say                            | text: Literal? {
   decided(name: Text, choice: Text)  | `{name} at reception recorded “{choice}”`
   decided_with(name: Text, choice: Text, guardian: Text) | `{name} at reception recorded “{choice}” after speaking with {guardian}`
   withdrew(name: Text)               | `{name} is no longer a guardian, so their answer was withdrawn`
+  wrote(name: Text)                  | `{name} sent a message`
+  replied(name: Text)                | `{name} at reception sent a message`
+  read(name: Text)                   | `{name} at reception read the messages`
 }
 
 Say is translated
@@ -30,6 +33,9 @@ fn sentence(heading: Heading, event: Event) -> Text {
     :decided(choice, some(guardian), _) =>
       :decided_with(event.author, label_of(heading, choice), guardian)
     :decided(choice, none, _) => :decided(event.author, label_of(heading, choice))
+    :wrote(_) => :wrote(event.author)
+    :replied(_) => :replied(event.author)
+    :read => :read(event.author)
     :withdrew(name) => :withdrew(name)
   })
 }

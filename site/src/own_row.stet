@@ -5,8 +5,9 @@ import locale
 import messages
 import ../../src/inbox { OwnRow }
 import ../../src/shown { Heading, Row }
+import ./conversation { MessageForm, Messages }
 import ./history { EventLine, History }
-import ./notice_parts { StandingBadge, kind_of }
+import ./notice_parts { StandingBadge, is_over, kind_of }
 
 table Say                              | text: Literal? {
   choice_for(name: Text, choice: Text) | `{name}: {choice}`
@@ -14,6 +15,7 @@ table Say                              | text: Literal? {
   differ                               | `The answers differ. Please agree on one, or phone reception.`
   must_phone                           | `The deadline has passed. To answer or make a change, please phone reception.`
   decided                              | `Settled by phone. Another answer may make it unsettled again.`
+  message_about(name: Text)            | `Message about {name}`
   history                              | `History`
 }
 
@@ -39,6 +41,13 @@ pub view OwnRowCard(heading: Heading, own: OwnRow) {
       <p class="alert danger">{say(:differ)}</p>
     } else if heading.phase is :open and @row.standing is :decided(_) {
       <p class="muted">{say(:decided)}</p>
+    }
+    <Messages row={@row}/>
+    if not is_over(heading) {
+      <MessageForm
+        label={say(:message_about(@row.name))}
+        on.send={await Server.inbox.write(heading.id, @row.child_id, value)}
+      />
     }
     if not @row.history.is_empty() {
       <details class="quiet">

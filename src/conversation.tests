@@ -1,0 +1,72 @@
+// Messages between guardians and reception.
+import test_tabs { css }
+import server/scenarios { becomes_true, wait }
+import ./desk { desk_row, open_board, seen_now }
+import ./inbox
+import ./main { play }
+import ./school { open_school, own_row }
+
+with scenarios
+
+test "a mother writes about one child, and reception reads it and replies" with test_tabs {
+  play(() => {
+    school = open_school()
+    mothers = school.yuko.open_tab("/")
+    mothers.type("Message about Ren", "He has a cold.")
+    mothers.click(css("[aria-label=Ren] .message-form button"))
+    expect mothers.texts(css("[aria-label=Ren] .bubble p")) == ["He has a cold."]
+    expect mothers.is_visible("Reception hasn't read this yet")
+      and mothers.value("Message about Ren") == ""
+    expect school.ken.open_tab("/").count(css(".bubble")) == 0
+
+    desk_list = school.office.open_tab("/desk")
+    expect desk_list.is_visible("Unread messages about 1 child")
+    board = open_board(school)
+    expect board.texts(css(".latest")) == ["Unread He has a cold."]
+    board.click("Ren")
+    board.click("Mark as read")
+    expect board.texts(css(".latest")) == ["He has a cold."]
+    expect becomes_true(5s, () => mothers.is_visible("Read by reception"))
+    expect becomes_true(5s, () => not desk_list.is_visible("Unread messages about 1 child"))
+
+    board.type("Message to the guardians", "We'll keep an eye on him.")
+    board.click("Send")
+    expect becomes_true(5s, () => mothers.texts(css(".bubble b")) == ["Yuko", "Admin at reception"])
+  })
+}
+
+test "a message isn't an answer" {
+  play(() => {
+    school = open_school()
+    school.ken.send(Server.inbox.write(school.notice, school.hana, "I'll collect her."))
+    expect own_row(school.yuko, school.hana).row.standing is :silent
+  })
+}
+
+test "a message that reception hasn't been shown stays unread" {
+  play(() => {
+    school = open_school()
+    school.ken.send(Server.inbox.write(school.notice, school.hana, "I'll be there at nine."))
+    stale = seen_now(school, school.hana)
+    school.ken.send(Server.inbox.write(school.notice, school.hana, "Make that ten."))
+    for call in [Server.desk.mark_read(stale), Server.desk.reply(stale, "See you at nine.")] {
+      expect school.office.send(call) fails e and e.code == "changed_elsewhere"
+    }
+
+    expect desk_row(school, school.hana).has_unread
+  })
+}
+
+test "only a child's guardians write, until the notice closes" {
+  play(() => {
+    school = open_school()
+    about_ren = Server.inbox.write(school.notice, school.ren, "Hello")
+    expect school.ken.send(about_ren) fails e and e.kind is :not_found
+    expect school.ken.send(Server.desk.reply(seen_now(school, school.hana), "Hello")) fails e
+      and e.kind is :forbidden
+    wait(3h)
+    school.yuko.send(about_ren)
+    wait(3h)
+    expect school.yuko.send(about_ren) fails e and e.message.contains("closed")
+  })
+}
