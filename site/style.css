@@ -35,6 +35,13 @@
 /* Notices */
 .when { display: flex; flex-wrap: wrap; align-items: center; gap: .25rem .875rem; color: var(--muted-foreground) }
 .when > span { display: inline-flex; align-items: center; gap: .3rem }
+.notice-top { display: grid; gap: .5rem; overflow-wrap: anywhere }
+.compose { max-width: none }
+.compose > footer { align-items: center }
+
+/* These space what's in them by a gap, in place of the look's margins. */
+:is(.notice-top, .summary, .letter, .own-row, .by-phone > div, .bubble, .history > li, .child-sheet, .child-sheet > section) > * { margin: 0 }
+
 .typed { white-space: pre-wrap; overflow-wrap: anywhere }
 [data-standing=unsettled] { --standing: var(--destructive) }
 [data-standing=silent] { --standing: var(--warning) }
@@ -43,15 +50,17 @@
 /* A guardian's notices */
 .letters { display: grid; gap: 1.25rem; width: 100%; max-width: 42rem; margin-inline: auto }
 .letter { padding: 0; overflow: hidden }
-.letter-top { display: grid; gap: .5rem; padding: 1.25rem }
-.letter-top h2 { font-size: 1.25rem }
+.letter > .notice-top { padding: 1.25rem }
+.letter h2 { font-size: 1.25rem }
 .own-row {
-  display: grid; gap: .75rem; padding: 1rem 1.25rem;
+  display: grid; grid-template-columns: minmax(0, 1fr); gap: .75rem; padding: 1rem 1.25rem;
   border-block-start: 1px solid var(--border); box-shadow: inset 4px 0 var(--standing);
 }
-.own-row h3 small { margin-inline-start: .5rem; font-weight: normal }
+.own-row h3 { font-size: 1.0625rem }
+:is(.own-row h3, .child-sheet h2) small { font-size: .875rem; font-weight: normal }
+.own-row :is(form, .alert) { max-width: none }
 .own-row .badge { white-space: normal; font-size: .875rem }
-.choices { display: grid; grid-template-columns: repeat(auto-fit, minmax(14rem, 1fr)); gap: .5rem }
+.choices { display: grid; grid-template-columns: repeat(auto-fit, minmax(min(14rem, 100%), 1fr)); gap: .5rem }
 .choices button {
   justify-content: start; gap: .75rem; width: 100%; height: auto; min-height: 3.5rem; padding: .5rem 1rem;
   font-size: 1rem; text-align: start; white-space: normal;
@@ -84,7 +93,7 @@
   margin-inline-start: auto; border-radius: 1rem .25rem 1rem 1rem;
   background: color-mix(in oklab, var(--primary) 10%, var(--card));
 }
-.receipt { display: flex; align-items: center; gap: .25rem; margin-block-start: -.375rem }
+.receipt { display: flex; align-items: center; gap: .25rem }
 .message-form { display: grid; grid-template-columns: 1fr auto; align-items: start; gap: .5rem }
 .message-form textarea { min-height: 0; resize: none }
 .message-form .form-error { grid-column: 1 / -1 }
@@ -93,12 +102,13 @@
 /* Reception's list of notices */
 .summary { position: relative; display: flex; flex-wrap: wrap; align-items: center; gap: 1rem 2rem }
 .summary:hover { border-color: var(--primary) }
-.summary > div:first-child { display: grid; gap: .375rem; flex: 1 1 20rem }
+.summary > .notice-top { flex: 1 1 20rem }
 .summary h2 a { color: inherit; text-decoration: none }
 .summary h2 a::after { content: ""; position: absolute; inset: 0 }
 .tally { display: grid; gap: .5rem; flex: 0 1 22rem }
 .tally .bar { display: flex; gap: 2px; height: .625rem; overflow: hidden; border-radius: 1rem }
 .tally .bar > span { background: var(--standing) }
+.tally .bar > [data-standing=silent] { background: #e5b04a }
 .tally ul { display: flex; justify-content: space-between; gap: 1rem; margin: 0; padding: 0; list-style: none }
 .tally b { font-size: 1.125rem; color: var(--standing) }
 .zero[data-standing] { --standing: var(--muted-foreground); color: var(--muted-foreground) }
@@ -116,8 +126,11 @@
 .by-choice { display: grid; gap: .125rem; flex: 0 1 16rem; align-self: center }
 .by-choice > span { display: flex; justify-content: space-between; gap: 1rem }
 .answer { display: block }
-td.outcome, th:nth-child(3) { text-align: start }
-.child-sheet[open] { display: grid; align-content: start; gap: 1.25rem; width: min(32rem, 100vw) }
+td .row-link { font-weight: 600 }
+.child-sheet[open] { display: grid; align-content: start; gap: 1.25rem; width: min(34rem, 100vw) }
+.child-sheet > section { display: grid; gap: .5rem }
+.child-sheet > form { gap: .875rem; max-width: none }
+.child-sheet .receipt { display: none }
 .radios { display: flex; flex-direction: row; flex-wrap: wrap; gap: .5rem 1.25rem }
 @media (width < 40rem) {
   .tiles { grid-template-columns: 1fr 1fr }

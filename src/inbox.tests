@@ -165,3 +165,12 @@ test "someone with no children is told whom to ask, and reception goes to its de
     expect invited("clerk", :reception).0.open_tab("/").address() == "/desk"
   })
 }
+
+test "a guardian's choices fit on a phone" with test_tabs {
+  play(() => {
+    tab = open_school().yuko.open_tab("/")
+    tab.resize(360, 740)
+    expect not tab.overflows_horizontally(css("html"))
+      and not tab.overflows_horizontally(css(".letter"))
+  })
+}

@@ -17,9 +17,12 @@ view BoardScreen(
 
   <title>{@heading.title}</title>
   <header>
-    <hgroup><h1>{@heading.title}</h1><When heading={@heading}/></hgroup>
+    <div class="notice-top">
+      <When heading={@heading}/>
+      <h1>{@heading.title}</h1>
+      if not @heading.body.is_blank() { <p class="typed muted">{@heading.body}</p> }
+    </div>
   </header>
-  if not @heading.body.is_blank() { <p class="typed muted">{@heading.body}</p> }
   <TallyTiles heading={@heading} tally={@board.tally} show={edit @show}/>
   <BoardTable board={@board} show={@show} on.open={@child = value}/>
   if @board.rows.first_where(row => row.child_id == @child) is some(row) {

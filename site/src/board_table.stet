@@ -1,6 +1,7 @@
 // The children on a notice, with those who need a call first.
 import fields
 import icons { Icon }
+import locale
 import messages
 import extra/data_table { DataTable }
 import ../../src/desk { Board }
@@ -17,6 +18,8 @@ table Say                          | text: Literal? {
   no_guardian                      | `No guardian here`
   message                          | `Latest message`
   unread                           | `Unread`
+  open                             | `Open`
+  waiting_for(names: Text)         | `Waiting for {names}`
   nobody                           | `No child is in this group.`
 }
 
@@ -29,7 +32,7 @@ data Line {
   name: Text,
   reading: Text,
   class_name: Text,
-  rank: Int,
+  kind: Kind,
   has_unread: Bool,
 }
 
@@ -55,39 +58,42 @@ fn lines_of(rows: [Row], show: Kind?) -> List<Line> {
       name,
       reading: if reading.is_empty() { name } else { reading },
       class_name,
-      rank: rank_of(row),
+      kind: kind_of(row.standing),
       has_unread: row.has_unread,
     })
   }
 
+  lines.sort_by(line => (rank_of(rows[line.position]), line.class_name[..], line.reading[..]))
   lines
 }
 
 pub view BoardTable(board: Board, show: Kind?, on.open: Text) {
   live lines = lines_of(board.rows, show)
   live columns = [
-    data_table.column("reading", say(:child), also_shows: ["name"]),
-    data_table.column("class_name", say(:class_name), filter: true),
-    data_table.column("rank", say(:standing), cell_class: "outcome", searchable: false),
+    data_table.column("reading", say(:child), width: 190, also_shows: ["name"]),
+    data_table.column("class_name", say(:class_name), filter: true, width: 150),
+    data_table.column(
+      "kind",
+      say(:standing),
+      width: 190,
+      cell_class: "card-top",
+      searchable: false,
+    ),
     data_table.column("answers", say(:answers), cell_class: "wrap", has_data: false),
     data_table.column("has_unread", say(:message), cell_class: "wrap", searchable: false),
+    data_table.actions_column(say(:open), width: 48),
   ]
-  live table = data_table.table(
-    @lines,
-    line => line.id,
-    @columns,
-    default_sort: "rank,class_name,reading",
-    is_paged: false,
-  )
+  live table = data_table.table(@lines, line => line.id, @columns, is_paged: false)
 
   <DataTable table={@table} label={say(:children)} empty={say(:nobody)}>
     view cell(line, field) {
       row = board.rows.get(line.position) else return
       match field {
         "reading" => <NameCell row={row} on.open={on.open(line.id)}/>
-        "rank" => <StandingBadge heading={board.heading} standing={row.standing}/>
+        "kind" => <StandingBadge heading={board.heading} standing={row.standing}/>
         "answers" => <Answers heading={board.heading} row={row}/>
         "has_unread" => <LatestMessage row={row}/>
+        "actions" => <Icon name={icons.chevron_right} class="muted"/>
         else => "{@table.cell_text(line, field)}"
       }
     }
@@ -100,7 +106,11 @@ view NameCell(row: Row, on.open) {
 }
 
 view Answers(heading: Heading, row: Row) {
-  if row.guardians.is_empty() { <span class="muted">{say(:no_guardian)}</span> }
+  if row.guardians.is_empty() {
+    <span class="muted">{say(:no_guardian)}</span>
+  } else if row.standing is :silent {
+    <span class="muted">{say(:waiting_for(locale.list(row.guardians.map(it => it.name))))}</span>
+  }
   for answer in row.answers {
     <span class="answer">{say(:answer(answer.name, label_of(heading, answer.choice)))}</span>
   }

@@ -41,14 +41,16 @@ pub view ChildSheet(heading: Heading, row: Row, on.close) {
 
   <dialog.Sheet side={:right} class="child-sheet" aria-label={row.name} on.close={on.close()}>
     <div class="row">
-      <hgroup><h2>{row.name}</h2><p>"{row.class_name} {row.reading}"</p></hgroup>
+      <hgroup>
+        <h2>{row.name}<small class="muted">{row.reading}</small></h2><p>{row.class_name}</p>
+      </hgroup>
       <div class="end"><StandingBadge heading={heading} standing={row.standing}/></div>
       <button class="ghost icon" aria-label={say(:close)} on.click={on.close()}>
         <Icon name={icons.x}/>
       </button>
     </div>
     <Guardians heading={heading} row={row}/>
-    <section class="stack">
+    <section>
       <h3>{say(:messages)}</h3>
       <Messages row={row}/>
       if not is_over(heading) {

@@ -73,6 +73,7 @@ view ComposeScreen() at "/desk/new" in Shell {
     </div>
   </header>
   <form
+    class="compose"
     on.submit={
       id = await Server.notices.send(form)
       router.push("/desk/notices/{id}")

@@ -29,7 +29,7 @@ view DeskScreen() at "/desk" in Shell {
 
 view SummaryCard(summary: Summary) {
   <article class="card summary">
-    <div>
+    <div class="notice-top">
       <h2><a href="/desk/notices/{summary.heading.id}">{summary.heading.title}</a></h2>
       <When heading={summary.heading}/>
       if summary.unread > 0 {

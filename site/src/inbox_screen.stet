@@ -44,7 +44,7 @@ fn waiting_in(letter: Letter) -> Int {
 
 view LetterCard(letter: Letter) {
   <article class="card letter" aria-label={letter.heading.title}>
-    <div class="letter-top">
+    <div class="notice-top">
       <When heading={letter.heading}/>
       <h2>{letter.heading.title}</h2>
       if not letter.heading.body.is_blank() { <p class="typed">{letter.heading.body}</p> }

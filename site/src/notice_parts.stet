@@ -29,6 +29,14 @@ pub fn moment_text(at: Moment) -> Text {
   "{day_text(school_time.date(at))} {locale.time(school_time.time_of_day(at))}"
 }
 
+fn deadline_text(heading: Heading) -> Text {
+  if heading.is_today and school_time.date(heading.deadline) == heading.day {
+    return locale.time(school_time.time_of_day(heading.deadline))
+  }
+
+  moment_text(heading.deadline)
+}
+
 // The day that a notice is about, and whether it can still be answered.
 pub view When(heading: Heading) {
   <p class="when">
@@ -36,10 +44,10 @@ pub view When(heading: Heading) {
     <span><Icon name={icons.calendar}/>{day_text(heading.day)}</span>
     match heading.phase {
       :open => <span>
-        <Icon name={icons.clock}/>{say(:reply_by(moment_text(heading.deadline)))}
+        <Icon name={icons.clock}/>{say(:reply_by(deadline_text(heading)))}
       </span>
       :past_deadline => <span class="warning">
-        <Icon name={icons.clock}/>{say(:was_due(moment_text(heading.deadline)))}
+        <Icon name={icons.clock}/>{say(:was_due(deadline_text(heading)))}
       </span>
       :closed => <span class="badge">{say(:closed)}</span>
       :cancelled => <span class="badge danger">{say(:cancelled)}</span>

@@ -26,7 +26,7 @@ pub view OwnRowCard(heading: Heading, own: OwnRow) {
 
   <section class="own-row" aria-label={@row.name} data-standing={kind_of(@row.standing).name}>
     <div class="row">
-      <h3>{@row.name} <small class="muted">{@row.class_name}</small></h3>
+      <h3>{@row.name}<small class="muted">{@row.class_name}</small></h3>
       <div class="end" role="status">
         <StandingBadge heading={heading} standing={@row.standing}/>
       </div>
