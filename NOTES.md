@@ -28,3 +28,8 @@ Answers:
 ## Other rules
 - Dates and times are Japan's, whatever the device's time zone.
 - A notice is about one day, and has a deadline no later than that day. After the deadline guardians can't answer, and are told to phone. Reception can still decide, and anyone can still write, until the notice closes at the end of its day.
+- A message is about one child on one notice. All of that child's guardians see it, including one who is added later, and so do they a decision's note.
+- Reception's reply or decision marks the messages before it as read.
+- Pressing one's own answer again records nothing, unless the last decision differs from it.
+- Disabling an account also removes it as a guardian. Enabling it doesn't put that back.
+- A child who has left gets no new notices, and their guardians still see the earlier ones.

@@ -66,7 +66,7 @@ pub fn notice(db: State, user: User, id: Str) -> Notice {
 pub fn own_notices(db: State, user: User) -> Set<Text> {
   var ids = Set<Text>()
   for child_id in db.children_of(user.id) {
-    for row in db.recipients.all_with_key(it => it.child, child_id) { ids.add(row.key().0) }
+    for id in db.notices_about(child_id) { ids.add(id) }
   }
 
   ids

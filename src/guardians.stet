@@ -7,6 +7,7 @@ import ./access
 import ./account
 import ./account_mail
 import ./rows { Name, Phone, Relation }
+import ./standing
 import ./state { database, State }
 
 pub data Guardian {
@@ -77,11 +78,28 @@ Invitation is backend.Change {
   }
 }
 
-export mutation remove(_: Staff, edit db: State, child_id: Text, person_id: Text) {
-  db.guardians.remove((child_id, person_id))
+export mutation remove(staff: Staff, edit db: State, edit tx: Tx, child_id: Text, person_id: Text) {
+  end_guardianship(edit db, edit tx, staff, child_id, person_id)
 }
 
 // For someone whose account is being disabled or removed.
-pub fn remove_from_every_child(edit db: State, person_id: Str) {
-  for child_id in db.children_of(person_id) { db.guardians.remove((child_id, person_id)) }
+pub fn remove_from_every_child(edit db: State, edit tx: Tx, staff: Staff, person_id: Str) {
+  for child_id in db.children_of(person_id) {
+    end_guardianship(edit db, edit tx, staff, child_id, person_id)
+  }
+}
+
+// A child mustn't be handed over on the word of someone who is no longer their guardian. So this
+// withdraws that person's answers too, wherever they still matter.
+fn end_guardianship(edit db: State, edit tx: Tx, staff: Staff, child_id: Str, person_id: Str) {
+  user = User.of_staff(staff)
+  for notice_id in db.notices_about(child_id) {
+    if access.notice(db, user, notice_id).phase(tx.now) is :closed | :cancelled { continue }
+    answers = standing.current_answers(access.thread(db, user, notice_id, child_id))
+    if answers.any(answer => answer.guardian_id == person_id) {
+      db.record(edit tx, notice_id, child_id, :withdrew(person_id))
+    }
+  }
+
+  db.guardians.remove((child_id, person_id))
 }

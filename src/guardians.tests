@@ -1,10 +1,12 @@
 import test_tabs { css }
-import server/scenarios { TestClient, anonymous, checkpoint }
+import server/scenarios { TestClient, anonymous, becomes_true, checkpoint, wait }
 import ./account { mailed_code, signed_in }
 import ./children { enroll }
+import ./desk { desk_row, divided_school }
 import ./main { play }
 import ./people { id_of, invited }
 import ./reset
+import ./school { answering, collected, open_school, says, walks }
 
 // Invites a child's guardian, who accepts. Returns them signed in, and their id.
 pub fn new_guardian(
@@ -80,5 +82,39 @@ test "someone who is disabled stops being a guardian, and can't be added again" 
     desk.send(Server.people.set_disabled(dad_id, true))
     expect desk.send(Server.guardians.of_child(hana)).is_empty()
     expect desk.send(Server.guardians.add(hana, dad_id, :father)) fails e and e.kind is :invalid
+  })
+}
+
+test "a former guardian's answer is withdrawn, and they see nothing more"
+    with scenarios, test_tabs {
+  play(() => {
+    school = divided_school()
+    (fathers, late) = (school.ken.open_tab("/"), answering(school.ken, school.hana, collected))
+    expect fathers.has_text(css("main"), "Hana")
+    school.office.send(Server.guardians.remove(school.hana, school.ken_id))
+
+    row = desk_row(school, school.hana)
+    expect row.standing == :agreed(walks) and row.history[2].what == :withdrew("Ken")
+    expect becomes_true(5s, () => not fathers.has_text(css("main"), "Hana"))
+    expect school.ken.send(late) fails e and e.message.contains("You aren't listed")
+
+    // Being added again doesn't bring the answer back.
+    school.office.send(Server.guardians.add(school.hana, school.ken_id, :father))
+    expect desk_row(school, school.hana).standing == :agreed(walks)
+  })
+}
+
+test "disabling a guardian withdraws their answers for every child, but not on a closed notice"
+    with scenarios {
+  play(() => {
+    school = open_school()
+    for child_id in [school.hana, school.ren] { says(school.yuko, child_id, collected) }
+    is_closed = each(false, true)
+    wait(if is_closed { 7h } else { 3h })
+    school.office.send(Server.people.set_disabled(school.yuko_id, true))
+    for child_id in [school.hana, school.ren] {
+      expect desk_row(school, child_id).standing.choice()
+        == if is_closed { some(collected) } else { none }
+    }
   })
 }

@@ -58,6 +58,10 @@ pub fn State.children_of(self, user_id: Str) -> List<Text> {
   @guardians.all_with_key(it => it.person, user_id).keys().map(ids => ids.0)
 }
 
+pub fn State.notices_about(self, child_id: Str) -> List<Text> {
+  @recipients.all_with_key(it => it.child, child_id).keys().map(ids => ids.0)
+}
+
 pub State is store.Tables
 
 pub const database = saved_state.Database<State>.new()

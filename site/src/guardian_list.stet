@@ -19,7 +19,7 @@ table Say                             | text: Literal? {
   remove                              | `Remove`
   remove_named(name: Text)            | `Remove {name}`
   ask_remove(name: Text, child: Text) | `Remove {name} as a guardian of {child}?`
-  remove_detail                       | `They'll no longer see this child's notices or messages.`
+  remove_detail                       | `They'll no longer see this child's notices or messages, and their answers to open notices will be withdrawn.`
   add_guardian                        | `Add a guardian`
   someone_new                         | `Someone new`
   has_account                         | `Has an account`
