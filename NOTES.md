@@ -33,3 +33,4 @@ Answers:
 - Pressing one's own answer again records nothing, unless the last decision differs from it.
 - Disabling an account also removes it as a guardian. Enabling it doesn't put that back.
 - A child who has left gets no new notices, and their guardians still see the earlier ones.
+- Until a notice closes, reception can move its deadline, add children to it, or cancel it. A cancelled notice counts as closed, and stays listed until its day is over.

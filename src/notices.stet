@@ -1,5 +1,5 @@
-// Sending a notice, which only reception does.
-import calls
+// Sending a notice, and the few changes that reception can make to it afterward.
+import calls { Edit }
 import time { Date, TimeOfDay }
 import unicode
 import server/backend { Staff, Tx, User }
@@ -8,26 +8,72 @@ import ./access
 import ./rows { Body, ChoiceLabel, Notice, Title, Wording }
 import ./state { State }
 
+// A date and a time in Japan.
+pub data Deadline { day: Date, of_day: TimeOfDay }
+
 pub data NewNotice {
   title: Title,
   body: Body,
   choices: List<ChoiceLabel>,
   day: Date,
-  deadline_day: Date,
-  deadline_time: TimeOfDay,
+  deadline: Deadline,
   child_ids: List<Text>,
 }
 
 export mutation send(staff: Staff, edit db: State, edit tx: Tx, notice: NewNotice) -> Text {
-  NewNotice { title, body, choices, day, deadline_day, deadline_time, child_ids } = notice
+  NewNotice { title, body, choices, day, deadline, child_ids } = notice
   if day < school_time.date(tx.now) { fail calls.invalid("That day has passed.", field: "day") }
   wording = Wording { title, body, choices: checked_choices(choices), day }
-  deadline = checked_deadline(deadline_day, deadline_time, day, tx.now)
+  due = checked_deadline(deadline, day, tx.now)
 
   id = tx.new_id()
-  db.notices.insert(id, Notice { wording, deadline, sent_at: tx.now })
+  db.notices.insert(id, Notice { wording, deadline: due, sent_at: tx.now })
   add_recipients(edit db, User.of_staff(staff), id, child_ids)
   id
+}
+
+// This also reopens a notice whose deadline has passed.
+export mutation move_deadline(
+  staff: Staff,
+  edit db: State,
+  edit tx: Tx,
+  id: Text,
+  change: Edit<Deadline>,
+) -> Deadline {
+  notice = unclosed(db, staff, id, tx.now)
+  saved = Deadline {
+    day: school_time.date(notice.deadline),
+    of_day: school_time.time_of_day(notice.deadline),
+  }
+
+  deadline = change.over(saved)
+  db.notices.put(id, Notice {
+    ..notice,
+    deadline: checked_deadline(deadline, notice.wording.day, tx.now),
+  })
+
+  deadline
+}
+
+export mutation add_children(
+  staff: Staff,
+  edit db: State,
+  edit tx: Tx,
+  id: Text,
+  child_ids: List<Text>,
+) {
+  _ = unclosed(db, staff, id, tx.now)
+  add_recipients(edit db, User.of_staff(staff), id, child_ids)
+}
+
+export mutation cancel(staff: Staff, edit db: State, edit tx: Tx, id: Text) {
+  db.notices.put(id, Notice { ..unclosed(db, staff, id, tx.now), is_cancelled: true })
+}
+
+fn unclosed(db: State, staff: Staff, id: Str, now: Moment) -> Notice {
+  notice = access.notice(db, User.of_staff(staff), id)
+  notice.check_not_closed(now)
+  notice
 }
 
 // Leaves out the form's blank lines. Two choices that read alike would make guardians who agree
@@ -45,17 +91,14 @@ fn checked_choices(typed: [ChoiceLabel]) -> List<ChoiceLabel> {
   choices
 }
 
-fn checked_deadline(day: Date, of_day: TimeOfDay, notice_day: Date, now: Moment) -> Moment {
-  if day > notice_day {
-    fail calls.invalid("Replies can't be due after the notice's day.", field: "deadline_day")
+fn checked_deadline(deadline: Deadline, notice_day: Date, now: Moment) -> Moment {
+  if deadline.day > notice_day {
+    fail calls.invalid("Replies can't be due after the notice's day.")
   }
 
-  deadline = school_time.moment(day, of_day)
-  if deadline <= now {
-    fail calls.invalid("That time has passed.", field: "deadline_time")
-  }
-
-  deadline
+  due = school_time.moment(deadline.day, deadline.of_day)
+  if due <= now { fail calls.invalid("That deadline has passed.") }
+  due
 }
 
 fn add_recipients(edit db: State, user: User, notice_id: Str, child_ids: [Text]) {

@@ -1,16 +1,21 @@
 import test_tabs { css }
-import server/scenarios { wait }
+import server/scenarios { becomes_true, wait }
 import ./account { signed_in }
 import ./children { Details, enroll }
-import ./desk
+import ./desk { deciding, figures, open_board }
 import ./main { play }
 import ./people { invited }
+import ./school { answering, open_school, own_row, says, walks }
+import ./guardians
 
 // A scene starts at 18:00 in Japan on this Monday.
 pub const monday = Date { year: 2027, month: 3, day: 1 }
 
 pub fn march(day: Int) -> Date { monday.with_day(day) }
-pub fn o_clock(hour: Int) -> TimeOfDay { TimeOfDay.of(hour, 0, 0) else panic("no such hour") }
+
+fn due(day: Date, hour: Int) -> Deadline {
+  Deadline { day, of_day: TimeOfDay.of(hour, 0, 0) else panic("no such hour") }
+}
 
 pub fn going_home(child_ids: List<Text>, day: Date = monday) -> NewNotice {
   NewNotice {
@@ -18,8 +23,7 @@ pub fn going_home(child_ids: List<Text>, day: Date = monday) -> NewNotice {
     body: "",
     choices: ["Walks home", "Collected"],
     day,
-    deadline_day: day,
-    deadline_time: o_clock(20),
+    deadline: due(day, 20),
     child_ids,
   }
 }
@@ -80,9 +84,9 @@ test "a notice that makes no sense is refused, with the reason" with scenarios {
       ),
       (NewNotice { ..good, choices: ["Walks", "walks "] }, "Two of the choices are the same."),
       (NewNotice { ..good, day: Date { year: 2027, month: 2, day: 28 } }, "That day has passed."),
-      (NewNotice { ..good, deadline_time: o_clock(18) }, "That time has passed."),
+      (NewNotice { ..good, deadline: due(monday, 18) }, "That deadline has passed."),
       (
-        NewNotice { ..good, deadline_day: march(2) },
+        NewNotice { ..good, deadline: due(march(2), 1) },
         "Replies can't be due after the notice's day.",
       ),
       (NewNotice { ..good, child_ids: good.child_ids + [gone] }, "Ren has left the school."),
@@ -109,5 +113,68 @@ test "a notice's deadline and day go by Japan's clock" with scenarios {
     expect office.send(Server.desk.current()).size == 1
     wait(2m)
     expect office.send(Server.desk.current()).is_empty()
+  })
+}
+
+test "moving the deadline lets a late guardian answer" with scenarios, test_tabs {
+  play(() => {
+    school = open_school()
+    wait(150m)
+    tab = open_board(school)
+    expect tab.is_visible("Replies were due 8:00 PM")
+    tab.click("Change")
+    tab.click("Move the deadline")
+    tab.type("Time", "20:15")
+    tab.click("Save")
+    expect tab.is_visible("That deadline has passed.")
+    tab.type("Time", "21:00")
+    tab.click("Save")
+    expect tab.is_visible("Reply by 9:00 PM")
+    says(school.ken, school.hana, walks)
+
+    stale = Server.notices.move_deadline(school.notice, Edit.of(due(monday, 20), due(monday, 22)))
+    expect school.office.send(stale) fails e and e.code == "changed_elsewhere"
+  })
+}
+
+test "a child who was left out is added, and the others keep their answers"
+    with scenarios, test_tabs {
+  play(() => {
+    school = open_school()
+    says(school.emi, school.sora, walks)
+    mei = enroll(school.office, "Mei", "Grade 5")
+    school.office.send(Server.guardians.add(mei, school.emi_id, :mother))
+    tab = open_board(school)
+    tab.click("Change")
+    tab.click("Add children")
+    tab.click(css("dialog button", text: "Grade 5"))
+    expect tab.is_visible("1 child chosen")
+    tab.click("Add")
+    expect figures(tab) == ["0", "3", "1"] and own_row(school.emi, mei).row.standing is :silent
+  })
+}
+
+test "a cancelled notice says so, and takes nothing more" with scenarios, test_tabs {
+  play(() => {
+    school = open_school()
+    (tab, fathers) = (open_board(school), school.ken.open_tab("/"))
+    expect school.ken.send(Server.notices.cancel(school.notice)) fails e and e.kind is :forbidden
+    tab.click("Change")
+    tab.click("Cancel the notice")
+    tab.click(css("dialog button", text: "Cancel the notice"))
+    expect tab.is_visible("Cancelled") and not tab.is_visible("Change")
+    expect becomes_true(5s, () => fathers.is_visible("Cancelled"))
+    expect fathers.is_disabled("Hana: Collected")
+      and fathers.is_visible("Nothing is waiting for you.")
+
+    reason = "Reception has cancelled this notice."
+    expect school.ken.send(answering(school.ken, school.hana, walks)) fails e
+      and e.message == reason
+    for call in [
+      deciding(school, school.hana, walks),
+      Server.notices.add_children(school.notice, [school.ren]),
+    ] {
+      expect school.office.send(call) fails e and e.message == reason
+    }
   })
 }

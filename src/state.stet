@@ -114,6 +114,16 @@ pub State is saved_state.Stored {
       recipients.all_old_rows(before.recipients, _ => false),
     )
 
+    only_unclosed = notices.all_old_rows(
+      before.notices,
+      notice => notice.phase(tx.now) is :open | :past_deadline,
+    )
+      and recipients.all_changes(before.recipients, ((id, _), _, _) => {
+        before.notices.get(id)?.phase(tx.now) is not some(:closed | :cancelled)
+      })
+
+    tx.guard_rule("a closed notice isn't reopened or added to", only_unclosed)
+
     tx.guard_rule(
       "an entry is never edited or removed",
       entries.all_old_rows(before.entries, _ => false),

@@ -121,3 +121,12 @@ test "answers stop at the deadline, and everything stops once it's closed" {
   expect may_record("desk", decision(1), after: 899m)
     and not may_record("desk", decision(1), after: 15h)
 }
+
+test "a closed notice isn't reopened or added to" {
+  (today, tomorrow) = (Moment.epoch() + 2h, Moment.epoch() + 24h)
+  extended = Notice { ..notice, deadline: tomorrow + 1h }
+  expect is_allowed("desk", today, db => db.notices.put("tonight", extended))
+  expect not is_allowed("desk", tomorrow, db => db.notices.put("tonight", extended))
+  expect is_allowed("desk", today, db => db.recipients.put(("tonight", "ren"), ()))
+  expect not is_allowed("desk", tomorrow, db => db.recipients.put(("tonight", "ren"), ()))
+}

@@ -3,7 +3,8 @@ import ../../src/desk
 import ./board_table { BoardTable }
 import ./child_sheet { ChildSheet }
 import ./layout { Shell }
-import ./notice_parts { Kind, When }
+import ./notice_menu { NoticeMenu }
+import ./notice_parts { Kind, When, is_over }
 import ./tally_parts { TallyTiles }
 
 // `show` is the group that the table is narrowed to, and `child` is the one whose sheet is open.
@@ -22,6 +23,7 @@ view BoardScreen(
       <h1>{@heading.title}</h1>
       if not @heading.body.is_blank() { <p class="typed muted">{@heading.body}</p> }
     </div>
+    if not is_over(@heading) { <div class="row"><NoticeMenu board={@board}/></div> }
   </header>
   <TallyTiles heading={@heading} tally={@board.tally} show={edit @show}/>
   <BoardTable board={@board} show={@show} on.open={@child = value}/>

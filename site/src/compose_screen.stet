@@ -138,11 +138,11 @@ view DateFields() {
   <div class="pair">
     <Field
       label={say(:deadline_day)}
-      name="deadline_day"
+      name="deadline.day"
       type="date"
       value="{@day else @today}"
       required
     />
-    <Field label={say(:deadline_time)} name="deadline_time" type="time" value="20:00" required/>
+    <Field label={say(:deadline_time)} name="deadline.of_day" type="time" value="20:00" required/>
   </div>
 }
