@@ -3,6 +3,7 @@ import calls { Seen }
 import server/backend { Now, Staff, Tx, User }
 import ../share/school_time
 import ./access
+import ./paging { Page }
 import ./rows { Decision, Message, Note, Notice }
 import ./shown { Basis, Heading, Row }
 import ./standing
@@ -16,6 +17,12 @@ pub data Summary { heading: Heading, tally: Tally, unread: Int }
 export query current(staff: Staff, db: State, now: Now) -> List<Summary> {
   ids = db.notices.all_by(it => it.day).from(school_time.date(now)).map(row => row.key())
   ids.map(id => summary(db, User.of_staff(staff), id, now))
+}
+
+// The notices for days that have passed, with the latest first.
+export query earlier(staff: Staff, db: State, now: Now, page: Int) -> Page<Summary> {
+  ids = db.notices.all_by(it => it.day).before(school_time.date(now)).map(row => row.key())
+  paging.page_of(ids.reversed(), page, id => summary(db, User.of_staff(staff), id, now))
 }
 
 fn summary(db: State, user: User, id: Str, now: Moment) -> Summary {

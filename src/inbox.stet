@@ -4,6 +4,7 @@ import time
 import server/backend { Now, Tx, User }
 import ../share/school_time
 import ./access
+import ./paging { Page }
 import ./rows { Entry, Message, Notice }
 import ./shown { Basis, Heading, Row }
 import ./standing
@@ -20,6 +21,13 @@ export query current(user: User, db: State, now: Now) -> List<Letter> {
   ids_by_day(db, user)
     .filter(((day, _)) => day >= today)
     .map(((_, id)) => letter(db, user, id, now))
+}
+
+// The notices for days that have passed, with the latest first.
+export query earlier(user: User, db: State, now: Now, page: Int) -> Page<Letter> {
+  today = school_time.date(now)
+  ids = ids_by_day(db, user).filter(((day, _)) => day < today).map(((_, id)) => id)
+  paging.page_of(ids.reversed(), page, id => letter(db, user, id, now))
 }
 
 fn ids_by_day(db: State, user: User) -> List<(time.Date, Text)> {

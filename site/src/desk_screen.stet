@@ -1,6 +1,7 @@
 // Reception's list of notices.
 import icons { Icon }
 import messages
+import extra/data_table/pagination { Pagination }
 import ../../src/desk { Summary }
 import ./layout { Shell }
 import ./notice_parts { When }
@@ -11,6 +12,8 @@ table Say            | text: Literal? {
   new_notice         | `New notice`
   none_current       | `There are no notices for today or later.`
   unread(count: Int) | `Unread messages about {count, plural, one {# child} other {# children}}`
+  earlier            | `Earlier notices`
+  none_earlier       | `There are no earlier notices.`
 }
 
 Say is translated
@@ -25,6 +28,19 @@ view DeskScreen() at "/desk" in Shell {
   </header>
   if @current.is_empty() { <p class="empty">{say(:none_current)}</p> }
   for summary in @current key summary.heading.id { <SummaryCard summary={summary}/> }
+  <p><a href="/desk/earlier">{say(:earlier)}</a></p>
+}
+
+view EarlierScreen(edit page: Int = 1) at "/desk/earlier" in Shell {
+  live found = await Server.desk.earlier(@page)
+
+  <title>{say(:earlier)}</title>
+  <h1>{say(:earlier)}</h1>
+  if @found.items.is_empty() { <p class="empty">{say(:none_earlier)}</p> }
+  for summary in @found.items key summary.heading.id { <SummaryCard summary={summary}/> }
+  if @found.count > 1 {
+    <Pagination page={@found.number} page_count={@found.count} on.change={@page = value}/>
+  }
 }
 
 view SummaryCard(summary: Summary) {

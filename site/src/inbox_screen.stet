@@ -1,6 +1,7 @@
 // A guardian's notices.
 import messages
 import router
+import extra/data_table/pagination { Pagination }
 import ../../src/account
 import ../../src/inbox { Letter }
 import ./layout { Shell }
@@ -12,6 +13,8 @@ table Say             | text: Literal? {
   waiting(count: Int) | `{count, plural, =0 {Nothing is waiting for you.} one {# reply needs you.} other {# replies need you.}}`
   none_current        | `There are no notices for today or later.`
   no_children         | `You aren't listed as anyone's guardian. Please ask reception.`
+  earlier             | `Earlier notices`
+  none_earlier        | `There are no earlier notices.`
 }
 
 Say is translated
@@ -34,6 +37,21 @@ view InboxScreen() at "/" in Shell {
       </p>
     }
     for letter in @letters key letter.heading.id { <LetterCard letter={letter}/> }
+    if @me.is_guardian { <p><a href="/earlier">{say(:earlier)}</a></p> }
+  </div>
+}
+
+view EarlierScreen(edit page: Int = 1) at "/earlier" in Shell {
+  live found = await Server.inbox.earlier(@page)
+
+  <title>{say(:earlier)}</title>
+  <div class="letters">
+    <h1>{say(:earlier)}</h1>
+    if @found.items.is_empty() { <p class="empty">{say(:none_earlier)}</p> }
+    for letter in @found.items key letter.heading.id { <LetterCard letter={letter}/> }
+    if @found.count > 1 {
+      <Pagination page={@found.number} page_count={@found.count} on.change={@page = value}/>
+    }
   </div>
 }
 
