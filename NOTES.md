@@ -34,3 +34,5 @@ Answers:
 - Disabling an account also removes it as a guardian. Enabling it doesn't put that back.
 - A child who has left gets no new notices, and their guardians still see the earlier ones.
 - Until a notice closes, reception can move its deadline, add children to it, or cancel it. A cancelled notice counts as closed, and stays listed until its day is over.
+- A guardian is mailed when a notice is sent or cancelled, when another's answer makes their child unsettled, and when reception decides, replies or reminds them. A mail has the notice's title, and no child's name, answer or message.
+- Reminders go only to the guardians of silent children, at most once in ten minutes.

@@ -11,7 +11,7 @@ pub fn check_can_send() {
   _ = read_settings() catch _ { fail calls.forbidden("This site can't send email yet.") }
 }
 
-fn read_settings() -> (Mailer, Href) { (mail_settings.mailer(), mail_settings.site_url()) }
+pub fn read_settings() -> (Mailer, Href) { (mail_settings.mailer(), mail_settings.site_url()) }
 
 // Sends the links to choose a password until the server stops.
 pub fn send_links<D: members.Database>(database: D) {
@@ -24,18 +24,29 @@ pub fn send_links<D: members.Database>(database: D) {
     password_reset.mail_codes(
       mailer.sender.as_str(),
       database,
-      code => link_text(site_url, code, "an hour"),
-      subject: "Reset your password",
-      invitation_text: code => link_text(site_url, code, "a week of being invited"),
-      invitation_subject: "You're invited",
+      code => link_text(site_url, code, "1時間", "an hour"),
+      subject: "パスワードの再設定 / Reset your password",
+      invitation_text: code => link_text(
+        site_url,
+        code,
+        "招待から1週間",
+        "a week of being invited",
+      ),
+      invitation_subject: "塾の連絡板へのご招待 / You're invited to the school's notices",
     )
   }
 }
 
 // A browser doesn't send what follows the # to any server, so the code stays out of access logs.
-fn link_text(site_url: Href, code: Str, limit: Str) -> Text {
+fn link_text(site_url: Href, code: Str, japanese_limit: Str, english_limit: Str) -> Text {
   link: Href = "{site_url}/reset#{code}"
-  "{link}\n\nTo choose a password, open that link within {limit}. {closing}"
-}
+  """
+    {link}
 
-const closing = "If you didn't expect this email, ignore it.\n"
+    {japanese_limit}以内にこのリンクを開き、パスワードを設定してください。
+    お心当たりのない場合は、このメールを破棄してください。
+
+    To choose a password, open that link within {english_limit}.
+    If you didn't expect this email, ignore it.
+    """
+}

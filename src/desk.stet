@@ -3,6 +3,7 @@ import calls { Seen }
 import server/backend { Now, Staff, Tx, User }
 import ../share/school_time
 import ./access
+import ./alerts
 import ./paging { Page }
 import ./rows { Decision, Message, Note, Notice }
 import ./shown { Basis, Heading, Row }
@@ -66,11 +67,14 @@ export mutation decide(
   }
 
   db.record(edit tx, notice_id, child_id, :decided(Decision { choice, spoke_with, note }))
+  alerts.tell_guardians(db, edit tx, :decided, notice_id, [child_id])
 }
 
 export mutation reply(staff: Staff, edit db: State, edit tx: Tx, seen: Seen<Basis>, text: Message) {
   _ = notice_to_act_on(db, staff, seen, tx.now)
-  db.record(edit tx, seen.value.notice_id, seen.value.child_id, :replied(text))
+  Basis { notice_id, child_id, .. } = seen.value
+  db.record(edit tx, notice_id, child_id, :replied(text))
+  alerts.tell_guardians(db, edit tx, :replied, notice_id, [child_id])
 }
 
 export mutation mark_read(staff: Staff, edit db: State, edit tx: Tx, seen: Seen<Basis>) {

@@ -4,6 +4,7 @@ import time
 import server/backend { Now, Tx, User }
 import ../share/school_time
 import ./access
+import ./alerts
 import ./paging { Page }
 import ./rows { Entry, Message, Notice }
 import ./shown { Basis, Heading, Row }
@@ -73,8 +74,13 @@ export mutation answer(user: User, edit db: State, edit tx: Tx, seen: Seen<Basis
     "Something has been recorded for this child since you looked. Please check it, and answer again.",
   )
 
-  if not is_repeat(user.id, thread, choice) {
-    db.record(edit tx, notice_id, child_id, :answered(choice))
+  if is_repeat(user.id, thread, choice) { return }
+  db.record(edit tx, notice_id, child_id, :answered(choice))
+
+  // The other guardians may think that it's settled, and not look again.
+  is_unsettled = standing.of(access.thread(db, user, notice_id, child_id)) is :unsettled
+  if is_unsettled and standing.of(thread) is not :unsettled {
+    alerts.tell_guardians(db, edit tx, :unsettled, notice_id, [child_id])
   }
 }
 

@@ -5,7 +5,9 @@ import unicode
 import server/backend { Staff, Tx, User }
 import ../share/school_time
 import ./access
+import ./alerts
 import ./rows { Body, ChoiceLabel, Notice, Title, Wording }
+import ./standing
 import ./state { State }
 
 // A date and a time in Japan.
@@ -27,8 +29,8 @@ export mutation send(staff: Staff, edit db: State, edit tx: Tx, notice: NewNotic
   due = checked_deadline(deadline, day, tx.now)
 
   id = tx.new_id()
-  db.notices.insert(id, Notice { wording, deadline: due, sent_at: tx.now })
-  add_recipients(edit db, User.of_staff(staff), id, child_ids)
+  db.notices.insert(id, Notice { wording, deadline: due })
+  add_recipients(edit db, edit tx, User.of_staff(staff), id, child_ids)
   id
 }
 
@@ -63,11 +65,37 @@ export mutation add_children(
   child_ids: List<Text>,
 ) {
   _ = unclosed(db, staff, id, tx.now)
-  add_recipients(edit db, User.of_staff(staff), id, child_ids)
+  add_recipients(edit db, edit tx, User.of_staff(staff), id, child_ids)
 }
 
 export mutation cancel(staff: Staff, edit db: State, edit tx: Tx, id: Text) {
   db.notices.put(id, Notice { ..unclosed(db, staff, id, tx.now), is_cancelled: true })
+  alerts.tell_guardians(
+    db,
+    edit tx,
+    :cancelled,
+    id,
+    access.children_on(db, User.of_staff(staff), id),
+  )
+}
+
+// Mails the guardians of the children who have no answer, and returns how many guardians that is.
+export mutation remind(staff: Staff, edit db: State, edit tx: Tx, id: Text) -> Int {
+  notice = unclosed(db, staff, id, tx.now)
+  if notice.phase(tx.now) is :past_deadline {
+    fail calls.invalid("Guardians can no longer answer. Move the deadline first.")
+  }
+
+  // Two receptionists may well have the same idea.
+  if notice.reminded_at is some(last) and tx.now - last < 10m {
+    fail calls.invalid("A reminder was sent less than ten minutes ago.")
+  }
+
+  user = User.of_staff(staff)
+  silent = access.children_on(db, user, id)
+    .filter(child_id => standing.of(access.thread(db, user, id, child_id)) is :silent)
+  db.notices.put(id, Notice { ..notice, reminded_at: tx.now })
+  alerts.tell_guardians(db, edit tx, :reminder, id, silent)
 }
 
 fn unclosed(db: State, staff: Staff, id: Str, now: Moment) -> Notice {
@@ -101,12 +129,13 @@ fn checked_deadline(deadline: Deadline, notice_day: Date, now: Moment) -> Moment
   due
 }
 
-fn add_recipients(edit db: State, user: User, notice_id: Str, child_ids: [Text]) {
+fn add_recipients(edit db: State, edit tx: Tx, user: User, notice_id: Str, child_ids: [Text]) {
   if child_ids.is_empty() {
     fail calls.invalid("Choose at least one child.", field: "child_ids")
   }
 
-  for child_id in child_ids {
+  added = child_ids.filter(child_id => not db.recipients.has((notice_id, child_id)))
+  for child_id in added {
     child = access.child(db, user, child_id)
     if child.has_left {
       fail calls.invalid(`{name} has left the school.`, field: "child_ids")
@@ -115,4 +144,6 @@ fn add_recipients(edit db: State, user: User, notice_id: Str, child_ids: [Text])
 
     db.recipients.put((notice_id, child_id), ())
   }
+
+  alerts.tell_guardians(db, edit tx, :sent, notice_id, added)
 }

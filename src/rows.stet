@@ -27,7 +27,12 @@ pub type ChoiceLabel = Text where it.char_count() <= 60, "Keep each choice to 60
 // What a notice says, which is fixed once it's sent. `day` is the day that it's about.
 pub data Wording { title: Title, body: Body, choices: List<ChoiceLabel>, day: time.Date }
 
-pub data Notice { wording: Wording, deadline: Moment, sent_at: Moment, is_cancelled: Bool = false }
+pub data Notice {
+  wording: Wording,
+  deadline: Moment,
+  reminded_at: Moment? = none,
+  is_cancelled: Bool = false,
+}
 
 pub type Phase = open | past_deadline | closed | cancelled
 

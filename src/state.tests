@@ -11,7 +11,7 @@ const wording = rows.Wording {
   day: time.date(Moment.epoch()),
 }
 
-const notice = Notice { wording, deadline: Moment.epoch() + 1h, sent_at: Moment.epoch() }
+const notice = Notice { wording, deadline: Moment.epoch() + 1h }
 
 fn entry_by(author_id: Str, act: Act, at: Moment = Moment.epoch()) -> Private<Entry> {
   Private("hana", Entry { author_id, at, act })

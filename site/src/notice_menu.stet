@@ -4,6 +4,7 @@ import icons { Icon }
 import messages
 import widgets/dialog
 import widgets/menus
+import widgets/toasts
 import ../../share/school_time
 import ../../src/children
 import ../../src/desk { Board }
@@ -14,6 +15,8 @@ import ./layout { Field }
 import ./words
 
 table Say                 | text: Literal? {
+  remind                  | `Remind those with no answer`
+  reminded(count: Int)    | `{count, plural, =0 {There was no guardian to mail.} one {Reminded # guardian.} other {Reminded # guardians.}}`
   change                  | `Change`
   move_deadline           | `Move the deadline`
   deadline_day            | `Reply by`
@@ -22,7 +25,7 @@ table Say                 | text: Literal? {
   add                     | `Add`
   cancel_notice           | `Cancel the notice`
   ask_cancel(title: Text) | `Cancel “{title}”?`
-  cancel_detail           | `Guardians will see that it's cancelled. This can't be undone.`
+  cancel_detail           | `Its guardians will be told by mail. This can't be undone.`
   keep                    | `Keep it`
 }
 
@@ -33,6 +36,16 @@ type Change = deadline | children
 pub view NoticeMenu(board: Board) {
   var change: Change? = none
 
+  if board.heading.phase is :open and board.tally.silent > 0 {
+    <button
+      on.click={
+        count = await Server.notices.remind(board.heading.id)
+        toasts.show(say(:reminded(count)))
+      }
+    >
+      <Icon name={icons.bell}/>{say(:remind)}
+    </button>
+  }
   <menus.Menu>
     view label() { {say(:change)} <Icon name={icons.chevron_down}/> }
     <menus.MenuItem on.click={@change = :deadline}>{say(:move_deadline)}</menus.MenuItem>
