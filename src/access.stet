@@ -2,9 +2,10 @@
 // user themselves.
 import calls
 import server/backend { User }
+import server/members { Member }
 import server/private_rows { Private }
 import ./roles { Role }
-import ./rows { Child, Entry, Notice, Relation }
+import ./rows { Child, Entry, Notice, Phone, Relation }
 import ./state { State }
 
 pub fn is_reception(user: User) -> Bool { user.role >= Role.reception.rank() }
@@ -34,7 +35,7 @@ pub fn guardians(db: State, user: User, child_id: Str) -> List<(Text, Relation)>
 }
 
 // Guardians may not be on speaking terms, so only reception sees another person's number.
-pub fn phone(db: State, user: User, person_id: Str) -> Text {
+pub fn phone(db: State, user: User, person_id: Str) -> Phone {
   claim result.is_empty() or user.role >= 1 or user.id == person_id
 
   if not is_reception(user) and user.id != person_id { return "" }
@@ -90,4 +91,13 @@ pub fn check_guardian(db: State, user: User, child_id: Str) {
   if not db.is_guardian(user.id, child_id) {
     fail calls.not_found("You aren't listed as this child's guardian. Please ask reception.")
   }
+}
+
+// Admins can change each other's roles, but nobody can change their own.
+pub fn may_change_account(user: User, member: Member) -> Bool {
+  member.role < user.role or (member.role == user.role and is_admin(user) and member.id != user.id)
+}
+
+pub fn may_edit_contact(user: User, member: Member) -> Bool {
+  is_reception(user) and (member.id == user.id or may_change_account(user, member))
 }

@@ -1,13 +1,16 @@
-// What staff and admins do to other people's accounts. Each can change those of a lower rank, and
-// admins can also demote or disable each other. Nobody can change their own, so an admin is always
-// left.
+// What reception and admins do to other people's accounts. Each can change those of a lower rank,
+// and admins can also demote or disable each other. Nobody can change their own, so an admin is
+// always left.
 //
 // Nothing here sets a password or an address, since whoever can do that can sign in as anyone, and
 // read what's private to them. People choose their own passwords, by a link that's mailed to them.
-import server/backend { After, Staff, Tx }
+import calls { Edit }
+import fields
+import server/backend { After, Staff, Tx, User }
 import server/members
 import server/password_reset
-import ./account
+import ./access
+import ./account { Contact }
 import ./account_mail
 import ./guardians
 import ./roles
@@ -29,25 +32,47 @@ pub fn add_first_admin() {
 
 pub data Person {
   key id: Text,
-  name: Text,
+  contact: Contact,
   email: Text,
   role: Role,
   is_invited: Bool,
   is_disabled: Bool,
+  may_edit: Bool,
   may_change: Bool,
 }
 
+pub Person is fields.Fields
+
 export query list(staff: Staff) -> List<Person> {
+  (db, user) = (database.state(), User.of_staff(staff))
   database.members().list().items.map(member => Person {
     id: member.id,
-    name: account.name_of(database.state(), member.id),
+    contact: account.contact_of(db, user, member.id),
     email: member.name,
     role: roles.with_rank(member.role),
     is_invited: member.invited,
     is_disabled: member.disabled,
-    may_change: member.role < staff.role
-      or (member.role == staff.role and staff.role >= Role.admin.rank() and member.id != staff.id),
+    may_edit: access.may_edit_contact(user, member),
+    may_change: access.may_change_account(user, member),
   })
+}
+
+export mutation update_contact(
+  staff: Staff,
+  edit db: State,
+  edit tx: Tx,
+  id: Text,
+  change: Edit<Contact>,
+) -> Contact {
+  user = User.of_staff(staff)
+  member = tx.members.get(id) else fail calls.not_found()
+  if not access.may_edit_contact(user, member) {
+    fail calls.forbidden("You aren't allowed to do that.")
+  }
+
+  contact = change.over(account.contact_of(db, user, id))
+  account.save_contact(edit db, id, contact)
+  contact
 }
 
 // Adds a member, and mails them a link. Until they've used it, inviting them again sends a new one.

@@ -1,10 +1,11 @@
-import test_tabs { open_tab }
+import test_tabs { css }
 import server/scenarios { TestClient, anonymous, checkpoint }
-import ./account { mailed_code, signed_in }
+import ./account { Contact, mailed_code, signed_in }
 import ./main { play }
 import ./people
 import ./reset
 import ./roles { Role }
+import ./school { open_school, own_row }
 
 // Returns someone whom the admin has invited, and their account's id.
 pub fn invited(name: Str, role: Role = :guardian) -> (TestClient, Text) {
@@ -19,27 +20,31 @@ pub fn id_of(staff: TestClient, name: Str) -> Text {
   copy (everyone.first_where(it => it.email == "{name}@example.com") else panic("not listed")).id
 }
 
-test "an admin invites someone as staff, demotes them, and disables them"
+test "an admin invites someone to reception, demotes them, and disables them"
     with scenarios, test_tabs {
   play(() => {
     (office, since) = (signed_in("admin").open_tab("/children"), checkpoint())
     office.click("People")
-    office.type("Their name", "ann")
-    office.type("Their email", "ann@example.com")
-    office.type("Their role", "reception")
-    office.click("Invite")
+    office.click("Invite a colleague")
+    office.type(css("[name=name]"), "ann")
+    office.type(css("[name=email]"), "ann@example.com")
+    office.click("Send invitation")
     anonymous().send(Server.reset.set_password(mailed_code("ann", since), "a-password"))
 
     ann = signed_in("ann")
     expect ann.send(Server.people.list()).size == 2
-    office.click("Make ann@example.com guardian")
+    office.click("Actions for ann@example.com")
+    office.click("Change role to Guardian")
+    office.click("Change")
     expect ann.send(Server.people.list()) fails e and e.kind is :forbidden
-    office.click("Disable ann@example.com")
+    office.click("Actions for ann@example.com")
+    office.click("Disable")
+    office.click(css("dialog button", text: "Disable"))
     expect ann.send(Server.people.list()) fails e and e.kind is :signed_out
   })
 }
 
-test "staff can't give a role, or change their equals or an admin" with scenarios {
+test "reception can't give a role, or change its equals or an admin" with scenarios {
   play(() => {
     ((ann, _), _) = (invited("ann", :reception), invited("bo", :reception))
     inviting = Server.people.invite("cy", "cy@example.com", :reception)
@@ -56,5 +61,51 @@ test "an admin can disable another, even the first, but not themselves" with sce
     ann.send(Server.people.set_disabled(id_of(ann, "admin"), true))
     expect first.send(Server.people.list()) fails e and e.kind is :signed_out
     expect ann.send(Server.people.set_disabled(ann_id, true)) fails e and e.kind is :forbidden
+  })
+}
+
+test "a guardian and reception both keep a phone number, which other guardians can't see"
+    with scenarios, test_tabs {
+  play(() => {
+    school = open_school()
+    fathers = school.ken.open_tab("/account")
+    expect fathers.value("Your phone number") == "090-2222-2222"
+    fathers.type("Your phone number", "080-4444-4444")
+    fathers.click("Save")
+
+    office = school.office.open_tab("/people")
+    expect office.texts(css(".phone")) == ["090-1111-1111", "080-4444-4444", "090-3333-3333"]
+    office.click("Actions for ken@example.com")
+    office.click("Edit name and phone")
+    office.type(css("dialog input:not([type=tel])"), "Kenichi")
+    office.click("Save")
+    seen_by_yuko = own_row(school.yuko, school.hana).row.guardians.map(it => "{it.name}:{it.phone}")
+    expect seen_by_yuko.sorted() == ["Kenichi:", "Yuko:090-1111-1111"]
+  })
+}
+
+test "reception can rename itself, but not a colleague or an admin" with scenarios {
+  play(() => {
+    ((ann, ann_id), _) = (invited("ann", :reception), invited("bo", :reception))
+    for person in ann.send(Server.people.list()) {
+      change = Edit.of(person.contact, Contact { name: "Anna", phone: "" })
+      is_refused = ann.send(Server.people.update_contact(person.id, change)) fails _
+      expect is_refused == (person.id != ann_id) and person.may_edit != is_refused
+    }
+  })
+}
+
+test "an invitation can be sent again or withdrawn" with scenarios, test_tabs {
+  play(() => {
+    (admin, first) = (signed_in("admin"), checkpoint())
+    admin.send(Server.people.invite("Ann", "ann@example.com", :guardian))
+    (old_code, office, second) =
+      (mailed_code("ann", first), admin.open_tab("/people"), checkpoint())
+    office.click("Actions for ann@example.com")
+    office.click("Send the invitation again")
+    expect mailed_code("ann", second) != old_code
+    office.click("Actions for ann@example.com")
+    office.click("Withdraw the invitation")
+    expect admin.send(Server.people.list()).size == 1
   })
 }

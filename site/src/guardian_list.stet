@@ -133,7 +133,10 @@ view PickForm(child_id: Text, on.close) {
   // Two families may share a name, so each option has the address too.
   live options = (@everyone else [])
     .filter(person => not person.is_disabled)
-    .map(person => combobox.Option { value: person.id, label: "{person.name} ({person.email})" })
+    .map(person => combobox.Option {
+      value: person.id,
+      label: "{person.contact.name} ({person.email})",
+    })
     .filter(option => text_search.contains(option.label, @typed))
 
   <form
