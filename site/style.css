@@ -11,7 +11,11 @@
 /* A second, quieter line under a name. */
 .under { display: block; color: var(--muted-foreground); font-weight: normal }
 
+.language { display: inline-flex; align-items: center; gap: .25rem; color: var(--muted-foreground); text-decoration: none }
+header .language { margin-inline-end: .75rem }
+
 /* Signing in */
+.porch > .language { display: flex; justify-content: center }
 .porch { max-width: 28rem; padding-block-start: 10vh }
 .sign-in { text-align: center }
 .sign-in form { text-align: start }

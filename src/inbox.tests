@@ -1,6 +1,7 @@
 import tasks
 import test_tabs { css }
 import server/scenarios { anonymous, becomes_true, kill, start, wait }
+import ./desk { deciding }
 import ./main { play }
 import ./notices { going_home, march }
 import ./people { invited }
@@ -172,5 +173,23 @@ test "a guardian's choices fit on a phone" with test_tabs {
     tab.resize(360, 740)
     expect not tab.overflows_horizontally(css("html"))
       and not tab.overflows_horizontally(css(".letter"))
+  })
+}
+
+test "a guardian can answer in Japanese, and is refused in Japanese" with test_tabs {
+  play(() => {
+    school = open_school()
+    tab = school.ken.open_tab("/")
+    tab.click("日本語")
+    expect tab.texts(css("h1")) == ["お知らせ"] and tab.texts(css(".own-row .badge")) == ["未回答"]
+
+    tab.set_network(:late_request(2s))
+    tab.click("Hana：Collected")
+    school.office.send(deciding(school, school.hana, walks))
+    expect becomes_true(
+      10s,
+      () => tab.has_text(css("body"), "表示した後に新しい記録がありました。"),
+    )
+    expect tab.texts(css(".own-row .badge")) == ["Walks home"]
   })
 }

@@ -1,8 +1,9 @@
 // The page. Each screen is a view with an address. To add one, write it in a file of its own and
 // import that file here.
 import calls { CallError }
+import messages
 import site
-import ./layout { Layout }
+import ./layout { LanguageLink, Layout }
 import ./account_screen
 import ./board_screen
 import ./children_screen
@@ -12,6 +13,12 @@ import ./inbox_screen
 import ./people_screen
 import ./reset_screens
 import ./sign_in { SignInForm }
+
+table Say | text: Literal? {
+  back    | `Back to the notices`
+}
+
+Say is translated
 
 // The page's settings, which an ordinary app leaves as they are.
 const config = site.Config {}
@@ -25,7 +32,8 @@ view ErrorPage(error: CallError) at else in Layout {
       <SignInForm/>
     } else {
       <h1>{error.message}</h1>
-      <a href="/">"Back to the notices"</a>
+      <a href="/">{say(:back)}</a>
     }
+    <LanguageLink/>
   </main>
 }

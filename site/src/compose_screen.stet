@@ -75,6 +75,7 @@ view ComposeScreen() at "/desk/new" in Shell {
   <form
     class="compose"
     on.submit={
+      // allow(unchecked-edit): The fields start from a template, and this only adds a notice.
       id = await Server.notices.send(form)
       router.push("/desk/notices/{id}")
     }

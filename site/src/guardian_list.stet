@@ -141,6 +141,7 @@ view PickForm(child_id: Text, on.close) {
 
   <form
     on.submit={
+      // allow(unchecked-edit): The form starts blank, and shows nothing that it replaces.
       await Server.guardians.add(child_id, form)
       on.close()
     }

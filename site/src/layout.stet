@@ -1,6 +1,7 @@
 // What goes around the screens.
 import avatar { Avatar }
 import icons { Icon }
+import locale
 import messages
 import router
 import widgets/dialog
@@ -35,7 +36,9 @@ pub view Layout(children: view()) {
 }
 
 // Goes around the screens that need no account.
-pub view Porch(children: view()) in Layout { <main class="flow porch">children()</main> }
+pub view Porch(children: view()) in Layout {
+  <main class="flow porch">children() <LanguageLink/></main>
+}
 
 // Goes around the screens that need an account.
 pub view Shell(children: view()) in Layout {
@@ -65,10 +68,21 @@ pub view Shell(children: view()) in Layout {
           <Icon name={icons.circle_user}/>{say(:account)}
         </a>
       </nav>
-      <div class="row"><Avatar name={@me.name}/><span class="wide-only">{@me.name}</span></div>
+      <div class="row">
+        <LanguageLink/><Avatar name={@me.name}/><span class="wide-only">{@me.name}</span>
+      </div>
     </header>
     <main class="flow">children()</main>
   </div>
+}
+
+// Each language's name is written in that language, for someone who can't read the other.
+pub view LanguageLink() {
+  if locale.language().starts_with("ja") {
+    <a class="language" href="?lang=en" lang="en"><Icon name={icons.languages}/>"English"</a>
+  } else {
+    <a class="language" href="?lang=ja" lang="ja"><Icon name={icons.languages}/>"日本語"</a>
+  }
 }
 
 fn current(section: Str) -> Literal? {

@@ -107,6 +107,7 @@ view AddChildrenDialog(board: Board, on.close) {
   <dialog.Dialog aria-label={say(:add_children)} on.close={on.close()}>
     <form
       on.submit={
+        // allow(unchecked-edit): The form starts blank, and only adds children.
         await Server.notices.add_children(board.heading.id, form)
         on.close()
       }
