@@ -59,6 +59,15 @@ pub fn own_children_on(db: State, user: User, notice_id: Str) -> List<Text> {
 
 // A guardian can't tell a notice for other families from one that doesn't exist.
 pub fn notice(db: State, user: User, id: Str) -> Notice {
+  claim if succeeds and user.role < 1 {
+    any child_id: Text {
+      db.guardians.row((child_id, user.id)) is not none
+        and db.recipients.row((id, child_id)) is not none
+    }
+  }
+
+  claim if succeeds { db.notices.row(id) == result }
+
   if not is_reception(user) and own_children_on(db, user, id).is_empty() { fail calls.not_found() }
   db.notices.get(id) else fail calls.not_found()
 }
@@ -75,6 +84,8 @@ pub fn own_notices(db: State, user: User) -> Set<Text> {
 
 // Every entry about a child on a notice, oldest first.
 pub fn thread(db: State, user: User, notice_id: Str, child_id: Str) -> List<Entry> {
+  claim if succeeds { db.recipients.row((notice_id, child_id)) is not none }
+
   _ = child(db, user, child_id)
   if not db.recipients.has((notice_id, child_id)) { fail calls.not_found() }
   var entries = List<Entry>()

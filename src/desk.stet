@@ -66,20 +66,20 @@ export mutation decide(
     fail calls.invalid("They're no longer this child's guardian.", field: "spoke_with")
   }
 
-  db.record(edit tx, notice_id, child_id, :decided(Decision { choice, spoke_with, note }))
+  db.record(tx, notice_id, child_id, :decided(Decision { choice, spoke_with, note }))
   alerts.tell_guardians(db, edit tx, :decided, notice_id, [child_id])
 }
 
 export mutation reply(staff: Staff, edit db: State, edit tx: Tx, seen: Seen<Basis>, text: Message) {
   _ = notice_to_act_on(db, staff, seen, tx.now)
   Basis { notice_id, child_id, .. } = seen.value
-  db.record(edit tx, notice_id, child_id, :replied(text))
+  db.record(tx, notice_id, child_id, :replied(text))
   alerts.tell_guardians(db, edit tx, :replied, notice_id, [child_id])
 }
 
 export mutation mark_read(staff: Staff, edit db: State, edit tx: Tx, seen: Seen<Basis>) {
   _ = notice_to_act_on(db, staff, seen, tx.now)
-  db.record(edit tx, seen.value.notice_id, seen.value.child_id, :read)
+  db.record(tx, seen.value.notice_id, seen.value.child_id, :read)
 }
 
 // Reception's revision is the size of the child's history, so anything that comes in during a call

@@ -3,10 +3,11 @@ import calls
 import server/backend { After, Staff, Tx, User }
 import server/members
 import server/password_reset
+import server/private_rows { Private }
 import ./access
 import ./account
 import ./account_mail
-import ./rows { Name, Phone, Relation }
+import ./rows { Entry, Name, Phone, Relation }
 import ./standing
 import ./state { database, State }
 
@@ -79,27 +80,60 @@ Invitation is backend.Change {
 }
 
 export mutation remove(staff: Staff, edit db: State, edit tx: Tx, child_id: Text, person_id: Text) {
-  end_guardianship(edit db, edit tx, staff, child_id, person_id)
-}
-
-// For someone whose account is being disabled or removed.
-pub fn remove_from_every_child(edit db: State, edit tx: Tx, staff: Staff, person_id: Str) {
-  for child_id in db.children_of(person_id) {
-    end_guardianship(edit db, edit tx, staff, child_id, person_id)
-  }
+  end_guardianships(edit db, tx, staff, person_id, [child_id])
 }
 
 // A child mustn't be handed over on the word of someone who is no longer their guardian. So this
 // withdraws that person's answers too, wherever they still matter.
-fn end_guardianship(edit db: State, edit tx: Tx, staff: Staff, child_id: Str, person_id: Str) {
-  user = User.of_staff(staff)
-  for notice_id in db.notices_about(child_id) {
-    if access.notice(db, user, notice_id).phase(tx.now) is :closed | :cancelled { continue }
-    answers = standing.current_answers(access.thread(db, user, notice_id, child_id))
-    if answers.any(answer => answer.guardian_id == person_id) {
-      db.record(edit tx, notice_id, child_id, :withdrew(person_id))
+pub fn end_guardianships(edit db: State, tx: Tx, staff: Staff, person_id: Str, child_ids: [Text]) {
+  answered = answered_by(db, User.of_staff(staff), person_id, child_ids, tx.now)
+  for (notice_id, child_id) in answered {
+    // The proofs of `State.rules` need to know that this only adds withdrawals, to those threads.
+    invariant every key: (Text, Text, Int) {
+      identical(db.entries.row(key), (old db).entries.row(key))
+        or ((old db).entries.row(key) is none
+          and answered.has((key.0, key.1))
+          and identical(
+            db.entries.row(key),
+            some(Private(key.1, Entry {
+              author_id: tx.user_id,
+              at: tx.now,
+              act: :withdrew(person_id),
+            })),
+          ))
+    }
+
+    db.record(tx, notice_id, child_id, :withdrew(person_id))
+  }
+
+  for child_id in child_ids { db.guardians.remove((child_id, person_id)) }
+}
+
+// The notice and the child for each of a guardian's current answers, unless that notice is closed.
+fn answered_by(
+  db: State,
+  user: User,
+  person_id: Str,
+  child_ids: [Text],
+  now: Moment,
+) -> List<(Text, Text)> {
+  claim if succeeds {
+    every ids in result {
+      db.recipients.row(ids) is not none
+        and db.notices.row(ids.0)?.phase(now) is some(:open | :past_deadline)
     }
   }
 
-  db.guardians.remove((child_id, person_id))
+  var found = List<(Text, Text)>()
+  for child_id in child_ids {
+    for notice_id in db.notices_about(child_id) {
+      if access.notice(db, user, notice_id).phase(now) is :closed | :cancelled { continue }
+      answers = standing.current_answers(access.thread(db, user, notice_id, child_id))
+      if answers.any(answer => answer.guardian_id == person_id) {
+        found.push((notice_id, child_id))
+      }
+    }
+  }
+
+  found
 }

@@ -75,7 +75,7 @@ export mutation answer(user: User, edit db: State, edit tx: Tx, seen: Seen<Basis
   )
 
   if is_repeat(user.id, thread, choice) { return }
-  db.record(edit tx, notice_id, child_id, :answered(choice))
+  db.record(tx, notice_id, child_id, :answered(choice))
 
   // The other guardians may think that it's settled, and not look again.
   is_unsettled = standing.of(access.thread(db, user, notice_id, child_id)) is :unsettled
@@ -112,5 +112,5 @@ export mutation write(
   access.check_guardian(db, user, child_id)
   _ = access.thread(db, user, notice_id, child_id)
   access.notice(db, user, notice_id).check_not_closed(tx.now)
-  db.record(edit tx, notice_id, child_id, :wrote(text))
+  db.record(tx, notice_id, child_id, :wrote(text))
 }

@@ -136,6 +136,12 @@ fn add_recipients(edit db: State, edit tx: Tx, user: User, notice_id: Str, child
 
   added = child_ids.filter(child_id => not db.recipients.has((notice_id, child_id)))
   for child_id in added {
+    // The proofs of `State.rules` need to know that this only adds rows, to this notice.
+    invariant every ids: (Text, Text) {
+      db.recipients.row(ids) == (old db).recipients.row(ids)
+        or ((old db).recipients.row(ids) is none and ids.0 == notice_id)
+    }
+
     child = access.child(db, user, child_id)
     if child.has_left {
       fail calls.invalid(`{name} has left the school.`, field: "child_ids")

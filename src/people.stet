@@ -97,7 +97,7 @@ Invitation is backend.Change {
 // Removes someone who hasn't accepted, which ends their link and frees their address.
 export mutation withdraw(staff: Staff, edit db: State, edit tx: Tx, id: Text) {
   members.withdraw_invitation(edit tx, id, members.as_staff(staff), database)
-  guardians.remove_from_every_child(edit db, edit tx, staff, id)
+  guardians.end_guardianships(edit db, tx, staff, id, db.children_of(id))
   db.names.remove(id)
   db.phones.remove(id)
 }
@@ -117,7 +117,7 @@ export mutation set_disabled(
 ) {
   if is_disabled {
     members.disable(edit tx, id, members.as_staff(staff), database)
-    guardians.remove_from_every_child(edit db, edit tx, staff, id)
+    guardians.end_guardianships(edit db, tx, staff, id, db.children_of(id))
   } else {
     members.enable(edit tx, id, members.as_staff(staff), database)
   }

@@ -5,6 +5,7 @@ import server/members
 import server/private_rows { Private }
 import server/saved_state
 import server/store
+import ./change_rules
 import ./roles { Role }
 import ./rows { Act, Child, Entry, Name, Notice, Phone, Relation }
 
@@ -41,16 +42,20 @@ pub type State {
   // The children that each notice concerns, by notice and child.
   pub recipients: store.Table<(Text, Text), (), store.InMemory, RecipientIndexes> = store.Table(),
 
-  // By notice, child and id, which keeps each thread together and in order.
-  pub entries: store.Table<(Text, Text, Text), Private<Entry>> = store.Table(),
+  // By notice, child and position, which keeps each thread together and in order.
+  pub entries: store.Table<(Text, Text, Int), Private<Entry>> = store.Table(),
 }
 
-pub fn State.record(edit self, edit tx: saved_state.Tx, notice_id: Str, child_id: Str, act: Act) {
+pub fn State.record(edit self, tx: saved_state.Tx, notice_id: Str, child_id: Str, act: Act) {
   entry = Entry { author_id: tx.user_id, at: tx.now, act }
-  @entries.insert((notice_id, child_id, tx.new_id()), Private(child_id, entry))
+  position = @entries.count_under((notice_id, child_id))
+  @entries.insert((notice_id, child_id, position), Private(child_id, entry))
 }
 
 pub fn State.is_guardian(self, user_id: Str, child_id: Str) -> Bool {
+  // The rules and the code both call this, so only this claim would notice a mistake in it.
+  claim result == (@guardians.row((child_id, user_id)) is not none)
+
   @guardians.has((child_id, user_id))
 }
 
@@ -81,95 +86,83 @@ pub State is saved_state.Stored {
   staff_role = Role.reception.rank()  // The lowest rank for an export that takes `Staff`.
 
   // This runs after every change, whichever mutation or job made it. If a rule is broken, nothing
-  // is saved. state.tests breaks each of them on purpose.
+  // is saved. `stet prove` shows that none can be, and state.tests breaks each one on purpose.
   fn rules(before: State, after: State, edit tx: saved_state.Tx) {
-    State { names, phones, children, guardians, notices, recipients, entries } = after
-    is_reception = tx.role >= Role.reception.rank()
+    // A new table won't compile until it's listed here, as a reminder to give it a rule.
+    State {
+      names: _,
+      phones: _,
+      children: _,
+      guardians: _,
+      notices: _,
+      recipients: _,
+      entries: _,
+    } = after
 
-    only_own_contact = names.all_changes(before.names, (id, _, _) => id == tx.user_id)
-      and phones.all_changes(before.phones, (id, _, _) => id == tx.user_id)
-    tx.guard_rule(
+    kept_contacts = tx.keeps_rule(
       "only reception can set someone else's name or phone",
-      is_reception or only_own_contact,
+      change_rules.contacts_are_own(before, after, tx),
     )
+    proved require kept_contacts
 
-    same_roster = children.all_changes(before.children, (_, _, _) => false)
-      and guardians.all_changes(before.guardians, (_, _, _) => false)
-    tx.guard_rule("only reception keeps the roster", is_reception or same_roster)
-
-    own_rows = children.all_changes(before.children, (id, _, child) => child?.owner == id)
-    tx.guard_rule("a child's row is their own, and is never removed", own_rows)
-
-    same_notices = notices.all_changes(before.notices, (_, _, _) => false)
-      and recipients.all_changes(before.recipients, (_, _, _) => false)
-    tx.guard_rule("only reception sends notices", is_reception or same_notices)
-
-    same_words = notices.all_changes(before.notices, (_, old_notice, new_notice) => {
-      old_notice is none or old_notice?.wording == new_notice?.wording
-    })
-
-    tx.guard_rule("a notice's words and choices never change", same_words)
-    tx.guard_rule(
-      "no child is taken off a notice",
-      recipients.all_old_rows(before.recipients, _ => false),
+    kept_roster = tx.keeps_rule(
+      "only reception keeps the roster",
+      change_rules.reception_keeps_roster(before, after, tx),
     )
+    proved require kept_roster
 
-    only_unclosed = notices.all_old_rows(
-      before.notices,
-      notice => notice.phase(tx.now) is :open | :past_deadline,
+    kept_owners = tx.keeps_rule(
+      "a child's row is their own, and is never removed",
+      change_rules.children_own_their_rows(before, after),
     )
-      and recipients.all_changes(before.recipients, ((id, _), _, _) => {
-        before.notices.get(id)?.phase(tx.now) is not some(:closed | :cancelled)
-      })
+    proved require kept_owners
 
-    tx.guard_rule("a closed notice isn't reopened or added to", only_unclosed)
+    kept_senders = tx.keeps_rule(
+      "only reception sends notices",
+      change_rules.reception_sends_notices(before, after, tx),
+    )
+    proved require kept_senders
 
-    tx.guard_rule(
+    kept_wording = tx.keeps_rule(
+      "a notice's words and choices never change, and no child is taken off it",
+      change_rules.notices_are_fixed(before, after),
+    )
+    proved require kept_wording
+
+    kept_closed = tx.keeps_rule(
+      "a closed notice isn't reopened or added to",
+      change_rules.closed_notices_stay(before, after, tx),
+    )
+    proved require kept_closed
+
+    kept_history = tx.keeps_rule(
       "an entry is never edited or removed",
-      entries.all_old_rows(before.entries, _ => false),
+      change_rules.entries_are_fixed(before, after),
     )
+    proved require kept_history
 
-    is_signed = all_new_entries(before, after, (_, _, entry) => {
-      entry.author_id == tx.user_id and entry.at == tx.now
-    })
+    kept_signatures = tx.keeps_rule(
+      "an entry has its true author and time",
+      change_rules.entries_are_signed(before, after, tx),
+    )
+    proved require kept_signatures
 
-    tx.guard_rule("an entry has its true author and time", is_signed)
-
-    is_entitled = all_new_entries(before, after, (_, child_id, entry) => match entry.act {
-      :answered(_) | :wrote(_) => before.is_guardian(tx.user_id, child_id)
-      :decided(_) | :replied(_) | :read | :withdrew(_) => is_reception
-    })
-
-    tx.guard_rule(
+    kept_authors = tx.keeps_rule(
       "only a child's guardian answers or writes, and only reception does the rest",
-      is_entitled,
+      change_rules.authors_are_entitled(before, after, tx),
     )
+    proved require kept_authors
 
-    is_offered = all_new_entries(before, after, (notice_id, child_id, entry) => {
-      notice = notices.get(notice_id) else return false
-      recipients.has((notice_id, child_id)) and match entry.act {
-        :answered(choice) => 0 <= choice < notice.wording.choices.size
-        :decided(decision) => 0 <= decision.choice < notice.wording.choices.size
-        else => true
-      }
-    })
+    kept_choices = tx.keeps_rule(
+      "an entry is for a child and a choice that the notice has",
+      change_rules.entries_fit_their_notice(before, after),
+    )
+    proved require kept_choices
 
-    tx.guard_rule("an entry is for a child and a choice that the notice has", is_offered)
-
-    is_in_time = all_new_entries(before, after, (notice_id, _, entry) => {
-      phase = before.notices.get(notice_id)?.phase(tx.now)
-      phase == :open or (phase == :past_deadline and entry.act is not :answered(_))
-    })
-
-    tx.guard_rule("answers stop at the deadline, and everything stops once it's closed", is_in_time)
+    kept_deadlines = tx.keeps_rule(
+      "answers stop at the deadline, and everything stops once it's closed",
+      change_rules.entries_are_in_time(before, after, tx),
+    )
+    proved require kept_deadlines
   }
-}
-
-// Whether each entry that has been saved belongs to the child in its key, and passes `rule`. That's
-// given the notice's id, the child's id and the entry.
-fn all_new_entries(before: State, after: State, rule: fn(Text, Text, Entry) -> Bool) -> Bool {
-  after.entries.all_changes(before.entries, ((notice_id, child_id, _), _, stored) => {
-    added = stored else return true
-    added.read(private_rows.read_as(child_id)) is some(entry) and rule(notice_id, child_id, entry)
-  })
 }

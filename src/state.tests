@@ -24,7 +24,7 @@ fn sample_state() -> State {
   sample.notices.insert("tonight", notice)
   sample.recipients.insert(("tonight", "hana"), ())
   for id in ["mom", "dad"] { sample.guardians.insert(("hana", id), :other) }
-  sample.entries.insert(("tonight", "hana", "1"), entry_by("mom", :answered(0)))
+  sample.entries.insert(("tonight", "hana", 0), entry_by("mom", :answered(0)))
   sample
 }
 
@@ -73,7 +73,7 @@ test "a notice's words and choices never change, and no child is taken off it" {
   expect not is_allowed("desk", db => db.recipients.remove(("tonight", "hana")))
 }
 
-const next_key: (Text, Text, Text) = ("tonight", "hana", "2")
+const next_key: (Text, Text, Int) = ("tonight", "hana", 1)
 
 fn may_record(user_id: Str, act: Act, after: Duration = 0s) -> Bool {
   now = Moment.epoch() + after
@@ -85,7 +85,7 @@ fn decision(choice: Int) -> Act {
 }
 
 test "an entry is never edited or removed" {
-  key: (Text, Text, Text) = ("tonight", "hana", "1")
+  key: (Text, Text, Int) = ("tonight", "hana", 0)
   user_id = each("mom", "dad", "desk")
   expect not is_allowed(user_id, db => db.entries.put(key, entry_by(user_id, :answered(1))))
   expect not is_allowed(user_id, db => db.entries.remove(key))
@@ -109,7 +109,7 @@ test "an entry is for a child and a choice that the notice has" {
   choice = each(-1, 2)
   expect not may_record("dad", :answered(choice)) and not may_record("desk", decision(choice))
   for_ren = Private("ren", Entry { author_id: "desk", at: Moment.epoch(), act: decision(0) })
-  expect not is_allowed("desk", db => db.entries.put(("tonight", "ren", "2"), for_ren))
+  expect not is_allowed("desk", db => db.entries.put(("tonight", "ren", 0), for_ren))
   expect not is_allowed("desk", db => db.entries.put(next_key, for_ren))
 }
 

@@ -1,0 +1,103 @@
+// What each rule in `State.rules` tests. Each function is given the State before a change and after
+// it, and returns whether that change is allowed.
+import server/private_rows
+import server/saved_state { Tx }
+import ./roles { Role }
+import ./rows { Entry }
+import ./state { State }
+
+fn is_reception(tx: Tx) -> Bool { tx.role >= Role.reception.rank() }
+
+// ## The roster
+
+pub fn contacts_are_own(before: State, after: State, tx: Tx) -> Bool {
+  is_reception(tx)
+    or (after.names.all_changes(before.names, (id, _, _) => id == tx.user_id)
+      and after.phones.all_changes(before.phones, (id, _, _) => id == tx.user_id))
+}
+
+pub fn reception_keeps_roster(before: State, after: State, tx: Tx) -> Bool {
+  is_reception(tx)
+    or (after.children.all_changes(before.children, (_, _, _) => false)
+      and after.guardians.all_changes(before.guardians, (_, _, _) => false))
+}
+
+pub fn children_own_their_rows(before: State, after: State) -> Bool {
+  after.children.all_changes(before.children, (id, _, child) => child?.owner == id)
+}
+
+// ## Notices
+
+pub fn reception_sends_notices(before: State, after: State, tx: Tx) -> Bool {
+  is_reception(tx)
+    or (after.notices.all_changes(before.notices, (_, _, _) => false)
+      and after.recipients.all_changes(before.recipients, (_, _, _) => false))
+}
+
+pub fn notices_are_fixed(before: State, after: State) -> Bool {
+  same_words = after.notices.all_changes(before.notices, (_, old_notice, new_notice) => {
+    old_notice is none or old_notice?.wording == new_notice?.wording
+  })
+
+  same_words and after.recipients.all_old_rows(before.recipients, _ => false)
+}
+
+pub fn closed_notices_stay(before: State, after: State, tx: Tx) -> Bool {
+  none_changed = after.notices.all_old_rows(before.notices, notice => {
+    notice.phase(tx.now) is :open | :past_deadline
+  })
+
+  none_added_to = after.recipients.all_changes(before.recipients, ((id, _), _, _) => {
+    before.notices.get(id)?.phase(tx.now) is not some(:closed | :cancelled)
+  })
+
+  none_changed and none_added_to
+}
+
+// ## Entries
+
+pub fn entries_are_fixed(before: State, after: State) -> Bool {
+  after.entries.all_old_rows(before.entries, _ => false)
+}
+
+pub fn entries_are_signed(before: State, after: State, tx: Tx) -> Bool {
+  all_new_entries(
+    before,
+    after,
+    (_, _, entry) => entry.author_id == tx.user_id and entry.at == tx.now,
+  )
+}
+
+pub fn authors_are_entitled(before: State, after: State, tx: Tx) -> Bool {
+  all_new_entries(before, after, (_, child_id, entry) => match entry.act {
+    :answered(_) | :wrote(_) => before.is_guardian(tx.user_id, child_id)
+    :decided(_) | :replied(_) | :read | :withdrew(_) => is_reception(tx)
+  })
+}
+
+pub fn entries_fit_their_notice(before: State, after: State) -> Bool {
+  all_new_entries(before, after, (notice_id, child_id, entry) => {
+    notice = after.notices.get(notice_id) else return false
+    after.recipients.has((notice_id, child_id)) and match entry.act {
+      :answered(choice) => 0 <= choice < notice.wording.choices.size
+      :decided(decision) => 0 <= decision.choice < notice.wording.choices.size
+      else => true
+    }
+  })
+}
+
+pub fn entries_are_in_time(before: State, after: State, tx: Tx) -> Bool {
+  all_new_entries(before, after, (notice_id, _, entry) => {
+    phase = before.notices.get(notice_id)?.phase(tx.now)
+    phase == :open or (phase == :past_deadline and entry.act is not :answered(_))
+  })
+}
+
+// Whether each entry that has been saved belongs to the child in its key, and passes `rule`. That's
+// given the notice's id, the child's id and the entry.
+fn all_new_entries(before: State, after: State, rule: fn(Text, Text, Entry) -> Bool) -> Bool {
+  after.entries.all_changes(before.entries, ((notice_id, child_id, _), _, stored) => {
+    added = stored else return true
+    added.read(private_rows.read_as(child_id)) is some(entry) and rule(notice_id, child_id, entry)
+  })
+}
