@@ -1,36 +1,92 @@
+import calls { Edit, Seen }
 import server/access_test { Customer }
-import server/scenarios { TestClient, anonymous }
+import server/scenarios { TestClient, anonymous, wait }
 import server/two_worlds
+import ../share/school_time
 import ./account { signed_in }
 import ./children { enroll }
-import ./guardians { new_guardian }
+import ./desk { deciding }
+import ./guardians { Newcomer, new_guardian }
 import ./main { play }
-import ./notices { going_home }
+import ./notices { NewNotice, going_home, march }
 import ./people { invited }
 import ./rows { Name }
-import ./school { says, walks }
+import ./school { School, answering, collected, open_school, says, walks }
+import ./shown { Basis }
+import ./inbox
 
-// This fails if a user can see or change what's another's, or use what's only for staff. It finds
-// each export by itself.
+// This fails if a user can see or change what's another's, or use what's only for reception. It
+// finds each export by itself.
 test "each route keeps users apart" with scenarios {
   set_time_limit(5m)
   access_test.run(play, set_up_users, [:shared("/_calls/reset/*")])
 }
 
-// The test above lets a `:shared` route send anything. This one plays a scene twice, changing only
-// a secret, and fails if any route then sends an outsider something different. Copy it for each
-// thing that your app hides, such as a private title or a bid.
-test "only staff can tell what a member's email address is" with scenarios {
+// Each of these plays a scene twice, changing only a secret, and fails if any route then sends an
+// outsider something different.
+
+test "nobody learns what's said about a child who isn't theirs, even a sibling" with scenarios {
   set_time_limit(5m)
   two_worlds.run(play, worlds => {
-    (admin, (bo, _)) = (signed_in("admin"), invited("bo"))
-    _ = worlds.secretly_either(
-      owner: admin,
-      outsiders: [bo, anonymous()],
-      () => admin.post_call(Server.people.invite("Ann", "ann@example.com", :guardian)),
-      () => admin.post_call(Server.people.invite("Ann", "amy@example.com", :guardian)),
-    )
+    school = open_school()
+    outsiders = [school.ken, school.emi, anonymous()]
+    for_ren = answering(school.yuko, school.ren, walks)
+    _ = worlds.secretly(owner: school.yuko, outsiders: outsiders, () => {
+      school.yuko.send(for_ren)
+      school.office.send(deciding(school, school.ren, collected))
+      school.yuko.post_call(Server.inbox.write(school.notice, school.ren, "He has a cold."))
+    })
+
+    for outsider in outsiders {
+      expect outsider.send(for_ren) fails _
+      try_desk_calls(outsider, school)
+    }
   })
+}
+
+test "nobody learns of a notice for other families" with scenarios {
+  set_time_limit(5m)
+  two_worlds.run(play, worlds => {
+    school = open_school()
+    _ = worlds.secretly(owner: school.emi, outsiders: [school.ken], () => {
+      school.office.post_call(Server.notices.send(going_home([school.sora], march(2))))
+    })
+
+    try_desk_calls(school.ken, school)
+  })
+}
+
+test "a guardian can't learn the other's phone number or email address" with scenarios {
+  set_time_limit(5m)
+  two_worlds.run(play, worlds => {
+    school = open_school()
+    gran = Newcomer {
+      name: "Gran",
+      email: "gran@example.com",
+      phone: "03-1111",
+      relation: :grandparent,
+    }
+
+    other_gran = Newcomer { ..gran, email: "nana@example.com", phone: "03-2222" }
+    _ = worlds.secretly_either(
+      owner: school.office,
+      outsiders: [school.ken, anonymous()],
+      () => school.office.post_call(Server.guardians.invite(school.hana, gran)),
+      () => school.office.post_call(Server.guardians.invite(school.hana, other_gran)),
+    )
+
+    for outsider in [school.ken, anonymous()] { try_desk_calls(outsider, school) }
+  })
+}
+
+// two_worlds can't make up the arguments for these.
+fn try_desk_calls(outsider: TestClient, school: School) {
+  notice = going_home([school.ren])
+  expect outsider.send(Server.notices.send(notice)) fails _
+  same_deadline = Edit.of(notice.deadline, notice.deadline)
+  expect outsider.send(Server.notices.move_deadline(school.notice, same_deadline)) fails _
+  basis = Basis { notice_id: school.notice, child_id: school.ren, revision: 0 }
+  expect outsider.send(Server.desk.decide(Seen.of(basis), walks, none, "")) fails _
 }
 
 // List what a lower role may use after `except`, so that a route that's added later is refused too.
@@ -43,12 +99,11 @@ const only_for_admins = """
 // prints a line to add here, and a release waits for that.
 fn set_up_users(name: Str) -> Customer {
   (signed_out, admin) = (invited("old-{name}").0, signed_in("admin"))
-  people = set_up_family(admin, name)
   expect signed_out.post("/_calls/sign_out", "").status() == 204
   ((clerk, _), (leaver, leaver_id)) =
     (invited("clerk-{name}", :reception), invited("left-{name}", :reception))
   Customer {
-    people,
+    people: set_up_family(admin, name),
     staff: [copy admin, copy clerk],  // They may see every user's data.
     staff_only: [
       "/_calls/people/*", "/_calls/children/*", "/_calls/guardians/*", "/_calls/notices/*",
@@ -59,17 +114,19 @@ fn set_up_users(name: Str) -> Customer {
   }
 }
 
-// Returns the guardians of a child who is on a notice, which one of them has answered.
+// Returns the guardians of two children, who are on a closed notice and on an open one.
 fn set_up_family(office: TestClient, name: Str) -> List<TestClient> {
-  child_id = enroll(office, named("child-{name}"), "Grade 5")
-  (mother, _) = new_guardian(office, child_id, named(name), :mother)
-  (father, _) = new_guardian(office, child_id, named("father-{name}"), :father)
-  _ = office.send(Server.notices.send(notices.NewNotice {
-    ..going_home([child_id]),
-    title: named("for-{name}"),
-  }))
+  child_ids = ["child", "sibling"].map(kind => enroll(office, named("{kind}-{name}"), "Grade 5"))
+  (mother, _) = new_guardian(office, child_ids[0], named(name), :mother)
+  (father, _) = new_guardian(office, child_ids[0], named("father-{name}"), :father)
+  for day in [school_time.date(Clock.now()), march(20)] {
+    notice = NewNotice { ..going_home(child_ids, day), title: named("for-{name}") }
+    id = office.send(Server.notices.send(notice))
+    mother.send(Server.inbox.write(id, child_ids[0], named("from-{name}")))
+  }
 
-  says(mother, child_id, walks)
+  wait(24h)
+  says(mother, child_ids[0], walks)
   [mother, father]
 }
 

@@ -209,3 +209,16 @@ test "an answer that comes during the call stops the decision once" with test_ta
     expect desk_row(school, school.hana).standing == :decided(walks)
   })
 }
+
+test "no screen breaks under random presses" with test_tabs {
+  set_time_limit(2m)
+  play(() => {
+    school = divided_school()
+    (person, path) = each(
+      (school.yuko, "/"),
+      (school.office, "/desk/notices/{school.notice}"),
+      (school.office, "/desk/new"),
+    )
+    person.open_tab(path).run_random_steps(40)
+  })
+}
