@@ -18,6 +18,7 @@ header .language { margin-inline-end: .75rem }
 .porch > .language { display: flex; justify-content: center }
 .porch { max-width: 28rem; padding-block-start: 10vh }
 .sign-in { text-align: center }
+.sign-in form .primary { width: 100% }
 .sign-in form { text-align: start }
 .emblem {
   display: inline-grid; place-items: center; justify-self: center;
@@ -41,6 +42,7 @@ header .language { margin-inline-end: .75rem }
 .when > span { display: inline-flex; align-items: center; gap: .3rem }
 .notice-top { display: grid; gap: .5rem; overflow-wrap: anywhere }
 .compose { max-width: none }
+.multi-select { max-height: 14rem; overflow-y: auto }
 .compose > footer { align-items: center }
 
 /* These space what's in them by a gap, in place of the look's margins. */
@@ -130,6 +132,8 @@ header .language { margin-inline-end: .75rem }
 .by-choice { display: grid; gap: .125rem; flex: 0 1 16rem; align-self: center }
 .by-choice > span { display: flex; justify-content: space-between; gap: 1rem }
 .answer { display: block }
+td .badge { white-space: normal }
+td :is(a, span) + .badge { margin-inline-start: .5rem }
 td .row-link { font-weight: 600 }
 .child-sheet[open] { display: grid; align-content: start; gap: 1.25rem; width: min(34rem, 100vw) }
 .child-sheet > section { display: grid; gap: .5rem }

@@ -3,6 +3,7 @@ import test_tabs { BrowserTab, open_tab }
 import server/scenarios { Checkpoint, TestClient, anonymous, as_user, becomes_true, last_as_reply }
 import ./main { play }
 import ./people { invited }
+import ./school { open_school }
 
 // Returns the code in the newest mail to them, which starts with a link that ends in it.
 pub fn mailed_code(name: Str, since: Checkpoint) -> Text {
@@ -35,5 +36,15 @@ test "signing in takes the right password, which its owner can change" with scen
     tab.type("New password", "another-password")
     tab.click("Change password")
     expect tab.is_visible("Your password has been changed.")
+  })
+}
+
+test "signing out clears every tab" with scenarios, test_tabs {
+  play(() => {
+    (_, tab) = (open_school(), open_tab("/"))
+    sign_in_by_form(tab, "ken", "a-password")
+    expect tab.is_visible("Going home")
+    open_tab("/account").click("Sign out")
+    expect tab.is_visible("Sign in") and not tab.is_visible("Going home")
   })
 }

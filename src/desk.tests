@@ -162,7 +162,13 @@ test "the desk and the board count each group, and list those who need a call fi
     expect tab.texts(css(".row-link")) == ["Hana", "Kai", "Mei", "Yui", "Aoi", "Ren"]
     expect tab.texts(css("td .badge"))
       == ["Unsettled", "No answer", "No answer", "Walks home", "Collected", "Collected"]
-    expect tab.texts(css(".answer")) == ["Yuko: Walks home", "Ken: Collected", "Yuko: Collected"]
+    expect tab.texts(css(".answer")) == [
+      "Yuko: Walks home",
+      "Ken: Collected",
+      "By phone: Walks home",
+      "By phone: Collected",
+      "Yuko: Collected",
+    ]
 
     tab.click(css(".tile[data-standing=silent]"))
     expect tab.texts(css(".row-link")) == ["Kai", "Mei"] and figures(tab) == ["1", "2", "3"]
@@ -190,6 +196,23 @@ test "reception phones about an unsettled child, and both parents see the decisi
       "Admin at reception recorded “Walks home” after speaking with Ken",
       "Ken is working late.",
     ]
+  })
+}
+
+test "the board shows why a child with only one answer is unsettled" with test_tabs {
+  play(() => {
+    school = open_school()
+    school.office.send(deciding(school, school.hana, collected, school.ken_id))
+    says(school.yuko, school.hana, walks)
+    tab = open_board(school)
+    expect tab.texts(css(".answer")) == ["Yuko: Walks home", "By phone: Collected"]
+
+    // A press anywhere on the row opens it.
+    tab.point_at(css("tbody tr", showing: "By phone: Collected"), 500.0, 10.0)
+    tab.pointer_down()
+    tab.pointer_up()
+    expect tab.texts(css(".by-phone p"))
+      == ["Admin at reception recorded “Collected” after speaking with Ken"]
   })
 }
 

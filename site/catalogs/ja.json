@@ -43,6 +43,7 @@
   "site/src/app.Say.back: Back to the notices": "お知らせに戻る",
   "site/src/board_table.Say.answer: {name}: {choice}": "{name}：{choice}",
   "site/src/board_table.Say.answers: Guardians' answers": "保護者の回答",
+  "site/src/board_table.Say.by_phone: By phone: {choice}": "電話：{choice}",
   "site/src/board_table.Say.child: Child": "生徒",
   "site/src/board_table.Say.children: Children on this notice": "このお知らせの対象生徒",
   "site/src/board_table.Say.class_name: Class": "クラス",

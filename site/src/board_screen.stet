@@ -23,7 +23,7 @@ view BoardScreen(
       <h1>{@heading.title}</h1>
       if not @heading.body.is_blank() { <p class="typed muted">{@heading.body}</p> }
     </div>
-    if not is_over(@heading) { <div class="row"><NoticeMenu board={@board}/></div> }
+    if not is_over(@heading) { <div class="row end"><NoticeMenu board={@board}/></div> }
   </header>
   <TallyTiles heading={@heading} tally={@board.tally} show={edit @show}/>
   <BoardTable board={@board} show={@show} on.open={@child = value}/>

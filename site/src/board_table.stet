@@ -6,6 +6,7 @@ import messages
 import extra/data_table { DataTable }
 import ../../src/desk { Board }
 import ../../src/shown { Heading, Row }
+import ./history { telling_decision }
 import ./notice_parts { Kind, StandingBadge, kind_of, label_of }
 
 table Say                          | text: Literal? {
@@ -15,6 +16,7 @@ table Say                          | text: Literal? {
   standing                         | `Outcome`
   answers                          | `Guardians' answers`
   answer(name: Text, choice: Text) | `{name}: {choice}`
+  by_phone(choice: Text)           | `By phone: {choice}`
   no_guardian                      | `No guardian here`
   message                          | `Latest message`
   unread                           | `Unread`
@@ -71,7 +73,13 @@ pub view BoardTable(board: Board, show: Kind?, on.open: Text) {
   live lines = lines_of(board.rows, show)
   live columns = [
     data_table.column("reading", say(:child), width: 190, also_shows: ["name"]),
-    data_table.column("class_name", say(:class_name), filter: true, width: 150),
+    data_table.column(
+      "class_name",
+      say(:class_name),
+      filter: true,
+      width: 150,
+      cell_class: "wide-only",
+    ),
     data_table.column(
       "kind",
       say(:standing),
@@ -113,6 +121,9 @@ view Answers(heading: Heading, row: Row) {
   }
   for answer in row.answers {
     <span class="answer">{say(:answer(answer.name, label_of(heading, answer.choice)))}</span>
+  }
+  if telling_decision(row)?.what is some(:decided(choice, _, _)) {
+    <span class="answer">{say(:by_phone(label_of(heading, choice)))}</span>
   }
 }
 

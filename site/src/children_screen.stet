@@ -63,7 +63,7 @@ view ChildrenScreen() at "/children" in Shell {
 
 view NameCell(child: ListedChild) {
   <a class="row-link" href="/children/{child.id}">{child.details.name}</a>
-  if child.details.has_left { " " <span class="badge">{say(:has_left)}</span> }
+  if child.details.has_left { <span class="badge">{say(:has_left)}</span> }
   <small class="under">{child.details.reading}</small>
 }
 

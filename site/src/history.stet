@@ -1,6 +1,7 @@
 // What has been said about a child on a notice, oldest first.
+import icons { Icon }
 import messages
-import ../../src/shown { Event, Heading }
+import ../../src/shown { Event, Heading, Row }
 import ./notice_parts { label_of, moment_text }
 
 table Say                            | text: Literal? {
@@ -21,7 +22,23 @@ pub view History(heading: Heading, events: List<Event>) {
   </ol>
 }
 
-pub view EventLine(heading: Heading, happened: Event) {
+// The last decision, where it explains how the child stands. An unsettled child's answers may all
+// match each other, and differ only from this.
+pub fn telling_decision(row: Row) -> Event? {
+  if row.standing is :agreed(_) { return none }
+  row.history.last_where(event => event.what is :decided(_, _, _))
+}
+
+pub view LastDecision(heading: Heading, row: Row) {
+  decision = telling_decision(row) else return
+
+  <div class="by-phone">
+    <Icon name={icons.phone}/>
+    <div><EventLine heading={heading} happened={decision}/></div>
+  </div>
+}
+
+view EventLine(heading: Heading, happened: Event) {
   <p>{sentence(heading, happened)}</p>
   if happened.what is :decided(_, _, note) and not note.is_blank() { <p class="typed">{note}</p> }
   <small class="muted">{moment_text(happened.at)}</small>

@@ -6,7 +6,7 @@ import messages
 import ../../src/inbox { OwnRow }
 import ../../src/shown { Heading, Row }
 import ./conversation { MessageForm, Messages }
-import ./history { EventLine, History }
+import ./history { History, LastDecision }
 import ./notice_parts { StandingBadge, is_over, kind_of }
 
 table Say                              | text: Literal? {
@@ -31,9 +31,7 @@ pub view OwnRowCard(heading: Heading, own: OwnRow) {
         <StandingBadge heading={heading} standing={@row.standing}/>
       </div>
     </div>
-    if @row.standing is :decided(_) or @row.standing is :unsettled {
-      <LastDecision heading={heading} row={@row}/>
-    }
+    <LastDecision heading={heading} row={@row}/>
     <Choices heading={heading} own={own}/>
     if heading.phase is :past_deadline {
       <p class="muted">{say(:must_phone)}</p>
@@ -56,16 +54,6 @@ pub view OwnRowCard(heading: Heading, own: OwnRow) {
       </details>
     }
   </section>
-}
-
-// An unsettled child's answers may all match each other, and differ only from this.
-view LastDecision(heading: Heading, row: Row) {
-  event = row.history.last_where(it => it.what is :decided(_, _, _)) else return
-
-  <div class="by-phone">
-    <Icon name={icons.phone}/>
-    <div><EventLine heading={heading} happened={event}/></div>
-  </div>
 }
 
 // These are one form's buttons, so that a second choice can't be pressed while the first is sent.

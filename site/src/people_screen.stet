@@ -66,7 +66,7 @@ view PeopleScreen() at "/people" in Shell {
 }
 
 view NameCell(person: Person) {
-  "{person.contact.name} "
+  <span>{person.contact.name}</span>
   if person.is_disabled {
     <span class="badge">{say(:disabled)}</span>
   } else if person.is_invited {
