@@ -8,7 +8,7 @@
 ## Rules that must always hold
 Who may see and do what:
 - **A guardian** sees only the notices that concern their children, and in those only their own children's rows and messages. They answer and write for those children alone, and only in their own name.
-- **Reception** sees every child and notice. Only reception keeps the roster, says who is whose guardian, sends notices and records decisions. It can't answer in a guardian's name.
+- **Reception** sees every child and notice. Only reception keeps the roster, says who is whose guardian, sends notices and records decisions. It can't answer in a guardian's name, though someone at reception may be a guardian too.
 - **An admin** can do all that reception can, and gives out roles.
 - **Anyone else** sees nothing. Nobody can join without an invitation.
 - Only reception sees another person's phone number or email address.
@@ -28,7 +28,9 @@ Answers:
 ## Other rules
 - Dates and times are Japan's, whatever the device's time zone.
 - A notice is about one day, and has a deadline no later than that day. After the deadline guardians can't answer, and are told to phone. Reception can still decide, and anyone can still write, until the notice closes at the end of its day.
-- A message is about one child on one notice. All of that child's guardians see it, including one who is added later, and so do they a decision's note.
+- A message is about one child on one notice. All of that child's guardians see it, including one who is added later, and they see a decision's note too.
+- A guardian sees the names and answers of their child's other guardians. They can change their own phone number, and only reception changes a name.
+- A notice has from two to six choices, and no two may read alike.
 - Reception's reply or decision marks the messages before it as read.
 - Pressing one's own answer again records nothing, unless the last decision differs from it.
 - Disabling an account also removes it as a guardian. Enabling it doesn't put that back.
