@@ -131,6 +131,7 @@ header .language { margin-inline-end: .75rem }
 .figure strong { font-size: 2rem; line-height: 1.2; color: var(--standing) }
 .by-choice { display: grid; gap: .125rem; flex: 0 1 16rem; align-self: center }
 .by-choice > span { display: flex; justify-content: space-between; gap: 1rem }
+.unread { display: flex; flex-wrap: wrap; align-items: center; gap: .25rem .75rem; max-width: none }
 .answer { display: block }
 td .badge { white-space: normal }
 td :is(a, span) + .badge { margin-inline-start: .5rem }

@@ -23,8 +23,10 @@ test "a mother writes about one child, and reception reads it and replies" with 
     expect desk_list.is_visible("Unread messages about 1 child")
     board = open_board(school)
     expect board.texts(css(".latest")) == ["Unread He has a cold."]
-    board.click("Ren")
+    expect board.texts(css(".unread button")) == ["Ren"]
+    board.click("Read the message about Ren")
     board.click("Mark as read")
+    expect board.count(css(".unread")) == 0
     expect board.texts(css(".latest")) == ["He has a cold."]
     expect becomes_true(5s, () => mothers.is_visible("Read by reception"))
     expect becomes_true(5s, () => not desk_list.is_visible("Unread messages about 1 child"))

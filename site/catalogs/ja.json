@@ -41,6 +41,8 @@
   "site/src/account_screen.Say.sign_out: Sign out": "ログアウト",
   "site/src/account_screen.Say.title: Your account": "アカウント",
   "site/src/app.Say.back: Back to the notices": "お知らせに戻る",
+  "site/src/board_screen.Say.read_about: Read the message about {name}": "{name}さんについてのメッセージを読む",
+  "site/src/board_screen.Say.unread: Unread messages about": "未読メッセージ：",
   "site/src/board_table.Say.answer: {name}: {choice}": "{name}：{choice}",
   "site/src/board_table.Say.answers: Guardians' answers": "保護者の回答",
   "site/src/board_table.Say.by_phone: By phone: {choice}": "電話：{choice}",

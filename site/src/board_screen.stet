@@ -1,11 +1,21 @@
 // One notice as reception sees it, with every child on it.
+import icons { Icon }
+import messages
 import ../../src/desk
+import ../../src/shown { Row }
 import ./board_table { BoardTable }
 import ./child_sheet { ChildSheet }
 import ./layout { Shell }
 import ./notice_menu { NoticeMenu }
 import ./notice_parts { Kind, When, is_over }
 import ./tally_parts { TallyTiles }
+
+table Say                | text: Literal? {
+  unread                 | `Unread messages about`
+  read_about(name: Text) | `Read the message about {name}`
+}
+
+Say is translated
 
 // `show` is the group that the table is narrowed to, and `child` is the one whose sheet is open.
 view BoardScreen(
@@ -26,8 +36,24 @@ view BoardScreen(
     if not is_over(@heading) { <div class="row end"><NoticeMenu board={@board}/></div> }
   </header>
   <TallyTiles heading={@heading} tally={@board.tally} show={edit @show}/>
+  <UnreadLinks rows={@board.rows} on.open={@child = value}/>
   <BoardTable board={@board} show={@show} on.open={@child = value}/>
   if @board.rows.first_where(row => row.child_id == @child) is some(row) {
     <ChildSheet heading={@heading} row={row} key={row.child_id} on.close={@child = none}/>
   }
+}
+
+// An agreed child is far down the table, where a message about them could be missed.
+view UnreadLinks(rows: List<Row>, on.open: Text) {
+  live unread = rows.filter(row => row.has_unread)
+
+  if @unread.is_empty() { return }
+  <div class="alert primary unread">
+    <Icon name={icons.message_circle}/>{say(:unread)}
+    for row in @unread {
+      <button class="link" aria-label={say(:read_about(row.name))} on.click={on.open(row.child_id)}>
+        {row.name}
+      </button>
+    }
+  </div>
 }
