@@ -1,10 +1,10 @@
 // Messages between guardians and reception.
 import test_tabs { css }
 import server/scenarios { becomes_true, wait }
-import ./desk { desk_row, open_board, seen_now }
+import ./desk { deciding, desk_row, open_board, seen_now }
 import ./inbox
 import ./main { play }
-import ./school { open_school, own_row }
+import ./school { open_school, own_row, walks }
 
 with scenarios
 
@@ -55,6 +55,19 @@ test "a message that reception hasn't been shown stays unread" {
       expect school.office.send(call) fails e and e.code == "changed_elsewhere"
     }
 
+    expect desk_row(school, school.hana).has_unread
+  })
+}
+
+test "a reply or a decision marks the messages before it as read, and no later one" {
+  play(() => {
+    school = open_school()
+    writing = Server.inbox.write(school.notice, school.hana, "Is class on?")
+    school.ken.send(writing)
+    replying = Server.desk.reply(seen_now(school, school.hana), "It is.")
+    school.office.send(each(replying, deciding(school, school.hana, walks)))
+    expect not desk_row(school, school.hana).has_unread
+    school.ken.send(writing)
     expect desk_row(school, school.hana).has_unread
   })
 }

@@ -199,6 +199,21 @@ test "reception phones about an unsettled child, and both parents see the decisi
   })
 }
 
+test "after the deadline, the board says whom to phone and still takes a decision" with test_tabs {
+  play(() => {
+    school = open_school()
+    wait(3h)
+    tab = open_board(school)
+    expect tab.texts(css("td > span.muted"))
+      == ["Waiting for Yuko and Ken", "Waiting for Emi", "Waiting for Yuko"]
+    tab.click("Sora")
+    tab.click(css("label", text: "Collected"))
+    tab.click(css("label", text: "Emi"))
+    tab.click("Record decision")
+    expect figures(tab) == ["0", "2", "1"]
+  })
+}
+
 test "the board shows why a child with only one answer is unsettled" with test_tabs {
   play(() => {
     school = open_school()

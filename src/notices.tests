@@ -51,7 +51,8 @@ test "reception sends a notice to a class and one more child" with scenarios, te
     tab.click("Send notice")
     expect tab.has_text(css("form"), "Choose at least one child.")
 
-    tab.click("Grade 5")
+    for class_name in ["Grade 6", "Grade 5", "Grade 6"] { tab.click(class_name) }
+    expect tab.is_visible("2 children chosen")
     tab.type("Find a child by name", "re")
     tab.click("Ren (Grade 6)")
     expect tab.is_visible("3 children chosen")
