@@ -4,7 +4,7 @@ A message board for a Japanese cram school, in Japanese and English. Reception s
 
     ADMIN_EMAIL=you@example.com ADMIN_PASSWORD=a-long-password stet run --watch
 
-Open http://127.0.0.1:8081 and sign in. Add a child under Children, invite their guardians from the child's page, and send a notice from the Desk. With no mail settings, each mail is printed, including the invitations' links. Nobody can join without one. Admins invite colleagues under People, and can demote or disable each other.
+Open http://127.0.0.1:8081 and sign in. Add a child under Children, invite their guardians from the child's page, and send a notice from the Desk. With no mail settings, `stet run` prints each mail, including the invitations' links. Nobody can join without one. Admins invite colleagues under People, and can demote or disable each other.
 
 It needs Node 22.15 or later, and `stet test` needs Chromium too.
 
@@ -19,7 +19,7 @@ It needs Node 22.15 or later, and `stet test` needs Chromium too.
 - That no reply tells a guardian about another family's child or notice, or another guardian's phone number or address. Scenes are played with each secret and without it, and every reply is compared.
 - That an out-of-date screen can't answer over a decision, or decide over an answer or a message.
 - That a former guardian's answers are withdrawn, and who is mailed about what.
-- Two people acting at once, lost replies, crashes and restarts.
+- Two people acting at once, lost replies, crashes, restarts, and a notice to 1,000 children.
 - Everything on the page. No native speaker has reviewed the Japanese, and it hasn't been seen in a Japanese font.
 
 ## The code

@@ -1,0 +1,63 @@
+#!/usr/bin/env node
+// Runs the built server for a large school, and checks that one notice to all of it is counted right.
+import assert from "node:assert/strict";
+import { spawn } from "node:child_process";
+import { setTimeout as sleep } from "node:timers/promises";
+
+const childCount = 1000;
+const { PROGRAM, URL: address } = process.env;
+const admin = { email: "admin@example.com", password: "a-long-password" };
+const env = { ...process.env, ADMIN_EMAIL: admin.email, ADMIN_PASSWORD: admin.password, SMTP: "log" };
+const server = spawn(PROGRAM, { env, stdio: "ignore", timeout: 120_000 });
+let cookie = "";
+
+async function call(name, args) {
+  const reply = await fetch(`${address}/_calls/${name}`, {
+    method: "POST",
+    headers: { "content-type": "application/json", origin: address, cookie },
+    body: JSON.stringify(args),
+  });
+  const body = await reply.text();
+  assert.ok(reply.ok, `${name} got ${reply.status}: ${body}`);
+  cookie ||= reply.headers.getSetCookie().map((line) => line.split(";")[0]).join("; ");
+  return body && JSON.parse(body);
+}
+
+async function waitUntilUp() {
+  for (let tries = 0; tries < 300; tries++) {
+    if (await fetch(`${address}/healthz`).then((reply) => reply.ok, () => false)) return;
+    await sleep(100);
+  }
+  assert.fail("the server didn't start");
+}
+
+async function enroll(number) {
+  const details = { name: `Child ${number}`, reading: "", class_name: `Class ${number % 30}`, has_left: false };
+  const child_id = await call("children/add", { details });
+  const newcomer = { name: `Parent ${number}`, email: `${number}@example.com`, phone: "", relation: "mother" };
+  await call("guardians/invite", { child_id, newcomer });
+  return child_id;
+}
+
+try {
+  await waitUntilUp();
+  await call("account/sign_in", admin);
+  const child_ids = [];
+  for (let first = 0; first < childCount; first += 20) {
+    child_ids.push(...(await Promise.all(Array.from({ length: 20 }, (_, i) => enroll(first + i)))));
+  }
+
+  const day = new Date(Date.now() + 3 * 86_400_000).toISOString().slice(0, 10);
+  const deadline = { day, of_day: "20:00" };
+  const notice = { title: "Typhoon", body: "", choices: ["Walks", "Collected"], day, deadline, child_ids };
+  const id = await call("notices/send", { notice });
+  const seen = { notice_id: id, child_id: child_ids[0], revision: 0 };
+  await call("desk/decide", { seen, choice: 1, spoke_with: null, note: "" });
+
+  const board = await call("desk/board", { id });
+  assert.equal(board.rows.length, childCount);
+  assert.deepEqual(board.tally, { agreed: 1, unsettled: 0, silent: childCount - 1, by_choice: [0, 1] });
+  assert.equal(await call("notices/remind", { id }), childCount - 1);
+} finally {
+  server.kill();
+}
