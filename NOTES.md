@@ -3,7 +3,7 @@
 ## Open questions about the spec
 - **What if the only answer contradicts a decision made by phone?** Say a father phones to say that he'll collect, and the mother then answers "walks home". Read to the letter, all current answers match, so the child may be settled. But that would silently override the father. The brief says "only when" and not "whenever", so the child is unsettled until reception decides again, the answers match the decision, or the guardian who phoned answers again.
 - **Should an answer that agrees with a decision end it?** The brief says that any later answer does. So if two guardians had differed and a third then agrees with the decision, the child is unsettled again. The page warns before that.
-- **Does a former guardian's answer still count?** It doesn't, on a notice that isn't closed. The child's history says that it was withdrawn.
+- **Does a former guardian's answer still count?** It doesn't, on a notice that isn't closed, and nor does a decision that was made with them by phone. The child's history says that it was withdrawn.
 
 ## Rules that must always hold
 Who may see and do what:

@@ -84,7 +84,7 @@ export mutation remove(staff: Staff, edit db: State, edit tx: Tx, child_id: Text
 }
 
 // A child mustn't be handed over on the word of someone who is no longer their guardian. So this
-// withdraws that person's answers too, wherever they still matter.
+// withdraws what that person has said too, wherever they still matter.
 pub fn end_guardianships(edit db: State, tx: Tx, staff: Staff, person_id: Str, child_ids: [Text]) {
   answered = answered_by(db, User.of_staff(staff), person_id, child_ids, tx.now)
   for (notice_id, child_id) in answered {
@@ -109,7 +109,7 @@ pub fn end_guardianships(edit db: State, tx: Tx, staff: Staff, person_id: Str, c
   for child_id in child_ids { db.guardians.remove((child_id, person_id)) }
 }
 
-// The notice and the child for each of a guardian's current answers, unless that notice is closed.
+// The notice and the child wherever a guardian's word still counts, unless that notice is closed.
 fn answered_by(
   db: State,
   user: User,
@@ -128,12 +128,17 @@ fn answered_by(
   for child_id in child_ids {
     for notice_id in db.notices_about(child_id) {
       if access.notice(db, user, notice_id).phase(now) is :closed | :cancelled { continue }
-      answers = standing.current_answers(access.thread(db, user, notice_id, child_id))
-      if answers.any(answer => answer.guardian_id == person_id) {
+      if has_spoken(person_id, access.thread(db, user, notice_id, child_id)) {
         found.push((notice_id, child_id))
       }
     }
   }
 
   found
+}
+
+fn has_spoken(guardian_id: Str, thread: [Entry]) -> Bool {
+  standing.current_answers(thread).any(answer => answer.guardian_id == guardian_id)
+    or (standing.latest_decision(thread) is some((_, decision))
+      and decision.spoke_with == guardian_id)
 }

@@ -2,7 +2,7 @@ import test_tabs { css }
 import server/scenarios { TestClient, anonymous, becomes_true, checkpoint, wait }
 import ./account { mailed_code, signed_in }
 import ./children { enroll }
-import ./desk { desk_row, divided_school }
+import ./desk { deciding, desk_row, divided_school }
 import ./main { play }
 import ./people { id_of, invited }
 import ./reset
@@ -101,6 +101,16 @@ test "a former guardian's answer is withdrawn, and they see nothing more"
     // Being added again doesn't bring the answer back.
     school.office.send(Server.guardians.add(school.hana, school.ken_id, :father))
     expect desk_row(school, school.hana).standing == :agreed(walks)
+  })
+}
+
+test "a child isn't collected on what a former guardian said by phone" with scenarios {
+  play(() => {
+    school = open_school()
+    school.office.send(deciding(school, school.hana, collected, school.ken_id))
+    school.office.send(Server.guardians.remove(school.hana, school.ken_id))
+    row = desk_row(school, school.hana)
+    expect row.standing is :silent and row.decision is none
   })
 }
 

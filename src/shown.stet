@@ -48,7 +48,8 @@ pub type Happening =
 
 pub data Event { key position: Int, author: Text, at: Moment, what: Happening }
 
-// One child on one notice. `answers` has the current ones, and `history` has everything.
+// One child on one notice. `answers` and `decision` are the current ones, and `history` has
+// everything.
 pub data Row {
   key child_id: Text,
   name: Text,
@@ -57,6 +58,7 @@ pub data Row {
   standing: Standing,
   guardians: List<Guardian>,
   answers: List<Answer>,
+  decision: Event?,
   history: List<Event>,
   has_unread: Bool,
 }
@@ -77,6 +79,8 @@ pub fn row(db: State, user: User, child_id: Str, thread: [Entry]) -> Row {
       name: account.name_of(db, answer.guardian_id),
       choice: answer.choice,
     }),
+    decision: standing.latest_decision(thread)
+      .map(((position, _)) => event(db, position, thread[position])),
     history: List.filled_by(thread.size, position => event(db, position, thread[position])),
     has_unread: has_unread(thread),
   }

@@ -69,17 +69,18 @@ fn ends_answer_of(entry: Entry, guardian_id: Str) -> Bool {
   }
 }
 
+// The last decision, unless it was made with someone who has since stopped being a guardian.
 pub fn latest_decision(thread: [Entry]) -> (Int, Decision)? {
   claim if result is some((at, decision)) { last_decision_at(thread, at) == decision }
   claim if result is none {
-    every entry in thread { entry.act is not :decided(_) }
+    every at in 0..thread.size { last_decision_at(thread, at) is none }
   }
 
-  for position, entry in reverse thread {
-    if entry.act is :decided(decision) { return (position, decision) }
-  }
-
-  none
+  position = try thread.find_last_where(entry => entry.act is :decided(_))
+  :decided(decision) = thread[position].act else return none
+  is_withdrawn =
+    thread[position + 1..].any(later => later.act is :withdrew(id) and decision.spoke_with == id)
+  if is_withdrawn { none } else { (position, decision) }
 }
 
 // ## The rules, as the brief gives them
@@ -97,15 +98,16 @@ spec fn current_at(thread: [Entry], at: Int) -> Int? {
   if is_current { choice } else { none }
 }
 
-// The decision at `at`, if there's no later one.
+// The decision at `at`, if there's no later one and whoever phoned it in is still a guardian.
 spec fn last_decision_at(thread: [Entry], at: Int) -> Decision? {
   if not (0 <= at < thread.size) { return none }
   :decided(decision) = thread[at].act else return none
-  if every later in at + 1..thread.size { thread[later].act is not :decided(_) } {
-    decision
-  } else {
-    none
+  is_current = every later in at + 1..thread.size {
+    thread[later].act is not :decided(_)
+      and not (thread[later].act is :withdrew(id) and decision.spoke_with == id)
   }
+
+  if is_current { decision } else { none }
 }
 
 spec fn is_answered_after(thread: [Entry], at: Int) -> Bool {
@@ -144,7 +146,7 @@ pub proof fn follows_the_brief(thread: [Entry], choice: Int) {
       and not is_decided(thread, choice)
       and not would_override_phone(thread, choice))
   claim (of(thread) is :silent) == every at in 0..thread.size {
-    current_at(thread, at) is none and thread[at].act is not :decided(_)
+    current_at(thread, at) is none and last_decision_at(thread, at) is none
   }
 }
 

@@ -45,6 +45,12 @@ test "a former guardian's answer doesn't count" {
   expect of([phones("mom", walks), says("dad", collected), leaves("dad")]) == :decided(walks)
 }
 
+test "nor does what a former guardian said by phone" {
+  expect of([phones("dad", collected), leaves("dad")]) is :silent
+  expect of([says("mom", walks), phones("dad", collected), leaves("dad")]) == :agreed(walks)
+  expect of([phones("mom", walks), phones("dad", collected), leaves("dad")]) is :silent
+}
+
 type Someone = mom | dad | gran
 type Choice = Int where 0 <= it <= 2
 type Step = answer(Someone, Choice) | phone(Someone?, Choice) | leave(Someone)
@@ -70,6 +76,7 @@ test "it matches a whiteboard at reception" (steps: List<Step>) {
         thread.push(leaves(who.name))
         _ = lines.swap_remove(who.name)
         _ = since_call.swap_remove(who.name)
+        if call is some((some(caller), _)) and caller == who.name { call = none }
       }
     }
 

@@ -25,8 +25,7 @@ pub view History(heading: Heading, events: List<Event>) {
 // The last decision, where it explains how the child stands. An unsettled child's answers may all
 // match each other, and differ only from this.
 pub fn telling_decision(row: Row) -> Event? {
-  if row.standing is :agreed(_) { return none }
-  row.history.last_where(event => event.what is :decided(_, _, _))
+  if row.standing is :agreed(_) { none } else { row.decision }
 }
 
 pub view LastDecision(heading: Heading, row: Row) {
