@@ -15,10 +15,10 @@ fn quiet_school() -> School {
   school
 }
 
-// How many mails Yuko, Ken and Emi have each had for this reason.
-fn counts(since: Checkpoint, reason: Reason) -> List<Int> {
+// How many mails each of these people has had for this reason.
+pub fn counts(since: Checkpoint, reason: Reason, names: [Str] = ["yuko", "ken", "emi"]) -> List<Int> {
   wait(30s)
-  ["yuko", "ken", "emi"].map(name => {
+  names.map(name => {
     since.outgoing_calls("MAIL {name}@example.com").count(it => it.body.contains(reason.english))
   })
 }

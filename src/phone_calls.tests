@@ -1,0 +1,94 @@
+// How Hana stands after several calls, when her guardians are Yuko, Ken and Gran.
+import server/scenarios { TestClient, checkpoint, wait }
+import ./alerts { counts }
+import ./desk { deciding, desk_row }
+import ./guardians { new_guardian }
+import ./main { play }
+import ./school { School, collected, open_school, says, walks }
+import ./standing { Standing }
+
+with scenarios
+
+// Returns the school, with Gran signed in and her id.
+fn school_with_gran() -> (School, TestClient, Text) {
+  school = open_school()
+  (gran, gran_id) = new_guardian(school.office, school.hana, "Gran", :grandparent)
+  (school, gran, gran_id)
+}
+
+fn phones(school: School, guardian_id: Text?, choice: Int) {
+  school.office.send(deciding(school, school.hana, choice, guardian_id))
+}
+
+fn hana_stands(school: School) -> Standing { desk_row(school, school.hana).standing }
+
+test "a call with the mother doesn't erase what the father said by phone" {
+  play(() => {
+    (school, _, _) = school_with_gran()
+    phones(school, school.ken_id, collected)
+    says(school.yuko, school.hana, walks)
+    expect hana_stands(school) is :unsettled
+    phones(school, school.yuko_id, collected)
+    expect hana_stands(school) == :decided(collected)
+
+    wait(1m)
+    since = checkpoint()
+    says(school.yuko, school.hana, walks)
+    expect hana_stands(school) is :unsettled
+    expect counts(since, :unsettled, names: ["yuko", "ken", "gran"]) == [0, 1, 1]
+
+    says(school.ken, school.hana, walks)
+    expect hana_stands(school) == :agreed(walks)
+  })
+}
+
+test "a guardian's call stands until they phone again" {
+  play(() => {
+    (school, gran, _) = school_with_gran()
+    phones(school, school.yuko_id, collected)
+    phones(school, school.ken_id, collected)
+    says(school.ken, school.hana, walks)
+    expect hana_stands(school) is :unsettled
+    phones(school, school.yuko_id, walks)
+    expect hana_stands(school) == :decided(walks)
+    says(gran, school.hana, walks)
+    expect hana_stands(school) == :agreed(walks)
+  })
+}
+
+test "a guardian takes back their call by pressing the answer that they gave before it" {
+  play(() => {
+    (school, gran, _) = school_with_gran()
+    says(school.yuko, school.hana, walks)
+    phones(school, school.yuko_id, collected)
+    phones(school, school.ken_id, walks)
+    says(gran, school.hana, walks)
+    expect hana_stands(school) is :unsettled
+    says(school.yuko, school.hana, walks)
+    expect hana_stands(school) == :agreed(walks)
+  })
+}
+
+test "a decision with someone else counts only while it's the last" {
+  play(() => {
+    (school, gran, _) = school_with_gran()
+    phones(school, none, collected)
+    phones(school, school.ken_id, walks)
+    says(gran, school.hana, walks)
+    expect hana_stands(school) == :agreed(walks)
+  })
+}
+
+test "a former guardian's earlier call is withdrawn, even if they're added back" {
+  play(() => {
+    (school, _, _) = school_with_gran()
+    phones(school, school.yuko_id, collected)
+    phones(school, school.ken_id, collected)
+    says(school.ken, school.hana, walks)
+    expect hana_stands(school) is :unsettled
+    school.office.send(Server.guardians.remove(school.hana, school.yuko_id))
+    expect hana_stands(school) == :agreed(walks)
+    school.office.send(Server.guardians.add(school.hana, school.yuko_id, :mother))
+    expect hana_stands(school) == :agreed(walks)
+  })
+}
