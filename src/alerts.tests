@@ -16,7 +16,11 @@ fn quiet_school() -> School {
 }
 
 // How many mails each of these people has had for this reason.
-pub fn counts(since: Checkpoint, reason: Reason, names: [Str] = ["yuko", "ken", "emi"]) -> List<Int> {
+pub fn counts(
+  since: Checkpoint,
+  reason: Reason,
+  names: [Str] = ["yuko", "ken", "emi"],
+) -> List<Int> {
   wait(30s)
   names.map(name => {
     since.outgoing_calls("MAIL {name}@example.com").count(it => it.body.contains(reason.english))

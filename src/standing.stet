@@ -161,3 +161,36 @@ pub proof fn nobody_is_overridden(thread: [Entry], at: Int) {
     }
   }
 }
+
+// The choice at `at`, if that's the last thing that a guardian said, whether here or by phone, and
+// they haven't stopped being a guardian since.
+spec fn last_word_at(thread: [Entry], at: Int) -> Int? {
+  if not (0 <= at < thread.size) { return none }
+  (guardian_id, choice) = match thread[at].act {
+    :answered(choice) => (thread[at].author_id, choice)
+    :decided(decision) => (try decision.spoke_with, decision.choice)
+    else => return none
+  }
+
+  is_last = every later in at + 1..thread.size {
+    not (thread[later].act is :answered(_) and thread[later].author_id == guardian_id)
+      and not (thread[later].act is :decided(call) and call.spoke_with == guardian_id)
+      and not (thread[later].act is :withdrew(id) and id == guardian_id)
+  }
+
+  if is_last { choice } else { none }
+}
+
+// Nor is a child settled against anyone's last word, unless reception has decided so since then,
+// and since the last answer.
+pub proof fn every_last_word_is_heard(thread: [Entry], at: Int) {
+  claim if last_word_at(thread, at) is some(asked)
+      and of(thread).choice() is some(settled)
+      and settled != asked {
+    any later in at + 1..thread.size {
+      thread[later].act is :decided(decision)
+        and decision.choice == settled
+        and not is_answered_after(thread, later)
+    }
+  }
+}
