@@ -1,9 +1,7 @@
 # Notes
 
 ## Open questions about the spec
-- **What if the only answer contradicts a decision made by phone?** Say a father phones to say that he'll collect, and the mother then answers "walks home". Read to the letter, all current answers match, so the child may be settled. But that would silently override the father. The brief says "only when" and not "whenever", so the child is unsettled until reception decides again, the answers match the decision, or the guardian who phoned answers again.
-- **Should an answer that agrees with a decision end it?** The brief says that any later answer does. So if two guardians had differed and a third then agrees with the decision, the child is unsettled again. The page warns before that.
-- **Does a former guardian's answer still count?** It doesn't, on a notice that isn't closed, and nor does a decision that was made with them by phone. The child's history says that it was withdrawn.
+None.
 
 ## Rules that must always hold
 Who may see and do what:
@@ -24,6 +22,8 @@ Answers:
 8. An answer, a decision or a message is never edited or removed.
 9. A notice's words and choices never change once it's sent, and every answer or decision is one of those choices.
 10. Nothing is added to a closed notice.
+11. Without a decision since the last answer, a child is never settled against any guardian's last word, whether given here or by phone.
+12. Nothing that a former guardian said settles or unsettles a child on a notice that wasn't closed when they were removed.
 
 ## Other rules
 - Dates and times are Japan's, whatever the device's time zone.
@@ -32,7 +32,9 @@ Answers:
 - A guardian sees the names and answers of their child's other guardians. They can change their own phone number, and only reception changes a name.
 - A notice has from two to six choices, and no two may read alike.
 - Reception's reply or decision marks the messages before it as read.
-- Pressing one's own answer again records nothing, unless the last decision differs from it.
+- What a guardian said by phone stands until they answer, phone again or stop being a guardian. A call doesn't remove their earlier answer.
+- The last decision settles the child until any later answer, even one that agrees with it. After that, the child is agreed only if all current answers and all the calls that stand match, so a lone answer against a call leaves them unsettled. A decision with "Someone else" has to match only while it's the last one.
+- Pressing one's own answer again records nothing, unless it differs from the last decision, or from one's own call that still stands.
 - Disabling an account also removes it as a guardian. Enabling it doesn't put that back.
 - A child who has left gets no new notices, and their guardians still see the earlier ones.
 - Until a notice closes, reception can move its deadline, add children to it, or cancel it. A cancelled notice counts as closed, and stays listed until its day is over.

@@ -128,17 +128,11 @@ fn answered_by(
   for child_id in child_ids {
     for notice_id in db.notices_about(child_id) {
       if access.notice(db, user, notice_id).phase(now) is :closed | :cancelled { continue }
-      if has_spoken(person_id, access.thread(db, user, notice_id, child_id)) {
+      if standing.has_spoken(person_id, access.thread(db, user, notice_id, child_id)) {
         found.push((notice_id, child_id))
       }
     }
   }
 
   found
-}
-
-fn has_spoken(guardian_id: Str, thread: [Entry]) -> Bool {
-  standing.current_answers(thread).any(answer => answer.guardian_id == guardian_id)
-    or (standing.latest_decision(thread) is some((_, decision))
-      and decision.spoke_with == guardian_id)
 }

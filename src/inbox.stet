@@ -93,11 +93,14 @@ fn check_answerable(notice: Notice, choice: Int, now: Moment) {
   notice.check_offers(choice)
 }
 
-// Pressing one's own answer again mustn't undo a decision that agrees with it.
+// Pressing one's own answer again mustn't undo a decision that agrees with it. But it's no repeat
+// if the guardian has since said something else by phone.
 fn is_repeat(guardian_id: Str, thread: [Entry], choice: Int) -> Bool {
   is_disputed =
     standing.latest_decision(thread) is some((_, decision)) and decision.choice != choice
-  choice_of(guardian_id, thread) == choice and not is_disputed
+  takes_back_call = standing.current_calls(thread)
+    .any(call => call.decision.spoke_with == guardian_id and call.decision.choice != choice)
+  choice_of(guardian_id, thread) == choice and not is_disputed and not takes_back_call
 }
 
 // A message is about one child, since a brother and a sister may not have the same guardians.

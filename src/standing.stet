@@ -15,25 +15,20 @@ pub fn Standing.choice(self) -> Int? {
 // `position` is the answer's place in its thread.
 pub data Answer { position: Int, guardian_id: Text, choice: Int }
 
+// A decision, and its place in its thread.
+pub data Call { position: Int, decision: Decision }
+
 pub fn of(thread: [Entry]) -> Standing {
   answers = current_answers(thread)
-  if latest_decision(thread) is some((position, decision)) {
-    since = answers.filter(answer => answer.position > position)
-    if since.is_empty() { return :decided(decision.choice) }
-
-    // What a guardian said by phone is theirs to change, and nobody else's.
-    is_replaced = since.any(answer => decision.spoke_with == answer.guardian_id)
-    if not is_replaced and since.any(answer => answer.choice != decision.choice) {
-      return :unsettled
-    }
+  if latest_decision(thread) is some((position, decision))
+      and answers.all(answer => answer.position < position) {
+    return :decided(decision.choice)
   }
 
   first = answers.first() else return :silent
-  if answers.all(answer => answer.choice == first.choice) {
-    :agreed(first.choice)
-  } else {
-    :unsettled
-  }
+  is_agreed = answers.all(answer => answer.choice == first.choice)
+    and current_calls(thread).all(call => call.decision.choice == first.choice)
+  if is_agreed { :agreed(first.choice) } else { :unsettled }
 }
 
 // Each guardian's latest answer, unless it has been withdrawn.
@@ -67,6 +62,46 @@ fn ends_answer_of(entry: Entry, guardian_id: Str) -> Bool {
     :withdrew(id) => id == guardian_id
     else => false
   }
+}
+
+// The calls that still count, oldest first. What a guardian said by phone is theirs to change, and
+// nobody else's. A call with someone else counts only while it's the last decision.
+pub fn current_calls(thread: [Entry]) -> List<Call> {
+  claim every call in result {
+    0 <= call.position < thread.size and current_call_at(thread, call.position) == call.decision
+  }
+
+  claim every at in 0..thread.size {
+    if current_call_at(thread, at) is not none {
+      any call in result { call.position == at }
+    }
+  }
+
+  latest = latest_decision(thread)
+  var calls = List<Call>()
+  for position, entry in thread {
+    :decided(decision) = entry.act else continue
+    is_current = match decision.spoke_with {
+      some(id) => not thread[position + 1..].any(later => changes_word_of(later, id))
+      none => latest is some((at, _)) and at == position
+    }
+
+    if is_current { calls.push(Call { position, decision }) }
+  }
+
+  calls
+}
+
+// Whether this is the guardian's answer, a call with them, or their withdrawal.
+fn changes_word_of(entry: Entry, guardian_id: Str) -> Bool {
+  ends_answer_of(entry, guardian_id)
+    or (entry.act is :decided(decision) and decision.spoke_with == guardian_id)
+}
+
+// Whether a guardian has said anything, here or by phone, that hasn't been withdrawn.
+pub fn has_spoken(guardian_id: Str, thread: [Entry]) -> Bool {
+  latest = thread.last_where(entry => changes_word_of(entry, guardian_id))
+  latest is some(entry) and entry.act is not :withdrew(_)
 }
 
 // The last decision, unless it was made with someone who has since stopped being a guardian.
@@ -110,6 +145,33 @@ spec fn last_decision_at(thread: [Entry], at: Int) -> Decision? {
   if is_current { decision } else { none }
 }
 
+// The choice at `at`, if that's the last thing that a guardian said, whether here or by phone, and
+// they haven't stopped being a guardian since.
+spec fn last_word_at(thread: [Entry], at: Int) -> Int? {
+  if not (0 <= at < thread.size) { return none }
+  (guardian_id, choice) = match thread[at].act {
+    :answered(choice) => (thread[at].author_id, choice)
+    :decided(decision) => (try decision.spoke_with, decision.choice)
+    else => return none
+  }
+
+  is_last = every later in at + 1..thread.size {
+    not (thread[later].act is :answered(_) and thread[later].author_id == guardian_id)
+      and not (thread[later].act is :decided(call) and call.spoke_with == guardian_id)
+      and not (thread[later].act is :withdrew(id) and id == guardian_id)
+  }
+
+  if is_last { choice } else { none }
+}
+
+// The decision at `at`, if it's its guardian's last word, or is the last one and with someone else.
+spec fn current_call_at(thread: [Entry], at: Int) -> Decision? {
+  if not (0 <= at < thread.size) { return none }
+  :decided(decision) = thread[at].act else return none
+  if decision.spoke_with is none { return last_decision_at(thread, at) }
+  if last_word_at(thread, at) is none { none } else { decision }
+}
+
 spec fn is_answered_after(thread: [Entry], at: Int) -> Bool {
   any later in at + 1..thread.size { current_at(thread, later) is not none }
 }
@@ -127,14 +189,10 @@ spec fn is_decided(thread: [Entry], choice: Int) -> Bool {
   }
 }
 
-// Whether the last decision isn't `choice`, and whoever phoned it in hasn't answered since.
+// Whether a call that still counts was for something other than `choice`.
 spec fn would_override_phone(thread: [Entry], choice: Int) -> Bool {
   any at in 0..thread.size {
-    last_decision_at(thread, at) is some(decision)
-      and decision.choice != choice
-      and every later in at + 1..thread.size {
-        current_at(thread, later) is none or decision.spoke_with != thread[later].author_id
-      }
+    current_call_at(thread, at) is some(decision) and decision.choice != choice
   }
 }
 
@@ -160,25 +218,6 @@ pub proof fn nobody_is_overridden(thread: [Entry], at: Int) {
       thread[later].act is :decided(decision) and decision.choice == settled
     }
   }
-}
-
-// The choice at `at`, if that's the last thing that a guardian said, whether here or by phone, and
-// they haven't stopped being a guardian since.
-spec fn last_word_at(thread: [Entry], at: Int) -> Int? {
-  if not (0 <= at < thread.size) { return none }
-  (guardian_id, choice) = match thread[at].act {
-    :answered(choice) => (thread[at].author_id, choice)
-    :decided(decision) => (try decision.spoke_with, decision.choice)
-    else => return none
-  }
-
-  is_last = every later in at + 1..thread.size {
-    not (thread[later].act is :answered(_) and thread[later].author_id == guardian_id)
-      and not (thread[later].act is :decided(call) and call.spoke_with == guardian_id)
-      and not (thread[later].act is :withdrew(id) and id == guardian_id)
-  }
-
-  if is_last { choice } else { none }
 }
 
 // Nor is a child settled against anyone's last word, unless reception has decided so since then,

@@ -55,45 +55,51 @@ type Someone = mom | dad | gran
 type Choice = Int where 0 <= it <= 2
 type Step = answer(Someone, Choice) | phone(Someone?, Choice) | leave(Someone)
 
-// The model is a whiteboard, on which each guardian has a line and the phone has one more.
+// The model is a whiteboard, on which each guardian has a line for their answer and one for their
+// call. The last decision has one more.
 test "it matches a whiteboard at reception" (steps: List<Step>) {
-  var thread = List<Entry>(), lines = Map<Text, Int>(), since_call = Set<Text>()
-  var call: (Text?, Int)? = none
+  var thread = List<Entry>(), lines = Map<Text, Int>(), phone_lines = Map<Text, Int>()
+  var since_call = Set<Text>(), call: (Text?, Int)? = none
   for step in steps {
     match step {
       :answer(who, choice) => {
         thread.push(says(who.name, choice))
         lines[who.name] = choice
+        _ = phone_lines.swap_remove(who.name)
         since_call.add(who.name)
       }
       :phone(who, choice) => {
         caller = who.map(it => Text(it.name))
         thread.push(phones(caller, choice))
+        if caller is some(name) { phone_lines[name] = choice }
         call = (caller, choice)
         since_call = Set()
       }
       :leave(who) => {
         thread.push(leaves(who.name))
         _ = lines.swap_remove(who.name)
+        _ = phone_lines.swap_remove(who.name)
         _ = since_call.swap_remove(who.name)
         if call is some((some(caller), _)) and caller == who.name { call = none }
       }
     }
 
-    var written = Set.of(lines.values())
+    var written = Set.of(lines.values() + phone_lines.values())
     if call is some((caller, choice)) {
       if since_call.size == 0 {
         expect of(thread) == :decided(choice)
         continue
       }
 
-      if not since_call.has(caller else "") { written.add(choice) }
+      if caller is none { written.add(choice) }
     }
 
-    match written.size {
-      0 => expect of(thread) is :silent
-      1 => expect of(thread) == :agreed(lines.values()[0])
-      else => expect of(thread) is :unsettled
+    if lines.size == 0 {
+      expect of(thread) is :silent
+    } else if written.size == 1 {
+      expect of(thread) == :agreed(lines.values()[0])
+    } else {
+      expect of(thread) is :unsettled
     }
   }
 }
