@@ -6,6 +6,7 @@ import ./guardians { new_guardian }
 import ./main { play }
 import ./school { School, collected, open_school, says, walks }
 import ./standing { Standing }
+import ./people
 
 with scenarios
 
@@ -90,5 +91,52 @@ test "a former guardian's earlier call is withdrawn, even if they're added back"
     expect hana_stands(school) == :agreed(walks)
     school.office.send(Server.guardians.add(school.hana, school.yuko_id, :mother))
     expect hana_stands(school) == :agreed(walks)
+  })
+}
+
+test "removing the father leaves the decision that was made with the mother" {
+  play(() => {
+    (school, _, _) = school_with_gran()
+    says(school.yuko, school.hana, walks)
+    phones(school, school.yuko_id, collected)
+    phones(school, school.ken_id, collected)
+    school.office.send(Server.guardians.remove(school.hana, school.ken_id))
+    row = desk_row(school, school.hana)
+    expect row.standing == :decided(collected)
+    expect row.decision?.what == :decided(collected, "Yuko", "")
+    expect row.history.map(event => event.what) == [
+      :answered(walks),
+      :decided(collected, "Yuko", ""),
+      :decided(collected, "Ken", ""),
+      :withdrew("Ken"),
+    ]
+  })
+}
+
+test "a decision comes back when the call that overruled it is withdrawn" {
+  play(() => {
+    (school, _, _) = school_with_gran()
+    phones(school, school.yuko_id, walks)
+    phones(school, school.ken_id, collected)
+    school.office.send(Server.guardians.remove(school.hana, school.ken_id))
+    expect hana_stands(school) == :decided(walks)
+  })
+}
+
+test "a child has no answer once both who phoned have gone, in either order" {
+  play(() => {
+    (school, _, _) = school_with_gran()
+    phones(school, school.yuko_id, collected)
+    phones(school, school.ken_id, collected)
+    departures = [
+      Server.people.set_disabled(school.yuko_id, true),
+      Server.guardians.remove(school.hana, school.ken_id),
+    ]
+
+    first = each(0, 1)
+    school.office.send(departures[first])
+    expect hana_stands(school) == :decided(collected)
+    school.office.send(departures[1 - first])
+    expect hana_stands(school) is :silent
   })
 }
