@@ -233,3 +233,25 @@ pub proof fn every_last_word_is_heard(thread: [Entry], at: Int) {
     }
   }
 }
+
+// Whether the entry at `at` is an answer or a call from someone who then stopped being a guardian.
+spec fn is_withdrawn_at(thread: [Entry], at: Int) -> Bool {
+  0 <= at < thread.size and any later in at + 1..thread.size {
+    thread[later].act is :withdrew(id) and match thread[at].act {
+      :answered(_) => thread[at].author_id == id
+      :decided(decision) => decision.spoke_with == id
+      else => false
+    }
+  }
+}
+
+// A child stands just as if a former guardian had never spoken. `unsaid` is the thread with any of
+// their answers and calls blanked out, by an entry that has no bearing on how a child stands.
+pub proof fn former_guardians_leave_no_trace(thread: [Entry], unsaid: [Entry]) {
+  require unsaid.size == thread.size
+  require every at in 0..thread.size {
+    identical(unsaid[at], thread[at]) or (is_withdrawn_at(thread, at) and unsaid[at].act is :read)
+  }
+
+  claim of(thread) == of(unsaid)
+}
