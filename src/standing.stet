@@ -100,22 +100,30 @@ fn changes_word_of(entry: Entry, guardian_id: Str) -> Bool {
 
 // Whether a guardian has said anything, here or by phone, that hasn't been withdrawn.
 pub fn has_spoken(guardian_id: Str, thread: [Entry]) -> Bool {
+  // Removing a guardian records a withdrawal only if this is true, so it mustn't miss anything.
+  claim result or every at in 0..thread.size {
+    if speaker_of(thread[at]) == guardian_id { is_withdrawn_at(thread, at) }
+  }
+
   latest = thread.last_where(entry => changes_word_of(entry, guardian_id))
   latest is some(entry) and entry.act is not :withdrew(_)
 }
 
-// The last decision, unless it was made with someone who has since stopped being a guardian.
+// The last decision, leaving out those made with someone who has since stopped being a guardian.
 pub fn latest_decision(thread: [Entry]) -> (Int, Decision)? {
   claim if result is some((at, decision)) { last_decision_at(thread, at) == decision }
   claim if result is none {
     every at in 0..thread.size { last_decision_at(thread, at) is none }
   }
 
-  position = try thread.find_last_where(entry => entry.act is :decided(_))
-  :decided(decision) = thread[position].act else return none
-  is_withdrawn =
-    thread[position + 1..].any(later => later.act is :withdrew(id) and decision.spoke_with == id)
-  if is_withdrawn { none } else { (position, decision) }
+  for position in reverse 0..thread.size {
+    :decided(decision) = thread[position].act else continue
+    is_withdrawn =
+      thread[position + 1..].any(later => later.act is :withdrew(id) and decision.spoke_with == id)
+    if not is_withdrawn { return (position, decision) }
+  }
+
+  none
 }
 
 // ## The rules, as the brief gives them
@@ -133,16 +141,31 @@ spec fn current_at(thread: [Entry], at: Int) -> Int? {
   if is_current { choice } else { none }
 }
 
-// The decision at `at`, if there's no later one and whoever phoned it in is still a guardian.
+// The guardian whose answer or call this is.
+spec fn speaker_of(entry: Entry) -> Text? {
+  match entry.act {
+    :answered(_) => entry.author_id
+    :decided(decision) => decision.spoke_with
+    else => none
+  }
+}
+
+// Whether the entry at `at` is an answer or a call from someone who then stopped being a guardian.
+spec fn is_withdrawn_at(thread: [Entry], at: Int) -> Bool {
+  0 <= at < thread.size and any later in at + 1..thread.size {
+    thread[later].act is :withdrew(id) and speaker_of(thread[at]) == id
+  }
+}
+
+// The decision at `at`, if it hasn't been withdrawn and every later one has.
 spec fn last_decision_at(thread: [Entry], at: Int) -> Decision? {
-  if not (0 <= at < thread.size) { return none }
+  if not (0 <= at < thread.size) or is_withdrawn_at(thread, at) { return none }
   :decided(decision) = thread[at].act else return none
-  is_current = every later in at + 1..thread.size {
-    thread[later].act is not :decided(_)
-      and not (thread[later].act is :withdrew(id) and decision.spoke_with == id)
+  is_last = every later in at + 1..thread.size {
+    thread[later].act is not :decided(_) or is_withdrawn_at(thread, later)
   }
 
-  if is_current { decision } else { none }
+  if is_last { decision } else { none }
 }
 
 // The choice at `at`, if that's the last thing that a guardian said, whether here or by phone, and
@@ -234,17 +257,6 @@ pub proof fn every_last_word_is_heard(thread: [Entry], at: Int) {
   }
 }
 
-// Whether the entry at `at` is an answer or a call from someone who then stopped being a guardian.
-spec fn is_withdrawn_at(thread: [Entry], at: Int) -> Bool {
-  0 <= at < thread.size and any later in at + 1..thread.size {
-    thread[later].act is :withdrew(id) and match thread[at].act {
-      :answered(_) => thread[at].author_id == id
-      :decided(decision) => decision.spoke_with == id
-      else => false
-    }
-  }
-}
-
 // A child stands just as if a former guardian had never spoken. `unsaid` is the thread with any of
 // their answers and calls blanked out, by an entry that has no bearing on how a child stands.
 pub proof fn former_guardians_leave_no_trace(thread: [Entry], unsaid: [Entry]) {
@@ -254,4 +266,13 @@ pub proof fn former_guardians_leave_no_trace(thread: [Entry], unsaid: [Entry]) {
   }
 
   claim of(thread) == of(unsaid)
+
+  prove every at in 0..thread.size { current_at(thread, at) == current_at(unsaid, at) }
+  prove every at in 0..thread.size { last_decision_at(thread, at) == last_decision_at(unsaid, at) }
+  prove every at in 0..thread.size { last_word_at(thread, at) == last_word_at(unsaid, at) }
+  prove every at in 0..thread.size { current_call_at(thread, at) == current_call_at(unsaid, at) }
+
+  choice = of(thread).choice() else (of(unsaid).choice() else 0)
+  follows_the_brief(thread, choice)
+  follows_the_brief(unsaid, choice)
 }

@@ -48,7 +48,8 @@ test "a former guardian's answer doesn't count" {
 test "nor does what a former guardian said by phone" {
   expect of([phones("dad", collected), leaves("dad")]) is :silent
   expect of([says("mom", walks), phones("dad", collected), leaves("dad")]) == :agreed(walks)
-  expect of([phones("mom", walks), phones("dad", collected), leaves("dad")]) is :silent
+  expect of([phones("mom", walks), phones("dad", collected), leaves("dad")]) == :decided(walks)
+  expect of([phones(none, walks), phones("dad", collected), leaves("dad")]) == :decided(walks)
 }
 
 type Someone = mom | dad | gran
@@ -56,50 +57,43 @@ type Choice = Int where 0 <= it <= 2
 type Step = answer(Someone, Choice) | phone(Someone?, Choice) | leave(Someone)
 
 // The model is a whiteboard, on which each guardian has a line for their answer and one for their
-// call. The last decision has one more.
-test "it matches a whiteboard at reception" (steps: List<Step>) {
-  var thread = List<Entry>(), lines = Map<Text, Int>(), phone_lines = Map<Text, Int>()
-  var since_call = Set<Text>(), call: (Text?, Int)? = none
-  for step in steps {
+// call. It's filled in afresh from the steps, leaving out all that anyone said before they left.
+fn whiteboard(steps: [Step]) -> Standing {
+  var lines = Map<Someone, Int>(), phone_lines = Map<Someone?, Int>(), decided: Int? = none
+  for i, step in steps {
     match step {
-      :answer(who, choice) => {
-        thread.push(says(who.name, choice))
-        lines[who.name] = choice
-        _ = phone_lines.swap_remove(who.name)
-        since_call.add(who.name)
+      :answer(who, choice) if not steps[i..].has(:leave(who)) => {
+        lines[who] = choice
+        _ = phone_lines.swap_remove(who)
+        decided = none
       }
-      :phone(who, choice) => {
-        caller = who.map(it => Text(it.name))
-        thread.push(phones(caller, choice))
-        if caller is some(name) { phone_lines[name] = choice }
-        call = (caller, choice)
-        since_call = Set()
+      :phone(who, choice) if not (who is some(caller) and steps[i..].has(:leave(caller))) => {
+        _ = phone_lines.swap_remove(none)
+        phone_lines[who] = choice
+        decided = choice
       }
-      :leave(who) => {
-        thread.push(leaves(who.name))
-        _ = lines.swap_remove(who.name)
-        _ = phone_lines.swap_remove(who.name)
-        _ = since_call.swap_remove(who.name)
-        if call is some((some(caller), _)) and caller == who.name { call = none }
-      }
+      else => {}
     }
+  }
 
-    var written = Set.of(lines.values() + phone_lines.values())
-    if call is some((caller, choice)) {
-      if since_call.size == 0 {
-        expect of(thread) == :decided(choice)
-        continue
-      }
+  if decided is some(choice) { return :decided(choice) }
+  written = lines.values() + phone_lines.values()
+  match Set.of(written).size {
+    0 => :silent
+    1 => :agreed(written[0])
+    else => :unsettled
+  }
+}
 
-      if caller is none { written.add(choice) }
-    }
+test "it matches a whiteboard at reception" (steps: List<Step>) {
+  var thread = List<Entry>()
+  for i, step in steps {
+    thread.push(match step {
+      :answer(who, choice) => says(who.name, choice)
+      :phone(who, choice) => phones(who.map(it => Text(it.name)), choice)
+      :leave(who) => leaves(who.name)
+    })
 
-    if lines.size == 0 {
-      expect of(thread) is :silent
-    } else if written.size == 1 {
-      expect of(thread) == :agreed(lines.values()[0])
-    } else {
-      expect of(thread) is :unsettled
-    }
+    expect of(thread) == whiteboard(steps[..i + 1])
   }
 }
