@@ -57,8 +57,14 @@ fn choice_of(guardian_id: Str, thread: [Entry]) -> Int? {
 // An answer undoes a decision and the guardian's own last answer, so they have to have seen those.
 // It undoes nobody else's, so two guardians who answer at once are both heard.
 fn revision_for(guardian_id: Str, thread: [Entry]) -> Int {
-  latest = thread.find_last_where(entry => {
-    entry.act is :decided(_) or (entry.act is :answered(_) and entry.author_id == guardian_id)
+  // A withdrawal can bring back an earlier decision, which is as new to them as any other.
+  has_come_back = standing.latest_decision(thread) is some((position, _))
+    and thread[position + 1..].any(later => later.act is :decided(_))
+  latest = thread.find_last_where(entry => match entry.act {
+    :decided(_) => true
+    :answered(_) => entry.author_id == guardian_id
+    :withdrew(_) => has_come_back
+    else => false
   })
 
   (latest else -1) + 1

@@ -4,7 +4,7 @@ import ./alerts { counts }
 import ./desk { deciding, desk_row }
 import ./guardians { new_guardian }
 import ./main { play }
-import ./school { School, collected, open_school, says, walks }
+import ./school { School, answering, collected, open_school, says, walks }
 import ./standing { Standing }
 import ./people
 
@@ -138,5 +138,31 @@ test "a child has no answer once both who phoned have gone, in either order" {
     expect hana_stands(school) == :decided(collected)
     school.office.send(departures[1 - first])
     expect hana_stands(school) is :silent
+  })
+}
+
+test "nobody answers over a decision that has come back since they looked" {
+  play(() => {
+    (school, gran, _) = school_with_gran()
+    phones(school, school.yuko_id, walks)
+    phones(school, school.ken_id, collected)
+    stale = answering(gran, school.hana, collected)
+    school.office.send(Server.guardians.remove(school.hana, school.ken_id))
+    expect gran.send(stale) fails e and e.code == "changed_elsewhere"
+    expect hana_stands(school) == :decided(walks)
+    says(gran, school.hana, collected)
+    expect hana_stands(school) is :unsettled
+  })
+}
+
+test "a removal that brings back no decision doesn't stop an answer" {
+  play(() => {
+    (school, gran, _) = school_with_gran()
+    phones(school, school.ken_id, collected)
+    if each(false, true) { phones(school, school.yuko_id, collected) }
+    held_back = answering(gran, school.hana, collected)
+    school.office.send(Server.guardians.remove(school.hana, school.ken_id))
+    gran.send(held_back)
+    expect hana_stands(school) == :agreed(collected)
   })
 }
