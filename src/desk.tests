@@ -220,10 +220,10 @@ test "the board shows why a child with only one answer is unsettled" with test_t
     school.office.send(deciding(school, school.hana, collected, school.ken_id))
     says(school.yuko, school.hana, walks)
     tab = open_board(school)
-    expect tab.texts(css(".answer")) == ["Yuko: Walks home", "By phone: Collected"]
+    expect tab.texts(css(".answer")) == ["Yuko: Walks home", "Ken, by phone: Collected"]
 
     // A press anywhere on the row opens it.
-    tab.point_at(css("tbody tr", showing: "By phone: Collected"), 500.0, 10.0)
+    tab.point_at(css("tbody tr", showing: "Ken, by phone: Collected"), 500.0, 10.0)
     tab.pointer_down()
     tab.pointer_up()
     expect tab.texts(css(".by-phone p"))

@@ -1,7 +1,8 @@
 // How Hana stands after several calls, when her guardians are Yuko, Ken and Gran.
-import server/scenarios { TestClient, checkpoint, wait }
+import test_tabs { css }
+import server/scenarios { TestClient, becomes_true, checkpoint, wait }
 import ./alerts { counts }
-import ./desk { deciding, desk_row }
+import ./desk { deciding, desk_row, open_board }
 import ./guardians { new_guardian }
 import ./main { play }
 import ./school { School, answering, collected, open_school, says, walks }
@@ -164,5 +165,61 @@ test "a removal that brings back no decision doesn't stop an answer" {
     school.office.send(Server.guardians.remove(school.hana, school.ken_id))
     gran.send(held_back)
     expect hana_stands(school) == :agreed(collected)
+  })
+}
+
+// ## Through the page
+
+test "the board, the sheet and a guardian's row show what the father said in an earlier call"
+    with test_tabs {
+  play(() => {
+    (school, gran, _) = school_with_gran()
+    phones(school, school.ken_id, collected)
+    says(school.yuko, school.hana, walks)
+    phones(school, school.yuko_id, collected)
+    says(school.yuko, school.hana, walks)
+
+    (board, grans) = (open_board(school), gran.open_tab("/"))
+    expect board.texts(css(".answer")) == ["Yuko: Walks home", "Ken, by phone: Collected"]
+    board.click("Hana")
+    kens_call = "Admin at reception recorded “Collected” after speaking with Ken"
+    expect board.texts(css("dialog .by-phone p")) == [kens_call]
+    expect grans.texts(css(".by-phone p")) == [kens_call]
+
+    school.ken.open_tab("/").click("Hana: Walks home")
+    expect becomes_true(5s, () => grans.texts(css(".own-row .badge")) == ["Walks home"])
+    expect grans.count(css(".by-phone")) == 0
+  })
+}
+
+test "an unsettled child shows every call that stands, and a settled one only the decision"
+    with test_tabs {
+  play(() => {
+    (school, gran, gran_id) = school_with_gran()
+    phones(school, school.yuko_id, walks)
+    phones(school, school.ken_id, collected)
+    phones(school, none, collected)
+    says(gran, school.hana, collected)
+    (board, grans) = (open_board(school), gran.open_tab("/"))
+    expect board.texts(css(".answer")) == [
+      "Gran: Collected",
+      "Yuko, by phone: Walks home",
+      "Ken, by phone: Collected",
+      "Someone else, by phone: Collected",
+    ]
+
+    expect grans.texts(css(".by-phone p")) == [
+      "Admin at reception recorded “Walks home” after speaking with Yuko",
+      "Admin at reception recorded “Collected” after speaking with Ken",
+      "Admin at reception recorded “Collected”",
+    ]
+
+    board.click("日本語")
+    expect board.texts(css(".answer"))[2..]
+      == ["Ken（電話）：Collected", "その他の方（電話）：Collected"]
+
+    phones(school, gran_id, collected)
+    decision = "Admin at reception recorded “Collected” after speaking with Gran"
+    expect becomes_true(5s, () => grans.texts(css(".by-phone p")) == [decision])
   })
 }

@@ -48,8 +48,8 @@ pub type Happening =
 
 pub data Event { key position: Int, author: Text, at: Moment, what: Happening }
 
-// One child on one notice. `answers` and `decision` are the current ones, and `history` has
-// everything.
+// One child on one notice. `answers`, `calls` and `decision` are the current ones, and `history`
+// has everything.
 pub data Row {
   key child_id: Text,
   name: Text,
@@ -58,6 +58,7 @@ pub data Row {
   standing: Standing,
   guardians: List<Guardian>,
   answers: List<Answer>,
+  calls: List<Event>,
   decision: Event?,
   history: List<Event>,
   has_unread: Bool,
@@ -79,6 +80,7 @@ pub fn row(db: State, user: User, child_id: Str, thread: [Entry]) -> Row {
       name: account.name_of(db, answer.guardian_id),
       choice: answer.choice,
     }),
+    calls: standing.current_calls(thread).map(call => event(db, call.position, thread[call.position])),
     decision: standing.latest_decision(thread)
       .map(((position, _)) => event(db, position, thread[position])),
     history: List.filled_by(thread.size, position => event(db, position, thread[position])),

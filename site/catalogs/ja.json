@@ -46,6 +46,7 @@
   "site/src/board_table.Say.answer: {name}: {choice}": "{name}：{choice}",
   "site/src/board_table.Say.answers: Guardians' answers": "保護者の回答",
   "site/src/board_table.Say.by_phone: By phone: {choice}": "電話：{choice}",
+  "site/src/board_table.Say.call: {name}, by phone: {choice}": "{name}（電話）：{choice}",
   "site/src/board_table.Say.child: Child": "生徒",
   "site/src/board_table.Say.children: Children on this notice": "このお知らせの対象生徒",
   "site/src/board_table.Say.class_name: Class": "クラス",
@@ -53,6 +54,7 @@
   "site/src/board_table.Say.no_guardian: No guardian here": "保護者未登録",
   "site/src/board_table.Say.nobody: No child is in this group.": "該当する生徒はいません。",
   "site/src/board_table.Say.open: Open": "開く",
+  "site/src/board_table.Say.someone_else: Someone else": "その他の方",
   "site/src/board_table.Say.standing: Outcome": "状況",
   "site/src/board_table.Say.unread: Unread": "未読",
   "site/src/board_table.Say.waiting_for: Waiting for {names}": "{names}さんの回答待ち",

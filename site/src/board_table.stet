@@ -6,7 +6,6 @@ import messages
 import extra/data_table { DataTable }
 import ../../src/desk { Board }
 import ../../src/shown { Heading, Row }
-import ./history { telling_decision }
 import ./notice_parts { Kind, StandingBadge, kind_of, label_of }
 
 table Say                          | text: Literal? {
@@ -17,6 +16,8 @@ table Say                          | text: Literal? {
   answers                          | `Guardians' answers`
   answer(name: Text, choice: Text) | `{name}: {choice}`
   by_phone(choice: Text)           | `By phone: {choice}`
+  call(name: Text, choice: Text)   | `{name}, by phone: {choice}`
+  someone_else                     | `Someone else`
   no_guardian                      | `No guardian here`
   message                          | `Latest message`
   unread                           | `Unread`
@@ -122,8 +123,14 @@ view Answers(heading: Heading, row: Row) {
   for answer in row.answers {
     <span class="answer">{say(:answer(answer.name, label_of(heading, answer.choice)))}</span>
   }
-  if telling_decision(row)?.what is some(:decided(choice, _, _)) {
+  if row.standing is :decided(choice) {
     <span class="answer">{say(:by_phone(label_of(heading, choice)))}</span>
+  } else if row.standing is :unsettled {
+    for call in row.calls {
+      :decided(choice, spoke_with, _) = call.what else continue
+      name = spoke_with else say(:someone_else)
+      <span class="answer">{say(:call(name, label_of(heading, choice)))}</span>
+    }
   }
 }
 

@@ -7,7 +7,7 @@ import widgets/toasts
 import ../../src/desk
 import ../../src/shown { Basis, Heading, Row }
 import ./conversation { MessageForm, Messages }
-import ./history { History, LastDecision }
+import ./history { Calls, History }
 import ./layout { Field, PhoneLink }
 import ./notice_parts { StandingBadge, is_over, label_of }
 import ./words
@@ -50,7 +50,7 @@ pub view ChildSheet(heading: Heading, row: Row, on.close) {
       </button>
     </div>
     <Guardians heading={heading} row={row}/>
-    <LastDecision heading={heading} row={row}/>
+    <Calls heading={heading} row={row}/>
     <section>
       <h3>{say(:messages)}</h3>
       <Messages row={row}/>

@@ -22,19 +22,23 @@ pub view History(heading: Heading, events: List<Event>) {
   </ol>
 }
 
-// The last decision, where it explains how the child stands. An unsettled child's answers may all
-// match each other, and differ only from this.
-pub fn telling_decision(row: Row) -> Event? {
-  if row.standing is :agreed(_) { none } else { row.decision }
+// The calls that explain how the child stands. An unsettled child's answers may all match each
+// other, and differ only from one of these.
+fn telling_calls(row: Row) -> List<Event> {
+  match row.standing {
+    :unsettled => row.calls
+    :decided(_) if row.decision is some(decision) => [decision]
+    else => []
+  }
 }
 
-pub view LastDecision(heading: Heading, row: Row) {
-  decision = telling_decision(row) else return
-
-  <div class="by-phone">
-    <Icon name={icons.phone}/>
-    <div><EventLine heading={heading} happened={decision}/></div>
-  </div>
+pub view Calls(heading: Heading, row: Row) {
+  for call in telling_calls(row) {
+    <div class="by-phone">
+      <Icon name={icons.phone}/>
+      <div><EventLine heading={heading} happened={call}/></div>
+    </div>
+  }
 }
 
 view EventLine(heading: Heading, happened: Event) {

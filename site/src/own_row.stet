@@ -6,7 +6,7 @@ import messages
 import ../../src/inbox { OwnRow }
 import ../../src/shown { Heading, Row }
 import ./conversation { MessageForm, Messages }
-import ./history { History, LastDecision }
+import ./history { Calls, History }
 import ./notice_parts { StandingBadge, is_over, kind_of }
 
 table Say                              | text: Literal? {
@@ -31,7 +31,7 @@ pub view OwnRowCard(heading: Heading, own: OwnRow) {
         <StandingBadge heading={heading} standing={@row.standing}/>
       </div>
     </div>
-    <LastDecision heading={heading} row={@row}/>
+    <Calls heading={heading} row={@row}/>
     <Choices heading={heading} own={own}/>
     if heading.phase is :past_deadline {
       <p class="muted">{say(:must_phone)}</p>
