@@ -6,7 +6,8 @@ import ./desk { deciding, desk_row, open_board }
 import ./guardians { new_guardian }
 import ./main { play }
 import ./school { School, answering, collected, open_school, says, walks }
-import ./standing { Standing }
+import ./standing { Standing, Step, whiteboard }
+import ./notices { NewNotice, going_home, march }
 import ./people
 
 with scenarios
@@ -165,6 +166,51 @@ test "a removal that brings back no decision doesn't stop an answer" {
     school.office.send(Server.guardians.remove(school.hana, school.ken_id))
     gran.send(held_back)
     expect hana_stands(school) == :agreed(collected)
+  })
+}
+
+type Steps = List<Step> where it.size <= 24
+
+// The proofs start from a thread, so this tries what the server puts in one. Whoever leaves is
+// added straight back, and can then speak afresh.
+test "the server matches the whiteboard, whoever answers, phones or leaves" (steps: Steps) {
+  set_time_limit(2m)
+  play(() => {
+    (tonight, gran, gran_id) = school_with_gran()
+    wait(6h)  // Tonight's notice closes.
+    with_bus = NewNotice {
+      ..going_home([tonight.hana], march(2)),
+      choices: ["Walks home", "Collected", "Bus"],
+    }
+
+    school = School { ..tonight, notice: tonight.office.send(Server.notices.send(with_bus)) }
+    guardians = [(school.yuko, school.yuko_id), (school.ken, school.ken_id), (gran, gran_id)]
+    var heard = List<Step>()
+    for step in steps {
+      before = desk_row(school, school.hana)
+      match step {
+        :answer(who, choice) => says(guardians[Int(who)].0, school.hana, choice)
+        :phone(who, choice) => phones(school, who.map(it => guardians[Int(it)].1), choice)
+        :leave(who) => {
+          school.office.send(Server.guardians.remove(school.hana, guardians[Int(who)].1))
+          school.office.send(Server.guardians.add(school.hana, guardians[Int(who)].1, :other))
+        }
+      }
+
+      // A press may go unrecorded only if it just repeats all that its guardian stands by.
+      after = desk_row(school, school.hana)
+      if step is :answer(who, choice) and after.history == before.history {
+        name = ["Yuko", "Ken", "Gran"][Int(who)]
+        expect after.answers.any(answer => answer.name == name and answer.choice == choice)
+        expect not after.calls.any(call => {
+          call.what is :decided(said, spoke_with, _) and spoke_with == name and said != choice
+        })
+      } else {
+        heard.push(step)
+      }
+
+      expect after.standing == whiteboard(heard)
+    }
   })
 }
 

@@ -52,13 +52,13 @@ test "nor does what a former guardian said by phone" {
   expect of([phones(none, walks), phones("dad", collected), leaves("dad")]) == :decided(walks)
 }
 
-type Someone = mom | dad | gran
-type Choice = Int where 0 <= it <= 2
-type Step = answer(Someone, Choice) | phone(Someone?, Choice) | leave(Someone)
+pub type Someone = mom | dad | gran
+pub type Choice = Int where 0 <= it <= 2
+pub type Step = answer(Someone, Choice) | phone(Someone?, Choice) | leave(Someone)
 
 // The model is a whiteboard, on which each guardian has a line for their answer and one for their
 // call. It's filled in afresh from the steps, leaving out all that anyone said before they left.
-fn whiteboard(steps: [Step]) -> Standing {
+pub fn whiteboard(steps: [Step]) -> Standing {
   var lines = Map<Someone, Int>(), phone_lines = Map<Someone?, Int>(), decided: Int? = none
   for i, step in steps {
     match step {
