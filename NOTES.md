@@ -1,7 +1,7 @@
 # Notes
 
 ## Open questions about the spec
-None.
+- **What about calls from guardians who were removed under the first release?** It recorded no withdrawal if someone else had phoned after them. The server adds those as it starts, on notices that aren't closed. It can't tell when a removal happened, so such a call still counts on a notice that had closed by then, or if the guardian had been added back.
 
 ## Rules that must always hold
 Who may see and do what:

@@ -80,7 +80,8 @@ pub fn row(db: State, user: User, child_id: Str, thread: [Entry]) -> Row {
       name: account.name_of(db, answer.guardian_id),
       choice: answer.choice,
     }),
-    calls: standing.current_calls(thread).map(call => event(db, call.position, thread[call.position])),
+    calls: standing.current_calls(thread)
+      .map(call => event(db, call.position, thread[call.position])),
     decision: standing.latest_decision(thread)
       .map(((position, _)) => event(db, position, thread[position])),
     history: List.filled_by(thread.size, position => event(db, position, thread[position])),

@@ -105,6 +105,12 @@ test "only a child's guardian answers or writes, and only reception does the res
   expect not may_record("dad", decision(1)) and not may_record("dad", :withdrew("mom"))
 }
 
+test "the server itself may only withdraw the word of someone who isn't a guardian" {
+  expect may_record("", :withdrew("mal"))
+  expect not may_record("", :withdrew("mom")) and not may_record("", decision(1))
+  expect not may_record("dad", :withdrew("mal"))
+}
+
 test "an entry is for a child and a choice that the notice has" {
   choice = each(-1, 2)
   expect not may_record("dad", :answered(choice)) and not may_record("desk", decision(choice))
