@@ -58,8 +58,8 @@ fn choice_of(guardian_id: Str, thread: [Entry]) -> Int? {
 // It undoes nobody else's, so two guardians who answer at once are both heard.
 fn revision_for(guardian_id: Str, thread: [Entry]) -> Int {
   // A withdrawal can bring back an earlier decision, which is as new to them as any other.
-  has_come_back = standing.latest_decision(thread) is some((position, _))
-    and thread[position + 1..].any(later => later.act is :decided(_))
+  has_come_back = standing.latest_decision(thread) is some(call)
+    and thread[call.position + 1..].any(later => later.act is :decided(_))
   latest = thread.find_last_where(entry => match entry.act {
     :decided(_) => true
     :answered(_) => entry.author_id == guardian_id
@@ -103,7 +103,7 @@ fn check_answerable(notice: Notice, choice: Int, now: Moment) {
 // if the guardian has since said something else by phone.
 fn is_repeat(guardian_id: Str, thread: [Entry], choice: Int) -> Bool {
   is_disputed =
-    standing.latest_decision(thread) is some((_, decision)) and decision.choice != choice
+    standing.latest_decision(thread) is some(latest) and latest.decision.choice != choice
   takes_back_call = standing.current_calls(thread)
     .any(call => call.decision.spoke_with == guardian_id and call.decision.choice != choice)
   choice_of(guardian_id, thread) == choice and not is_disputed and not takes_back_call

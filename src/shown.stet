@@ -83,7 +83,7 @@ pub fn row(db: State, user: User, child_id: Str, thread: [Entry]) -> Row {
     calls: standing.current_calls(thread)
       .map(call => event(db, call.position, thread[call.position])),
     decision: standing.latest_decision(thread)
-      .map(((position, _)) => event(db, position, thread[position])),
+      .map(call => event(db, call.position, thread[call.position])),
     history: List.filled_by(thread.size, position => event(db, position, thread[position])),
     has_unread: has_unread(thread),
   }

@@ -20,9 +20,9 @@ pub data Call { position: Int, decision: Decision }
 
 pub fn of(thread: [Entry]) -> Standing {
   answers = current_answers(thread)
-  if latest_decision(thread) is some((position, decision))
-      and answers.all(answer => answer.position < position) {
-    return :decided(decision.choice)
+  if latest_decision(thread) is some(call)
+      and answers.all(answer => answer.position < call.position) {
+    return :decided(call.decision.choice)
   }
 
   first = answers.first() else return :silent
@@ -83,7 +83,7 @@ pub fn current_calls(thread: [Entry]) -> List<Call> {
     :decided(decision) = entry.act else continue
     is_current = match decision.spoke_with {
       some(id) => not thread[position + 1..].any(later => changes_word_of(later, id))
-      none => latest is some((at, _)) and at == position
+      none => latest?.position == position
     }
 
     if is_current { calls.push(Call { position, decision }) }
@@ -110,8 +110,8 @@ pub fn has_spoken(guardian_id: Str, thread: [Entry]) -> Bool {
 }
 
 // The last decision, leaving out those made with someone who has since stopped being a guardian.
-pub fn latest_decision(thread: [Entry]) -> (Int, Decision)? {
-  claim if result is some((at, decision)) { last_decision_at(thread, at) == decision }
+pub fn latest_decision(thread: [Entry]) -> Call? {
+  claim if result is some(call) { last_decision_at(thread, call.position) == call.decision }
   claim if result is none {
     every at in 0..thread.size { last_decision_at(thread, at) is none }
   }
@@ -120,7 +120,7 @@ pub fn latest_decision(thread: [Entry]) -> (Int, Decision)? {
     :decided(decision) = thread[position].act else continue
     is_withdrawn =
       thread[position + 1..].any(later => later.act is :withdrew(id) and decision.spoke_with == id)
-    if not is_withdrawn { return (position, decision) }
+    if not is_withdrawn { return Call { position, decision } }
   }
 
   none
