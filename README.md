@@ -10,7 +10,7 @@ It needs Node 22.15 or later, and `stet test` needs Chromium too.
 
 ## What's proved
 `stet prove` shows these for every input.
-- **How a child stands, given their history.** They're settled only if all current answers match, or reception has decided since the last one. One answer is enough, unless it contradicts a decision that its guardian didn't make. What has been withdrawn doesn't count. A child is never settled against a guardian's current answer unless reception decided so after it. Reading that history from the store, and drawing the result, are only tested.
+- **How a child stands, given their history.** They're settled only if all current answers match, or reception has decided since the last one. One answer is enough, unless it contradicts a call that still stands. A child is never settled against a guardian's current answer or their last word, here or by phone, unless reception decided so after it and nobody's current answer is later. They stand just as if what has been withdrawn weren't in their history. Reading that history from the store, and drawing the result, are only tested.
 - **The counts.** Given how each child stands, each is counted once, in the right group.
 - **What any mutation can save.** Only a child's guardian answers for them, in their own name and while the notice is open, and only reception decides. No answer, decision or message is edited or removed. Each answer and decision is one of the notice's choices, and those never change. Nothing is added to a closed notice. Only reception changes the roster or sends notices. When a notice is open or closed is only tested, and so is that a proper call is accepted.
 - **Who can open a saved row.** A child's details and history open only for their guardians and reception, and a phone number only for its owner and reception. That doesn't follow a copy once it's been read.
