@@ -1,7 +1,6 @@
 # Notes
 
 ## Open questions about the spec
-- **What about calls from guardians who were removed under the first release?** It recorded no withdrawal if someone else had phoned after them. The server adds those as it starts, on notices that aren't closed. It can't tell when a removal happened, so such a call still counts on a notice that had closed by then, or if the guardian had been added back.
 - **Should a press that recorded nothing count once a call is withdrawn?** Say Yuko answers Walks home, Gran phones Collected, Ken phones Walks home, and Yuko presses Walks home again. That records nothing, since it agrees with the decision. If Ken is then removed, the child is settled as Collected on Gran's call, and nobody is mailed. Counting the press would mean recording every repeat.
 
 ## Rules that must always hold

@@ -18,7 +18,7 @@ It needs Node 22.15 or later, and `stet test` needs Chromium too.
 ## What's only tested
 - That no reply tells a guardian about another family's child or notice, or another guardian's phone number or address. Scenes are played with each secret and without it, and every reply is compared.
 - That an out-of-date screen can't answer over a decision, or decide over an answer or a message.
-- That removing a guardian records the withdrawal of their answers and calls, and that the server adds any that the first release missed as it starts.
+- That removing a guardian records the withdrawal of their answers and calls.
 - That pressing an earlier answer takes back a call, and who is mailed about what.
 - Two people acting at once, lost replies, crashes, restarts, and a notice to 1,000 children.
 - Everything on the page. No native speaker has reviewed the Japanese, and it hasn't been seen in a Japanese font.

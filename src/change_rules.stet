@@ -71,10 +71,7 @@ pub fn entries_are_signed(before: State, after: State, tx: Tx) -> Bool {
 pub fn authors_are_entitled(before: State, after: State, tx: Tx) -> Bool {
   all_new_entries(before, after, (_, child_id, entry) => match entry.act {
     :answered(_) | :wrote(_) => before.is_guardian(tx.user_id, child_id)
-    :decided(_) | :replied(_) | :read => is_reception(tx)
-
-    // The server itself may finish a removal that reception made. See missed_withdrawals.stet.
-    :withdrew(id) => is_reception(tx) or (tx.user_id == "" and not before.is_guardian(id, child_id))
+    :decided(_) | :replied(_) | :read | :withdrew(_) => is_reception(tx)
   })
 }
 

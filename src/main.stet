@@ -11,21 +11,14 @@ import server/config
 import server/earlier_pages
 import server/http
 import server/private_rows
-import server/rules
 import server/saved_state
 import ./access
-import ./missed_withdrawals
 import ./people
 import ./routes
 import ./state { database }
 
 // Only these can look inside a private row. That doesn't cover a copy of what they return.
-claim never uses private_rows.read_as except [
-  access.open,
-  access.phone,
-  missed_withdrawals.record,
-  state.State.rules,
-]
+claim never uses private_rows.read_as except [access.open, access.phone, state.State.rules]
 
 fn main() {
   system.private_file_modes()  // so that this machine's other users can't read what it saves
@@ -37,7 +30,6 @@ fn main() {
     // After a deploy, a returning visitor then downloads only what has changed in the scripts.
     earlier_pages.remember(edit page, database.upload_folder().path)
     people.add_first_admin()
-    database.change(rules.no_caller(), (db, tx) => missed_withdrawals.record(edit db, tx))
 
     // Up to four cores serve requests. They share what's provided above, and each has its own
     // copy of anything that's created inside this call (stet doc SERVICE.cores).

@@ -105,10 +105,10 @@ test "only a child's guardian answers or writes, and only reception does the res
   expect not may_record("dad", decision(1)) and not may_record("dad", :withdrew("mom"))
 }
 
-test "the server itself may only withdraw the word of someone who isn't a guardian" {
-  expect may_record("", :withdrew("mal"))
-  expect not may_record("", :withdrew("mom")) and not may_record("", decision(1))
-  expect not may_record("dad", :withdrew("mal"))
+test "only reception records a withdrawal, even for someone who isn't a guardian" {
+  person_id = each("mom", "mal")
+  expect not may_record(each("", "dad", "mom"), :withdrew(person_id))
+  expect not may_record("", decision(1))
 }
 
 test "an entry is for a child and a choice that the notice has" {
