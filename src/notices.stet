@@ -120,6 +120,10 @@ fn checked_choices(typed: [ChoiceLabel]) -> List<ChoiceLabel> {
 }
 
 fn checked_deadline(deadline: Deadline, notice_day: Date, now: Moment) -> Moment {
+  spec in_utc = deadline.day.at(deadline.of_day) - 9h
+  claim succeeds == (deadline.day <= notice_day and now < in_utc)
+  claim if succeeds { result == in_utc }
+
   if deadline.day > notice_day {
     fail calls.invalid("Replies can't be due after the notice's day.")
   }

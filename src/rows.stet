@@ -36,13 +36,38 @@ pub data Notice {
 
 pub type Phase = open | past_deadline | closed | cancelled
 
+// The rules and the code both call this, so only its claims would notice a mistake in it. They use
+// nothing from school_time, and stop where the calendar does.
 pub fn Notice.phase(self, now: Moment) -> Phase {
+  // Midnight in Japan is 15:00 UTC.
+  spec is_day_over = now >= @wording.day.start_of_day() + 15h
+  claim (result is :cancelled) == @is_cancelled
+  claim if now < end_of_calendar and not @is_cancelled {
+    (result is :closed) == is_day_over
+      and (result is :open) == (not is_day_over and now <= @deadline)
+  }
+
   if @is_cancelled { return :cancelled }
   if school_time.date(now) > @wording.day { return :closed }
   if now > @deadline { :past_deadline } else { :open }
 }
 
+// The year 10000 begins in Japan.
+const end_of_calendar = time.Date { year: 9999, month: 12, day: 31 }.start_of_day() + 15h
+
+// Time only takes a notice from open to past its deadline, and from those to closed.
+pub proof fn time_never_reopens(notice: Notice, earlier: Moment, later: Moment) {
+  require earlier <= later
+
+  claim if notice.phase(later) is :open { notice.phase(earlier) is :open }
+  claim if notice.phase(earlier) is :closed | :cancelled {
+    notice.phase(later) == notice.phase(earlier)
+  }
+}
+
 pub fn Notice.check_not_closed(self, now: Moment) {
+  claim succeeds == (@phase(now) is :open | :past_deadline)
+
   match @phase(now) {
     :closed => fail calls.invalid("This notice is closed, since its day has passed.")
     :cancelled => fail calls.invalid("Reception has cancelled this notice.")
@@ -51,6 +76,8 @@ pub fn Notice.check_not_closed(self, now: Moment) {
 }
 
 pub fn Notice.check_offers(self, choice: Int) {
+  claim succeeds == (0 <= choice < @wording.choices.size)
+
   if not (0 <= choice < @wording.choices.size) {
     fail calls.invalid("That isn't one of the choices.")
   }
