@@ -7,6 +7,7 @@ import server/private_rows { Private }
 import ./roles { Role }
 import ./rows { Child, Entry, Notice, Phone, Relation }
 import ./state { State }
+import ./threads
 
 pub fn is_reception(user: User) -> Bool { user.role >= Role.reception.rank() }
 pub fn is_admin(user: User) -> Bool { user.role >= Role.admin.rank() }
@@ -85,16 +86,27 @@ pub fn own_notices(db: State, user: User) -> Set<Text> {
 // Every entry about a child on a notice, oldest first.
 pub fn thread(db: State, user: User, notice_id: Str, child_id: Str) -> List<Entry> {
   claim if succeeds { db.recipients.row((notice_id, child_id)) is not none }
+  claim if succeeds and threads.are_numbered(db.entries) {
+    identical(result, threads.of(db.entries, notice_id, child_id))
+  }
 
   _ = child(db, user, child_id)
   if not db.recipients.has((notice_id, child_id)) { fail calls.not_found() }
-  var entries = List<Entry>()
-  for row in db.entries.all().under((notice_id, child_id)) {
-    stored = row.value()
-    entries.push(open(db, user, stored) else fail calls.not_found())
+  found = db.entries.all().under((notice_id, child_id)).to_list()
+  prove if threads.are_numbered(db.entries) {
+    every i in 0..found.size { found[i].0 == (notice_id, child_id, i) }
+  } by {
+    prove every i in 1..found.size { found[i - 1].0.2 < found[i].0.2 }
+    prove found.size == threads.size(db.entries, notice_id, child_id)
+    prove every row in found {
+      row.0.0 == notice_id and row.0.1 == child_id and db.entries.row(row.0) is not none
+    }
+
+    prove every row in found { 0 <= row.0.2 < found.size }
+    threads.counts_up(found.map(row => row.0))
   }
 
-  entries
+  found.map(((_, stored)) => open(db, user, stored) else fail calls.not_found())
 }
 
 // Reception can see every child, but may answer only for its own.

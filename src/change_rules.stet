@@ -5,6 +5,7 @@ import server/saved_state { Tx }
 import ./roles { Role }
 import ./rows { Entry }
 import ./state { State }
+import ./threads
 
 fn is_reception(tx: Tx) -> Bool { tx.role >= Role.reception.rank() }
 
@@ -58,6 +59,34 @@ pub fn closed_notices_stay(before: State, after: State, tx: Tx) -> Bool {
 
 pub fn entries_are_fixed(before: State, after: State) -> Bool {
   after.entries.all_old_rows(before.entries, _ => false)
+}
+
+pub fn threads_have_no_gaps(before: State, after: State) -> Bool {
+  // At a start `before` is empty, and a proof can only tell from a walk that every row was tested.
+  if before.entries.size() == 0 { return are_all_linked(after) }
+  after.entries.all_changes(before.entries, (key, _, _) => is_linked(after, key))
+}
+
+fn are_all_linked(db: State) -> Bool {
+  claim if result { threads.are_numbered(db.entries) }
+
+  proof threads.links_leave_no_gap(db.entries)
+  for row in db.entries.all() {
+    if not is_linked(db, row.key()) { return false }
+  }
+
+  true
+}
+
+fn is_linked(db: State, key: (Text, Text, Int)) -> Bool {
+  claim result == threads.is_linked(db.entries, key)
+
+  (notice_id, child_id, position) = key
+  last = db.entries.count_under((notice_id, child_id)) - 1
+  db.entries.get(key)?.owner == child_id
+    and 0 <= position <= last
+    and (position == 0 or db.entries.has((notice_id, child_id, position - 1)))
+    and (position == last or db.entries.has((notice_id, child_id, position + 1)))
 }
 
 pub fn entries_are_signed(before: State, after: State, tx: Tx) -> Bool {

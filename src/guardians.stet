@@ -10,6 +10,7 @@ import ./account_mail
 import ./rows { Entry, Name, Phone, Relation }
 import ./standing
 import ./state { database, State }
+import ./threads
 
 pub data Guardian {
   key id: Text,
@@ -102,6 +103,8 @@ pub fn end_guardianships(edit db: State, tx: Tx, staff: Staff, person_id: Str, c
             })),
           ))
     }
+
+    invariant if threads.are_numbered(old db.entries) { threads.are_numbered(db.entries) }
 
     db.record(tx, notice_id, child_id, :withdrew(person_id))
   }

@@ -8,6 +8,7 @@ import server/store
 import ./change_rules
 import ./roles { Role }
 import ./rows { Act, Child, Entry, Name, Notice, Phone, Relation }
+import ./threads
 
 pub data GuardianIndexes { person: store.Index<Text> }
 
@@ -47,9 +48,16 @@ pub type State {
 }
 
 pub fn State.record(edit self, tx: saved_state.Tx, notice_id: Str, child_id: Str, act: Act) {
+  spec signed = Entry { author_id: tx.user_id, at: tx.now, act }
+  claim if threads.are_numbered(old @entries) {
+    threads.are_numbered(@entries)
+      and threads.has_added(old @entries, @entries, notice_id, child_id, signed)
+  }
+
   entry = Entry { author_id: tx.user_id, at: tx.now, act }
   position = @entries.count_under((notice_id, child_id))
   @entries.insert((notice_id, child_id, position), Private(child_id, entry))
+  proof threads.adding_at_the_size(old @entries, @entries, notice_id, child_id, signed)
 }
 
 pub fn State.is_guardian(self, user_id: Str, child_id: Str) -> Bool {
@@ -68,6 +76,8 @@ pub fn State.notices_about(self, child_id: Str) -> List<Text> {
 }
 
 pub State is store.Tables
+
+pub proof fn a_new_server_has_no_gaps() { claim threads.are_numbered(State {}.entries) }
 
 pub const database = saved_state.Database<State>.new()
 
@@ -164,5 +174,20 @@ pub State is saved_state.Stored {
       change_rules.entries_are_in_time(before, after, tx),
     )
     proved require kept_deadlines
+
+    // `invariants` guards this. No entry is edited either, so a new one can only go at the end.
+    if not tx.skips_proof {
+      proved require if threads.are_numbered(before.entries) { threads.are_numbered(after.entries) }
+    }
+  }
+
+  // This runs after every change too, and on all the rows when a new release first starts.
+  fn invariants(before: State, after: State, edit checks: saved_state.Checks) {
+    no_gaps = change_rules.threads_have_no_gaps(before, after)
+    checks.guard_rule("a thread is numbered from 0, with no gap", no_gaps)
+    proved require if checks.have_passed() { no_gaps }
+    proved require if threads.are_numbered(before.entries) and checks.have_passed() {
+      threads.are_numbered(after.entries)
+    }
   }
 }

@@ -91,6 +91,29 @@ test "an entry is never edited or removed" {
   expect not is_allowed(user_id, db => db.entries.remove(key))
 }
 
+test "a new entry goes at the end of its thread" {
+  answer = entry_by("dad", :answered(1))
+  expect is_allowed("dad", db => db.entries.put(next_key, answer))
+  expect not is_allowed("dad", db => db.entries.put(("tonight", "hana", each(-1, 2)), answer))
+}
+
+// A start tests all the rows, as a change from an empty State.
+fn starts_with_positions(positions: [Int], owner: Str = "hana") -> Bool {
+  var db = State {}
+  entry = Entry { author_id: "mom", at: Moment.epoch(), act: :answered(0) }
+  for position in positions {
+    db.entries.put(("tonight", "hana", position), Private(owner, entry))
+  }
+
+  change_rules.threads_have_no_gaps(State {}, db)
+}
+
+test "a release doesn't start on a thread that has a gap, or another child's entry" {
+  expect starts_with_positions([]) and starts_with_positions([0, 1, 2])
+  expect not starts_with_positions([1]) and not starts_with_positions([0, 1, 3])
+  expect not starts_with_positions([-1, 0]) and not starts_with_positions([0], owner: "ren")
+}
+
 test "an entry has its true author and time" {
   expect not is_allowed("dad", db => db.entries.put(next_key, entry_by("mom", :answered(1))))
   postdated = entry_by("dad", :answered(1), Moment.epoch() + 1s)
