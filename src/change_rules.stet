@@ -3,7 +3,8 @@
 import server/private_rows
 import server/saved_state { Tx }
 import ./roles { Role }
-import ./rows { Entry }
+import ./rows { Decision, Entry }
+import ./standing
 import ./state { State }
 import ./threads
 
@@ -21,6 +22,58 @@ pub fn reception_keeps_roster(before: State, after: State, tx: Tx) -> Bool {
   is_reception(tx)
     or (after.children.all_changes(before.children, (_, _, _) => false)
       and after.guardians.all_changes(before.guardians, (_, _, _) => false))
+}
+
+// Nothing that a former guardian said may still count on a notice that wasn't closed.
+pub fn former_guardians_are_withdrawn(before: State, after: State, tx: Tx) -> Bool {
+  after.guardians.all_changes(before.guardians, ((child_id, person_id), _, relation) => {
+    relation is not none or is_withdrawn(after, person_id, child_id, tx.now)
+  })
+}
+
+// This and `has_say` share no code with the mutation that they check.
+fn is_withdrawn(db: State, person_id: Str, child_id: Str, now: Moment) -> Bool {
+  claim if threads.are_numbered(db.entries) {
+    result == every notice_id: Text { not db.still_hears(person_id, notice_id, child_id, now) }
+  }
+
+  db.recipients.all_with_key(it => it.child, child_id).keys().all(((notice_id, _)) => {
+    db.notices.get(notice_id)?.phase(now) is some(:closed | :cancelled)
+      or not has_say(db, person_id, notice_id, child_id)
+  })
+}
+
+fn has_say(db: State, person_id: Str, notice_id: Str, child_id: Str) -> Bool {
+  claim if threads.are_numbered(db.entries) {
+    result == standing.has_say(person_id, threads.of(db.entries, notice_id, child_id))
+  }
+
+  spec thread = threads.of(db.entries, notice_id, child_id)
+  var is_heard = false
+  for position in 0..db.entries.count_under((notice_id, child_id)) {
+    invariant if threads.are_numbered(db.entries) {
+      is_heard == standing.has_say(person_id, thread[..position])
+    }
+
+    stored = db.entries.get((notice_id, child_id, position)) else continue
+    entry = stored.read(private_rows.read_as(child_id)) else continue
+    prove if threads.are_numbered(db.entries) {
+      identical(thread[..position + 1], thread[..position] + [entry])
+    }
+
+    proof if threads.are_numbered(db.entries) {
+      standing.say_after(person_id, thread[..position], entry)
+    }
+
+    match entry.act {
+      :answered(_) if entry.author_id == person_id => is_heard = true
+      :decided(decision) if decision.spoke_with == person_id => is_heard = true
+      :withdrew(id) if id == person_id => is_heard = false
+      else => {}
+    }
+  }
+
+  is_heard
 }
 
 pub fn children_own_their_rows(before: State, after: State) -> Bool {
@@ -101,6 +154,17 @@ pub fn authors_are_entitled(before: State, after: State, tx: Tx) -> Bool {
   all_new_entries(before, after, (_, child_id, entry) => match entry.act {
     :answered(_) | :wrote(_) => before.is_guardian(tx.user_id, child_id)
     :decided(_) | :replied(_) | :read | :withdrew(_) => is_reception(tx)
+  })
+}
+
+// A withdrawal for someone who is still a guardian would let another's answer override theirs.
+pub fn entries_follow_the_roster(before: State, after: State) -> Bool {
+  all_new_entries(before, after, (_, child_id, entry) => match entry.act {
+    :decided(Decision { spoke_with: some(id), .. }) =>
+      before.is_guardian(id, child_id) and after.is_guardian(id, child_id)
+    :answered(_) => after.is_guardian(entry.author_id, child_id)
+    :withdrew(id) => not after.is_guardian(id, child_id)
+    else => true
   })
 }
 

@@ -87,8 +87,25 @@ export mutation remove(staff: Staff, edit db: State, edit tx: Tx, child_id: Text
 // A child mustn't be handed over on the word of someone who is no longer their guardian. So this
 // withdraws what that person has said too, wherever they still matter.
 pub fn end_guardianships(edit db: State, tx: Tx, staff: Staff, person_id: Str, child_ids: [Text]) {
+  claim if succeeds {
+    every ids: (Text, Text) {
+      db.guardians.row(ids)
+        == if ids.1 == person_id and child_ids.has(ids.0) {
+          none
+        } else {
+          (old db).guardians.row(ids)
+        }
+    }
+  }
+
+  claim if succeeds and threads.are_numbered(old db.entries) {
+    every child_id in child_ids {
+      every notice_id: Text { not db.still_hears(person_id, notice_id, child_id, tx.now) }
+    }
+  }
+
   answered = answered_by(db, User.of_staff(staff), person_id, child_ids, tx.now)
-  for (notice_id, child_id) in answered {
+  for done, (notice_id, child_id) in answered {
     // The proofs of `State.rules` need to know that this only adds withdrawals, to those threads.
     invariant every key: (Text, Text, Int) {
       identical(db.entries.row(key), (old db).entries.row(key))
@@ -105,6 +122,20 @@ pub fn end_guardianships(edit db: State, tx: Tx, staff: Staff, person_id: Str, c
     }
 
     invariant if threads.are_numbered(old db.entries) { threads.are_numbered(db.entries) }
+    invariant if threads.are_numbered(old db.entries) {
+      every ids: (Text, Text) {
+        if standing.has_say(person_id, threads.of(db.entries, ids.0, ids.1)) {
+          standing.has_say(person_id, threads.of(old db.entries, ids.0, ids.1))
+            and not answered[..done].has(ids)
+        }
+      }
+    }
+
+    proof standing.say_after(person_id, threads.of(db.entries, notice_id, child_id), Entry {
+      author_id: tx.user_id,
+      at: tx.now,
+      act: :withdrew(person_id),
+    })
 
     db.record(tx, notice_id, child_id, :withdrew(person_id))
   }
@@ -122,14 +153,31 @@ fn answered_by(
 ) -> List<(Text, Text)> {
   claim if succeeds {
     every ids in result {
-      db.recipients.row(ids) is not none
+      child_ids.has(ids.1)
+        and db.recipients.row(ids) is not none
         and db.notices.row(ids.0)?.phase(now) is some(:open | :past_deadline)
     }
   }
 
+  claim if succeeds and threads.are_numbered(db.entries) {
+    every child_id in child_ids { lists_all(result, db, person_id, child_id, now) }
+  }
+
   var found = List<(Text, Text)>()
-  for child_id in child_ids {
-    for notice_id in db.notices_about(child_id) {
+  for done, child_id in child_ids {
+    invariant if threads.are_numbered(db.entries) {
+      every earlier in child_ids[..done] { lists_all(found, db, person_id, earlier, now) }
+    }
+
+    notice_ids = db.notices_about(child_id)
+    for read_so_far, notice_id in notice_ids {
+      invariant if threads.are_numbered(db.entries) {
+        (every earlier in child_ids[..done] { lists_all(found, db, person_id, earlier, now) })
+          and every earlier in notice_ids[..read_so_far] {
+            if db.still_hears(person_id, earlier, child_id, now) { found.has((earlier, child_id)) }
+          }
+      }
+
       if access.notice(db, user, notice_id).phase(now) is :closed | :cancelled { continue }
       if standing.has_spoken(person_id, access.thread(db, user, notice_id, child_id)) {
         found.push((notice_id, child_id))
@@ -138,4 +186,16 @@ fn answered_by(
   }
 
   found
+}
+
+spec fn lists_all(
+  found: [(Text, Text)],
+  db: State,
+  person_id: Str,
+  child_id: Text,
+  now: Moment,
+) -> Bool {
+  every notice_id: Text {
+    if db.still_hears(person_id, notice_id, child_id, now) { found.has((notice_id, child_id)) }
+  }
 }

@@ -101,9 +101,7 @@ fn changes_word_of(entry: Entry, guardian_id: Str) -> Bool {
 // Whether a guardian has said anything, here or by phone, that hasn't been withdrawn.
 pub fn has_spoken(guardian_id: Str, thread: [Entry]) -> Bool {
   // Removing a guardian records a withdrawal only if this is true, so it mustn't miss anything.
-  claim result or every at in 0..thread.size {
-    if speaker_of(thread[at]) == guardian_id { is_withdrawn_at(thread, at) }
-  }
+  claim result == has_say(guardian_id, thread)
 
   latest = thread.last_where(entry => changes_word_of(entry, guardian_id))
   latest is some(entry) and entry.act is not :withdrew(_)
@@ -154,6 +152,15 @@ spec fn speaker_of(entry: Entry) -> Text? {
 spec fn is_withdrawn_at(thread: [Entry], at: Int) -> Bool {
   0 <= at < thread.size and any later in at + 1..thread.size {
     thread[later].act is :withdrew(id) and speaker_of(thread[at]) == id
+  }
+}
+
+// Whether any of this person's answers or calls hasn't been withdrawn.
+pub spec fn has_say(person_id: Str, thread: [Entry]) -> Bool {
+  opaque
+
+  any at in 0..thread.size {
+    speaker_of(thread[at]) == person_id and not is_withdrawn_at(thread, at)
   }
 }
 
@@ -275,4 +282,11 @@ pub proof fn former_guardians_leave_no_trace(thread: [Entry], unsaid: [Entry]) {
   choice = of(thread).choice() else (of(unsaid).choice() else 0)
   follows_the_brief(thread, choice)
   follows_the_brief(unsaid, choice)
+}
+
+// A say begins with a person's own answer or call, and ends with their withdrawal.
+pub proof fn say_after(person_id: Str, thread: [Entry], entry: Entry) {
+  claim has_say(person_id, thread + [entry])
+    == (speaker_of(entry) == person_id
+      or (has_say(person_id, thread) and entry.act != :withdrew(person_id)))
 }

@@ -8,6 +8,7 @@ import server/store
 import ./change_rules
 import ./roles { Role }
 import ./rows { Act, Child, Entry, Name, Notice, Phone, Relation }
+import ./standing
 import ./threads
 
 pub data GuardianIndexes { person: store.Index<Text> }
@@ -65,6 +66,20 @@ pub fn State.is_guardian(self, user_id: Str, child_id: Str) -> Bool {
   claim result == (@guardians.row((child_id, user_id)) is not none)
 
   @guardians.has((child_id, user_id))
+}
+
+// Whether the notice isn't closed, and has an answer or a call of this person's about this child
+// that hasn't been withdrawn.
+pub spec fn State.still_hears(
+  self,
+  person_id: Str,
+  notice_id: Str,
+  child_id: Str,
+  now: Moment,
+) -> Bool {
+  @recipients.row((notice_id, child_id)) is not none
+    and @notices.row(notice_id)?.phase(now) is not some(:closed | :cancelled)
+    and standing.has_say(person_id, threads.of(@entries, notice_id, child_id))
 }
 
 pub fn State.children_of(self, user_id: Str) -> List<Text> {
@@ -163,6 +178,12 @@ pub State is saved_state.Stored {
     )
     proved require kept_authors
 
+    kept_speakers = tx.keeps_rule(
+      "a decision names only a current guardian, and a withdrawal only a former one",
+      change_rules.entries_follow_the_roster(before, after),
+    )
+    proved require kept_speakers
+
     kept_choices = tx.keeps_rule(
       "an entry is for a child and a choice that the notice has",
       change_rules.entries_fit_their_notice(before, after),
@@ -175,9 +196,14 @@ pub State is saved_state.Stored {
     )
     proved require kept_deadlines
 
-    // `invariants` guards this. No entry is edited either, so a new one can only go at the end.
+    are_withdrawn = change_rules.former_guardians_are_withdrawn(before, after, tx)
+    tx.guard_rule("removing a guardian withdraws their answers and calls", are_withdrawn)
+
+    // These are proved from the fact that threads have no gaps, which `invariants` keeps true.
     if not tx.skips_proof {
+      // No entry is edited either, so a new one can only go at the end.
       proved require if threads.are_numbered(before.entries) { threads.are_numbered(after.entries) }
+      proved require if threads.are_numbered(before.entries) { are_withdrawn }
     }
   }
 
@@ -185,8 +211,7 @@ pub State is saved_state.Stored {
   fn invariants(before: State, after: State, edit checks: saved_state.Checks) {
     no_gaps = change_rules.threads_have_no_gaps(before, after)
     checks.guard_rule("a thread is numbered from 0, with no gap", no_gaps)
-    proved require if checks.have_passed() { no_gaps }
-    proved require if threads.are_numbered(before.entries) and checks.have_passed() {
+    proved require if threads.are_numbered(before.entries) and no_gaps and checks.have_passed() {
       threads.are_numbered(after.entries)
     }
   }

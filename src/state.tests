@@ -80,8 +80,8 @@ fn may_record(user_id: Str, act: Act, after: Duration = 0s) -> Bool {
   is_allowed(user_id, now, db => db.entries.put(next_key, entry_by(user_id, act, now)))
 }
 
-fn decision(choice: Int) -> Act {
-  :decided(rows.Decision { choice, spoke_with: none, note: "" })
+fn decision(choice: Int, spoke_with: Text? = none) -> Act {
+  :decided(rows.Decision { choice, spoke_with, note: "" })
 }
 
 test "an entry is never edited or removed" {
@@ -129,9 +129,58 @@ test "only a child's guardian answers or writes, and only reception does the res
 }
 
 test "only reception records a withdrawal, even for someone who isn't a guardian" {
+  expect may_record("desk", :withdrew("mal"))
   person_id = each("mom", "mal")
   expect not may_record(each("", "dad", "mom"), :withdrew(person_id))
   expect not may_record("", decision(1))
+}
+
+test "a decision names only a current guardian, and a withdrawal only a former one" {
+  expect may_record("desk", decision(1, "dad")) and not may_record("desk", decision(1, "mal"))
+  expect not may_record("desk", :withdrew(each("mom", "dad")))
+}
+
+// Whether reception may record these about Hana and remove one of her guardians, in one change.
+fn may_remove(person_id: Str, acts: [Act], after: Duration = 0s) -> Bool {
+  now = Moment.epoch() + after
+  is_allowed("desk", now, db => {
+    for act in acts {
+      db.record(saved_state.fake_tx("desk", now), "tonight", "hana", act)
+    }
+
+    db.guardians.remove(("hana", person_id))
+  })
+}
+
+test "removing a guardian withdraws their answers, before the deadline or after it" {
+  since = each(0h, 2h)
+  expect may_remove("mom", [:withdrew("mom")], after: since)
+  expect not may_remove("mom", [], after: since)
+  expect not may_remove("mom", [:withdrew("mal")], after: since)
+}
+
+test "a guardian needs no withdrawal if they've said nothing, or the notice is closed" {
+  expect may_remove("dad", []) and may_remove("mom", [], after: 15h)
+}
+
+test "removing a guardian withdraws their calls on every notice, whoever phoned after them" {
+  var before = sample_state()
+  var tx = saved_state.fake_tx("desk", Moment.epoch(), Role.reception.rank())
+  before.notices.insert("typhoon", notice)
+  before.recipients.insert(("typhoon", "hana"), ())
+  for notice_id in ["tonight", "typhoon"] {
+    for caller in ["dad", "mom"] {
+      before.record(tx, notice_id, "hana", decision(1, Text(caller)))
+    }
+  }
+
+  var after = copy before
+  (on_tonight, on_typhoon) = (each(false, true), each(false, true))
+  if on_tonight { after.record(tx, "tonight", "hana", :withdrew("dad")) }
+  if on_typhoon { after.record(tx, "typhoon", "hana", :withdrew("dad")) }
+  after.guardians.remove(("hana", "dad"))
+  saved_state.run_rules(before, after, edit tx)
+  expect (tx.broken_rule is none) == (on_tonight and on_typhoon)
 }
 
 test "an entry is for a child and a choice that the notice has" {
