@@ -24,6 +24,12 @@ pub fn reception_keeps_roster(before: State, after: State, tx: Tx) -> Bool {
       and after.guardians.all_changes(before.guardians, (_, _, _) => false))
 }
 
+pub fn new_guardians_are_enabled(before: State, after: State, tx: Tx) -> Bool {
+  after.guardians.all_changes(before.guardians, ((_, person_id), _, relation) => {
+    relation is none or tx.members.get(person_id)?.disabled != true
+  })
+}
+
 // Nothing that a former guardian said may still count on a notice that wasn't closed.
 pub fn former_guardians_are_withdrawn(before: State, after: State, tx: Tx) -> Bool {
   after.guardians.all_changes(before.guardians, ((child_id, person_id), _, relation) => {

@@ -46,6 +46,10 @@ export mutation add(
   relation: Relation,
 ) {
   _ = access.child(db, User.of_staff(staff), child_id)
+  make_guardian(edit db, tx, child_id, person_id, relation)
+}
+
+fn make_guardian(edit db: State, tx: Tx, child_id: Str, person_id: Str, relation: Relation) {
   member = tx.members.get(person_id) else fail calls.not_found()
   if member.disabled {
     fail calls.invalid("That account is disabled.", field: "person_id")
@@ -76,7 +80,7 @@ Invitation is backend.Change {
 
     member = password_reset.invite(edit tx, email, members.as_staff(staff), database)
     account.save_contact(edit db, member.id, account.Contact { name, phone })
-    db.guardians.put((@child_id, member.id), relation)
+    make_guardian(edit db, tx, @child_id, member.id, relation)
   }
 }
 

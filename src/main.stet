@@ -10,6 +10,7 @@ import server/compression
 import server/config
 import server/earlier_pages
 import server/http
+import server/members
 import server/private_rows
 import server/saved_state
 import ./access
@@ -19,6 +20,12 @@ import ./state { database }
 
 // Only these can look inside a private row. That doesn't cover a copy of what they return.
 claim never uses private_rows.read_as except [access.open, access.phone, state.State.rules]
+
+// Only these end an account. Each claims that its owner is then nobody's guardian, and
+// `State.rules` requires the withdrawals that go with that.
+claim never uses members.disable except [people.set_disabled]
+claim never uses members.withdraw_invitation except [people.withdraw]
+claim never uses members.remove_account except [people.withdraw]
 
 fn main() {
   system.private_file_modes()  // so that this machine's other users can't read what it saves

@@ -96,6 +96,10 @@ Invitation is backend.Change {
 
 // Removes someone who hasn't accepted, which ends their link and frees their address.
 export mutation withdraw(staff: Staff, edit db: State, edit tx: Tx, id: Text) {
+  claim if succeeds {
+    every child_id: Text { db.guardians.row((child_id, id)) is none }
+  }
+
   members.withdraw_invitation(edit tx, id, members.as_staff(staff), database)
   guardians.end_guardianships(edit db, tx, staff, id, db.children_of(id))
   db.names.remove(id)
@@ -115,6 +119,10 @@ export mutation set_disabled(
   id: Text,
   is_disabled: Bool,
 ) {
+  claim if succeeds and is_disabled {
+    every child_id: Text { db.guardians.row((child_id, id)) is none }
+  }
+
   if is_disabled {
     members.disable(edit tx, id, members.as_staff(staff), database)
     guardians.end_guardianships(edit db, tx, staff, id, db.children_of(id))

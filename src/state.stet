@@ -136,6 +136,12 @@ pub State is saved_state.Stored {
     )
     proved require kept_roster
 
+    kept_enabled = tx.keeps_rule(
+      "someone who is disabled isn't made a guardian",
+      change_rules.new_guardians_are_enabled(before, after, tx),
+    )
+    proved require kept_enabled
+
     kept_owners = tx.keeps_rule(
       "a child's row is their own, and is never removed",
       change_rules.children_own_their_rows(before, after),

@@ -51,6 +51,20 @@ test "only reception keeps the roster" {
   expect not is_allowed("mal", db => db.guardians.put(("hana", "mal"), :other))
 }
 
+test "someone who is disabled isn't made a guardian" {
+  before = sample_state()
+  var after = copy before, tx = saved_state.fake_tx("desk", Moment.epoch(), Role.reception.rank())
+  gran = members.add_account(edit tx, "gran@example.com", members.no_password(), database)
+  is_disabled = each(false, true)
+  if is_disabled {
+    members.disable(edit tx, gran.id, members.allowed_by_app(), database)
+  }
+
+  after.guardians.put(("hana", gran.id), :grandparent)
+  saved_state.run_rules(before, after, edit tx)
+  expect (tx.broken_rule is none) == not is_disabled
+}
+
 test "a child's row is their own, and is never removed" {
   expect not is_allowed("desk", db => db.children.put("ren", Private("hana", hana)))
   expect not is_allowed("desk", db => db.children.remove("hana"))
