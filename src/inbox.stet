@@ -6,10 +6,12 @@ import ../share/school_time
 import ./access
 import ./alerts
 import ./paging { Page }
+import ./presses
 import ./rows { Entry, Message, Notice }
 import ./shown { Basis, Heading, Row }
 import ./standing
 import ./state { State }
+import ./threads
 
 pub data OwnRow { row: Row, my_choice: Int?, basis: Basis }
 
@@ -42,16 +44,12 @@ fn letter(db: State, user: User, notice_id: Str, now: Moment) -> Letter {
     thread = access.thread(db, user, notice_id, child_id)
     OwnRow {
       row: shown.row(db, user, child_id, thread),
-      my_choice: choice_of(user.id, thread),
+      my_choice: presses.choice_of(user.id, thread),
       basis: Basis { notice_id, child_id, revision: revision_for(user.id, thread) },
     }
   })
 
   Letter { heading: shown.heading(db, user, notice_id, now), rows: own_rows }
-}
-
-fn choice_of(guardian_id: Str, thread: [Entry]) -> Int? {
-  standing.current_answers(thread).first_where(answer => answer.guardian_id == guardian_id)?.choice
 }
 
 // An answer undoes a decision and the guardian's own last answer, so they have to have seen those.
@@ -71,6 +69,25 @@ fn revision_for(guardian_id: Str, thread: [Entry]) -> Int {
 }
 
 export mutation answer(user: User, edit db: State, edit tx: Tx, seen: Seen<Basis>, choice: Int) {
+  // A press that's accepted goes at the end of the child's thread, unless it says nothing new.
+  claim if succeeds and threads.are_numbered(old db.entries) {
+    if presses.says_nothing_new(
+      user.id,
+      threads.of(old db.entries, seen.value.notice_id, seen.value.child_id),
+      choice,
+    ) {
+      identical(db.entries, old db.entries)
+    } else {
+      threads.has_added(
+        old db.entries,
+        db.entries,
+        seen.value.notice_id,
+        seen.value.child_id,
+        Entry { author_id: old tx.user_id, at: old tx.now, act: :answered(choice) },
+      )
+    }
+  }
+
   Basis { notice_id, child_id, .. } = seen.value
   access.check_guardian(db, user, child_id)
   thread = access.thread(db, user, notice_id, child_id)
@@ -80,7 +97,7 @@ export mutation answer(user: User, edit db: State, edit tx: Tx, seen: Seen<Basis
     "Something has been recorded for this child since you looked. Please check it, and answer again.",
   )
 
-  if is_repeat(user.id, thread, choice) { return }
+  if presses.is_repeat(user.id, thread, choice) { return }
   db.record(tx, notice_id, child_id, :answered(choice))
 
   // The other guardians may think that it's settled, and not look again.
@@ -97,16 +114,6 @@ fn check_answerable(notice: Notice, choice: Int, now: Moment) {
   }
 
   notice.check_offers(choice)
-}
-
-// Pressing one's own answer again mustn't undo a decision that agrees with it. But it's no repeat
-// if the guardian has since said something else by phone.
-fn is_repeat(guardian_id: Str, thread: [Entry], choice: Int) -> Bool {
-  is_disputed =
-    standing.latest_decision(thread) is some(latest) and latest.decision.choice != choice
-  takes_back_call = standing.current_calls(thread)
-    .any(call => call.decision.spoke_with == guardian_id and call.decision.choice != choice)
-  choice_of(guardian_id, thread) == choice and not is_disputed and not takes_back_call
 }
 
 // A message is about one child, since a brother and a sister may not have the same guardians.

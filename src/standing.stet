@@ -127,7 +127,7 @@ pub fn latest_decision(thread: [Entry]) -> Call? {
 // ## The rules, as the brief gives them
 
 // The choice at `at`, if that's an answer which its guardian hasn't changed and still stands by.
-spec fn current_at(thread: [Entry], at: Int) -> Int? {
+pub spec fn current_at(thread: [Entry], at: Int) -> Int? {
   if not (0 <= at < thread.size) { return none }
   :answered(choice) = thread[at].act else return none
   guardian_id = thread[at].author_id
@@ -140,7 +140,7 @@ spec fn current_at(thread: [Entry], at: Int) -> Int? {
 }
 
 // The guardian whose answer or call this is.
-spec fn speaker_of(entry: Entry) -> Text? {
+pub spec fn speaker_of(entry: Entry) -> Text? {
   match entry.act {
     :answered(_) => entry.author_id
     :decided(decision) => decision.spoke_with
@@ -165,7 +165,7 @@ pub spec fn has_say(person_id: Str, thread: [Entry]) -> Bool {
 }
 
 // The decision at `at`, if it hasn't been withdrawn and every later one has.
-spec fn last_decision_at(thread: [Entry], at: Int) -> Decision? {
+pub spec fn last_decision_at(thread: [Entry], at: Int) -> Decision? {
   if not (0 <= at < thread.size) or is_withdrawn_at(thread, at) { return none }
   :decided(decision) = thread[at].act else return none
   is_last = every later in at + 1..thread.size {
@@ -177,7 +177,7 @@ spec fn last_decision_at(thread: [Entry], at: Int) -> Decision? {
 
 // The choice at `at`, if that's the last thing that a guardian said, whether here or by phone, and
 // they haven't stopped being a guardian since.
-spec fn last_word_at(thread: [Entry], at: Int) -> Int? {
+pub spec fn last_word_at(thread: [Entry], at: Int) -> Int? {
   if not (0 <= at < thread.size) { return none }
   (guardian_id, choice) = match thread[at].act {
     :answered(choice) => (thread[at].author_id, choice)
@@ -195,7 +195,7 @@ spec fn last_word_at(thread: [Entry], at: Int) -> Int? {
 }
 
 // The decision at `at`, if it's its guardian's last word, or is the last one and with someone else.
-spec fn current_call_at(thread: [Entry], at: Int) -> Decision? {
+pub spec fn current_call_at(thread: [Entry], at: Int) -> Decision? {
   if not (0 <= at < thread.size) { return none }
   :decided(decision) = thread[at].act else return none
   if decision.spoke_with is none { return last_decision_at(thread, at) }

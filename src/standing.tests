@@ -2,10 +2,10 @@ const walks = 0
 const collected = 1
 
 fn entry(author_id: Str, act: rows.Act) -> Entry { Entry { author_id, at: Moment.epoch(), act } }
-fn says(guardian_id: Str, choice: Int) -> Entry { entry(guardian_id, :answered(choice)) }
-fn leaves(guardian_id: Str) -> Entry { entry("desk", :withdrew(guardian_id)) }
+pub fn says(guardian_id: Str, choice: Int) -> Entry { entry(guardian_id, :answered(choice)) }
+pub fn leaves(guardian_id: Str) -> Entry { entry("desk", :withdrew(guardian_id)) }
 
-fn phones(spoke_with: Text?, choice: Int) -> Entry {
+pub fn phones(spoke_with: Text?, choice: Int) -> Entry {
   entry("desk", :decided(Decision { choice, spoke_with, note: "" }))
 }
 

@@ -1,0 +1,79 @@
+// What a guardian's press on a choice means, given the child's thread so far.
+import ./rows { Entry }
+import ./standing { current_at, current_call_at, last_decision_at, last_word_at, speaker_of }
+
+// The guardian's current answer.
+pub fn choice_of(guardian_id: Str, thread: [Entry]) -> Int? {
+  claim every choice: Int {
+    (result == choice) == has_answered(guardian_id, thread, choice)
+  }
+
+  standing.current_answers(thread).first_where(answer => answer.guardian_id == guardian_id)?.choice
+}
+
+// Pressing one's own answer again mustn't undo a decision that agrees with it. But it's no repeat
+// if the guardian has since said something else by phone.
+pub fn is_repeat(guardian_id: Str, thread: [Entry], choice: Int) -> Bool {
+  claim result == says_nothing_new(guardian_id, thread, choice)
+
+  is_disputed =
+    standing.latest_decision(thread) is some(latest) and latest.decision.choice != choice
+  takes_back_call = standing.current_calls(thread)
+    .any(call => call.decision.spoke_with == guardian_id and call.decision.choice != choice)
+  choice_of(guardian_id, thread) == choice and not is_disputed and not takes_back_call
+}
+
+// ## The rules, as NOTES.md gives them
+
+pub spec fn has_answered(guardian_id: Str, thread: [Entry], choice: Int) -> Bool {
+  any at in 0..thread.size {
+    thread[at].author_id == guardian_id and current_at(thread, at) == choice
+  }
+}
+
+// Whether `choice` is the guardian's own answer, and differs neither from the last decision nor
+// from a call of theirs that still stands.
+pub spec fn says_nothing_new(guardian_id: Str, thread: [Entry], choice: Int) -> Bool {
+  opaque
+
+  has_answered(guardian_id, thread, choice)
+    and (every at in 0..thread.size {
+      if last_decision_at(thread, at) is some(last) { last.choice == choice }
+    })
+    and every at in 0..thread.size {
+      if current_call_at(thread, at) is some(call) and call.spoke_with == guardian_id {
+        call.choice == choice
+      }
+    }
+}
+
+// The harm to avoid is that a guardian presses a choice and isn't heard. So a press is dropped only
+// if it's already their last word, and the child isn't settled on anything else.
+pub proof fn a_dropped_press_was_heard(guardian_id: Str, thread: [Entry], choice: Int) {
+  require says_nothing_new(guardian_id, thread, choice)
+
+  claim every at in 0..thread.size {
+    if speaker_of(thread[at]) == guardian_id and last_word_at(thread, at) is some(said) {
+      said == choice
+    }
+  }
+
+  claim any at in 0..thread.size {
+    speaker_of(thread[at]) == guardian_id and last_word_at(thread, at) == choice
+  }
+
+  claim standing.of(thread).choice() == choice or standing.of(thread) is :unsettled
+}
+
+// Nor would recording it change how the child stands, unless it ended a decision for that choice.
+pub proof fn a_dropped_press_would_change_nothing(
+  thread: [Entry],
+  press: Entry,
+  choice: Int,
+  with_press: [Entry],
+) {
+  require press.act == :answered(choice), says_nothing_new(press.author_id, thread, choice)
+  require identical(with_press, thread + [press])
+
+  claim standing.of(thread) == :decided(choice) or standing.of(with_press) == standing.of(thread)
+}
