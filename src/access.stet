@@ -55,6 +55,12 @@ pub fn children_on(db: State, user: User, notice_id: Str) -> List<Text> {
 
 // The user's own children on a notice. Someone at reception may have children here too.
 pub fn own_children_on(db: State, user: User, notice_id: Str) -> List<Text> {
+  claim every child_id: Text {
+    result.has(child_id)
+      == (db.guardians.row((child_id, user.id)) is not none
+        and db.recipients.row((notice_id, child_id)) is not none)
+  }
+
   db.children_of(user.id).filter(child_id => db.recipients.has((notice_id, child_id)))
 }
 
@@ -68,6 +74,11 @@ pub fn notice(db: State, user: User, id: Str) -> Notice {
   }
 
   claim if succeeds { db.notices.row(id) == result }
+  claim if fails and db.notices.row(id) is not none {
+    user.role < 1 and every child_id: Text {
+      db.guardians.row((child_id, user.id)) is none or db.recipients.row((id, child_id)) is none
+    }
+  }
 
   if not is_reception(user) and own_children_on(db, user, id).is_empty() { fail calls.not_found() }
   db.notices.get(id) else fail calls.not_found()
@@ -88,6 +99,13 @@ pub fn thread(db: State, user: User, notice_id: Str, child_id: Str) -> List<Entr
   claim if succeeds { db.recipients.row((notice_id, child_id)) is not none }
   claim if succeeds and threads.are_numbered(db.entries) {
     identical(result, threads.of(db.entries, notice_id, child_id))
+  }
+
+  // It opens for just the child's guardians and reception.
+  claim if threads.are_numbered(db.entries) and db.children.row(child_id)?.owner == child_id {
+    succeeds
+      == (db.recipients.row((notice_id, child_id)) is not none
+        and (user.role >= 1 or db.guardians.row((child_id, user.id)) is not none))
   }
 
   _ = child(db, user, child_id)

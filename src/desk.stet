@@ -5,11 +5,12 @@ import ../share/school_time
 import ./access
 import ./alerts
 import ./paging { Page }
-import ./rows { Decision, Message, Note, Notice }
+import ./rows { Act, Decision, Entry, Message, Note, Notice }
 import ./shown { Basis, Heading, Row }
 import ./standing
 import ./state { State }
 import ./tally { Tally }
+import ./threads
 
 // `unread` counts the children about whom there's a message that reception hasn't read.
 pub data Summary { heading: Heading, tally: Tally, unread: Int }
@@ -60,6 +61,24 @@ export mutation decide(
   spoke_with: Text?,
   note: Note,
 ) {
+  spec ids = (seen.value.notice_id, seen.value.child_id)
+  claim if succeeds {
+    has_acted(old db, db, old tx, seen.value, :decided(Decision { choice, spoke_with, note }))
+  }
+
+  // Just a proper decision is accepted.
+  claim if threads.are_numbered(old db.entries)
+      and (old db).children.row(ids.1)?.owner == ids.1
+      and User.of_staff(staff).role >= 1 {
+    succeeds
+      == ((old db).recipients.row(ids) is not none
+        and (old db).notices.row(ids.0) is some(notice)
+        and notice.phase(old tx.now) is :open | :past_deadline
+        and 0 <= choice < notice.wording.choices.size
+        and (if spoke_with is some(id) { (old db).guardians.row((ids.1, id)) is not none })
+        and seen.value.revision == threads.size(old db.entries, ids.0, ids.1))
+  }
+
   Basis { notice_id, child_id, .. } = seen.value
   notice_to_act_on(db, staff, seen, tx.now).check_offers(choice)
   if spoke_with is some(guardian_id) and not db.is_guardian(guardian_id, child_id) {
@@ -71,6 +90,8 @@ export mutation decide(
 }
 
 export mutation reply(staff: Staff, edit db: State, edit tx: Tx, seen: Seen<Basis>, text: Message) {
+  claim if succeeds { has_acted(old db, db, old tx, seen.value, :replied(text)) }
+
   _ = notice_to_act_on(db, staff, seen, tx.now)
   Basis { notice_id, child_id, .. } = seen.value
   db.record(tx, notice_id, child_id, :replied(text))
@@ -78,6 +99,8 @@ export mutation reply(staff: Staff, edit db: State, edit tx: Tx, seen: Seen<Basi
 }
 
 export mutation mark_read(staff: Staff, edit db: State, edit tx: Tx, seen: Seen<Basis>) {
+  claim if succeeds { has_acted(old db, db, old tx, seen.value, :read) }
+
   _ = notice_to_act_on(db, staff, seen, tx.now)
   db.record(tx, seen.value.notice_id, seen.value.child_id, :read)
 }
@@ -95,4 +118,13 @@ fn notice_to_act_on(db: State, staff: Staff, seen: Seen<Basis>, now: Moment) -> 
   )
 
   notice
+}
+
+// Whether reception had been shown the whole thread, and `act` has been added at its end.
+spec fn has_acted(before: State, after: State, tx: Tx, basis: Basis, act: Act) -> Bool {
+  Basis { notice_id, child_id, revision } = basis
+  entry = Entry { author_id: tx.user_id, at: tx.now, act }
+  not threads.are_numbered(before.entries)
+    or (revision == threads.size(before.entries, notice_id, child_id)
+      and threads.has_added(before.entries, after.entries, notice_id, child_id, entry))
 }

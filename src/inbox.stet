@@ -45,47 +45,36 @@ fn letter(db: State, user: User, notice_id: Str, now: Moment) -> Letter {
     OwnRow {
       row: shown.row(db, user, child_id, thread),
       my_choice: presses.choice_of(user.id, thread),
-      basis: Basis { notice_id, child_id, revision: revision_for(user.id, thread) },
+      basis: Basis { notice_id, child_id, revision: presses.revision_for(user.id, thread) },
     }
   })
 
   Letter { heading: shown.heading(db, user, notice_id, now), rows: own_rows }
 }
 
-// An answer undoes a decision and the guardian's own last answer, so they have to have seen those.
-// It undoes nobody else's, so two guardians who answer at once are both heard.
-fn revision_for(guardian_id: Str, thread: [Entry]) -> Int {
-  // A withdrawal can bring back an earlier decision, which is as new to them as any other.
-  has_come_back = standing.latest_decision(thread) is some(call)
-    and thread[call.position + 1..].any(later => later.act is :decided(_))
-  latest = thread.find_last_where(entry => match entry.act {
-    :decided(_) => true
-    :answered(_) => entry.author_id == guardian_id
-    :withdrew(_) => has_come_back
-    else => false
-  })
-
-  (latest else -1) + 1
-}
-
 export mutation answer(user: User, edit db: State, edit tx: Tx, seen: Seen<Basis>, choice: Int) {
+  spec ids = (seen.value.notice_id, seen.value.child_id)
+  spec press = Entry { author_id: old tx.user_id, at: old tx.now, act: :answered(choice) }
+
   // A press that's accepted goes at the end of the child's thread, unless it says nothing new.
   claim if succeeds and threads.are_numbered(old db.entries) {
-    if presses.says_nothing_new(
-      user.id,
-      threads.of(old db.entries, seen.value.notice_id, seen.value.child_id),
-      choice,
-    ) {
+    if presses.says_nothing_new(user.id, threads.of(old db.entries, ids.0, ids.1), choice) {
       identical(db.entries, old db.entries)
     } else {
-      threads.has_added(
-        old db.entries,
-        db.entries,
-        seen.value.notice_id,
-        seen.value.child_id,
-        Entry { author_id: old tx.user_id, at: old tx.now, act: :answered(choice) },
-      )
+      threads.has_added(old db.entries, db.entries, ids.0, ids.1, press)
     }
+  }
+
+  // Just a guardian's press is accepted, if it's in time, is one of the choices, and isn't stale.
+  claim if threads.are_numbered(old db.entries)
+      and (old db).children.row(ids.1)?.owner == ids.1
+      and access.thread(old db, user, ids.0, ids.1) returns was {
+    succeeds
+      == ((old db).guardians.row((ids.1, user.id)) is not none
+        and (old db).notices.row(ids.0) is some(notice)
+        and notice.phase(old tx.now) is :open
+        and 0 <= choice < notice.wording.choices.size
+        and seen.value.revision == presses.revision_for(user.id, was))
   }
 
   Basis { notice_id, child_id, .. } = seen.value
@@ -93,7 +82,7 @@ export mutation answer(user: User, edit db: State, edit tx: Tx, seen: Seen<Basis
   thread = access.thread(db, user, notice_id, child_id)
   check_answerable(access.notice(db, user, notice_id), choice, tx.now)
   seen.check_unchanged(
-    Basis { notice_id, child_id, revision: revision_for(user.id, thread) },
+    Basis { notice_id, child_id, revision: presses.revision_for(user.id, thread) },
     "Something has been recorded for this child since you looked. Please check it, and answer again.",
   )
 
@@ -125,6 +114,14 @@ export mutation write(
   child_id: Text,
   text: Message,
 ) {
+  claim if succeeds and threads.are_numbered(old db.entries) {
+    threads.has_added(old db.entries, db.entries, notice_id, child_id, Entry {
+      author_id: old tx.user_id,
+      at: old tx.now,
+      act: :wrote(text),
+    })
+  }
+
   access.check_guardian(db, user, child_id)
   _ = access.thread(db, user, notice_id, child_id)
   access.notice(db, user, notice_id).check_not_closed(tx.now)

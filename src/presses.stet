@@ -23,6 +23,22 @@ pub fn is_repeat(guardian_id: Str, thread: [Entry], choice: Int) -> Bool {
   choice_of(guardian_id, thread) == choice and not is_disputed and not takes_back_call
 }
 
+// An answer undoes a decision and the guardian's own last answer, so they have to have seen those.
+// It undoes nobody else's, so two guardians who answer at once are both heard.
+pub fn revision_for(guardian_id: Str, thread: [Entry]) -> Int {
+  // A withdrawal can bring back an earlier decision, which is as new to them as any other.
+  has_come_back = standing.latest_decision(thread) is some(call)
+    and thread[call.position + 1..].any(later => later.act is :decided(_))
+  latest = thread.find_last_where(entry => match entry.act {
+    :decided(_) => true
+    :answered(_) => entry.author_id == guardian_id
+    :withdrew(_) => has_come_back
+    else => false
+  })
+
+  (latest else -1) + 1
+}
+
 // ## The rules, as NOTES.md gives them
 
 pub spec fn has_answered(guardian_id: Str, thread: [Entry], choice: Int) -> Bool {
@@ -76,4 +92,30 @@ pub proof fn a_dropped_press_would_change_nothing(
   require identical(with_press, thread + [press])
 
   claim standing.of(thread) == :decided(choice) or standing.of(with_press) == standing.of(thread)
+}
+
+// Nobody answers over a decision that they haven't been shown. If the revision is what it was when
+// the thread had `shown` entries, then no decision has been recorded or come back since, and nor
+// has an answer of the guardian's own.
+pub proof fn an_unchanged_revision_hides_nothing(guardian_id: Str, thread: [Entry], shown: Int) {
+  require 0 <= shown <= thread.size
+  require revision_for(guardian_id, thread[..shown]) == revision_for(guardian_id, thread)
+
+  claim every at in shown..thread.size {
+    thread[at].act is not :decided(_)
+      and not (thread[at].act is :answered(_) and thread[at].author_id == guardian_id)
+  }
+
+  claim every at in 0..thread.size {
+    if last_decision_at(thread, at) is some(last) { last_decision_at(thread[..shown], at) == last }
+  }
+}
+
+// Another guardian's answer never makes a page stale, so two who answer at once are both heard.
+pub proof fn other_answers_keep_the_revision(guardian_id: Str, thread: [Entry]) {
+  require thread.last() is some(entry)
+    and entry.act is :answered(_)
+    and entry.author_id != guardian_id
+
+  claim revision_for(guardian_id, thread) == revision_for(guardian_id, thread[..thread.size - 1])
 }

@@ -83,6 +83,10 @@ pub spec fn State.still_hears(
 }
 
 pub fn State.children_of(self, user_id: Str) -> List<Text> {
+  claim every child_id: Text {
+    result.has(child_id) == (@guardians.row((child_id, user_id)) is not none)
+  }
+
   @guardians.all_with_key(it => it.person, user_id).keys().map(ids => ids.0)
 }
 
