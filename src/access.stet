@@ -46,8 +46,15 @@ pub fn phone(db: State, user: User, person_id: Str) -> Phone {
 
 // The children on a notice whom `user` may see.
 pub fn children_on(db: State, user: User, notice_id: Str) -> List<Text> {
+  claim result.all_distinct(child_id => child_id)
+  claim every child_id: Text {
+    result.has(child_id)
+      == (db.recipients.row((notice_id, child_id)) is not none
+        and (user.role >= 1 or db.guardians.row((child_id, user.id)) is not none))
+  }
+
   if is_reception(user) {
-    return db.recipients.all().under(notice_id).map(row => row.key().1)
+    return db.recipients.all().under(notice_id).keys().map(ids => ids.1)
   }
 
   own_children_on(db, user, notice_id)
@@ -55,6 +62,7 @@ pub fn children_on(db: State, user: User, notice_id: Str) -> List<Text> {
 
 // The user's own children on a notice. Someone at reception may have children here too.
 pub fn own_children_on(db: State, user: User, notice_id: Str) -> List<Text> {
+  claim result.all_distinct(child_id => child_id)
   claim every child_id: Text {
     result.has(child_id)
       == (db.guardians.row((child_id, user.id)) is not none

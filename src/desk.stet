@@ -17,33 +17,65 @@ pub data Summary { heading: Heading, tally: Tally, unread: Int }
 
 // The notices for today and later, with the soonest first.
 export query current(staff: Staff, db: State, now: Now) -> List<Summary> {
+  claim if succeeds and threads.are_numbered(db.entries) and staff.role >= 1 {
+    every it in result { it.is_counted_right(db) }
+  }
+
   ids = db.notices.all_by(it => it.day).from(school_time.date(now)).map(row => row.key())
   ids.map(id => summary(db, User.of_staff(staff), id, now))
 }
 
 // The notices for days that have passed, with the latest first.
 export query earlier(staff: Staff, db: State, now: Now, page: Int) -> Page<Summary> {
+  claim if succeeds and threads.are_numbered(db.entries) and staff.role >= 1 {
+    every it in result.items { it.is_counted_right(db) }
+  }
+
   ids = db.notices.all_by(it => it.day).before(school_time.date(now)).map(row => row.key())
   paging.page_of(ids.reversed(), page, id => summary(db, User.of_staff(staff), id, now))
 }
 
 fn summary(db: State, user: User, id: Str, now: Moment) -> Summary {
+  claim if succeeds and threads.are_numbered(db.entries) and user.role >= 1 {
+    result.heading.id == id and result.is_counted_right(db)
+  }
+
   heading = shown.heading(db, user, id, now)
-  threads = access.children_on(db, user, id).map(child_id => access.thread(db, user, id, child_id))
+  child_ids = access.children_on(db, user, id)
+  all_threads = child_ids.map(child_id => access.thread(db, user, id, child_id))
+  standings = all_threads.map(thread => standing.of(thread))
+  prove if threads.are_numbered(db.entries) {
+    identical(standings, standings_of(db, id, child_ids))
+  }
+
+  prove if user.role >= 1 { are_recipients(db, id, child_ids) }
   Summary {
     heading,
-    tally: tally.of(threads.map(thread => standing.of(thread)), heading.choices.size),
-    unread: threads.count(thread => shown.has_unread(thread)),
+    tally: tally.of(standings, heading.choices.size),
+    unread: all_threads.count(thread => shown.has_unread(thread)),
   }
 }
 
 pub data Board { heading: Heading, tally: Tally, rows: List<Row> }
 
 export query board(staff: Staff, db: State, now: Now, id: Text) -> Board {
+  // Each child on the notice has one row, and is counted once, as their saved thread has them.
+  claim if succeeds and threads.are_numbered(db.entries) and staff.role >= 1 {
+    are_recipients(db, id, result.rows.map(row => row.child_id))
+      and (every row in result.rows { row.shows(threads.of(db.entries, id, row.child_id)) })
+      and counts(result.tally, db, id, result.rows.map(row => row.child_id))
+  }
+
   user = User.of_staff(staff)
   heading = shown.heading(db, user, id, now)
-  all_rows = access.children_on(db, user, id)
-    .map(child_id => shown.row(db, user, child_id, access.thread(db, user, id, child_id)))
+  child_ids = access.children_on(db, user, id)
+  all_rows =
+    child_ids.map(child_id => shown.row(db, user, child_id, access.thread(db, user, id, child_id)))
+  prove identical(all_rows.map(row => row.child_id), child_ids)
+  prove if threads.are_numbered(db.entries) {
+    identical(all_rows.map(row => row.standing), standings_of(db, id, child_ids))
+  }
+
   Board {
     heading,
     tally: tally.of(all_rows.map(row => row.standing), heading.choices.size),
@@ -69,7 +101,7 @@ export mutation decide(
   // Just a proper decision is accepted.
   claim if threads.are_numbered(old db.entries)
       and (old db).children.row(ids.1)?.owner == ids.1
-      and User.of_staff(staff).role >= 1 {
+      and staff.role >= 1 {
     succeeds
       == ((old db).recipients.row(ids) is not none
         and (old db).notices.row(ids.0) is some(notice)
@@ -127,4 +159,29 @@ spec fn has_acted(before: State, after: State, tx: Tx, basis: Basis, act: Act) -
   not threads.are_numbered(before.entries)
     or (revision == threads.size(before.entries, notice_id, child_id)
       and threads.has_added(before.entries, after.entries, notice_id, child_id, entry))
+}
+
+// Whether these are all the children on the notice, each once.
+spec fn are_recipients(db: State, notice_id: Str, child_ids: [Text]) -> Bool {
+  child_ids.all_distinct(child_id => child_id) and every child_id: Text {
+    child_ids.has(child_id) == (db.recipients.row((notice_id, child_id)) is not none)
+  }
+}
+
+// Whether the figures count these children, each as their saved thread has them stand.
+spec fn counts(figures: Tally, db: State, notice_id: Str, child_ids: [Text]) -> Bool {
+  db.notices.row(notice_id) is some(notice)
+    and figures.counts(standings_of(db, notice_id, child_ids), notice.wording.choices.size)
+}
+
+spec fn standings_of(db: State, notice_id: Str, child_ids: [Text]) -> [standing.Standing] {
+  child_ids.map(child_id => standing.by_the_brief(threads.of(db.entries, notice_id, child_id)))
+}
+
+spec fn Summary.is_counted_right(self, db: State) -> Bool {
+  opaque
+
+  any child_ids: List<Text> {
+    are_recipients(db, @heading.id, child_ids) and counts(@tally, db, @heading.id, child_ids)
+  }
 }

@@ -21,6 +21,13 @@ pub data Heading {
 }
 
 pub fn heading(db: State, user: User, id: Str, now: Moment) -> Heading {
+  claim if succeeds {
+    db.notices.row(id) is some(saved)
+      and result.id == id
+      and result.phase == saved.phase(now)
+      and result.choices.size == saved.wording.choices.size
+  }
+
   notice = access.notice(db, user, id)
   rows.Wording { title, body, choices, day } = notice.wording
   Heading {
@@ -65,6 +72,8 @@ pub data Row {
 }
 
 pub fn row(db: State, user: User, child_id: Str, thread: [Entry]) -> Row {
+  claim if succeeds { result.child_id == child_id and result.shows(thread) }
+
   child = access.child(db, user, child_id)
   Row {
     child_id,
@@ -87,6 +96,11 @@ pub fn row(db: State, user: User, child_id: Str, thread: [Entry]) -> Row {
     history: List.filled_by(thread.size, position => event(db, position, thread[position])),
     has_unread: has_unread(thread),
   }
+}
+
+// Whether the row has the standing that the brief gives, and a history as long as the thread.
+pub spec fn Row.shows(self, thread: [Entry]) -> Bool {
+  @standing == standing.by_the_brief(thread) and @history.size == thread.size
 }
 
 // Reception can't reply or decide without having been shown the thread, so those count as reading.

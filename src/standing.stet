@@ -19,6 +19,8 @@ pub data Answer { position: Int, guardian_id: Text, choice: Int }
 pub data Call { position: Int, decision: Decision }
 
 pub fn of(thread: [Entry]) -> Standing {
+  claim result == by_the_brief(thread)
+
   answers = current_answers(thread)
   if latest_decision(thread) is some(call)
       and answers.all(answer => answer.position < call.position) {
@@ -26,9 +28,9 @@ pub fn of(thread: [Entry]) -> Standing {
   }
 
   first = answers.first() else return :silent
-  is_agreed = answers.all(answer => answer.choice == first.choice)
+  all_match = answers.all(answer => answer.choice == first.choice)
     and current_calls(thread).all(call => call.decision.choice == first.choice)
-  if is_agreed { :agreed(first.choice) } else { :unsettled }
+  if all_match { :agreed(first.choice) } else { :unsettled }
 }
 
 // Each guardian's latest answer, unless it has been withdrawn.
@@ -226,15 +228,44 @@ spec fn would_override_phone(thread: [Entry], choice: Int) -> Bool {
   }
 }
 
+spec fn is_agreed(thread: [Entry], choice: Int) -> Bool {
+  all_answers_are(thread, choice)
+    and not is_decided(thread, choice)
+    and not would_override_phone(thread, choice)
+}
+
+spec fn is_silent(thread: [Entry]) -> Bool {
+  every at in 0..thread.size {
+    current_at(thread, at) is none and last_decision_at(thread, at) is none
+  }
+}
+
+pub spec fn by_the_brief(thread: [Entry]) -> Standing {
+  opaque
+
+  decisions = thread.filter(entry => entry.act is :decided(it) and is_decided(thread, it.choice))
+  if decisions.size > 0 and decisions[0].act is :decided(it) { return :decided(it.choice) }
+  answers = thread.filter(entry => entry.act is :answered(choice) and is_agreed(thread, choice))
+  if answers.size > 0 and answers[0].act is :answered(choice) { return :agreed(choice) }
+  if is_silent(thread) { :silent } else { :unsettled }
+}
+
 // These say exactly when a child has each standing, so `unsettled` is every other case.
 pub proof fn follows_the_brief(thread: [Entry], choice: Int) {
   claim (of(thread) == :decided(choice)) == is_decided(thread, choice)
-  claim (of(thread) == :agreed(choice))
-    == (all_answers_are(thread, choice)
-      and not is_decided(thread, choice)
-      and not would_override_phone(thread, choice))
-  claim (of(thread) is :silent) == every at in 0..thread.size {
-    current_at(thread, at) is none and last_decision_at(thread, at) is none
+  claim (of(thread) == :agreed(choice)) == is_agreed(thread, choice)
+  claim (of(thread) is :silent) == is_silent(thread)
+
+  prove if is_agreed(thread, choice) {
+    every other: Int { not is_decided(thread, other) }
+  }
+
+  prove if is_agreed(thread, choice) {
+    any entry in thread { entry.act == :answered(choice) }
+  }
+
+  prove every other: Int {
+    if is_agreed(thread, choice) and is_agreed(thread, other) { other == choice }
   }
 }
 

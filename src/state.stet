@@ -83,6 +83,7 @@ pub spec fn State.still_hears(
 }
 
 pub fn State.children_of(self, user_id: Str) -> List<Text> {
+  claim result.all_distinct(child_id => child_id)
   claim every child_id: Text {
     result.has(child_id) == (@guardians.row((child_id, user_id)) is not none)
   }

@@ -5,15 +5,7 @@ import ./standing { Standing }
 pub data Tally { agreed: Int, unsettled: Int, silent: Int, by_choice: List<Int> }
 
 pub fn of(standings: [Standing], choice_count: Size) -> Tally {
-  // Nobody is left out, or counted twice.
-  claim result.agreed + result.unsettled + result.silent == standings.size
-  claim result.unsettled == standings.count(it => it is :unsettled)
-  claim result.silent == standings.count(it => it is :silent)
-  claim result.by_choice.size == choice_count
-  claim every choice in 0..choice_count {
-    result.by_choice[choice]
-      == standings.count(it => it == :agreed(choice) or it == :decided(choice))
-  }
+  claim result.counts(standings, choice_count)
 
   var tally = Tally { agreed: 0, unsettled: 0, silent: 0, by_choice: [] }
   for child in standings {
@@ -27,6 +19,17 @@ pub fn of(standings: [Standing], choice_count: Size) -> Tally {
   tally.by_choice =
     List.filled_by(choice_count, choice => standings.count(it => it.choice() == choice))
   tally
+}
+
+// Whether nobody is left out, counted twice or put in the wrong group.
+pub spec fn Tally.counts(self, standings: [Standing], choice_count: Int) -> Bool {
+  @agreed + @unsettled + @silent == standings.size
+    and @unsettled == standings.count(it => it is :unsettled)
+    and @silent == standings.count(it => it is :silent)
+    and @by_choice.size == choice_count
+    and every choice in 0..@by_choice.size {
+      @by_choice[choice] == standings.count(it => it == :agreed(choice) or it == :decided(choice))
+    }
 }
 
 expect of([], 2) == Tally { agreed: 0, unsettled: 0, silent: 0, by_choice: [0, 0] }
