@@ -94,12 +94,9 @@ pub fn notice(db: State, user: User, id: Str) -> Notice {
 
 // The notices that concern any of the user's own children, each once.
 pub fn own_notices(db: State, user: User) -> Set<Text> {
-  var ids = Set<Text>()
-  for child_id in db.children_of(user.id) {
-    for id in db.notices_about(child_id) { ids.add(id) }
-  }
+  claim every id: Text { result.has(id) == db.concerns(id, user.id) }
 
-  ids
+  Set.of(db.children_of(user.id).flat_map(child_id => db.notices_about(child_id)))
 }
 
 // Every entry about a child on a notice, oldest first.

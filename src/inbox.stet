@@ -18,8 +18,43 @@ pub data OwnRow { row: Row, my_choice: Int?, basis: Basis }
 // A notice, with a row for each of the guardian's children that it concerns.
 pub data Letter { heading: Heading, rows: List<OwnRow> }
 
+// Whether it has one row for each of this guardian's children on the notice, and no other, and each
+// shows that child's saved thread and is answered for that child.
+spec fn Letter.is_right_for(self, guardian_id: Str, db: State) -> Bool {
+  opaque
+
+  notice_id = @heading.id
+  child_ids = @rows.map(own => own.row.child_id)
+  child_ids.all_distinct(child_id => child_id)
+    and (every child_id: Text {
+      child_ids.has(child_id)
+        == (db.guardians.row((child_id, guardian_id)) is not none
+          and db.recipients.row((notice_id, child_id)) is not none)
+    })
+    and every own in @rows {
+      own.row.shows(threads.of(db.entries, notice_id, own.row.child_id))
+        and own.basis.notice_id == notice_id
+        and own.basis.child_id == own.row.child_id
+    }
+}
+
 // The notices for today and later, with the soonest first.
 export query current(user: User, db: State, now: Now) -> List<Letter> {
+  claim if succeeds and threads.are_numbered(db.entries) {
+    every it in result { it.is_right_for(user.id, db) }
+  }
+
+  // Each of their notices that isn't for an earlier day is here, once.
+  claim if succeeds { result.all_distinct(it => it.heading.id) }
+  claim if succeeds {
+    every id: Text {
+      (any it in result { it.heading.id == id })
+        == (db.concerns(id, user.id)
+          and db.notices.row(id) is some(notice)
+          and notice.wording.day >= school_time.date(now))
+    }
+  }
+
   today = school_time.date(now)
   ids_by_day(db, user)
     .filter(((day, _)) => day >= today)
@@ -28,19 +63,42 @@ export query current(user: User, db: State, now: Now) -> List<Letter> {
 
 // The notices for days that have passed, with the latest first.
 export query earlier(user: User, db: State, now: Now, page: Int) -> Page<Letter> {
+  claim if succeeds and threads.are_numbered(db.entries) {
+    every it in result.items { it.is_right_for(user.id, db) }
+  }
+
   today = school_time.date(now)
   ids = ids_by_day(db, user).filter(((day, _)) => day < today).map(((_, id)) => id)
   paging.page_of(ids.reversed(), page, id => letter(db, user, id, now))
 }
 
 fn ids_by_day(db: State, user: User) -> List<(time.Date, Text)> {
+  claim if succeeds { result.all_distinct(it => it.1) }
+  claim if succeeds {
+    every it in result {
+      db.concerns(it.1, user.id) and db.notices.row(it.1)?.wording.day == it.0
+    }
+  }
+
+  claim if succeeds {
+    every id: Text {
+      if db.concerns(id, user.id) {
+        any it in result { it.1 == id }
+      }
+    }
+  }
+
   var ids = List<(time.Date, Text)>()
   for id in access.own_notices(db, user) { ids.push((access.notice(db, user, id).wording.day, id)) }
   ids.sorted()
 }
 
 fn letter(db: State, user: User, notice_id: Str, now: Moment) -> Letter {
-  own_rows = access.own_children_on(db, user, notice_id).map(child_id => {
+  claim if succeeds { result.heading.id == notice_id }
+  claim if succeeds and threads.are_numbered(db.entries) { result.is_right_for(user.id, db) }
+
+  child_ids = access.own_children_on(db, user, notice_id)
+  own_rows = child_ids.map(child_id => {
     thread = access.thread(db, user, notice_id, child_id)
     OwnRow {
       row: shown.row(db, user, child_id, thread),
@@ -49,6 +107,7 @@ fn letter(db: State, user: User, notice_id: Str, now: Moment) -> Letter {
     }
   })
 
+  prove identical(own_rows.map(own => own.row.child_id), child_ids)
   Letter { heading: shown.heading(db, user, notice_id, now), rows: own_rows }
 }
 

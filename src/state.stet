@@ -82,6 +82,14 @@ pub spec fn State.still_hears(
     and standing.has_say(person_id, threads.of(@entries, notice_id, child_id))
 }
 
+// Whether any of this person's children is on the notice.
+pub spec fn State.concerns(self, notice_id: Str, person_id: Str) -> Bool {
+  any child_id: Text {
+    @guardians.row((child_id, person_id)) is not none
+      and @recipients.row((notice_id, child_id)) is not none
+  }
+}
+
 pub fn State.children_of(self, user_id: Str) -> List<Text> {
   claim result.all_distinct(child_id => child_id)
   claim every child_id: Text {
@@ -92,6 +100,10 @@ pub fn State.children_of(self, user_id: Str) -> List<Text> {
 }
 
 pub fn State.notices_about(self, child_id: Str) -> List<Text> {
+  claim every notice_id: Text {
+    result.has(notice_id) == (@recipients.row((notice_id, child_id)) is not none)
+  }
+
   @recipients.all_with_key(it => it.child, child_id).keys().map(ids => ids.0)
 }
 
