@@ -91,43 +91,45 @@ export mutation remove(staff: Staff, edit db: State, edit tx: Tx, child_id: Text
 // A child mustn't be handed over on the word of someone who is no longer their guardian. So this
 // withdraws what that person has said too, wherever they still matter.
 pub fn end_guardianships(edit db: State, tx: Tx, staff: Staff, person_id: Str, child_ids: [Text]) {
+  spec withdrawal = Entry { author_id: tx.user_id, at: tx.now, act: :withdrew(person_id) }
+
+  // It ends just these guardianships, and leaves nothing of theirs that counts.
   claim if succeeds {
     every ids: (Text, Text) {
-      db.guardians.row(ids)
-        == if ids.1 == person_id and child_ids.has(ids.0) {
-          none
-        } else {
-          (old db).guardians.row(ids)
-        }
+      is_ended = ids.1 == person_id and child_ids.has(ids.0)
+      db.guardians.row(ids) == if is_ended { none } else { (old db).guardians.row(ids) }
     }
   }
 
   claim if succeeds and threads.are_numbered(old db.entries) {
-    every child_id in child_ids {
+    threads.are_numbered(db.entries) and every child_id in child_ids {
       every notice_id: Text { not db.still_hears(person_id, notice_id, child_id, tx.now) }
+    }
+  }
+
+  // All that it records is that withdrawal, for these children, on notices that aren't closed.
+  claim if succeeds {
+    every key: threads.Key {
+      identical(db.entries.row(key), (old db).entries.row(key))
+        or ((old db).entries.row(key) is none
+          and identical(db.entries.row(key), some(Private(key.1, withdrawal)))
+          and child_ids.has(key.1)
+          and db.recipients.row((key.0, key.1)) is not none
+          and db.notices.row(key.0)?.phase(tx.now) is some(:open | :past_deadline))
     }
   }
 
   answered = answered_by(db, User.of_staff(staff), person_id, child_ids, tx.now)
   for done, (notice_id, child_id) in answered {
-    // The proofs of `State.rules` need to know that this only adds withdrawals, to those threads.
-    invariant every key: (Text, Text, Int) {
+    invariant every key: threads.Key {
       identical(db.entries.row(key), (old db).entries.row(key))
         or ((old db).entries.row(key) is none
-          and answered.has((key.0, key.1))
-          and identical(
-            db.entries.row(key),
-            some(Private(key.1, Entry {
-              author_id: tx.user_id,
-              at: tx.now,
-              act: :withdrew(person_id),
-            })),
-          ))
+          and identical(db.entries.row(key), some(Private(key.1, withdrawal)))
+          and answered.has((key.0, key.1)))
     }
 
-    invariant if threads.are_numbered(old db.entries) { threads.are_numbered(db.entries) }
     invariant if threads.are_numbered(old db.entries) {
-      every ids: (Text, Text) {
+      threads.are_numbered(db.entries) and every ids: (Text, Text) {
         if standing.has_say(person_id, threads.of(db.entries, ids.0, ids.1)) {
           standing.has_say(person_id, threads.of(old db.entries, ids.0, ids.1))
             and not answered[..done].has(ids)
@@ -135,12 +137,7 @@ pub fn end_guardianships(edit db: State, tx: Tx, staff: Staff, person_id: Str, c
       }
     }
 
-    proof standing.say_after(person_id, threads.of(db.entries, notice_id, child_id), Entry {
-      author_id: tx.user_id,
-      at: tx.now,
-      act: :withdrew(person_id),
-    })
-
+    proof standing.say_after(person_id, threads.of(db.entries, notice_id, child_id), withdrawal)
     db.record(tx, notice_id, child_id, :withdrew(person_id))
   }
 
