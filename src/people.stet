@@ -89,7 +89,7 @@ Invitation is backend.Change {
   fn save(self, staff: Staff, edit db: State, edit tx: Tx) {
     if @role is not :guardian { roles.check_at_least(staff.role, :admin) }
     member = password_reset.invite(edit tx, @email, members.as_staff(staff), database)
-    members.set_role(edit tx, member.id, @role.rank(), members.as_staff(staff), database)
+    give_role(edit tx, staff, member.id, @role)
     db.names.put(member.id, @name)
   }
 }
@@ -108,6 +108,12 @@ export mutation withdraw(staff: Staff, edit db: State, edit tx: Tx, id: Text) {
 
 export mutation set_role(staff: Staff, edit _db: State, edit tx: Tx, id: Text, role: Role) {
   roles.check_at_least(staff.role, :admin)
+  give_role(edit tx, staff, id, role)
+}
+
+pub fn give_role(edit tx: Tx, staff: Staff, id: Str, role: Role) {
+  proved require staff.role >= 5 or role is :guardian
+
   members.set_role(edit tx, id, role.rank(), members.as_staff(staff), database)
 }
 
