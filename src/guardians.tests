@@ -1,3 +1,4 @@
+import tasks
 import test_tabs { css }
 import server/scenarios { TestClient, anonymous, becomes_true, checkpoint, wait }
 import ./account { mailed_code, signed_in }
@@ -126,5 +127,44 @@ test "disabling a guardian withdraws their answers for every child, but not on a
       expect desk_row(school, child_id).standing.choice()
         == if is_closed { some(collected) } else { none }
     }
+  })
+}
+
+test "an answer or a call that crosses with its guardian's removal doesn't count" with scenarios {
+  play(() => {
+    school = open_school()
+    says(school.yuko, school.hana, walks)
+    callers = [school.office, school.ken, school.office]
+    crossing = [
+      each(
+        Server.guardians.remove(school.hana, school.ken_id),
+        Server.people.set_disabled(school.ken_id, true),
+      ),
+      answering(school.ken, school.hana, collected),
+      deciding(school, school.hana, collected, school.ken_id),
+    ]
+
+    simulate(only: [], () => {
+      statuses = tasks.map_index(3, i => callers[i].post_call(crossing[i]).status())
+      expect statuses[0] == 200 and statuses.all(status => status < 500)
+
+      // Whatever got in first is in the history, followed by its withdrawal.
+      row = desk_row(school, school.hana)
+      expect row.standing == :agreed(walks)
+      expect row.history.size == if statuses[1..].has(200) { 3 } else { 1 }
+    })
+  })
+}
+
+test "withdrawing an invitation withdraws a call with that person" with scenarios {
+  play(() => {
+    school = open_school()
+    gran = Newcomer { name: "Gran", email: "gran@example.com", phone: "", relation: :grandparent }
+    school.office.send(Server.guardians.invite(school.hana, gran))
+    gran_id = id_of(school.office, "gran")
+    school.office.send(deciding(school, school.hana, collected, gran_id))
+    expect desk_row(school, school.hana).standing == :decided(collected)
+    school.office.send(Server.people.withdraw(gran_id))
+    expect desk_row(school, school.hana).standing is :silent
   })
 }
