@@ -27,7 +27,8 @@ claim never uses members.disable except [people.set_disabled]
 claim never uses members.withdraw_invitation except [people.withdraw]
 claim never uses members.remove_account except [people.withdraw]
 
-// Only this changes a role, and its callers prove that it takes an admin to give one above a guardian's.
+// Only this changes a role, and its callers prove that it takes an admin to give one above a
+// guardian's.
 claim never uses members.set_role except [people.give_role]
 
 fn main() {
