@@ -125,6 +125,7 @@ export mutation set_disabled(
   id: Text,
   is_disabled: Bool,
 ) {
+  claim before members.disable(_, disabled_id, _, _) { is_disabled and disabled_id == id }
   claim if succeeds and is_disabled {
     every child_id: Text { db.guardians.row((child_id, id)) is none }
   }
