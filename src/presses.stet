@@ -92,6 +92,33 @@ pub proof fn a_dropped_press_would_change_nothing(
   require identical(with_press, thread + [press])
 
   claim standing.of(thread) == :decided(choice) or standing.of(with_press) == standing.of(thread)
+
+  // Only the guardian's own answer and call give way to the press, and both were for `choice`.
+  prove current_at(with_press, thread.size) == choice
+  prove every at in 0..thread.size {
+    current_at(with_press, at)
+      == if thread[at].author_id == press.author_id { none } else { current_at(thread, at) }
+  }
+
+  prove every at in 0..thread.size {
+    last_decision_at(with_press, at) == last_decision_at(thread, at)
+  }
+
+  prove every at in 0..thread.size {
+    current_call_at(with_press, at)
+      == if speaker_of(thread[at]) == press.author_id { none } else { current_call_at(thread, at) }
+  }
+
+  (was, now) = (standing.of(thread), standing.of(with_press))
+  a_dropped_press_was_heard(press.author_id, thread, choice)
+  standing.follows_the_brief(thread, choice)
+  standing.follows_the_brief(with_press, choice)
+  prove now == :agreed(choice) or now is :unsettled by {
+    standing.follows_the_brief(with_press, now.choice() else choice)
+  }
+
+  prove if was == :agreed(choice) { now == :agreed(choice) }
+  prove if now == :agreed(choice) { was.choice() == choice }
 }
 
 // Nobody answers over a decision that they haven't been shown. If the revision is what it was when
