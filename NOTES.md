@@ -24,6 +24,8 @@ Answers:
 10. Nothing is added to a closed notice.
 11. Without a decision since the last answer, a child is never settled against any guardian's last word, whether given here or by phone.
 12. Nothing that a former guardian said settles or unsettles a child on a notice that wasn't closed when they were removed.
+13. A decision names only a current guardian, and a withdrawal only a former one.
+14. A disabled account is nobody's guardian.
 
 ## Other rules
 - Dates and times are Japan's, whatever the device's time zone.
