@@ -125,6 +125,18 @@ test "a decision comes back when the call that overruled it is withdrawn" {
   })
 }
 
+test "a decision that comes back doesn't override a press that came after it" {
+  play(() => {
+    (school, _, gran_id) = school_with_gran()
+    says(school.yuko, school.hana, walks)
+    phones(school, each(some(gran_id), none), collected)
+    phones(school, school.ken_id, walks)
+    says(school.yuko, school.hana, walks)
+    school.office.send(Server.guardians.remove(school.hana, school.ken_id))
+    expect hana_stands(school) is :unsettled
+  })
+}
+
 test "a child has no answer once both who phoned have gone, in either order" {
   play(() => {
     (school, _, _) = school_with_gran()
