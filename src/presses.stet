@@ -81,6 +81,27 @@ pub proof fn a_dropped_press_was_heard(guardian_id: Str, thread: [Entry], choice
   claim standing.of(thread).choice() == choice or standing.of(thread) is :unsettled
 }
 
+// It stays heard, whatever others go on to do and whoever is removed. Until the guardian speaks
+// again or leaves, only a decision that's recorded after the press can settle the child against it.
+pub proof fn a_dropped_press_stays_heard(
+  guardian_id: Str,
+  thread: [Entry],
+  pressed_at: Int,
+  choice: Int,
+) {
+  require 0 <= pressed_at <= thread.size
+  require says_nothing_new(guardian_id, thread[..pressed_at], choice)
+  require every at in pressed_at..thread.size {
+    speaker_of(thread[at]) != guardian_id and thread[at].act != :withdrew(guardian_id)
+  }
+
+  claim if standing.of(thread).choice() is some(settled) and settled != choice {
+    any at in pressed_at..thread.size {
+      thread[at].act is :decided(decision) and decision.choice == settled
+    }
+  }
+}
+
 // Nor would recording it change how the child stands, unless it ended a decision for that choice.
 pub proof fn a_dropped_press_would_change_nothing(
   thread: [Entry],
