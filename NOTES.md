@@ -1,7 +1,7 @@
 # Notes
 
 ## Open questions about the spec
-- **Should a press that recorded nothing count once a call is withdrawn?** Say Yuko answers Walks home, Gran phones Collected, Ken phones Walks home, and Yuko presses Walks home again. That records nothing, since it agrees with the decision. If Ken is then removed, the child is settled as Collected on Gran's call, and nobody is mailed. Counting the press would mean recording every repeat.
+None.
 
 ## Rules that must always hold
 Who may see and do what:
@@ -37,7 +37,7 @@ Answers:
 - What a guardian said by phone stands until they answer, phone again or stop being a guardian. A call doesn't remove their earlier answer.
 - The last decision settles the child until any later answer, even one that agrees with it. After that, the child is agreed only if all current answers and all the calls that stand match, so a lone answer against a call leaves them unsettled. A decision with "Someone else" has to match only while it's the last one.
 - An unsettled child's row and sheet show every call that stands, and whom it was with. A call that has been taken back is only in the history.
-- Pressing one's own answer again records nothing, unless it differs from the last decision, or from one's own call that still stands.
+- Pressing one's own answer again records nothing, unless it differs from the last decision, or from any decision since that answer that hasn't been withdrawn. It's then an answer like any other, so it ends the last decision.
 - Removing a guardian withdraws all their answers and calls on notices that aren't closed. The child stands as though those had never been recorded, so an earlier decision can settle them again. The history keeps them, and adding the guardian back doesn't restore them.
 - Disabling an account also removes it as a guardian. Enabling it doesn't put that back.
 - A child who has left gets no new notices, and their guardians still see the earlier ones.

@@ -13,7 +13,7 @@ It needs Node 22.15 or later, and `stet test` needs Chromium too.
 - **How a child stands, given their history.** They're settled only if all current answers match, or reception has decided since the last one. One answer is enough, unless it contradicts a call that still stands. A child is never settled against a guardian's current answer or their last word, here or by phone, unless reception decided so after it and nobody's current answer is later. They stand just as if what has been withdrawn weren't in their history.
 - **The history.** It's read whole and in order, and a new entry goes at its end. Each decision and message that's accepted is recorded as it was given.
 - **The standings and counts that are served.** A notice's board has one row for each of its children. A guardian gets each of their notices for today or later once, and any notice that they get has one row for each of their own children on it, and no other. Each row's standing is that of the child's saved history. The figures on the board and the desk count each child once, in the right group. The rest of a row, such as its names, answers and calls, is only tested, and so is which notices the desk and the earlier pages list.
-- **Presses.** A guardian's press that's accepted is recorded, unless it repeats their answer and differs neither from the last decision nor from a call of theirs that stands. A dropped press is already their last word, and the child isn't settled on anything else. That's about the moment of the press. NOTES.md asks about a later withdrawal.
+- **Presses.** A guardian's press that's accepted is recorded, unless it repeats their answer and differs neither from the last decision nor from any since that answer that hasn't been withdrawn. A dropped press is already their last word. Until they speak again or are removed, only a decision that's recorded after it can settle the child on anything else.
 - **What's accepted.** An answer or a decision is accepted exactly when it comes from the right person, in time, for one of the choices, from a screen that's up to date. A decision also has to name a current guardian, or nobody. So nobody answers over a decision, or decides over anything, that came after the revision that their page sent. That the page sends the revision that it showed is only tested, and so is that any other proper call is accepted.
 - **Former guardians.** Any change that removes a guardian leaves none of their answers or calls counting on a notice that isn't closed. A decision names only a current guardian, and a withdrawal only a former one. Disabling an account or withdrawing its invitation ends all its guardianships, no other code does either, and a disabled account isn't made a guardian.
 - **When a notice is open.** Unless it's cancelled, it's open up to and including its deadline, and closes at midnight in Japan at the end of its day. That holds until the year 10000, and goes by the server's clock, so setting that back can reopen one.

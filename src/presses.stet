@@ -8,19 +8,28 @@ pub fn choice_of(guardian_id: Str, thread: [Entry]) -> Int? {
     (result == choice) == has_answered(guardian_id, thread, choice)
   }
 
-  standing.current_answers(thread).first_where(answer => answer.guardian_id == guardian_id)?.choice
+  answer_of(guardian_id, thread)?.choice
+}
+
+fn answer_of(guardian_id: Str, thread: [Entry]) -> standing.Answer? {
+  standing.current_answers(thread).first_where(answer => answer.guardian_id == guardian_id)
 }
 
 // Pressing one's own answer again mustn't undo a decision that agrees with it. But it's no repeat
-// if the guardian has since said something else by phone.
+// if anything else has been decided since that answer, even if that has been overruled, since a
+// withdrawal could bring it back.
 pub fn is_repeat(guardian_id: Str, thread: [Entry], choice: Int) -> Bool {
   claim result == says_nothing_new(guardian_id, thread, choice)
 
-  is_disputed =
-    standing.latest_decision(thread) is some(latest) and latest.decision.choice != choice
-  takes_back_call = standing.current_calls(thread)
-    .any(call => call.decision.spoke_with == guardian_id and call.decision.choice != choice)
-  choice_of(guardian_id, thread) == choice and not is_disputed and not takes_back_call
+  own = answer_of(guardian_id, thread) else return false
+  if own.choice != choice { return false }
+  for position in own.position..thread.size {
+    if standing.decision_at(thread, position) is some(since) and since.choice != choice {
+      return false
+    }
+  }
+
+  (standing.latest_decision(thread)?.decision.choice else choice) == choice
 }
 
 // An answer undoes a decision and the guardian's own last answer, so they have to have seen those.
@@ -47,8 +56,14 @@ pub spec fn has_answered(guardian_id: Str, thread: [Entry], choice: Int) -> Bool
   }
 }
 
+spec fn has_answered_after(guardian_id: Str, thread: [Entry], at: Int) -> Bool {
+  any later in at + 1..thread.size {
+    thread[later].author_id == guardian_id and thread[later].act is :answered(_)
+  }
+}
+
 // Whether `choice` is the guardian's own answer, and differs neither from the last decision nor
-// from a call of theirs that still stands.
+// from any since that answer that hasn't been withdrawn.
 pub spec fn says_nothing_new(guardian_id: Str, thread: [Entry], choice: Int) -> Bool {
   opaque
 
@@ -57,8 +72,10 @@ pub spec fn says_nothing_new(guardian_id: Str, thread: [Entry], choice: Int) -> 
       if last_decision_at(thread, at) is some(last) { last.choice == choice }
     })
     and every at in 0..thread.size {
-      if current_call_at(thread, at) is some(call) and call.spoke_with == guardian_id {
-        call.choice == choice
+      if thread[at].act is :decided(since)
+          and not standing.is_withdrawn_at(thread, at)
+          and not has_answered_after(guardian_id, thread, at) {
+        since.choice == choice
       }
     }
 }

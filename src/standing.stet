@@ -117,13 +117,20 @@ pub fn latest_decision(thread: [Entry]) -> Call? {
   }
 
   for position in reverse 0..thread.size {
-    :decided(decision) = thread[position].act else continue
-    is_withdrawn =
-      thread[position + 1..].any(later => later.act is :withdrew(id) and decision.spoke_with == id)
-    if not is_withdrawn { return Call { position, decision } }
+    if decision_at(thread, position) is some(decision) { return Call { position, decision } }
   }
 
   none
+}
+
+// The decision at `position`, unless it was made with someone who then stopped being a guardian.
+pub fn decision_at(thread: [Entry], position: Size) -> Decision? {
+  require position < thread.size
+
+  :decided(decision) = thread[position].act else return none
+  is_withdrawn =
+    thread[position + 1..].any(later => later.act is :withdrew(id) and decision.spoke_with == id)
+  if is_withdrawn { none } else { decision }
 }
 
 // ## The rules, as the brief gives them
@@ -151,7 +158,7 @@ pub spec fn speaker_of(entry: Entry) -> Text? {
 }
 
 // Whether the entry at `at` is an answer or a call from someone who then stopped being a guardian.
-spec fn is_withdrawn_at(thread: [Entry], at: Int) -> Bool {
+pub spec fn is_withdrawn_at(thread: [Entry], at: Int) -> Bool {
   0 <= at < thread.size and any later in at + 1..thread.size {
     thread[later].act is :withdrew(id) and speaker_of(thread[at]) == id
   }
