@@ -3,7 +3,7 @@
 import server/private_rows
 import server/saved_state { Tx }
 import ./roles { Role }
-import ./rows { Decision, Entry }
+import ./rows { Decision, Entry, guardian_allowance }
 import ./standing
 import ./state { State }
 import ./threads
@@ -190,6 +190,34 @@ pub fn entries_are_in_time(before: State, after: State, tx: Tx) -> Bool {
     phase = before.notices.get(notice_id)?.phase(tx.now)
     phase == :open or (phase == :past_deadline and entry.act is not :answered(_))
   })
+}
+
+pub fn guardians_keep_to_their_allowance(before: State, after: State) -> Bool {
+  all_new_entries(before, after, (notice_id, child_id, entry) => match entry.act {
+    :answered(_) | :wrote(_) =>
+      allowance_used(after, notice_id, child_id, entry) <= guardian_allowance
+    :decided(_) | :replied(_) | :read | :withdrew(_) => true
+  })
+}
+
+fn allowance_used(db: State, notice_id: Str, child_id: Str, added: Entry) -> Int {
+  spec thread = threads.of(db.entries, notice_id, child_id)
+  claim if threads.are_numbered(db.entries) {
+    result == thread.count(entry => entry.shares_allowance(added))
+  }
+
+  var used = 0
+  for position in 0..db.entries.count_under((notice_id, child_id)) {
+    invariant if threads.are_numbered(db.entries) {
+      used == thread[..position].count(entry => entry.shares_allowance(added))
+    }
+
+    stored = db.entries.get((notice_id, child_id, position)) else continue
+    entry = stored.read(private_rows.read_as(child_id)) else continue
+    if entry.shares_allowance(added) { used += 1 }
+  }
+
+  used
 }
 
 // Whether each entry that has been saved belongs to the child in its key, and passes `rule`. That's

@@ -102,3 +102,13 @@ pub type Act =
 
 // One thing that someone did about a child on a notice.
 pub data Entry { author_id: Text, at: Moment, act: Act }
+
+// How many answers, and how many messages, one guardian may add about one child on one notice.
+// Entries are never removed, and each is sent to every page that shows the child.
+pub const guardian_allowance = 50
+
+// Whether both are one guardian's answers, or both are one guardian's messages.
+pub fn Entry.shares_allowance(self, other: Entry) -> Bool {
+  @author_id == other.author_id
+    and (@act, other.act) is (:answered(_), :answered(_)) | (:wrote(_), :wrote(_))
+}

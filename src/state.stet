@@ -222,11 +222,15 @@ pub State is saved_state.Stored {
     are_withdrawn = change_rules.former_guardians_are_withdrawn(before, after, tx)
     tx.guard_rule("removing a guardian withdraws their answers and calls", are_withdrawn)
 
+    are_within_allowance = change_rules.guardians_keep_to_their_allowance(before, after)
+    tx.guard_rule("a guardian adds only so many answers and messages", are_within_allowance)
+
     // These are proved from the fact that threads have no gaps, which `invariants` keeps true.
     if not tx.skips_proof {
       // No entry is edited either, so a new one can only go at the end.
       proved require if threads.are_numbered(before.entries) { threads.are_numbered(after.entries) }
       proved require if threads.are_numbered(before.entries) { are_withdrawn }
+      proved require if threads.are_numbered(before.entries) { are_within_allowance }
     }
   }
 

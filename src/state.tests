@@ -214,6 +214,26 @@ test "answers stop at the deadline, and everything stops once it's closed" {
     and not may_record("desk", decision(1), after: 15h)
 }
 
+// Whether `user_id` may record this, once Hana's father has recorded `earlier` so many times.
+fn may_follow(earlier: Act, times: Int, user_id: Str, act: Act) -> Bool {
+  var before = sample_state()
+  for _ in 0..times {
+    before.record(saved_state.fake_tx("dad", Moment.epoch()), "tonight", "hana", earlier)
+  }
+
+  var after = copy before, tx = saved_state.fake_tx(user_id, Moment.epoch())
+  after.record(tx, "tonight", "hana", act)
+  saved_state.run_rules(before, after, edit tx)
+  tx.broken_rule is none
+}
+
+test "a guardian adds only so many answers and messages" {
+  (answer, message) = (Act.answered(1), Act.wrote("Hello"))
+  (act, other) = each((answer, message), (message, answer))
+  expect may_follow(act, 49, "dad", act) and not may_follow(act, each(50, 60), "dad", act)
+  expect may_follow(act, 60, "dad", other) and may_follow(act, 60, "mom", act)
+}
+
 test "a closed notice isn't reopened or added to" {
   (today, tomorrow) = (Moment.epoch() + 2h, Moment.epoch() + 24h)
   extended = Notice { ..notice, deadline: tomorrow + 1h }
