@@ -33,6 +33,7 @@ Answers:
 - A message is about one child on one notice. All of that child's guardians see it, including one who is added later, and they see a decision's note too.
 - A guardian sees the names and answers of their child's other guardians. They can change their own phone number, and only reception changes a name.
 - A notice has from two to six choices, and no two may read alike.
+- A guardian can give 50 answers and write 50 messages about one child on one notice, and is then told to phone. A press that records nothing isn't counted.
 - Reception's reply or decision marks the messages before it as read.
 - What a guardian said by phone stands until they answer, phone again or stop being a guardian. A call doesn't remove their earlier answer.
 - The last decision settles the child until any later answer, even one that agrees with it. After that, the child is agreed only if all current answers and all the calls that stand match, so a lone answer against a call leaves them unsettled. A decision with "Someone else" has to match only while it's the last one.

@@ -119,6 +119,18 @@ pub fn end_guardianships(edit db: State, tx: Tx, staff: Staff, person_id: Str, c
     }
   }
 
+  // Every new entry is a withdrawal. The proof about a guardian's allowance needs that in this
+  // form.
+  claim if succeeds {
+    every key: threads.Key {
+      if db.entries.row(key) is some(stored)
+          and stored.read(private_rows.read_as(key.1)) is some(entry)
+          and entry.act is not :withdrew(_) {
+        identical(db.entries.row(key), (old db).entries.row(key))
+      }
+    }
+  }
+
   answered = answered_by(db, User.of_staff(staff), person_id, child_ids, tx.now)
   for done, (notice_id, child_id) in answered {
     invariant every key: threads.Key {

@@ -7,7 +7,7 @@ import ./access
 import ./alerts
 import ./paging { Page }
 import ./presses
-import ./rows { Entry, Message, Notice }
+import ./rows { Act, Entry, Message, Notice, guardian_allowance }
 import ./shown { Basis, Heading, Row }
 import ./standing
 import ./state { State }
@@ -124,7 +124,8 @@ export mutation answer(user: User, edit db: State, edit tx: Tx, seen: Seen<Basis
     }
   }
 
-  // Just a guardian's press is accepted, if it's in time, is one of the choices, and isn't stale.
+  // Just a guardian's press is accepted, if it's in time, is one of the choices, isn't stale,
+  // and is a repeat or within their allowance.
   claim if threads.are_numbered(old db.entries)
       and (old db).children.row(ids.1)?.owner == ids.1
       and access.thread(old db, user, ids.0, ids.1) returns was {
@@ -133,7 +134,9 @@ export mutation answer(user: User, edit db: State, edit tx: Tx, seen: Seen<Basis
         and (old db).notices.row(ids.0) is some(notice)
         and notice.phase(old tx.now) is :open
         and 0 <= choice < notice.wording.choices.size
-        and seen.value.revision == presses.revision_for(user.id, was))
+        and seen.value.revision == presses.revision_for(user.id, was)
+        and (presses.says_nothing_new(user.id, was, choice)
+          or was.count(entry => entry.shares_allowance(press)) < guardian_allowance))
   }
 
   Basis { notice_id, child_id, .. } = seen.value
@@ -146,6 +149,7 @@ export mutation answer(user: User, edit db: State, edit tx: Tx, seen: Seen<Basis
   )
 
   if presses.is_repeat(user.id, thread, choice) { return }
+  check_allowance(thread, tx, :answered(choice))
   db.record(tx, notice_id, child_id, :answered(choice))
 
   // The other guardians may think that it's settled, and not look again.
@@ -182,7 +186,15 @@ export mutation write(
   }
 
   access.check_guardian(db, user, child_id)
-  _ = access.thread(db, user, notice_id, child_id)
+  thread = access.thread(db, user, notice_id, child_id)
   access.notice(db, user, notice_id).check_not_closed(tx.now)
+  check_allowance(thread, tx, :wrote(text))
   db.record(tx, notice_id, child_id, :wrote(text))
+}
+
+fn check_allowance(thread: [Entry], tx: Tx, act: Act) {
+  added = Entry { author_id: tx.user_id, at: tx.now, act }
+  if thread.count(entry => entry.shares_allowance(added)) >= guardian_allowance {
+    fail calls.invalid("You've sent too many of these for this notice. Please phone reception.")
+  }
 }

@@ -347,6 +347,7 @@
   "text: You sign in with your organization's account, so you can't add another way to sign in.": "組織のアカウントでログインしているため、ほかのログイン方法は追加できません。",
   "text: You're signed in now. Please try again.": "ログインしました。もう一度お試しください。",
   "text: You're signed out on this device. Waiting for the server.": "この端末ではログアウトしました。サーバーの応答を待っています。",
+  "text: You've sent too many of these for this notice. Please phone reception.": "このお知らせで送信できる回数を超えました。受付へお電話ください。",
   "text: Your earlier try may have been saved, so this one wasn't sent. Please check, and try again if you still need to.": "先ほどの操作が保存されている可能性があるため、今回は送信しませんでした。ご確認のうえ、必要であればもう一度お試しください。",
   "text: Your earlier try was saved, so this one wasn't sent. Please check.": "先ほどの操作が保存済みのため、今回は送信しませんでした。ご確認ください。",
   "text: Your last change may not have been saved before you left. Please check.": "ページを離れる前の変更が保存されていない可能性があります。ご確認ください。",
