@@ -7,7 +7,7 @@ import ./desk { deciding, desk_row, divided_school }
 import ./main { play }
 import ./people { id_of, invited }
 import ./reset
-import ./school { answering, collected, open_school, says, walks }
+import ./school { School, answering, collected, open_school, says, walks }
 
 // Invites a child's guardian, who accepts. Returns them signed in, and their id.
 pub fn new_guardian(
@@ -156,15 +156,35 @@ test "an answer or a call that crosses with its guardian's removal doesn't count
   })
 }
 
+// Gran never accepts her invitation, and phones to say that Hana will be collected. Returns her id.
+fn gran_only_phones(school: School) -> Text {
+  gran = Newcomer { name: "Gran", email: "gran@example.com", phone: "", relation: :grandparent }
+  school.office.send(Server.guardians.invite(school.hana, gran))
+  gran_id = id_of(school.office, "gran")
+  school.office.send(deciding(school, school.hana, collected, gran_id))
+  gran_id
+}
+
 test "withdrawing an invitation withdraws a call with that person" with scenarios {
   play(() => {
     school = open_school()
-    gran = Newcomer { name: "Gran", email: "gran@example.com", phone: "", relation: :grandparent }
-    school.office.send(Server.guardians.invite(school.hana, gran))
-    gran_id = id_of(school.office, "gran")
-    school.office.send(deciding(school, school.hana, collected, gran_id))
+    gran_id = gran_only_phones(school)
     expect desk_row(school, school.hana).standing == :decided(collected)
     school.office.send(Server.people.withdraw(gran_id))
     expect desk_row(school, school.hana).standing is :silent
+  })
+}
+
+test "the history still says whom a call was with once their invitation is withdrawn"
+    with scenarios {
+  play(() => {
+    school = open_school()
+    gran_id = gran_only_phones(school)
+    is_closed = each(false, true)
+    if is_closed { wait(7h) }
+    school.office.send(Server.people.withdraw(gran_id))
+    history = desk_row(school, school.hana).history.map(event => event.what)
+    expect history[0] == :decided(collected, "Gran", "")
+    expect is_closed or history[1] == :withdrew("Gran")
   })
 }
