@@ -18,6 +18,11 @@ pub fn contacts_are_own(before: State, after: State, tx: Tx) -> Bool {
       and after.phones.all_changes(before.phones, (id, _, _) => id == tx.user_id))
 }
 
+// An entry has only ids, so a history would lose whom it's about along with the name.
+pub fn names_are_kept(before: State, after: State) -> Bool {
+  after.names.all_changes(before.names, (_, _, name) => name is not none)
+}
+
 pub fn reception_keeps_roster(before: State, after: State, tx: Tx) -> Bool {
   is_reception(tx)
     or (after.children.all_changes(before.children, (_, _, _) => false)

@@ -147,6 +147,10 @@ pub State is saved_state.Stored {
     )
     proved require kept_contacts
 
+    kept_names =
+      tx.keeps_rule("a name is never removed", change_rules.names_are_kept(before, after))
+    proved require kept_names
+
     kept_roster = tx.keeps_rule(
       "only reception keeps the roster",
       change_rules.reception_keeps_roster(before, after, tx),

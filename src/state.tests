@@ -21,6 +21,7 @@ fn entry_by(author_id: Str, act: Act, at: Moment = Moment.epoch()) -> Private<En
 fn sample_state() -> State {
   var sample = State {}
   sample.children.insert("hana", Private("hana", hana))
+  sample.names.insert("mom", "Mom")
   sample.notices.insert("tonight", notice)
   sample.recipients.insert(("tonight", "hana"), ())
   for id in ["mom", "dad"] { sample.guardians.insert(("hana", id), :other) }
@@ -42,6 +43,10 @@ test "only reception can set someone else's name or phone" {
   expect is_allowed(each("mom", "desk"), db => db.names.put("mom", "Yuko"))
   expect not is_allowed("dad", db => db.names.put("mom", "Yuko"))
   expect not is_allowed("dad", db => db.phones.put("mom", Private("mom", "090")))
+}
+
+test "a name is never removed" {
+  expect not is_allowed(each("mom", "desk"), db => db.names.remove("mom"))
 }
 
 test "only reception keeps the roster" {
