@@ -19,7 +19,7 @@ Answers:
 5. A child is settled only when all current answers match, or reception has recorded a decision since the last one.
 6. Each child on a notice is counted exactly once, as agreed, unsettled or silent.
 7. Nobody decides over an answer or a message that they haven't been shown, and nobody answers over a decision that they haven't been shown.
-8. An answer, a decision or a message is never edited or removed.
+8. An answer, a decision or a message is never edited or removed, and nor is a name removed from a history.
 9. A notice's words and choices never change once it's sent, and every answer or decision is one of those choices.
 10. Nothing is added to a closed notice.
 11. Without a decision since the last answer, a child is never settled against any guardian's last word, whether given here or by phone.
@@ -40,7 +40,7 @@ Answers:
 - An unsettled child's row and sheet show every call that stands, and whom it was with. A call that has been taken back is only in the history.
 - Pressing one's own answer again records nothing, unless it differs from the last decision, or from any decision since that answer that hasn't been withdrawn. It's then an answer like any other, so it ends the last decision.
 - Removing a guardian withdraws all their answers and calls on notices that aren't closed. The child stands as though those had never been recorded, so an earlier decision can settle them again. The history keeps them, and adding the guardian back doesn't restore them.
-- Disabling an account also removes it as a guardian. Enabling it doesn't put that back.
+- Disabling an account, or withdrawing its invitation, also removes it as a guardian. Enabling it doesn't put that back.
 - A child who has left gets no new notices, and their guardians still see the earlier ones.
 - Until a notice closes, reception can move its deadline, add children to it, or cancel it. A cancelled notice counts as closed, and stays listed until its day is over.
 - A guardian is mailed when a notice is sent or cancelled, when another's answer makes their child unsettled, and when reception decides, replies or reminds them. A mail has the notice's title, and no child's name, answer or message.

@@ -94,7 +94,8 @@ Invitation is backend.Change {
   }
 }
 
-// Removes someone who hasn't accepted, which ends their link and frees their address.
+// Removes someone who hasn't accepted, which ends their link and frees their address. Their name
+// stays, since a history may have a call with them.
 export mutation withdraw(staff: Staff, edit db: State, edit tx: Tx, id: Text) {
   claim if succeeds {
     every child_id: Text { db.guardians.row((child_id, id)) is none }
@@ -102,7 +103,6 @@ export mutation withdraw(staff: Staff, edit db: State, edit tx: Tx, id: Text) {
 
   members.withdraw_invitation(edit tx, id, members.as_staff(staff), database)
   guardians.end_guardianships(edit db, tx, staff, id, db.children_of(id))
-  db.names.remove(id)
   db.phones.remove(id)
 }
 
