@@ -17,7 +17,7 @@ It needs Node 22.15 or later, and `stet test` needs Chromium too.
 - **What's accepted.** An answer or a decision is accepted exactly when it comes from the right person, in time, for one of the choices, from a screen that's up to date. An answer also has to be a repeat, or within the guardian's allowance of 50. A decision also has to name a current guardian, or nobody. So nobody answers over a decision, or decides over anything, that came after the revision that their page sent. That the page sends the revision that it showed is only tested, and so is that any other proper call is accepted.
 - **Former guardians.** Any change that removes a guardian leaves none of their answers or calls counting on a notice that isn't closed. A decision names only a current guardian, and a withdrawal only a former one. Disabling an account or withdrawing its invitation ends all its guardianships, no other code does either, and a disabled account isn't made a guardian.
 - **When a notice is open.** Unless it's cancelled, it's open up to and including its deadline, and closes at midnight in Japan at the end of its day. That holds until the year 10000, and goes by the server's clock, so setting that back can reopen one.
-- **What any mutation can save.** Only a child's guardian answers for them, in their own name and while the notice is open, and only reception decides or records a withdrawal. No answer, decision or message is edited or removed, and no name is removed. Each answer and decision is one of the notice's choices, and those never change. Nothing is added to a closed notice. No guardian adds more than 50 answers or 50 messages about one child on one notice. Only reception changes the roster or sends notices. Only an admin raises someone's role, apart from the admin that ADMIN_EMAIL adds.
+- **What any mutation can save.** Only a child's guardian answers for them, in their own name and while the notice is open, and only reception decides or records a withdrawal. No answer, decision or message is edited or removed, and no name is removed. Each answer and decision is one of the notice's choices, and those never change. Nothing is added to a closed notice. No guardian adds more than 50 answers or 50 messages about one child on one notice. Only reception changes the roster or a name, or sends notices. Only an admin raises someone's role, apart from the admin that ADMIN_EMAIL adds.
 - **Who can open a saved row.** A child's details and history open only for their guardians and reception, and a phone number only for its owner and reception. That doesn't follow a copy once it's been read.
 
 The proofs take Stet's store and sign-in on trust, and end at what a query returns. Those that read a saved history rest on its entries being numbered with no gap. That's proved of every change, and checked on the saved rows when a new release first starts, which it refuses to do if there's a gap. The other rules say nothing of rows that an earlier release saved. Each rule in src/state.stet is also checked at run time on every change, and no change may skip the proofs.

@@ -12,9 +12,10 @@ fn is_reception(tx: Tx) -> Bool { tx.role >= Role.reception.rank() }
 
 // ## The roster
 
-pub fn contacts_are_own(before: State, after: State, tx: Tx) -> Bool {
+// A guardian who could change their own name could pass for another in a child's history.
+pub fn reception_keeps_contacts(before: State, after: State, tx: Tx) -> Bool {
   is_reception(tx)
-    or (after.names.all_changes(before.names, (id, _, _) => id == tx.user_id)
+    or (after.names.all_changes(before.names, (_, _, _) => false)
       and after.phones.all_changes(before.phones, (id, _, _) => id == tx.user_id))
 }
 

@@ -142,8 +142,8 @@ pub State is saved_state.Stored {
     } = after
 
     kept_contacts = tx.keeps_rule(
-      "only reception can set someone else's name or phone",
-      change_rules.contacts_are_own(before, after, tx),
+      "only reception sets a name, or someone else's phone",
+      change_rules.reception_keeps_contacts(before, after, tx),
     )
     proved require kept_contacts
 

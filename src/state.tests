@@ -39,9 +39,10 @@ fn is_allowed(user_id: Str, now: Moment = Moment.epoch(), make_edit: fn(edit Sta
   tx.broken_rule is none
 }
 
-test "only reception can set someone else's name or phone" {
-  expect is_allowed(each("mom", "desk"), db => db.names.put("mom", "Yuko"))
-  expect not is_allowed("dad", db => db.names.put("mom", "Yuko"))
+test "only reception sets a name, or someone else's phone" {
+  expect is_allowed("desk", db => db.names.put("mom", "Yuko"))
+  expect not is_allowed(each("mom", "dad"), db => db.names.put("mom", "Yuko"))
+  expect is_allowed(each("mom", "desk"), db => db.phones.put("mom", Private("mom", "090")))
   expect not is_allowed("dad", db => db.phones.put("mom", Private("mom", "090")))
 }
 
