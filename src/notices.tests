@@ -66,6 +66,17 @@ test "reception sends a notice to a class and one more child" with scenarios, te
   })
 }
 
+test "Enter in a search that finds nobody doesn't send the notice" with scenarios, test_tabs {
+  play(() => {
+    school = open_school()
+    tab = school.office.open_tab("/desk/new")
+    tab.click("Grade 5")
+    tab.type("Find a child by name", "Renn")
+    tab.press("enter")
+    expect school.office.send(Server.desk.current()).size == 1
+  })
+}
+
 test "a notice that makes no sense is refused, with the reason" with scenarios {
   play(() => {
     office = signed_in("admin")
