@@ -77,6 +77,33 @@ test "Enter in a search that finds nobody doesn't send the notice" with scenario
   })
 }
 
+test "only its button sends a notice, or adds children to one" with scenarios, test_tabs {
+  play(() => {
+    school = open_school()
+    _ = enroll(school.office, "Mei", "Grade 4")
+    is_new = each(true, false)
+    tab = if is_new { school.office.open_tab("/desk/new") } else { open_board(school) }
+    var fields: List<Text> = ["Find a child by name"]
+    if is_new {
+      fields += ["Title", "Choice 1", "Choice 2", "Day that it's about", "Reply by", "Time"]
+    } else {
+      tab.click("Change")
+      tab.click("Add children")
+    }
+
+    tab.click(css("form button", text: "Grade 4"))
+    tab.type("Find a child by name", "nobody")
+    expect fields.size == tab.count(css("form input:not([type=hidden])"))
+    for field in fields {
+      tab.press_in(field, "enter")
+      expect school.office.send(Server.desk.current()).map(it => it.tally.silent) == [3]
+    }
+
+    tab.press_in(css("form button.primary"), "enter")
+    expect school.office.send(Server.desk.current()).sum(it => it.tally.silent) == 4
+  })
+}
+
 test "a notice that makes no sense is refused, with the reason" with scenarios {
   play(() => {
     office = signed_in("admin")
