@@ -7,7 +7,7 @@ import ../../share/school_time
 import ../../src/children
 import ../../src/notices
 import ./child_picker { ChildPicker }
-import ./layout { Field, Shell }
+import ./layout { Field, IgnoreEnter, Shell }
 import ./words
 
 table Say             | text: Literal? {
@@ -80,6 +80,7 @@ view ComposeScreen() at "/desk/new" in Shell {
       router.push("/desk/notices/{id}")
     }
   >
+    <IgnoreEnter/>
     <div class="columns">
       <div class="card stack"><WordingFields start={start_of(@template)} key={@template}/></div>
       <div class="card stack">

@@ -93,6 +93,10 @@ fn current(section: Str) -> Literal? {
 // the div.
 pub view Field(label: Str, ...input) {<div><label>{label} <input .../></label></div>}
 
+// Put this first in a form that can't be undone. Enter in a field presses the form's first submit
+// button, and this one does nothing. Chromium would pass over a disabled one for a date or a time.
+pub view IgnoreEnter() {<button hidden on.click.prevent={}></button>}
+
 pub view PhoneLink(number: Str) {
   if not number.is_blank() {
     <a class="phone" href="tel:{number.replace(" ", "")}"><Icon name={icons.phone}/>{number}</a>

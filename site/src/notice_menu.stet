@@ -11,7 +11,7 @@ import ../../src/desk { Board }
 import ../../src/notices { Deadline }
 import ../../src/shown { Heading }
 import ./child_picker { ChildPicker }
-import ./layout { Field }
+import ./layout { Field, IgnoreEnter }
 import ./words
 
 table Say                 | text: Literal? {
@@ -112,6 +112,7 @@ view AddChildrenDialog(board: Board, on.close) {
         on.close()
       }
     >
+      <IgnoreEnter/>
       <h2>{say(:add_children)}</h2>
       <ChildPicker roster={(@roster else []).filter(child => not @present.has(child.id))}/>
       <footer>
