@@ -1,6 +1,6 @@
 import test_tabs { open_tab }
 import server/scenarios { anonymous, checkpoint }
-import ./account { mailed_code, sign_in_by_form }
+import ./account { mailed_code, sign_in_by_form, signed_in }
 import ./main { play }
 import ./people { invited }
 
@@ -20,5 +20,17 @@ test "a mailed link replaces a forgotten password, and works once" with scenario
     expect tab.is_visible("Account")
     expect old_session.send(Server.account.me()) fails e and e.kind is :signed_out
     expect anonymous().send(Server.reset.set_password(code, "a-third-password")) fails _
+  })
+}
+
+test "an invitation still works after switching language" with scenarios, test_tabs {
+  play(() => {
+    since = checkpoint()
+    signed_in("admin").send(Server.people.invite("Ann", "ann@example.com", :guardian))
+    tab = open_tab("/reset#{mailed_code("ann", since)}")
+    tab.click("日本語")
+    tab.type("パスワード", "a-password")
+    tab.click("パスワードを設定")
+    expect tab.is_visible("パスワードを設定しました。")
   })
 }
