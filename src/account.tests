@@ -48,3 +48,20 @@ test "signing out clears every tab" with scenarios, test_tabs {
     expect tab.is_visible("Sign in") and not tab.is_visible("Going home")
   })
 }
+
+test "switching language, and back, keeps the rest of the address" with scenarios, test_tabs {
+  play(() => {
+    school = open_school()
+    (address, kept) = each(
+      ("/reset#a-code", "#a-code"),
+      ("/desk/earlier?page=2", "page=2"),
+      ("/desk/notices/{school.notice}?show=silent", "show=silent"),
+    )
+
+    tab = school.office.open_tab(address)
+    for language in ["日本語", "English"] {
+      tab.click(language)
+      expect tab.address().contains(kept) and not tab.is_visible(language)
+    }
+  })
+}
