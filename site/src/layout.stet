@@ -79,10 +79,17 @@ pub view Shell(children: view()) in Layout {
 // Each language's name is written in that language, for someone who can't read the other.
 pub view LanguageLink() {
   if locale.language().starts_with("ja") {
-    <a class="language" href="?lang=en" lang="en"><Icon name={icons.languages}/>"English"</a>
+    <a class="language" href={in_language("en")} lang="en"><Icon name={icons.languages}/>"English"</a>
   } else {
-    <a class="language" href="?lang=ja" lang="ja"><Icon name={icons.languages}/>"日本語"</a>
+    <a class="language" href={in_language("ja")} lang="ja"><Icon name={icons.languages}/>"日本語"</a>
   }
+}
+
+// The address that's showing, in another language. An invitation's code is in the fragment.
+fn in_language(language: Str) -> Href {
+  fragment = router.fragment()
+  to: Href = if fragment.is_empty() { "?lang={language}" } else { "?lang={language}#{fragment}" }
+  router.with_current_query(to)
 }
 
 fn current(section: Str) -> Literal? {
