@@ -140,6 +140,28 @@ test "a notice that makes no sense is refused, with the reason" with scenarios {
   })
 }
 
+test "choices read alike if only their width or spacing differs" with scenarios {
+  play(() => {
+    office = signed_in("admin")
+    good = going_home([enroll(office, "Hana", "Grade 5")])
+    alike: List<List<ChoiceLabel>> = [
+      ["18時", "１８時"],
+      ["バス", "ﾊﾞｽ"],
+      ["お迎え あり", "お迎え\u{3000}あり"],
+      ["Walks home", "Walks  home"],
+    ]
+
+    for choices in alike {
+      expect office.send(Server.notices.send(NewNotice { ..good, choices })) fails e
+        and e.message == "Two of the choices are the same."
+    }
+
+    different: List<ChoiceLabel> = ["バス", "パス", "１８時", "19時", "○", "×"]
+    _ = office.send(Server.notices.send(NewNotice { ..good, choices: different }))
+    expect office.send(Server.desk.current())[0].heading.choices.join(" ") == different.join(" ")
+  })
+}
+
 test "a notice's deadline and day go by Japan's clock" with scenarios {
   play(() => {
     office = signed_in("admin")
