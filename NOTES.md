@@ -32,7 +32,7 @@ Answers:
 - A notice is about one day, and has a deadline no later than that day. After the deadline guardians can't answer, and are told to phone. Reception can still decide, and anyone can still write, until the notice closes at the end of its day.
 - A message is about one child on one notice. All of that child's guardians see it, including one who is added later, and they see a decision's note too.
 - A guardian sees the names and answers of their child's other guardians. They can change their own phone number, and only reception changes a name.
-- A notice has from two to six choices, and no two may read alike.
+- A notice has from two to six choices, and no two may differ only in case, width or spacing.
 - A guardian can give 50 answers and write 50 messages about one child on one notice, and is then told to phone. A press that records nothing isn't counted.
 - Reception's reply or decision marks the messages before it as read.
 - What a guardian said by phone stands until they answer, phone again or stop being a guardian. A call doesn't remove their earlier answer.
