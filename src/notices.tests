@@ -66,6 +66,15 @@ test "reception sends a notice to a class and one more child" with scenarios, te
   })
 }
 
+test "a template doesn't wipe the notice's details" with scenarios, test_tabs {
+  play(() => {
+    tab = signed_in("admin").open_tab("/desk/new")
+    tab.type("Details", "The trains stop at eight.")
+    tab.click("Attendance")
+    expect tab.value("Details") == "The trains stop at eight."
+  })
+}
+
 test "Enter in a search that finds nobody doesn't send the notice" with scenarios, test_tabs {
   play(() => {
     school = open_school()
