@@ -66,12 +66,22 @@ test "reception sends a notice to a class and one more child" with scenarios, te
   })
 }
 
-test "a template doesn't wipe the notice's details" with scenarios, test_tabs {
+test "a template fills in only the fields that haven't been typed in" with scenarios, test_tabs {
   play(() => {
     tab = signed_in("admin").open_tab("/desk/new")
-    tab.type("Details", "The trains stop at eight.")
-    tab.click("Attendance")
-    expect tab.value("Details") == "The trains stop at eight."
+    tab.click("Add a choice")
+    fields = ["Details", "Title", "Choice 1", "Choice 2", "Choice 3"]
+    typed_in = each(0..fields.size)
+    tab.type(fields[typed_in], "My own words")
+    for (template, words) in [
+      ("Attendance", ["", "Will your child attend?", "Will attend", "Will be absent", ""]),
+      ("Blank", ["", "", "", "", ""]),
+    ] {
+      tab.click(template)
+      for i, field in fields {
+        expect tab.value(field) == if i == typed_in { "My own words" } else { words[i] }
+      }
+    }
   })
 }
 
