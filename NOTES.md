@@ -42,6 +42,7 @@ Answers:
 - Removing a guardian withdraws all their answers and calls on notices that aren't closed. The child stands as though those had never been recorded, so an earlier decision can settle them again. The history keeps them, and adding the guardian back doesn't restore them.
 - Disabling an account, or withdrawing its invitation, also removes it as a guardian. Enabling it doesn't put that back.
 - A child who has left gets no new notices, and their guardians still see the earlier ones.
+- A template fills in only the fields of a new notice that haven't been typed in.
 - Only its button sends a notice, or adds children to one. Enter in a field doesn't.
 - Until a notice closes, reception can move its deadline, add children to it, or cancel it. A cancelled notice counts as closed, and stays listed until its day is over.
 - A guardian is mailed when a notice is sent or cancelled, when another's answer makes their child unsettled, and when reception decides, replies or reminds them. A mail has the notice's title, and no child's name, answer or message.

@@ -82,7 +82,7 @@ view ComposeScreen() at "/desk/new" in Shell {
   >
     <IgnoreEnter/>
     <div class="columns">
-      <div class="card stack"><WordingFields start={start_of(@template)} key={@template}/></div>
+      <div class="card stack"><WordingFields start={start_of(@template)}/></div>
       <div class="card stack">
         <DateFields/>
         <fieldset>
@@ -99,6 +99,7 @@ view ComposeScreen() at "/desk/new" in Shell {
   </form>
 }
 
+// A field follows the template until it's typed in.
 view WordingFields(start: Start) {
   var choice_count = 2
 
