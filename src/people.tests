@@ -1,5 +1,5 @@
 import test_tabs { css }
-import server/scenarios { TestClient, anonymous, checkpoint }
+import server/scenarios { TestClient, anonymous, checkpoint, wait }
 import ./account { Contact, mailed_code, signed_in }
 import ./main { play }
 import ./people
@@ -107,5 +107,19 @@ test "an invitation can be sent again or withdrawn" with scenarios, test_tabs {
     office.click("Actions for ann@example.com")
     office.click("Withdraw the invitation")
     expect admin.send(Server.people.list()).size == 1
+  })
+}
+
+test "sending an invitation again doesn't undo a demotion" with scenarios, test_tabs {
+  play(() => {
+    (admin, (bo, _)) = (signed_in("admin"), invited("bo", :admin))
+    admin.send(Server.people.invite("Ann", "ann@example.com", :admin))
+    office = admin.open_tab("/people")
+    office.click("Actions for ann@example.com")
+    office.set_network(:late_request(1s))
+    office.click("Send the invitation again")
+    bo.send(Server.people.set_role(id_of(bo, "ann"), :guardian))
+    wait(5s)
+    expect bo.send(Server.people.list())[2].role is :guardian
   })
 }
