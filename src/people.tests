@@ -110,16 +110,36 @@ test "an invitation can be sent again or withdrawn" with scenarios, test_tabs {
   })
 }
 
-test "sending an invitation again doesn't undo a demotion" with scenarios, test_tabs {
+test "sending an invitation again undoes nothing that crosses with it" with scenarios, test_tabs {
   play(() => {
     (admin, (bo, _)) = (signed_in("admin"), invited("bo", :admin))
     admin.send(Server.people.invite("Ann", "ann@example.com", :admin))
-    office = admin.open_tab("/people")
+    (ann_id, office) = (id_of(bo, "ann"), admin.open_tab("/people"))
     office.click("Actions for ann@example.com")
     office.set_network(:late_request(1s))
     office.click("Send the invitation again")
-    bo.send(Server.people.set_role(id_of(bo, "ann"), :guardian))
+
+    renaming = Edit.of(Contact { name: "Ann", phone: "" }, Contact { name: "Anna", phone: "" })
+    match each(0..3) {
+      0 => bo.send(Server.people.set_role(ann_id, :guardian))
+      1 => _ = bo.send(Server.people.update_contact(ann_id, renaming))
+      else => bo.send(Server.people.withdraw(ann_id))
+    }
+
+    everyone = bo.send(Server.people.list())
     wait(5s)
-    expect bo.send(Server.people.list())[2].role is :guardian
+    expect bo.send(Server.people.list()) == everyone
+  })
+}
+
+test "a new invitation changes nobody who already has the address" with scenarios {
+  play(() => {
+    admin = signed_in("admin")
+    admin.send(Server.people.invite("Gran", "gran@example.com", :guardian))
+    everyone = admin.send(Server.people.list())
+    email: Text = each("gran@example.com", "Gran@example.com", "admin@example.com")
+    expect admin.send(Server.people.invite("Clerk", email, :reception)) fails e
+      and e.field == "email"
+    expect admin.send(Server.people.list()) == everyone
   })
 }
