@@ -41,6 +41,7 @@ Answers:
 - Pressing one's own answer again records nothing, unless it differs from the last decision, or from any decision since that answer that hasn't been withdrawn. It's then an answer like any other, so it ends the last decision.
 - Removing a guardian withdraws all their answers and calls on notices that aren't closed. The child stands as though those had never been recorded, so an earlier decision can settle them again. The history keeps them, and adding the guardian back doesn't restore them.
 - Disabling an account, or withdrawing its invitation, also removes it as a guardian. Enabling it doesn't put that back.
+- An address that has an account, even one that's only invited, can't be given a new invitation. Sending the old one again changes nothing but its link.
 - A child who has left gets no new notices, and their guardians still see the earlier ones.
 - A template fills in only the fields of a new notice that haven't been typed in.
 - Only its button sends a notice, or adds children to one. Enter in a field doesn't.

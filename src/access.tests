@@ -85,6 +85,7 @@ fn try_desk_calls(outsider: TestClient, school: School) {
   expect outsider.send(Server.notices.send(notice)) fails _
   same_deadline = Edit.of(notice.deadline, notice.deadline)
   expect outsider.send(Server.notices.move_deadline(school.notice, same_deadline)) fails _
+  expect outsider.send(Server.people.invite_again(school.yuko_id)) fails _
   basis = Basis { notice_id: school.notice, child_id: school.ren, revision: 0 }
   expect outsider.send(Server.desk.decide(Seen.of(basis), walks, none, "")) fails _
 }
@@ -92,7 +93,7 @@ fn try_desk_calls(outsider: TestClient, school: School) {
 // List what a lower role may use after `except`, so that a route that's added later is refused too.
 const only_for_admins = """
   /_calls/people/* except /_calls/people/list /_calls/people/invite /_calls/people/withdraw
-  /_calls/people/set_disabled /_calls/people/update_contact
+  /_calls/people/invite_again /_calls/people/set_disabled /_calls/people/update_contact
   """
 
 // This is called for each of two users, on one server. If the test can't make an export work, it

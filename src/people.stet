@@ -75,9 +75,8 @@ export mutation update_contact(
   contact
 }
 
-// Adds a member, and mails them a link. Until they've used it, inviting them again sends a new one.
-// Checking the mail settings needs a port, which a transaction can't use. So this returns `After`,
-// and Invitation's `save` is the transaction.
+// Adds a member, and mails them a link. Checking the mail settings needs a port, which a
+// transaction can't use. So this returns `After`, and Invitation's `save` is the transaction.
 export mutation invite(_: Staff, name: Name, email: Text, role: Role) -> After<Invitation, ()> {
   account_mail.check_can_send()
   After(Invitation { name, email, role })
@@ -88,9 +87,28 @@ data Invitation { name: Name, email: Text, role: Role }
 Invitation is backend.Change {
   fn save(self, staff: Staff, edit db: State, edit tx: Tx) {
     if @role is not :guardian { roles.check_at_least(staff.role, :admin) }
+    if tx.members.by_name(@email) is not none {
+      fail calls.invalid("That address already has an account.", field: "email")
+    }
+
     member = password_reset.invite(edit tx, @email, members.as_staff(staff), database)
     give_role(edit tx, staff, member.id, @role)
     db.names.put(member.id, @name)
+  }
+}
+
+// Mails a new link to someone who hasn't accepted, which ends their old one.
+export mutation invite_again(_: Staff, id: Text) -> After<Reinvitation, ()> {
+  account_mail.check_can_send()
+  After(Reinvitation { id })
+}
+
+data Reinvitation { id: Text }
+
+Reinvitation is backend.Change {
+  fn save(self, staff: Staff, edit _db: State, edit tx: Tx) {
+    member = tx.members.get(@id) else fail calls.not_found()
+    _ = password_reset.invite(edit tx, member.name, members.as_staff(staff), database)
   }
 }
 

@@ -132,6 +132,19 @@ test "sending an invitation again undoes nothing that crosses with it" with scen
   })
 }
 
+test "reception can invite a guardian again, but not a colleague or someone who has accepted"
+    with scenarios {
+  play(() => {
+    (admin, (ann, _), (_, mom_id)) =
+      (signed_in("admin"), invited("ann", :reception), invited("mom"))
+    admin.send(Server.people.invite("Gran", "gran@example.com", :guardian))
+    admin.send(Server.people.invite("Bo", "bo@example.com", :reception))
+    ann.send(Server.people.invite_again(id_of(ann, "gran")))
+    expect ann.send(Server.people.invite_again(id_of(ann, "bo"))) fails e and e.kind is :forbidden
+    expect ann.send(Server.people.invite_again(mom_id)) fails e and e.kind is :invalid
+  })
+}
+
 test "a new invitation changes nobody who already has the address" with scenarios {
   play(() => {
     admin = signed_in("admin")

@@ -281,6 +281,7 @@
   "text: That account has been disabled.": "このアカウントは停止されています。",
   "text: That account is disabled.": "このアカウントは停止中です。",
   "text: That account needs a code to sign in, and this page can't take one.": "このアカウントのログインにはコードが必要ですが、このページでは入力できません。",
+  "text: That address already has an account.": "このアドレスは登録済みです。",
   "text: That address already has an account. Choose it by name.": "このアドレスは登録済みです。「登録済みの方から選ぶ」をお使いください。",
   "text: That changed just as you pressed it, so nothing was done. Please check it and press again.": "押す直前に内容が変わったため、何も行われませんでした。ご確認のうえ、もう一度押してください。",
   "text: That could be two numbers. Write {whole} or {decimal}.": "2通りに読める数値です。{whole}または{decimal}と入力してください。",

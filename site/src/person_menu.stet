@@ -68,7 +68,7 @@ action give_role(person: Person, role: Role) {
 action invite_again(person: Person) {
   overlap if running
 
-  await Server.people.invite(person.contact.name, person.email, person.role)
+  await Server.people.invite_again(person.id)
   toasts.show(say(:invited_again), kind: :success)
 }
 
