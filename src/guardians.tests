@@ -188,3 +188,15 @@ test "the history still says whom a call was with once their invitation is withd
     expect is_closed or history[1] == :withdrew("Gran")
   })
 }
+
+test "a slip in the menu doesn't withdraw an invitation, and the call with it"
+    with scenarios, test_tabs {
+  play(() => {
+    school = open_school()
+    _ = gran_only_phones(school)
+    tab = school.office.open_tab("/people")
+    tab.click("Actions for gran@example.com")
+    tab.click("Withdraw the invitation")
+    expect desk_row(school, school.hana).standing == :decided(collected)
+  })
+}
