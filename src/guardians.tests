@@ -189,14 +189,23 @@ test "the history still says whom a call was with once their invitation is withd
   })
 }
 
-test "a slip in the menu doesn't withdraw an invitation, and the call with it"
+test "each way to end a guardianship warns first, and does nothing if that's declined"
     with scenarios, test_tabs {
   play(() => {
     school = open_school()
     _ = gran_only_phones(school)
-    tab = school.office.open_tab("/people")
-    tab.click("Actions for gran@example.com")
-    tab.click("Withdraw the invitation")
-    expect desk_row(school, school.hana).standing == :decided(collected)
+    ways: List<(Text, List<Text>)> = [
+      ("/people", ["Actions for gran@example.com", "Withdraw the invitation"]),
+      ("/people", ["Actions for ken@example.com", "Disable"]),
+      ("/children/{school.hana}", ["Remove Gran"]),
+    ]
+
+    (path, presses) = ways[each(0..ways.size)]
+    (before, tab) = (desk_row(school, school.hana), school.office.open_tab(path))
+    for press in presses { tab.click(press) }
+    expect desk_row(school, school.hana) == before
+    expect tab.has_text(css("dialog"), "their answers to open notices will be withdrawn")
+    tab.click("Cancel")
+    expect desk_row(school, school.hana) == before
   })
 }
