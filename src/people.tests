@@ -106,6 +106,7 @@ test "an invitation can be sent again or withdrawn" with scenarios, test_tabs {
     expect mailed_code("ann", second) != old_code
     office.click("Actions for ann@example.com")
     office.click("Withdraw the invitation")
+    office.click(css("dialog button", text: "Withdraw the invitation"))
     expect admin.send(Server.people.list()).size == 1
   })
 }

@@ -189,6 +189,7 @@
   "site/src/person_menu.Say.actions_for: Actions for {email}": "{email}の操作",
   "site/src/person_menu.Say.ask_disable: Disable {name}?": "{name}さんの利用を停止しますか？",
   "site/src/person_menu.Say.ask_role: Change the role of {name} to {role}?": "{name}さんの役割を「{role}」に変更しますか？",
+  "site/src/person_menu.Say.ask_withdraw: Withdraw the invitation to {name}?": "{name}さんへの招待を取り消しますか？",
   "site/src/person_menu.Say.disable: Disable": "利用を停止",
   "site/src/person_menu.Say.disable_detail: They'll be signed out and removed as a guardian, and their answers to open notices will be withdrawn.": "ログアウトされ、保護者の登録も外れます。終了していないお知らせへの回答は取り下げられます。",
   "site/src/person_menu.Say.edit_contact: Edit name and phone": "氏名と電話番号を編集",
@@ -200,6 +201,7 @@
   "site/src/person_menu.Say.phone: Phone": "電話番号",
   "site/src/person_menu.Say.role_detail: Reception and admins can see every child.": "受付と管理者は、すべての生徒の情報を見ることができます。",
   "site/src/person_menu.Say.withdraw: Withdraw the invitation": "招待を取り消す",
+  "site/src/person_menu.Say.withdraw_detail: They'll be removed as a guardian, and their answers to open notices will be withdrawn.": "保護者の登録も外れます。終了していないお知らせへの回答は取り下げられます。",
   "site/src/reset_screens.Say.back: Back": "戻る",
   "site/src/reset_screens.Say.choose: Choose a password": "パスワードの設定",
   "site/src/reset_screens.Say.email: Email": "メールアドレス",

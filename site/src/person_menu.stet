@@ -22,6 +22,8 @@ table Say                          | text: Literal? {
   invite_again                     | `Send the invitation again`
   invited_again                    | `A new invitation is on its way.`
   withdraw                         | `Withdraw the invitation`
+  ask_withdraw(name: Text)         | `Withdraw the invitation to {name}?`
+  withdraw_detail                  | `They'll be removed as a guardian, and their answers to open notices will be withdrawn.`
   disable                          | `Disable`
   enable                           | `Enable`
   ask_disable(name: Text)          | `Disable {name}?`
@@ -45,7 +47,7 @@ pub view PersonMenu(person: Person, is_admin: Bool) {
         <MenuItem on.click={Server.people.set_disabled(person.id, false)}>{say(:enable)}</MenuItem>
       } else if person.is_invited {
         <MenuItem on.click={invite_again(person)}>{say(:invite_again)}</MenuItem>
-        <MenuItem on.click={Server.people.withdraw(person.id)}>{say(:withdraw)}</MenuItem>
+        <MenuItem on.click={withdraw(person)}>{say(:withdraw)}</MenuItem>
       } else {
         <MenuItem on.click={disable(person)}>{say(:disable)}</MenuItem>
       }
@@ -70,6 +72,20 @@ action invite_again(person: Person) {
 
   await Server.people.invite_again(person.id)
   toasts.show(say(:invited_again), kind: :success)
+}
+
+action withdraw(person: Person) {
+  overlap if running
+
+  question = say(:ask_withdraw(person.contact.name))
+  if await dialog.confirm(
+    question,
+    say(:withdraw_detail),
+    accept: say(:withdraw),
+    is_destructive: true,
+  ) {
+    await Server.people.withdraw(person.id)
+  }
 }
 
 action disable(person: Person) {
