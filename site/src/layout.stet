@@ -79,9 +79,13 @@ pub view Shell(children: view()) in Layout {
 // Each language's name is written in that language, for someone who can't read the other.
 pub view LanguageLink() {
   if locale.language().starts_with("ja") {
-    <a class="language" href={in_language("en")} lang="en"><Icon name={icons.languages}/>"English"</a>
+    <a class="language" href={in_language("en")} lang="en">
+      <Icon name={icons.languages}/>"English"
+    </a>
   } else {
-    <a class="language" href={in_language("ja")} lang="ja"><Icon name={icons.languages}/>"日本語"</a>
+    <a class="language" href={in_language("ja")} lang="ja">
+      <Icon name={icons.languages}/>"日本語"
+    </a>
   }
 }
 
@@ -102,7 +106,10 @@ pub view Field(label: Str, ...input) {<div><label>{label} <input .../></label></
 
 // Put this first in a form that can't be undone. Enter in a field presses the form's first submit
 // button, and this one does nothing. Chromium would pass over a disabled one for a date or a time.
-pub view IgnoreEnter() {<button hidden on.click.prevent={}></button>}
+pub view IgnoreEnter() {
+  // allow(a11y): Nobody can see it or reach it.
+  <button hidden on.click.prevent={}></button>
+}
 
 pub view PhoneLink(number: Str) {
   if not number.is_blank() {
