@@ -22,14 +22,17 @@ pub fn is_repeat(guardian_id: Str, thread: [Entry], choice: Int) -> Bool {
   claim result == says_nothing_new(guardian_id, thread, choice)
 
   own = answer_of(guardian_id, thread) else return false
-  if own.choice != choice { return false }
+  is_disputed =
+    standing.latest_decision(thread) is some(latest) and latest.decision.choice != choice
+  if own.choice != choice or is_disputed { return false }
+
   for position in own.position..thread.size {
     if standing.decision_at(thread, position) is some(since) and since.choice != choice {
       return false
     }
   }
 
-  (standing.latest_decision(thread)?.decision.choice else choice) == choice
+  true
 }
 
 // An answer undoes a decision and the guardian's own last answer, so they have to have seen those.

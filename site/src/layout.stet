@@ -104,8 +104,8 @@ fn current(section: Str) -> Literal? {
 // the div.
 pub view Field(label: Str, ...input) {<div><label>{label} <input .../></label></div>}
 
-// Put this first in a form that can't be undone. Enter in a field presses the form's first submit
-// button, and this one does nothing. Chromium would pass over a disabled one for a date or a time.
+// Put this above the buttons of a form that can't be undone. Enter in a field presses the first
+// submit button, and this one does nothing. Chromium passes over a disabled one for a date field.
 pub view IgnoreEnter() {
   // allow(a11y): Nobody can see it or reach it.
   <button hidden on.click.prevent={}></button>

@@ -112,8 +112,8 @@ view AddChildrenDialog(board: Board, on.close) {
         on.close()
       }
     >
-      <IgnoreEnter/>
       <h2>{say(:add_children)}</h2>
+      <IgnoreEnter/>
       <ChildPicker roster={(@roster else []).filter(child => not @present.has(child.id))}/>
       <footer>
         <button type="button" on.click={on.close()}>{words.cancel()}</button>
