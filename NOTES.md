@@ -1,7 +1,11 @@
 # Notes
 
 ## Open questions about the spec
-None.
+- **Should guardians be mailed when a removal changes how their child stands?** Say Yuko phones Collected, Ken phones Walks home, and Ken is removed. The child goes back to Collected, and nobody is mailed, so Yuko's last news is of Ken's call. The alternative is a mail whenever a removal changes the outcome.
+- **Are 50 answers and 50 messages enough?** That's what one guardian may add about one child on one notice. The spec gives no limit, but without one a guardian can swamp the board. It still lets one guardian have another mailed 25 times about a child on a notice.
+- **Are 小5 and 小５ one class?** They're two today, each with its own button, so a notice to one misses the other's children. The alternative is to save a class with the spelling that it already has, which makes it harder to respell.
+- **Should a closed notice stay closed if the server's clock is set back?** Today it reopens, and then counts the answer of a guardian who was removed while it was closed. The alternative is to save that it has closed.
+- **Should a mail that has been held up be dropped once it's out of date?** After a mail outage, a reminder still goes to a guardian who has since answered, or about a notice that has since been cancelled. It's dropped only if the notice's day has passed, or they're no longer a guardian.
 
 ## Rules that must always hold
 Who may see and do what:

@@ -14,10 +14,10 @@ It needs Node 22.15 or later, and `stet test` needs Chromium too.
 - **The history.** It's read whole and in order, and a new entry goes at its end. Each decision and message that's accepted is recorded as it was given.
 - **The standings and counts that are served.** A notice's board has one row for each of its children. A guardian gets each of their notices for today or later once, and any notice that they get has one row for each of their own children on it, and no other. Each row's standing is that of the child's saved history. The figures on the board and the desk count each child once, in the right group. The rest of a row, such as its names, answers and calls, is only tested, and so is which notices the desk and the earlier pages list.
 - **Presses.** A guardian's press that's accepted is recorded, unless it repeats their answer and differs neither from the last decision nor from any since that answer that hasn't been withdrawn. A dropped press is already their last word. Until they speak again or are removed, only a decision that's recorded after it can settle the child on anything else.
-- **What's accepted.** An answer or a decision is accepted exactly when it comes from the right person, in time, for one of the choices, from a screen that's up to date. An answer also has to be a repeat, or within the guardian's allowance of 50. A decision also has to name a current guardian, or nobody. So nobody answers over a decision, or decides over anything, that came after the revision that their page sent. That the page sends the revision that it showed is only tested, and so is that any other proper call is accepted.
+- **What's accepted.** An answer or a decision is accepted exactly when it comes from the right person, in time, for one of the choices, from a screen that's up to date. An answer also has to be a repeat, or within the guardian's allowance. A decision also has to name a current guardian, or nobody. So nobody answers over a decision, or decides over anything, that came after the revision that their page sent. That the page sends the revision that it showed is only tested, and so is that any other proper call is accepted.
 - **Former guardians.** Any change that removes a guardian leaves none of their answers or calls counting on a notice that isn't closed. A decision names only a current guardian, and a withdrawal only a former one. Disabling an account or withdrawing its invitation ends all its guardianships, no other code does either, and a disabled account isn't made a guardian.
 - **When a notice is open.** Unless it's cancelled, it's open up to and including its deadline, and closes at midnight in Japan at the end of its day. That holds until the year 10000, and goes by the server's clock, so setting that back can reopen one.
-- **What any mutation can save.** Only a child's guardian answers for them, in their own name and while the notice is open, and only reception decides or records a withdrawal. No answer, decision or message is edited or removed, and no name is removed. Each answer and decision is one of the notice's choices, and those never change. Nothing is added to a closed notice. No guardian adds more than 50 answers or 50 messages about one child on one notice. Only reception changes the roster or a name, or sends notices. Only an admin raises someone's role, apart from the admin that ADMIN_EMAIL adds.
+- **What any mutation can save.** Only a child's guardian answers for them, in their own name and while the notice is open, and only reception decides or records a withdrawal. No answer, decision or message is edited or removed, and no name is removed. Each answer and decision is one of the notice's choices, and those never change. Nothing is added to a closed notice. No guardian goes over their allowance for a child on a notice. Only reception changes the roster or a name, or sends notices. Only an admin raises someone's role, apart from the admin that ADMIN_EMAIL adds.
 - **Who can open a saved row.** A child's details and history open only for their guardians and reception, and a phone number only for its owner and reception. That doesn't follow a copy once it's been read.
 
 The proofs take Stet's store and sign-in on trust, and end at what a query returns. Those that read a saved history rest on its entries being numbered with no gap. That's proved of every change, and checked on the saved rows when a new release first starts, which it refuses to do if there's a gap. The other rules say nothing of rows that an earlier release saved. Each rule in src/state.stet is also checked at run time on every change, and no change may skip the proofs.
@@ -25,6 +25,8 @@ The proofs take Stet's store and sign-in on trust, and end at what a query retur
 ## What's only tested
 - That no reply tells a guardian about another family's child or notice, or another guardian's phone number or address. Scenes are played with each secret and without it, and every reply is compared.
 - That visitors see nothing, that the desk refuses guardians, and who may demote or disable whom.
+- That a guardian's allowance is 50 answers and 50 messages, and which entries use it up. The code and its rule share both.
+- That an invitation changes no account that's already there.
 - Who is mailed about what, and which messages count as unread.
 - Two people acting at once, lost replies, crashes, restarts, and a notice to 1,000 children.
 - Everything on the page. No native speaker has reviewed the Japanese, and it hasn't been seen in a Japanese font.
