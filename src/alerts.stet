@@ -13,13 +13,14 @@ import ./mail_settings { Mailer }
 import ./state { database, State }
 
 // The server doesn't know which language a guardian reads, so each mail has both.
-pub table Reason | japanese: Str                    | english: Str {
-  sent           | "新しいお知らせがあります"       | "There's a new notice"
-  reminder       | "まだご回答がありません"         | "We're still waiting for your answer"
-  unsettled      | "保護者間で回答が分かれています" | "Your child's guardians have given different answers"
-  decided        | "お電話での決定を記録しました"   | "Reception has recorded a decision made by phone"
-  replied        | "受付からメッセージがあります"   | "Reception has sent you a message"
-  cancelled      | "お知らせが取り消されました"     | "A notice has been cancelled"
+pub table Reason | japanese: Str                                  | english: Str {
+  sent           | "新しいお知らせがあります"                     | "There's a new notice"
+  reminder       | "まだご回答がありません"                       | "We're still waiting for your answer"
+  unsettled      | "保護者間で回答が分かれています"               | "Your child's guardians have given different answers"
+  decided        | "お電話での決定を記録しました"                 | "Reception has recorded a decision made by phone"
+  replied        | "受付からメッセージがあります"                 | "Reception has sent you a message"
+  cancelled      | "お知らせが取り消されました"                   | "A notice has been cancelled"
+  changed        | "お子さまの回答が変わりました。ご確認ください" | "Your child's answer has changed. Please check it"
 }
 
 Reason is Json { is_saved = true }
@@ -45,19 +46,73 @@ pub fn tell_guardians(
   notice_id: Str,
   child_ids: [Text],
 ) -> ignorable Int {
+  claim every child_id in child_ids { are_told(db, old tx.user_id, reason, notice_id, child_id) }
+
   var families = Map<Text, List<Text>>()
-  for child_id in child_ids {
-    for row in db.guardians.all().under(child_id) {
-      person_id = row.key().1
+  for done, child_id in child_ids {
+    invariant every earlier in child_ids[..done] { lists_all(families, db, tx.user_id, earlier) }
+
+    person_ids = db.guardians_of(child_id)
+    for seen, person_id in person_ids {
+      invariant every earlier in child_ids[..done] { lists_all(families, db, tx.user_id, earlier) }
+      invariant every earlier in person_ids[..seen] {
+        earlier == tx.user_id or families.get(earlier)?.has(child_id) == true
+      }
+
       if person_id != tx.user_id { families.get_or_insert(person_id, []).push(child_id) }
     }
   }
 
   for person_id, theirs in families {
-    Alerts {}.add(edit tx, notice_id, Alert { reason, person_id, notice_id, child_ids: theirs })
+    invariant every earlier, children in families {
+      _rest.has(earlier) or any queue(_, alert) returned _ {
+        alert.reason == reason
+          and alert.person_id == earlier
+          and alert.notice_id == notice_id
+          and identical(alert.child_ids, children)
+      }
+    }
+
+    queue(edit tx, Alert { reason, person_id, notice_id, child_ids: theirs })
   }
 
   families.size
+}
+
+spec fn lists_all(
+  families: Map<Text, List<Text>>,
+  db: State,
+  author_id: Str,
+  child_id: Str,
+) -> Bool {
+  every person_id: Text {
+    person_id == author_id
+      or db.guardians.row((child_id, person_id)) is none
+      or families.get(person_id)?.has(child_id) == true
+  }
+}
+
+fn queue(edit tx: Tx, alert: Alert) { Alerts {}.add(edit tx, alert.notice_id, alert) }
+
+// Whether this mail about the child has been queued for each of their guardians, apart from
+// `author_id`.
+pub spec fn are_told(
+  db: State,
+  author_id: Str,
+  reason: Reason,
+  notice_id: Str,
+  child_id: Str,
+) -> Bool {
+  every person_id: Text {
+    person_id == author_id
+      or db.guardians.row((child_id, person_id)) is none
+      or any queue(_, alert) returned _ {
+        alert.reason == reason
+          and alert.person_id == person_id
+          and alert.notice_id == notice_id
+          and alert.child_ids.has(child_id)
+      }
+  }
 }
 
 // Sends the queued mail until the server stops.

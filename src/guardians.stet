@@ -7,6 +7,7 @@ import server/private_rows { Private }
 import ./access
 import ./account
 import ./account_mail
+import ./alerts
 import ./rows { Entry, Name, Phone, Relation }
 import ./standing
 import ./state { database, State }
@@ -131,6 +132,13 @@ pub fn end_guardianships(edit db: State, tx: Tx, staff: Staff, person_id: Str, c
     }
   }
 
+  // Wherever that changes a child's outcome, their remaining guardians are mailed.
+  claim if succeeds and threads.are_numbered(old db.entries) {
+    every ids: (Text, Text) {
+      has_same_outcome(old db, db, ids) or alerts.are_told(db, tx.user_id, :changed, ids.0, ids.1)
+    }
+  }
+
   answered = answered_by(db, User.of_staff(staff), person_id, child_ids, tx.now)
   for done, (notice_id, child_id) in answered {
     invariant every key: threads.Key {
@@ -154,6 +162,13 @@ pub fn end_guardianships(edit db: State, tx: Tx, staff: Staff, person_id: Str, c
   }
 
   for child_id in child_ids { db.guardians.remove((child_id, person_id)) }
+}
+
+// Whether the child is silent, unsettled or settled on a choice on that notice, just as they were.
+spec fn has_same_outcome(before: State, after: State, ids: (Text, Text)) -> Bool {
+  was = standing.by_the_brief(threads.of(before.entries, ids.0, ids.1))
+  now = standing.by_the_brief(threads.of(after.entries, ids.0, ids.1))
+  was.choice() == now.choice() and (was is :silent) == (now is :silent)
 }
 
 // The notice and the child wherever a guardian's word still counts, unless that notice is closed.

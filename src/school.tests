@@ -2,6 +2,7 @@
 // of Hana alone. Sora is from another family, and Emi is his mother. Tonight's notice asks how all
 // three are going home.
 import calls { ExportCall, Seen }
+import time { Date }
 import server/scenarios { TestClient }
 import ./account { signed_in }
 import ./children { enroll }
@@ -39,6 +40,11 @@ pub fn open_school() -> School {
   School { office, yuko, ken, emi, yuko_id, ken_id, emi_id, hana, ren, sora, notice }
 }
 
+// Sends another notice, and returns the school with that as its notice.
+pub fn with_notice(school: School, child_ids: List<Text>, day: Date) -> School {
+  School { ..school, notice: school.office.send(Server.notices.send(going_home(child_ids, day))) }
+}
+
 // A child's row on a guardian's first notice.
 pub fn own_row(guardian: TestClient, child_id: Str) -> OwnRow {
   own_rows = guardian.send(Server.inbox.current())[0].rows
@@ -52,4 +58,12 @@ pub fn answering(guardian: TestClient, child_id: Str, choice: Int) -> ExportCall
 
 pub fn says(guardian: TestClient, child_id: Str, choice: Int) {
   guardian.send(answering(guardian, child_id, choice))
+}
+
+// Answers the school's notice, where that may not be the guardian's first.
+pub fn says_on(school: School, guardian: TestClient, child_id: Str, choice: Int) {
+  own = guardian.send(Server.inbox.current())
+    .flat_map(letter => letter.rows)
+    .first_where(it => it.basis.notice_id == school.notice and it.basis.child_id == child_id)
+  guardian.send(Server.inbox.answer(Seen.of((own else panic("it isn't theirs")).basis), choice))
 }

@@ -99,6 +99,14 @@ pub fn State.children_of(self, user_id: Str) -> List<Text> {
   @guardians.all_with_key(it => it.person, user_id).keys().map(ids => ids.0)
 }
 
+pub fn State.guardians_of(self, child_id: Str) -> List<Text> {
+  claim every user_id: Text {
+    result.has(user_id) == (@guardians.row((child_id, user_id)) is not none)
+  }
+
+  @guardians.all().under(child_id).keys().map(ids => ids.1)
+}
+
 pub fn State.notices_about(self, child_id: Str) -> List<Text> {
   claim every notice_id: Text {
     result.has(notice_id) == (@recipients.row((notice_id, child_id)) is not none)
