@@ -1,7 +1,6 @@
 # Notes
 
 ## Open questions about the spec
-- **Should guardians be mailed when a removal changes how their child stands?** Say Yuko phones Collected, Ken phones Walks home, and Ken is removed. The child goes back to Collected, and nobody is mailed, so Yuko's last news is of Ken's call. The alternative is a mail whenever a removal changes the outcome.
 - **Are 50 answers and 50 messages enough?** That's what one guardian may add about one child on one notice. The spec gives no limit, but without one a guardian can swamp the board. It still lets one guardian have another mailed 25 times about a child on a notice.
 - **Are 小5 and 小５ one class?** They're two today, each with its own button, so a notice to one misses the other's children. The alternative is to save a class with the spelling that it already has, which makes it harder to respell.
 - **Should a closed notice stay closed if the server's clock is set back?** Today it reopens, and then counts the answer of a guardian who was removed while it was closed. The alternative is to save that it has closed.
@@ -30,6 +29,7 @@ Answers:
 12. Nothing that a former guardian said settles or unsettles a child on a notice that wasn't closed when they were removed.
 13. A decision names only a current guardian, and a withdrawal only a former one.
 14. A disabled account is nobody's guardian.
+15. A removal never changes a child's outcome without their remaining guardians being mailed, apart from whoever made it.
 
 ## Other rules
 - Dates and times are Japan's, whatever the device's time zone.
@@ -50,5 +50,6 @@ Answers:
 - A template fills in only the fields of a new notice that haven't been typed in.
 - Only its button sends a notice, or adds children to one. Enter in a field doesn't.
 - Until a notice closes, reception can move its deadline, add children to it, or cancel it. A cancelled notice counts as closed, and stays listed until its day is over.
-- A guardian is mailed when a notice is sent or cancelled, when another's answer makes their child unsettled, and when reception decides, replies or reminds them. A mail has the notice's title, and no child's name, answer or message.
+- A guardian is mailed when a notice is sent or cancelled, when another's answer makes their child unsettled, and when reception decides, replies or reminds them. A mail has the notice's title, and no child's name, answer or message, and doesn't go to whoever made the change.
+- When ending a guardianship changes a child's outcome, the remaining guardians are mailed, even after the deadline. The outcome is silent, unsettled, or settled on a particular choice, whether that's agreed or decided. For one removal, disabled account or withdrawn invitation, each gets one mail for each notice. It doesn't say that anyone was removed.
 - Reminders go only to the guardians of silent children, at most once in ten minutes.

@@ -86,13 +86,20 @@ Invitation is backend.Change {
 }
 
 export mutation remove(staff: Staff, edit db: State, edit tx: Tx, child_id: Text, person_id: Text) {
-  end_guardianships(edit db, tx, staff, person_id, [child_id])
+  end_guardianships(edit db, edit tx, staff, person_id, [child_id])
 }
 
 // A child mustn't be handed over on the word of someone who is no longer their guardian. So this
-// withdraws what that person has said too, wherever they still matter.
-pub fn end_guardianships(edit db: State, tx: Tx, staff: Staff, person_id: Str, child_ids: [Text]) {
-  spec withdrawal = Entry { author_id: tx.user_id, at: tx.now, act: :withdrew(person_id) }
+// withdraws what that person has said too, wherever they still matter, and tells the other
+// guardians if that changes the plan.
+pub fn end_guardianships(
+  edit db: State,
+  edit tx: Tx,
+  staff: Staff,
+  person_id: Str,
+  child_ids: [Text],
+) {
+  spec withdrawal = Entry { author_id: old tx.user_id, at: old tx.now, act: :withdrew(person_id) }
 
   // It ends just these guardianships, and leaves nothing of theirs that counts.
   claim if succeeds {
@@ -135,11 +142,13 @@ pub fn end_guardianships(edit db: State, tx: Tx, staff: Staff, person_id: Str, c
   // Wherever that changes a child's outcome, their remaining guardians are mailed.
   claim if succeeds and threads.are_numbered(old db.entries) {
     every ids: (Text, Text) {
-      has_same_outcome(old db, db, ids) or alerts.are_told(db, tx.user_id, :changed, ids.0, ids.1)
+      has_same_outcome(old db, db, ids)
+        or alerts.are_told(db, old tx.user_id, :changed, ids.0, ids.1)
     }
   }
 
-  answered = answered_by(db, User.of_staff(staff), person_id, child_ids, tx.now)
+  (before, user) = (copy db, User.of_staff(staff))
+  answered = answered_by(db, user, person_id, child_ids, tx.now)
   for done, (notice_id, child_id) in answered {
     invariant every key: threads.Key {
       identical(db.entries.row(key), (old db).entries.row(key))
@@ -162,6 +171,38 @@ pub fn end_guardianships(edit db: State, tx: Tx, staff: Staff, person_id: Str, c
   }
 
   for child_id in child_ids { db.guardians.remove((child_id, person_id)) }
+  tell_of_changes(before, db, edit tx, user, answered)
+}
+
+// Mails the guardians of each of these children whose outcome has changed, once for each notice.
+fn tell_of_changes(before: State, after: State, edit tx: Tx, user: User, touched: [(Text, Text)]) {
+  claim if succeeds
+      and threads.are_numbered(before.entries)
+      and threads.are_numbered(after.entries) {
+    every ids in touched {
+      has_same_outcome(before, after, ids)
+        or alerts.are_told(after, old tx.user_id, :changed, ids.0, ids.1)
+    }
+  }
+
+  changed = touched.filter(((notice_id, child_id)) => {
+    was = standing.of(access.thread(before, user, notice_id, child_id))
+    not standing.of(access.thread(after, user, notice_id, child_id)).has_outcome_of(was)
+  })
+
+  prove if threads.are_numbered(before.entries) and threads.are_numbered(after.entries) {
+    every ids in touched { has_same_outcome(before, after, ids) or changed.has(ids) }
+  }
+
+  notice_ids = Set.of(changed.map(ids => ids.0))
+  for notice_id in notice_ids {
+    invariant every ids in changed {
+      _rest.has(ids.0) or alerts.are_told(after, old tx.user_id, :changed, ids.0, ids.1)
+    }
+
+    child_ids = changed.filter(ids => ids.0 == notice_id).map(ids => ids.1)
+    alerts.tell_guardians(after, edit tx, :changed, notice_id, child_ids)
+  }
 }
 
 // Whether the child is silent, unsettled or settled on a choice on that notice, just as they were.

@@ -120,7 +120,7 @@ export mutation withdraw(staff: Staff, edit db: State, edit tx: Tx, id: Text) {
   }
 
   members.withdraw_invitation(edit tx, id, members.as_staff(staff), database)
-  guardians.end_guardianships(edit db, tx, staff, id, db.children_of(id))
+  guardians.end_guardianships(edit db, edit tx, staff, id, db.children_of(id))
   db.phones.remove(id)
 }
 
@@ -150,7 +150,7 @@ export mutation set_disabled(
 
   if is_disabled {
     members.disable(edit tx, id, members.as_staff(staff), database)
-    guardians.end_guardianships(edit db, tx, staff, id, db.children_of(id))
+    guardians.end_guardianships(edit db, edit tx, staff, id, db.children_of(id))
   } else {
     members.enable(edit tx, id, members.as_staff(staff), database)
   }

@@ -12,6 +12,11 @@ pub fn Standing.choice(self) -> Int? {
   }
 }
 
+// Whether both are silent, both are unsettled, or both are settled on one choice, by either means.
+pub fn Standing.has_outcome_of(self, other: Standing) -> Bool {
+  self == other or (@choice() is some(choice) and other.choice() == choice)
+}
+
 // `position` is the answer's place in its thread.
 pub data Answer { position: Int, guardian_id: Text, choice: Int }
 
