@@ -2,7 +2,6 @@
 
 ## Open questions about the spec
 - **Are 50 answers and 50 messages enough?** That's what one guardian may add about one child on one notice. The spec gives no limit, but without one a guardian can swamp the board. It still lets one guardian have another mailed 25 times about a child on a notice.
-- **Are 小5 and 小５ one class?** They're two today, each with its own button, so a notice to one misses the other's children. The alternative is to save a class with the spelling that it already has, which makes it harder to respell.
 - **Should a closed notice stay closed if the server's clock is set back?** Today it reopens, and then counts the answer of a guardian who was removed while it was closed. The alternative is to save that it has closed.
 - **Should a mail that has been held up be dropped once it's out of date?** After a mail outage, a reminder still goes to a guardian who has since answered, or about a notice that has since been cancelled. It's dropped only if the notice's day has passed, or they're no longer a guardian.
 
@@ -30,6 +29,7 @@ Answers:
 13. A decision names only a current guardian, and a withdrawal only a former one.
 14. A disabled account is nobody's guardian.
 15. A removal never changes a child's outcome without their remaining guardians being mailed, apart from whoever made it.
+16. Choosing a class chooses every enrolled child in it, however its name was typed.
 
 ## Other rules
 - Dates and times are Japan's, whatever the device's time zone.
@@ -37,6 +37,7 @@ Answers:
 - A message is about one child on one notice. All of that child's guardians see it, including one who is added later, and they see a decision's note too.
 - A guardian sees the names and answers of their child's other guardians. They can change their own phone number, and only reception changes a name.
 - A notice has from two to six choices, and no two may differ only in case, width or spacing.
+- Class names that differ only in case, width or spacing are one class, by the same test as choices. So 小5 and 小５ are one, though a space where there was none, as in 小 5, makes another. A class has one button, one suggestion and one entry in each filter, and sorts as one. Those show one of its children's spellings, and each child's own row shows theirs.
 - A guardian can give 50 answers and write 50 messages about one child on one notice, and is then told to phone. A press that records nothing isn't counted.
 - Reception's reply or decision marks the messages before it as read.
 - What a guardian said by phone stands until they answer, phone again or stop being a guardian. A call doesn't remove their earlier answer.

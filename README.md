@@ -27,6 +27,7 @@ The proofs take Stet's store and sign-in on trust, and end at what a query retur
 - That no reply tells a guardian about another family's child or notice, or another guardian's phone number or address. Scenes are played with each secret and without it, and every reply is compared.
 - That visitors see nothing, that the desk refuses guardians, and who may demote or disable whom.
 - That a guardian's allowance is 50 answers and 50 messages, and which entries use it up. The code and its rule share both.
+- That a class is one class, however its name is typed.
 - That an invitation changes no account that's already there.
 - The rest of who is mailed about what, and which messages count as unread.
 - Two people acting at once, lost replies, crashes, restarts, and a notice to 1,000 children.

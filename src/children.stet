@@ -7,11 +7,13 @@ import server/private_rows { Private }
 import ./access
 import ./account
 import ./rows { Child, ClassName, Name, Reading }
+import ./spelling
 import ./state { State }
 
 pub data Details { name: Name, reading: Reading, class_name: ClassName, has_left: Bool = false }
 
-pub data ListedChild { key id: Text, details: Details, guardian_names: List<Text> }
+// Children are in one class if they have the same `class_key`, however its name is spelled.
+pub data ListedChild { key id: Text, details: Details, class_key: Text, guardian_names: List<Text> }
 
 pub ListedChild is fields.Fields
 pub Details is fields.Fields
@@ -20,7 +22,7 @@ pub Details is fields.Fields
 export query list(staff: Staff, db: State) -> List<ListedChild> {
   user = User.of_staff(staff)
   var listed = db.children.all().keys().map(id => describe(db, user, id))
-  listed.sort_by(it => (it.details.class_name[..], it.details.reading[..], it.details.name[..]))
+  listed.sort_by(it => (it.class_key[..], it.details.reading[..], it.details.name[..]))
   listed
 }
 
@@ -41,9 +43,11 @@ export mutation update(staff: Staff, edit db: State, id: Text, change: Edit<Deta
 }
 
 fn describe(db: State, user: User, id: Str) -> ListedChild {
+  child = access.child(db, user, id)
   ListedChild {
     id,
-    details: details_of(access.child(db, user, id)),
+    details: details_of(child),
+    class_key: spelling.as_read(child.class_name),
     guardian_names: access.guardians(db, user, id).map(it => account.name_of(db, it.0)),
   }
 }
@@ -53,8 +57,7 @@ fn details_of(child: Child) -> Details {
   Details { name, reading, class_name, has_left }
 }
 
-// A stray space would make a class of its own, which a notice for the real one would miss. A
-// Japanese keyboard types wide spaces, so this trims those too.
+// A Japanese keyboard types wide spaces, so this trims those too.
 fn tidied(details: Details) -> Child {
   Details { name, reading, class_name, has_left } = details
   Child {

@@ -132,6 +132,10 @@ test "the roster keeps each class together, however it's typed" (pupils: Pupils)
     _ = add_all(office, pupils)
     (roster, classes) = (office.send(Server.children.list()), by_class(pupils, true))
     expect roster.map(child => Text(child.details.name)) == classes.flat_map(names => names)
+    for child in roster {
+      classmates = roster.filter(it => it.class_key == child.class_key)
+      expect classes.has(classmates.map(it => Text(it.details.name)))
+    }
   })
 }
 

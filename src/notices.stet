@@ -1,12 +1,12 @@
 // Sending a notice, and the few changes that reception can make to it afterward.
 import calls { Edit }
 import time { Date, TimeOfDay }
-import unicode
 import server/backend { Staff, Tx, User }
 import ../share/school_time
 import ./access
 import ./alerts
 import ./rows { Body, ChoiceLabel, Notice, Title, Wording }
+import ./spelling
 import ./standing
 import ./state { State }
 
@@ -112,16 +112,11 @@ fn checked_choices(typed: [ChoiceLabel]) -> List<ChoiceLabel> {
     fail calls.invalid("Give from two to six choices.", field: "choices")
   }
 
-  if Set.of(choices.map(choice => as_read(choice))).size < choices.size {
+  if Set.of(choices.map(choice => spelling.as_read(choice))).size < choices.size {
     fail calls.invalid("Two of the choices are the same.", field: "choices")
   }
 
   choices
-}
-
-// A Japanese keyboard has a wide and a narrow form of each digit, letter, kana and space.
-fn as_read(choice: Str) -> Text {
-  unicode.name_key(unicode.nfkc(choice).words().list().join(" "))
 }
 
 fn checked_deadline(deadline: Deadline, notice_day: Date, now: Moment) -> Moment {

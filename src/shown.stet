@@ -6,6 +6,7 @@ import ../share/school_time
 import ./access
 import ./account
 import ./rows { Entry, Phase, Relation }
+import ./spelling
 import ./standing { Standing }
 import ./state { State }
 
@@ -62,6 +63,7 @@ pub data Row {
   name: Text,
   reading: Text,
   class_name: Text,
+  class_key: Text,  // The same for each spelling of a class.
   standing: Standing,
   guardians: List<Guardian>,
   answers: List<Answer>,
@@ -80,6 +82,7 @@ pub fn row(db: State, user: User, child_id: Str, thread: [Entry]) -> Row {
     name: child.name,
     reading: child.reading,
     class_name: child.class_name,
+    class_key: spelling.as_read(child.class_name),
     standing: standing.of(thread),
     guardians: access.guardians(db, user, child_id).map(((id, relation)) => {
       Guardian { id, name: account.name_of(db, id), relation, phone: access.phone(db, user, id) }

@@ -6,6 +6,7 @@ import messages
 import extra/data_table { DataTable }
 import ../../src/desk { Board }
 import ../../src/shown { Heading, Row }
+import ./classes
 import ./notice_parts { Kind, StandingBadge, kind_of, label_of }
 
 table Say                          | text: Literal? {
@@ -35,6 +36,7 @@ data Line {
   name: Text,
   reading: Text,
   class_name: Text,
+  class_key: Text,
   kind: Kind,
   has_unread: Bool,
 }
@@ -54,32 +56,35 @@ fn lines_of(rows: [Row], show: Kind?) -> List<Line> {
   var lines = List<Line>()
   for position, row in rows {
     if show is some(kind) and kind != kind_of(row.standing) { continue }
-    Row { child_id, name, reading, class_name, .. } = row
+    Row { child_id, name, reading, class_name, class_key, .. } = row
     lines.push(Line {
       position,
       id: child_id,
       name,
       reading: if reading.is_empty() { name } else { reading },
       class_name,
+      class_key,
       kind: kind_of(row.standing),
       has_unread: row.has_unread,
     })
   }
 
-  lines.sort_by(line => (rank_of(rows[line.position]), line.class_name[..], line.reading[..]))
+  lines.sort_by(line => (rank_of(rows[line.position]), line.class_key[..], line.reading[..]))
   lines
 }
 
 pub view BoardTable(board: Board, show: Kind?, on.open: Text) {
   live lines = lines_of(board.rows, show)
+  live class_names = classes.names(board.rows.map(row => (row.class_key, row.class_name)))
   live columns = [
     data_table.column("reading", say(:child), width: 190, also_shows: ["name"]),
     data_table.column(
-      "class_name",
+      "class_key",
       say(:class_name),
-      filter: true,
+      options: classes.filter_options(@class_names),
       width: 150,
       cell_class: "wide-only",
+      also_shows: ["class_name"],
     ),
     data_table.column(
       "kind",
@@ -99,6 +104,7 @@ pub view BoardTable(board: Board, show: Kind?, on.open: Text) {
       row = board.rows.get(line.position) else return
       match field {
         "reading" => <NameCell row={row} on.open={on.open(line.id)}/>
+        "class_key" => "{line.class_name}"
         "kind" => <StandingBadge heading={board.heading} standing={row.standing}/>
         "answers" => <Answers heading={board.heading} row={row}/>
         "has_unread" => <LatestMessage row={row}/>

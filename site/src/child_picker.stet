@@ -3,6 +3,7 @@ import messages
 import text_search
 import widgets/combobox { Option }
 import ../../src/children { ListedChild }
+import ./classes
 
 table Say                 | text: Literal? {
   classes                 | `Whole classes`
@@ -17,7 +18,7 @@ pub view ChildPicker(roster: List<ListedChild>) {
   var chosen: List<Option> = []
   var typed = ""
   live enrolled = roster.filter(child => not child.details.has_left)
-  live classes = Set.of(@enrolled.map(child => Text(child.details.class_name)))
+  live class_names = classes.names_in(@enrolled)
   live chosen_ids = Set.of(@chosen.map(option => option.value))
   live unreachable =
     roster.count(child => @chosen_ids.has(child.id) and child.guardian_names.is_empty())
@@ -25,27 +26,27 @@ pub view ChildPicker(roster: List<ListedChild>) {
     .filter(child => text_search.contains("{child.details.name} {child.details.reading}", @typed))
     .map(option_for)
 
-  fn options_in(class_name: Str) -> List<Option> {
-    @enrolled.filter(child => child.details.class_name == class_name).map(option_for)
+  fn options_in(class_key: Str) -> List<Option> {
+    @enrolled.filter(child => child.class_key == class_key).map(option_for)
   }
 
-  fn has_class(class_name: Str) -> Bool {
-    options_in(class_name).all(option => @chosen_ids.has(option.value))
+  fn has_class(class_key: Str) -> Bool {
+    options_in(class_key).all(option => @chosen_ids.has(option.value))
   }
 
-  fn toggle_class(class_name: Str) {
-    (members, had_class) = (options_in(class_name), has_class(class_name))
+  fn toggle_class(class_key: Str) {
+    (members, had_class) = (options_in(class_key), has_class(class_key))
     @chosen.retain(option => not members.any(member => member.value == option.value))
     if not had_class { @chosen.extend(members) }
   }
 
   <div class="row" role="group" aria-label={say(:classes)}>
-    for class_name in @classes {
+    for class_key, class_name in @class_names {
       <button
         type="button"
         class="small toggle"
-        aria-pressed={has_class(class_name)}
-        on.click={toggle_class(class_name)}
+        aria-pressed={has_class(class_key)}
+        on.click={toggle_class(class_key)}
       >
         {class_name}
       </button>

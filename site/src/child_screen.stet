@@ -4,6 +4,7 @@ import messages
 import widgets/toasts
 import ../../src/children { Details, ListedChild }
 import ../../src/guardians
+import ./classes
 import ./guardian_list { GuardianList }
 import ./layout { Field, Shell }
 import ./words
@@ -56,12 +57,12 @@ view DetailsForm(child: ListedChild) {
 
 pub view ChildFields(edit child: Draft<Details>) {
   live roster = Server.children.list()
-  live classes = Set.of((@roster else []).map(it => Text(it.details.class_name)))
+  live class_names = classes.names_in(@roster else [])
 
   <Field label={say(:name)} value={edit @child.name} required autocomplete="off"/>
   <Field label={say(:reading)} value={edit @child.reading} autocomplete="off"/>
   <Field label={say(:class_name)} value={edit @child.class_name} list="classes" required/>
   <datalist id="classes">
-    for class_name in @classes { <option value={class_name}></option> }
+    for class_name in @class_names.values() { <option value={class_name}></option> }
   </datalist>
 }

@@ -8,6 +8,7 @@ import extra/data_table { DataTable }
 import widgets/dialog
 import ../../src/children { Details, ListedChild }
 import ./child_screen { ChildFields }
+import ./classes
 import ./layout { Shell }
 import ./words
 
@@ -30,7 +31,12 @@ view ChildrenScreen() at "/children" in Shell {
   live roster = await Server.children.list()
   live columns = [
     data_table.column("details.name", say(:name), sortable: false, also_shows: ["details.reading"]),
-    data_table.column("details.class_name", say(:class_name), filter: true),
+    data_table.column(
+      "class_key",
+      say(:class_name),
+      options: classes.filter_options(classes.names_in(@roster)),
+      also_shows: ["details.class_name"],
+    ),
     data_table.column("guardian_names", say(:guardians), sortable: false, cell_class: "wrap"),
   ]
   live table = data_table.table(@roster, child => child.id, @columns)
@@ -50,6 +56,7 @@ view ChildrenScreen() at "/children" in Shell {
     view cell(child, field) {
       match field {
         "details.name" => <NameCell child={child}/>
+        "class_key" => "{child.details.class_name}"
         "guardian_names" if child.guardian_names.is_empty() => <span class="badge warning">
           {say(:no_guardian)}
         </span>
