@@ -10,7 +10,10 @@ import server/mail
 import ../share/school_time
 import ./account_mail
 import ./mail_settings { Mailer }
+import ./rows { Notice }
+import ./standing
 import ./state { database, State }
+import ./threads
 
 // The server doesn't know which language a guardian reads, so each mail has both.
 pub table Reason | japanese: Str                                  | english: Str {
@@ -129,12 +132,41 @@ pub fn send_queued() {
   )
 }
 
-// A try may come long after the change, so this checks that the mail is still theirs and of use.
+// A try may come long after the change, so this says whether the mail is still theirs and true.
+fn is_due(db: State, alert: Alert, notice: Notice, now: Moment) -> Bool {
+  spec is_theirs = any child_id in alert.child_ids {
+    db.guardians.row((child_id, alert.person_id)) is not none
+  }
+
+  spec is_awaited = any child_id in alert.child_ids {
+    db.guardians.row((child_id, alert.person_id)) is not none
+      and standing.by_the_brief(threads.of(db.entries, alert.notice_id, child_id)) is :silent
+  }
+
+  // Nobody is asked for an answer that they've given or can't give, or told of a notice that's off.
+  claim if threads.are_numbered(db.entries) and alert.reason is :reminder {
+    result == (is_awaited and notice.phase(now) is :open)
+  }
+
+  claim if notice.is_cancelled and alert.reason is not :cancelled { not result }
+
+  // Any other mail goes until the notice's day is over, if it's still about their child.
+  claim if alert.reason is :cancelled
+      or (alert.reason is not :reminder and not notice.is_cancelled) {
+    result == (is_theirs and school_time.date(now) <= notice.wording.day)
+  }
+
+  alert.child_ids.any(child_id => db.is_guardian(alert.person_id, child_id))
+    and school_time.date(now) <= notice.wording.day
+}
+
 fn send(mailer: Mailer, site_url: Href, alert: Alert, key: Str) {
+  claim before mail.try_send(_, _) { last is_due(_, alert, _, _) returned true }
+
   db = database.state()
-  if not alert.child_ids.any(child_id => db.is_guardian(alert.person_id, child_id)) { return }
-  wording = (db.notices.get(alert.notice_id) else return).wording
-  if wording.day < school_time.date(Clock.now()) { return }
+  notice = db.notices.get(alert.notice_id) else return
+  if not is_due(db, alert, notice, Clock.now()) { return }
+  wording = notice.wording
   email = (database.members().get(alert.person_id) else return).name
   address =
     smtp.Address.parse_international(email) else fail jobs.give_up(error.other("bad address"))
