@@ -3,7 +3,6 @@
 ## Open questions about the spec
 - **Are 50 answers and 50 messages enough?** That's what one guardian may add about one child on one notice. The spec gives no limit, but without one a guardian can swamp the board. It still lets one guardian have another mailed 25 times about a child on a notice.
 - **Should a closed notice stay closed if the server's clock is set back?** Today it reopens, and then counts the answer of a guardian who was removed while it was closed. The alternative is to save that it has closed.
-- **Should a mail that has been held up be dropped once it's out of date?** After a mail outage, a reminder still goes to a guardian who has since answered, or about a notice that has since been cancelled. It's dropped only if the notice's day has passed, or they're no longer a guardian.
 
 ## Rules that must always hold
 Who may see and do what:
@@ -30,6 +29,7 @@ Answers:
 14. A disabled account is nobody's guardian.
 15. A removal never changes a child's outcome without their remaining guardians being mailed, apart from whoever made it.
 16. Choosing a class chooses every enrolled child in it, however its name was typed.
+17. No reminder goes to a guardian once none of their children on that notice is silent.
 
 ## Other rules
 - Dates and times are Japan's, whatever the device's time zone.
@@ -54,3 +54,4 @@ Answers:
 - A guardian is mailed when a notice is sent or cancelled, when another's answer makes their child unsettled, and when reception decides, replies or reminds them. A mail has the notice's title, and no child's name, answer or message, and doesn't go to whoever made the change.
 - When ending a guardianship changes a child's outcome, the remaining guardians are mailed, even after the deadline. The outcome is silent, unsettled, or settled on a particular choice, whether that's agreed or decided. For one removal, disabled account or withdrawn invitation, each gets one mail for each notice. It doesn't say that anyone was removed.
 - Reminders go only to the guardians of silent children, at most once in ten minutes.
+- A mail is checked again when it's about to go, since it may have been held up. It's dropped if the notice's day has passed, or none of the children that it was for is still that guardian's. A reminder goes only if guardians can still answer, and one of those children is still theirs and still silent. Once a notice is cancelled, only the cancellation goes.

@@ -6,6 +6,7 @@ import server/members { Member }
 import server/private_rows { Private }
 import ./roles { Role }
 import ./rows { Child, Entry, Notice, Phone, Relation }
+import ./standing
 import ./state { State }
 import ./threads
 
@@ -115,6 +116,38 @@ pub fn thread(db: State, user: User, notice_id: Str, child_id: Str) -> List<Entr
 
   _ = child(db, user, child_id)
   if not db.recipients.has((notice_id, child_id)) { fail calls.not_found() }
+  unopened_thread(db, notice_id, child_id)
+    .map(stored => open(db, user, stored) else fail calls.not_found())
+}
+
+// For the mail, which goes with nobody signed in. It says nothing of a child who isn't theirs.
+pub fn is_own_and_silent(db: State, person_id: Str, notice_id: Str, child_id: Str) -> Bool {
+  spec is_own = db.guardians.row((child_id, person_id)) is not none
+  claim if result { is_own }
+  claim if is_own and threads.are_numbered(db.entries) {
+    result == (standing.by_the_brief(threads.of(db.entries, notice_id, child_id)) is :silent)
+  }
+
+  if not db.is_guardian(person_id, child_id) { return false }
+  entries: List<Entry> = unopened_thread(db, notice_id, child_id).map(stored => {
+    stored.read(private_rows.read_as(child_id))
+      else panic("an entry belongs to the child in its key")
+  })
+
+  prove if threads.are_numbered(db.entries) {
+    identical(entries, threads.of(db.entries, notice_id, child_id))
+  }
+
+  standing.of(entries) is :silent
+}
+
+fn unopened_thread(db: State, notice_id: Str, child_id: Str) -> List<Private<Entry>> {
+  claim if threads.are_numbered(db.entries) {
+    result.size == threads.size(db.entries, notice_id, child_id) and every i in 0..result.size {
+      identical(db.entries.row((notice_id, child_id, i)), some(result[i]))
+    }
+  }
+
   found = db.entries.all().under((notice_id, child_id)).to_list()
   prove if threads.are_numbered(db.entries) {
     every i in 0..found.size { found[i].0 == (notice_id, child_id, i) }
@@ -129,7 +162,7 @@ pub fn thread(db: State, user: User, notice_id: Str, child_id: Str) -> List<Entr
     threads.counts_up(found.map(row => row.0))
   }
 
-  found.map(((_, stored)) => open(db, user, stored) else fail calls.not_found())
+  found.map(((_, stored)) => stored)
 }
 
 // Reception can see every child, but may answer only for its own.

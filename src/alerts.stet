@@ -8,6 +8,7 @@ import server/backend { Tx }
 import server/jobs
 import server/mail
 import ../share/school_time
+import ./access
 import ./account_mail
 import ./mail_settings { Mailer }
 import ./rows { Notice }
@@ -156,7 +157,14 @@ fn is_due(db: State, alert: Alert, notice: Notice, now: Moment) -> Bool {
     result == (is_theirs and school_time.date(now) <= notice.wording.day)
   }
 
-  alert.child_ids.any(child_id => db.is_guardian(alert.person_id, child_id))
+  Alert { reason, person_id, notice_id, child_ids } = alert
+  if notice.is_cancelled and reason is not :cancelled { return false }
+  if reason is :reminder {
+    return notice.phase(now) is :open
+      and child_ids.any(child_id => access.is_own_and_silent(db, person_id, notice_id, child_id))
+  }
+
+  child_ids.any(child_id => db.is_guardian(person_id, child_id))
     and school_time.date(now) <= notice.wording.day
 }
 

@@ -19,7 +19,12 @@ import ./routes
 import ./state { database }
 
 // Only these can look inside a private row. That doesn't cover a copy of what they return.
-claim never uses private_rows.read_as except [access.open, access.phone, state.State.rules]
+claim never uses private_rows.read_as except [
+  access.open,
+  access.phone,
+  access.is_own_and_silent,
+  state.State.rules,
+]
 
 // Only these end an account. Each claims that its owner is then nobody's guardian, and
 // `State.rules` requires the withdrawals that go with that.
