@@ -1,5 +1,5 @@
 // Messages between guardians and reception.
-import test_tabs { css }
+import test_tabs { BrowserTab, css }
 import server/scenarios { becomes_true, wait }
 import ./desk { deciding, desk_row, open_board, seen_now }
 import ./inbox
@@ -83,5 +83,36 @@ test "only a child's guardians write, until the notice closes" {
     school.yuko.send(about_ren)
     wait(3h)
     expect school.yuko.send(about_ren) fails e and e.message.contains("closed")
+  })
+}
+
+// ## Reception's unsent message
+
+const message_field = "Message to the guardians"
+
+fn record_decision(board: BrowserTab) {
+  board.click(css("label", text: "Walks home"))
+  board.click("Someone else")
+  board.click("Record decision")
+}
+
+test "an unsent message outlasts a decision, under its own child, until it's sent" with test_tabs {
+  play(() => {
+    board = open_board(open_school())
+    board.click("Hana")
+    board.type(message_field, "Please bring an umbrella")
+    record_decision(board)
+    board.click("Sora")
+    expect board.value(message_field) == ""
+    board.click("Close")
+    board.click("Hana")
+    expect board.value(message_field) == "Please bring an umbrella"
+
+    board.click("Send")
+    expect board.texts(css(".bubble p")) == ["Please bring an umbrella"]
+    expect board.value(message_field) == ""
+    board.click("Close")
+    board.click("Hana")
+    expect board.value(message_field) == ""
   })
 }
