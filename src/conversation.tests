@@ -4,7 +4,8 @@ import server/scenarios { becomes_true, wait }
 import ./desk { deciding, desk_row, open_board, seen_now }
 import ./inbox
 import ./main { play }
-import ./school { open_school, own_row, walks }
+import ./notices { march }
+import ./school { open_school, own_row, walks, with_notice }
 
 with scenarios
 
@@ -114,5 +115,90 @@ test "an unsent message outlasts a decision, under its own child, until it's sen
     board.click("Close")
     board.click("Hana")
     expect board.value(message_field) == ""
+  })
+}
+
+test "each child keeps their own unsent message, however their sheet is closed" with test_tabs {
+  set_time_limit(2m)
+  play(() => {
+    (board, way) = (open_board(open_school()), each(0..3))
+    var unsent = Map<Text, Text>()
+    visits: List<(Text, Text?)> = [
+      ("Hana", "Two\nlines "), ("Sora", "For Sora"), ("Ren", none), ("Hana", none),
+      ("Hana", "Rewritten"), ("Sora", ""), ("Hana", none), ("Sora", none),
+    ]
+
+    for (name, typed) in visits {
+      board.click(name)
+      expect board.value(message_field) == (unsent.get(name) else "")
+      if typed is some(text) {
+        board.type(message_field, text)
+        unsent[name] = text
+      }
+
+      match way {
+        0 => board.click("Close")
+        1 => board.press("escape")
+        else => record_decision(board)
+      }
+
+      // Stet quotes typing that it takes for lost, and the quote would stay over the next sheet.
+      expect board.count(css(".child-sheet")) == 0 and not board.screen().contains("You had typed")
+    }
+  })
+}
+
+test "an unsent message doesn't follow its child to another notice" with test_tabs {
+  play(() => {
+    school = open_school()
+    next = with_notice(school, [school.hana], march(2))
+    board = open_board(school)
+    board.click("Hana")
+    board.type(message_field, "About tonight")
+    board.click("Close")
+    board.click("Desk")
+    board.click(css("a[href$='{next.notice}']"))
+    board.click("Hana")
+    expect board.value(message_field) == "" and not board.screen().contains("About tonight")
+  })
+}
+
+test "a message that's refused stays unsent" with test_tabs {
+  play(() => {
+    school = open_school()
+    board = open_board(school)
+    board.click("Hana")
+    board.type(message_field, "See you at nine.")
+    school.ken.send(Server.inbox.write(school.notice, school.hana, "Make that ten."))
+    board.click("Send")
+    expect desk_row(school, school.hana).history.size == 1
+    board.click("Close")
+    board.click("Hana")
+    expect board.value(message_field) == "See you at nine."
+  })
+}
+
+test "a message that's sent slowly clears only itself, though its sheet was closed" with test_tabs {
+  play(() => {
+    school = open_school()
+    board = open_board(school)
+    board.click("Hana")
+    board.type(message_field, "Sent\nslowly ")
+    board.set_network(:late_request(5s))
+    board.click("Send")
+    board.click("Close")
+
+    // Whose sheet is open when the reply comes, and what has been typed in it.
+    (name, typed) = each(("Hana", ""), ("Hana", "Another"), ("Sora", "Another"))
+    board.click(name)
+    if not typed.is_empty() { board.type(message_field, typed) }
+    expect desk_row(school, school.hana).history.is_empty()
+    wait(20s)
+    expect desk_row(school, school.hana).history.size == 1 and board.value(message_field) == typed
+    for child in ["Hana", "Sora"] {
+      board.click("Close")
+      board.click(child)
+      expect board.value(message_field) == if child == name { typed } else { "" }
+    }
   })
 }
