@@ -39,6 +39,7 @@ Answers:
 - A notice has from two to six choices, and no two may differ only in case, width or spacing.
 - Class names that differ only in case, width or spacing are one class, by the same test as choices. So 小5 and 小５ are one, though a space where there was none, as in 小 5, makes another. A class has one button, one suggestion and one entry in each filter, and sorts as one. Those show one of its children's spellings, and each child's own row shows theirs.
 - A guardian can give 50 answers and write 50 messages about one child on one notice, and is then told to phone. A press that records nothing isn't counted.
+- Reception's unsent message about a child is kept while that notice's board stays open, and is there again when their sheet is reopened. It's cleared once it's sent. Leaving the board drops it, with no warning. A decision's note isn't kept.
 - Reception's reply or decision marks the messages before it as read.
 - What a guardian said by phone stands until they answer, phone again or stop being a guardian. A call doesn't remove their earlier answer.
 - The last decision settles the child until any later answer, even one that agrees with it. After that, the child is agreed only if all current answers and all the calls that stand match, so a lone answer against a call leaves them unsettled. A decision with "Someone else" has to match only while it's the last one.

@@ -38,8 +38,13 @@ view BoardScreen(
   <TallyTiles heading={@heading} tally={@board.tally} show={edit @show}/>
   <UnreadLinks rows={@board.rows} on.open={@child = value}/>
   <BoardTable board={@board} show={@show} on.open={@child = value}/>
-  if @board.rows.first_where(row => row.child_id == @child) is some(row) {
-    <ChildSheet heading={@heading} row={row} key={row.child_id} on.close={@child = none}/>
+  for row in @board.rows {
+    <ChildSheet
+      heading={@heading}
+      row={row}
+      is_open={row.child_id == @child}
+      on.close={@child = none}
+    />
   }
 }
 

@@ -32,7 +32,25 @@ table Say              | text: Literal? {
 
 Say is translated
 
-pub view ChildSheet(heading: Heading, row: Row, on.close) {
+// Draw this for every child, since it keeps their unsent message while their sheet is closed.
+pub view ChildSheet(heading: Heading, row: Row, is_open: Bool, on.close) {
+  var unsent = ""
+
+  if is_open {
+    <OpenSheet
+      heading={heading}
+      row={row}
+      unsent={edit @unsent}
+      on.sent={
+        // The sheet may have been reopened since, and another message begun.
+        if @unsent == value { @unsent = "" }
+      }
+      on.close={on.close()}
+    />
+  }
+}
+
+view OpenSheet(heading: Heading, row: Row, edit unsent: Text, on.sent: Text, on.close) {
   live decision = calls.deciding_on(Basis {
     notice_id: heading.id,
     child_id: row.child_id,
@@ -62,7 +80,14 @@ pub view ChildSheet(heading: Heading, row: Row, on.close) {
             </button>
           </div>
         }
-        <MessageForm label={say(:write)} on.send={await Server.desk.reply(@decision.seen, value)}/>
+        <MessageForm
+          label={say(:write)}
+          value={edit @unsent}
+          on.send={
+            await Server.desk.reply(@decision.seen, value)
+            await on.sent(value)
+          }
+        />
       }
     </section>
     if not is_over(heading) {

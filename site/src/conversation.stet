@@ -44,7 +44,7 @@ view Bubble(happened: Event) {
   </div>
 }
 
-pub view MessageForm(label: Str, on.send: Message) {
+pub view MessageForm(label: Str, on.send: Message, ...textarea) {
   <form
     class="message-form"
     on.submit={
@@ -53,7 +53,14 @@ pub view MessageForm(label: Str, on.send: Message) {
     }
   >
     <div>
-      <textarea name="value" rows="1" aria-label={label} placeholder={label} required></textarea>
+      <textarea
+        name="value"
+        rows="1"
+        aria-label={label}
+        placeholder={label}
+        required
+        ...
+      ></textarea>
     </div>
     <button>{say(:send)}</button>
   </form>
