@@ -1,6 +1,7 @@
 import test_tabs { css }
-import server/scenarios { becomes_true, wait }
+import server/scenarios { becomes_true, checkpoint, move_clock, wait }
 import ./account { signed_in }
+import ./alerts { counts }
 import ./children { Details, enroll }
 import ./desk { deciding, figures, open_board }
 import ./main { play }
@@ -256,5 +257,25 @@ test "a cancelled notice says so, and takes nothing more" with scenarios, test_t
     ] {
       expect school.office.send(call) fails e and e.message == reason
     }
+  })
+}
+
+test "a mistyped year is refused at the day's field, and nothing is saved or mailed"
+    with scenarios, test_tabs {
+  play(() => {
+    school = open_school()
+    wait(1m)
+    (tab, since) = (school.office.open_tab("/desk/new"), checkpoint())
+    tab.click("Grade 5")
+    tab.type("Day that it's about", "2206-03-01")
+    tab.click("Send notice")
+    expect school.office.send(Server.desk.current()).size == 1
+    expect counts(since, :sent) == [0, 0, 0]
+    at_the_day = css("div:has(> label > [name=day]) > .field-error")
+    expect tab.texts(at_the_day) == ["Choose a day within 366 days of today."]
+
+    tab.click("日本語")
+    tab.click(css("form button.primary"))
+    expect tab.texts(at_the_day) == ["今日から366日以内の日付を選んでください。"]
   })
 }
