@@ -2,6 +2,7 @@
 // it, and returns whether that change is allowed.
 import server/private_rows
 import server/saved_state { Tx }
+import ../share/school_time
 import ./roles { Role }
 import ./rows { Decision, Entry, guardian_allowance }
 import ./standing
@@ -98,6 +99,16 @@ pub fn reception_sends_notices(before: State, after: State, tx: Tx) -> Bool {
   is_reception(tx)
     or (after.notices.all_changes(before.notices, (_, _, _) => false)
       and after.recipients.all_changes(before.recipients, (_, _, _) => false))
+}
+
+// A notice stays listed until its day is over, even if it's cancelled. An earlier release took any
+// day, so this leaves alone the notices that are already there.
+pub fn new_notices_are_near(before: State, after: State, tx: Tx) -> Bool {
+  after.notices.all_changes(before.notices, (_, old_notice, new_notice) => {
+    added = new_notice else return true
+    old_notice is not none
+      or added.wording.day.day_number() <= school_time.date(tx.now).day_number() + 366
+  })
 }
 
 pub fn notices_are_fixed(before: State, after: State) -> Bool {

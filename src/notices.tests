@@ -4,10 +4,10 @@ import ./account { signed_in }
 import ./alerts { counts }
 import ./children { Details, enroll }
 import ./desk { deciding, figures, open_board }
+import ./guardians { new_guardian }
 import ./main { play }
 import ./people { invited }
 import ./school { answering, open_school, own_row, says, walks }
-import ./guardians
 
 // A scene starts at 18:00 in Japan on this Monday.
 pub const monday = Date { year: 2027, month: 3, day: 1 }
@@ -277,5 +277,25 @@ test "a mistyped year is refused at the day's field, and nothing is saved or mai
     tab.click("日本語")
     tab.click(css("form button.primary"))
     expect tab.texts(at_the_day) == ["今日から366日以内の日付を選んでください。"]
+  })
+}
+
+test "a notice's day can be 366 days after today in Japan, and no more" with scenarios {
+  play(() => {
+    // In UTC, the first of these is still on the day before.
+    now = time.parse(each("2027-01-09T00:01:00+09:00", "2027-01-09T23:50:00+09:00"))
+    move_clock((now else panic("it's a time")) - Clock.now())
+    office = signed_in("admin")
+    hana = enroll(office, "Hana", "Grade 5")
+    _ = new_guardian(office, hana, "Yuko", :mother)
+    (last_day, since) = (Date { year: 2028, month: 1, day: 10 }, checkpoint())
+    expect office.send(Server.notices.send(going_home([hana], last_day.with_day(11)))) fails e
+      and e.field == "day"
+    expect office.send(Server.desk.current()).is_empty()
+    expect counts(since, :sent, names: ["yuko"]) == [0]
+
+    _ = office.send(Server.notices.send(going_home([hana], last_day)))
+    expect office.send(Server.desk.current()).map(it => it.heading.day) == [last_day]
+    expect counts(since, :sent, names: ["yuko"]) == [1]
   })
 }

@@ -183,6 +183,12 @@ pub State is saved_state.Stored {
     )
     proved require kept_senders
 
+    kept_days = tx.keeps_rule(
+      "a new notice's day is at most 366 days away",
+      change_rules.new_notices_are_near(before, after, tx),
+    )
+    proved require kept_days
+
     kept_wording = tx.keeps_rule(
       "a notice's words and choices never change, and no child is taken off it",
       change_rules.notices_are_fixed(before, after),

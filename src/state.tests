@@ -82,6 +82,23 @@ test "only reception sends notices" {
   expect not is_allowed("mom", db => db.recipients.put(("tonight", "ren"), ()))
 }
 
+fn notice_in(days: Int) -> Notice {
+  day = wording.day.plus_days(days) else panic("it's on the calendar")
+  Notice { ..notice, wording: rows.Wording { ..wording, day } }
+}
+
+test "a new notice's day is at most 366 days away, and an earlier one can still be changed" {
+  expect is_allowed("desk", db => db.notices.put("far", notice_in(366)))
+  expect not is_allowed("desk", db => db.notices.put("far", notice_in(367)))
+
+  var before = sample_state()
+  before.notices.put("far", notice_in(65_000))
+  var after = copy before, tx = saved_state.fake_tx("desk", Moment.epoch(), Role.reception.rank())
+  after.notices.put("far", Notice { ..notice_in(65_000), is_cancelled: true })
+  saved_state.run_rules(before, after, edit tx)
+  expect tx.broken_rule is none
+}
+
 test "a notice's words and choices never change, and no child is taken off it" {
   swapped = rows.Wording { ..wording, choices: ["Collected", "Walks home"] }
   expect not is_allowed("desk", db => db.notices.put("tonight", Notice {
