@@ -1,8 +1,7 @@
 # Notes
 
 ## Open questions about the spec
-- **Are 50 answers and 50 messages enough?** That's what one guardian may add about one child on one notice. The spec gives no limit, but without one a guardian can swamp the board. It still lets one guardian have another mailed 25 times about a child on a notice.
-- **Should a closed notice stay closed if the server's clock is set back?** Today it reopens, and then counts the answer of a guardian who was removed while it was closed. The alternative is to save that it has closed.
+None.
 
 ## Rules that must always hold
 Who may see and do what:
@@ -33,6 +32,7 @@ Answers:
 
 ## Other rules
 - Dates and times are Japan's, whatever the device's time zone.
+- A new notice's day is from today to 366 days after it. A notice that an earlier release accepted for a later day stays.
 - A notice is about one day, and has a deadline no later than that day. After the deadline guardians can't answer, and are told to phone. Reception can still decide, and anyone can still write, until the notice closes at the end of its day.
 - A message is about one child on one notice. All of that child's guardians see it, including one who is added later, and they see a decision's note too.
 - A guardian sees the names and answers of their child's other guardians. They can change their own phone number, and only reception changes a name.

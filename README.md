@@ -19,7 +19,7 @@ It needs Node 22.15 or later, and `stet test` needs Chromium too.
 - **Mail about a removal.** Wherever removing a guardian, disabling an account or withdrawing an invitation changes a child's outcome, a mail is queued for each of that child's remaining guardians, apart from whoever did it. That's proved of the one function that all three call. That the mail then goes, that it goes once, and that nobody else gets it are only tested.
 - **Mail that was held up.** Each try at a mail about a notice first asks whether it's still due. A reminder is due exactly when guardians can still answer, and one of the children that it was for is still silent and still that guardian's. Nothing about a cancelled notice is due but the cancellation. Otherwise a mail is due until the notice's day is over, if one of those children is still theirs. That it's asked of the latest data is only tested, and a mail that the relay has begun to take can't be called back.
 - **When a notice is open.** Unless it's cancelled, it's open up to and including its deadline, and closes at midnight in Japan at the end of its day. That holds until the year 10000, and goes by the server's clock, so setting that back can reopen one.
-- **What any mutation can save.** Only a child's guardian answers for them, in their own name and while the notice is open, and only reception decides or records a withdrawal. No answer, decision or message is edited or removed, and no name is removed. Each answer and decision is one of the notice's choices, and those never change. Nothing is added to a closed notice. No guardian goes over their allowance for a child on a notice. Only reception changes the roster or a name, or sends notices. Only an admin raises someone's role, apart from the admin that ADMIN_EMAIL adds.
+- **What any mutation can save.** Only a child's guardian answers for them, in their own name and while the notice is open, and only reception decides or records a withdrawal. No answer, decision or message is edited or removed, and no name is removed. Each answer and decision is one of the notice's choices, and those never change. Nothing is added to a closed notice. No new notice is for a day that's more than 366 days after today. No guardian goes over their allowance for a child on a notice. Only reception changes the roster or a name, or sends notices. Only an admin raises someone's role, apart from the admin that ADMIN_EMAIL adds.
 - **Who can open a saved row.** A child's details and history open only for their guardians and reception, and a phone number only for its owner and reception. The mail can also ask whether a guardian's own child is silent. That doesn't follow a copy once it's been read.
 
 The proofs take Stet's store and sign-in on trust, and end at what a query returns. Those that read a saved history rest on its entries being numbered with no gap. That's proved of every change, and checked on the saved rows when a new release first starts, which it refuses to do if there's a gap. The other rules say nothing of rows that an earlier release saved. Each rule in src/state.stet is also checked at run time on every change, and no change may skip the proofs.

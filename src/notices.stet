@@ -24,7 +24,7 @@ pub data NewNotice {
 
 export mutation send(staff: Staff, edit db: State, edit tx: Tx, notice: NewNotice) -> Text {
   NewNotice { title, body, choices, day, deadline, child_ids } = notice
-  if day < school_time.date(tx.now) { fail calls.invalid("That day has passed.", field: "day") }
+  check_day(day, school_time.date(tx.now))
   wording = Wording { title, body, choices: checked_choices(choices), day }
   due = checked_deadline(deadline, day, tx.now)
 
@@ -102,6 +102,14 @@ fn unclosed(db: State, staff: Staff, id: Str, now: Moment) -> Notice {
   notice = access.notice(db, User.of_staff(staff), id)
   notice.check_not_closed(now)
   notice
+}
+
+// A day that's further off is likely to have a mistyped year.
+fn check_day(day: Date, today: Date) {
+  if day < today { fail calls.invalid("That day has passed.", field: "day") }
+  if day.day_number() - today.day_number() > 366 {
+    fail calls.invalid("Choose a day within 366 days of today.", field: "day")
+  }
 }
 
 // Leaves out the form's blank lines. Two choices that read alike would make guardians who agree

@@ -238,6 +238,7 @@
   "text: A service that this site needs isn't available. Please try again.": "必要なサービスを利用できません。もう一度お試しください。",
   "text: Added": "追加しました",
   "text: Cancel": "キャンセル",
+  "text: Choose a day within 366 days of today.": "今日から366日以内の日付を選んでください。",
   "text: Choose at least one child.": "生徒を1名以上選んでください。",
   "text: Choose one of the options.": "候補から選んでください。",
   "text: Dismiss": "閉じる",
