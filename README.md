@@ -20,7 +20,7 @@ It needs Node 22.15 or later, and `stet test` needs Chromium too.
 - **Mail that was held up.** Each try at a mail about a notice first asks whether it's still due. A reminder is due exactly when guardians can still answer, and one of the children that it was for is still silent and still that guardian's. Nothing about a cancelled notice is due but the cancellation. Otherwise a mail is due until the notice's day is over, if one of those children is still theirs. That it's asked of the latest data is only tested, and a mail that the relay has begun to take can't be called back.
 - **When a notice is open.** Unless it's cancelled, it's open up to and including its deadline, and closes at midnight in Japan at the end of its day. That holds until the year 10000, and goes by the server's clock, so setting that back can reopen one.
 - **What any mutation can save.** Only a child's guardian answers for them, in their own name and while the notice is open, and only reception decides or records a withdrawal. No answer, decision or message is edited or removed, and no name is removed. Each answer and decision is one of the notice's choices, and those never change. Nothing is added to a closed notice. No new notice is for a day that's more than 366 days after today. No guardian goes over their allowance for a child on a notice. Only reception changes the roster or a name, or sends notices. Only an admin raises someone's role, apart from the admin that ADMIN_EMAIL adds.
-- **Who can open a saved row.** A child's details and history open only for their guardians and reception, and a phone number only for its owner and reception. The mail can also ask whether a guardian's own child is silent. That doesn't follow a copy once it's been read.
+- **Who can open a saved row.** A child's details and history open only for their guardians and reception, and a phone number only for its owner and reception. That doesn't follow a copy once it's been read. The mail, which goes with nobody signed in, learns only whether a guardian's own child is silent.
 
 The proofs take Stet's store and sign-in on trust, and end at what a query returns. Those that read a saved history rest on its entries being numbered with no gap. That's proved of every change, and checked on the saved rows when a new release first starts, which it refuses to do if there's a gap. The other rules say nothing of rows that an earlier release saved. Each rule in src/state.stet is also checked at run time on every change, and no change may skip the proofs.
 
@@ -35,7 +35,7 @@ The proofs take Stet's store and sign-in on trust, and end at what a query retur
 - Everything on the page. No native speaker has reviewed the Japanese, and it hasn't been seen in a Japanese font.
 
 ## The code
-- src/ is the server. Start with standing.stet, which works out how a child stands. rows.stet and state.stet have the saved data, change_rules.stet has its rules, and access.stet says who may see what. inbox.stet serves guardians, with presses.stet saying what a press means, and desk.stet and notices.stet serve reception. threads.stet is only for proofs, and says what a saved history is.
+- src/ is the server. Start with standing.stet, which works out how a child stands. rows.stet and state.stet have the saved data, change_rules.stet has its rules, and access.stet says who may see what. inbox.stet serves guardians, with presses.stet saying what a press means, and desk.stet and notices.stet serve reception. alerts.stet has the mail about notices. threads.stet is only for proofs, and says what a saved history is.
 - site/ is the page. Each file has a table of its own words, which site/catalogs/ja.json translates.
 - The page uses Stet's data table, dialogs, menus, tabs, toasts and comboboxes. It leaves out widgets/relative_time, since someone on the phone needs the time on the clock, and not "2 hours ago".
 
