@@ -281,3 +281,44 @@ test "an unsettled child shows every call that stands, and a settled one only th
     expect becomes_true(5s, () => grans.texts(css(".by-phone p")) == [decision])
   })
 }
+
+test "a sheet shows a guardian's call under their name, along with any answer" with test_tabs {
+  play(() => {
+    school = open_school()
+    phones(school, school.ken_id, collected)
+    says(school.yuko, school.hana, walks)
+    (board, guardians) = (open_board(school), css("dialog .list li > div"))
+    board.click("Ren")
+    expect board.texts(guardians) == ["Yuko · Mother Hasn't answered"]
+    board.click("Close")
+    board.click("Hana")
+    expect board.texts(guardians)
+      == ["Yuko · Mother Walks home", "Ken · Father By phone: Collected"]
+
+    // His answer takes back his call, and hers stays beside her new one.
+    says(school.ken, school.hana, walks)
+    phones(school, school.yuko_id, collected)
+    expect becomes_true(5s, () => {
+      board.texts(guardians)
+        == ["Yuko · Mother Walks home By phone: Collected", "Ken · Father Walks home"]
+    })
+  })
+}
+
+test "a call isn't shown under another guardian who has the same name" {
+  play(() => {
+    school = open_school()
+    namesake = guardians.Newcomer {
+      name: "Ken",
+      email: "k@example.com",
+      phone: "",
+      relation: :other,
+    }
+
+    school.office.send(Server.guardians.invite(school.hana, namesake))
+    phones(school, school.ken_id, collected)
+    phones(school, none, walks)
+    expect desk_row(school, school.hana).guardians.map(it => it.by_phone)
+      == [none, some(collected), none]
+  })
+}

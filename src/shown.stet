@@ -43,7 +43,9 @@ pub fn heading(db: State, user: User, id: Str, now: Moment) -> Heading {
   }
 }
 
-pub data Guardian { key id: Text, name: Text, relation: Relation, phone: Text }
+// `by_phone` is the choice in their call that stands.
+pub data Guardian { key id: Text, name: Text, relation: Relation, phone: Text, by_phone: Int? }
+
 pub data Answer { key guardian_id: Text, name: Text, choice: Int }
 
 pub type Happening =
@@ -77,6 +79,7 @@ pub fn row(db: State, user: User, child_id: Str, thread: [Entry]) -> Row {
   claim if succeeds { result.child_id == child_id and result.shows(thread) }
 
   child = access.child(db, user, child_id)
+  current_calls = standing.current_calls(thread)
   Row {
     child_id,
     name: child.name,
@@ -84,16 +87,19 @@ pub fn row(db: State, user: User, child_id: Str, thread: [Entry]) -> Row {
     class_name: child.class_name,
     class_key: spelling.as_read(child.class_name),
     standing: standing.of(thread),
-    guardians: access.guardians(db, user, child_id).map(((id, relation)) => {
-      Guardian { id, name: account.name_of(db, id), relation, phone: access.phone(db, user, id) }
+    guardians: access.guardians(db, user, child_id).map(((id, relation)) => Guardian {
+      id,
+      name: account.name_of(db, id),
+      relation,
+      phone: access.phone(db, user, id),
+      by_phone: current_calls.first_where(call => call.decision.spoke_with == id)?.decision.choice,
     }),
     answers: standing.current_answers(thread).map(answer => Answer {
       guardian_id: answer.guardian_id,
       name: account.name_of(db, answer.guardian_id),
       choice: answer.choice,
     }),
-    calls: standing.current_calls(thread)
-      .map(call => event(db, call.position, thread[call.position])),
+    calls: current_calls.map(call => event(db, call.position, thread[call.position])),
     decision: standing.latest_decision(thread)
       .map(call => event(db, call.position, thread[call.position])),
     history: List.filled_by(thread.size, position => event(db, position, thread[position])),

@@ -76,6 +76,7 @@
   "site/src/child_sheet.Say.no_guardian: This child has no guardian here.": "この生徒には保護者が登録されていません。",
   "site/src/child_sheet.Say.note: Note, which the guardians will see": "メモ（保護者にも表示されます）",
   "site/src/child_sheet.Say.outcome: What was decided": "決定した内容",
+  "site/src/child_sheet.Say.phoned: By phone: {choice}": "電話：{choice}",
   "site/src/child_sheet.Say.record: Record decision": "決定を記録",
   "site/src/child_sheet.Say.recorded: Recorded for {name}.": "{name}さんの決定を記録しました。",
   "site/src/child_sheet.Say.someone_else: Someone else": "その他の方",

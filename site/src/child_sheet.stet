@@ -17,6 +17,7 @@ table Say              | text: Literal? {
   guardians            | `Guardians`
   no_guardian          | `This child has no guardian here.`
   no_answer            | `Hasn't answered`
+  phoned(choice: Text) | `By phone: {choice}`
   messages             | `Messages`
   write                | `Message to the guardians`
   mark_read            | `Mark as read`
@@ -121,7 +122,12 @@ view Guardians(heading: Heading, row: Row) {
         <li>
           <div>
             "{guardian.name} · {words.relation(guardian.relation)}"
-            <small>{answer.map(it => label_of(heading, it.choice)) else say(:no_answer)}</small>
+            if answer is some(given) { <small>{label_of(heading, given.choice)}</small> }
+            if guardian.by_phone is some(choice) {
+              <small>{say(:phoned(label_of(heading, choice)))}</small>
+            } else if answer is none {
+              <small>{say(:no_answer)}</small>
+            }
           </div>
           <PhoneLink number={guardian.phone}/>
         </li>
