@@ -20,12 +20,13 @@ pub data NewNotice {
   day: Date,
   deadline: Deadline,
   child_ids: List<Text>,
+  has_door: Bool = false,
 }
 
 export mutation send(staff: Staff, edit db: State, edit tx: Tx, notice: NewNotice) -> Text {
-  NewNotice { title, body, choices, day, deadline, child_ids } = notice
+  NewNotice { title, body, choices, day, deadline, child_ids, has_door } = notice
   check_day(day, school_time.date(tx.now))
-  wording = Wording { title, body, choices: checked_choices(choices), day }
+  wording = Wording { title, body, choices: checked_choices(choices), day, has_door }
   due = checked_deadline(deadline, day, tx.now)
 
   id = tx.new_id()

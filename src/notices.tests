@@ -86,6 +86,38 @@ test "a template fills in only the fields that haven't been typed in" with scena
   })
 }
 
+const door_box = "Check children out at the door"
+
+test "only Going home ticks the door's box, until it's set by hand" with scenarios, test_tabs {
+  play(() => {
+    tab = signed_in("admin").open_tab("/desk/new")
+    expect tab.is_checked(door_box)
+    for template in ["Attendance", "Going home", "Blank"] {
+      tab.click(template)
+      expect tab.is_checked(door_box) == (template == "Going home")
+    }
+
+    tab.click(door_box)
+    for template in ["Going home", "Attendance"] { tab.click(template) }
+    expect tab.is_checked(door_box)
+  })
+}
+
+test "a notice has a door just if its box was ticked" with scenarios, test_tabs {
+  play(() => {
+    office = signed_in("admin")
+    _ = enroll(office, "Hana", "Grade 5")
+    tab = office.open_tab("/desk/new")
+    (template, is_toggled) = (each("Going home", "Attendance"), each(false, true))
+    tab.click(template)
+    if is_toggled { tab.click(door_box) }
+    tab.click("Grade 5")
+    tab.click("Send notice")
+    expect office.send(Server.desk.current()).map(it => it.heading.has_door)
+      == [(template == "Going home") != is_toggled]
+  })
+}
+
 test "Enter in a search that finds nobody doesn't send the notice" with scenarios, test_tabs {
   play(() => {
     school = open_school()
@@ -105,7 +137,15 @@ test "only its button sends a notice, or adds children to one" with scenarios, t
     tab = if is_new { school.office.open_tab("/desk/new") } else { open_board(school) }
     var fields: List<Text> = ["Find a child by name"]
     if is_new {
-      fields += ["Title", "Choice 1", "Choice 2", "Day that it's about", "Reply by", "Time"]
+      fields += [
+        "Title",
+        "Choice 1",
+        "Choice 2",
+        "Day that it's about",
+        "Reply by",
+        "Time",
+        door_box,
+      ]
     } else {
       tab.click("Change")
       tab.click("Add children")

@@ -24,8 +24,15 @@ pub type Title = Text
 pub type Body = Text where it.char_count() <= 4_000, "Keep the notice to 4,000 characters."
 pub type ChoiceLabel = Text where it.char_count() <= 60, "Keep each choice to 60 characters."
 
-// What a notice says, which is fixed once it's sent. `day` is the day that it's about.
-pub data Wording { title: Title, body: Body, choices: List<ChoiceLabel>, day: time.Date }
+// What a notice says, which is fixed once it's sent. `day` is the day that it's about, and
+// `has_door` is whether its children are checked out on that day.
+pub data Wording {
+  title: Title,
+  body: Body,
+  choices: List<ChoiceLabel>,
+  day: time.Date,
+  has_door: Bool = false,
+}
 
 pub data Notice {
   wording: Wording,

@@ -19,6 +19,7 @@ pub data Heading {
   is_today: Bool,
   deadline: Moment,
   phase: Phase,
+  has_door: Bool,
 }
 
 pub fn heading(db: State, user: User, id: Str, now: Moment) -> Heading {
@@ -30,7 +31,7 @@ pub fn heading(db: State, user: User, id: Str, now: Moment) -> Heading {
   }
 
   notice = access.notice(db, user, id)
-  rows.Wording { title, body, choices, day } = notice.wording
+  rows.Wording { title, body, choices, day, has_door } = notice.wording
   Heading {
     id,
     title,
@@ -40,6 +41,7 @@ pub fn heading(db: State, user: User, id: Str, now: Moment) -> Heading {
     is_today: day == school_time.date(now),
     deadline: notice.deadline,
     phase: notice.phase(now),
+    has_door,
   }
 }
 

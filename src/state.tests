@@ -100,7 +100,11 @@ test "a new notice's day is at most 366 days away, and an earlier one can still 
 }
 
 test "a notice's words and choices never change, and no child is taken off it" {
-  swapped = rows.Wording { ..wording, choices: ["Collected", "Walks home"] }
+  swapped = each(
+    rows.Wording { ..wording, choices: ["Collected", "Walks home"] },
+    rows.Wording { ..wording, has_door: not wording.has_door },
+  )
+
   expect not is_allowed("desk", db => db.notices.put("tonight", Notice {
     ..notice,
     wording: swapped,

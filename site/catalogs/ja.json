@@ -103,6 +103,8 @@
   "site/src/compose_screen.Say.day: Day that it's about": "対象の日",
   "site/src/compose_screen.Say.deadline_day: Reply by": "回答期限",
   "site/src/compose_screen.Say.deadline_time: Time": "時刻",
+  "site/src/compose_screen.Say.door: Check children out at the door": "出口で生徒の退出を記録する",
+  "site/src/compose_screen.Say.door_is_final: This can't be changed once it's sent.": "送信後は変更できません。",
   "site/src/compose_screen.Say.going_home: Going home": "帰宅方法",
   "site/src/compose_screen.Say.going_home_title: How will your child get home?": "お子さまの帰宅方法をお知らせください",
   "site/src/compose_screen.Say.heading: New notice": "お知らせを作成",

@@ -18,6 +18,8 @@ table Say             | text: Literal? {
   choices             | `Choices`
   choice(number: Int) | `Choice {number}`
   add_choice          | `Add a choice`
+  door                | `Check children out at the door`
+  door_is_final       | `This can't be changed once it's sent.`
   day                 | `Day that it's about`
   deadline_day        | `Reply by`
   deadline_time       | `Time`
@@ -39,7 +41,7 @@ Say is translated
 
 type Template = going_home | attendance | blank
 
-data Start { label: Text, title: Text, choices: List<Text> }
+data Start { label: Text, title: Text, choices: List<Text>, has_door: Bool = false }
 
 fn start_of(template: Template) -> Start {
   match template {
@@ -47,6 +49,7 @@ fn start_of(template: Template) -> Start {
       label: say(:going_home),
       title: say(:going_home_title),
       choices: [say(:walks), say(:collected)],
+      has_door: true,
     }
     :attendance => Start {
       label: say(:attendance),
@@ -123,6 +126,10 @@ view WordingFields(start: Start) {
       </div>
     }
   </fieldset>
+  <div>
+    <label><input type="checkbox" name="has_door" checked={start.has_door}/>{say(:door)}</label>
+    <small class="under">{say(:door_is_final)}</small>
+  </div>
 }
 
 // The deadline's date follows the notice's until it's given one of its own.
