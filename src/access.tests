@@ -6,6 +6,7 @@ import ../share/school_time
 import ./account { signed_in }
 import ./children { enroll }
 import ./desk { deciding }
+import ./door { marking }
 import ./guardians { Newcomer, new_guardian }
 import ./main { play }
 import ./notices { NewNotice, going_home, march }
@@ -28,12 +29,13 @@ test "each route keeps users apart" with scenarios {
 test "nobody learns what's said about a child who isn't theirs, even a sibling" with scenarios {
   set_time_limit(5m)
   two_worlds.run(play, worlds => {
-    school = open_school()
+    school = open_school(has_door: true)
     outsiders = [school.ken, school.emi, anonymous()]
     for_ren = answering(school.yuko, school.ren, walks)
     _ = worlds.secretly(owner: school.yuko, outsiders: outsiders, () => {
       school.yuko.send(for_ren)
       school.office.send(deciding(school, school.ren, collected))
+      school.office.send(marking(school, school.ren, :checked_out(collected)))
       school.yuko.post_call(Server.inbox.write(school.notice, school.ren, "He has a cold."))
     })
 
@@ -88,6 +90,8 @@ fn try_desk_calls(outsider: TestClient, school: School) {
   expect outsider.send(Server.people.invite_again(school.yuko_id)) fails _
   basis = Basis { notice_id: school.notice, child_id: school.ren, revision: 0 }
   expect outsider.send(Server.desk.decide(Seen.of(basis), walks, none, "")) fails _
+  expect outsider.send(Server.door.mark(Seen.of(basis), :absent)) fails _
+  expect outsider.send(Server.door.undo(Seen.of(basis))) fails _
 }
 
 // List what a lower role may use after `except`, so that a route that's added later is refused too.
@@ -108,7 +112,7 @@ fn set_up_users(name: Str) -> Customer {
     staff: [copy admin, copy clerk],  // They may see every user's data.
     staff_only: [
       "/_calls/people/*", "/_calls/children/*", "/_calls/guardians/*", "/_calls/notices/*",
-      "/_calls/desk/*",
+      "/_calls/desk/*", "/_calls/door/*",
     ],
     refused: [(signed_out, "/_calls/account/me"), (clerk, only_for_admins)],
     leavers: [(leaver, admin.new_call(Server.people.set_disabled(leaver_id, true)))],

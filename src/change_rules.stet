@@ -176,7 +176,7 @@ pub fn entries_are_signed(before: State, after: State, tx: Tx) -> Bool {
 pub fn authors_are_entitled(before: State, after: State, tx: Tx) -> Bool {
   all_new_entries(before, after, (_, child_id, entry) => match entry.act {
     :answered(_) | :wrote(_) => before.is_guardian(tx.user_id, child_id)
-    :decided(_) | :replied(_) | :read | :withdrew(_) => is_reception(tx)
+    :decided(_) | :replied(_) | :read | :withdrew(_) | :marked(_) | :unmarked => is_reception(tx)
   })
 }
 
@@ -213,7 +213,7 @@ pub fn guardians_keep_to_their_allowance(before: State, after: State) -> Bool {
   all_new_entries(before, after, (notice_id, child_id, entry) => match entry.act {
     :answered(_) | :wrote(_) =>
       allowance_used(after, notice_id, child_id, entry) <= guardian_allowance
-    :decided(_) | :replied(_) | :read | :withdrew(_) => true
+    :decided(_) | :replied(_) | :read | :withdrew(_) | :marked(_) | :unmarked => true
   })
 }
 

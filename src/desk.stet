@@ -139,7 +139,7 @@ export mutation mark_read(staff: Staff, edit db: State, edit tx: Tx, seen: Seen<
 
 // Reception's revision is the size of the child's history, so anything that comes in during a call
 // stops them until they've been shown it.
-fn notice_to_act_on(db: State, staff: Staff, seen: Seen<Basis>, now: Moment) -> Notice {
+pub fn notice_to_act_on(db: State, staff: Staff, seen: Seen<Basis>, now: Moment) -> Notice {
   user = User.of_staff(staff)
   Basis { notice_id, child_id, .. } = seen.value
   notice = access.notice(db, user, notice_id)

@@ -18,7 +18,7 @@ fn due(day: Date, hour: Int) -> Deadline {
   Deadline { day, of_day: TimeOfDay.of(hour, 0, 0) else panic("no such hour") }
 }
 
-pub fn going_home(child_ids: List<Text>, day: Date = monday) -> NewNotice {
+pub fn going_home(child_ids: List<Text>, day: Date = monday, has_door: Bool = false) -> NewNotice {
   NewNotice {
     title: "Going home",
     body: "",
@@ -26,6 +26,7 @@ pub fn going_home(child_ids: List<Text>, day: Date = monday) -> NewNotice {
     day,
     deadline: due(day, 20),
     child_ids,
+    has_door,
   }
 }
 

@@ -6,6 +6,7 @@ import ./account_mail
 import ./alerts
 import ./children
 import ./desk
+import ./door
 import ./guardians
 import ./inbox
 import ./notices
@@ -25,6 +26,7 @@ pub fn add(edit router: backend.Router) {
   account.add_routes(edit router)
   children.add_routes(edit router)
   desk.add_routes(edit router)
+  door.add_routes(edit router)
   guardians.add_routes(edit router)
   inbox.add_routes(edit router)
   notices.add_routes(edit router)

@@ -98,6 +98,9 @@ pub type Note = Text where it.char_count() <= 500, "Keep the note to 500 charact
 // `spoke_with` is the guardian who was on the phone, or none if it was someone else.
 pub data Decision { choice: Int, spoke_with: Text?, note: Note }
 
+// What happened at the door.
+pub type Mark = checked_out(choice: Int) | absent
+
 // A choice is known by its position among the notice's.
 pub type Act =
   | answered(choice: Int)
@@ -106,6 +109,8 @@ pub type Act =
   | replied(Message)             // Reception's message.
   | read                         // Reception has read the messages so far.
   | withdrew(guardian_id: Text)  // They're no longer a guardian, so their answer stops counting.
+  | marked(Mark)
+  | unmarked                     // Reception has undone the mark.
 
 // One thing that someone did about a child on a notice.
 pub data Entry { author_id: Text, at: Moment, act: Act }

@@ -27,7 +27,7 @@ pub data School {
   notice: Text,
 }
 
-pub fn open_school() -> School {
+pub fn open_school(has_door: Bool = false) -> School {
   office = signed_in("admin")
   hana = enroll(office, "Hana", "Grade 5")
   ren = enroll(office, "Ren", "Grade 6")
@@ -36,13 +36,14 @@ pub fn open_school() -> School {
   (ken, ken_id) = new_guardian(office, hana, "Ken", :father, "090-2222-2222")
   (emi, emi_id) = new_guardian(office, sora, "Emi", :mother, "090-3333-3333")
   office.send(Server.guardians.add(ren, yuko_id, :mother))
-  notice = office.send(Server.notices.send(going_home([hana, ren, sora])))
+  notice = office.send(Server.notices.send(going_home([hana, ren, sora], has_door: has_door)))
   School { office, yuko, ken, emi, yuko_id, ken_id, emi_id, hana, ren, sora, notice }
 }
 
 // Sends another notice, and returns the school with that as its notice.
-pub fn with_notice(school: School, child_ids: List<Text>, day: Date) -> School {
-  School { ..school, notice: school.office.send(Server.notices.send(going_home(child_ids, day))) }
+pub fn with_notice(school: School, child_ids: List<Text>, day: Date, has_door: Bool = false) -> School {
+  notice = going_home(child_ids, day, has_door: has_door)
+  School { ..school, notice: school.office.send(Server.notices.send(notice)) }
 }
 
 // A child's row on a guardian's first notice.

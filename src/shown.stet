@@ -5,7 +5,8 @@ import server/backend { User }
 import ../share/school_time
 import ./access
 import ./account
-import ./rows { Entry, Phase, Relation }
+import ./marks
+import ./rows { Entry, Mark, Phase, Relation }
 import ./spelling
 import ./standing { Standing }
 import ./state { State }
@@ -57,11 +58,15 @@ pub type Happening =
   | replied(text: Text)
   | read
   | withdrew(name: Text)
+  | marked(Mark)
+  | unmarked
 
 pub data Event { key position: Int, author: Text, at: Moment, what: Happening }
 
-// One child on one notice. `answers`, `calls` and `decision` are the current ones, and `history`
-// has everything.
+pub data Marked { mark: Mark, at: Moment }
+
+// One child on one notice. `answers`, `calls`, `decision` and `marked` are the current ones, and
+// `history` has everything.
 pub data Row {
   key child_id: Text,
   name: Text,
@@ -73,6 +78,7 @@ pub data Row {
   answers: List<Answer>,
   calls: List<Event>,
   decision: Event?,
+  marked: Marked?,
   history: List<Event>,
   has_unread: Bool,
 }
@@ -104,6 +110,7 @@ pub fn row(db: State, user: User, child_id: Str, thread: [Entry]) -> Row {
     calls: current_calls.map(call => event(db, call.position, thread[call.position])),
     decision: standing.latest_decision(thread)
       .map(call => event(db, call.position, thread[call.position])),
+    marked: marks.current(thread).map(it => Marked { mark: it.mark, at: thread[it.position].at }),
     history: List.filled_by(thread.size, position => event(db, position, thread[position])),
     has_unread: has_unread(thread),
   }
@@ -132,6 +139,8 @@ fn event(db: State, position: Int, entry: Entry) -> Event {
     :replied(text) => :replied(text)
     :read => :read
     :withdrew(guardian_id) => :withdrew(account.name_of(db, guardian_id))
+    :marked(mark) => :marked(mark)
+    :unmarked => :unmarked
   }
 
   Event { position, author: account.name_of(db, entry.author_id), at: entry.at, what }

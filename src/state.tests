@@ -169,6 +169,11 @@ test "only a child's guardian answers or writes, and only reception does the res
   expect not may_record("dad", decision(1)) and not may_record("dad", :withdrew("mom"))
 }
 
+test "only reception makes or undoes a mark" {
+  expect may_record("desk", :marked(:absent))
+  expect not may_record(each("", "mom", "mal"), each(Act.marked(:absent), Act.unmarked))
+}
+
 test "only reception records a withdrawal, even for someone who isn't a guardian" {
   expect may_record("desk", :withdrew("mal"))
   person_id = each("mom", "mal")

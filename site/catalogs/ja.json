@@ -138,11 +138,14 @@
   "site/src/guardian_list.Say.remove_detail: They'll no longer see this child's notices or messages, and their answers to open notices will be withdrawn.": "この生徒のお知らせやメッセージは見られなくなり、終了していないお知らせへの回答は取り下げられます。",
   "site/src/guardian_list.Say.remove_named: Remove {name}": "{name}さんを外す",
   "site/src/guardian_list.Say.someone_new: Someone new": "新しく招待する",
+  "site/src/history.Say.absent: {name} at reception marked this child absent": "受付の{name}が欠席と記録",
   "site/src/history.Say.answered: {name} answered “{choice}”": "{name}さんが「{choice}」と回答",
+  "site/src/history.Say.checked_out: {name} at reception checked this child out as “{choice}”": "受付の{name}が「{choice}」で退出を記録",
   "site/src/history.Say.decided: {name} at reception recorded “{choice}”": "受付の{name}が「{choice}」と記録",
   "site/src/history.Say.decided_with: {name} at reception recorded “{choice}” after speaking with {guardian}": "受付の{name}が{guardian}さんとお話しし、「{choice}」と記録",
   "site/src/history.Say.read: {name} at reception read the messages": "受付の{name}がメッセージを確認",
   "site/src/history.Say.replied: {name} at reception sent a message": "受付の{name}がメッセージを送信",
+  "site/src/history.Say.unmarked: {name} at reception undid the mark": "受付の{name}が退出・欠席の記録を取り消し",
   "site/src/history.Say.withdrew: {name} is no longer a guardian, so their answer was withdrawn": "{name}さんが保護者から外れたため、回答を取り下げ",
   "site/src/history.Say.wrote: {name} sent a message": "{name}さんがメッセージを送信",
   "site/src/inbox_screen.Say.no_children: You aren't listed as anyone's guardian. Please ask reception.": "保護者として登録されていません。受付にお問い合わせください。",
@@ -241,6 +244,8 @@
   "text: A service that this site needs isn't available. Please try again.": "必要なサービスを利用できません。もう一度お試しください。",
   "text: Added": "追加しました",
   "text: Cancel": "キャンセル",
+  "text: Children aren't checked out on this notice.": "このお知らせでは退出を記録しません。",
+  "text: Children can only be marked on the notice's day.": "退出・欠席は、対象の日にだけ記録できます。",
   "text: Choose a day within 366 days of today.": "今日から366日以内の日付を選んでください。",
   "text: Choose at least one child.": "生徒を1名以上選んでください。",
   "text: Choose one of the options.": "候補から選んでください。",
@@ -324,11 +329,15 @@
   "text: The server refused to sign you out, so you may still be signed in.": "サーバーがログアウトを受け付けなかったため、ログインしたままの可能性があります。",
   "text: There have been too many attempts. Try again later.": "試行回数が多すぎます。しばらくしてからお試しください。",
   "text: There have been too many tries. Please wait a while, and try again.": "試行回数が多すぎます。しばらくしてから、もう一度お試しください。",
+  "text: There's an unread message about this child. Please read it first.": "この生徒について未読のメッセージがあります。先にご確認ください。",
   "text: There's nothing at this address.": "ページが見つかりません。",
   "text: They're no longer this child's guardian.": "その方は、この生徒の保護者ではなくなりました。",
   "text: This browser is too old for this page, so parts of it may not work.": "お使いのブラウザーが古いため、一部の機能が動かないことがあります。",
   "text: This changed to “{text}” while you were editing.": "編集中に「{text}」へ変更されました。",
   "text: This changed while you were editing.": "編集中に内容が変更されました。",
+  "text: This child already has a mark.": "この生徒は、すでに退出または欠席と記録されています。",
+  "text: This child has no mark to undo.": "この生徒には、取り消せる記録がありません。",
+  "text: This child isn't settled on that choice. Record a decision first.": "この生徒は、その選択肢で確定していません。先に決定を記録してください。",
   "text: This form hasn't finished loading. Please try again.": "フォームの読み込みが終わっていません。もう一度お試しください。",
   "text: This is required.": "この項目は必須です。",
   "text: This isn't valid.": "入力が正しくありません。",

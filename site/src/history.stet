@@ -12,6 +12,9 @@ table Say                            | text: Literal? {
   wrote(name: Text)                  | `{name} sent a message`
   replied(name: Text)                | `{name} at reception sent a message`
   read(name: Text)                   | `{name} at reception read the messages`
+  checked_out(name: Text, choice: Text) | `{name} at reception checked this child out as “{choice}”`
+  absent(name: Text) | `{name} at reception marked this child absent`
+  unmarked(name: Text) | `{name} at reception undid the mark`
 }
 
 Say is translated
@@ -57,5 +60,8 @@ fn sentence(heading: Heading, event: Event) -> Text {
     :replied(_) => :replied(event.author)
     :read => :read(event.author)
     :withdrew(name) => :withdrew(name)
+    :marked(:checked_out(choice)) => :checked_out(event.author, label_of(heading, choice))
+    :marked(:absent) => :absent(event.author)
+    :unmarked => :unmarked(event.author)
   })
 }

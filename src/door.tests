@@ -1,0 +1,183 @@
+import calls { ExportCall }
+import time { TimeOfDay }
+import server/scenarios { wait }
+import ./desk { deciding, desk_row, seen_now }
+import ./main { play }
+import ./notices { march, monday }
+import ./school { School, collected, open_school, own_row, says, says_on, walks, with_notice }
+import ./inbox
+
+with scenarios
+
+pub fn wait_until(hour: Int, minute: Int) {
+  of_day = TimeOfDay.of(hour, minute, 0) else panic("no such time")
+  wait(school_time.moment(monday, of_day) - Clock.now())
+}
+
+// Tonight's notice has a door, and it's 19:00.
+pub fn school_with_door() -> School {
+  school = open_school(has_door: true)
+  wait_until(19, 0)
+  school
+}
+
+// These are the calls that reception's page would make now.
+
+pub fn marking(school: School, child_id: Str, given: Mark) -> ExportCall<()> {
+  Server.door.mark(seen_now(school, child_id), given)
+}
+
+pub fn undoing(school: School, child_id: Str) -> ExportCall<()> {
+  Server.door.undo(seen_now(school, child_id))
+}
+
+pub fn mark_of(school: School, child_id: Str) -> Mark? { desk_row(school, child_id).marked?.mark }
+
+// Yuko has answered that Hana walks home, and Hana was checked out at 19:30.
+pub fn school_without_hana() -> School {
+  school = school_with_door()
+  says(school.yuko, school.hana, walks)
+  wait_until(19, 30)
+  school.office.send(marking(school, school.hana, :checked_out(walks)))
+  school
+}
+
+test "a check-out is recorded with who and when, and changes no standing or count" {
+  play(() => {
+    school = school_without_hana()
+    for guardian in [school.yuko, school.ken] {
+      row = own_row(guardian, school.hana).row
+      marked = row.marked else panic("she has no mark")
+      expect marked.mark == :checked_out(walks) and row.standing == :agreed(walks)
+      expect "{school_time.time_of_day(marked.at)}".starts_with("19:30")
+      expect (row.history[1].author, row.history[1].at) == ("Admin", marked.at)
+    }
+
+    tally = school.office.send(Server.desk.board(school.notice)).tally
+    expect (tally.agreed, tally.unsettled, tally.silent) == (1, 0, 2)
+    expect school.office.send(
+      marking(school, school.hana, each(Mark.absent, :checked_out(walks)))
+    ) fails e and e.message == "This child already has a mark."
+  })
+}
+
+test "only a settled child is checked out, and only on their choice, even after the deadline" {
+  play(() => {
+    school = school_with_door()
+    says(school.yuko, school.hana, walks)
+    says(school.ken, school.hana, collected)
+    for child_id in [school.hana, school.ren] {
+      for choice in [walks, collected] {
+        expect school.office.send(marking(school, child_id, :checked_out(choice))) fails e
+          and e.message.contains("Record a decision first")
+      }
+    }
+
+    wait_until(20, 30)
+    school.office.send(deciding(school, school.hana, collected, school.ken_id))
+    for choice in [walks, -1, 2] {
+      expect school.office.send(marking(school, school.hana, :checked_out(choice))) fails e
+        and e.kind is :invalid
+    }
+
+    school.office.send(marking(school, school.hana, :checked_out(collected)))
+    expect mark_of(school, school.hana) == some(:checked_out(collected))
+  })
+}
+
+test "a child is marked absent however they stand" {
+  play(() => {
+    school = school_with_door()
+    says(school.yuko, school.hana, walks)
+    says(school.ken, school.hana, collected)
+    says(school.emi, school.sora, walks)
+    for child_id in [school.hana, school.ren, school.sora] {
+      was = desk_row(school, child_id).standing
+      school.office.send(marking(school, child_id, :absent))
+      expect mark_of(school, child_id) == some(:absent)
+      expect desk_row(school, child_id).standing == was
+    }
+  })
+}
+
+test "no child is marked over an answer that wasn't shown, or a message that's unread" {
+  play(() => {
+    school = school_with_door()
+    says(school.emi, school.sora, walks)
+    earlier = seen_now(school, school.sora)
+    says(school.emi, school.sora, collected)
+    for given in [Mark.checked_out(walks), :checked_out(collected), :absent] {
+      expect school.office.send(Server.door.mark(earlier, given)) fails e
+        and e.code == "changed_elsewhere"
+    }
+
+    school.emi.send(Server.inbox.write(school.notice, school.sora, "Keep him inside until I come"))
+    for given in [Mark.checked_out(collected), :absent] {
+      expect school.office.send(marking(school, school.sora, given)) fails e
+        and e.message.contains("unread message")
+    }
+
+    expect desk_row(school, school.sora).history.size == 3
+    school.office.send(Server.desk.mark_read(seen_now(school, school.sora)))
+    school.office.send(marking(school, school.sora, :checked_out(collected)))
+    expect mark_of(school, school.sora) == some(:checked_out(collected))
+  })
+}
+
+test "an undo needs a mark and a screen that's up to date, and reads no message" {
+  play(() => {
+    school = school_without_hana()
+    stale = undoing(school, school.hana)
+    school.ken.send(Server.inbox.write(school.notice, school.hana, "I'm on my way"))
+    expect school.office.send(stale) fails e and e.code == "changed_elsewhere"
+
+    school.office.send(undoing(school, school.hana))
+    row = desk_row(school, school.hana)
+    expect row.marked is none and row.has_unread
+    expect school.office.send(undoing(school, school.hana)) fails e
+      and e.message == "This child has no mark to undo."
+
+    school.office.send(Server.desk.mark_read(seen_now(school, school.hana)))
+    school.office.send(marking(school, school.hana, :absent))
+    expect mark_of(school, school.hana) == some(:absent)
+  })
+}
+
+test "a mark is refused with no door, before the day, once cancelled, or from a guardian" {
+  play(() => {
+    (school, given) = (school_with_door(), each(Mark.absent, :checked_out(walks)))
+    doorless = with_notice(school, [school.hana], monday)
+    tomorrows = with_notice(school, [school.hana], march(2), has_door: true)
+    cancelled = with_notice(school, [school.hana], monday, has_door: true)
+    for it in [school, doorless, tomorrows, cancelled] { says_on(it, school.yuko, it.hana, walks) }
+    school.office.send(Server.notices.cancel(cancelled.notice))
+    for (it, reason) in [
+      (doorless, "Children aren't checked out on this notice."),
+      (tomorrows, "Children can only be marked on the notice's day."),
+      (cancelled, "Reception has cancelled this notice."),
+    ] {
+      expect school.office.send(marking(it, it.hana, given)) fails e and e.message == reason
+    }
+
+    expect school.yuko.send(marking(school, school.hana, given)) fails e and e.kind is :forbidden
+    school.office.send(marking(school, school.hana, given))
+    expect school.yuko.send(undoing(school, school.hana)) fails e and e.kind is :forbidden
+  })
+}
+
+test "the door goes by Japan's day, and each notice's marks are its own" {
+  play(() => {
+    school = school_with_door()
+    tomorrows = with_notice(school, [school.hana], march(2), has_door: true)
+    says(school.yuko, school.hana, walks)
+    wait_until(23, 50)
+    school.office.send(marking(school, school.hana, :checked_out(walks)))
+    expect mark_of(tomorrows, school.hana) is none
+    expect school.office.send(marking(tomorrows, school.hana, :absent)) fails _
+
+    wait(10m)
+    expect school.office.send(undoing(school, school.hana)) fails e and e.message.contains("closed")
+    school.office.send(marking(tomorrows, school.hana, :absent))
+    expect mark_of(school, school.hana) == some(:checked_out(walks))
+  })
+}
