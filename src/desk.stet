@@ -4,6 +4,7 @@ import server/backend { Now, Staff, Tx, User }
 import ../share/school_time
 import ./access
 import ./alerts
+import ./marks
 import ./paging { Page }
 import ./rows { Act, Decision, Entry, Message, Note, Notice }
 import ./shown { Basis, Heading, Row }
@@ -108,11 +109,16 @@ export mutation decide(
         and notice.phase(old tx.now) is :open | :past_deadline
         and 0 <= choice < notice.wording.choices.size
         and (if spoke_with is some(id) { (old db).guardians.row((ids.1, id)) is not none })
+        and not marks.is_marked(threads.of(old db.entries, ids.0, ids.1))
         and seen.value.revision == threads.size(old db.entries, ids.0, ids.1))
   }
 
   Basis { notice_id, child_id, .. } = seen.value
   notice_to_act_on(db, staff, seen, tx.now).check_offers(choice)
+  if marks.current(access.thread(db, User.of_staff(staff), notice_id, child_id)) is not none {
+    fail calls.invalid("This child has a mark. Undo it on the door list first.")
+  }
+
   if spoke_with is some(guardian_id) and not db.is_guardian(guardian_id, child_id) {
     fail calls.invalid("They're no longer this child's guardian.", field: "spoke_with")
   }

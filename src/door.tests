@@ -1,11 +1,17 @@
 import calls { ExportCall }
+import tasks
 import time { TimeOfDay }
-import server/scenarios { wait }
+import server/scenarios { checkpoint, kill, start, wait }
+import ./alerts { counts }
 import ./desk { deciding, desk_row, seen_now }
 import ./main { play }
 import ./notices { march, monday }
-import ./school { School, collected, open_school, own_row, says, says_on, walks, with_notice }
+import ./people { invited }
+import ./school {
+  School, answering, collected, open_school, own_row, says, says_on, walks, with_notice,
+}
 import ./inbox
+import ./guardians
 
 with scenarios
 
@@ -179,5 +185,100 @@ test "the door goes by Japan's day, and each notice's marks are its own" {
     expect school.office.send(undoing(school, school.hana)) fails e and e.message.contains("closed")
     school.office.send(marking(tomorrows, school.hana, :absent))
     expect mark_of(school, school.hana) == some(:checked_out(walks))
+  })
+}
+
+// ## While a mark stands
+
+test "every answer and decision is refused, even from an earlier page, and a message isn't" {
+  play(() => {
+    (school, given) = (school_with_door(), each(Mark.checked_out(walks), :absent))
+    says(school.yuko, school.hana, walks)
+    earlier_press = answering(school.ken, school.hana, collected)
+    earlier_decision = deciding(school, school.hana, collected)
+    school.office.send(marking(school, school.hana, given))
+
+    told = if given is :absent { "marked absent" } else { "checked out" }
+    for (guardian, press) in [
+      (school.ken, earlier_press),
+      (school.ken, answering(school.ken, school.hana, walks)),
+      (school.yuko, answering(school.yuko, school.hana, walks)),
+    ] {
+      expect guardian.send(press) fails e
+        and e.message == "Your child has been {told}. Please phone reception."
+    }
+
+    expect school.office.send(earlier_decision) fails e and e.code == "changed_elsewhere"
+    expect school.office.send(deciding(school, school.hana, collected)) fails e
+      and e.message == "This child has a mark. Undo it on the door list first."
+    expect desk_row(school, school.hana).history.size == 2
+
+    says(school.yuko, school.ren, walks)
+    school.ken.send(Server.inbox.write(school.notice, school.hana, "I'm on my way"))
+    expect desk_row(school, school.hana).has_unread
+    school.office.send(Server.desk.reply(seen_now(school, school.hana), "She has left."))
+    expect mark_of(school, school.hana) == some(given)
+  })
+}
+
+test "after an undo a decision is accepted, and so is an answer until the deadline" {
+  play(() => {
+    (school, is_late) = (school_without_hana(), each(false, true))
+    if is_late { wait_until(20, 10) } else { wait_until(19, 40) }
+    school.office.send(undoing(school, school.hana))
+    press = answering(school.ken, school.hana, collected)
+    if is_late {
+      expect school.ken.send(press) fails e and e.message.contains("deadline")
+    } else {
+      school.ken.send(press)
+      row = desk_row(school, school.hana)
+      expect row.standing is :unsettled
+      expect row.history.map(it => it.author) == ["Yuko", "Admin", "Admin", "Ken"]
+      expect row.history.map(it => it.what)
+        == [:answered(walks), :marked(:checked_out(walks)), :unmarked, :answered(collected)]
+    }
+
+    school.office.send(deciding(school, school.hana, collected))
+    expect desk_row(school, school.hana).standing == :decided(collected)
+  })
+}
+
+test "of a check-out and an answer or a colleague's mark that cross, only the first is saved" {
+  play(() => {
+    (school, (clerk, _)) = (school_with_door(), invited("clerk", :reception))
+    says(school.yuko, school.hana, walks)
+    callers = [school.office, clerk, school.yuko]
+    crossing = [
+      marking(school, school.hana, :checked_out(walks)),
+      marking(school, school.hana, :checked_out(walks)),
+      answering(school.yuko, school.hana, collected),
+    ]
+
+    simulate(only: [], () => {
+      is_saved = tasks.map_index(3, i => callers[i].post_call(crossing[i]).status() == 200)
+      row = desk_row(school, school.hana)
+      expect is_saved.count(it => it) == 1 and row.history.size == 2
+      expect row.standing == :agreed(if is_saved[2] { collected } else { walks })
+      expect (row.marked is none) == is_saved[2]
+    })
+  })
+}
+
+test "a mark stays as it was recorded when its guardian is removed, and after a restart" {
+  play(() => {
+    school = school_with_door()
+    says(school.ken, school.hana, collected)
+    school.office.send(marking(school, school.hana, :checked_out(collected)))
+    since = checkpoint()
+    school.office.send(Server.guardians.remove(school.hana, school.ken_id))
+    for _ in 0..2 {
+      expect counts(since, :changed) == [1, 0, 0]
+      row = own_row(school.yuko, school.hana).row
+      expect row.standing is :silent and row.marked?.mark == some(:checked_out(collected))
+      expect school.yuko.send(answering(school.yuko, school.hana, walks)) fails e
+        and e.message.contains("checked out")
+      kill()
+      start([])
+    }
   })
 }

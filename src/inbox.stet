@@ -5,6 +5,7 @@ import server/backend { Now, Tx, User }
 import ../share/school_time
 import ./access
 import ./alerts
+import ./marks
 import ./paging { Page }
 import ./presses
 import ./rows { Act, Entry, Message, Notice, guardian_allowance }
@@ -125,7 +126,7 @@ export mutation answer(user: User, edit db: State, edit tx: Tx, seen: Seen<Basis
   }
 
   // Just a guardian's press is accepted, if it's in time, is one of the choices, isn't stale,
-  // and is a repeat or within their allowance.
+  // is for a child with no mark, and is a repeat or within their allowance.
   claim if threads.are_numbered(old db.entries)
       and (old db).children.row(ids.1)?.owner == ids.1
       and access.thread(old db, user, ids.0, ids.1) returns was {
@@ -134,6 +135,7 @@ export mutation answer(user: User, edit db: State, edit tx: Tx, seen: Seen<Basis
         and (old db).notices.row(ids.0) is some(notice)
         and notice.phase(old tx.now) is :open
         and 0 <= choice < notice.wording.choices.size
+        and not marks.is_marked(was)
         and seen.value.revision == presses.revision_for(user.id, was)
         and (presses.says_nothing_new(user.id, was, choice)
           or was.count(entry => entry.shares_allowance(press)) < guardian_allowance))
@@ -143,6 +145,13 @@ export mutation answer(user: User, edit db: State, edit tx: Tx, seen: Seen<Basis
   access.check_guardian(db, user, child_id)
   thread = access.thread(db, user, notice_id, child_id)
   check_answerable(access.notice(db, user, notice_id), choice, tx.now)
+  if marks.current(thread) is some(marking) {
+    fail match marking.mark {
+      :checked_out(_) => calls.invalid("Your child has been checked out. Please phone reception.")
+      :absent => calls.invalid("Your child has been marked absent. Please phone reception.")
+    }
+  }
+
   seen.check_unchanged(
     Basis { notice_id, child_id, revision: presses.revision_for(user.id, thread) },
     "Something has been recorded for this child since you looked. Please check it, and answer again.",

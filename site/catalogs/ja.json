@@ -336,6 +336,7 @@
   "text: This changed to “{text}” while you were editing.": "編集中に「{text}」へ変更されました。",
   "text: This changed while you were editing.": "編集中に内容が変更されました。",
   "text: This child already has a mark.": "この生徒は、すでに退出または欠席と記録されています。",
+  "text: This child has a mark. Undo it on the door list first.": "この生徒は退出または欠席と記録されています。先に退出リストで取り消してください。",
   "text: This child has no mark to undo.": "この生徒には、取り消せる記録がありません。",
   "text: This child isn't settled on that choice. Record a decision first.": "この生徒は、その選択肢で確定していません。先に決定を記録してください。",
   "text: This form hasn't finished loading. Please try again.": "フォームの読み込みが終わっていません。もう一度お試しください。",
@@ -364,6 +365,8 @@
   "text: You're signed in now. Please try again.": "ログインしました。もう一度お試しください。",
   "text: You're signed out on this device. Waiting for the server.": "この端末ではログアウトしました。サーバーの応答を待っています。",
   "text: You've sent too many of these for this notice. Please phone reception.": "このお知らせで送信できる回数を超えました。受付へお電話ください。",
+  "text: Your child has been checked out. Please phone reception.": "お子さまはすでに退出しました。受付へお電話ください。",
+  "text: Your child has been marked absent. Please phone reception.": "お子さまは欠席と記録されています。受付へお電話ください。",
   "text: Your earlier try may have been saved, so this one wasn't sent. Please check, and try again if you still need to.": "先ほどの操作が保存されている可能性があるため、今回は送信しませんでした。ご確認のうえ、必要であればもう一度お試しください。",
   "text: Your earlier try was saved, so this one wasn't sent. Please check.": "先ほどの操作が保存済みのため、今回は送信しませんでした。ご確認ください。",
   "text: Your last change may not have been saved before you left. Please check.": "ページを離れる前の変更が保存されていない可能性があります。ご確認ください。",
