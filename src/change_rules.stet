@@ -3,8 +3,10 @@
 import server/private_rows
 import server/saved_state { Tx }
 import ../share/school_time
+import ./marks
 import ./roles { Role }
-import ./rows { Decision, Entry, guardian_allowance }
+import ./rows { Decision, Entry, Mark, guardian_allowance }
+import ./shown
 import ./standing
 import ./state { State }
 import ./threads
@@ -235,6 +237,58 @@ fn allowance_used(db: State, notice_id: Str, child_id: Str, added: Entry) -> Int
   }
 
   used
+}
+
+// ## The door
+
+pub fn marks_are_made_at_a_door(before: State, after: State, tx: Tx) -> Bool {
+  all_new_entries(before, after, (notice_id, _, entry) => {
+    entry.act is not :marked(_)
+      or (before.notices.get(notice_id) is some(notice)
+        and notice.wording.has_door
+        and notice.wording.day == school_time.date(tx.now))
+  })
+}
+
+pub fn entries_respect_marks(before: State, after: State) -> Bool {
+  after.entries.all_changes(before.entries, (key, _, stored) => {
+    added = stored else return true
+    entry = added.read(private_rows.read_as(key.1)) else return false
+    match entry.act {
+      :answered(_) | :decided(_) => marks.current(entries_before(after, key)) is none
+      :marked(mark) => may_mark(entries_before(after, key), mark)
+      :unmarked => marks.current(entries_before(after, key)) is not none
+      :wrote(_) | :replied(_) | :read | :withdrew(_) => true
+    }
+  })
+}
+
+fn may_mark(thread: [Entry], mark: Mark) -> Bool {
+  marks.current(thread) is none and not shown.has_unread(thread) and match mark {
+    :checked_out(choice) => standing.of(thread).choice() == choice
+    :absent => true
+  }
+}
+
+// The part of a thread that comes before this key.
+fn entries_before(db: State, key: threads.Key) -> List<Entry> {
+  spec thread = threads.of(db.entries, key.0, key.1)
+  claim if threads.are_numbered(db.entries) and 0 <= key.2 <= thread.size {
+    identical(result, thread[..key.2])
+  }
+
+  (notice_id, child_id, end) = key
+  var earlier = List<Entry>()
+  for position in 0..end {
+    invariant if threads.are_numbered(db.entries) and end <= thread.size {
+      identical(earlier, thread[..position])
+    }
+
+    stored = db.entries.get((notice_id, child_id, position)) else continue
+    earlier.push(stored.read(private_rows.read_as(child_id)) else continue)
+  }
+
+  earlier
 }
 
 // Whether each entry that has been saved belongs to the child in its key, and passes `rule`. That's

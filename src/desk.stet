@@ -159,7 +159,7 @@ pub fn notice_to_act_on(db: State, staff: Staff, seen: Seen<Basis>, now: Moment)
 }
 
 // Whether reception had been shown the whole thread, and `act` has been added at its end.
-spec fn has_acted(before: State, after: State, tx: Tx, basis: Basis, act: Act) -> Bool {
+pub spec fn has_acted(before: State, after: State, tx: Tx, basis: Basis, act: Act) -> Bool {
   Basis { notice_id, child_id, revision } = basis
   entry = Entry { author_id: tx.user_id, at: tx.now, act }
   not threads.are_numbered(before.entries)

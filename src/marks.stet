@@ -1,5 +1,6 @@
 // What has happened to a child at the door. Like how they stand, it's worked out from their thread.
 import ./rows { Entry, Mark }
+import ./standing
 
 // A mark, and its place in its thread.
 pub data Marking { position: Int, mark: Mark }
@@ -32,4 +33,12 @@ pub spec fn is_marked(thread: [Entry]) -> Bool {
     thread[at].act is :marked(_)
       and every later in at + 1..thread.size { thread[later].act is not :unmarked }
   }
+}
+
+// Neither a mark nor an undo changes how a child stands.
+pub proof fn marks_change_no_standing(thread: [Entry], entry: Entry, with_entry: [Entry]) {
+  require entry.act is :marked(_) | :unmarked
+  require identical(with_entry, thread + [entry])
+
+  claim standing.of(with_entry) == standing.of(thread)
 }

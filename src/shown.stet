@@ -116,13 +116,21 @@ pub fn row(db: State, user: User, child_id: Str, thread: [Entry]) -> Row {
   }
 }
 
-// Whether the row has the standing that the brief gives, and a history as long as the thread.
+// Whether the row has the standing that the brief gives, the mark that stands, and a history as
+// long as the thread.
 pub spec fn Row.shows(self, thread: [Entry]) -> Bool {
-  @standing == standing.by_the_brief(thread) and @history.size == thread.size
+  @standing == standing.by_the_brief(thread) and @history.size == thread.size and @marked?.mark == marks.current(thread)?.mark
 }
 
 // Reception can't reply or decide without having been shown the thread, so those count as reading.
 pub fn has_unread(thread: [Entry]) -> Bool {
+  // A mark waits for this, and the rule about marks calls it too.
+  claim result == any at in 0..thread.size {
+    thread[at].act is :wrote(_) and every later in at + 1..thread.size {
+      thread[later].act is not :replied(_) | :read | :decided(_)
+    }
+  }
+
   latest = thread.last_where(entry => entry.act is :wrote(_) | :replied(_) | :read | :decided(_))
   latest is some(entry) and entry.act is :wrote(_)
 }

@@ -237,6 +237,18 @@ pub State is saved_state.Stored {
     )
     proved require kept_deadlines
 
+    kept_doors = tx.keeps_rule(
+      "a mark is only made on the day of a notice that has a door",
+      change_rules.marks_are_made_at_a_door(before, after, tx),
+    )
+    proved require kept_doors
+
+    are_marks_respected = change_rules.entries_respect_marks(before, after)
+    tx.guard_rule(
+      "a mark fits its child's history, and stops answers and decisions until it's undone",
+      are_marks_respected,
+    )
+
     are_withdrawn = change_rules.former_guardians_are_withdrawn(before, after, tx)
     tx.guard_rule("removing a guardian withdraws their answers and calls", are_withdrawn)
 
@@ -249,6 +261,7 @@ pub State is saved_state.Stored {
       proved require if threads.are_numbered(before.entries) { threads.are_numbered(after.entries) }
       proved require if threads.are_numbered(before.entries) { are_withdrawn }
       proved require if threads.are_numbered(before.entries) { are_within_allowance }
+      proved require if threads.are_numbered(before.entries) { are_marks_respected }
     }
   }
 

@@ -9,6 +9,7 @@ const wording = rows.Wording {
   body: "",
   choices: ["Walks home", "Collected"],
   day: time.date(Moment.epoch()),
+  has_door: true,
 }
 
 const notice = Notice { wording, deadline: Moment.epoch() + 1h }
@@ -171,7 +172,15 @@ test "only a child's guardian answers or writes, and only reception does the res
 
 test "only reception makes or undoes a mark" {
   expect may_record("desk", :marked(:absent))
-  expect not may_record(each("", "mom", "mal"), each(Act.marked(:absent), Act.unmarked))
+  user_id = each("", "mom", "mal")
+  expect not may_record(user_id, :marked(:absent))
+
+  var before = sample_state()
+  before.record(tx_for(:marked(:absent)), "tonight", "hana", :marked(:absent))
+  var after = copy before, tx = saved_state.fake_tx(user_id, Moment.epoch())
+  after.record(tx, "tonight", "hana", :unmarked)
+  saved_state.run_rules(before, after, edit tx)
+  expect tx.broken_rule is not none
 }
 
 test "only reception records a withdrawal, even for someone who isn't a guardian" {
@@ -244,6 +253,63 @@ test "answers stop at the deadline, and everything stops once it's closed" {
   // The epoch is 09:00 in Japan.
   expect may_record("desk", decision(1), after: 899m)
     and not may_record("desk", decision(1), after: 15h)
+}
+
+test "a mark is only made on the day of a notice that has a door" {
+  var before = sample_state()
+  (days_away, has_door) = (each(0, 1), each(true, false))
+  day = notice_in(days_away).wording.day
+  before.notices.put("tonight", Notice {
+    ..notice,
+    wording: rows.Wording { ..wording, day, has_door },
+  })
+
+  var after = copy before, tx = saved_state.fake_tx("desk", Moment.epoch(), Role.reception.rank())
+  after.record(tx, "tonight", "hana", :marked(:absent))
+  saved_state.run_rules(before, after, edit tx)
+  expect (tx.broken_rule is none) == (has_door and days_away == 0)
+}
+
+// Hana's father makes the answers and messages, and reception the rest.
+fn tx_for(act: Act) -> saved_state.Tx {
+  if act is :answered(_) | :wrote(_) { return saved_state.fake_tx("dad", Moment.epoch()) }
+  saved_state.fake_tx("desk", Moment.epoch(), Role.reception.rank())
+}
+
+// Whether `act` may be recorded, once these have followed the answer of Hana's mother.
+fn may_come_after(earlier: [Act], act: Act) -> Bool {
+  var before = sample_state()
+  for it in earlier { before.record(tx_for(it), "tonight", "hana", it) }
+  var after = copy before, tx = tx_for(act)
+  after.record(tx, "tonight", "hana", act)
+  saved_state.run_rules(before, after, edit tx)
+  tx.broken_rule is none
+}
+
+test "a child is checked out only on the choice that they're settled on" {
+  (first, second) = (Act.marked(:checked_out(0)), Act.marked(:checked_out(1)))
+  expect may_come_after([], first) and not may_come_after([], second)
+  expect may_come_after([decision(1)], second) and not may_come_after([decision(1)], first)
+  expect not may_come_after([:answered(1)], each(first, second))
+  expect may_come_after([:answered(1)], :marked(:absent))
+}
+
+test "no mark is made over an unread message or another mark, and only a mark is undone" {
+  mark = Act.marked(each(rows.Mark.absent, :checked_out(0)))
+  expect not may_come_after([:wrote("Wait")], mark)
+    and may_come_after([:wrote("Wait"), :read], mark)
+  expect not may_come_after([mark, :wrote("Wait"), :unmarked], mark)
+  expect not may_come_after([mark], mark) and may_come_after([mark, :unmarked], mark)
+  expect may_come_after([mark], :unmarked)
+  expect not may_come_after([], :unmarked) and not may_come_after([mark, :unmarked], :unmarked)
+}
+
+test "while a mark stands, nobody answers or decides" {
+  (mark, act) =
+    (Act.marked(each(rows.Mark.absent, :checked_out(0))), each(Act.answered(0), decision(0)))
+  expect not may_come_after([mark], act) and not may_come_after([mark, :unmarked, mark, :read], act)
+  expect may_come_after([mark, :unmarked], act)
+  expect may_come_after([mark], :wrote("Hello")) and may_come_after([mark], :withdrew("mal"))
 }
 
 // Whether `user_id` may record this, once Hana's father has recorded `earlier` so many times.
