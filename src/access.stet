@@ -4,6 +4,7 @@ import calls
 import server/backend { User }
 import server/members { Member }
 import server/private_rows { Private }
+import ./marks
 import ./roles { Role }
 import ./rows { Child, Entry, Notice, Phone, Relation }
 import ./standing
@@ -128,17 +129,32 @@ pub fn is_own_and_silent(db: State, person_id: Str, notice_id: Str, child_id: St
     result == (standing.by_the_brief(threads.of(db.entries, notice_id, child_id)) is :silent)
   }
 
-  if not db.is_guardian(person_id, child_id) { return false }
-  entries: List<Entry> = unopened_thread(db, notice_id, child_id).map(stored => {
+  db.is_guardian(person_id, child_id)
+    and standing.of(thread_for_mail(db, notice_id, child_id)) is :silent
+}
+
+// Also for the mail. It gives the place of the mark that stands, and not what that mark is.
+pub fn own_mark_position(db: State, person_id: Str, notice_id: Str, child_id: Str) -> Int? {
+  spec is_own = db.guardians.row((child_id, person_id)) is not none
+  claim if result is not none { is_own }
+  claim if is_own and threads.are_numbered(db.entries) {
+    result == marks.current(threads.of(db.entries, notice_id, child_id))?.position
+  }
+
+  if not db.is_guardian(person_id, child_id) { return none }
+  marks.current(thread_for_mail(db, notice_id, child_id))?.position
+}
+
+// This tests nobody, so main.stet lets only the two functions above call it.
+fn thread_for_mail(db: State, notice_id: Str, child_id: Str) -> List<Entry> {
+  claim if threads.are_numbered(db.entries) {
+    identical(result, threads.of(db.entries, notice_id, child_id))
+  }
+
+  unopened_thread(db, notice_id, child_id).map(stored => {
     stored.read(private_rows.read_as(child_id))
       else panic("an entry belongs to the child in its key")
   })
-
-  prove if threads.are_numbered(db.entries) {
-    identical(entries, threads.of(db.entries, notice_id, child_id))
-  }
-
-  standing.of(entries) is :silent
 }
 
 fn unopened_thread(db: State, notice_id: Str, child_id: Str) -> List<Private<Entry>> {

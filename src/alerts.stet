@@ -11,6 +11,7 @@ import ../share/school_time
 import ./access
 import ./account_mail
 import ./mail_settings { Mailer }
+import ./marks
 import ./rows { Notice }
 import ./standing
 import ./state { database, State }
@@ -25,12 +26,22 @@ pub table Reason | japanese: Str                                  | english: Str
   replied        | "受付からメッセージがあります"                 | "Reception has sent you a message"
   cancelled      | "お知らせが取り消されました"                   | "A notice has been cancelled"
   changed        | "お子さまの回答が変わりました。ご確認ください" | "Your child's answer has changed. Please check it"
+  checked_out    | "お子さまが退出しました"                       | "Your child has been checked out"
+  absent         | "お子さまを欠席と記録しました"                 | "Your child has been marked absent"
+  corrected      | "受付が記録を訂正しました。ご確認ください"     | "Reception has corrected its record. Please check it"
 }
 
 Reason is Json { is_saved = true }
 
-// `child_ids` are the children whom it's about.
-data Alert { reason: Reason, person_id: Text, notice_id: Text, child_ids: List<Text> }
+// `child_ids` are the children whom it's about. A mail about a mark has that mark's place in its
+// thread, since the child may have another mark by the time that it goes.
+data Alert {
+  reason: Reason,
+  person_id: Text,
+  notice_id: Text,
+  child_ids: List<Text>,
+  mark_position: Int? = none,
+}
 
 Alert is Json { is_saved = true }
 
@@ -49,6 +60,7 @@ pub fn tell_guardians(
   reason: Reason,
   notice_id: Str,
   child_ids: [Text],
+  mark_position: Int? = none,
 ) -> ignorable Int {
   claim every child_id in child_ids { are_told(db, old tx.user_id, reason, notice_id, child_id) }
 
@@ -77,7 +89,7 @@ pub fn tell_guardians(
       }
     }
 
-    queue(edit tx, Alert { reason, person_id, notice_id, child_ids: theirs })
+    queue(edit tx, Alert { reason, person_id, notice_id, child_ids: theirs, mark_position })
   }
 
   families.size
@@ -137,6 +149,9 @@ pub fn send_queued() {
 fn is_due(db: State, alert: Alert, notice: Notice, now: Moment) -> Bool {
   spec is_theirs = any child_id in alert.child_ids {
     db.guardians.row((child_id, alert.person_id)) is not none
+      and if alert.mark_position is some(at) {
+        marks.mark_at(threads.of(db.entries, alert.notice_id, child_id), at) is not none
+      }
   }
 
   spec is_awaited = any child_id in alert.child_ids {
@@ -151,21 +166,26 @@ fn is_due(db: State, alert: Alert, notice: Notice, now: Moment) -> Bool {
 
   claim if notice.is_cancelled and alert.reason is not :cancelled { not result }
 
-  // Any other mail goes until the notice's day is over, if it's still about their child.
-  claim if alert.reason is :cancelled
-      or (alert.reason is not :reminder and not notice.is_cancelled) {
+  // Any other mail goes until the notice's day is over, if it's still about their child, and any
+  // mark that it tells of still stands.
+  claim if (alert.reason is :cancelled
+        or (alert.reason is not :reminder and not notice.is_cancelled))
+      and (alert.mark_position is none or threads.are_numbered(db.entries)) {
     result == (is_theirs and school_time.date(now) <= notice.wording.day)
   }
 
-  Alert { reason, person_id, notice_id, child_ids } = alert
+  Alert { reason, person_id, notice_id, child_ids, mark_position } = alert
   if notice.is_cancelled and reason is not :cancelled { return false }
   if reason is :reminder {
     return notice.phase(now) is :open
       and child_ids.any(child_id => access.is_own_and_silent(db, person_id, notice_id, child_id))
   }
 
-  child_ids.any(child_id => db.is_guardian(person_id, child_id))
-    and school_time.date(now) <= notice.wording.day
+  child_ids.any(child_id => {
+    db.is_guardian(person_id, child_id)
+      and (mark_position is none
+        or access.own_mark_position(db, person_id, notice_id, child_id) == mark_position)
+  }) and school_time.date(now) <= notice.wording.day
 }
 
 fn send(mailer: Mailer, site_url: Href, alert: Alert, key: Str) {

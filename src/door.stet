@@ -3,6 +3,7 @@ import calls { Seen }
 import server/backend { Staff, Tx, User }
 import ../share/school_time
 import ./access
+import ./alerts
 import ./desk
 import ./marks
 import ./rows { Mark }
@@ -66,6 +67,8 @@ export mutation mark(staff: Staff, edit db: State, edit tx: Tx, seen: Seen<Basis
   }
 
   db.record(tx, notice_id, child_id, :marked(given))
+  reason: alerts.Reason = if given is :absent { :absent } else { :checked_out }
+  alerts.tell_guardians(db, edit tx, reason, notice_id, [child_id], mark_position: thread.size)
 }
 
 export mutation undo(staff: Staff, edit db: State, edit tx: Tx, seen: Seen<Basis>) {
@@ -90,4 +93,5 @@ export mutation undo(staff: Staff, edit db: State, edit tx: Tx, seen: Seen<Basis
   }
 
   db.record(tx, notice_id, child_id, :unmarked)
+  alerts.tell_guardians(db, edit tx, :corrected, notice_id, [child_id])
 }

@@ -3,6 +3,7 @@ import server/scenarios { Checkpoint, checkpoint, set_peer, wait }
 import ./alerts { Reason, counts }
 import ./children { enroll }
 import ./desk { deciding, divided_school, seen_now }
+import ./door { marking, undoing }
 import ./main { play }
 import ./notices { march }
 import ./school { School, collected, open_school, says, walks, with_notice }
@@ -11,13 +12,13 @@ import ./guardians
 with scenarios
 
 // Lets the mail so far go, and then takes the relay down.
-fn start_outage() {
+pub fn start_outage() {
   wait(1m)
   set_peer("smtp", :down)
 }
 
 // Returns the point from which the held mail went.
-fn end_outage() -> Checkpoint {
+pub fn end_outage() -> Checkpoint {
   wait(1m)
   since = checkpoint()
   set_peer("smtp", :ok)
@@ -93,7 +94,7 @@ test "a held reminder goes only if its child is still hers and silent, and she c
 
 test "a cancellation stops all other held mail, and the deadline stops only a reminder" {
   play(() => {
-    (school, is_cancelled) = (open_school(), each(true, false))
+    (school, is_cancelled) = (open_school(has_door: true), each(true, false))
     start_outage()
     mei = enroll(school.office, "Mei", "Grade 4")
     school.office.send(Server.guardians.add(mei, school.yuko_id, :mother))
@@ -104,6 +105,10 @@ test "a cancellation stops all other held mail, and the deadline stops only a re
     school.office.send(Server.guardians.remove(school.hana, school.ken_id))
     school.office.send(deciding(school, school.hana, walks))
     school.office.send(Server.desk.reply(seen_now(school, school.hana), "Thank you."))
+    school.office.send(marking(school, school.hana, :absent))
+    school.office.send(undoing(school, school.hana))
+    school.office.send(marking(school, school.hana, :checked_out(walks)))
+    school.office.send(marking(school, school.ren, :absent))
     if is_cancelled { school.office.send(Server.notices.cancel(school.notice)) } else { wait(2h) }
 
     since = end_outage()

@@ -23,6 +23,7 @@ claim never uses private_rows.read_as except [
   access.open,
   access.phone,
   access.is_own_and_silent,
+  access.own_mark_position,
   state.State.rules,
 ]
 

@@ -1,0 +1,77 @@
+// What guardians are mailed about marks.
+import tasks
+import server/scenarios { checkpoint }
+import ./alerts { counts }
+import ./door { marking, school_with_door, undoing, wait_until }
+import ./held_mail { end_outage, start_outage }
+import ./main { play }
+import ./people { invited }
+import ./school { says, walks }
+import ./guardians
+
+with scenarios
+
+test "of two check-outs at once each guardian hears once, with no name or choice, and of the undo" {
+  play(() => {
+    (school, (clerk, _)) = (school_with_door(), invited("clerk", :reception))
+    says(school.yuko, school.hana, walks)
+    (since, callers) = (checkpoint(), [school.office, clerk])
+    press = marking(school, school.hana, :checked_out(walks))
+    statuses = tasks.map_index(2, i => callers[i].post_call(press).status())
+    expect statuses.count(status => status == 200) == 1
+    expect counts(since, :checked_out) == [1, 1, 0]
+    expect since.outgoing_calls("MAIL ken@").map(mail => mail.body.lines()) == [
+      [
+        "お子さまが退出しました。",
+        "Your child has been checked out.",
+        "",
+        "Going home (2027-03-01)",
+        "https://app.example",
+      ],
+    ]
+
+    wait_until(19, 40)
+    school.office.send(undoing(school, school.hana))
+    expect counts(since, :corrected) == [1, 1, 0]
+    expect since.outgoing_calls("MAIL ken@")[1].body.lines()[1]
+      == "Reception has corrected its record. Please check it."
+    expect since.outgoing_calls("MAIL emi@").is_empty()
+  })
+}
+
+test "a mark that's refused mails nobody" {
+  play(() => {
+    school = school_with_door()
+    (since, stale) = (checkpoint(), marking(school, school.sora, :absent))
+    says(school.emi, school.sora, walks)
+    expect school.office.send(stale) fails _
+    expect counts(since, :absent) == [0, 0, 0]
+  })
+}
+
+test "a guardian at reception isn't mailed about their own mark" {
+  play(() => {
+    (school, (clerk, clerk_id)) = (school_with_door(), invited("clerk", :reception))
+    school.office.send(Server.guardians.add(school.sora, clerk_id, :father))
+    since = checkpoint()
+    clerk.send(marking(school, school.sora, :absent))
+    expect counts(since, :absent, names: ["emi", "clerk"]) == [1, 0]
+  })
+}
+
+test "a held mail about a mark is dropped once that's undone, though the child is marked again" {
+  play(() => {
+    (school, is_marked_again) = (school_with_door(), each(false, true))
+    says(school.yuko, school.hana, walks)
+    start_outage()
+    school.office.send(marking(school, school.hana, :checked_out(walks)))
+    school.office.send(undoing(school, school.hana))
+    if is_marked_again {
+      school.office.send(marking(school, school.hana, :checked_out(walks)))
+    }
+
+    since = end_outage()
+    expect counts(since, :checked_out) == if is_marked_again { [1, 1, 0] } else { [0, 0, 0] }
+    expect counts(since, :corrected) == [1, 1, 0]
+  })
+}
