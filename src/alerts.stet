@@ -157,6 +157,7 @@ fn is_due(db: State, alert: Alert, notice: Notice, now: Moment) -> Bool {
   spec is_awaited = any child_id in alert.child_ids {
     db.guardians.row((child_id, alert.person_id)) is not none
       and standing.by_the_brief(threads.of(db.entries, alert.notice_id, child_id)) is :silent
+      and not marks.is_marked(threads.of(db.entries, alert.notice_id, child_id))
   }
 
   // Nobody is asked for an answer that they've given or can't give, or told of a notice that's off.
@@ -177,8 +178,10 @@ fn is_due(db: State, alert: Alert, notice: Notice, now: Moment) -> Bool {
   Alert { reason, person_id, notice_id, child_ids, mark_position } = alert
   if notice.is_cancelled and reason is not :cancelled { return false }
   if reason is :reminder {
-    return notice.phase(now) is :open
-      and child_ids.any(child_id => access.is_own_and_silent(db, person_id, notice_id, child_id))
+    return notice.phase(now) is :open and child_ids.any(child_id => {
+      access.is_own_and_silent(db, person_id, notice_id, child_id)
+        and access.own_mark_position(db, person_id, notice_id, child_id) is none
+    })
   }
 
   child_ids.any(child_id => {
@@ -188,12 +191,25 @@ fn is_due(db: State, alert: Alert, notice: Notice, now: Moment) -> Bool {
   }) and school_time.date(now) <= notice.wording.day
 }
 
+// Whether it's a reminder that only a mark could be stopping. That waits, or else a mistaken mark
+// during an outage would cost a family its reminder whenever a try came before the undo.
+fn is_open_reminder(db: State, alert: Alert, notice: Notice, now: Moment) -> Bool {
+  alert.reason is :reminder and notice.phase(now) is :open and alert.child_ids.any(child_id => {
+    access.is_own_and_silent(db, alert.person_id, alert.notice_id, child_id)
+  })
+}
+
 fn send(mailer: Mailer, site_url: Href, alert: Alert, key: Str) {
   claim before mail.try_send(_, _) { last is_due(_, alert, _, _) returned true }
 
   db = database.state()
   notice = db.notices.get(alert.notice_id) else return
-  if not is_due(db, alert, notice, Clock.now()) { return }
+  now = Clock.now()
+  if not is_due(db, alert, notice, now) {
+    if is_open_reminder(db, alert, notice, now) { fail jobs.again_in(1m) }
+    return
+  }
+
   wording = notice.wording
   email = (database.members().get(alert.person_id) else return).name
   address =

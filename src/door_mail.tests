@@ -1,6 +1,6 @@
-// What guardians are mailed about marks.
+// What guardians are mailed about marks, and how marks affect reminders.
 import tasks
-import server/scenarios { checkpoint }
+import server/scenarios { checkpoint, set_peer, wait }
 import ./alerts { counts }
 import ./door { marking, school_with_door, undoing, wait_until }
 import ./held_mail { end_outage, start_outage }
@@ -8,6 +8,7 @@ import ./main { play }
 import ./people { invited }
 import ./school { says, walks }
 import ./guardians
+import ./notices
 
 with scenarios
 
@@ -73,5 +74,54 @@ test "a held mail about a mark is dropped once that's undone, though the child i
     since = end_outage()
     expect counts(since, :checked_out) == if is_marked_again { [1, 1, 0] } else { [0, 0, 0] }
     expect counts(since, :corrected) == [1, 1, 0]
+  })
+}
+
+test "a marked child causes no reminder" {
+  play(() => {
+    (school, since) = (school_with_door(), checkpoint())
+    for child_id in [school.hana, school.sora] {
+      school.office.send(marking(school, child_id, :absent))
+    }
+
+    expect school.office.send(Server.notices.remind(school.notice)) == 1
+    expect counts(since, :reminder) == [1, 0, 0]
+  })
+}
+
+test "held reminders go just for the unmarked, however long a mark stood during the outage" {
+  play(() => {
+    (school, since) = (school_with_door(), checkpoint())
+    set_peer("smtp", :down)
+    _ = school.office.send(Server.notices.remind(school.notice))
+    for child_id in [school.sora, school.hana] {
+      school.office.send(marking(school, child_id, :absent))
+    }
+
+    wait(each(0s, 5s, 8m))
+    school.office.send(undoing(school, school.hana))
+    wait_until(19, 10)
+    set_peer("smtp", :ok)
+    wait(20m)
+    expect counts(since, :reminder) == [1, 1, 0]
+    expect counts(since, :absent) == [0, 0, 1]
+    expect counts(since, :corrected) == [1, 1, 0]
+  })
+}
+
+test "a held reminder that a mark stopped goes after the undo, unless the deadline has passed" {
+  play(() => {
+    (school, is_late) = (school_with_door(), each(false, true))
+    start_outage()
+    _ = school.office.send(Server.notices.remind(school.notice))
+    school.office.send(marking(school, school.sora, :absent))
+    since = end_outage()
+    expect counts(since, :reminder) == [1, 1, 0]
+
+    if is_late { wait_until(20, 10) }
+    school.office.send(undoing(school, school.sora))
+    expect counts(since, :corrected) == [0, 0, 1]
+    wait(2m)
+    expect counts(since, :reminder) == [1, 1, if is_late { 0 } else { 1 }]
   })
 }

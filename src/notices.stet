@@ -5,6 +5,7 @@ import server/backend { Staff, Tx, User }
 import ../share/school_time
 import ./access
 import ./alerts
+import ./marks
 import ./rows { Body, ChoiceLabel, Notice, Title, Wording }
 import ./spelling
 import ./standing
@@ -80,7 +81,7 @@ export mutation cancel(staff: Staff, edit db: State, edit tx: Tx, id: Text) {
   )
 }
 
-// Mails the guardians of the children who have no answer, and returns how many guardians that is.
+// Mails the guardians of the children who have no answer and no mark, and returns how many guardians that is.
 export mutation remind(staff: Staff, edit db: State, edit tx: Tx, id: Text) -> Int {
   notice = unclosed(db, staff, id, tx.now)
   if notice.phase(tx.now) is :past_deadline {
@@ -93,10 +94,13 @@ export mutation remind(staff: Staff, edit db: State, edit tx: Tx, id: Text) -> I
   }
 
   user = User.of_staff(staff)
-  silent = access.children_on(db, user, id)
-    .filter(child_id => standing.of(access.thread(db, user, id, child_id)) is :silent)
+  awaited = access.children_on(db, user, id).filter(child_id => {
+    thread = access.thread(db, user, id, child_id)
+    standing.of(thread) is :silent and marks.current(thread) is none
+  })
+
   db.notices.put(id, Notice { ..notice, reminded_at: tx.now })
-  alerts.tell_guardians(db, edit tx, :reminder, id, silent)
+  alerts.tell_guardians(db, edit tx, :reminder, id, awaited)
 }
 
 fn unclosed(db: State, staff: Staff, id: Str, now: Moment) -> Notice {
