@@ -135,6 +135,7 @@ header .language { margin-inline-end: .75rem }
 .answer { display: block }
 td .badge { white-space: normal }
 td :is(a, span) + .badge { margin-inline-start: .5rem }
+td .badge + .mark { display: flex; width: fit-content; margin: .25rem 0 0 }
 td .row-link { font-weight: 600 }
 .child-sheet[open] { display: grid; align-content: start; gap: 1.25rem; width: min(34rem, 100vw) }
 .child-sheet > section { display: grid; gap: .5rem }

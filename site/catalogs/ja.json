@@ -81,6 +81,7 @@
   "site/src/child_sheet.Say.recorded: Recorded for {name}.": "{name}さんの決定を記録しました。",
   "site/src/child_sheet.Say.someone_else: Someone else": "その他の方",
   "site/src/child_sheet.Say.spoke_with: Who you spoke with": "お話しした相手",
+  "site/src/child_sheet.Say.undo_first: To record a decision, first undo the mark on the door list.": "決定を記録するには、先に退出リストで記録を取り消してください。",
   "site/src/child_sheet.Say.write: Message to the guardians": "保護者へのメッセージ",
   "site/src/children_screen.Say.add: Add": "追加",
   "site/src/children_screen.Say.add_child: Add a child": "生徒を追加",
@@ -167,8 +168,10 @@
   "site/src/notice_menu.Say.move_deadline: Move the deadline": "回答期限を変更",
   "site/src/notice_menu.Say.remind: Remind those with no answer": "未回答の方に再通知",
   "site/src/notice_menu.Say.reminded: {count, plural, =0 {There was no guardian to mail.} one {Reminded # guardian.} other {Reminded # guardians.}}": "{count, plural, =0 {メールを送れる保護者がいませんでした。} other {保護者#名に再通知しました。}}",
+  "site/src/notice_parts.Say.absent: Marked absent at {when}": "{when}に欠席と記録",
   "site/src/notice_parts.Say.agreed: Agreed": "確定",
   "site/src/notice_parts.Say.cancelled: Cancelled": "取り消し済み",
+  "site/src/notice_parts.Say.checked_out: Checked out at {when}: {choice}": "{when}に退出：{choice}",
   "site/src/notice_parts.Say.closed: Closed": "終了",
   "site/src/notice_parts.Say.day: {weekday}, {date}": "{date}（{weekday}）",
   "site/src/notice_parts.Say.reply_by: Reply by {when}": "回答期限 {when}",
@@ -180,6 +183,7 @@
   "site/src/own_row.Say.chosen_by: Chosen by {names}": "{names}さんが選択",
   "site/src/own_row.Say.decided: Settled by phone. Another answer may make it unsettled again.": "お電話で確定しています。改めて回答すると、未確定に戻ることがあります。",
   "site/src/own_row.Say.differ: The answers differ. Please agree on one, or phone reception.": "回答が分かれています。ご相談のうえ回答をそろえていただくか、受付へお電話ください。",
+  "site/src/own_row.Say.is_marked: This can no longer be answered here. To make a change, please phone reception.": "こちらからは回答できません。変更は、受付へお電話ください。",
   "site/src/own_row.Say.message_about: Message about {name}": "{name}さんについてのメッセージ",
   "site/src/own_row.Say.must_phone: The deadline has passed. To answer or make a change, please phone reception.": "回答期限を過ぎました。ご回答や変更は、受付へお電話ください。",
   "site/src/people_screen.Say.actions: Actions": "操作",

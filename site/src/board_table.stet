@@ -7,7 +7,7 @@ import extra/data_table { DataTable }
 import ../../src/desk { Board }
 import ../../src/shown { Heading, Row }
 import ./classes
-import ./notice_parts { Kind, StandingBadge, kind_of, label_of }
+import ./notice_parts { Kind, MarkBadge, StandingBadge, kind_of, label_of }
 
 table Say                          | text: Literal? {
   children                         | `Children on this notice`
@@ -105,7 +105,7 @@ pub view BoardTable(board: Board, show: Kind?, on.open: Text) {
       match field {
         "reading" => <NameCell row={row} on.open={on.open(line.id)}/>
         "class_key" => "{line.class_name}"
-        "kind" => <StandingBadge heading={board.heading} standing={row.standing}/>
+        "kind" => <Outcome heading={board.heading} row={row}/>
         "answers" => <Answers heading={board.heading} row={row}/>
         "has_unread" => <LatestMessage row={row}/>
         "actions" => <Icon name={icons.chevron_right} class="muted"/>
@@ -120,10 +120,15 @@ view NameCell(row: Row, on.open) {
   <small class="under">{row.reading}</small>
 }
 
+view Outcome(heading: Heading, row: Row) {
+  <StandingBadge heading={heading} standing={row.standing}/>
+  if row.marked is some(marked) { <MarkBadge heading={heading} marked={marked}/> }
+}
+
 view Answers(heading: Heading, row: Row) {
   if row.guardians.is_empty() {
     <span class="muted">{say(:no_guardian)}</span>
-  } else if row.standing is :silent {
+  } else if row.standing is :silent and row.marked is none {
     <span class="muted">{say(:waiting_for(locale.list(row.guardians.map(it => it.name))))}</span>
   }
   for answer in row.answers {

@@ -9,7 +9,7 @@ import ../../src/shown { Basis, Heading, Row }
 import ./conversation { MessageForm, Messages }
 import ./history { Calls, History }
 import ./layout { Field, PhoneLink }
-import ./notice_parts { StandingBadge, is_over, label_of }
+import ./notice_parts { MarkBadge, StandingBadge, is_over, label_of }
 import ./words
 
 table Say              | text: Literal? {
@@ -22,6 +22,7 @@ table Say              | text: Literal? {
   write                | `Message to the guardians`
   mark_read            | `Mark as read`
   history              | `History`
+  undo_first | `To record a decision, first undo the mark on the door list.`
   by_phone             | `Decision by phone`
   outcome              | `What was decided`
   spoke_with           | `Who you spoke with`
@@ -68,6 +69,7 @@ view OpenSheet(heading: Heading, row: Row, edit unsent: Text, on.sent: Text, on.
         <Icon name={icons.x}/>
       </button>
     </div>
+    if row.marked is some(marked) { <p><MarkBadge heading={heading} marked={marked}/></p> }
     <Guardians heading={heading} row={row}/>
     <Calls heading={heading} row={row}/>
     <section>
@@ -91,7 +93,9 @@ view OpenSheet(heading: Heading, row: Row, edit unsent: Text, on.sent: Text, on.
         />
       }
     </section>
-    if not is_over(heading) {
+    if not is_over(heading) and row.marked is not none {
+      <p class="muted">{say(:undo_first)}</p>
+    } else if not is_over(heading) {
       <form
         class="card"
         on.submit={

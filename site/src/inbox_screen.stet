@@ -57,7 +57,7 @@ view EarlierScreen(edit page: Int = 1) at "/earlier" in Shell {
 
 fn waiting_in(letter: Letter) -> Int {
   if is_over(letter.heading) { return 0 }
-  letter.rows.count(own => own.row.standing is :silent | :unsettled)
+  letter.rows.count(own => own.row.marked is none and own.row.standing is :silent | :unsettled)
 }
 
 view LetterCard(letter: Letter) {

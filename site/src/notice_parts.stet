@@ -4,7 +4,7 @@ import locale
 import messages
 import time { Date }
 import ../../share/school_time
-import ../../src/shown { Heading }
+import ../../src/shown { Heading, Marked }
 import ../../src/standing { Standing }
 
 table Say                        | text: Literal? {
@@ -17,6 +17,8 @@ table Say                        | text: Literal? {
   silent                         | `No answer`
   unsettled                      | `Unsettled`
   agreed                         | `Agreed`
+  checked_out(when: Text, choice: Text) | `Checked out at {when}: {choice}`
+  absent(when: Text) | `Marked absent at {when}`
 }
 
 Say is translated
@@ -90,5 +92,17 @@ pub view StandingBadge(heading: Heading, standing: Standing) {
     :decided(choice) => <span class="badge success">
       <Icon name={icons.phone}/>{label_of(heading, choice)}
     </span>
+  }
+}
+
+// A mark is made on its notice's day, so this leaves out the date.
+pub view MarkBadge(heading: Heading, marked: Marked) {
+  when = locale.time(school_time.time_of_day(marked.at))
+
+  match marked.mark {
+    :checked_out(choice) => <span class="badge primary mark">
+      <Icon name={icons.door_open}/>{say(:checked_out(when, label_of(heading, choice)))}
+    </span>
+    :absent => <span class="badge mark"><Icon name={icons.user_x}/>{say(:absent(when))}</span>
   }
 }

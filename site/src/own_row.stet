@@ -7,13 +7,14 @@ import ../../src/inbox { OwnRow }
 import ../../src/shown { Heading, Row }
 import ./conversation { MessageForm, Messages }
 import ./history { Calls, History }
-import ./notice_parts { StandingBadge, is_over, kind_of }
+import ./notice_parts { MarkBadge, StandingBadge, is_over, kind_of }
 
 table Say                              | text: Literal? {
   choice_for(name: Text, choice: Text) | `{name}: {choice}`
   chosen_by(names: Text)               | `Chosen by {names}`
   differ                               | `The answers differ. Please agree on one, or phone reception.`
   must_phone                           | `The deadline has passed. To answer or make a change, please phone reception.`
+  is_marked | `This can no longer be answered here. To make a change, please phone reception.`
   decided                              | `Settled by phone. Another answer may make it unsettled again.`
   message_about(name: Text)            | `Message about {name}`
   history                              | `History`
@@ -31,9 +32,14 @@ pub view OwnRowCard(heading: Heading, own: OwnRow) {
         <StandingBadge heading={heading} standing={@row.standing}/>
       </div>
     </div>
+    if @row.marked is some(marked) {
+      <p role="status"><MarkBadge heading={heading} marked={marked}/></p>
+    }
     <Calls heading={heading} row={@row}/>
     <Choices heading={heading} own={own}/>
-    if heading.phase is :past_deadline {
+    if @row.marked is not none and not is_over(heading) {
+      <p class="muted">{say(:is_marked)}</p>
+    } else if heading.phase is :past_deadline {
       <p class="muted">{say(:must_phone)}</p>
     } else if heading.phase is :open and @row.standing is :unsettled {
       <p class="alert danger">{say(:differ)}</p>
@@ -68,7 +74,7 @@ view Choices(heading: Heading, own: OwnRow) {
         value="{i}"
         aria-label={say(:choice_for(own.row.name, label))}
         aria-pressed={is_mine}
-        disabled={heading.phase is not :open}
+        disabled={heading.phase is not :open or own.row.marked is not none}
       >
         <Icon name={if is_mine { icons.circle_check_big } else { icons.circle }}/>
         <span>{label} <ChosenBy row={own.row} choice={i}/></span>

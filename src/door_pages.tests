@@ -1,0 +1,94 @@
+// What the pages show of marks.
+import test_tabs { css }
+import server/scenarios { becomes_true, wait }
+import ./desk { figures, open_board }
+import ./door { marking, school_with_door, school_without_hana, undoing }
+import ./main { play }
+import ./school { says, walks }
+
+with scenarios, test_tabs
+
+const hanas_mark = "Checked out at 7:30 PM: Walks home"
+const must_phone = "This can no longer be answered here. To make a change, please phone reception."
+
+test "guardians see their own child's mark and are told to phone, until it's undone" {
+  play(() => {
+    school = school_without_hana()
+    tabs = [school.yuko, school.ken, school.emi].map(guardian => guardian.open_tab("/"))
+    for tab in tabs[..2] {
+      expect tab.texts(css(".mark")) == [hanas_mark] and tab.is_visible(must_phone)
+      expect tab.is_disabled("Hana: Walks home") and tab.is_disabled("Hana: Collected")
+    }
+
+    expect not tabs[0].is_disabled("Ren: Collected")
+    expect tabs[2].count(css(".mark")) == 0 and not tabs[2].is_visible(must_phone)
+
+    school.office.send(undoing(school, school.hana))
+    fathers = tabs[1]
+    expect becomes_true(5s, () => fathers.count(css(".mark")) == 0)
+    fathers.click("Hana: Collected")
+    fathers.click("History")
+    expect fathers.texts(css(".history p")) == [
+      "Yuko answered “Walks home”",
+      "Admin at reception checked this child out as “Walks home”",
+      "Admin at reception undid the mark",
+      "Ken answered “Collected”",
+    ]
+  })
+}
+
+test "a press on a page that hasn't heard of the mark is told to phone" {
+  play(() => {
+    school = school_with_door()
+    says(school.yuko, school.hana, walks)
+    tab = school.ken.open_tab("/")
+    tab.set_network(:late_request(2s))
+    tab.click("Hana: Collected")
+    school.office.send(marking(school, school.hana, :checked_out(walks)))
+    refusal = "Your child has been checked out. Please phone reception."
+    expect becomes_true(10s, () => tab.has_text(css("body"), refusal))
+    expect tab.texts(css(".own-row .badge")) == ["Walks home", "Checked out at 7:00 PM: Walks home"]
+  })
+}
+
+test "a marked child isn't among the replies that need a guardian, and the mark outlasts the day" {
+  play(() => {
+    school = school_with_door()
+    for child_id in [school.sora, school.ren] {
+      school.office.send(marking(school, child_id, :absent))
+    }
+
+    expect school.yuko.open_tab("/").is_visible("1 reply needs you.")
+    tab = school.emi.open_tab("/")
+    expect tab.is_visible("Nothing is waiting for you.")
+    expect tab.texts(css(".mark")) == ["Marked absent at 7:00 PM"]
+    tab.click("日本語")
+    expect tab.texts(css(".mark")) == ["19:00に欠席と記録"]
+
+    wait(6h)
+    expect school.ken.open_tab("/earlier").count(css(".mark")) == 0
+    earlier = school.yuko.open_tab("/earlier")
+    expect earlier.texts(css(".mark")) == ["Marked absent at 7:00 PM"]
+    expect not earlier.is_visible(must_phone)
+  })
+}
+
+test "the board and the sheet show marks, and offer no reminder or decision for the marked" {
+  play(() => {
+    school = school_without_hana()
+    school.office.send(marking(school, school.sora, :absent))
+    board = open_board(school)
+    expect figures(board) == ["0", "2", "1"]
+    expect board.texts(css("td .badge"))
+      == ["No answer", "Marked absent at 7:30 PM", "No answer", "Walks home", hanas_mark]
+    expect board.texts(css("td > span.muted")) == ["Waiting for Yuko"]
+
+    expect board.is_visible("Remind those with no answer")
+    school.office.send(marking(school, school.ren, :absent))
+    expect becomes_true(5s, () => not board.is_visible("Remind those with no answer"))
+
+    board.click("Hana")
+    expect board.texts(css("dialog .mark")) == [hanas_mark]
+    expect not board.is_visible("Record decision")
+  })
+}
