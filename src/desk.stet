@@ -10,11 +10,11 @@ import ./rows { Act, Decision, Entry, Message, Note, Notice }
 import ./shown { Basis, Heading, Row }
 import ./standing
 import ./state { State }
-import ./tally { Tally }
+import ./tally { DoorTally, Tally }
 import ./threads
 
 // `unread` counts the children about whom there's a message that reception hasn't read.
-pub data Summary { heading: Heading, tally: Tally, unread: Int }
+pub data Summary { heading: Heading, tally: Tally, door: DoorTally, unread: Int }
 
 // The notices for today and later, with the soonest first.
 export query current(staff: Staff, db: State, now: Now) -> List<Summary> {
@@ -49,15 +49,18 @@ fn summary(db: State, user: User, id: Str, now: Moment) -> Summary {
     identical(standings, standings_of(db, id, child_ids))
   }
 
+  all_marks = all_threads.map(thread => marks.current(thread)?.mark)
+  prove if threads.are_numbered(db.entries) { identical(all_marks, marks_of(db, id, child_ids)) }
   prove if user.role >= 1 { are_recipients(db, id, child_ids) }
   Summary {
     heading,
     tally: tally.of(standings, heading.choices.size),
+    door: tally.at_door(all_marks),
     unread: all_threads.count(thread => shown.has_unread(thread)),
   }
 }
 
-pub data Board { heading: Heading, tally: Tally, rows: List<Row> }
+pub data Board { heading: Heading, tally: Tally, door: DoorTally, rows: List<Row> }
 
 export query board(staff: Staff, db: State, now: Now, id: Text) -> Board {
   // Each child on the notice has one row, and is counted once, as their saved thread has them.
@@ -65,6 +68,7 @@ export query board(staff: Staff, db: State, now: Now, id: Text) -> Board {
     are_recipients(db, id, result.rows.map(row => row.child_id))
       and (every row in result.rows { row.shows(threads.of(db.entries, id, row.child_id)) })
       and counts(result.tally, db, id, result.rows.map(row => row.child_id))
+      and result.door.counts(marks_of(db, id, result.rows.map(row => row.child_id)))
   }
 
   user = User.of_staff(staff)
@@ -77,9 +81,12 @@ export query board(staff: Staff, db: State, now: Now, id: Text) -> Board {
     identical(all_rows.map(row => row.standing), standings_of(db, id, child_ids))
   }
 
+  all_marks = all_rows.map(row => row.marked?.mark)
+  prove if threads.are_numbered(db.entries) { identical(all_marks, marks_of(db, id, child_ids)) }
   Board {
     heading,
     tally: tally.of(all_rows.map(row => row.standing), heading.choices.size),
+    door: tally.at_door(all_marks),
     rows: all_rows,
   }
 }
@@ -184,10 +191,14 @@ spec fn standings_of(db: State, notice_id: Str, child_ids: [Text]) -> [standing.
   child_ids.map(child_id => standing.by_the_brief(threads.of(db.entries, notice_id, child_id)))
 }
 
+spec fn marks_of(db: State, notice_id: Str, child_ids: [Text]) -> [rows.Mark?] {
+  child_ids.map(child_id => marks.current(threads.of(db.entries, notice_id, child_id))?.mark)
+}
+
 spec fn Summary.is_counted_right(self, db: State) -> Bool {
   opaque
 
   any child_ids: List<Text> {
-    are_recipients(db, @heading.id, child_ids) and counts(@tally, db, @heading.id, child_ids)
+    are_recipients(db, @heading.id, child_ids) and counts(@tally, db, @heading.id, child_ids) and @door.counts(marks_of(db, @heading.id, child_ids))
   }
 }

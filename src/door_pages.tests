@@ -4,7 +4,8 @@ import server/scenarios { becomes_true, wait }
 import ./desk { figures, open_board }
 import ./door { marking, school_with_door, school_without_hana, undoing }
 import ./main { play }
-import ./school { says, walks }
+import ./notices { march, monday }
+import ./school { says, walks, with_notice }
 
 with scenarios, test_tabs
 
@@ -90,5 +91,19 @@ test "the board and the sheet show marks, and offer no reminder or decision for 
     board.click("Hana")
     expect board.texts(css("dialog .mark")) == [hanas_mark]
     expect not board.is_visible("Record decision")
+  })
+}
+
+test "the desk says how many are still here, just for a door that's open today" {
+  play(() => {
+    school = school_without_hana()
+    _ = with_notice(school, [school.hana], monday)
+    _ = with_notice(school, [school.hana], march(2), has_door: true)
+    cancelled = with_notice(school, [school.hana], monday, has_door: true)
+    school.office.send(Server.notices.cancel(cancelled.notice))
+    tab = school.office.open_tab("/desk")
+    expect tab.texts(css(".still-here")) == ["2 children are still here"]
+    school.office.send(marking(school, school.sora, :absent))
+    expect becomes_true(5s, () => tab.texts(css(".still-here")) == ["1 child is still here"])
   })
 }

@@ -123,6 +123,7 @@
   "site/src/desk_screen.Say.new_notice: New notice": "お知らせを作成",
   "site/src/desk_screen.Say.none_current: There are no notices for today or later.": "本日以降のお知らせはありません。",
   "site/src/desk_screen.Say.none_earlier: There are no earlier notices.": "過去のお知らせはありません。",
+  "site/src/desk_screen.Say.still_here: {count, plural, one {# child is} other {# children are}} still here": "在室 {count}名",
   "site/src/desk_screen.Say.title: Reception desk": "受付",
   "site/src/desk_screen.Say.unread: Unread messages about {count, plural, one {# child} other {# children}}": "未読メッセージ {count}名分",
   "site/src/guardian_list.Say.add_guardian: Add a guardian": "保護者を追加",

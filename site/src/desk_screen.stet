@@ -4,7 +4,7 @@ import messages
 import extra/data_table/pagination { Pagination }
 import ../../src/desk { Summary }
 import ./layout { Shell }
-import ./notice_parts { When }
+import ./notice_parts { When, is_over }
 import ./tally_parts { TallyBar }
 
 table Say            | text: Literal? {
@@ -12,6 +12,7 @@ table Say            | text: Literal? {
   new_notice         | `New notice`
   none_current       | `There are no notices for today or later.`
   unread(count: Int) | `Unread messages about {count, plural, one {# child} other {# children}}`
+  still_here(count: Int) | `{count, plural, one {# child is} other {# children are}} still here`
   earlier            | `Earlier notices`
   none_earlier       | `There are no earlier notices.`
 }
@@ -48,6 +49,13 @@ view SummaryCard(summary: Summary) {
     <div class="notice-top">
       <h2><a href="/desk/notices/{summary.heading.id}">{summary.heading.title}</a></h2>
       <When heading={summary.heading}/>
+      if summary.heading.has_door and summary.heading.is_today and not is_over(summary.heading) {
+        <p>
+          <span class="badge still-here">
+            <Icon name={icons.door_open}/>{say(:still_here(summary.door.still_here))}
+          </span>
+        </p>
+      }
       if summary.unread > 0 {
         <p>
           <span class="badge primary">
