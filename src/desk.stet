@@ -199,6 +199,8 @@ spec fn Summary.is_counted_right(self, db: State) -> Bool {
   opaque
 
   any child_ids: List<Text> {
-    are_recipients(db, @heading.id, child_ids) and counts(@tally, db, @heading.id, child_ids) and @door.counts(marks_of(db, @heading.id, child_ids))
+    are_recipients(db, @heading.id, child_ids)
+      and counts(@tally, db, @heading.id, child_ids)
+      and @door.counts(marks_of(db, @heading.id, child_ids))
   }
 }

@@ -81,7 +81,8 @@ export mutation cancel(staff: Staff, edit db: State, edit tx: Tx, id: Text) {
   )
 }
 
-// Mails the guardians of the children who have no answer and no mark, and returns how many guardians that is.
+// Mails the guardians of the children who have no answer and no mark, and returns how many
+// guardians that is.
 export mutation remind(staff: Staff, edit db: State, edit tx: Tx, id: Text) -> Int {
   notice = unclosed(db, staff, id, tx.now)
   if notice.phase(tx.now) is :past_deadline {

@@ -110,7 +110,7 @@ pub type Act =
   | read                         // Reception has read the messages so far.
   | withdrew(guardian_id: Text)  // They're no longer a guardian, so their answer stops counting.
   | marked(Mark)
-  | unmarked                     // Reception has undone the mark.
+  | unmarked  // Reception has undone the mark.
 
 // One thing that someone did about a child on a notice.
 pub data Entry { author_id: Text, at: Moment, act: Act }

@@ -41,7 +41,12 @@ pub fn open_school(has_door: Bool = false) -> School {
 }
 
 // Sends another notice, and returns the school with that as its notice.
-pub fn with_notice(school: School, child_ids: List<Text>, day: Date, has_door: Bool = false) -> School {
+pub fn with_notice(
+  school: School,
+  child_ids: List<Text>,
+  day: Date,
+  has_door: Bool = false,
+) -> School {
   notice = going_home(child_ids, day, has_door: has_door)
   School { ..school, notice: school.office.send(Server.notices.send(notice)) }
 }

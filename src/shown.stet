@@ -119,7 +119,9 @@ pub fn row(db: State, user: User, child_id: Str, thread: [Entry]) -> Row {
 // Whether the row has the standing that the brief gives, the mark that stands, and a history as
 // long as the thread.
 pub spec fn Row.shows(self, thread: [Entry]) -> Bool {
-  @standing == standing.by_the_brief(thread) and @history.size == thread.size and @marked?.mark == marks.current(thread)?.mark
+  @standing == standing.by_the_brief(thread)
+    and @history.size == thread.size
+    and @marked?.mark == marks.current(thread)?.mark
 }
 
 // Reception can't reply or decide without having been shown the thread, so those count as reading.

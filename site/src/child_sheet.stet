@@ -22,7 +22,7 @@ table Say              | text: Literal? {
   write                | `Message to the guardians`
   mark_read            | `Mark as read`
   history              | `History`
-  undo_first | `To record a decision, first undo the mark on the door list.`
+  undo_first           | `To record a decision, first undo the mark on the door list.`
   by_phone             | `Decision by phone`
   outcome              | `What was decided`
   spoke_with           | `Who you spoke with`

@@ -7,14 +7,14 @@ import ./layout { Shell }
 import ./notice_parts { When, is_over }
 import ./tally_parts { TallyBar }
 
-table Say            | text: Literal? {
-  title              | `Reception desk`
-  new_notice         | `New notice`
-  none_current       | `There are no notices for today or later.`
-  unread(count: Int) | `Unread messages about {count, plural, one {# child} other {# children}}`
+table Say                | text: Literal? {
+  title                  | `Reception desk`
+  new_notice             | `New notice`
+  none_current           | `There are no notices for today or later.`
+  unread(count: Int)     | `Unread messages about {count, plural, one {# child} other {# children}}`
   still_here(count: Int) | `{count, plural, one {# child is} other {# children are}} still here`
-  earlier            | `Earlier notices`
-  none_earlier       | `There are no earlier notices.`
+  earlier                | `Earlier notices`
+  none_earlier           | `There are no earlier notices.`
 }
 
 Say is translated

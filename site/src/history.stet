@@ -4,17 +4,17 @@ import messages
 import ../../src/shown { Event, Heading, Row }
 import ./notice_parts { label_of, moment_text }
 
-table Say                            | text: Literal? {
-  answered(name: Text, choice: Text) | `{name} answered “{choice}”`
-  decided(name: Text, choice: Text)  | `{name} at reception recorded “{choice}”`
+table Say                               | text: Literal? {
+  answered(name: Text, choice: Text)    | `{name} answered “{choice}”`
+  decided(name: Text, choice: Text)     | `{name} at reception recorded “{choice}”`
   decided_with(name: Text, choice: Text, guardian: Text) | `{name} at reception recorded “{choice}” after speaking with {guardian}`
-  withdrew(name: Text)               | `{name} is no longer a guardian, so their answer was withdrawn`
-  wrote(name: Text)                  | `{name} sent a message`
-  replied(name: Text)                | `{name} at reception sent a message`
-  read(name: Text)                   | `{name} at reception read the messages`
+  withdrew(name: Text)                  | `{name} is no longer a guardian, so their answer was withdrawn`
+  wrote(name: Text)                     | `{name} sent a message`
+  replied(name: Text)                   | `{name} at reception sent a message`
+  read(name: Text)                      | `{name} at reception read the messages`
   checked_out(name: Text, choice: Text) | `{name} at reception checked this child out as “{choice}”`
-  absent(name: Text) | `{name} at reception marked this child absent`
-  unmarked(name: Text) | `{name} at reception undid the mark`
+  absent(name: Text)                    | `{name} at reception marked this child absent`
+  unmarked(name: Text)                  | `{name} at reception undid the mark`
 }
 
 Say is translated

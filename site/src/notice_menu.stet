@@ -36,7 +36,8 @@ type Change = deadline | children
 pub view NoticeMenu(board: Board) {
   var change: Change? = none
 
-  if board.heading.phase is :open and board.rows.any(row => row.standing is :silent and row.marked is none) {
+  if board.heading.phase is :open
+      and board.rows.any(row => row.standing is :silent and row.marked is none) {
     <button
       on.click={
         count = await Server.notices.remind(board.heading.id)

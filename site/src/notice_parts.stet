@@ -7,18 +7,18 @@ import ../../share/school_time
 import ../../src/shown { Heading, Marked }
 import ../../src/standing { Standing }
 
-table Say                        | text: Literal? {
-  today                          | `Today`
-  reply_by(when: Text)           | `Reply by {when}`
-  was_due(when: Text)            | `Replies were due {when}`
-  closed                         | `Closed`
-  cancelled                      | `Cancelled`
-  day(date: Text, weekday: Text) | `{weekday}, {date}`
-  silent                         | `No answer`
-  unsettled                      | `Unsettled`
-  agreed                         | `Agreed`
+table Say                               | text: Literal? {
+  today                                 | `Today`
+  reply_by(when: Text)                  | `Reply by {when}`
+  was_due(when: Text)                   | `Replies were due {when}`
+  closed                                | `Closed`
+  cancelled                             | `Cancelled`
+  day(date: Text, weekday: Text)        | `{weekday}, {date}`
+  silent                                | `No answer`
+  unsettled                             | `Unsettled`
+  agreed                                | `Agreed`
   checked_out(when: Text, choice: Text) | `Checked out at {when}: {choice}`
-  absent(when: Text) | `Marked absent at {when}`
+  absent(when: Text)                    | `Marked absent at {when}`
 }
 
 Say is translated

@@ -14,7 +14,7 @@ table Say                              | text: Literal? {
   chosen_by(names: Text)               | `Chosen by {names}`
   differ                               | `The answers differ. Please agree on one, or phone reception.`
   must_phone                           | `The deadline has passed. To answer or make a change, please phone reception.`
-  is_marked | `This can no longer be answered here. To make a change, please phone reception.`
+  is_marked                            | `This can no longer be answered here. To make a change, please phone reception.`
   decided                              | `Settled by phone. Another answer may make it unsettled again.`
   message_about(name: Text)            | `Message about {name}`
   history                              | `History`
