@@ -70,3 +70,4 @@ The door:
 - Until a notice closes, reception can undo a mark from a screen that's up to date, even over an unread message. Decisions and marks are then accepted again, and so are answers until the deadline.
 - The door list has those still here first and the marked last, each in the board's order. It can be read before the notice's day and after it closes. A row shows a decision's note only while that decision settles the child.
 - On the day of a notice with a door, the desk shows how many children are still here, unless it's cancelled.
+- The door list can't be sorted. After a mark or an undo its buttons are disabled for 0.7 seconds, so that a double tap doesn't reach the child who moves up. A press on a button that has only just changed is dropped, with a notice.

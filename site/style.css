@@ -135,7 +135,8 @@ header .language { margin-inline-end: .75rem }
 .answer { display: block }
 td .badge { white-space: normal }
 td :is(a, span) + .badge { margin-inline-start: .5rem }
-td .badge + .mark { display: flex; width: fit-content; margin: .25rem 0 0 }
+.outcome { display: flex; flex-wrap: wrap; gap: .25rem .5rem }
+td .outcome > .badge { margin: 0 }
 td .row-link { font-weight: 600 }
 .child-sheet[open] { display: grid; align-content: start; gap: 1.25rem; width: min(34rem, 100vw) }
 .child-sheet > section { display: grid; gap: .5rem }
@@ -145,4 +146,21 @@ td .row-link { font-weight: 600 }
 @media (width < 40rem) {
   .tiles { grid-template-columns: 1fr 1fr }
   .tile[data-standing=agreed] { grid-column: 1 / -1 }
+}
+
+/* The door list */
+.door-counts { grid-template-columns: repeat(3, 1fr) }
+.door-tools { display: flex; gap: .5rem }
+.door-child { display: flex; flex-wrap: wrap; align-items: baseline; gap: .375rem .75rem; padding-block: .375rem; font-weight: normal }
+.door-child .row-link { font-size: 1.0625rem; white-space: normal; text-align: start }
+.door-child :is(.latest, .note) { display: block; flex: 1 0 100%; max-width: 100%; overflow: visible; white-space: pre-wrap; color: inherit }
+.door-buttons { display: flex; align-items: center; justify-content: end; gap: .5rem }
+.door-buttons button { flex: none; height: auto; min-height: 2.75rem; white-space: normal; overflow-wrap: anywhere }
+.door-buttons :is(.primary, .why) { flex: 1 }
+.why { color: var(--muted-foreground) }
+
+/* On a phone, the buttons take the card's whole width, in place of their column's name. */
+.door-table td:has(.door-buttons)::before { content: none }
+@media (width < 40rem) {
+  .door-table td:has(.door-buttons) { display: block; padding-inline: 0 }
 }

@@ -6,7 +6,9 @@ import ./children { enroll }
 import ./main { play }
 import ./notices { going_home, march }
 import ./people { invited }
-import ./school { School, answering, collected, open_school, own_row, says, walks }
+import ./school {
+  School, answering, collected, open_school, own_row, says, says_on, walks, with_notice,
+}
 import ./standing { Standing }
 
 with scenarios
@@ -252,9 +254,12 @@ test "no screen breaks under random presses" with test_tabs {
   set_time_limit(2m)
   play(() => {
     school = divided_school()
+    with_door = with_notice(school, [school.hana, school.ren], march(1), has_door: true)
+    says_on(with_door, school.yuko, school.ren, walks)
     (person, path) = each(
       (school.yuko, "/"),
       (school.office, "/desk/notices/{school.notice}"),
+      (school.office, "/desk/notices/{with_door.notice}/door"),
       (school.office, "/desk/new"),
     )
     person.open_tab(path).run_random_steps(40)

@@ -41,6 +41,7 @@
   "site/src/account_screen.Say.sign_out: Sign out": "ログアウト",
   "site/src/account_screen.Say.title: Your account": "アカウント",
   "site/src/app.Say.back: Back to the notices": "お知らせに戻る",
+  "site/src/board_screen.Say.door: Door list": "退出リスト",
   "site/src/board_screen.Say.read_about: Read the message about {name}": "{name}さんについてのメッセージを読む",
   "site/src/board_screen.Say.unread: Unread messages about": "未読メッセージ：",
   "site/src/board_table.Say.answer: {name}: {choice}": "{name}：{choice}",
@@ -126,6 +127,27 @@
   "site/src/desk_screen.Say.still_here: {count, plural, one {# child is} other {# children are}} still here": "在室 {count}名",
   "site/src/desk_screen.Say.title: Reception desk": "受付",
   "site/src/desk_screen.Say.unread: Unread messages about {count, plural, one {# child} other {# children}}": "未読メッセージ {count}名分",
+  "site/src/door_screen.Say.absent: Absent": "欠席",
+  "site/src/door_screen.Say.board: Board": "回答一覧",
+  "site/src/door_screen.Say.checked_out: Checked out": "退出済み",
+  "site/src/door_screen.Say.no_door: Children aren't checked out on this notice.": "このお知らせでは退出を記録しません。",
+  "site/src/door_screen.Say.still_here: Still here": "在室",
+  "site/src/door_screen.Say.title: Door list": "退出リスト",
+  "site/src/door_table.Say.absent: Absent": "欠席",
+  "site/src/door_table.Say.absent_named: Mark {name} absent": "{name}さんを欠席にする",
+  "site/src/door_table.Say.at_door: At the door": "退出の記録",
+  "site/src/door_table.Say.check_out: Check out: {choice}": "退出：{choice}",
+  "site/src/door_table.Say.check_out_named: Check out {name}: {choice}": "{name}さんを退出：{choice}",
+  "site/src/door_table.Say.child: Child": "生徒",
+  "site/src/door_table.Say.children: Children on this notice": "このお知らせの対象生徒",
+  "site/src/door_table.Say.class_name: Class": "クラス",
+  "site/src/door_table.Say.is_closed: This notice is closed.": "このお知らせは終了しました。",
+  "site/src/door_table.Say.is_early: Not until the notice's day.": "対象の日になると記録できます。",
+  "site/src/door_table.Say.is_not_settled: Needs a decision before checking out.": "退出の前に、決定の記録が必要です。",
+  "site/src/door_table.Say.is_unread: Mark the message as read first.": "先にメッセージを既読にしてください。",
+  "site/src/door_table.Say.note: Note: {text}": "メモ：{text}",
+  "site/src/door_table.Say.undo: Undo": "取り消す",
+  "site/src/door_table.Say.undo_named: Undo the mark for {name}": "{name}さんの記録を取り消す",
   "site/src/guardian_list.Say.add_guardian: Add a guardian": "保護者を追加",
   "site/src/guardian_list.Say.ask_remove: Remove {name} as a guardian of {child}?": "{name}さんを{child}さんの保護者から外しますか？",
   "site/src/guardian_list.Say.email: Their email": "メールアドレス",

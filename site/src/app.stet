@@ -9,6 +9,7 @@ import ./board_screen
 import ./children_screen
 import ./compose_screen
 import ./desk_screen
+import ./door_screen
 import ./inbox_screen
 import ./people_screen
 import ./reset_screens

@@ -11,6 +11,7 @@ import ./notice_parts { Kind, When, is_over }
 import ./tally_parts { TallyTiles }
 
 table Say                | text: Literal? {
+  door                   | `Door list`
   unread                 | `Unread messages about`
   read_about(name: Text) | `Read the message about {name}`
 }
@@ -33,7 +34,16 @@ view BoardScreen(
       <h1>{@heading.title}</h1>
       if not @heading.body.is_blank() { <p class="typed muted">{@heading.body}</p> }
     </div>
-    if not is_over(@heading) { <div class="row end"><NoticeMenu board={@board}/></div> }
+    if @heading.has_door or not is_over(@heading) {
+      <div class="row end">
+        if @heading.has_door {
+          <a class="button primary" href="/desk/notices/{id}/door">
+            <Icon name={icons.door_open}/>{say(:door)}
+          </a>
+        }
+        if not is_over(@heading) { <NoticeMenu board={@board}/> }
+      </div>
+    }
   </header>
   <TallyTiles heading={@heading} tally={@board.tally} show={edit @show}/>
   <UnreadLinks rows={@board.rows} on.open={@child = value}/>
@@ -49,7 +59,7 @@ view BoardScreen(
 }
 
 // An agreed child is far down the table, where a message about them could be missed.
-view UnreadLinks(rows: List<Row>, on.open: Text) {
+pub view UnreadLinks(rows: List<Row>, on.open: Text) {
   live unread = rows.filter(row => row.has_unread)
 
   if @unread.is_empty() { return }

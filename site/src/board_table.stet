@@ -30,7 +30,7 @@ table Say                          | text: Literal? {
 Say is translated
 
 // What the table sorts and searches. `position` leads back to the board's row.
-data Line {
+pub data Line {
   position: Int,
   id: Text,
   name: Text,
@@ -41,7 +41,7 @@ data Line {
   has_unread: Bool,
 }
 
-Line is fields.Fields
+pub Line is fields.Fields
 
 // The unsettled come first and then the silent. The rest go by what was agreed.
 fn rank_of(row: Row) -> Int {
@@ -52,7 +52,7 @@ fn rank_of(row: Row) -> Int {
   }
 }
 
-fn lines_of(rows: [Row], show: Kind?) -> List<Line> {
+pub fn lines_of(rows: [Row], show: Kind?) -> List<Line> {
   var lines = List<Line>()
   for position, row in rows {
     if show is some(kind) and kind != kind_of(row.standing) { continue }
@@ -115,14 +115,16 @@ pub view BoardTable(board: Board, show: Kind?, on.open: Text) {
   </DataTable>
 }
 
-view NameCell(row: Row, on.open) {
+pub view NameCell(row: Row, on.open) {
   <button class="link row-link" on.click={on.open()}>{row.name}</button>
   <small class="under">{row.reading}</small>
 }
 
-view Outcome(heading: Heading, row: Row) {
-  <StandingBadge heading={heading} standing={row.standing}/>
-  if row.marked is some(marked) { <MarkBadge heading={heading} marked={marked}/> }
+pub view Outcome(heading: Heading, row: Row) {
+  <div class="outcome">
+    <StandingBadge heading={heading} standing={row.standing}/>
+    if row.marked is some(marked) { <MarkBadge heading={heading} marked={marked}/> }
+  </div>
 }
 
 view Answers(heading: Heading, row: Row) {
@@ -145,7 +147,7 @@ view Answers(heading: Heading, row: Row) {
   }
 }
 
-view LatestMessage(row: Row) {
+pub view LatestMessage(row: Row) {
   latest = row.history.last_where(event => event.what is :wrote(_)) else return
   :wrote(text) = latest.what else return
 
