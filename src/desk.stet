@@ -81,12 +81,14 @@ export query board(staff: Staff, db: State, now: Now, id: Text) -> Board {
     identical(all_rows.map(row => row.standing), standings_of(db, id, child_ids))
   }
 
-  all_marks = all_rows.map(row => row.marked?.mark)
-  prove if threads.are_numbered(db.entries) { identical(all_marks, marks_of(db, id, child_ids)) }
+  prove if threads.are_numbered(db.entries) {
+    identical(all_rows.map(row => row.marked?.mark), marks_of(db, id, child_ids))
+  }
+
   Board {
     heading,
     tally: tally.of(all_rows.map(row => row.standing), heading.choices.size),
-    door: tally.at_door(all_marks),
+    door: tally.at_door(all_rows.map(row => row.marked?.mark)),
     rows: all_rows,
   }
 }
@@ -192,7 +194,7 @@ spec fn standings_of(db: State, notice_id: Str, child_ids: [Text]) -> [standing.
 }
 
 spec fn marks_of(db: State, notice_id: Str, child_ids: [Text]) -> [rows.Mark?] {
-  child_ids.map(child_id => marks.current(threads.of(db.entries, notice_id, child_id))?.mark)
+  child_ids.map(child_id => marks.mark_of(threads.of(db.entries, notice_id, child_id)))
 }
 
 spec fn Summary.is_counted_right(self, db: State) -> Bool {

@@ -1,6 +1,6 @@
 // What has happened to a child at the door. Like how they stand, it's worked out from their thread.
 import ./rows { Entry, Mark }
-import ./standing
+import ./standing { current_at, current_call_at, last_decision_at }
 
 // A mark, and its place in its thread.
 pub data Marking { position: Int, mark: Mark }
@@ -9,6 +9,7 @@ pub data Marking { position: Int, mark: Mark }
 pub fn current(thread: [Entry]) -> Marking? {
   claim if result is some(found) { mark_at(thread, found.position) == found.mark }
   claim (result is not none) == is_marked(thread)
+  claim result?.mark == mark_of(thread)
 
   position = try thread.find_last_where(entry => entry.act is :marked(_) | :unmarked)
   :marked(mark) = thread[position].act else return none
@@ -23,6 +24,14 @@ pub spec fn mark_at(thread: [Entry], at: Int) -> Mark? {
   :marked(mark) = thread[at].act else return none
   is_last = every later in at + 1..thread.size { thread[later].act is not :marked(_) | :unmarked }
   if is_last { mark } else { none }
+}
+
+// The last mark, unless an undo has come since.
+pub spec fn mark_of(thread: [Entry]) -> Mark? {
+  opaque
+
+  last = try thread.last_where(entry => entry.act is :marked(_) | :unmarked)
+  if last.act is :marked(mark) { mark } else { none }
 }
 
 // Whether there's a mark that hasn't been undone.
@@ -41,4 +50,17 @@ pub proof fn marks_change_no_standing(thread: [Entry], entry: Entry, with_entry:
   require identical(with_entry, thread + [entry])
 
   claim standing.of(with_entry) == standing.of(thread)
+
+  prove every at: Int { current_at(with_entry, at) == current_at(thread, at) }
+  prove every at: Int {
+    last_decision_at(with_entry, at) == last_decision_at(thread, at)
+  }
+
+  prove every at: Int {
+    current_call_at(with_entry, at) == current_call_at(thread, at)
+  }
+
+  choice = standing.of(thread).choice() else (standing.of(with_entry).choice() else 0)
+  standing.follows_the_brief(thread, choice)
+  standing.follows_the_brief(with_entry, choice)
 }

@@ -121,7 +121,7 @@ pub fn row(db: State, user: User, child_id: Str, thread: [Entry]) -> Row {
 pub spec fn Row.shows(self, thread: [Entry]) -> Bool {
   @standing == standing.by_the_brief(thread)
     and @history.size == thread.size
-    and @marked?.mark == marks.current(thread)?.mark
+    and @marked?.mark == marks.mark_of(thread)
 }
 
 // Reception can't reply or decide without having been shown the thread, so those count as reading.
