@@ -1,5 +1,6 @@
 #!/usr/bin/env node
-// Runs the built server for a large school, and checks that one notice to all of it is counted right.
+// Runs the built server for a large school, and checks that one notice to all of it is counted right,
+// on its board and at its door.
 import assert from "node:assert/strict";
 import { spawn } from "node:child_process";
 import { setTimeout as sleep } from "node:timers/promises";
@@ -39,13 +40,34 @@ async function enroll(number) {
   return child_id;
 }
 
+async function inBatches(work) {
+  const results = [];
+  for (let first = 0; first < childCount; first += 20) {
+    results.push(...(await Promise.all(Array.from({ length: 20 }, (_, i) => work(first + i)))));
+  }
+  return results;
+}
+
+// A door closes at midnight in Japan, so this waits for the next day if that's near.
+async function dayForDoor() {
+  const inJapan = () => Date.now() + 9 * 3_600_000;
+  const left = 86_400_000 - (inJapan() % 86_400_000);
+  if (left < 30_000) await sleep(left + 100);
+  return new Date(inJapan()).toISOString().slice(0, 10);
+}
+
+// Of every four children, two are checked out, one is absent and one has their mark undone.
+async function passDoor(notice_id, child_id, number) {
+  const seen = (revision) => ({ notice_id, child_id, revision });
+  await call("desk/decide", { seen: seen(0), choice: 1, spoke_with: null, note: "" });
+  await call("door/mark", { seen: seen(1), given: number % 4 < 2 ? { checked_out: 1 } : "absent" });
+  if (number % 4 === 3) await call("door/undo", { seen: seen(2) });
+}
+
 try {
   await waitUntilUp();
   await call("account/sign_in", admin);
-  const child_ids = [];
-  for (let first = 0; first < childCount; first += 20) {
-    child_ids.push(...(await Promise.all(Array.from({ length: 20 }, (_, i) => enroll(first + i)))));
-  }
+  const child_ids = await inBatches(enroll);
 
   const day = new Date(Date.now() + 3 * 86_400_000).toISOString().slice(0, 10);
   const deadline = { day, of_day: "20:00" };
@@ -58,6 +80,14 @@ try {
   assert.equal(board.rows.length, childCount);
   assert.deepEqual(board.tally, { agreed: 1, unsettled: 0, silent: childCount - 1, by_choice: [0, 1] });
   assert.equal(await call("notices/remind", { id }), childCount - 1);
+
+  const today = await dayForDoor();
+  const tonight = { ...notice, day: today, deadline: { day: today, of_day: "23:59:59" }, has_door: true };
+  const doorId = await call("notices/send", { notice: tonight });
+  await inBatches((number) => passDoor(doorId, child_ids[number], number));
+  const { door, tally } = await call("desk/board", { id: doorId });
+  assert.deepEqual(door, { still_here: childCount / 4, checked_out: childCount / 2, absent: childCount / 4 });
+  assert.equal(tally.agreed, childCount);
 } finally {
   server.kill();
 }
