@@ -9,6 +9,7 @@ import ./people { invited }
 import ./school { says, walks }
 import ./guardians
 import ./notices
+import ./desk
 
 with scenarios
 
@@ -106,6 +107,10 @@ test "held reminders go just for the unmarked, however long a mark stood during 
     expect counts(since, :reminder) == [1, 1, 0]
     expect counts(since, :absent) == [0, 0, 1]
     expect counts(since, :corrected) == [1, 1, 0]
+
+    board = school.office.send(Server.desk.board(school.notice))
+    expect board.tally.silent == 3
+    expect (board.door.still_here, board.door.checked_out, board.door.absent) == (2, 0, 1)
   })
 }
 
