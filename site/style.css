@@ -136,7 +136,7 @@ header .language { margin-inline-end: .75rem }
 td .badge { white-space: normal }
 td :is(a, span) + .badge { margin-inline-start: .5rem }
 .outcome { display: flex; flex-wrap: wrap; gap: .25rem .5rem }
-td .outcome > .badge { margin: 0 }
+td .outcome > .badge { max-width: 100%; margin: 0; overflow-wrap: anywhere }
 td .row-link { font-weight: 600 }
 .child-sheet[open] { display: grid; align-content: start; gap: 1.25rem; width: min(34rem, 100vw) }
 .child-sheet > section { display: grid; gap: .5rem }

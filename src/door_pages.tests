@@ -4,8 +4,9 @@ import server/scenarios { becomes_true, wait }
 import ./desk { figures, open_board }
 import ./door { marking, school_with_door, school_without_hana, undoing }
 import ./main { play }
-import ./notices { march, monday }
-import ./school { says, walks, with_notice }
+import ./notices { NewNotice, going_home, march, monday }
+import ./rows { ChoiceLabel }
+import ./school { says, says_on, walks, with_notice }
 
 with scenarios, test_tabs
 
@@ -105,5 +106,24 @@ test "the desk says how many are still here, just for a door that's open today" 
     expect tab.texts(css(".still-here")) == ["2 children are still here"]
     school.office.send(marking(school, school.sora, :absent))
     expect becomes_true(5s, () => tab.texts(css(".still-here")) == ["1 child is still here"])
+  })
+}
+
+test "the board shows the whole of a mark, even with the longest choice" {
+  play(() => {
+    var school = school_with_door()
+    label = ChoiceLabel.of(each(Text("Walks home"), "W".repeat(60))) else panic("it's short enough")
+    notice = NewNotice { ..going_home([school.ren], has_door: true), choices: [label, "Collected"] }
+    school.notice = school.office.send(Server.notices.send(notice))
+    says_on(school, school.yuko, school.ren, walks)
+    school.office.send(marking(school, school.ren, :checked_out(walks)))
+    tab = open_board(school)
+    for width in [1200, 800, 360] {
+      tab.resize(width, 800)
+      expect tab.texts(css(".mark")) == ["Checked out at 7:00 PM: {label}"]
+      for part in [css("td:has(.mark)"), css(".mark")] {
+        expect not tab.overflows_horizontally(part)
+      }
+    }
   })
 }
