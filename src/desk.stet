@@ -93,7 +93,10 @@ export query board(staff: Staff, db: State, now: Now, id: Text) -> Board {
   }
 }
 
-// Records what was settled by phone.
+// A brother or sister whom reception has ticked, and how much of their thread it had been shown.
+pub data Sibling { child_id: Text, revision: Int }
+
+// Records what was settled by phone, for the sheet's child and for each ticked sibling.
 export mutation decide(
   staff: Staff,
   edit db: State,
@@ -102,15 +105,36 @@ export mutation decide(
   choice: Int,
   spoke_with: Text?,
   note: Note,
+  siblings: Seen<List<Sibling>> = Seen.of([]),
 ) {
   spec ids = (seen.value.notice_id, seen.value.child_id)
+  spec listed = [ids.1] + siblings.value.map(sibling => sibling.child_id)
+  spec entry = Entry {
+    author_id: old tx.user_id,
+    at: old tx.now,
+    act: :decided(Decision { choice, spoke_with, note }),
+  }
+
+  // Each of these children gets the same decision, once, and nothing is recorded for any other.
+  claim if succeeds and threads.are_numbered(old db.entries) {
+    threads.has_added_to_each(old db.entries, db.entries, ids.0, listed, entry)
+  }
+
+  // Nobody decides over anything that they haven't been shown.
+  claim if succeeds and threads.are_numbered(old db.entries) {
+    seen.value.revision == threads.size(old db.entries, ids.0, ids.1)
+      and every it in siblings.value {
+        it.revision == threads.size(old db.entries, ids.0, it.child_id)
+      }
+  }
+
   claim if succeeds {
-    has_acted(old db, db, old tx, seen.value, :decided(Decision { choice, spoke_with, note }))
+    every id in listed { alerts.are_told(db, old tx.user_id, :decided, ids.0, id) }
   }
 
   // Just a proper decision is accepted.
   claim if threads.are_numbered(old db.entries)
-      and (old db).children.row(ids.1)?.owner == ids.1
+      and (every id in listed { (old db).children.row(id)?.owner == id })
       and staff.role >= 1 {
     succeeds
       == ((old db).recipients.row(ids) is not none
@@ -119,7 +143,9 @@ export mutation decide(
         and 0 <= choice < notice.wording.choices.size
         and (if spoke_with is some(id) { (old db).guardians.row((ids.1, id)) is not none })
         and not marks.is_marked(threads.of(old db.entries, ids.0, ids.1))
-        and seen.value.revision == threads.size(old db.entries, ids.0, ids.1))
+        and seen.value.revision == threads.size(old db.entries, ids.0, ids.1)
+        and listed.all_distinct(id => id)
+        and every it in siblings.value { it.may_share_call(old db, ids.0, spoke_with) })
   }
 
   Basis { notice_id, child_id, .. } = seen.value
@@ -132,8 +158,50 @@ export mutation decide(
     fail calls.invalid("They're no longer this child's guardian.", field: "spoke_with")
   }
 
-  db.record(tx, notice_id, child_id, :decided(Decision { choice, spoke_with, note }))
-  alerts.tell_guardians(db, edit tx, :decided, notice_id, [child_id])
+  ticked = siblings.value
+  child_ids = [child_id] + ticked.map(sibling => sibling.child_id)
+  if Set.of(child_ids).size != child_ids.size { fail calls.invalid("A child is listed twice.") }
+  for sibling in ticked {
+    check_sibling(db, User.of_staff(staff), notice_id, spoke_with, sibling)
+  }
+
+  for id in child_ids {
+    db.record(tx, notice_id, id, :decided(Decision { choice, spoke_with, note }))
+  }
+
+  alerts.tell_guardians(db, edit tx, :decided, notice_id, child_ids)
+}
+
+// Each refusal names the child, since it's shown on another child's sheet.
+fn check_sibling(db: State, user: User, notice_id: Str, spoke_with: Text?, sibling: Sibling) {
+  name = access.child(db, user, sibling.child_id).name
+  thread = access.thread(db, user, notice_id, sibling.child_id)
+  if not (spoke_with is some(guardian_id) and db.is_guardian(guardian_id, sibling.child_id)) {
+    fail calls.invalid(
+      `Nothing was recorded, since the person you spoke with isn't {name}'s guardian.`
+    ).with_value("name", name)
+  }
+
+  if marks.current(thread) is not none {
+    fail calls.invalid(
+      `Nothing was recorded, since {name} has a mark. Untick them, or undo it on the door list.`
+    ).with_value("name", name)
+  }
+
+  if sibling.revision != thread.size {
+    fail calls.invalid(`Something new has come in about {name}. Please read it, and try again.`)
+      .with_value("name", name)
+      .with_code("changed_elsewhere")
+  }
+}
+
+// Whether they're the caller's child, are on the notice with no mark, and have been shown in full.
+spec fn Sibling.may_share_call(self, db: State, notice_id: Str, spoke_with: Text?) -> Bool {
+  spoke_with is some(guardian_id)
+    and db.guardians.row((@child_id, guardian_id)) is not none
+    and db.recipients.row((notice_id, @child_id)) is not none
+    and not marks.is_marked(threads.of(db.entries, notice_id, @child_id))
+    and @revision == threads.size(db.entries, notice_id, @child_id)
 }
 
 export mutation reply(staff: Staff, edit db: State, edit tx: Tx, seen: Seen<Basis>, text: Message) {

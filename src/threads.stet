@@ -67,6 +67,24 @@ pub spec fn has_added(
     }
 }
 
+// Whether `entry` has been added once at the end of each of these children's threads on this notice,
+// and no other thread has changed.
+pub spec fn has_added_to_each(
+  before: Entries,
+  after: Entries,
+  notice_id: Str,
+  child_ids: [Text],
+  entry: Entry,
+) -> Bool {
+  every ids: (Text, Text) {
+    if ids.0 == notice_id and child_ids.has(ids.1) {
+      identical(of(after, ids.0, ids.1), of(before, ids.0, ids.1) + [entry])
+    } else {
+      identical(of(after, ids.0, ids.1), of(before, ids.0, ids.1))
+    }
+  }
+}
+
 // Whether this row is its child's, and has a neighbor on each side unless its thread ends there.
 pub spec fn is_linked(entries: Entries, key: Key) -> Bool {
   opaque

@@ -266,6 +266,7 @@
   "text: (what you haven't saved will be lost)": "（保存していない内容は失われます）",
   "text: A change made by the previous account may or may not have been saved.": "前のアカウントで行った変更は、保存されたかどうか確認できません。",
   "text: A change wasn't kept, because its item has been closed, replaced or removed.": "対象が終了、変更または削除されたため、変更は保存されませんでした。",
+  "text: A child is listed twice.": "同じ生徒が重複しています。",
   "text: A password has to be 1 to 4,096 bytes.": "パスワードは1〜4,096バイトで入力してください。",
   "text: A reminder was sent less than ten minutes ago.": "10分以内に再通知を送ったばかりです。",
   "text: A service that this site needs isn't available. Please try again.": "必要なサービスを利用できません。もう一度お試しください。",
@@ -297,6 +298,8 @@
   "text: Keep the phone number to 30 characters.": "電話番号は30文字以内で入力してください。",
   "text: Keep the reading to 100 characters.": "ふりがなは100文字以内で入力してください。",
   "text: No matches": "該当なし",
+  "text: Nothing was recorded, since the person you spoke with isn't {name}'s guardian.": "お話しした相手は{name}さんの保護者ではないため、どの生徒にも記録しませんでした。",
+  "text: Nothing was recorded, since {name} has a mark. Untick them, or undo it on the door list.": "{name}さんは退出または欠席と記録されているため、どの生徒にも記録しませんでした。チェックを外すか、退出リストで取り消してください。",
   "text: Notifications": "通知",
   "text: OK": "OK",
   "text: Part of it may have been done, so please check.": "一部が処理された可能性がありますので、ご確認ください。",
@@ -313,6 +316,7 @@
   "text: Some of what you typed was missed while the form was busy. Please check the form before you send it.": "処理中だったため、入力の一部が反映されていません。送信前にご確認ください。",
   "text: Something has been recorded for this child since you looked. Please check it, and answer again.": "表示した後に新しい記録がありました。ご確認のうえ、もう一度ご回答ください。",
   "text: Something new has come in about this child. Please read it, and try again.": "この生徒について新しい回答やメッセージがあります。ご確認のうえ、もう一度お試しください。",
+  "text: Something new has come in about {name}. Please read it, and try again.": "{name}さんについて新しい回答やメッセージがあります。ご確認のうえ、もう一度お試しください。",
   "text: Something wasn't saved, because you were being signed in or out. Please try again.": "ログインまたはログアウトの途中だったため、保存されなかった内容があります。もう一度お試しください。",
   "text: Something went wrong.": "問題が発生しました。",
   "text: Suggestions": "候補",

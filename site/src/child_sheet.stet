@@ -99,7 +99,7 @@ view OpenSheet(heading: Heading, row: Row, edit unsent: Text, on.sent: Text, on.
       <form
         class="card"
         on.submit={
-          await Server.desk.decide(@decision.seen, form)
+          await Server.desk.decide(@decision.seen, form, siblings: calls.Seen.of([]))
           form.reset()
           toasts.show(say(:recorded(row.name)), kind: :success)
           on.close()

@@ -1,0 +1,217 @@
+// One call that's recorded for brothers and sisters.
+import calls { ExportCall, Seen }
+import tasks
+import server/scenarios { checkpoint, kill, start, wait }
+import ./alerts { counts }
+import ./children { enroll }
+import ./desk { Sibling, desk_row, seen_now }
+import ./door { marking, school_with_door }
+import ./held_mail { end_outage, start_outage }
+import ./main { play }
+import ./notices { monday }
+import ./people { invited }
+import ./school { School, answering, collected, says, walks, with_notice }
+import ./shown { Happening }
+import ./standing { Standing }
+import ./guardians
+import ./inbox
+
+with scenarios
+
+fn as_shown(school: School, child_id: Str) -> Sibling {
+  Sibling { child_id, revision: desk_row(school, child_id).history.size }
+}
+
+// The call that Hana's sheet would make now, with these children ticked.
+pub fn collecting(school: School, spoke_with: Text?, ticked: [Text]) -> ExportCall<()> {
+  siblings = Seen.of(ticked.map(child_id => as_shown(school, child_id)))
+  Server.desk.decide(
+    seen_now(school, school.hana),
+    collected,
+    spoke_with,
+    "Coming by car",
+    siblings,
+  )
+}
+
+pub fn history(school: School, child_id: Str) -> List<Happening> {
+  desk_row(school, child_id).history.map(event => event.what)
+}
+
+pub fn by_car() -> Happening { :decided(collected, some("Yuko"), "Coming by car") }
+
+// Hana's, Ren's and Sora's.
+pub fn standings(school: School) -> List<Standing> {
+  [school.hana, school.ren, school.sora].map(child_id => desk_row(school, child_id).standing)
+}
+
+// Gives Yuko a third child, who isn't on the notice.
+pub fn enroll_mio(school: School) -> Text {
+  mio = enroll(school.office, "Mio", "Grade 4")
+  school.office.send(Server.guardians.add(mio, school.yuko_id, :mother))
+  mio
+}
+
+test "one call is in each child's history, each guardian gets one mail, and it outlasts a restart" {
+  play(() => {
+    (school, since) = (school_with_door(), checkpoint())
+    other = with_notice(school, [school.hana, school.ren], monday)
+    school.office.send(collecting(school, school.yuko_id, [school.ren]))
+    expect counts(since, :decided) == [1, 1, 0]
+    for is_restarted in [false, true] {
+      if is_restarted {
+        kill()
+        start([])
+      }
+
+      expect history(school, school.hana) == [by_car()]
+      expect history(school, school.ren) == [by_car()]
+      expect history(school, school.sora) == [] and history(other, school.ren) == []
+      tally = school.office.send(Server.desk.board(school.notice)).tally
+      expect (tally.agreed, tally.unsettled, tally.silent) == (2, 0, 1)
+        and tally.by_choice == [0, 2]
+    }
+  })
+}
+
+test "an answer about one child after the call leaves the other settled" {
+  play(() => {
+    school = school_with_door()
+    school.office.send(collecting(school, school.yuko_id, [school.ren]))
+    says(school.ken, school.hana, walks)
+    expect standings(school) == [:unsettled, :decided(collected), :silent]
+  })
+}
+
+test "removing the caller from one child leaves the other settled" {
+  play(() => {
+    school = school_with_door()
+    school.office.send(collecting(school, school.yuko_id, [school.ren]))
+    school.office.send(Server.guardians.remove(school.ren, school.yuko_id))
+    expect standings(school) == [:decided(collected), :silent, :silent]
+  })
+}
+
+test "a guardian of only the ticked child is mailed, and a held mail goes while any child is theirs" {
+  play(() => {
+    school = school_with_door()
+    school.office.send(Server.guardians.add(school.ren, school.emi_id, :other))
+    start_outage()
+    school.office.send(collecting(school, school.yuko_id, [school.ren]))
+    school.office.send(Server.guardians.remove(school.hana, school.yuko_id))
+    expect counts(end_outage(), :decided) == [1, 1, 1]
+  })
+}
+
+type Obstacle = answer | message | mark | removal
+
+test "if the last child can't have the call, nobody does, and nobody is mailed" {
+  play(() => {
+    school = school_with_door()
+    mio = enroll_mio(school)
+    school.office.send(Server.notices.add_children(school.notice, [mio]))
+    press = collecting(school, school.yuko_id, [mio, school.ren])
+    obstacle = each(Obstacle.answer, :message, :mark, :removal)
+    match obstacle {
+      :answer => says(school.yuko, school.ren, walks)
+      :message =>
+        school.yuko.send(Server.inbox.write(school.notice, school.ren, "He's staying on."))
+      :mark => school.office.send(marking(school, school.ren, :absent))
+      :removal => school.office.send(Server.guardians.remove(school.ren, school.yuko_id))
+    }
+
+    (since, rens) = (checkpoint(), history(school, school.ren))
+    expect school.office.send(press) fails e and e.message.contains(match obstacle {
+      :answer | :message => "Something new has come in about Ren."
+      :mark => "Ren has a mark."
+      :removal => "isn't Ren's guardian."
+    })
+
+    expect history(school, school.hana) == [] and history(school, mio) == []
+    expect history(school, school.ren) == rens and counts(since, :decided) == [0, 0, 0]
+  })
+}
+
+test "a call is shared only with the caller's other children on the notice, each once" {
+  play(() => {
+    school = school_with_door()
+    (mio, yuko) = (enroll_mio(school), school.yuko_id)
+    seen = seen_now(school, school.hana)
+    presses: List<(Text?, List<(Text, Int)>)> = [
+      (yuko, [(school.sora, 0)]),
+      (school.ken_id, [(school.ren, 0)]),
+      (none, [(school.ren, 0)]),
+      (yuko, [(mio, 0)]),
+      (yuko, [("nobody", 0)]),
+      (yuko, [(school.hana, 0)]),
+      (yuko, [(school.hana, 1)]),
+      (yuko, [(school.ren, 0), (school.ren, 0)]),
+      (yuko, [(school.ren, 0), (school.ren, 1)]),
+    ]
+
+    for (spoke_with, ticked) in presses {
+      siblings = Seen.of(ticked.map(((child_id, revision)) => Sibling { child_id, revision }))
+      expect school.office.send(Server.desk.decide(seen, walks, spoke_with, "", siblings)) fails e
+        and e.kind is :invalid | :not_found
+    }
+
+    expect standings(school) == [:silent, :silent, :silent]
+  })
+}
+
+test "of a call for two and an answer about one that cross, only the first is saved" {
+  play(() => {
+    school = school_with_door()
+    callers = [school.office, school.yuko]
+    crossing = [
+      collecting(school, school.yuko_id, [school.ren]),
+      answering(school.yuko, school.ren, walks),
+    ]
+    simulate(only: [], () => {
+      is_saved = tasks.map_index(2, i => callers[i].post_call(crossing[i]).status() == 200)
+      expect is_saved[0] != is_saved[1]
+      if is_saved[0] {
+        expect standings(school) == [:decided(collected), :decided(collected), :silent]
+      } else {
+        expect standings(school) == [:silent, :agreed(walks), :silent]
+      }
+    })
+  })
+}
+
+test "two receptionists who record the same call from each child's sheet record it once" {
+  play(() => {
+    (school, (clerk, _)) = (school_with_door(), invited("clerk", :reception))
+    (since, callers) = (checkpoint(), [school.office, clerk])
+    also_hana: Seen<List<Sibling>> = Seen.of([as_shown(school, school.hana)])
+    presses = [
+      collecting(school, school.yuko_id, [school.ren]),
+      Server.desk.decide(
+        seen_now(school, school.ren),
+        collected,
+        school.yuko_id,
+        "Coming by car",
+        also_hana,
+      ),
+    ]
+
+    statuses = tasks.map_index(2, i => callers[i].post_call(presses[i]).status())
+    expect statuses.count(status => status == 200) == 1
+    expect history(school, school.hana) == [by_car()] and history(school, school.ren) == [by_car()]
+    expect counts(since, :decided) == [1, 1, 0]
+  })
+}
+
+test "a call is saved for both children or for neither, even if the server crashes or its disk fails" {
+  play(() => {
+    school = school_with_door()
+    call = collecting(school, school.yuko_id, [school.ren])
+    same_press = school.office.with_header("idempotency-key", "one-call")
+    _ = simulate(() => same_press.post_call(call))
+    kill()
+    start([])
+    expect history(school, school.hana) == history(school, school.ren)
+    same_press.send(call)
+    expect history(school, school.hana) == [by_car()] and history(school, school.ren) == [by_car()]
+  })
+}
