@@ -46,7 +46,7 @@ header .language { margin-inline-end: .75rem }
 .compose > footer { align-items: center }
 
 /* These space what's in them by a gap, in place of the look's margins. */
-:is(.notice-top, .summary, .letter, .own-row, .by-phone > div, .bubble, .history > li, .child-sheet, .child-sheet > section) > * { margin: 0 }
+:is(.notice-top, .summary, .letter, .own-row, .by-phone > div, .bubble, .history > li, .child-sheet, .child-sheet > section, .also-for) > * { margin: 0 }
 
 .typed { white-space: pre-wrap; overflow-wrap: anywhere }
 [data-standing=unsettled] { --standing: var(--destructive) }
@@ -143,6 +143,10 @@ td .row-link { font-weight: 600 }
 .child-sheet > form { gap: .875rem; max-width: none }
 .child-sheet .receipt { display: none }
 .radios { display: flex; flex-direction: row; flex-wrap: wrap; gap: .5rem 1.25rem }
+.also-for { display: grid; grid-template-columns: minmax(0, 1fr); gap: .5rem; padding-inline-start: .75rem; border-inline-start: 2px solid var(--border); overflow-wrap: anywhere }
+.also-for > .row { justify-content: space-between }
+.also-for :is(.badge, .list small) { max-width: 100%; white-space: normal }
+.also-for .phone { display: none }
 @media (width < 40rem) {
   .tiles { grid-template-columns: 1fr 1fr }
   .tile[data-standing=agreed] { grid-column: 1 / -1 }

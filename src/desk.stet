@@ -105,10 +105,10 @@ export mutation decide(
   choice: Int,
   spoke_with: Text?,
   note: Note,
-  siblings: Seen<List<Sibling>> = Seen.of([]),
+  siblings: List<Sibling> = [],
 ) {
   spec ids = (seen.value.notice_id, seen.value.child_id)
-  spec listed = [ids.1] + siblings.value.map(sibling => sibling.child_id)
+  spec listed = [ids.1] + siblings.map(sibling => sibling.child_id)
   spec entry = Entry {
     author_id: old tx.user_id,
     at: old tx.now,
@@ -122,10 +122,9 @@ export mutation decide(
 
   // Nobody decides over anything that they haven't been shown.
   claim if succeeds and threads.are_numbered(old db.entries) {
-    seen.value.revision == threads.size(old db.entries, ids.0, ids.1)
-      and every it in siblings.value {
-        it.revision == threads.size(old db.entries, ids.0, it.child_id)
-      }
+    seen.value.revision == threads.size(old db.entries, ids.0, ids.1) and every it in siblings {
+      it.revision == threads.size(old db.entries, ids.0, it.child_id)
+    }
   }
 
   claim if succeeds {
@@ -145,7 +144,7 @@ export mutation decide(
         and not marks.is_marked(threads.of(old db.entries, ids.0, ids.1))
         and seen.value.revision == threads.size(old db.entries, ids.0, ids.1)
         and listed.all_distinct(id => id)
-        and every it in siblings.value { it.may_share_call(old db, ids.0, spoke_with) })
+        and every it in siblings { it.may_share_call(old db, ids.0, spoke_with) })
   }
 
   Basis { notice_id, child_id, .. } = seen.value
@@ -158,10 +157,9 @@ export mutation decide(
     fail calls.invalid("They're no longer this child's guardian.", field: "spoke_with")
   }
 
-  ticked = siblings.value
-  child_ids = [child_id] + ticked.map(sibling => sibling.child_id)
+  child_ids = [child_id] + siblings.map(sibling => sibling.child_id)
   if Set.of(child_ids).size != child_ids.size { fail calls.invalid("A child is listed twice.") }
-  for sibling in ticked {
+  for sibling in siblings {
     check_sibling(db, User.of_staff(staff), notice_id, spoke_with, sibling)
   }
 
@@ -191,7 +189,7 @@ fn check_sibling(db: State, user: User, notice_id: Str, spoke_with: Text?, sibli
   if sibling.revision != thread.size {
     fail calls.invalid(`Something new has come in about {name}. Please read it, and try again.`)
       .with_value("name", name)
-      .with_code("changed_elsewhere")
+      .with_code("sibling_changed")
   }
 }
 

@@ -1,5 +1,5 @@
 // One call that's recorded for brothers and sisters.
-import calls { ExportCall, Seen }
+import calls { ExportCall }
 import tasks
 import server/scenarios { checkpoint, kill, start, wait }
 import ./alerts { counts }
@@ -24,7 +24,7 @@ fn as_shown(school: School, child_id: Str) -> Sibling {
 
 // The call that Hana's sheet would make now, with these children ticked.
 pub fn collecting(school: School, spoke_with: Text?, ticked: [Text]) -> ExportCall<()> {
-  siblings = Seen.of(ticked.map(child_id => as_shown(school, child_id)))
+  siblings = ticked.map(child_id => as_shown(school, child_id))
   Server.desk.decide(
     seen_now(school, school.hana),
     collected,
@@ -150,7 +150,7 @@ test "a call is shared only with the caller's other children on the notice, each
     ]
 
     for (spoke_with, ticked) in presses {
-      siblings = Seen.of(ticked.map(((child_id, revision)) => Sibling { child_id, revision }))
+      siblings = ticked.map(((child_id, revision)) => Sibling { child_id, revision })
       expect school.office.send(Server.desk.decide(seen, walks, spoke_with, "", siblings)) fails e
         and e.kind is :invalid | :not_found
     }
@@ -183,7 +183,7 @@ test "two receptionists who record the same call from each child's sheet record 
   play(() => {
     (school, (clerk, _)) = (school_with_door(), invited("clerk", :reception))
     (since, callers) = (checkpoint(), [school.office, clerk])
-    also_hana: Seen<List<Sibling>> = Seen.of([as_shown(school, school.hana)])
+    also_hana: List<Sibling> = [as_shown(school, school.hana)]
     presses = [
       collecting(school, school.yuko_id, [school.ren]),
       Server.desk.decide(

@@ -67,8 +67,8 @@ pub spec fn has_added(
     }
 }
 
-// Whether `entry` has been added once at the end of each of these children's threads on this notice,
-// and no other thread has changed.
+// Whether `entry` has been added once at the end of each of these children's threads on this
+// notice, and no other thread has changed.
 pub spec fn has_added_to_each(
   before: Entries,
   after: Entries,

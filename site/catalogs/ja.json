@@ -68,6 +68,7 @@
   "site/src/child_screen.Say.has_left: Has left the school, and gets no new notices": "退塾済み（新しいお知らせの対象にしない）",
   "site/src/child_screen.Say.name: Name": "氏名",
   "site/src/child_screen.Say.reading: Reading in kana": "ふりがな",
+  "site/src/child_sheet.Say.also_for: Also for {name}": "{name}さんにも記録する",
   "site/src/child_sheet.Say.by_phone: Decision by phone": "電話での決定",
   "site/src/child_sheet.Say.close: Close": "閉じる",
   "site/src/child_sheet.Say.history: History": "履歴",

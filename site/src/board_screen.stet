@@ -52,6 +52,7 @@ view BoardScreen(
     <ChildSheet
       heading={@heading}
       row={row}
+      all_rows={@board.rows}
       is_open={row.child_id == @child}
       on.close={@child = none}
     />

@@ -1,11 +1,13 @@
 // All that reception needs during a call about one child.
-import calls
+import calls { Seen }
 import icons { Icon }
+import locale
 import messages
 import widgets/dialog
 import widgets/toasts
-import ../../src/desk
+import ../../src/desk { Sibling }
 import ../../src/shown { Basis, Heading, Row }
+import ./board_table { Outcome }
 import ./conversation { MessageForm, Messages }
 import ./history { Calls, History }
 import ./layout { Field, PhoneLink }
@@ -27,6 +29,7 @@ table Say              | text: Literal? {
   outcome              | `What was decided`
   spoke_with           | `Who you spoke with`
   someone_else         | `Someone else`
+  also_for(name: Text) | `Also for {name}`
   note                 | `Note, which the guardians will see`
   record               | `Record decision`
   recorded(name: Text) | `Recorded for {name}.`
@@ -35,13 +38,15 @@ table Say              | text: Literal? {
 Say is translated
 
 // Draw this for every child, since it keeps their unsent message while their sheet is closed.
-pub view ChildSheet(heading: Heading, row: Row, is_open: Bool, on.close) {
+// `all_rows` has every child on the notice.
+pub view ChildSheet(heading: Heading, row: Row, all_rows: List<Row>, is_open: Bool, on.close) {
   var unsent = ""
 
   if is_open {
     <OpenSheet
       heading={heading}
       row={row}
+      all_rows={all_rows}
       unsent={edit @unsent}
       on.sent={
         // The sheet may have been reopened since, and another message begun.
@@ -52,12 +57,21 @@ pub view ChildSheet(heading: Heading, row: Row, is_open: Bool, on.close) {
   }
 }
 
-view OpenSheet(heading: Heading, row: Row, edit unsent: Text, on.sent: Text, on.close) {
+view OpenSheet(
+  heading: Heading,
+  row: Row,
+  all_rows: List<Row>,
+  edit unsent: Text,
+  on.sent: Text,
+  on.close,
+) {
   live decision = calls.deciding_on(Basis {
     notice_id: heading.id,
     child_id: row.child_id,
     revision: row.history.size,
   })
+
+  var ticks = List<Sibling>()
 
   <dialog.Sheet side={:right} class="child-sheet" aria-label={row.name} on.close={on.close()}>
     <div class="row">
@@ -70,7 +84,7 @@ view OpenSheet(heading: Heading, row: Row, edit unsent: Text, on.sent: Text, on.
       </button>
     </div>
     if row.marked is some(marked) { <p><MarkBadge heading={heading} marked={marked}/></p> }
-    <Guardians heading={heading} row={row}/>
+    <section><h3>{say(:guardians)}</h3><Guardians heading={heading} row={row}/></section>
     <Calls heading={heading} row={row}/>
     <section>
       <h3>{say(:messages)}</h3>
@@ -95,20 +109,17 @@ view OpenSheet(heading: Heading, row: Row, edit unsent: Text, on.sent: Text, on.
     </section>
     if not is_over(heading) and row.marked is not none {
       <p class="muted">{say(:undo_first)}</p>
-    } else if not is_over(heading) {
-      <form
-        class="card"
-        on.submit={
-          await Server.desk.decide(@decision.seen, form, siblings: calls.Seen.of([]))
-          form.reset()
-          toasts.show(say(:recorded(row.name)), kind: :success)
-          on.close()
-        }
-      >
-        <h3>{say(:by_phone)}</h3>
-        <DecisionFields heading={heading} row={row}/>
-        <button class="primary"><Icon name={icons.phone}/>{say(:record)}</button>
-      </form>
+    }
+    // A form with a tick stays whatever happens, so that a press says why it's refused.
+    if (not is_over(heading) and row.marked is none) or not @ticks.is_empty() {
+      <DecisionForm
+        heading={heading}
+        row={row}
+        all_rows={all_rows}
+        seen={@decision.seen}
+        ticks={edit @ticks}
+        on.record={on.close()}
+      />
     }
     if not row.history.is_empty() {
       <section><h3>{say(:history)}</h3><History heading={heading} events={row.history}/></section>
@@ -117,45 +128,144 @@ view OpenSheet(heading: Heading, row: Row, edit unsent: Text, on.sent: Text, on.
 }
 
 view Guardians(heading: Heading, row: Row) {
-  <section>
-    <h3>{say(:guardians)}</h3>
-    if row.guardians.is_empty() { <p class="muted">{say(:no_guardian)}</p> }
-    <ul class="list">
-      for guardian in row.guardians {
-        answer = row.answers.first_where(it => it.guardian_id == guardian.id)
-        <li>
-          <div>
-            "{guardian.name} · {words.relation(guardian.relation)}"
-            if answer is some(given) { <small>{label_of(heading, given.choice)}</small> }
-            if guardian.by_phone is some(choice) {
-              <small>{say(:phoned(label_of(heading, choice)))}</small>
-            } else if answer is none {
-              <small>{say(:no_answer)}</small>
-            }
-          </div>
-          <PhoneLink number={guardian.phone}/>
-        </li>
-      }
-    </ul>
-  </section>
+  if row.guardians.is_empty() { <p class="muted">{say(:no_guardian)}</p> }
+  <ul class="list">
+    for guardian in row.guardians {
+      answer = row.answers.first_where(it => it.guardian_id == guardian.id)
+      <li>
+        <div>
+          "{guardian.name} · {words.relation(guardian.relation)}"
+          if answer is some(given) { <small>{label_of(heading, given.choice)}</small> }
+          if guardian.by_phone is some(choice) {
+            <small>{say(:phoned(label_of(heading, choice)))}</small>
+          } else if answer is none {
+            <small>{say(:no_answer)}</small>
+          }
+        </div>
+        <PhoneLink number={guardian.phone}/>
+      </li>
+    }
+  </ul>
 }
 
 // Nothing is chosen at first, so that a hurried press can't record a guess.
-view DecisionFields(heading: Heading, row: Row) {
-  <fieldset name="choice" class="radios">
-    <legend>{say(:outcome)}</legend>
-    for i, label in heading.choices key i {
-      <label><input type="radio" name="choice" value="{i}" required/>{label}</label>
+view DecisionForm(
+  heading: Heading,
+  row: Row,
+  all_rows: List<Row>,
+  seen: Seen<Basis>,
+  edit ticks: List<Sibling>,
+  on.record,
+) {
+  var caller_id: Text? = none
+  var is_warned = false
+
+  // A ticked child stays if the caller stops being their guardian, so that the press is refused
+  // and doesn't quietly leave them out.
+  live offered = all_rows.filter(other => {
+    other.child_id != row.child_id
+      and (is_ticked(@ticks, other) or other.guardians.any(it => it.id == @caller_id))
+  })
+
+  live ticked = @offered.filter(other => is_ticked(@ticks, other))
+  live first_with_news = @ticks
+    .filter_map(it => {
+      @ticked.first_where(other => other.child_id == it.child_id and as_shown(other) != it)
+    })
+    .first()
+
+  fn pick(guardian_id: Text?) {
+    @caller_id = guardian_id
+    @ticks = []
+  }
+
+  // A tick keeps the revision that it showed, so the server refuses by name if more has come in.
+  fn tick(other: Row, is_on: Bool) {
+    @is_warned = false
+    @ticks.retain(it => it.child_id != other.child_id)
+    if is_on { @ticks.push(as_shown(other)) }
+  }
+
+  // News that a refusal has named doesn't stop another press. It may be drawn after that refusal.
+  task accept_news {
+    restart on (@is_warned, @first_with_news)
+
+    if @is_warned and @first_with_news is some(other) { tick(other, true) }
+  }
+
+  <form
+    class="card"
+    on.submit={
+      names = [row.name] + @ticked.map(other => other.name)
+      await Server.desk.decide(seen, form, siblings: @ticks) catch e {
+        @is_warned = e.code == "sibling_changed"
+        fail e
+      }
+
+      form.reset()
+      toasts.show(say(:recorded(locale.list(names))), kind: :success)
+      on.record()
     }
-  </fieldset>
-  <fieldset name="spoke_with" class="radios">
-    <legend>{say(:spoke_with)}</legend>
-    for guardian in row.guardians {
+  >
+    <h3>{say(:by_phone)}</h3>
+    <fieldset name="choice" class="radios">
+      <legend>{say(:outcome)}</legend>
+      for i, label in heading.choices key i {
+        <label><input type="radio" name="choice" value="{i}" required/>{label}</label>
+      }
+    </fieldset>
+    <fieldset name="spoke_with" class="radios">
+      <legend>{say(:spoke_with)}</legend>
+      for guardian in row.guardians {
+        <label>
+          <input
+            type="radio"
+            name="spoke_with"
+            value={guardian.id}
+            required
+            on.change={pick(guardian.id)}
+          />
+          {guardian.name}
+        </label>
+      }
       <label>
-        <input type="radio" name="spoke_with" value={guardian.id} required/>{guardian.name}
+        <input type="radio" name="spoke_with" value="" required on.change={pick(none)}/>
+        {say(:someone_else)}
       </label>
+    </fieldset>
+    for other in @offered {
+      <AlsoFor
+        heading={heading}
+        row={other}
+        is_on={is_ticked(@ticks, other)}
+        on.tick={tick(other, value)}
+      />
     }
-    <label><input type="radio" name="spoke_with" value="" required/>{say(:someone_else)}</label>
-  </fieldset>
-  <Field label={say(:note)} name="note" autocomplete="off"/>
+    <Field label={say(:note)} name="note" autocomplete="off"/>
+    <button class="primary"><Icon name={icons.phone}/>{say(:record)}</button>
+  </form>
+}
+
+fn is_ticked(ticks: [Sibling], row: Row) -> Bool { ticks.any(it => it.child_id == row.child_id) }
+
+fn as_shown(row: Row) -> Sibling {
+  Sibling { child_id: row.child_id, revision: row.history.size }
+}
+
+// A decision overrides this child's answers and marks their messages as read, so a tick shows them.
+view AlsoFor(heading: Heading, row: Row, is_on: Bool, on.tick: Bool) {
+  <div class="also-for">
+    <div class="row">
+      <label>
+        <input type="checkbox" checked={is_on} on.change={on.tick(checked)}/>
+        {say(:also_for(row.name))}
+      </label>
+      <Outcome heading={heading} row={row}/>
+    </div>
+    if is_on {
+      <Guardians heading={heading} row={row}/>
+      <Calls heading={heading} row={row}/>
+      <Messages row={row}/>
+    }
+  </div>
 }

@@ -49,6 +49,7 @@ view DoorScreen(id: Text, edit child: Text? = none) at "/desk/notices/{id}/door"
     <ChildSheet
       heading={@heading}
       row={row}
+      all_rows={@board.rows}
       is_open={row.child_id == @child}
       on.close={@child = none}
     />
