@@ -110,6 +110,24 @@ test "at the door on a phone, one of two siblings is ticked, and both can then b
   })
 }
 
+test "a reload puts the form back, unless that would lose a tick" {
+  play(() => {
+    (tab, is_ticked) = (open_board(school_with_door()), each(false, true))
+    tab.click("Hana")
+    for label in ["Collected", "Yuko"] { pick(tab, label) }
+    if is_ticked { pick(tab, "Also for Ren") }
+    tab.type(note_field, "Coming by car")
+    tab.reload()
+    if is_ticked {
+      expect tab.has_text(css("body"), "You had typed: “Coming by car”")
+      expect tab.count(css("dialog input:checked")) == 0
+    } else {
+      expect tab.value(note_field) == "Coming by car" and tab.is_checked("Yuko")
+      expect offers(tab) == ["Also for Ren"]
+    }
+  })
+}
+
 // ## What can get in the way
 
 fn is_filled_in(tab: BrowserTab) -> Bool {

@@ -176,7 +176,8 @@ view DecisionForm(
 
   fn pick(guardian_id: Text?) {
     @caller_id = guardian_id
-    @ticks = []
+    // Stet doesn't put a form back after a reload if a field's handler has assigned to a list.
+    if not @ticks.is_empty() { @ticks = [] }
   }
 
   // A tick keeps the revision that it showed, so the server refuses by name if more has come in.
