@@ -251,6 +251,11 @@ pub fn marks_are_made_at_a_door(before: State, after: State, tx: Tx) -> Bool {
 }
 
 pub fn entries_respect_marks(before: State, after: State) -> Bool {
+  claim if threads.are_numbered(after.entries)
+      and only_decides_unmarked(before.entries, after.entries) {
+    result
+  }
+
   after.entries.all_changes(before.entries, (key, _, stored) => {
     added = stored else return true
     entry = added.read(private_rows.read_as(key.1)) else return false
@@ -261,6 +266,20 @@ pub fn entries_respect_marks(before: State, after: State) -> Bool {
       :wrote(_) | :replied(_) | :read | :withdrew(_) => true
     }
   })
+}
+
+// Whether each row that has changed is a decision, with no mark standing before it. One press can
+// add several, which the prover only follows in this form.
+pub spec fn only_decides_unmarked(before: threads.Entries, after: threads.Entries) -> Bool {
+  opaque
+
+  every key: threads.Key {
+    thread = threads.of(after, key.0, key.1)
+    identical(after.row(key), before.row(key))
+      or (threads.entry_at(after, key.0, key.1, key.2)?.act is some(:decided(_))
+        and 0 <= key.2 <= thread.size
+        and not marks.is_marked(thread[..key.2]))
+  }
 }
 
 fn may_mark(thread: [Entry], mark: Mark) -> Bool {

@@ -4,6 +4,7 @@ import server/backend { Now, Staff, Tx, User }
 import ../share/school_time
 import ./access
 import ./alerts
+import ./change_rules
 import ./marks
 import ./paging { Page }
 import ./rows { Act, Decision, Entry, Message, Note, Notice }
@@ -120,6 +121,12 @@ export mutation decide(
     threads.has_added_to_each(old db.entries, db.entries, ids.0, listed, entry)
   }
 
+  // None of them has a mark. The proof of the rule about marks needs that in this form.
+  claim if succeeds and threads.are_numbered(old db.entries) {
+    threads.are_numbered(db.entries)
+      and change_rules.only_decides_unmarked(old db.entries, db.entries)
+  }
+
   // Nobody decides over anything that they haven't been shown.
   claim if succeeds and threads.are_numbered(old db.entries) {
     seen.value.revision == threads.size(old db.entries, ids.0, ids.1) and every it in siblings {
@@ -163,8 +170,13 @@ export mutation decide(
     check_sibling(db, User.of_staff(staff), notice_id, spoke_with, sibling)
   }
 
-  for id in child_ids {
-    db.record(tx, notice_id, id, :decided(Decision { choice, spoke_with, note }))
+  prove if threads.are_numbered(db.entries) {
+    every id in child_ids { not marks.is_marked(threads.of(db.entries, notice_id, id)) }
+  }
+
+  db.record_for_each(tx, notice_id, child_ids, :decided(Decision { choice, spoke_with, note }))
+  prove if threads.are_numbered(old db.entries) {
+    change_rules.only_decides_unmarked(old db.entries, db.entries)
   }
 
   alerts.tell_guardians(db, edit tx, :decided, notice_id, child_ids)
@@ -172,6 +184,23 @@ export mutation decide(
 
 // Each refusal names the child, since it's shown on another child's sheet.
 fn check_sibling(db: State, user: User, notice_id: Str, spoke_with: Text?, sibling: Sibling) {
+  claim if succeeds {
+    db.recipients.row((notice_id, sibling.child_id)) is not none
+      and spoke_with is some(id)
+      and db.guardians.row((sibling.child_id, id)) is not none
+  }
+
+  claim if succeeds and threads.are_numbered(db.entries) {
+    sibling.may_share_call(db, notice_id, spoke_with)
+  }
+
+  claim if fails
+      and threads.are_numbered(db.entries)
+      and db.children.row(sibling.child_id)?.owner == sibling.child_id
+      and user.role >= 1 {
+    not sibling.may_share_call(db, notice_id, spoke_with)
+  }
+
   name = access.child(db, user, sibling.child_id).name
   thread = access.thread(db, user, notice_id, sibling.child_id)
   if not (spoke_with is some(guardian_id) and db.is_guardian(guardian_id, sibling.child_id)) {

@@ -61,6 +61,58 @@ pub fn State.record(edit self, tx: saved_state.Tx, notice_id: Str, child_id: Str
   proof threads.adding_at_the_size(old @entries, @entries, notice_id, child_id, signed)
 }
 
+pub fn State.record_for_each(
+  edit self,
+  tx: saved_state.Tx,
+  notice_id: Str,
+  child_ids: [Text],
+  act: Act,
+) {
+  proved require child_ids.all_distinct(id => id)
+
+  spec signed = Entry { author_id: tx.user_id, at: tx.now, act }
+  claim if threads.are_numbered(old @entries) {
+    threads.are_numbered(@entries)
+      and threads.has_added_to_each(old @entries, @entries, notice_id, child_ids, signed)
+  }
+
+  // The proofs of `State.rules` need to know what each new row is, and what comes before it.
+  claim every key: threads.Key {
+    identical(@entries.row(key), (old @entries).row(key))
+      or ((old @entries).row(key) is none
+        and identical(@entries.row(key), some(Private(key.1, signed)))
+        and key.0 == notice_id
+        and child_ids.has(key.1))
+  }
+
+  claim if threads.are_numbered(old @entries) {
+    every key: threads.Key {
+      if (old @entries).row(key) is none and @entries.row(key) is not none {
+        thread = threads.of(@entries, key.0, key.1)
+        0 <= key.2 <= thread.size
+          and identical(thread[..key.2], threads.of(old @entries, key.0, key.1))
+      }
+    }
+  }
+
+  for done, child_id in child_ids {
+    invariant if threads.are_numbered(old @entries) {
+      threads.are_numbered(@entries)
+        and threads.has_added_to_each(old @entries, @entries, notice_id, child_ids[..done], signed)
+    }
+
+    invariant every key: threads.Key {
+      identical(@entries.row(key), (old @entries).row(key))
+        or ((old @entries).row(key) is none
+          and identical(@entries.row(key), some(Private(key.1, signed)))
+          and key.0 == notice_id
+          and child_ids[..done].has(key.1))
+    }
+
+    @record(tx, notice_id, child_id, act)
+  }
+}
+
 pub fn State.is_guardian(self, user_id: Str, child_id: Str) -> Bool {
   // The rules and the code both call this, so only this claim would notice a mistake in it.
   claim result == (@guardians.row((child_id, user_id)) is not none)

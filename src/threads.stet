@@ -76,6 +76,8 @@ pub spec fn has_added_to_each(
   child_ids: [Text],
   entry: Entry,
 ) -> Bool {
+  opaque
+
   every ids: (Text, Text) {
     if ids.0 == notice_id and child_ids.has(ids.1) {
       identical(of(after, ids.0, ids.1), of(before, ids.0, ids.1) + [entry])

@@ -176,6 +176,7 @@ view DecisionForm(
 
   fn pick(guardian_id: Text?) {
     @caller_id = guardian_id
+
     // Stet doesn't put a form back after a reload if a field's handler has assigned to a list.
     if not @ticks.is_empty() { @ticks = [] }
   }
