@@ -1,6 +1,6 @@
 #!/usr/bin/env node
 // Runs the built server for a large school, and checks that one notice to all of it is counted right,
-// on its board and at its door.
+// on its board, at its door and after one call for every child.
 import assert from "node:assert/strict";
 import { spawn } from "node:child_process";
 import { setTimeout as sleep } from "node:timers/promises";
@@ -88,6 +88,14 @@ try {
   const { door, tally } = await call("desk/board", { id: doorId });
   assert.deepEqual(door, { still_here: childCount / 4, checked_out: childCount / 2, absent: childCount / 4 });
   assert.equal(tally.agreed, childCount);
+
+  // The first parent becomes everyone's guardian, and phones about them all.
+  const [{ id: person_id }] = await call("guardians/of_child", { child_id: child_ids[0] });
+  await inBatches((number) => call("guardians/add", { child_id: child_ids[number], person_id, relation: "other" }));
+  const siblings = child_ids.slice(1).map((child_id) => ({ child_id, revision: 0 }));
+  const note = "車".repeat(500);
+  await call("desk/decide", { seen: { ...seen, revision: 1 }, choice: 0, spoke_with: person_id, note, siblings });
+  assert.deepEqual((await call("desk/board", { id })).tally.by_choice, [childCount, 0]);
 } finally {
   server.kill();
 }
