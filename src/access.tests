@@ -5,15 +5,16 @@ import server/two_worlds
 import ../share/school_time
 import ./account { signed_in }
 import ./children { enroll }
-import ./desk { deciding }
+import ./desk { Sibling, deciding }
 import ./door { marking }
 import ./guardians { Newcomer, new_guardian }
 import ./main { play }
 import ./notices { NewNotice, going_home, march }
 import ./people { invited }
 import ./rows { Name }
-import ./school { School, answering, collected, open_school, says, walks }
+import ./school { School, answering, collected, open_school, own_row, says, walks }
 import ./shown { Basis }
+import ./siblings { collecting }
 import ./inbox
 
 // This fails if a user can see or change what's another's, or use what's only for reception. It
@@ -43,6 +44,23 @@ test "nobody learns what's said about a child who isn't theirs, even a sibling" 
       expect outsider.send(for_ren) fails _
       try_desk_calls(outsider, school)
     }
+  })
+}
+
+test "a father can't tell that a call about his child was for another child too" with scenarios {
+  set_time_limit(5m)
+  two_worlds.run(play, worlds => {
+    school = open_school()
+    for_both = collecting(school, school.yuko_id, [school.ren])
+    for_hana = collecting(school, school.yuko_id, [])
+    _ = worlds.secretly_either(
+      owner: school.office,
+      outsiders: [school.ken],
+      () => school.office.post_call(for_both),
+      () => school.office.post_call(for_hana),
+    )
+
+    try_desk_calls(school.ken, school)
   })
 }
 
@@ -119,10 +137,12 @@ fn set_up_users(name: Str) -> Customer {
   }
 }
 
-// Returns the guardians of two children, who are on a closed notice and on an open one.
+// Returns the guardians of three children, who are on a closed notice and on an open one.
 fn set_up_family(office: TestClient, name: Str) -> List<TestClient> {
-  child_ids = ["child", "sibling"].map(kind => enroll(office, named("{kind}-{name}"), "Grade 5"))
-  (mother, _) = new_guardian(office, child_ids[0], named(name), :mother)
+  child_ids =
+    ["child", "sibling", "twin"].map(kind => enroll(office, named("{kind}-{name}"), "Grade 5"))
+  (mother, mother_id) = new_guardian(office, child_ids[0], named(name), :mother)
+  office.send(Server.guardians.add(child_ids[2], mother_id, :mother))
   (father, _) = new_guardian(office, child_ids[0], named("father-{name}"), :father)
   for day in [school_time.date(Clock.now()), march(20)] {
     notice = NewNotice { ..going_home(child_ids, day), title: named("for-{name}") }
@@ -132,6 +152,9 @@ fn set_up_family(office: TestClient, name: Str) -> List<TestClient> {
 
   wait(24h)
   says(mother, child_ids[0], walks)
+  seen = Seen.of(Basis { ..own_row(mother, child_ids[0]).basis, revision: 2 })
+  twin = Sibling { child_id: child_ids[2], revision: 0 }
+  office.send(Server.desk.decide(seen, collected, mother_id, "", [twin]))
   [mother, father]
 }
 
