@@ -1,6 +1,6 @@
 # One Reply for Each Child
 
-A message board for a Japanese cram school, in Japanese and English. Reception sends a notice with a choice, such as whether a child will walk home or be collected. Any one of a child's guardians can answer, and add a message. If two of them differ, the child is marked as unsettled and the others are mailed. Reception sees the agreed, unsettled and silent children as the answers come, and records what's decided by phone. If a notice has a door, reception marks each child as checked out or absent on its door list, and their guardians are mailed. NOTES.md has the rules.
+A message board for a Japanese cram school, in Japanese and English. Reception sends a notice with a choice, such as whether a child will walk home or be collected. Any one of a child's guardians can answer, and add a message. If two of them differ, the child is marked as unsettled and the others are mailed. Reception sees the agreed, unsettled and silent children as the answers come, and records what's decided by phone, with one press for brothers and sisters. If a notice has a door, reception marks each child as checked out or absent on its door list, and their guardians are mailed. NOTES.md has the rules.
 
     ADMIN_EMAIL=you@example.com ADMIN_PASSWORD=a-long-password stet run --watch
 
@@ -14,7 +14,8 @@ It needs Node 22.15 or later, and `stet test` needs Chromium too.
 - **The history.** It's read whole and in order, and a new entry goes at its end. Each decision and message that's accepted is recorded as it was given.
 - **The standings and counts that are served.** A notice's board has one row for each of its children. A guardian gets each of their notices for today or later once, and any notice that they get has one row for each of their own children on it, and no other. Each row's standing and mark are those of the child's saved history. The figures on the board, the desk and the door list count each child once, in the right group. The rest of a row, such as its names, answers, calls and the time of its mark, is only tested, and so is which notices the desk and the earlier pages list.
 - **Presses.** A guardian's press that's accepted is recorded, unless it repeats their answer and differs neither from the last decision nor from any since that answer that hasn't been withdrawn. A dropped press is already their last word. Until they speak again or are removed, only a decision that's recorded after it can settle the child on anything else.
-- **What's accepted.** An answer or a decision is accepted exactly when it comes from the right person, in time, for one of the choices, for a child with no mark, from a screen that's up to date. An answer also has to be a repeat, or within the guardian's allowance. A decision also has to name a current guardian, or nobody. So nobody answers over a decision, or decides over anything, that came after the revision that their page sent. That the page sends the revision that it showed is only tested, and so is that any other proper call is accepted.
+- **What's accepted.** An answer, or a decision for one child, is accepted exactly when it comes from the right person, in time, for one of the choices, for a child with no mark, from a screen that's up to date. An answer also has to be a repeat, or within the guardian's allowance. A decision also has to name a current guardian, or nobody. So nobody answers over a decision, or decides over anything, that came after the revision that their page sent. That the page sends the revision that it showed is only tested, and so is that any other proper call is accepted.
+- **One call for brothers and sisters.** A press that's accepted adds the same decision once to the history of the sheet's child and of each child that it lists, and changes no other history. It's accepted exactly when the decision is a proper one for the sheet's child, nobody is listed twice, and each listed child is the caller's, is on the notice, has no mark and has nothing after the revision that the page sent. A mail is queued for each of their guardians, apart from whoever pressed. That a refused press saves nothing rests on the store. That each guardian gets only one mail is only tested, and so is that the page lists just the ticked children, and shows their answers and messages.
 - **The door.** A mark is accepted exactly when reception makes it on the day of a notice that has a door and isn't cancelled, from a screen that's up to date, for a child with no mark and no unread message. A check-out also has to be on the choice that they're settled on. So no child is checked out against a guardian's last word, unless reception has decided so since. A message is unread until reception reads, replies or decides. An undo is accepted exactly when reception makes it, a mark stands, the screen is up to date and the notice isn't closed. Each is recorded as it was given, and neither changes how the child stands. Which day it is in Japan comes from one function that the code and these claims share, and that's tested at midnight.
 - **Former guardians.** Any change that removes a guardian leaves none of their answers or calls counting on a notice that isn't closed. A decision names only a current guardian, and a withdrawal only a former one. Disabling an account or withdrawing its invitation ends all its guardianships, no other code does either, and a disabled account isn't made a guardian.
 - **Mail about a removal.** Wherever removing a guardian, disabling an account or withdrawing an invitation changes a child's outcome, a mail is queued for each of that child's remaining guardians, apart from whoever did it. That's proved of the one function that all three call. That the mail then goes, that it goes once, and that nobody else gets it are only tested.
@@ -32,7 +33,7 @@ The proofs take Stet's store and sign-in on trust, and end at what a query retur
 - That a class is one class, however its name is typed.
 - That an invitation changes no account that's already there.
 - The rest of who is mailed about what, including marks and undos, and that the board and the desk show which messages are unread.
-- Two people acting at once, lost replies, crashes, restarts, and a notice to 1,000 children.
+- Two people acting at once, lost replies, crashes, restarts, and a notice or a call for 1,000 children.
 - Everything on the page. No native speaker has reviewed the Japanese, and it hasn't been seen in a Japanese font.
 
 ## The code
