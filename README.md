@@ -9,22 +9,34 @@ Open http://127.0.0.1:8081 and sign in. Add a child under Children, invite their
 It needs Node 22.15 or later, and `stet test` needs Chromium too.
 
 ## What's proved
-`stet prove` shows these for every input.
-- **How a child stands, given their history.** They're settled only if all current answers match, or reception has decided since the last one. One answer is enough, unless it contradicts a call that still stands. A child is never settled against a guardian's current answer or their last word, here or by phone, unless reception decided so after it and nobody's current answer is later. They stand just as if what has been withdrawn weren't in their history.
-- **The history.** It's read whole and in order, and a new entry goes at its end. Each decision and message that's accepted is recorded as it was given.
-- **The standings and counts that are served.** A notice's board has one row for each of its children. A guardian gets each of their notices for today or later once, and any notice that they get has one row for each of their own children on it, and no other. Each row's standing and mark are those of the child's saved history. The figures on the board, the desk and the door list count each child once, in the right group. The rest of a row, such as its names, answers, calls and the time of its mark, is only tested, and so is which notices the desk and the earlier pages list.
-- **Presses.** A guardian's press that's accepted is recorded, unless it repeats their answer and differs neither from the last decision nor from any since that answer that hasn't been withdrawn. A dropped press is already their last word. Until they speak again or are removed, only a decision that's recorded after it can settle the child on anything else.
-- **What's accepted.** An answer, or a decision for one child, is accepted exactly when it comes from the right person, in time, for one of the choices, for a child with no mark, from a screen that's up to date. An answer also has to be a repeat, or within the guardian's allowance. A decision also has to name a current guardian, or nobody. So nobody answers over a decision, or decides over anything, that came after the revision that their page sent. That the page sends the revision that it showed is only tested, and so is that any other proper call is accepted.
-- **One call for brothers and sisters.** A press that's accepted adds the same decision once to the history of the sheet's child and of each child that it lists, and changes no other history. It's accepted exactly when the decision is a proper one for the sheet's child, nobody is listed twice, and each listed child is the caller's, is on the notice, has no mark and has nothing after the revision that the page sent. A mail is queued for each of their guardians, apart from whoever pressed. That a refused press saves nothing rests on the store. That each guardian gets only one mail is only tested, and so is that the page lists just the ticked children, and shows their answers and messages.
-- **The door.** A mark is accepted exactly when reception makes it on the day of a notice that has a door and isn't cancelled, from a screen that's up to date, for a child with no mark and no unread message. A check-out also has to be on the choice that they're settled on. So no child is checked out against a guardian's last word, unless reception has decided so since. A message is unread until reception reads, replies or decides. An undo is accepted exactly when reception makes it, a mark stands, the screen is up to date and the notice isn't closed. Each is recorded as it was given, and neither changes how the child stands. Which day it is in Japan comes from one function that the code and these claims share, and that's tested at midnight.
-- **Former guardians.** Any change that removes a guardian leaves none of their answers or calls counting on a notice that isn't closed. A decision names only a current guardian, and a withdrawal only a former one. Disabling an account or withdrawing its invitation ends all its guardianships, no other code does either, and a disabled account isn't made a guardian.
-- **Mail about a removal.** Wherever removing a guardian, disabling an account or withdrawing an invitation changes a child's outcome, a mail is queued for each of that child's remaining guardians, apart from whoever did it. That's proved of the one function that all three call. That the mail then goes, that it goes once, and that nobody else gets it are only tested.
-- **Mail that was held up.** Each try at a mail about a notice first asks whether it's still due. A reminder is due exactly when guardians can still answer, and one of the children that it was for is still silent, unmarked and that guardian's. Nothing about a cancelled notice is due but the cancellation. Otherwise a mail is due until the notice's day is over, if one of those children is still theirs, and any mark that it names still stands. That it's asked of the latest data, that a mark's mail names the right mark, and that a reminder waits for an undo are only tested, and a mail that the relay has begun to take can't be called back.
-- **When a notice is open.** Unless it's cancelled, it's open up to and including its deadline, and closes at midnight in Japan at the end of its day. That holds until the year 10000, and goes by the server's clock, so setting that back can reopen one.
-- **What any mutation can save.** Only a child's guardian answers for them, in their own name and while the notice is open, and only reception decides, records a withdrawal, or makes or undoes a mark. No answer, decision, message, mark or undo is edited or removed, and no name is removed. While a mark stands, nobody answers or decides for that child on that notice. A mark is made only on the day of a notice with a door, never over another or over an unread message, and a check-out only on the child's settled choice. Whether a notice has a door never changes. Each answer and decision is one of the notice's choices, and those never change. Nothing is added to a closed notice. No new notice is for a day that's more than 366 days after today. No guardian goes over their allowance for a child on a notice. Only reception changes the roster or a name, or sends notices. Only an admin raises someone's role, apart from the admin that ADMIN_EMAIL adds.
-- **Who can open a saved row.** A child's details and history open only for their guardians and reception, and a phone number only for its owner and reception. That doesn't follow a copy once it's been read. The mail, which goes with nobody signed in, learns only whether a guardian's own child is silent, and where in their history a standing mark is.
+`stet prove` shows these of the server, for every input. A child's *history* is all that has been recorded about them on one notice. A *mark* says that they're checked out or absent. A guardian's *last word* is their latest answer or phone call.
 
-The proofs take Stet's store and sign-in on trust, and end at what a query returns. Those that read a saved history rest on its entries being numbered with no gap. That's proved of every change, and checked on the saved rows when a new release first starts, which it refuses to do if there's a gap. The other rules say nothing of rows that an earlier release saved. Each rule in src/state.stet is also checked at run time on every change, and no change may skip the proofs.
+- **How a child stands.** They're settled only if all current answers match, or reception has decided since the last one. One answer is enough, unless it contradicts a call that still stands. They're never settled against a guardian's current answer or last word, unless reception decided so after it and nobody's current answer is later. Whatever has been withdrawn makes no difference.
+- **The history.** It's read whole and in order. Each decision, message, mark and undo that's accepted goes at its end, as it was given. Nothing in it is edited or removed, and nobody's name is removed.
+- **Rows and counts.** The board has one row for each child on the notice. A guardian gets each of their notices for today or later once, with a row for each of their own children on it, and no other. Each row's standing and mark follow from the child's history. The board, the desk and the door list count each child once, in the right group.
+- **Answers.** An answer is accepted exactly when it's from the child's guardian, by the deadline, for one of the choices, for a child with no mark, and from a screen that's up to date. It also has to be within the guardian's allowance, or be a repeat. A decision that the screen hasn't shown makes it out of date, but another guardian's answer doesn't.
+- **Repeats.** An accepted answer is recorded, unless it's a repeat. That's when it's the guardian's current answer, and agrees with the last decision and with any other since that answer, leaving out withdrawn ones. A repeat is already their last word. Until they speak again or are removed, only a new decision can settle the child on anything else.
+- **Decisions.** A decision is accepted exactly when reception makes it before the notice closes, for one of the choices, naming a current guardian or nobody. The child has to have no mark, and nothing new in their history since the screen was drawn.
+- **One call for brothers and sisters.** It's accepted exactly when it would be for each child alone, every extra child is the caller's, and nobody is listed twice. It then adds the same decision once to each of their histories, and to no other.
+- **Marks.** A mark is accepted exactly when reception makes it on the day of a notice that has a door and isn't cancelled. The child has to have no mark, no unread message, and nothing new in their history since the screen was drawn. A message is unread until reception reads, replies or decides. A check-out also has to be on the choice that they're settled on. So no child is checked out against a guardian's last word, unless reception has decided so since.
+- **Undoing a mark.** That's accepted exactly when reception does it before the notice closes, a mark stands, and the screen has shown the whole history. Neither a mark nor an undo changes how the child stands.
+- **Former guardians.** Once a guardian is removed, none of their answers or calls counts on a notice that wasn't closed. Only a former guardian's are withdrawn. Disabling an account or withdrawing its invitation removes it as everyone's guardian, and a disabled account can't be made one.
+- **Who is mailed.** After a decision, a mail is queued for each guardian of each child that it's for. When a removal changes a child's outcome, one is queued for each remaining guardian. Neither has to go to whoever made the change. The second is proved of the one function that removing, disabling and withdrawing an invitation all call.
+- **Mail that was held up.** No mail about a notice goes without a check that it's still due. A reminder is due exactly when guardians can still answer, and one of its children is still silent, unmarked and that guardian's. Any other mail is due until the notice's day is over, if one of its children is still theirs, and any mark that it names still stands. Once a notice is cancelled, only the cancellation is due. A mail that the relay has begun to take can't be called back.
+- **Notices.** Unless it's cancelled, a notice is open up to and including its deadline, and closes at midnight in Japan at the end of its day. Nothing is added to a closed one. Its words, its choices and whether it has a door never change. A new one is for a day at most 366 days away. All of this goes by the server's clock, so setting that back can reopen a notice.
+- **Who can change what.** Only a child's guardian answers for them, in their own name and within their allowance. Only reception decides, makes or undoes a mark, withdraws a former guardian's answers, sends a notice, or changes the roster or a name. Only an admin raises someone's role, apart from the admin that ADMIN_EMAIL adds.
+- **Who can read what.** A child's saved details and history open only for their guardians and reception, and a phone number only for its owner and reception. The code that sends mail learns only whether a guardian's own child is silent, and where in their history a mark is. The proof doesn't follow what's done with anything once it's been read.
+
+Where these stop:
+- **They take Stet's store and sign-in on trust,** including that a refused change saves nothing.
+- **They end at the server's reply.** That the page shows it, tells the server truly how much it has shown, and lists just the ticked children is only tested.
+- **In a reply, a row's standing and mark and the counts are proved.** The rest is only tested: the words of a notice and its choices, the names, answers, calls, messages and times in a row, and which notices the desk and the earlier pages list.
+- **They end where a mail is handed to the queue.** That it's then saved and sent, that each guardian gets just one and nobody else gets any, and that a held mail is checked against the latest data and the right mark are only tested.
+- **They don't say that every proper request works.** That's proved of answers, decisions, marks and undos, and only tested of the rest, such as loading a screen, sending a message or removing a guardian.
+- **Today's date in Japan comes from one function,** which the code and most of these rules share. That it changes at midnight is proved for closing a notice, until the year 10000, and tested at the door.
+- **They say nothing of what an earlier release saved,** except that a history has no gap in its numbering. That's proved of every change, and a new release refuses to start if it finds one.
+
+Each rule in src/state.stet is also checked at run time on every change, and no change may skip the proofs.
 
 ## What's only tested
 - That no reply tells a guardian about another family's child or notice, or another guardian's phone number or address. Scenes are played with each secret and without it, and every reply is compared.
@@ -32,7 +44,8 @@ The proofs take Stet's store and sign-in on trust, and end at what a query retur
 - That a guardian's allowance is 50 answers and 50 messages, and which entries use it up. The code and its rule share both.
 - That a class is one class, however its name is typed.
 - That an invitation changes no account that's already there.
-- The rest of who is mailed about what, including marks and undos, and that the board and the desk show which messages are unread.
+- The rest of who is mailed about what, including that the others are mailed when an answer unsettles a child, and that a reminder which a mark has stopped waits for an undo.
+- That the board and the desk show which messages are unread.
 - Two people acting at once, lost replies, crashes, restarts, and a notice or a call for 1,000 children.
 - Everything on the page. No native speaker has reviewed the Japanese, and it hasn't been seen in a Japanese font.
 
