@@ -1,5 +1,37 @@
 # Reviews
 
+## 2027-01-09, at 4899315
+This is the same code as in the review below, whose findings are still open, so I looked elsewhere. I found three more bugs, all on the page, and no wrong standing, lost data or leak.
+
+### What I tried
+- **The other screens, in Chromium with the built server.** A new notice through a reload, Back and a double press. The child picker, the roster, People, invitations and their links, and two people editing one child or deadline. A guardian's page whose buttons move as another answers. The screens in Japanese, searches in kana and kanji, and typing with an IME during a live update. Widths from 375 to 1,200 pixels, with English text, since there's still no Japanese font.
+- **Accounts.** Demoting, disabling or removing someone whose page is open, two families sharing a browser, and two admins demoting each other at once, 30 times.
+- **Running it.** An upgrade from b69d7e9, which has no door, with held mail and pages left open. A journal cut short, a missing data folder, and two servers on one folder. The page with 1,000 children and 2,000 guardians, and scrolling to each of 300 on the board and the door list.
+
+### Bugs
+1. **A second tap, just over half a second after the first, checks out another child or reverses a guardian's answer.** A quicker one is dropped. It depends on where the finger lands.
+   - Input at the door: Aoi, Mei, Mio, Taro and Yui are settled on Walks home, and Hana is silent. At 390 by 844 pixels, reception opens Hana's sheet from the door list, picks Collected and Yuko, and taps the lower edge of "Record decision" twice, 0.6 seconds apart.
+   - Input from a guardian: a notice offers "Walks home" and "Will be collected by a grandparent". At 375 pixels wide, Yuko taps the top quarter of the second choice twice, 0.6 seconds apart.
+   - Right: only Hana's decision, and only Yuko's first answer. Two taps on "Check out" that are as far apart mark just one child, since NOTES.md has the door guard against that for 0.7 seconds.
+   - Seen at the door: the sheet closes, and the second tap checks Taro out. His guardian is mailed "Your child has been checked out", while the only confirmation is "Recorded for Hana."
+   - Seen by the guardian: her answer's badge pushes the choices down, and the second tap records Walks home. Hana is agreed on that.
+2. **On a phone, a child's page squeezes out who their guardians are.**
+   - Input: invite Ken Sato, ken@example.com, 090-2222-2222, as Hana's father. Look at Hana's page, 375 pixels wide.
+   - Right: his name, relation and address can be read. This is where reception would see that it had invited the wrong address.
+   - Seen: his name runs down six lines, as "K e n S at o", and his relation and address are cut to "F…". Even a guardian who has accepted shows only "Mother · y…".
+3. **Two refusals are in English on the Japanese page.**
+   - Input: in Japanese, a guardian opens /desk, as on signing in where reception left off. Or reception opens /desk/notices/x or /children/x.
+   - Right: Japanese, as README.md says, and as an unknown address such as /nope gets.
+   - Seen: "You don't have permission to do that." and "There's nothing here."
+
+### For the owner to decide
+I saw each of these. No rule forbids them, but they could hurt someone.
+- **Should disabling an admin end the invitations that they sent?** Bo invites a second address of his own as an admin, and is then disabled. He accepts that invitation afterward, is an admin again, and can disable the one who disabled him.
+- **Should a guardian who hasn't accepted their invitation count as reachable?** Hana's only guardian is invited at a mistyped address. A new notice gives no "you'll need to phone" warning, the board says "Waiting for Yuko", the sheet says "Hasn't answered", and a reminder counts her as reminded. The wrong address gets each mail, including "Your child has been checked out".
+- **Should hiragana and katakana readings search and sort as one?** The field takes either. With やまだ はなこ and ヤマダ タロウ in one class, a search for やまだ finds only the first on the roster, the board, the door list and the picker, and アオキ is listed after わたなべ. Nor does 山田花子 find 山田 花子.
+- **Should a child who has left still be awaited on a notice that was sent for a later day?** Sora leaves 20 days before one. He's counted as silent, his row doesn't say that he has left, his mother is reminded, and he can't be taken off it.
+- **Should reception be warned when a guardian can't get or act on its mail?** Adding a child after the deadline mails "There's a new notice", which their guardian can't answer. With SMTP set but no MAIL_FROM, a reminder reports three guardians reminded, and only the server's log says that no mail can go.
+
 ## 2027-01-09, at 4bbe980
 I found two bugs in how a child's sheet is drawn on a phone, and one small mismatch with NOTES.md. I found no wrong standing, lost data or leak. The families below are those in src/school.tests.
 
