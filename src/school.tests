@@ -8,7 +8,8 @@ import ./account { signed_in }
 import ./children { enroll }
 import ./guardians { new_guardian }
 import ./inbox { OwnRow }
-import ./notices { going_home }
+import ./notices { NewNotice, going_home }
+import ./rows { ChoiceLabel }
 
 pub const walks = 0
 pub const collected = 1
@@ -27,7 +28,10 @@ pub data School {
   notice: Text,
 }
 
-pub fn open_school(has_door: Bool = false) -> School {
+pub fn open_school(
+  has_door: Bool = false,
+  choices: [ChoiceLabel] = ["Walks home", "Collected"],
+) -> School {
   office = signed_in("admin")
   hana = enroll(office, "Hana", "Grade 5")
   ren = enroll(office, "Ren", "Grade 6")
@@ -36,7 +40,8 @@ pub fn open_school(has_door: Bool = false) -> School {
   (ken, ken_id) = new_guardian(office, hana, "Ken", :father, "090-2222-2222")
   (emi, emi_id) = new_guardian(office, sora, "Emi", :mother, "090-3333-3333")
   office.send(Server.guardians.add(ren, yuko_id, :mother))
-  notice = office.send(Server.notices.send(going_home([hana, ren, sora], has_door: has_door)))
+  tonight = NewNotice { ..going_home([hana, ren, sora], has_door: has_door), choices }
+  notice = office.send(Server.notices.send(tonight))
   School { office, yuko, ken, emi, yuko_id, ken_id, emi_id, hana, ren, sora, notice }
 }
 
