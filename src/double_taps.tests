@@ -1,15 +1,17 @@
 // A second tap, and what it lands on.
-import test_tabs { BrowserTab, css, open_blank_tab }
-import server/scenarios { TestClient, checkpoint, wait }
+import random
+import test_tabs { BrowserTab, css, open_tab }
+import server/scenarios { TestClient, becomes_true, checkpoint, wait }
 import ./alerts { counts }
 import ./children { enroll }
-import ./desk { desk_row }
+import ./desk { deciding, desk_row, open_board }
 import ./door { mark_of, school_with_door }
 import ./guardians { new_guardian }
 import ./main { play }
 import ./notices { monday }
 import ./rows { Name }
-import ./school { School, collected, open_school, says_on, walks, with_notice }
+import ./inbox
+import ./school { School, collected, open_school, says, says_on, walks, with_notice }
 
 with scenarios, test_tabs
 
@@ -98,5 +100,131 @@ test "a second tap on a choice doesn't answer with the one that moves under it" 
     wait(500ms)
     tab.tap("Ren: Walks home")
     expect desk_row(school, school.ren).standing == :agreed(walks)
+  })
+}
+
+// ## Any double tap
+
+// Taps twice, and fails if the second tap adds to any history or sends a reminder.
+fn check_double_tap(school: School, tab: BrowserTab, point: Point, apart: Duration = 600ms) {
+  tap_at(tab, point)
+  wait(apart)
+  after_first = school.office.send(Server.desk.board(school.notice))
+  tap_at(tab, point)
+  wait(1s)
+  expect school.office.send(Server.desk.board(school.notice)) == after_first
+}
+
+test "wherever a double tap lands, its second tap records nothing" {
+  set_time_limit(3m)
+  play(() => {
+    school = school_with_long_choice()
+    says(school.emi, school.sora, walks)
+    (person, address) =
+      each((school.yuko, "/"), (school.office, "/desk/notices/{school.notice}/door"))
+    tab = on_phone(person, address)
+    var draws = random.new(each(0..2))
+    for _ in 0..15 {
+      // News moves the buttons in other ways, and makes some presses out of date.
+      child_id = if draws.chance(0.5) { school.hana } else { school.ren }
+      _ = match draws.below(4) {
+        0 => school.yuko.post_call(Server.inbox.write(school.notice, child_id, "I may be late."))
+        1 => school.office.post_call(deciding(school, child_id, draws.below(2)))
+        else => school.office.post_call(Server.desk.board(school.notice))
+      }
+
+      wait(3s)
+      top = if tab.count(css("dialog")) > 0 { "dialog" } else { "main" }
+      in_reach = tab.bounding_boxes(css("{top} :is(button, label, summary)"))
+        .filter(box => box.y > 60.0 and box.y + box.height < 700.0)
+      box = draws.choice(in_reach) else panic("there's nothing to tap")
+      point = Point {
+        x: box.x + 2.0 + (box.width - 4.0) * draws.float(),
+        y: box.y + 2.0 + (box.height - 4.0) * draws.float(),
+      }
+
+      check_double_tap(school, tab, point, Duration.from_ms(draws.between(450, 650)))
+    }
+  })
+}
+
+test "a double tap that opens a sheet doesn't mark its message as read" {
+  play(() => {
+    (school, _) = school_of_walkers()
+    school.yuko.send(Server.inbox.write(school.notice, school.hana, "I may be late."))
+    tab = on_phone(school.office, "/desk/notices/{school.notice}/door?child={school.hana}")
+    point = aim(tab, "Mark as read", 12.0)
+    tab.click("Close")
+    tab.scroll_by(css("h1"), 0.0, tab.bounding_box("Hana").y + 8.0 - point.y)
+    wait(1s)
+    check_double_tap(school, tab, point)
+    tab.tap("Mark as read")
+    expect not desk_row(school, school.hana).has_unread
+  })
+}
+
+test "a double tap doesn't get past the refusal of its first tap" {
+  play(() => {
+    school = school_with_door()
+    tab = on_phone(school.office, "/desk/notices/{school.notice}?child={school.hana}")
+    tab.click(css("label", text: "Walks home"))
+    tab.click("Someone else")
+    says(school.ken, school.hana, collected)
+    wait(3s)
+    check_double_tap(school, tab, aim(tab, "Record decision", 18.0))
+    expect desk_row(school, school.hana).standing == :agreed(collected)
+  })
+}
+
+test "a double tap on Sign in doesn't answer for a child" {
+  play(() => {
+    (school, tab) = (school_with_door(), open_tab("/"))
+    tab.resize(375, 844)
+    tab.type("Email", "yuko@example.com")
+    tab.type("Password", "a-password")
+    check_double_tap(school, tab, aim(tab, "Sign in", 18.0))
+    expect tab.is_visible("2 replies need you.")
+  })
+}
+
+test "however a sheet closes, what's behind it records nothing for 0.7 seconds" {
+  play(() => {
+    school = school_with_door()
+    says(school.emi, school.sora, walks)
+    (screen, behind) =
+      each(("/door", "Check out Sora: Walks home"), ("", "Remind those with no answer"))
+    tab = school.office.open_tab("/desk/notices/{school.notice}{screen}?child={school.hana}")
+    if each(false, true) { tab.click("Close") } else { tab.press("escape") }
+    wait(650ms)
+    expect tab.is_disabled(behind)
+    wait(100ms)
+    expect tab.is_enabled(behind)
+  })
+}
+
+const not_recorded = "The buttons had just moved, so your last tap wasn't recorded."
+
+test "an answer for a second child is recorded as it was aimed, or the page says that it wasn't" {
+  set_time_limit(2m)
+  play(() => {
+    school = school_with_long_choice()
+    tab = on_phone(school.yuko, "/")
+
+    // Each of Hana's answers moves Ren's choices, down and then up.
+    for turn, down in [4.0, 4.0, 28.0, 28.0, 52.0, 52.0] {
+      (first, second, meant) = if turn % 2 == 0 {
+        ("Hana: {grandparent}", "Ren: {grandparent}", collected)
+      } else {
+        ("Hana: Walks home", "Ren: Walks home", walks)
+      }
+
+      (point, was) = (aim(tab, second, down), desk_row(school, school.ren))
+      tab.tap(first)
+      wait(500ms)
+      tap_at(tab, point)
+      row = desk_row(school, school.ren)
+      expect if tab.is_visible(not_recorded) { row == was } else { row.standing == :agreed(meant) }
+      wait(10s)
+    }
   })
 }
