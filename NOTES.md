@@ -43,6 +43,11 @@ One call for brothers and sisters:
 23. One press records the call for the sheet's child and every ticked child, or for none of them.
 24. Nothing is recorded for a brother or sister whom reception didn't tick.
 
+Taps:
+
+25. A double tap never records anything but what its first tap did.
+26. A guardian who answers for two children in quick succession never loses the second answer without being told.
+
 ## Other rules
 - Dates and times are Japan's, whatever the device's time zone.
 - A new notice's day is from today to 366 days after it. A notice that an earlier release accepted for a later day stays.
@@ -78,4 +83,8 @@ One call for brothers and sisters:
 - Until a notice closes, reception can undo a mark from a screen that's up to date, even over an unread message. Decisions and marks are then accepted again, and so are answers until the deadline.
 - The door list has those still here first and the marked last, each in the board's order. It can be read before the notice's day and after it closes. A row shows a decision's note only while that decision settles the child.
 - On the day of a notice with a door, the desk shows how many children are still here, unless it's cancelled.
-- The door list can't be sorted. After a mark or an undo its buttons are disabled for 0.7 seconds, so that a double tap doesn't reach the child who moves up. A press on a button that has only just changed is dropped, with a notice.
+- The door list can't be sorted. A press on a button that has only just changed is dropped, with a notice.
+- A *moment* below is 0.8 seconds, so that it covers any tap that begins within 0.7.
+- On every screen, a second tap within a moment of the first and within 24 pixels of it does nothing, even if the first loaded another page or was refused. Quick taps on one control that records nothing, such as Next page, all count. A mouse's second click is dropped if another button has come under it.
+- For a moment after a sheet closes, however it's closed, and after a mark or an undo, the door list's buttons and the board's reminder are disabled.
+- For a moment after a guardian's own answer has moved the buttons, a tap counts only if it lands on the button that was there before. Otherwise they're told that it wasn't recorded.

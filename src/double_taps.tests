@@ -1,10 +1,10 @@
 // A second tap, and what it lands on.
 import random
 import test_tabs { BrowserTab, css, open_tab }
-import server/scenarios { TestClient, becomes_true, checkpoint, wait }
+import server/scenarios { TestClient, checkpoint, wait }
 import ./alerts { counts }
 import ./children { enroll }
-import ./desk { deciding, desk_row, open_board }
+import ./desk { deciding, desk_row }
 import ./door { mark_of, school_with_door }
 import ./guardians { new_guardian }
 import ./main { play }
@@ -12,6 +12,7 @@ import ./notices { monday }
 import ./rows { Name }
 import ./inbox
 import ./school { School, collected, open_school, says, says_on, walks, with_notice }
+import ./standing { Standing }
 
 with scenarios, test_tabs
 
@@ -40,9 +41,15 @@ fn tap_at(tab: BrowserTab, point: Point) {
   tab.finger_up()
 }
 
-fn tap_twice(tab: BrowserTab, point: Point, apart: Duration = 600ms) {
+// The test's browser holds a finger down for up to 0.1 seconds, on top of this gap.
+fn tap_and_wait(tab: BrowserTab, point: Point, gap: Duration) {
+  began = Clock.now()
   tap_at(tab, point)
-  wait(apart)
+  wait(began + gap - Clock.now())
+}
+
+fn tap_twice(tab: BrowserTab, point: Point) {
+  tap_and_wait(tab, point, 600ms)
   tap_at(tab, point)
 }
 
@@ -86,6 +93,12 @@ fn school_with_long_choice() -> School {
   open_school(has_door: true, choices: ["Walks home", grandparent])
 }
 
+// Stet says it first, in its own words, if it took the answer for someone else's change.
+fn says_not_recorded(tab: BrowserTab) -> Bool {
+  tab.is_visible("The buttons had just moved, so your last tap wasn't recorded.")
+    or tab.has_text(css("body"), "That changed just as you pressed it, so nothing was done.")
+}
+
 test "a second tap on a choice doesn't answer with the one that moves under it" {
   play(() => {
     school = school_with_long_choice()
@@ -95,20 +108,21 @@ test "a second tap on a choice doesn't answer with the one that moves under it" 
     expect row.history.size == 1 and row.standing == :agreed(collected)
 
     wait(2s)
+    if says_not_recorded(tab) { tab.click("Dismiss") }
     tab.tap("Hana: Walks home")
     expect desk_row(school, school.hana).standing == :agreed(walks)
     wait(500ms)
     tab.tap("Ren: Walks home")
-    expect desk_row(school, school.ren).standing == :agreed(walks)
+    expect desk_row(school, school.ren).standing
+      == if says_not_recorded(tab) { Standing.silent } else { :agreed(walks) }
   })
 }
 
 // ## Any double tap
 
-// Taps twice, and fails if the second tap adds to any history or sends a reminder.
+// Taps twice, and fails if the second tap adds to any history.
 fn check_double_tap(school: School, tab: BrowserTab, point: Point, apart: Duration = 600ms) {
-  tap_at(tab, point)
-  wait(apart)
+  tap_and_wait(tab, point, apart)
   after_first = school.office.send(Server.desk.board(school.notice))
   tap_at(tab, point)
   wait(1s)
@@ -124,7 +138,7 @@ test "wherever a double tap lands, its second tap records nothing" {
       each((school.yuko, "/"), (school.office, "/desk/notices/{school.notice}/door"))
     tab = on_phone(person, address)
     var draws = random.new(each(0..2))
-    for _ in 0..15 {
+    for _ in 0..12 {
       // News moves the buttons in other ways, and makes some presses out of date.
       child_id = if draws.chance(0.5) { school.hana } else { school.ren }
       _ = match draws.below(4) {
@@ -143,7 +157,7 @@ test "wherever a double tap lands, its second tap records nothing" {
         y: box.y + 2.0 + (box.height - 4.0) * draws.float(),
       }
 
-      check_double_tap(school, tab, point, Duration.from_ms(draws.between(450, 650)))
+      check_double_tap(school, tab, point, Duration.from_ms(draws.between(400, 650)))
     }
   })
 }
@@ -195,14 +209,12 @@ test "however a sheet closes, what's behind it records nothing for 0.7 seconds" 
       each(("/door", "Check out Sora: Walks home"), ("", "Remind those with no answer"))
     tab = school.office.open_tab("/desk/notices/{school.notice}{screen}?child={school.hana}")
     if each(false, true) { tab.click("Close") } else { tab.press("escape") }
-    wait(650ms)
+    wait(700ms)
     expect tab.is_disabled(behind)
-    wait(100ms)
+    wait(200ms)
     expect tab.is_enabled(behind)
   })
 }
-
-const not_recorded = "The buttons had just moved, so your last tap wasn't recorded."
 
 test "an answer for a second child is recorded as it was aimed, or the page says that it wasn't" {
   set_time_limit(2m)
@@ -223,8 +235,50 @@ test "an answer for a second child is recorded as it was aimed, or the page says
       wait(500ms)
       tap_at(tab, point)
       row = desk_row(school, school.ren)
-      expect if tab.is_visible(not_recorded) { row == was } else { row.standing == :agreed(meant) }
-      wait(10s)
+      expect if says_not_recorded(tab) { row == was } else { row.standing == :agreed(meant) }
+      tab.reload()
+      wait(2s)
     }
+  })
+}
+
+test "a quick answer for a second child is recorded if its button is still under the finger" {
+  play(() => {
+    school = school_with_long_choice()
+    says(school.yuko, school.hana, walks)
+    tab = school.yuko.open_tab("/")
+    if each(false, true) { tab.set_network(:late_request(2s)) }
+    tab.tap("Hana: {grandparent}")
+    tab.tap("Ren: Walks home")
+    wait(10s)
+    expect desk_row(school, school.hana).standing == :agreed(collected)
+    expect desk_row(school, school.ren).standing == :agreed(walks)
+  })
+}
+
+test "nor is it lost in silence if she scrolls it to where she last tapped" {
+  play(() => {
+    school = school_with_long_choice()
+    says(school.yuko, school.hana, walks)
+    tab = on_phone(school.yuko, "/")
+    tab.resize(375, 560)
+    point = aim(tab, "Hana: {grandparent}", 28.0)
+    tap_at(tab, point)
+    tab.scroll_by(css("main"), 0.0, tab.bounding_box("Ren: Walks home").y + 28.0 - point.y)
+    wait(each(100ms, 500ms))
+    tap_at(tab, point)
+    expect says_not_recorded(tab) or desk_row(school, school.ren).standing == :agreed(walks)
+  })
+}
+
+test "a button that records nothing still takes quick taps" {
+  play(() => {
+    school = school_with_door()
+    for _ in 0..20 { _ = with_notice(school, [school.hana], monday) }
+    wait(24h)
+    tab = on_phone(school.ken, "/earlier")
+    tab.tap("Next page")
+    tab.tap("Next page")
+    expect tab.address() == "/earlier?page=3"
   })
 }

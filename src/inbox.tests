@@ -110,6 +110,7 @@ test "a mother answers for each child, and sees the father's different answer ar
     expect tab.texts(css("h3")) == ["Hana Grade 5", "Ren Grade 6"]
       and tab.is_visible("2 replies need you.")
     tab.click("Hana: Walks home")
+    wait(1s)  // That has moved Ren's choices.
     tab.click("Ren: Collected")
     expect tab.texts(css(".own-row .badge")) == ["Walks home", "Collected"]
     expect tab.is_visible("Nothing is waiting for you.")

@@ -254,6 +254,7 @@
   "site/src/sign_in.Say.ended: Your session has ended.": "ログインの有効期限が切れました。",
   "site/src/sign_in.Say.new_here: New here? Ask reception to invite you.": "はじめての方は、受付に招待をご依頼ください。",
   "site/src/sign_in.Say.sign_in: Sign in": "ログイン",
+  "site/src/taps.Say.not_recorded: The buttons had just moved, so your last tap wasn't recorded.": "ボタンの位置が動いた直後だったため、最後のタップは記録されていません。",
   "site/src/words.Say.admin: Admin": "管理者",
   "site/src/words.Say.cancel: Cancel": "キャンセル",
   "site/src/words.Say.father: Father": "父",

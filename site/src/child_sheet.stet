@@ -12,6 +12,7 @@ import ./conversation { MessageForm, Messages }
 import ./history { Calls, History }
 import ./layout { Field, PhoneLink }
 import ./notice_parts { MarkBadge, StandingBadge, is_over, label_of }
+import ./taps
 import ./words
 
 table Say              | text: Literal? {
@@ -72,6 +73,12 @@ view OpenSheet(
   })
 
   var ticks = List<Sibling>()
+
+  // However the sheet closes, it uncovers buttons for other children.
+  task settle_on_close {
+    on_exit(() => taps.let_settle())
+    await until false
+  }
 
   <dialog.Sheet side={:right} class="child-sheet" aria-label={row.name} on.close={on.close()}>
     <div class="row">

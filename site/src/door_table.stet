@@ -10,6 +10,7 @@ import ../../src/shown { Basis, Heading, Row }
 import ./board_table { LatestMessage, NameCell, Outcome, lines_of }
 import ./classes
 import ./notice_parts { is_over, label_of }
+import ./taps
 
 table Say                                   | text: Literal? {
   children                                  | `Children on this notice`
@@ -82,14 +83,8 @@ view Details(heading: Heading, row: Row, on.open) {
   </div>
 }
 
-// A press moves its row, so the second half of a double tap would land on the next child.
-action let_rows_settle() {
-  restart if running
-
-  await sleep(700ms)
-}
-
-// Makes this mark, or with none undoes the one that stands.
+// Makes this mark, or with none undoes the one that stands. That moves its row, so the next child
+// comes under the finger.
 fn press(basis: Basis, given: Mark?) {
   // allow(unchecked-edit): The row changes as reception watches, and its button names the choice.
   seen = Seen.of(basis)
@@ -99,11 +94,11 @@ fn press(basis: Basis, given: Mark?) {
       none => await Server.door.undo(seen)
     }
   } catch e {
-    let_rows_settle()
+    taps.let_settle()
     fail e
   }
 
-  let_rows_settle()
+  taps.let_settle()
 }
 
 view Buttons(heading: Heading, row: Row) {
@@ -114,7 +109,7 @@ view Buttons(heading: Heading, row: Row) {
       if not is_over(heading) {
         <button
           aria-label={say(:undo_named(row.name))}
-          disabled={let_rows_settle.running}
+          disabled={taps.let_settle.running}
           on.click={await press(@basis, none)}
         >
           <Icon name={icons.undo_2}/>{say(:undo)}
@@ -128,7 +123,7 @@ view Buttons(heading: Heading, row: Row) {
         <button
           class="primary"
           aria-label={say(:check_out_named(row.name, label))}
-          disabled={let_rows_settle.running}
+          disabled={taps.let_settle.running}
           on.click={await press(@basis, some(:checked_out(choice)))}
         >
           {say(:check_out(label))}
@@ -138,7 +133,7 @@ view Buttons(heading: Heading, row: Row) {
       }
       <button
         aria-label={say(:absent_named(row.name))}
-        disabled={let_rows_settle.running}
+        disabled={taps.let_settle.running}
         on.click={await press(@basis, some(:absent))}
       >
         {say(:absent)}

@@ -8,6 +8,7 @@ import widgets/dialog
 import widgets/toasts
 import ../../src/account
 import ./sign_in { SignInAgain }
+import ./taps
 
 table Say       | text: Literal? {
   app_name      | `One Reply`
@@ -30,6 +31,7 @@ pub view Layout(children: view()) {
   <div class.signed-out={Server.session_ended}>children()</div>
   <dialog.ConfirmDialog/>
   <toasts.ToastList/>
+  <taps.TapGuard/>
 
   // The last title wins, and the screen's may be private.
   if Server.session_ended { <title>{say(:sign_in_again)}</title> }

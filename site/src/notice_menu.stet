@@ -12,6 +12,7 @@ import ../../src/notices { Deadline }
 import ../../src/shown { Heading }
 import ./child_picker { ChildPicker }
 import ./layout { Field, IgnoreEnter }
+import ./taps
 import ./words
 
 table Say                 | text: Literal? {
@@ -39,6 +40,7 @@ pub view NoticeMenu(board: Board) {
   if board.heading.phase is :open
       and board.rows.any(row => row.standing is :silent and row.marked is none) {
     <button
+      disabled={taps.let_settle.running}
       on.click={
         count = await Server.notices.remind(board.heading.id)
         toasts.show(say(:reminded(count)))

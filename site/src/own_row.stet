@@ -8,6 +8,7 @@ import ../../src/shown { Heading, Row }
 import ./conversation { MessageForm, Messages }
 import ./history { Calls, History }
 import ./notice_parts { MarkBadge, StandingBadge, is_over, kind_of }
+import ./taps
 
 table Say                              | text: Literal? {
   choice_for(name: Text, choice: Text) | `{name}: {choice}`
@@ -66,7 +67,12 @@ pub view OwnRowCard(heading: Heading, own: OwnRow) {
 view Choices(heading: Heading, own: OwnRow) {
   live decision = calls.deciding_on(own.basis)
 
-  <form class="choices" on.submit={await Server.inbox.answer(@decision.seen, form)}>
+  // An answer changes its row's height, which moves these choices and those of the other children.
+  fn answer(choice: Int) {
+    await taps.minding_moves(() => await Server.inbox.answer(@decision.seen, choice))
+  }
+
+  <form class="choices" on.submit={await answer(form)}>
     for i, label in heading.choices key i {
       is_mine = own.my_choice == i
       <button
