@@ -1,11 +1,12 @@
 // What becomes of the invitations that are waiting when an admin is disabled or demoted.
+import tasks
 import test_tabs { BrowserTab, css }
 import server/scenarios { TestClient, anonymous, checkpoint, kill, start, wait }
 import ./account { mailed_code, signed_in }
 import ./children { enroll }
 import ./guardians { Newcomer }
 import ./main { play }
-import ./people { id_of, invited }
+import ./people { Person, id_of, invited }
 import ./roles { Role }
 import ./desk
 import ./reset
@@ -93,5 +94,71 @@ test "an invitation keeps its role when anyone but an admin who has joined leave
     expect admin.post_call(Server.people.set_role(clerk_id, :guardian)).status() == 200
     admin.send(Server.people.withdraw(id_of(admin, "cy")))
     expect is_at_reception(accept("rie", ries_code))
+  })
+}
+
+// ## Any accounts, and any changes to them
+
+data Account { role: Role, has_joined: Bool }
+
+type Slot = Int where 0 <= it < 4
+type Step = set_role(Role) | disable | enable | withdraw | invite_again
+
+test "a waiting invitation drops just when an admin leaves, and nobody else's role changes" (
+  accounts: [Account; 3],
+  steps: List<(Slot, Step)>,
+) {
+  set_time_limit(2m)
+  play(() => {
+    admin = signed_in("admin")
+    var ids: List<Text> = [invited("bo", :admin).1]
+    for i, account in accounts {
+      code = invite(admin, "p{i}", account.role)
+      if account.has_joined { _ = accept("p{i}", code) }
+      ids.push(id_of(admin, "p{i}"))
+    }
+
+    // Bo is demoted in the end, so that most runs have an admin who leaves.
+    for (slot, step) in steps + [(0, :set_role(:reception))] {
+      (id, before) = (ids[slot], admin.send(Server.people.list()))
+      reply = match step {
+        :set_role(role) => admin.post_call(Server.people.set_role(id, role))
+        :disable => admin.post_call(Server.people.set_disabled(id, true))
+        :enable => admin.post_call(Server.people.set_disabled(id, false))
+        :withdraw => admin.post_call(Server.people.withdraw(id))
+        :invite_again => admin.post_call(Server.people.invite_again(id))
+      }
+
+      was = before.first_where(it => it.id == id) else continue
+      if step is :set_role(_) | :disable | :enable { expect reply.status() == 200 }
+      has_left = was.role is :admin and not was.is_invited and match step {
+        :set_role(role) => role is not :admin
+        :disable => not was.is_disabled
+        else => false
+      }
+
+      expected = before.filter(it => it.id != id).map(it => Person {
+        ..it,
+        role: if has_left and it.is_invited { Role.guardian } else { it.role },
+      })
+
+      expect admin.send(Server.people.list()).filter(it => it.id != id) == expected
+    }
+  })
+}
+
+test "an invitation that an admin sends as he's removed is refused, or drops" {
+  play(() => {
+    (admin, (bo, bo_id), is_demotion) =
+      (signed_in("admin"), invited("bo", :admin), each(false, true))
+    simulate(only: [], () => {
+      _ = tasks.map_index(2, i => match (i, is_demotion) {
+        (0, _) => bo.post_call(Server.people.invite("Spare", "spare@example.com", :admin))
+        (_, true) => admin.post_call(Server.people.set_role(bo_id, :reception))
+        (_, false) => admin.post_call(Server.people.set_disabled(bo_id, true))
+      })
+
+      expect admin.send(Server.people.list()).all(it => not it.is_invited or it.role is :guardian)
+    })
   })
 }

@@ -125,6 +125,10 @@ export mutation withdraw(staff: Staff, edit db: State, edit tx: Tx, id: Text) {
 }
 
 export mutation set_role(staff: Staff, edit _db: State, edit tx: Tx, id: Text, role: Role) {
+  claim if succeeds and role is not :admin and (old tx).members.get(id) is some(was) {
+    if was.role >= 5 and not was.invited { are_invitations_dropped(old tx, tx) }
+  }
+
   roles.check_at_least(staff.role, :admin)
   give_role(edit tx, staff, id, role)
 }
@@ -148,10 +152,25 @@ export mutation set_disabled(
     every child_id: Text { db.guardians.row((child_id, id)) is none }
   }
 
+  claim if succeeds and is_disabled and (old tx).members.get(id) is some(was) {
+    if was.role >= 5 and not was.invited and not was.disabled {
+      are_invitations_dropped(old tx, tx)
+    }
+  }
+
   if is_disabled {
     members.disable(edit tx, id, members.as_staff(staff), database)
     guardians.end_guardianships(edit db, edit tx, staff, id, db.children_of(id))
   } else {
     members.enable(edit tx, id, members.as_staff(staff), database)
+  }
+}
+
+// Whether each invitation that was waiting with more than a guardian's role has been given that.
+spec fn are_invitations_dropped(before: Tx, after: Tx) -> Bool {
+  every member in before.members.list().items {
+    if member.invited and member.role > 0 {
+      after.members.new_roles().has(members.NewRole { id: member.id, role: 0 })
+    }
   }
 }
