@@ -48,6 +48,10 @@ Taps:
 25. A double tap never records anything but what its first tap did.
 26. A guardian who answers for two children in quick succession never loses the second answer without being told.
 
+Accounts:
+
+27. Once an admin is disabled or demoted, no invitation that was waiting then gives reception's or an admin's access, unless an admin gives that role again.
+
 ## Other rules
 - Dates and times are Japan's, whatever the device's time zone.
 - A new notice's day is from today to 366 days after it. A notice that an earlier release accepted for a later day stays.
@@ -68,6 +72,7 @@ Taps:
 - Pressing one's own answer again records nothing, unless it differs from the last decision, or from any decision since that answer that hasn't been withdrawn. It's then an answer like any other, so it ends the last decision.
 - Removing a guardian withdraws all their answers and calls on notices that aren't closed. The child stands as though those had never been recorded, so an earlier decision can settle them again. The history keeps them, and adding the guardian back doesn't restore them.
 - Disabling an account, or withdrawing its invitation, also removes it as a guardian. Enabling it doesn't put that back.
+- When an admin who has joined is disabled or demoted, every waiting invitation to reception or admin drops to the guardian role, whoever sent it. Demoting one who is disabled counts, and disabling them again doesn't. The admin who did it is shown each name and address, until they dismiss that. The links still work, no guardianship changes, and enabling the admin again gives nothing back.
 - An address that has an account, even one that's only invited, can't be given a new invitation. Sending the old one again changes nothing but its link.
 - A child who has left gets no new notices, and their guardians still see the earlier ones.
 - A template fills in only the fields of a new notice that haven't been typed in, ticked or unticked.

@@ -6,6 +6,8 @@ A message board for a Japanese cram school, in Japanese and English. Reception s
 
 Open http://127.0.0.1:8081 and sign in. Add a child under Children, invite their guardians from the child's page, and send a notice from the Desk. With no mail settings, `stet run` prints each mail, including the invitations' links. Nobody can join without one. Admins invite colleagues under People, and can demote or disable each other.
 
+**When an admin leaves, look through People.** Disabling or demoting them drops every waiting invitation to the guardian role, and you can give each role again. But it changes no account that has already joined, so a second address of theirs that has accepted keeps its role. Nor does it end anyone else's guardianship, or cover an admin who left under an earlier release.
+
 It needs Node 22.15 or later, and `stet test` needs Chromium too.
 
 ## What's proved
@@ -25,6 +27,7 @@ It needs Node 22.15 or later, and `stet test` needs Chromium too.
 - **Mail that was held up.** No mail about a notice goes without a check that it's still due. A reminder is due exactly when guardians can still answer, and one of its children is still silent, unmarked and that guardian's. Any other mail is due until the notice's day is over, if one of its children is still theirs, and any mark that it names still stands. Once a notice is cancelled, only the cancellation is due. A mail that the relay has begun to take can't be called back.
 - **Notices.** Unless it's cancelled, a notice is open up to and including its deadline, and closes at midnight in Japan at the end of its day. Nothing is added to a closed one. Its words, its choices and whether it has a door never change. A new one is for a day at most 366 days away. All of this goes by the server's clock, so setting that back can reopen a notice.
 - **Who can change what.** Only a child's guardian answers for them, in their own name and within their allowance. Only reception decides, makes or undoes a mark, withdraws a former guardian's answers, sends a notice, or changes the roster or a name. Only an admin raises someone's role, apart from the admin that ADMIN_EMAIL adds.
+- **An admin who leaves.** When one who has joined is disabled or demoted, each invitation that was waiting for reception or admin is given the guardian role in the same change.
 - **Who can read what.** A child's saved details and history open only for their guardians and reception, and a phone number only for its owner and reception. The code that sends mail learns only whether a guardian's own child is silent, and where in their history a mark is. The proof doesn't follow what's done with anything once it's been read.
 
 Where these stop:
@@ -44,6 +47,7 @@ Each rule in src/state.stet is also checked at run time on every change, and no 
 - That a guardian's allowance is 50 answers and 50 messages, and which entries use it up. The code and its rule share both.
 - That a class is one class, however its name is typed.
 - That an invitation changes no account that's already there.
+- That an invitation drops only when an admin leaves, that nothing else about anyone changes with it, that its link then gives only a guardian's access, and that the admin is told.
 - The rest of who is mailed about what, including that the others are mailed when an answer unsettles a child, and that a reminder which a mark has stopped waits for an undo.
 - That the board and the desk show which messages are unread.
 - Two people acting at once, lost replies, crashes, restarts, and a notice or a call for 1,000 children.

@@ -80,7 +80,7 @@ test "someone who is disabled stops being a guardian, and can't be added again" 
     desk = signed_in("admin")
     hana = enroll(desk, "Hana", "Grade 5")
     (_, dad_id) = new_guardian(desk, hana, "Ken", :father)
-    desk.send(Server.people.set_disabled(dad_id, true))
+    _ = desk.send(Server.people.set_disabled(dad_id, true))
     expect desk.send(Server.guardians.of_child(hana)).is_empty()
     expect desk.send(Server.guardians.add(hana, dad_id, :father)) fails e and e.kind is :invalid
   })
@@ -122,7 +122,7 @@ test "disabling a guardian withdraws their answers for every child, but not on a
     for child_id in [school.hana, school.ren] { says(school.yuko, child_id, collected) }
     is_closed = each(false, true)
     wait(if is_closed { 7h } else { 3h })
-    school.office.send(Server.people.set_disabled(school.yuko_id, true))
+    _ = school.office.send(Server.people.set_disabled(school.yuko_id, true))
     for child_id in [school.hana, school.ren] {
       expect desk_row(school, child_id).standing.choice()
         == if is_closed { some(collected) } else { none }
@@ -134,18 +134,19 @@ test "an answer or a call that crosses with its guardian's removal doesn't count
   play(() => {
     school = open_school()
     says(school.yuko, school.hana, walks)
-    callers = [school.office, school.ken, school.office]
-    crossing = [
-      each(
-        Server.guardians.remove(school.hana, school.ken_id),
-        Server.people.set_disabled(school.ken_id, true),
-      ),
-      answering(school.ken, school.hana, collected),
-      deciding(school, school.hana, collected, school.ken_id),
-    ]
+    is_disabled = each(false, true)
+    answer = answering(school.ken, school.hana, collected)
+    call = deciding(school, school.hana, collected, school.ken_id)
 
     simulate(only: [], () => {
-      statuses = tasks.map_index(3, i => callers[i].post_call(crossing[i]).status())
+      replies = tasks.map_index(3, i => match i {
+        0 if is_disabled => school.office.post_call(Server.people.set_disabled(school.ken_id, true))
+        0 => school.office.post_call(Server.guardians.remove(school.hana, school.ken_id))
+        1 => school.ken.post_call(answer)
+        else => school.office.post_call(call)
+      })
+
+      statuses = replies.map(reply => reply.status())
       expect statuses[0] == 200 and statuses.all(status => status < 500)
 
       // Whatever got in first is in the history, followed by its withdrawal.

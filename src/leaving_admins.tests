@@ -74,12 +74,12 @@ test "an admin who is disabled or demoted can't come back by an invitation" with
 
     spare = accept("spare", spares_code)
     expect not is_at_reception(spare)
-    _ = admin.post_call(Server.people.set_role(id_of(admin, "rie"), :reception))
+    _ = admin.send(Server.people.set_role(id_of(admin, "rie"), :reception))
     expect is_at_reception(accept("rie", ries_code))
     expect accept("emi", emis_code).send(Server.account.me()).is_guardian
     expect admin.send(Server.guardians.of_child(sora)).map(it => it.name) == ["Emi"]
 
-    expect admin.post_call(Server.people.set_disabled(bo_id, false)).status() == 200
+    expect admin.send(Server.people.set_disabled(bo_id, false)).is_empty()
     expect not is_at_reception(spare)
   })
 }
@@ -90,8 +90,8 @@ test "an invitation keeps its role when anyone but an admin who has joined leave
       (signed_in("admin"), invited("mom"), invited("clerk", :reception))
     ries_code = invite(admin, "Rie", :reception)
     _ = invite(admin, "Cy", :admin)
-    expect admin.post_call(Server.people.set_disabled(mom_id, true)).status() == 200
-    expect admin.post_call(Server.people.set_role(clerk_id, :guardian)).status() == 200
+    expect admin.send(Server.people.set_disabled(mom_id, true)).is_empty()
+    expect admin.send(Server.people.set_role(clerk_id, :guardian)).is_empty()
     admin.send(Server.people.withdraw(id_of(admin, "cy")))
     expect is_at_reception(accept("rie", ries_code))
   })

@@ -7,7 +7,7 @@
 import calls { Edit }
 import fields
 import server/backend { After, Staff, Tx, User }
-import server/members
+import server/members { Member }
 import server/password_reset
 import ./access
 import ./account { Contact }
@@ -124,13 +124,22 @@ export mutation withdraw(staff: Staff, edit db: State, edit tx: Tx, id: Text) {
   db.phones.remove(id)
 }
 
-export mutation set_role(staff: Staff, edit _db: State, edit tx: Tx, id: Text, role: Role) {
+// Returns those whose invitations have dropped.
+export mutation set_role(
+  staff: Staff,
+  edit db: State,
+  edit tx: Tx,
+  id: Text,
+  role: Role,
+) -> List<Invitee> {
   claim if succeeds and role is not :admin and (old tx).members.get(id) is some(was) {
     if was.role >= 5 and not was.invited { are_invitations_dropped(old tx, tx) }
   }
 
   roles.check_at_least(staff.role, :admin)
+  suspect = if role is :admin { [] } else { suspect_without(tx, id) }
   give_role(edit tx, staff, id, role)
+  drop_invitations(db, edit tx, staff, suspect)
 }
 
 pub fn give_role(edit tx: Tx, staff: Staff, id: Str, role: Role) {
@@ -140,13 +149,14 @@ pub fn give_role(edit tx: Tx, staff: Staff, id: Str, role: Role) {
 }
 
 // For someone who has left. They're signed out, can't sign in, and are no longer anyone's guardian.
+// Returns those whose invitations have dropped.
 export mutation set_disabled(
   staff: Staff,
   edit db: State,
   edit tx: Tx,
   id: Text,
   is_disabled: Bool,
-) {
+) -> List<Invitee> {
   claim before members.disable(_, disabled_id, _, _) { is_disabled and disabled_id == id }
   claim if succeeds and is_disabled {
     every child_id: Text { db.guardians.row((child_id, id)) is none }
@@ -158,19 +168,51 @@ export mutation set_disabled(
     }
   }
 
-  if is_disabled {
-    members.disable(edit tx, id, members.as_staff(staff), database)
-    guardians.end_guardianships(edit db, edit tx, staff, id, db.children_of(id))
-  } else {
+  if not is_disabled {
     members.enable(edit tx, id, members.as_staff(staff), database)
+    return []
   }
+
+  suspect = if tx.members.get(id)?.disabled == true { [] } else { suspect_without(tx, id) }
+  members.disable(edit tx, id, members.as_staff(staff), database)
+  guardians.end_guardianships(edit db, edit tx, staff, id, db.children_of(id))
+  drop_invitations(db, edit tx, staff, suspect)
+}
+
+// The invitations that can't be trusted once this person is disabled or demoted. An admin may have
+// invited another address of their own, and nothing records who sent an invitation or gave its
+// role.
+fn suspect_without(tx: Tx, leaver_id: Str) -> List<Member> {
+  leaver = tx.members.get(leaver_id) else return []
+  if leaver.role < Role.admin.rank() or leaver.invited { return [] }
+  tx.members.list().items.filter(member => member.invited and member.role > Role.guardian.rank())
+}
+
+// The address is here too, since whoever sent the invitation chose the name.
+pub data Invitee { name: Text, email: Text }
+
+// Their links still work, and nobody's guardianship changes.
+fn drop_invitations(db: State, edit tx: Tx, staff: Staff, waiting: [Member]) -> List<Invitee> {
+  claim if succeeds {
+    every member in waiting { is_made_guardian(tx, member.id) }
+  }
+
+  for done, member in waiting {
+    invariant every earlier in waiting[..done] { is_made_guardian(tx, earlier.id) }
+
+    give_role(edit tx, staff, member.id, :guardian)
+  }
+
+  waiting.map(member => Invitee { name: account.name_of(db, member.id), email: member.name })
 }
 
 // Whether each invitation that was waiting with more than a guardian's role has been given that.
 spec fn are_invitations_dropped(before: Tx, after: Tx) -> Bool {
   every member in before.members.list().items {
-    if member.invited and member.role > 0 {
-      after.members.new_roles().has(members.NewRole { id: member.id, role: 0 })
-    }
+    if member.invited and member.role > 0 { is_made_guardian(after, member.id) }
   }
+}
+
+spec fn is_made_guardian(tx: Tx, id: Text) -> Bool {
+  tx.members.new_roles().has(members.NewRole { id, role: 0 })
 }

@@ -58,7 +58,7 @@ test "reception can't give a role, or change its equals or an admin" with scenar
 test "an admin can disable another, even the first, but not themselves" with scenarios {
   play(() => {
     ((ann, ann_id), first) = (invited("ann", :admin), signed_in("admin"))
-    ann.send(Server.people.set_disabled(id_of(ann, "admin"), true))
+    _ = ann.send(Server.people.set_disabled(id_of(ann, "admin"), true))
     expect first.send(Server.people.list()) fails e and e.kind is :signed_out
     expect ann.send(Server.people.set_disabled(ann_id, true)) fails e and e.kind is :forbidden
   })
@@ -122,7 +122,7 @@ test "sending an invitation again undoes nothing that crosses with it" with scen
 
     renaming = Edit.of(Contact { name: "Ann", phone: "" }, Contact { name: "Anna", phone: "" })
     match each(0..3) {
-      0 => bo.send(Server.people.set_role(ann_id, :guardian))
+      0 => _ = bo.send(Server.people.set_role(ann_id, :guardian))
       1 => _ = bo.send(Server.people.update_contact(ann_id, renaming))
       else => bo.send(Server.people.withdraw(ann_id))
     }

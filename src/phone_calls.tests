@@ -142,16 +142,19 @@ test "a child has no answer once both who phoned have gone, in either order" {
     (school, _, _) = school_with_gran()
     phones(school, school.yuko_id, collected)
     phones(school, school.ken_id, collected)
-    departures = [
-      Server.people.set_disabled(school.yuko_id, true),
-      Server.guardians.remove(school.hana, school.ken_id),
-    ]
+    is_yuko_first = each(true, false)
+    for (is_yuko, then) in [
+      (is_yuko_first, Standing.decided(collected)),
+      (not is_yuko_first, Standing.silent),
+    ] {
+      if is_yuko {
+        _ = school.office.send(Server.people.set_disabled(school.yuko_id, true))
+      } else {
+        school.office.send(Server.guardians.remove(school.hana, school.ken_id))
+      }
 
-    first = each(0, 1)
-    school.office.send(departures[first])
-    expect hana_stands(school) == :decided(collected)
-    school.office.send(departures[1 - first])
-    expect hana_stands(school) is :silent
+      expect hana_stands(school) == then
+    }
   })
 }
 

@@ -52,7 +52,7 @@ test "disabling a guardian sends one mail for each notice, however many children
     for child_id in both { says(school.ken, child_id, walks) }
     says_on(next, school.ken, school.hana, walks)
     since = after_mail()
-    school.office.send(Server.people.set_disabled(school.ken_id, true))
+    _ = school.office.send(Server.people.set_disabled(school.ken_id, true))
     for child_id in both {
       expect desk_row(school, child_id).standing is :silent
         and desk_row(next, child_id).standing is :silent
@@ -161,11 +161,12 @@ test "however a guardianship ends, just those whose child's outcome changed are 
 
     before = boards.map(board => children.map(child_id => outcome_of(board, child_id)))
     (since, leaver_id) = (after_mail(), people[Int(leaver)])
-    school.office.send(match ending {
-      :removed(child) => Server.guardians.remove(children[Int(child)], leaver_id)
-      :account_ended if leaver is :gran => Server.people.withdraw(leaver_id)
-      :account_ended => Server.people.set_disabled(leaver_id, true)
-    })
+    match ending {
+      :removed(child) =>
+        school.office.send(Server.guardians.remove(children[Int(child)], leaver_id))
+      :account_ended if leaver is :gran => school.office.send(Server.people.withdraw(leaver_id))
+      :account_ended => _ = school.office.send(Server.people.set_disabled(leaver_id, true))
+    }
 
     for who, name in ["yuko", "ken", "gran"] {
       var expected = List<Text>()

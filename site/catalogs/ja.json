@@ -226,11 +226,13 @@
   "site/src/person_menu.Say.ask_withdraw: Withdraw the invitation to {name}?": "{name}さんへの招待を取り消しますか？",
   "site/src/person_menu.Say.disable: Disable": "利用を停止",
   "site/src/person_menu.Say.disable_detail: They'll be signed out and removed as a guardian, and their answers to open notices will be withdrawn.": "ログアウトされ、保護者の登録も外れます。終了していないお知らせへの回答は取り下げられます。",
+  "site/src/person_menu.Say.dropped: These invitations have dropped to the guardian role: {invitees}. You can give each role again.": "次の招待の役割を保護者に変更しました：{invitees}。必要に応じて、役割を付け直せます。",
   "site/src/person_menu.Say.edit_contact: Edit name and phone": "氏名と電話番号を編集",
   "site/src/person_menu.Say.enable: Enable": "利用を再開",
   "site/src/person_menu.Say.give_role: Change role to {role}": "役割を「{role}」に変更",
   "site/src/person_menu.Say.invite_again: Send the invitation again": "招待を再送",
   "site/src/person_menu.Say.invited_again: A new invitation is on its way.": "招待を再送しました。",
+  "site/src/person_menu.Say.invitee: {name} ({email})": "{name}（{email}）",
   "site/src/person_menu.Say.name: Name": "氏名",
   "site/src/person_menu.Say.phone: Phone": "電話番号",
   "site/src/person_menu.Say.role_detail: Reception and admins can see every child.": "受付と管理者は、すべての生徒の情報を見ることができます。",

@@ -1,11 +1,12 @@
 // What reception and admins can do to one account.
 import editing { Draft }
 import icons { Icon }
+import locale
 import messages
 import widgets/dialog
 import widgets/menus { Menu, MenuItem }
 import widgets/toasts
-import ../../src/people { Person }
+import ../../src/people { Invitee, Person }
 import ../../src/roles { Role }
 import ./layout { Field }
 import ./words
@@ -28,6 +29,8 @@ table Say                          | text: Literal? {
   enable                           | `Enable`
   ask_disable(name: Text)          | `Disable {name}?`
   disable_detail                   | `They'll be signed out and removed as a guardian, and their answers to open notices will be withdrawn.`
+  invitee(name: Text, email: Text) | `{name} ({email})`
+  dropped(invitees: Text)          | `These invitations have dropped to the guardian role: {invitees}. You can give each role again.`
 }
 
 Say is translated
@@ -63,7 +66,7 @@ action give_role(person: Person, role: Role) {
 
   question = say(:ask_role(person.contact.name, words.role(role)))
   if await dialog.confirm(question, say(:role_detail), accept: say(:change)) {
-    await Server.people.set_role(person.id, role)
+    tell_of_dropped(await Server.people.set_role(person.id, role))
   }
 }
 
@@ -98,8 +101,15 @@ action disable(person: Person) {
     accept: say(:disable),
     is_destructive: true,
   ) {
-    await Server.people.set_disabled(person.id, true)
+    tell_of_dropped(await Server.people.set_disabled(person.id, true))
   }
+}
+
+// This stays until it's dismissed, since it lists the roles that may need giving again.
+fn tell_of_dropped(invitees: [Invitee]) {
+  if invitees.is_empty() { return }
+  listed = locale.list(invitees.map(it => say(:invitee(it.name, it.email))))
+  toasts.show(say(:dropped(listed)), kind: :warning, duration: 0s)
 }
 
 view ContactDialog(person: Person, on.close) {
