@@ -1,12 +1,15 @@
 // Whose message reception is reading, and whether they're still the child's guardian.
+import calls { Edit }
 import test_tabs { BrowserTab, css }
 import server/scenarios { becomes_true, wait }
+import ./account { Contact }
 import ./desk { open_board, seen_now }
 import ./door { mark_of, school_with_door }
 import ./main { play }
 import ./school { School, collected, says }
 import ./guardians
 import ./inbox
+import ./people
 
 with scenarios, test_tabs
 
@@ -47,6 +50,91 @@ test "a row names who wrote its message, and says so once they're no longer a gu
     school.office.send(Server.guardians.add(school.hana, school.ken_id, :father))
     for tab in tabs {
       expect becomes_true(5s, () => row_messages(tab) == ["Ken", back_gate])
+    }
+  })
+}
+
+type Parent = mom | dad
+type Sibling = hana | ren
+
+type Step =
+  | writes(Parent, Sibling)
+  | removed(Parent, Sibling)
+  | added(Parent, Sibling)
+  | reply(Sibling)
+
+fn expected_name(writer: Parent?, is_guardian: [Bool]) -> Text {
+  who = writer else return "Admin at reception"
+  if is_guardian[Int(who)] { "Yuko" } else { "Yuko no longer a guardian" }
+}
+
+// Ken is renamed Yuko, so that a name can't tell the two apart, and he works at reception too.
+test "reception sees just the former guardians' messages labelled, and a guardian sees none" (
+  steps: List<Step>,
+) {
+  set_time_limit(2m)
+  play(() => {
+    school = school_with_door()
+    (office, notice) = (school.office, school.notice)
+    kens = Contact { name: "Ken", phone: "090-2222-2222" }
+    _ = office.send(Server.people.update_contact(school.ken_id, Edit.of(kens, Contact {
+      ..kens,
+      name: "Yuko",
+    })))
+
+    _ = office.send(Server.people.set_role(school.ken_id, :reception))
+    office.send(Server.guardians.add(school.ren, school.ken_id, :father))
+    (parents, parent_ids, child_ids) =
+      ([school.yuko, school.ken], [school.yuko_id, school.ken_id], [school.hana, school.ren])
+
+    // For each child, who is their guardian, and who wrote each message. None is reception.
+    var is_guardian = [[true, true], [true, true]]
+    var written: List<List<Parent?>> = [[], []]
+    opening: List<Step> = [
+      :writes(:mom, :ren), :writes(:dad, :ren), :writes(:dad, :hana), :removed(:dad, :ren),
+    ]
+    for step in opening + steps[..min(steps.size, 30)] {
+      match step {
+        :writes(who, child) if is_guardian[Int(child)][Int(who)] => {
+          parents[Int(who)].send(Server.inbox.write(notice, child_ids[Int(child)], "Hello"))
+          written[Int(child)].push(who)
+        }
+        :writes(_, _) => {}
+        :removed(who, child) => {
+          office.send(Server.guardians.remove(child_ids[Int(child)], parent_ids[Int(who)]))
+          is_guardian[Int(child)][Int(who)] = false
+        }
+        :added(who, child) => {
+          office.send(Server.guardians.add(child_ids[Int(child)], parent_ids[Int(who)], :other))
+          is_guardian[Int(child)][Int(who)] = true
+        }
+        :reply(child) => {
+          office.send(Server.desk.reply(seen_now(school, child_ids[Int(child)]), "Noted"))
+          written[Int(child)].push(none)
+        }
+      }
+    }
+
+    hanas = written[0].map(writer => expected_name(writer, is_guardian[0]))
+    rens = written[1].map(writer => expected_name(writer, is_guardian[1]))
+    latest = [hanas, rens].filter_map(names => names.last_where(it => it != "Admin at reception"))
+    tab = open_board(school)
+    expect tab.texts(css("td .writer")) == latest
+    tab.click("Door list")
+    expect tab.texts(css("td .writer")) == latest
+
+    // Ticking Ren shows his messages on Hana's sheet.
+    office.send(Server.guardians.add(school.hana, school.emi_id, :grandparent))
+    office.send(Server.guardians.add(school.ren, school.emi_id, :grandparent))
+    wait(3s)
+    tab.click("Hana")
+    tab.click(css("label", text: "Emi"))
+    tab.click("Also for Ren")
+    expect writers(tab) == hanas + rens
+
+    tab.close()
+    for parent in parents {
+      expect not parent.open_tab("/").screen().contains("no longer a guardian")
     }
   })
 }
