@@ -23,6 +23,7 @@ It needs Node 22.15 or later, and `stet test` needs Chromium too.
 - **Marks.** A mark is accepted exactly when reception makes it on the day of a notice that has a door and isn't cancelled. The child has to have no mark, no unread message, and nothing new in their history since the screen was drawn. A message is unread until reception reads, replies or decides. A check-out also has to be on the choice that they're settled on. So no child is checked out against a guardian's last word, unless reception has decided so since.
 - **Undoing a mark.** That's accepted exactly when reception does it before the notice closes, a mark stands, and the screen has shown the whole history. Neither a mark nor an undo changes how the child stands.
 - **Former guardians.** Once a guardian is removed, none of their answers or calls counts on a notice that wasn't closed. Only a former guardian's are withdrawn. Disabling an account or withdrawing its invitation removes it as everyone's guardian, and a disabled account can't be made one.
+- **A former guardian's messages.** In the rows that the board, the door list and the sheet are sent, an entry in the history is flagged exactly when it's a guardian's message, and its writer isn't now that child's guardian.
 - **Who is mailed.** After a decision, a mail is queued for each guardian of each child that it's for. When a removal changes a child's outcome, one is queued for each remaining guardian. Neither has to go to whoever made the change. The second is proved of the one function that removing, disabling and withdrawing an invitation all call.
 - **Mail that was held up.** No mail about a notice goes without a check that it's still due. A reminder is due exactly when guardians can still answer, and one of its children is still silent, unmarked and that guardian's. Any other mail is due until the notice's day is over, if one of its children is still theirs, and any mark that it names still stands. Once a notice is cancelled, only the cancellation is due. A mail that the relay has begun to take can't be called back.
 - **Notices.** Unless it's cancelled, a notice is open up to and including its deadline, and closes at midnight in Japan at the end of its day. Nothing is added to a closed one. Its words, its choices and whether it has a door never change. A new one is for a day at most 366 days away. All of this goes by the server's clock, so setting that back can reopen a notice.
@@ -33,7 +34,7 @@ It needs Node 22.15 or later, and `stet test` needs Chromium too.
 Where these stop:
 - **They take Stet's store and sign-in on trust,** including that a refused change saves nothing.
 - **They end at the server's reply.** That the page shows it, tells the server truly how much it has shown, and lists just the ticked children is only tested.
-- **In a reply, a row's standing and mark and the counts are proved.** The rest is only tested: the words of a notice and its choices, the names, answers, calls, messages and times in a row, and which notices the desk and the earlier pages list.
+- **In a reply, a row's standing, mark and flags and the counts are proved.** The rest is only tested: that a guardian's page has no flags, the words of a notice and its choices, the names, answers, calls, messages and times in a row, and which notices the desk and the earlier pages list.
 - **They end where a mail is handed to the queue.** That it's then saved and sent, that each guardian gets just one and nobody else gets any, and that a held mail is checked against the latest data and the right mark are only tested.
 - **They don't say that every proper request works.** That's proved of answers, decisions, marks and undos, and only tested of the rest, such as loading a screen, sending a message or removing a guardian.
 - **Today's date in Japan comes from one function,** which the code and most of these rules share. That it changes at midnight is proved for closing a notice, until the year 10000, and tested at the door.

@@ -103,6 +103,7 @@ header .language { margin-inline-end: .75rem }
 .message-form { display: grid; grid-template-columns: 1fr auto; align-items: start; gap: .5rem }
 .message-form textarea { min-height: 0; resize: none }
 .message-form .form-error { grid-column: 1 / -1 }
+.writer { overflow-wrap: anywhere }
 .latest { display: -webkit-box; -webkit-box-orient: vertical; -webkit-line-clamp: 2; max-width: 22rem; overflow: hidden; overflow-wrap: anywhere }
 
 /* Reception's list of notices */
@@ -157,7 +158,7 @@ td .row-link { font-weight: 600 }
 .door-tools { display: flex; gap: .5rem }
 .door-child { display: flex; flex-wrap: wrap; align-items: baseline; gap: .375rem .75rem; padding-block: .375rem; font-weight: normal }
 .door-child .row-link { font-size: 1.0625rem; white-space: normal; text-align: start }
-.door-child :is(.latest, .note) { display: block; flex: 1 0 100%; max-width: 100%; overflow: visible; white-space: pre-wrap; color: inherit }
+.door-child :is(.row-message, .latest, .note) { display: block; flex: 1 0 100%; max-width: 100%; overflow: visible; white-space: pre-wrap; color: inherit }
 .door-buttons { display: flex; align-items: center; justify-content: end; gap: .5rem }
 .door-buttons button { flex: none; height: auto; min-height: 2.75rem; white-space: normal; overflow-wrap: anywhere }
 .door-buttons :is(.primary, .why) { flex: 1 }

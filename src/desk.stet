@@ -72,11 +72,19 @@ export query board(staff: Staff, db: State, now: Now, id: Text) -> Board {
       and result.door.counts(marks_of(db, id, result.rows.map(row => row.child_id)))
   }
 
+  // A former guardian's message never passes for a current one's.
+  claim if succeeds and threads.are_numbered(db.entries) {
+    every row in result.rows {
+      row.flags_former_guardians(db, threads.of(db.entries, id, row.child_id))
+    }
+  }
+
   user = User.of_staff(staff)
   heading = shown.heading(db, user, id, now)
   child_ids = access.children_on(db, user, id)
-  all_rows =
-    child_ids.map(child_id => shown.row(db, user, child_id, access.thread(db, user, id, child_id)))
+  all_rows = child_ids.map(
+    child_id => shown.row(db, user, :desk, child_id, access.thread(db, user, id, child_id))
+  )
   prove identical(all_rows.map(row => row.child_id), child_ids)
   prove if threads.are_numbered(db.entries) {
     identical(all_rows.map(row => row.standing), standings_of(db, id, child_ids))

@@ -102,7 +102,7 @@ fn letter(db: State, user: User, notice_id: Str, now: Moment) -> Letter {
   own_rows = child_ids.map(child_id => {
     thread = access.thread(db, user, notice_id, child_id)
     OwnRow {
-      row: shown.row(db, user, child_id, thread),
+      row: shown.row(db, user, :guardian, child_id, thread),
       my_choice: presses.choice_of(user.id, thread),
       basis: Basis { notice_id, child_id, revision: presses.revision_for(user.id, thread) },
     }

@@ -61,7 +61,14 @@ pub type Happening =
   | marked(Mark)
   | unmarked
 
-pub data Event { key position: Int, author: Text, at: Moment, what: Happening }
+// `is_from_former_guardian` is only for a guardian's message, and only on reception's screens.
+pub data Event {
+  key position: Int,
+  author: Text,
+  at: Moment,
+  what: Happening,
+  is_from_former_guardian: Bool = false,
+}
 
 pub data Marked { mark: Mark, at: Moment }
 
@@ -83,8 +90,12 @@ pub data Row {
   has_unread: Bool,
 }
 
-pub fn row(db: State, user: User, child_id: Str, thread: [Entry]) -> Row {
+// Whose screen a row is for. Someone at reception may have a guardian's screen too.
+pub type Screen = guardian | desk
+
+pub fn row(db: State, user: User, screen: Screen, child_id: Str, thread: [Entry]) -> Row {
   claim if succeeds { result.child_id == child_id and result.shows(thread) }
+  claim if succeeds and screen is :desk { result.flags_former_guardians(db, thread) }
 
   child = access.child(db, user, child_id)
   current_calls = standing.current_calls(thread)
@@ -111,7 +122,12 @@ pub fn row(db: State, user: User, child_id: Str, thread: [Entry]) -> Row {
     decision: standing.latest_decision(thread)
       .map(call => event(db, call.position, thread[call.position])),
     marked: marks.current(thread).map(it => Marked { mark: it.mark, at: thread[it.position].at }),
-    history: List.filled_by(thread.size, position => event(db, position, thread[position])),
+    history: List.filled_by(thread.size, position => Event {
+      ..event(db, position, thread[position]),
+      is_from_former_guardian: screen is :desk
+        and thread[position].act is :wrote(_)
+        and not db.is_guardian(thread[position].author_id, child_id),
+    }),
     has_unread: has_unread(thread),
   }
 }
@@ -122,6 +138,17 @@ pub spec fn Row.shows(self, thread: [Entry]) -> Bool {
   @standing == standing.by_the_brief(thread)
     and @history.size == thread.size
     and @marked?.mark == marks.mark_of(thread)
+}
+
+// Whether the row flags each message from someone who isn't now the child's guardian, and no more.
+pub spec fn Row.flags_former_guardians(self, db: State, thread: [Entry]) -> Bool {
+  opaque
+
+  @history.size == thread.size and every at in 0..thread.size {
+    @history[at].is_from_former_guardian
+      == (thread[at].act is :wrote(_)
+        and db.guardians.row((@child_id, thread[at].author_id)) is none)
+  }
 }
 
 // Reception can't reply or decide without having been shown the thread, so those count as reading.

@@ -118,6 +118,7 @@
   "site/src/compose_screen.Say.title: Title": "件名",
   "site/src/compose_screen.Say.walks: Walks home": "徒歩で帰宅",
   "site/src/conversation.Say.at_reception: {name} at reception": "受付 {name}",
+  "site/src/conversation.Say.former: no longer a guardian": "現在は保護者ではありません",
   "site/src/conversation.Say.read: Read by reception": "受付が確認しました",
   "site/src/conversation.Say.send: Send": "送信",
   "site/src/conversation.Say.unread: Reception hasn't read this yet": "受付はまだ読んでいません",

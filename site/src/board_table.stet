@@ -7,6 +7,7 @@ import extra/data_table { DataTable }
 import ../../src/desk { Board }
 import ../../src/shown { Heading, Row }
 import ./classes
+import ./conversation { Writer }
 import ./notice_parts { Kind, MarkBadge, StandingBadge, kind_of, label_of }
 
 table Say                          | text: Literal? {
@@ -151,10 +152,14 @@ pub view LatestMessage(row: Row) {
   latest = row.history.last_where(event => event.what is :wrote(_)) else return
   :wrote(text) = latest.what else return
 
-  <span class="latest" class.muted={not row.has_unread}>
-    if row.has_unread {
-      <span class="badge primary"><Icon name={icons.message_circle}/>{say(:unread)}</span>" "
-    }
-    {text}
-  </span>
+  // The board shortens a long message, so its writer is outside that.
+  <div class="row-message">
+    <Writer message={latest}/>
+    <span class="latest" class.muted={not row.has_unread}>
+      if row.has_unread {
+        <span class="badge primary"><Icon name={icons.message_circle}/>{say(:unread)}</span>" "
+      }
+      {text}
+    </span>
+  </div>
 }

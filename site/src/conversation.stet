@@ -7,6 +7,7 @@ import ./notice_parts { moment_text }
 
 table Say                  | text: Literal? {
   at_reception(name: Text) | `{name} at reception`
+  former                   | `no longer a guardian`
   unread                   | `Reception hasn't read this yet`
   read                     | `Read by reception`
   send                     | `Send`
@@ -31,17 +32,27 @@ pub view Messages(row: Row) {
 
 view Bubble(happened: Event) {
   (:wrote(text) | :replied(text)) = happened.what else return
-  is_reply = happened.what is :replied(_)
 
-  <div class="bubble" class.reply={is_reply}>
-    <small class="muted">
-      <b>
-        {if is_reply { say(:at_reception(happened.author)) } else { happened.author }}
-      </b>
-      " {moment_text(happened.at)}"
-    </small>
+  <div class="bubble" class.reply={happened.what is :replied(_)}>
+    <small class="muted"><Writer message={happened}/>" {moment_text(happened.at)}"</small>
     <p class="typed">{text}</p>
   </div>
+}
+
+// Draw this wherever a message's words are shown.
+pub view Writer(message: Event) {
+  <span class="writer">
+    <b>
+      {
+        if message.what is :replied(_) {
+          say(:at_reception(message.author))
+        } else {
+          message.author
+        }
+      }
+    </b>
+    if message.is_from_former_guardian { " " <span class="badge danger">{say(:former)}</span> }
+  </span>
 }
 
 pub view MessageForm(label: Str, on.send: Message, ...textarea) {
