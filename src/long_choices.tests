@@ -1,8 +1,9 @@
 // Long choices on narrow screens. Nothing may be cut off, or pushed out of sight.
 import test_tabs { BrowserTab, css }
 import server/scenarios { wait }
-import ./desk { open_board }
+import ./desk { deciding, open_board }
 import ./main { play }
+import ./rows { ChoiceLabel }
 import ./school { School, open_school, says }
 
 with scenarios, test_tabs
@@ -37,5 +38,67 @@ test "the sheet shows each guardian's whole answer under their name" {
       == ["Yuko · Mother {grandmother} 090-1111-1111", "Ken · Father {grandfather} 090-2222-2222"]
 
     check_whole(tab, "dialog .list :is(small, .phone)")
+  })
+}
+
+// ## Any choice, at any width
+
+const widths = [360, 375, 480, 639, 640, 768, 1024, 1200]
+
+type Piece = wide_letter | word | space | kanji
+
+// The longest choice that repeats these pieces. With none, it's 60 Ws.
+fn choice_of(pieces: [Piece]) -> ChoiceLabel {
+  pattern = "W"
+    + pieces
+      .map(piece => match piece {
+        :wide_letter => "W"
+        :word => "collected"
+        :space => " "
+        :kanji => "迎"
+      })
+      .join("")
+
+  var label = ""
+  for letter in pattern.repeat(60).chars {
+    if label.char_count() < 60 { label.push_char(letter) }
+  }
+
+  ChoiceLabel.of(label) else panic("it's short enough")
+}
+
+// Hana is unsettled between an answer and a call, Ren is agreed, and Sora was decided by phone.
+fn school_choosing(long: ChoiceLabel) -> School {
+  school = open_school(has_door: true, choices: ["Walks home", long])
+  school.office.send(deciding(school, school.hana, 1, school.yuko_id))
+  says(school.yuko, school.hana, 1)
+  school.office.send(deciding(school, school.hana, 1, school.yuko_id))
+  says(school.ken, school.hana, 0)
+  says(school.yuko, school.ren, 1)
+  school.office.send(deciding(school, school.sora, 1, school.emi_id))
+  school
+}
+
+fn check_at_each_width(tab: BrowserTab, selector: Str) {
+  for width in widths {
+    tab.resize(width, 800)
+    check_whole(tab, selector)
+  }
+}
+
+test "each answer and call shows whole, on the board, the sheet and a guardian's page" (
+  pieces: List<Piece>,
+) {
+  set_time_limit(2m)
+  play(() => {
+    school = school_choosing(choice_of(pieces))
+    tab = open_board(school)
+    check_at_each_width(tab, "td:has(.answer), .answer")
+    tab.click("Hana")
+    check_at_each_width(tab, "dialog :is(.list small, .phone, .by-phone p, .history p)")
+    check_at_each_width(
+      school.yuko.open_tab("/"),
+      ".letter, .own-row :is(.badge, button, .by-phone p)",
+    )
   })
 }
