@@ -1,7 +1,8 @@
 // Long choices on narrow screens. Nothing may be cut off, or pushed out of sight.
 import test_tabs { BrowserTab, css }
-import server/scenarios { wait }
+import server/scenarios
 import ./desk { deciding, open_board }
+import ./door { marking }
 import ./main { play }
 import ./rows { ChoiceLabel }
 import ./school { School, open_school, says }
@@ -38,6 +39,51 @@ test "the sheet shows each guardian's whole answer under their name" {
       == ["Yuko · Mother {grandmother} 090-1111-1111", "Ken · Father {grandfather} 090-2222-2222"]
 
     check_whole(tab, "dialog .list :is(small, .phone)")
+  })
+}
+
+test "a checked-out child's sheet fits a phone" {
+  play(() => {
+    choice: ChoiceLabel = each("Will be collected by a grandparent", "Will be collected")
+    school = open_school(has_door: true, choices: ["Walks home", choice])
+    says(school.yuko, school.ren, 1)
+    school.office.send(marking(school, school.ren, :checked_out(1)))
+    tab = open_sheet(school, "Ren", each(360, 375))
+    expect tab.texts(css("dialog :is(h2, .mark, .phone)"))
+      == ["Ren", "Checked out at 6:00 PM: {choice}", "090-1111-1111"]
+    expect tab.is_visible("Send") and tab.is_visible("Close")
+    check_whole(tab, "dialog, dialog :is(h2, .mark, .phone, button)")
+  })
+}
+
+test "so does a settled child's, with a brother ticked" {
+  play(() => {
+    train: ChoiceLabel = "Walks to the station with friends and takes the 21:10 train"
+    school = open_school(has_door: true, choices: [train, "Collected"])
+    for child_id in [school.hana, school.ren] { says(school.yuko, child_id, 0) }
+    tab = open_sheet(school, "Hana", each(360, 375))
+    tab.click(css("label", text: "Yuko"))
+    tab.click("Also for Ren")
+    check_whole(tab, "dialog, dialog :is(h2, .badge, .phone, label, button)")
+  })
+}
+
+test "60 Ws leave the board's counts and answers on the screen" {
+  play(() => {
+    ws = choice_of([])
+    school = open_school(has_door: true, choices: ["Walks home", ws])
+    for child_id in [school.hana, school.ren] { says(school.yuko, child_id, 1) }
+    says(school.ken, school.hana, 0)
+    tab = open_board(school)
+    tab.resize(1200, 800)
+    expect tab.texts(css(".by-choice b")) == ["0", "1"]
+    expect tab.texts(css(".answer")) == ["Yuko: {ws}", "Ken: Walks home", "Yuko: {ws}"]
+    check_whole(tab, "html, .by-choice b, .answer")
+
+    tab.resize(360, 800)
+    check_whole(tab, "html, .by-choice b")
+    tab.click("Hana")
+    check_whole(tab, "dialog")
   })
 }
 
