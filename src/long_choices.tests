@@ -3,8 +3,9 @@ import test_tabs { BrowserTab, css }
 import server/scenarios
 import ./desk { deciding, open_board }
 import ./door { marking }
+import ./guardians { Newcomer }
 import ./main { play }
-import ./rows { ChoiceLabel }
+import ./rows { ChoiceLabel, Name, Phone }
 import ./school { School, open_school, says }
 
 with scenarios, test_tabs
@@ -146,5 +147,45 @@ test "each answer and call shows whole, on the board, the sheet and a guardian's
       school.yuko.open_tab("/"),
       ".letter, .own-row :is(.badge, button, .by-phone p)",
     )
+  })
+}
+
+// A field scrolls what's typed in it, an icon's strokes may spill, and the rest is for a screen
+// reader.
+const anything = "*:not(input, textarea, svg *, .sr-only)"
+
+test "all that's on a sheet, in the counts and on the door list fits the screen" (
+  pieces: List<Piece>,
+) {
+  set_time_limit(2m)
+  play(() => {
+    school = school_choosing(choice_of(pieces))
+    school.office.send(marking(school, school.ren, :checked_out(1)))
+    tab = open_board(school)
+    check_at_each_width(tab, "html, .tiles, .tiles {anything}")
+    tab.click("Door list")
+    check_at_each_width(tab, "html, .door-table :is(.badge, button)")
+
+    tab.click("Ren")
+    check_at_each_width(tab, "dialog, dialog {anything}")
+    tab.click("Close")
+    tab.click("Hana")
+    tab.click(css("label", text: "Yuko"))
+    tab.click("Also for Ren")
+    check_at_each_width(tab, "dialog, dialog {anything}")
+  })
+}
+
+test "so do the longest names and phone numbers, on a sheet and on a child's page" {
+  play(() => {
+    school = school_choosing(choice_of([]))
+    name = Name.of("W".repeat(100)) else panic("it's short enough")
+    phone = Phone.of("０".repeat(30)) else panic("it's short enough")
+    gran = Newcomer { name, email: "{"w".repeat(50)}@example.com", phone, relation: :grandparent }
+    school.office.send(Server.guardians.invite(school.hana, gran))
+    tab = open_sheet(school, "Hana", 360)
+    check_at_each_width(tab, "dialog, dialog {anything}")
+    tab.visit("/children/{school.hana}")
+    check_at_each_width(tab, "html, .list :is(strong, small, .phone, button)")
   })
 }
