@@ -62,6 +62,7 @@ Messages:
 - A notice is about one day, and has a deadline no later than that day. After the deadline guardians can't answer, and are told to phone. Reception can still decide, and anyone can still write, until the notice closes at the end of its day.
 - A message is about one child on one notice. All of that child's guardians see it, including one who is added later, and they see a decision's note too.
 - A row on the board or the door list shows the latest message from a guardian, with who wrote it. There and on the sheet, a message says "no longer a guardian" while its writer isn't that child's guardian, even on a closed notice. Reception's replies never do, and nor does a guardian's own page. The label has no bearing on what's unread.
+- At any width from 360 pixels, the sheet and the board's counts by choice fit the screen, and each answer and call shows whole, whatever the choices are.
 - A guardian sees the names and answers of their child's other guardians. They can change their own phone number, and only reception changes a name.
 - A notice has from two to six choices, and no two may differ only in case, width or spacing.
 - Class names that differ only in case, width or spacing are one class, by the same test as choices. So 小5 and 小５ are one, though a space where there was none, as in 小 5, makes another. A class has one button, one suggestion and one entry in each filter, and sorts as one. Those show one of its children's spellings, and each child's own row shows theirs.

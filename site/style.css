@@ -37,6 +37,13 @@ header .language { margin-inline-end: .75rem }
 .pair { display: grid; grid-template-columns: 3fr 2fr; gap: .75rem }
 .toggle[aria-pressed=true] { background: var(--primary); color: var(--primary-foreground) }
 
+/* People type the choices and the names, so any of them may be one long word. The look would keep a
+   badge or a list's second line to one line, and cut it off. */
+.child-sheet, .own-row, .by-choice, .answer, .writer, .list { overflow-wrap: anywhere }
+:is(.child-sheet, .own-row) .badge, .list :is(small, .phone) { max-width: 100%; white-space: normal }
+.list > li { flex-wrap: wrap; row-gap: .25rem }
+.list > li > div { flex: 1 1 10rem }
+
 /* Notices */
 .when { display: flex; flex-wrap: wrap; align-items: center; gap: .25rem .875rem; color: var(--muted-foreground) }
 .when > span { display: inline-flex; align-items: center; gap: .3rem }
@@ -65,7 +72,7 @@ header .language { margin-inline-end: .75rem }
 .own-row h3 { font-size: 1.0625rem }
 :is(.own-row h3, .child-sheet h2) small { font-size: .875rem; font-weight: normal }
 .own-row :is(form, .alert) { max-width: none }
-.own-row .badge { white-space: normal; font-size: .875rem }
+.own-row .badge { font-size: .875rem }
 .choices { display: grid; grid-template-columns: repeat(auto-fit, minmax(min(14rem, 100%), 1fr)); gap: .5rem }
 .choices button {
   justify-content: start; gap: .75rem; width: 100%; height: auto; min-height: 3.5rem; padding: .5rem 1rem;
@@ -103,7 +110,6 @@ header .language { margin-inline-end: .75rem }
 .message-form { display: grid; grid-template-columns: 1fr auto; align-items: start; gap: .5rem }
 .message-form textarea { min-height: 0; resize: none }
 .message-form .form-error { grid-column: 1 / -1 }
-.writer { overflow-wrap: anywhere }
 .latest { display: -webkit-box; -webkit-box-orient: vertical; -webkit-line-clamp: 2; max-width: 22rem; overflow: hidden; overflow-wrap: anywhere }
 
 /* Reception's list of notices */
@@ -121,7 +127,7 @@ header .language { margin-inline-end: .75rem }
 .zero[data-standing] { --standing: var(--muted-foreground); color: var(--muted-foreground) }
 
 /* A notice's board */
-.tiles { display: grid; grid-template-columns: 1fr 1fr 2fr; gap: .75rem }
+.tiles { display: grid; grid-template-columns: 1fr 1fr minmax(0, 2fr); gap: .75rem }
 .tile {
   display: flex; align-items: start; justify-content: space-between; gap: 1.5rem; padding: .875rem 1.125rem;
   border: 1px solid var(--border); border-radius: var(--radius); background: var(--card);
@@ -132,6 +138,7 @@ header .language { margin-inline-end: .75rem }
 .figure strong { font-size: 2rem; line-height: 1.2; color: var(--standing) }
 .by-choice { display: grid; gap: .125rem; flex: 0 1 16rem; align-self: center }
 .by-choice > span { display: flex; justify-content: space-between; gap: 1rem }
+.by-choice b { flex: none }
 .unread { display: flex; flex-wrap: wrap; align-items: center; gap: .25rem .75rem; max-width: none }
 .answer { display: block }
 td .badge { white-space: normal }
@@ -139,14 +146,15 @@ td :is(a, span) + .badge { margin-inline-start: .5rem }
 .outcome { display: flex; flex-wrap: wrap; gap: .25rem .5rem }
 td .outcome > .badge { max-width: 100%; margin: 0; overflow-wrap: anywhere }
 td .row-link { font-weight: 600 }
-.child-sheet[open] { display: grid; align-content: start; gap: 1.25rem; width: min(34rem, 100vw) }
+.child-sheet[open] { display: grid; grid-template-columns: minmax(0, 1fr); align-content: start; gap: 1.25rem; width: min(34rem, 100vw) }
+.child-sheet > .row { flex-wrap: nowrap; align-items: start }
+.child-sheet > .row > .row { flex: 1 }
 .child-sheet > section { display: grid; gap: .5rem }
 .child-sheet > form { gap: .875rem; max-width: none }
 .child-sheet .receipt { display: none }
 .radios { display: flex; flex-direction: row; flex-wrap: wrap; gap: .5rem 1.25rem }
-.also-for { display: grid; grid-template-columns: minmax(0, 1fr); gap: .5rem; padding-inline-start: .75rem; border-inline-start: 2px solid var(--border); overflow-wrap: anywhere }
+.also-for { display: grid; grid-template-columns: minmax(0, 1fr); gap: .5rem; padding-inline-start: .75rem; border-inline-start: 2px solid var(--border) }
 .also-for > .row { justify-content: space-between }
-.also-for :is(.badge, .list small) { max-width: 100%; white-space: normal }
 .also-for .phone { display: none }
 @media (width < 40rem) {
   .tiles { grid-template-columns: 1fr 1fr }

@@ -82,10 +82,12 @@ view OpenSheet(
 
   <dialog.Sheet side={:right} class="child-sheet" aria-label={row.name} on.close={on.close()}>
     <div class="row">
-      <hgroup>
-        <h2>{row.name}<small class="muted">{row.reading}</small></h2><p>{row.class_name}</p>
-      </hgroup>
-      <div class="end"><StandingBadge heading={heading} standing={row.standing}/></div>
+      <div class="row">
+        <hgroup>
+          <h2>{row.name}<small class="muted">{row.reading}</small></h2><p>{row.class_name}</p>
+        </hgroup>
+        <div class="end"><StandingBadge heading={heading} standing={row.standing}/></div>
+      </div>
       <button class="ghost icon" aria-label={say(:close)} on.click={on.close()}>
         <Icon name={icons.x}/>
       </button>
