@@ -73,7 +73,7 @@ Messages:
 - The last decision settles the child until any later answer, even one that agrees with it. After that, the child is agreed only if all current answers and all the calls that stand match, so a lone answer against a call leaves them unsettled. A decision with "Someone else" has to match only while it's the last one.
 - Picking a guardian under "Who you spoke with" offers an unticked box for each of their other children on the notice, even one who has a mark. Picking another person clears the ticks, and "Someone else" offers none. Each ticked child gets an ordinary decision in their own history, with the same choice, caller and note. Each of their guardians gets one mail about the call.
 - Ticking a child shows their guardians' answers and calls, and their messages, since rule 7 covers them too and the decision marks those messages as read. Anything that then comes in about a ticked child stops one press, with that child's name.
-- If a ticked child has a mark, or the caller is no longer their guardian, the whole press is refused with that child's name, and the form keeps what was typed. A ticked child stays listed until they're unticked, even if the caller has stopped being their guardian. While anyone is ticked the form stays too, even if the sheet's child is marked or the notice closes, and a press says why it's refused. Closing the sheet drops the ticks, and a reload doesn't put back a form in which anyone has been ticked.
+- If a ticked child has a mark, or the caller is no longer their guardian, the whole press is refused with that child's name, and the form keeps what was typed. A ticked child stays listed until they're unticked, even if the caller has stopped being their guardian. While anyone is ticked the form stays too, even if the sheet's child is marked or the notice closes, and a press says why it's refused. Closing the sheet drops the ticks. A reload doesn't put back a form in which anyone is ticked, but may put back one in which nobody is ticked any more.
 - An unsettled child's row and sheet show every call that stands, and whom it was with. However the child stands, their sheet shows each guardian's answer and their call that stands, under their name. A call that has been taken back is only in the history.
 - Pressing one's own answer again records nothing, unless it differs from the last decision, or from any decision since that answer that hasn't been withdrawn. It's then an answer like any other, so it ends the last decision.
 - Removing a guardian withdraws all their answers and calls on notices that aren't closed. The child stands as though those had never been recorded, so an earlier decision can settle them again. The history keeps them, and adding the guardian back doesn't restore them.
