@@ -69,10 +69,7 @@ fn expected_name(writer: Parent?, is_guardian: [Bool]) -> Text {
 }
 
 // Ken is renamed Yuko, so that a name can't tell the two apart, and he works at reception too.
-test "reception sees just the former guardians' messages labelled, and a guardian sees none" (
-  steps: List<Step>,
-) {
-  set_time_limit(2m)
+fn check_labels_after(steps: [Step]) {
   play(() => {
     school = school_with_door()
     (office, notice) = (school.office, school.notice)
@@ -137,4 +134,19 @@ test "reception sees just the former guardians' messages labelled, and a guardia
       expect not parent.open_tab("/").screen().contains("no longer a guardian")
     }
   })
+}
+
+test "reception sees just the former guardians' messages labelled, and a guardian sees none" (
+  steps: List<Step>,
+) {
+  set_time_limit(2m)
+  check_labels_after(steps)
+}
+
+// These messages scroll Ren's box to just where the mouse has picked the caller.
+test "a quick click on a brother's box isn't taken for a double tap" {
+  check_labels_after([
+    :reply(:hana), :reply(:hana), :writes(:dad, :hana), :removed(:mom, :hana), :reply(:ren),
+    :writes(:dad, :hana), :removed(:dad, :hana), :reply(:ren), :reply(:hana),
+  ])
 }

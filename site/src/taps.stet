@@ -79,8 +79,8 @@ fn is_double(first: Tap, second: Tap) -> Bool {
 fn may_follow_first(control: browser.Element) -> Bool {
   is_same = control.is_same_node(@first_control)
 
-  // A mouse says when it double-clicks, so this is only for a button that has come under it.
-  if not @is_by_finger { return is_same or control.matches("a") }
+  // Stet knows a mouse's double click, so this only stops a button or a row that has come under it.
+  if not @is_by_finger { return is_same or not control.matches("button, tr") }
 
   // Any button may record something, unless it says type="button", as "Next page" does.
   is_same and not control.matches("button:not([type=button])")
