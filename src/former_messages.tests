@@ -1,5 +1,6 @@
 // Whose message reception is reading, and whether they're still the child's guardian.
 import calls { Edit }
+import random
 import test_tabs { BrowserTab, css }
 import server/scenarios { becomes_true, wait }
 import ./account { Contact }
@@ -90,7 +91,7 @@ fn check_labels_after(steps: [Step]) {
     opening: List<Step> = [
       :writes(:mom, :ren), :writes(:dad, :ren), :writes(:dad, :hana), :removed(:dad, :ren),
     ]
-    for step in opening + steps[..min(steps.size, 30)] {
+    for step in opening + steps {
       match step {
         :writes(who, child) if is_guardian[Int(child)][Int(who)] => {
           parents[Int(who)].send(Server.inbox.write(notice, child_ids[Int(child)], "Hello"))
@@ -136,11 +137,19 @@ fn check_labels_after(steps: [Step]) {
   })
 }
 
-test "reception sees just the former guardians' messages labelled, and a guardian sees none" (
-  steps: List<Step>,
-) {
+// Each run takes seconds in Chromium, so this draws a few long ones.
+test "reception sees just the former guardians' messages labelled, and a guardian sees none" {
   set_time_limit(2m)
-  check_labels_after(steps)
+  var draws = random.new(each(0..8))
+  check_labels_after(List.filled_by(20, _ => {
+    (who, child) = (Parent.all[draws.below(2)], Sibling.all[draws.below(2)])
+    match draws.below(5) {
+      0 | 1 => Step.writes(who, child)
+      2 => Step.removed(who, child)
+      3 => Step.added(who, child)
+      else => Step.reply(child)
+    }
+  }))
 }
 
 // These messages scroll Ren's box to just where the mouse has picked the caller.

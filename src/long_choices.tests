@@ -1,4 +1,5 @@
 // Long choices on narrow screens. Nothing may be cut off, or pushed out of sight.
+import random
 import test_tabs { BrowserTab, css }
 import server/scenarios
 import ./desk { deciding, open_board }
@@ -114,6 +115,19 @@ fn choice_of(pieces: [Piece]) -> ChoiceLabel {
   ChoiceLabel.of(label) else panic("it's short enough")
 }
 
+// Each run takes seconds in Chromium, so this tries the extremes and a few drawn mixtures.
+fn any_choice() -> ChoiceLabel {
+  match each(0..6) {
+    0 => choice_of([])
+    1 => choice_of([:space])
+    2 => choice_of(List.filled(59, Piece.kanji))
+    seed => {
+      var draws = random.new(seed)
+      choice_of(List.filled_by(12, _ => Piece.all[draws.below(Piece.all.size)]))
+    }
+  }
+}
+
 // Hana is unsettled between an answer and a call, Ren is agreed, and Sora was decided by phone.
 fn school_choosing(long: ChoiceLabel) -> School {
   school = open_school(has_door: true, choices: ["Walks home", long])
@@ -133,12 +147,10 @@ fn check_at_each_width(tab: BrowserTab, selector: Str) {
   }
 }
 
-test "each answer and call shows whole, on the board, the sheet and a guardian's page" (
-  pieces: List<Piece>,
-) {
+test "each answer and call shows whole, on the board, the sheet and a guardian's page" {
   set_time_limit(2m)
   play(() => {
-    school = school_choosing(choice_of(pieces))
+    school = school_choosing(any_choice())
     tab = open_board(school)
     check_at_each_width(tab, "td:has(.answer), .answer")
     tab.click("Hana")
@@ -154,12 +166,10 @@ test "each answer and call shows whole, on the board, the sheet and a guardian's
 // reader.
 const anything = "*:not(input, textarea, svg *, .sr-only)"
 
-test "all that's on a sheet, in the counts and on the door list fits the screen" (
-  pieces: List<Piece>,
-) {
+test "all that's on a sheet, in the counts and on the door list fits the screen" {
   set_time_limit(2m)
   play(() => {
-    school = school_choosing(choice_of(pieces))
+    school = school_choosing(any_choice())
     school.office.send(marking(school, school.ren, :checked_out(1)))
     tab = open_board(school)
     check_at_each_width(tab, "html, .tiles, .tiles {anything}")
