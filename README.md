@@ -52,7 +52,7 @@ Each rule in src/state.stet is also checked at run time on every change, and no 
 - The rest of who is mailed about what, including that the others are mailed when an answer unsettles a child, and that a reminder which a mark has stopped waits for an undo.
 - That the board and the desk show which messages are unread.
 - Two people acting at once, lost replies, crashes, restarts, and a notice or a call for 1,000 children.
-- Everything on the page, including that a double tap records only once, the label on a former guardian's message, and that long choices fit from 360 pixels. The taps are emulated in Chromium, and haven't been tried on a real phone. No native speaker has reviewed the Japanese, and it hasn't been seen in a Japanese font.
+- Everything on the page, including that a double tap records only once, the label on a former guardian's message, and that long choices fit from 360 pixels. The taps are emulated in Chromium, and haven't been tried on a real phone. A second tap that comes before a new page's script was only tried by hand. No native speaker has reviewed the Japanese, and it hasn't been seen in a Japanese font.
 
 ## The code
 - src/ is the server. Start with standing.stet, which works out how a child stands. rows.stet and state.stet have the saved data, change_rules.stet has its rules, and access.stet says who may see what. marks.stet works out which mark stands. inbox.stet serves guardians, with presses.stet saying what a press means, and desk.stet, door.stet and notices.stet serve reception. alerts.stet has the mail about notices. threads.stet is only for proofs, and says what a saved history is.

@@ -32,9 +32,10 @@ fn check(click: browser.PointerEvent) {
   click.prevent_default()
   click.stop_propagation()
 
-  // Just after an answer, a tap on anything else may have been meant for another child.
+  // Just after an answer, a tap on anything else may have been meant for another child. And a tap
+  // that was held may not have been a second one at all.
   is_repeat = pressed(click, "button") is some(hit) and hit.is_same_node(@first_control)
-  if not @old_places.is_empty() and not is_repeat {
+  if (not @old_places.is_empty() and not is_repeat) or not click.is_trusted {
     toasts.show(say(:not_recorded), kind: :warning)
   }
 }
@@ -49,13 +50,13 @@ data Tap { at: Moment, x: F64, y: F64 }
 
 Tap is Json
 
-var is_by_finger = false
+var is_by_finger = true
 var first_control: browser.Element? = none
 
 // Any tap on a control that isn't the second of a double tap is noted as the first of one.
 fn is_stray_second(click: browser.PointerEvent) -> Bool {
   control = pressed(click, "a, button, label, summary, tr") else return false
-  tap = Tap { at: Clock.now(), x: click.client_x, y: click.client_y }
+  tap = Tap { at: time_of(click), x: click.client_x, y: click.client_y }
 
   // The first is stored, since it may load another page, as signing in does.
   if Storage.get(:tab, "first-tap") is some(stored)
@@ -67,6 +68,13 @@ fn is_stray_second(click: browser.PointerEvent) -> Bool {
   _ = Storage.set(:tab, "first-tap", json.encode(tap))
   @first_control = control
   false
+}
+
+// Stet holds a tap that comes before the page's script, and makes a click of its own for it later.
+// Such a tap may be as old as the page.
+fn time_of(click: browser.PointerEvent) -> Moment {
+  if click.is_trusted { return Clock.now() }
+  Clock.now() - Duration.from_ms(window.performance.now().to_int() else 0)
 }
 
 fn is_double(first: Tap, second: Tap) -> Bool {
