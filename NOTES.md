@@ -96,6 +96,6 @@ Messages:
 - On the day of a notice with a door, the desk shows how many children are still here, unless it's cancelled.
 - The door list can't be sorted. A press on a button that has only just changed is dropped, with a notice.
 - A *moment* below is 0.8 seconds, so that it covers any tap that begins within 0.7.
-- On every screen, a second tap within a moment of the first and within 24 pixels of it does nothing, even if the first loaded another page or was refused. Quick taps on one control that records nothing, such as Next page, all count. A mouse's second click is dropped if another button or row has come under it.
+- On every screen, a second tap within a moment of the first and within 24 pixels of it does nothing, even if the first loaded another page or was refused. Quick taps on one link, box or paging button all count. A mouse's second click is dropped if another button or row has come under it.
 - For a moment after a sheet closes, however it's closed, and after a mark or an undo, the door list's buttons and the board's reminder are disabled.
 - For a moment after a guardian's own answer has moved the buttons, a tap counts only if it lands on the button that was there before. Otherwise they're told that it wasn't recorded.
