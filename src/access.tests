@@ -3,19 +3,19 @@ import server/access_test { Customer }
 import server/scenarios { TestClient, anonymous, wait }
 import server/two_worlds
 import ../share/school_time
-import ./account { signed_in }
 import ./children { enroll }
 import ./desk { Sibling, deciding }
 import ./door { marking }
-import ./guardians { Newcomer, new_guardian }
+import ./guardians { Newcomer }
+import ./inbox
 import ./main { play }
 import ./notices { NewNotice, going_home, march }
-import ./people { invited }
+import ./people
 import ./rows { Name }
-import ./school { School, answering, collected, open_school, own_row, says, walks }
+import ./scenes/accounts { invited, new_guardian, signed_in }
+import ./scenes/school { School, answering, collected, open_school, own_row, says, walks }
 import ./shown { Basis }
 import ./siblings { collecting }
-import ./inbox
 
 // This fails if a user can see or change what's another's, or use what's only for reception. It
 // finds each export by itself.

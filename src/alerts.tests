@@ -1,10 +1,10 @@
 import test_tabs { css }
 import server/scenarios { Checkpoint, checkpoint, kill, set_peer, start, wait }
 import ./desk { deciding, open_board, seen_now }
+import ./guardians
 import ./main { play }
 import ./notices { going_home, march }
-import ./school { School, collected, open_school, says, walks }
-import ./guardians
+import ./scenes/school { School, collected, open_school, says, walks }
 
 with scenarios
 

@@ -1,8 +1,7 @@
 import test_tabs { css }
 import server/scenarios { TestClient }
-import ./account { signed_in }
 import ./main { play }
-import ./people { invited }
+import ./scenes/accounts { invited, signed_in }
 
 pub fn enroll(desk: TestClient, name: Name, class_name: ClassName, reading: Reading = "") -> Text {
   desk.send(Server.children.add(Details { name, reading, class_name }))

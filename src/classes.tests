@@ -1,12 +1,12 @@
 // A class is one class, however its name was typed.
-import calls { Edit }
+import calls
 import test_tabs { BrowserTab, css }
 import server/scenarios { TestClient }
-import ./account { signed_in }
 import ./children { Details, enroll }
 import ./main { play }
 import ./notices { going_home }
 import ./rows { ClassName, Name }
+import ./scenes/accounts { signed_in }
 
 with scenarios, test_tabs
 

@@ -5,7 +5,7 @@ import ./desk { deciding, desk_row, open_board, seen_now }
 import ./inbox
 import ./main { play }
 import ./notices { march }
-import ./school { open_school, own_row, walks, with_notice }
+import ./scenes/school { open_school, own_row, walks, with_notice }
 
 with scenarios
 

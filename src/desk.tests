@@ -5,8 +5,8 @@ import server/scenarios { becomes_true, wait }
 import ./children { enroll }
 import ./main { play }
 import ./notices { going_home, march }
-import ./people { invited }
-import ./school {
+import ./scenes/accounts { invited }
+import ./scenes/school {
   School, answering, collected, open_school, own_row, says, says_on, walks, with_notice,
 }
 import ./standing { Standing }

@@ -4,14 +4,14 @@ import time { TimeOfDay }
 import server/scenarios { checkpoint, kill, start, wait }
 import ./alerts { counts }
 import ./desk { deciding, desk_row, seen_now }
+import ./guardians
+import ./inbox
 import ./main { play }
 import ./notices { march, monday }
-import ./people { invited }
-import ./school {
+import ./scenes/accounts { invited }
+import ./scenes/school {
   School, answering, collected, open_school, own_row, says, says_on, walks, with_notice,
 }
-import ./inbox
-import ./guardians
 
 with scenarios
 

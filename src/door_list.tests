@@ -3,11 +3,11 @@ import test_tabs { BrowserTab, css }
 import server/scenarios { becomes_true, wait }
 import ./desk { figures, open_board, seen_now }
 import ./door { mark_of, marking, school_with_door, school_without_hana, wait_until }
+import ./inbox
 import ./main { play }
 import ./notices { march, monday }
-import ./school { School, collected, says, walks, with_notice }
 import ./rows
-import ./inbox
+import ./scenes/school { School, collected, says, walks, with_notice }
 
 with scenarios, test_tabs
 

@@ -2,14 +2,14 @@
 import tasks
 import server/scenarios { checkpoint, set_peer, wait }
 import ./alerts { counts }
+import ./desk
 import ./door { marking, school_with_door, undoing, wait_until }
+import ./guardians
 import ./held_mail { end_outage, start_outage }
 import ./main { play }
-import ./people { invited }
-import ./school { says, walks }
-import ./guardians
 import ./notices
-import ./desk
+import ./scenes/accounts { invited }
+import ./scenes/school { says, walks }
 
 with scenarios
 

@@ -6,7 +6,7 @@ import ./door { marking, school_with_door, school_without_hana, undoing }
 import ./main { play }
 import ./notices { NewNotice, going_home, march, monday }
 import ./rows { ChoiceLabel }
-import ./school { says, says_on, walks, with_notice }
+import ./scenes/school { says, says_on, walks, with_notice }
 
 with scenarios, test_tabs
 

@@ -6,12 +6,12 @@ import ./alerts { counts }
 import ./children { enroll }
 import ./desk { deciding, desk_row }
 import ./door { mark_of, school_with_door }
-import ./guardians { new_guardian }
+import ./guardians
+import ./inbox
 import ./main { play }
 import ./notices { monday }
 import ./rows { Name }
-import ./inbox
-import ./school { School, collected, open_school, says, says_on, walks, with_notice }
+import ./scenes/school { School, collected, open_school, says, says_on, walks, with_notice }
 import ./standing { Standing }
 
 with scenarios, test_tabs

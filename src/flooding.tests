@@ -5,7 +5,7 @@ import ./desk { deciding, desk_row, seen_now }
 import ./inbox
 import ./main { play }
 import ./notices { going_home, march }
-import ./school { answering, collected, open_school, says, walks }
+import ./scenes/school { collected, open_school, says, walks }
 
 with scenarios
 

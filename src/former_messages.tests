@@ -6,11 +6,11 @@ import server/scenarios { becomes_true, wait }
 import ./account { Contact }
 import ./desk { open_board, seen_now }
 import ./door { mark_of, school_with_door }
-import ./main { play }
-import ./school { School, collected, says }
 import ./guardians
 import ./inbox
+import ./main { play }
 import ./people
+import ./scenes/school { collected, says }
 
 with scenarios, test_tabs
 

@@ -1,28 +1,12 @@
 import tasks
 import test_tabs { css }
-import server/scenarios { TestClient, anonymous, becomes_true, checkpoint, wait }
-import ./account { mailed_code, signed_in }
+import server/scenarios { becomes_true, wait }
 import ./children { enroll }
 import ./desk { deciding, desk_row, divided_school }
 import ./main { play }
-import ./people { id_of, invited }
-import ./reset
-import ./school { School, answering, collected, open_school, says, walks }
-
-// Invites a child's guardian, who accepts. Returns them signed in, and their id.
-pub fn new_guardian(
-  desk: TestClient,
-  child_id: Str,
-  name: Name,
-  relation: Relation,
-  phone: Phone = "",
-) -> (TestClient, Text) {
-  since = checkpoint()
-  newcomer = Newcomer { name, email: "{name.lower_ascii()}@example.com", phone, relation }
-  desk.send(Server.guardians.invite(child_id, newcomer))
-  anonymous().send(Server.reset.set_password(mailed_code(name, since), "a-password"))
-  (signed_in(name), id_of(desk, name.lower_ascii()))
-}
+import ./people
+import ./scenes/accounts { id_of, invite_guardian, invited, new_guardian, signed_in }
+import ./scenes/school { School, answering, collected, open_school, says, walks }
 
 test "reception invites a mother, and then adds her to a sibling" with scenarios, test_tabs {
   play(() => {
@@ -159,8 +143,7 @@ test "an answer or a call that crosses with its guardian's removal doesn't count
 
 // Gran never accepts her invitation, and phones to say that Hana will be collected. Returns her id.
 fn gran_only_phones(school: School) -> Text {
-  gran = Newcomer { name: "Gran", email: "gran@example.com", phone: "", relation: :grandparent }
-  school.office.send(Server.guardians.invite(school.hana, gran))
+  _ = invite_guardian(school.office, school.hana, "Gran", :grandparent)
   gran_id = id_of(school.office, "gran")
   school.office.send(deciding(school, school.hana, collected, gran_id))
   gran_id

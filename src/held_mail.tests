@@ -2,12 +2,12 @@
 import server/scenarios { Checkpoint, checkpoint, set_peer, wait }
 import ./alerts { Reason, counts }
 import ./children { enroll }
-import ./desk { deciding, divided_school, seen_now }
+import ./desk { deciding, seen_now }
 import ./door { marking, undoing }
+import ./guardians
 import ./main { play }
 import ./notices { march }
-import ./school { School, collected, open_school, says, walks, with_notice }
-import ./guardians
+import ./scenes/school { collected, open_school, says, walks, with_notice }
 
 with scenarios
 

@@ -4,8 +4,8 @@ import server/scenarios { anonymous, becomes_true, kill, start, wait }
 import ./desk { deciding }
 import ./main { play }
 import ./notices { going_home, march }
-import ./people { invited }
-import ./school { answering, collected, open_school, own_row, says, walks }
+import ./scenes/accounts { invited }
+import ./scenes/school { answering, collected, open_school, own_row, says, walks }
 
 with scenarios
 

@@ -2,28 +2,17 @@
 import tasks
 import test_tabs { BrowserTab, css }
 import server/scenarios { TestClient, anonymous, checkpoint, kill, start, wait }
-import ./account { mailed_code, signed_in }
+import ./account
 import ./children { enroll }
-import ./guardians { Newcomer }
-import ./main { play }
-import ./people { Person, id_of, invited }
-import ./roles { Role }
 import ./desk
+import ./guardians
+import ./main { play }
+import ./people { Person }
 import ./reset
+import ./roles { Role }
+import ./scenes/accounts { accept, id_of, invite, invite_guardian, invited, mailed_code, signed_in }
 
 with scenarios
-
-// Returns the code in their link.
-fn invite(sender: TestClient, name: Str, role: Role) -> Text {
-  since = checkpoint()
-  sender.send(Server.people.invite(name, "{name.lower_ascii()}@example.com", role))
-  mailed_code(name, since)
-}
-
-fn accept(name: Str, code: Str) -> TestClient {
-  anonymous().send(Server.reset.set_password(code, "a-password"))
-  signed_in(name)
-}
 
 fn is_at_reception(person: TestClient) -> Bool {
   sees_desk = not (person.send(Server.desk.current()) fails _)
@@ -41,12 +30,9 @@ test "an admin who is disabled or demoted can't come back by an invitation" with
   play(() => {
     (admin, (bo, bo_id), (clerk, _)) =
       (signed_in("admin"), invited("bo", :admin), invited("clerk", :reception))
-    var spares_code = invite(bo, "Spare", :admin)
-    (ries_code, sora, since) =
-      (invite(admin, "Rie", :reception), enroll(admin, "Sora", "Grade 5"), checkpoint())
-    mother = Newcomer { name: "Emi", email: "emi@example.com", phone: "", relation: :mother }
-    clerk.send(Server.guardians.invite(sora, mother))
-    emis_code = mailed_code("emi", since)
+    var spares_link = invite(bo, "Spare", :admin)
+    (ries_link, sora) = (invite(admin, "Rie", :reception), enroll(admin, "Sora", "Grade 5"))
+    emis_link = invite_guardian(clerk, sora, "Emi", :mother)
 
     tab = admin.open_tab("/people")
     (item, confirm) = each(("Disable", "Disable"), ("Change role to Reception", "Change"))
@@ -69,14 +55,14 @@ test "an admin who is disabled or demoted can't come back by an invitation" with
       wait(10m)
       later = checkpoint()
       anonymous().send(Server.reset.send_link("spare@example.com"))
-      spares_code = mailed_code("spare", later)
+      spares_link.code = mailed_code("spare", later)
     }
 
-    spare = accept("spare", spares_code)
+    spare = accept(spares_link)
     expect not is_at_reception(spare)
     _ = admin.send(Server.people.set_role(id_of(admin, "rie"), :reception))
-    expect is_at_reception(accept("rie", ries_code))
-    expect accept("emi", emis_code).send(Server.account.me()).is_guardian
+    expect is_at_reception(accept(ries_link))
+    expect accept(emis_link).send(Server.account.me()).is_guardian
     expect admin.send(Server.guardians.of_child(sora)).map(it => it.name) == ["Emi"]
 
     expect admin.send(Server.people.set_disabled(bo_id, false)).is_empty()
@@ -88,12 +74,12 @@ test "an invitation keeps its role when anyone but an admin who has joined leave
   play(() => {
     (admin, (_, mom_id), (_, clerk_id)) =
       (signed_in("admin"), invited("mom"), invited("clerk", :reception))
-    ries_code = invite(admin, "Rie", :reception)
+    ries_link = invite(admin, "Rie", :reception)
     _ = invite(admin, "Cy", :admin)
     expect admin.send(Server.people.set_disabled(mom_id, true)).is_empty()
     expect admin.send(Server.people.set_role(clerk_id, :guardian)).is_empty()
     admin.send(Server.people.withdraw(id_of(admin, "cy")))
-    expect is_at_reception(accept("rie", ries_code))
+    expect is_at_reception(accept(ries_link))
   })
 }
 
@@ -113,8 +99,8 @@ test "a waiting invitation drops just when an admin leaves, and nobody else's ro
     admin = signed_in("admin")
     var ids: List<Text> = [invited("bo", :admin).1]
     for i, account in accounts {
-      code = invite(admin, "p{i}", account.role)
-      if account.has_joined { _ = accept("p{i}", code) }
+      link = invite(admin, "p{i}", account.role)
+      if account.has_joined { _ = accept(link) }
       ids.push(id_of(admin, "p{i}"))
     }
 

@@ -7,7 +7,7 @@ import ./door { marking }
 import ./guardians { Newcomer }
 import ./main { play }
 import ./rows { ChoiceLabel, Name, Phone }
-import ./school { School, open_school, says }
+import ./scenes/school { School, collected, open_school, says }
 
 with scenarios, test_tabs
 

@@ -1,13 +1,12 @@
 import test_tabs { css }
 import server/scenarios { becomes_true, checkpoint, move_clock, wait }
-import ./account { signed_in }
 import ./alerts { counts }
 import ./children { Details, enroll }
 import ./desk { deciding, figures, open_board }
-import ./guardians { new_guardian }
+import ./guardians
 import ./main { play }
-import ./people { invited }
-import ./school { answering, open_school, own_row, says, walks }
+import ./scenes/accounts { invited, new_guardian, signed_in }
+import ./scenes/school { answering, open_school, own_row, says, walks }
 
 // A scene starts at 18:00 in Japan on this Monday.
 pub const monday = Date { year: 2027, month: 3, day: 1 }

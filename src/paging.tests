@@ -1,9 +1,9 @@
 import test_tabs { css }
 import server/scenarios { wait }
+import ./inbox
 import ./main { play }
 import ./notices { going_home, march }
-import ./school { open_school, says, walks }
-import ./inbox
+import ./scenes/school { open_school, says, walks }
 
 expect page_of([], each(-1, 1, 9), id => id) == Page { items: [], number: 1, count: 1 }
 

@@ -1,24 +1,11 @@
 import test_tabs { css }
-import server/scenarios { TestClient, anonymous, checkpoint, wait }
-import ./account { Contact, mailed_code, signed_in }
+import server/scenarios { anonymous, checkpoint, wait }
+import ./account { Contact }
 import ./main { play }
 import ./people
 import ./reset
-import ./roles { Role }
-import ./school { open_school, own_row }
-
-// Returns someone whom the admin has invited, and their account's id.
-pub fn invited(name: Str, role: Role = :guardian) -> (TestClient, Text) {
-  (admin, since) = (signed_in("admin"), checkpoint())
-  admin.send(Server.people.invite(name, "{name}@example.com", role))
-  anonymous().send(Server.reset.set_password(mailed_code(name, since), "a-password"))
-  (signed_in(name), id_of(admin, name))
-}
-
-pub fn id_of(staff: TestClient, name: Str) -> Text {
-  everyone = staff.send(Server.people.list())
-  copy (everyone.first_where(it => it.email == "{name}@example.com") else panic("not listed")).id
-}
+import ./scenes/accounts { id_of, invited, mailed_code, signed_in }
+import ./scenes/school { open_school, own_row }
 
 test "an admin invites someone to reception, demotes them, and disables them"
     with scenarios, test_tabs {

@@ -3,12 +3,13 @@ import test_tabs { css }
 import server/scenarios { TestClient, becomes_true, checkpoint, wait }
 import ./alerts { counts }
 import ./desk { deciding, desk_row, open_board }
-import ./guardians { new_guardian }
+import ./guardians
 import ./main { play }
-import ./school { School, answering, collected, open_school, says, walks }
-import ./standing { Standing, Step, whiteboard }
 import ./notices { NewNotice, going_home, march }
 import ./people
+import ./scenes/accounts { new_guardian }
+import ./scenes/school { School, answering, collected, open_school, says, walks }
+import ./standing { Standing, Step, whiteboard }
 
 with scenarios
 

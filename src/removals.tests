@@ -1,11 +1,12 @@
 // Who is mailed when a guardianship ends.
 import server/scenarios { Checkpoint, checkpoint, wait }
 import ./desk { deciding, desk_row, divided_school }
-import ./guardians { Newcomer }
+import ./guardians
 import ./main { play }
 import ./notices { march }
-import ./people { id_of, invited }
-import ./school { School, collected, open_school, says, says_on, walks, with_notice }
+import ./people
+import ./scenes/accounts { id_of, invite_guardian, invited }
+import ./scenes/school { School, collected, open_school, says, says_on, walks, with_notice }
 import ./standing { Someone, Standing }
 
 with scenarios
@@ -133,8 +134,7 @@ test "however a guardianship ends, just those whose child's outcome changed are 
   set_time_limit(2m)
   play(() => {
     school = open_school()
-    gran = Newcomer { name: "Gran", email: "gran@example.com", phone: "", relation: :grandparent }
-    school.office.send(Server.guardians.invite(school.hana, gran))
+    _ = invite_guardian(school.office, school.hana, "Gran", :grandparent)
     people = [school.yuko_id, school.ken_id, id_of(school.office, "gran")]
     school.office.send(Server.guardians.add(school.ren, people[2], :grandparent))
     children = [school.hana, school.ren]

@@ -1,8 +1,9 @@
 import test_tabs { open_tab }
 import server/scenarios { anonymous, checkpoint }
-import ./account { mailed_code, sign_in_by_form, signed_in }
+import ./account { sign_in_by_form }
 import ./main { play }
-import ./people { invited }
+import ./people
+import ./scenes/accounts { invited, mailed_code, signed_in }
 
 test "a mailed link replaces a forgotten password, and works once" with scenarios, test_tabs {
   play(() => {

@@ -4,12 +4,12 @@ import server/scenarios { becomes_true, checkpoint, wait }
 import ./alerts { counts }
 import ./desk { desk_row, figures, open_board }
 import ./door { mark_of, marking, school_with_door, undoing, wait_until }
-import ./main { play }
-import ./notices { monday }
-import ./school { School, collected, says, walks, with_notice }
-import ./siblings { by_car, enroll_mio, history, standings }
 import ./guardians
 import ./inbox
+import ./main { play }
+import ./notices { monday }
+import ./scenes/school { School, collected, says, walks, with_notice }
+import ./siblings { by_car, enroll_mio, history, standings }
 
 with scenarios, test_tabs
 

@@ -1,20 +1,20 @@
 // One call that's recorded for brothers and sisters.
 import calls { ExportCall }
 import tasks
-import server/scenarios { checkpoint, kill, start, wait }
+import server/scenarios { checkpoint, kill, start }
 import ./alerts { counts }
 import ./children { enroll }
 import ./desk { Sibling, desk_row, seen_now }
 import ./door { marking, school_with_door }
+import ./guardians
 import ./held_mail { end_outage, start_outage }
+import ./inbox
 import ./main { play }
 import ./notices { monday }
-import ./people { invited }
-import ./school { School, answering, collected, says, walks, with_notice }
+import ./scenes/accounts { invited }
+import ./scenes/school { School, answering, collected, says, walks, with_notice }
 import ./shown { Happening }
 import ./standing { Standing }
-import ./guardians
-import ./inbox
 
 with scenarios
 

@@ -4,12 +4,12 @@
 import calls { ExportCall, Seen }
 import time { Date }
 import server/scenarios { TestClient }
-import ./account { signed_in }
-import ./children { enroll }
-import ./guardians { new_guardian }
-import ./inbox { OwnRow }
-import ./notices { NewNotice, going_home }
-import ./rows { ChoiceLabel }
+import ../children { enroll }
+import ../guardians
+import ../inbox { OwnRow }
+import ../notices { NewNotice, going_home }
+import ../rows { ChoiceLabel }
+import ./accounts { new_guardian, signed_in }
 
 pub const walks = 0
 pub const collected = 1
