@@ -3,19 +3,18 @@ import server/access_test { Customer }
 import server/scenarios { TestClient, anonymous, wait }
 import server/two_worlds
 import ../share/school_time
-import ./children { enroll }
-import ./desk { Sibling, deciding }
-import ./door { marking }
+import ./desk { Sibling }
+import ./door
 import ./guardians { Newcomer }
 import ./inbox
 import ./main { play }
-import ./notices { NewNotice, going_home, march }
+import ./notices { NewNotice }
 import ./people
 import ./rows { Name }
 import ./scenes/accounts { invited, new_guardian, signed_in }
-import ./scenes/school { School, answering, collected, open_school, own_row, says, walks }
+import ./scenes/actions { answering, collecting, deciding, marking, own_row, says }
+import ./scenes/school { School, collected, enroll, going_home, march, open_school, walks }
 import ./shown { Basis }
-import ./siblings { collecting }
 
 // This fails if a user can see or change what's another's, or use what's only for reception. It
 // finds each export by itself.

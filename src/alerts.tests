@@ -1,10 +1,11 @@
 import test_tabs { css }
 import server/scenarios { Checkpoint, checkpoint, kill, set_peer, start, wait }
-import ./desk { deciding, open_board, seen_now }
+import ./desk { open_board }
 import ./guardians
 import ./main { play }
-import ./notices { going_home, march }
-import ./scenes/school { School, collected, open_school, says, walks }
+import ./notices
+import ./scenes/actions { deciding, says, seen_now }
+import ./scenes/school { School, collected, going_home, march, open_school, walks }
 
 with scenarios
 

@@ -1,11 +1,8 @@
 import test_tabs { css }
-import server/scenarios { TestClient }
+import server/scenarios
 import ./main { play }
 import ./scenes/accounts { invited, signed_in }
-
-pub fn enroll(desk: TestClient, name: Name, class_name: ClassName, reading: Reading = "") -> Text {
-  desk.send(Server.children.add(Details { name, reading, class_name }))
-}
+import ./scenes/school { enroll }
 
 test "reception adds a child, and then records that they've left" with scenarios, test_tabs {
   play(() => {

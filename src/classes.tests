@@ -2,11 +2,12 @@
 import calls
 import test_tabs { BrowserTab, css }
 import server/scenarios { TestClient }
-import ./children { Details, enroll }
+import ./children { Details }
 import ./main { play }
-import ./notices { going_home }
+import ./notices
 import ./rows { ClassName, Name }
 import ./scenes/accounts { signed_in }
+import ./scenes/school { enroll, going_home }
 
 with scenarios, test_tabs
 

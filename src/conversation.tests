@@ -1,11 +1,11 @@
 // Messages between guardians and reception.
 import test_tabs { BrowserTab, css }
 import server/scenarios { becomes_true, wait }
-import ./desk { deciding, desk_row, open_board, seen_now }
+import ./desk { open_board }
 import ./inbox
 import ./main { play }
-import ./notices { march }
-import ./scenes/school { open_school, own_row, walks, with_notice }
+import ./scenes/actions { deciding, desk_row, own_row, seen_now }
+import ./scenes/school { march, open_school, walks, with_notice }
 
 with scenarios
 

@@ -1,45 +1,17 @@
-import calls { ExportCall }
+import calls
 import tasks
 import test_tabs { BrowserTab, css }
 import server/scenarios { becomes_true, wait }
-import ./children { enroll }
 import ./main { play }
-import ./notices { going_home, march }
+import ./notices
 import ./scenes/accounts { invited }
+import ./scenes/actions { answering, deciding, desk_row, own_row, says }
 import ./scenes/school {
-  School, answering, collected, open_school, own_row, says, says_on, walks, with_notice,
+  School, collected, divided_school, enroll, going_home, march, open_school, walks, with_notice,
 }
 import ./standing { Standing }
 
 with scenarios
-
-pub fn desk_row(school: School, child_id: Str) -> Row {
-  listed = school.office.send(Server.desk.board(school.notice)).rows
-  listed.first_where(row => row.child_id == child_id) else panic("they aren't on the notice")
-}
-
-pub fn seen_now(school: School, child_id: Str) -> Seen<Basis> {
-  revision = desk_row(school, child_id).history.size
-  Seen.of(Basis { notice_id: school.notice, child_id, revision })
-}
-
-// The call that reception's page would make now.
-pub fn deciding(
-  school: School,
-  child_id: Str,
-  choice: Int,
-  spoke_with: Text? = none,
-) -> ExportCall<()> {
-  Server.desk.decide(seen_now(school, child_id), choice, spoke_with, "")
-}
-
-// Hana's parents have given different answers.
-pub fn divided_school() -> School {
-  school = open_school()
-  says(school.yuko, school.hana, walks)
-  says(school.ken, school.hana, collected)
-  school
-}
 
 test "a decision settles a child, until a guardian answers against it" {
   play(() => {
@@ -255,7 +227,7 @@ test "no screen breaks under random presses" with test_tabs {
   play(() => {
     school = divided_school()
     with_door = with_notice(school, [school.hana, school.ren], march(1), has_door: true)
-    says_on(with_door, school.yuko, school.ren, walks)
+    says(school.yuko, school.ren, walks, notice: with_door.notice)
     (person, path) = each(
       (school.yuko, "/"),
       (school.office, "/desk/notices/{school.notice}"),

@@ -1,52 +1,21 @@
-import calls { ExportCall }
+import calls
 import tasks
-import time { TimeOfDay }
 import server/scenarios { checkpoint, kill, start, wait }
 import ./alerts { counts }
-import ./desk { deciding, desk_row, seen_now }
+import ./desk
 import ./guardians
 import ./inbox
 import ./main { play }
-import ./notices { march, monday }
+import ./notices
 import ./scenes/accounts { invited }
+import ./scenes/actions {
+  answering, deciding, desk_row, mark_of, marking, own_row, says, seen_now, undoing,
+}
 import ./scenes/school {
-  School, answering, collected, open_school, own_row, says, says_on, walks, with_notice,
+  collected, march, monday, school_with_door, school_without_hana, wait_until, walks, with_notice,
 }
 
 with scenarios
-
-pub fn wait_until(hour: Int, minute: Int) {
-  of_day = TimeOfDay.of(hour, minute, 0) else panic("no such time")
-  wait(school_time.moment(monday, of_day) - Clock.now())
-}
-
-// Tonight's notice has a door, and it's 19:00.
-pub fn school_with_door() -> School {
-  school = open_school(has_door: true)
-  wait_until(19, 0)
-  school
-}
-
-// These are the calls that reception's page would make now.
-
-pub fn marking(school: School, child_id: Str, given: Mark) -> ExportCall<()> {
-  Server.door.mark(seen_now(school, child_id), given)
-}
-
-pub fn undoing(school: School, child_id: Str) -> ExportCall<()> {
-  Server.door.undo(seen_now(school, child_id))
-}
-
-pub fn mark_of(school: School, child_id: Str) -> Mark? { desk_row(school, child_id).marked?.mark }
-
-// Yuko has answered that Hana walks home, and Hana was checked out at 19:30.
-pub fn school_without_hana() -> School {
-  school = school_with_door()
-  says(school.yuko, school.hana, walks)
-  wait_until(19, 30)
-  school.office.send(marking(school, school.hana, :checked_out(walks)))
-  school
-}
 
 test "a check-out is recorded with who and when, and changes no standing or count" {
   play(() => {
@@ -155,7 +124,10 @@ test "a mark is refused with no door, before the day, once cancelled, or from a 
     doorless = with_notice(school, [school.hana], monday)
     tomorrows = with_notice(school, [school.hana], march(2), has_door: true)
     cancelled = with_notice(school, [school.hana], monday, has_door: true)
-    for it in [school, doorless, tomorrows, cancelled] { says_on(it, school.yuko, it.hana, walks) }
+    for it in [school, doorless, tomorrows, cancelled] {
+      says(school.yuko, it.hana, walks, notice: it.notice)
+    }
+
     school.office.send(Server.notices.cancel(cancelled.notice))
     for (it, reason) in [
       (doorless, "Children aren't checked out on this notice."),

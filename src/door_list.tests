@@ -1,13 +1,15 @@
 // The door list, through the page.
 import test_tabs { BrowserTab, css }
 import server/scenarios { becomes_true, wait }
-import ./desk { figures, open_board, seen_now }
-import ./door { mark_of, marking, school_with_door, school_without_hana, wait_until }
+import ./desk { figures, open_board }
 import ./inbox
 import ./main { play }
-import ./notices { march, monday }
 import ./rows
-import ./scenes/school { School, collected, says, walks, with_notice }
+import ./scenes/actions { mark_of, marking, says, seen_now }
+import ./scenes/school {
+  School, collected, march, monday, school_with_door, school_without_hana, wait_until, walks,
+  with_notice,
+}
 
 with scenarios, test_tabs
 

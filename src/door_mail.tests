@@ -3,13 +3,13 @@ import tasks
 import server/scenarios { checkpoint, set_peer, wait }
 import ./alerts { counts }
 import ./desk
-import ./door { marking, school_with_door, undoing, wait_until }
 import ./guardians
 import ./held_mail { end_outage, start_outage }
 import ./main { play }
 import ./notices
 import ./scenes/accounts { invited }
-import ./scenes/school { says, walks }
+import ./scenes/actions { marking, says, undoing }
+import ./scenes/school { school_with_door, wait_until, walks }
 
 with scenarios
 

@@ -2,11 +2,13 @@
 import test_tabs { css }
 import server/scenarios { becomes_true, wait }
 import ./desk { figures, open_board }
-import ./door { marking, school_with_door, school_without_hana, undoing }
 import ./main { play }
-import ./notices { NewNotice, going_home, march, monday }
+import ./notices { NewNotice }
 import ./rows { ChoiceLabel }
-import ./scenes/school { says, says_on, walks, with_notice }
+import ./scenes/actions { marking, says, undoing }
+import ./scenes/school {
+  going_home, march, monday, school_with_door, school_without_hana, walks, with_notice,
+}
 
 with scenarios, test_tabs
 
@@ -115,7 +117,7 @@ test "the board shows the whole of a mark, even with the longest choice" {
     label = ChoiceLabel.of(each(Text("Walks home"), "W".repeat(60))) else panic("it's short enough")
     notice = NewNotice { ..going_home([school.ren], has_door: true), choices: [label, "Collected"] }
     school.notice = school.office.send(Server.notices.send(notice))
-    says_on(school, school.yuko, school.ren, walks)
+    says(school.yuko, school.ren, walks, notice: school.notice)
     school.office.send(marking(school, school.ren, :checked_out(walks)))
     tab = open_board(school)
     for width in [1200, 800, 360] {

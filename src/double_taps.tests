@@ -3,15 +3,15 @@ import random
 import test_tabs { BrowserTab, css, open_tab }
 import server/scenarios { TestClient, checkpoint, wait }
 import ./alerts { counts }
-import ./children { enroll }
-import ./desk { deciding, desk_row }
-import ./door { mark_of, school_with_door }
+import ./desk
 import ./guardians
 import ./inbox
 import ./main { play }
-import ./notices { monday }
 import ./rows { Name }
-import ./scenes/school { School, collected, open_school, says, says_on, walks, with_notice }
+import ./scenes/actions { deciding, desk_row, mark_of, says }
+import ./scenes/school {
+  School, collected, enroll, monday, open_school, school_with_door, walks, with_notice,
+}
 import ./standing { Standing }
 
 with scenarios, test_tabs
@@ -61,7 +61,7 @@ fn school_of_walkers() -> (School, List<Text>) {
   school = with_notice(first, [first.hana] + walkers, monday, has_door: true)
   for id in walkers {
     school.office.send(Server.guardians.add(id, school.emi_id, :mother))
-    says_on(school, school.emi, id, walks)
+    says(school.emi, id, walks, notice: school.notice)
   }
 
   (school, walkers)

@@ -1,11 +1,12 @@
 // One guardian mustn't be able to bury reception's board, or another guardian's mailbox.
 import server/scenarios { checkpoint, wait }
 import ./alerts { counts }
-import ./desk { deciding, desk_row, seen_now }
+import ./desk
 import ./inbox
 import ./main { play }
-import ./notices { going_home, march }
-import ./scenes/school { collected, open_school, says, walks }
+import ./notices
+import ./scenes/actions { deciding, desk_row, says, seen_now }
+import ./scenes/school { collected, going_home, march, open_school, walks }
 
 with scenarios
 

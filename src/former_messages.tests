@@ -4,13 +4,13 @@ import random
 import test_tabs { BrowserTab, css }
 import server/scenarios { becomes_true, wait }
 import ./account { Contact }
-import ./desk { open_board, seen_now }
-import ./door { mark_of, school_with_door }
+import ./desk { open_board }
 import ./guardians
 import ./inbox
 import ./main { play }
 import ./people
-import ./scenes/school { collected, says }
+import ./scenes/actions { mark_of, says, seen_now }
+import ./scenes/school { collected, school_with_door }
 
 with scenarios, test_tabs
 

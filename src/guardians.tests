@@ -1,12 +1,11 @@
 import tasks
 import test_tabs { css }
 import server/scenarios { becomes_true, wait }
-import ./children { enroll }
-import ./desk { deciding, desk_row, divided_school }
 import ./main { play }
 import ./people
 import ./scenes/accounts { id_of, invite_guardian, invited, new_guardian, signed_in }
-import ./scenes/school { School, answering, collected, open_school, says, walks }
+import ./scenes/actions { answering, deciding, desk_row, says }
+import ./scenes/school { School, collected, divided_school, enroll, open_school, walks }
 
 test "reception invites a mother, and then adds her to a sibling" with scenarios, test_tabs {
   play(() => {

@@ -1,13 +1,12 @@
 // Which mail still goes once the relay is back.
 import server/scenarios { Checkpoint, checkpoint, set_peer, wait }
 import ./alerts { Reason, counts }
-import ./children { enroll }
-import ./desk { deciding, seen_now }
-import ./door { marking, undoing }
+import ./desk
 import ./guardians
 import ./main { play }
-import ./notices { march }
-import ./scenes/school { collected, open_school, says, walks, with_notice }
+import ./notices
+import ./scenes/actions { deciding, marking, says, seen_now, undoing }
+import ./scenes/school { collected, enroll, march, open_school, walks, with_notice }
 
 with scenarios
 

@@ -1,11 +1,11 @@
 import tasks
 import test_tabs { css }
 import server/scenarios { anonymous, becomes_true, kill, start, wait }
-import ./desk { deciding }
 import ./main { play }
-import ./notices { going_home, march }
+import ./notices
 import ./scenes/accounts { invited }
-import ./scenes/school { answering, collected, open_school, own_row, says, walks }
+import ./scenes/actions { answering, deciding, own_row, says }
+import ./scenes/school { collected, going_home, march, open_school, walks }
 
 with scenarios
 

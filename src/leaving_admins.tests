@@ -3,7 +3,6 @@ import tasks
 import test_tabs { BrowserTab, css }
 import server/scenarios { TestClient, anonymous, checkpoint, kill, start, wait }
 import ./account
-import ./children { enroll }
 import ./desk
 import ./guardians
 import ./main { play }
@@ -11,6 +10,7 @@ import ./people { Person }
 import ./reset
 import ./roles { Role }
 import ./scenes/accounts { accept, id_of, invite, invite_guardian, invited, mailed_code, signed_in }
+import ./scenes/school { enroll }
 
 with scenarios
 

@@ -2,12 +2,12 @@
 import random
 import test_tabs { BrowserTab, css }
 import server/scenarios
-import ./desk { deciding, open_board }
-import ./door { marking }
+import ./desk { open_board }
 import ./guardians { Newcomer }
 import ./main { play }
 import ./rows { ChoiceLabel, Name, Phone }
-import ./scenes/school { School, collected, open_school, says }
+import ./scenes/actions { deciding, marking, says }
+import ./scenes/school { School, collected, open_school }
 
 with scenarios, test_tabs
 

@@ -1,33 +1,13 @@
 import test_tabs { css }
 import server/scenarios { becomes_true, checkpoint, move_clock, wait }
 import ./alerts { counts }
-import ./children { Details, enroll }
-import ./desk { deciding, figures, open_board }
+import ./children { Details }
+import ./desk { figures, open_board }
 import ./guardians
 import ./main { play }
 import ./scenes/accounts { invited, new_guardian, signed_in }
-import ./scenes/school { answering, open_school, own_row, says, walks }
-
-// A scene starts at 18:00 in Japan on this Monday.
-pub const monday = Date { year: 2027, month: 3, day: 1 }
-
-pub fn march(day: Int) -> Date { monday.with_day(day) }
-
-fn due(day: Date, hour: Int) -> Deadline {
-  Deadline { day, of_day: TimeOfDay.of(hour, 0, 0) else panic("no such hour") }
-}
-
-pub fn going_home(child_ids: List<Text>, day: Date = monday, has_door: Bool = false) -> NewNotice {
-  NewNotice {
-    title: "Going home",
-    body: "",
-    choices: ["Walks home", "Collected"],
-    day,
-    deadline: due(day, 20),
-    child_ids,
-    has_door,
-  }
-}
+import ./scenes/actions { answering, deciding, own_row, says }
+import ./scenes/school { due, enroll, going_home, march, monday, open_school, walks }
 
 test "reception sends a notice to a class and one more child" with scenarios, test_tabs {
   play(() => {

@@ -2,8 +2,9 @@ import test_tabs { css }
 import server/scenarios { wait }
 import ./inbox
 import ./main { play }
-import ./notices { going_home, march }
-import ./scenes/school { open_school, says, walks }
+import ./notices
+import ./scenes/actions { says }
+import ./scenes/school { going_home, march, open_school, walks }
 
 expect page_of([], each(-1, 1, 9), id => id) == Page { items: [], number: 1, count: 1 }
 

@@ -5,7 +5,8 @@ import ./main { play }
 import ./people
 import ./reset
 import ./scenes/accounts { id_of, invited, mailed_code, signed_in }
-import ./scenes/school { open_school, own_row }
+import ./scenes/actions { own_row }
+import ./scenes/school { open_school }
 
 test "an admin invites someone to reception, demotes them, and disables them"
     with scenarios, test_tabs {

@@ -2,13 +2,14 @@
 import test_tabs { css }
 import server/scenarios { TestClient, becomes_true, checkpoint, wait }
 import ./alerts { counts }
-import ./desk { deciding, desk_row, open_board }
+import ./desk { open_board }
 import ./guardians
 import ./main { play }
-import ./notices { NewNotice, going_home, march }
+import ./notices { NewNotice }
 import ./people
 import ./scenes/accounts { new_guardian }
-import ./scenes/school { School, answering, collected, open_school, says, walks }
+import ./scenes/actions { answering, deciding, desk_row, says }
+import ./scenes/school { School, collected, going_home, march, open_school, walks }
 import ./standing { Standing, Step, whiteboard }
 
 with scenarios

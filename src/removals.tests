@@ -1,12 +1,12 @@
 // Who is mailed when a guardianship ends.
 import server/scenarios { Checkpoint, checkpoint, wait }
-import ./desk { deciding, desk_row, divided_school }
 import ./guardians
 import ./main { play }
-import ./notices { march }
+import ./notices
 import ./people
 import ./scenes/accounts { id_of, invite_guardian, invited }
-import ./scenes/school { School, collected, open_school, says, says_on, walks, with_notice }
+import ./scenes/actions { deciding, desk_row, says }
+import ./scenes/school { School, collected, divided_school, march, open_school, walks, with_notice }
 import ./standing { Someone, Standing }
 
 with scenarios
@@ -51,7 +51,7 @@ test "disabling a guardian sends one mail for each notice, however many children
     both = [school.hana, school.ren]
     next = with_notice(school, both, march(2))
     for child_id in both { says(school.ken, child_id, walks) }
-    says_on(next, school.ken, school.hana, walks)
+    says(school.ken, school.hana, walks, notice: next.notice)
     since = after_mail()
     _ = school.office.send(Server.people.set_disabled(school.ken_id, true))
     for child_id in both {
@@ -148,7 +148,12 @@ test "however a guardianship ends, just those whose child's outcome changed are 
       } else if word.is_call or word.who is :gran {
         school.office.send(deciding(board, child_id, choice, people[Int(word.who)]))
       } else {
-        says_on(board, if word.who is :mom { school.yuko } else { school.ken }, child_id, choice)
+        says(
+          if word.who is :mom { school.yuko } else { school.ken },
+          child_id,
+          choice,
+          notice: board.notice,
+        )
       }
     }
 

@@ -2,14 +2,15 @@
 import test_tabs { BrowserTab, css }
 import server/scenarios { becomes_true, checkpoint, wait }
 import ./alerts { counts }
-import ./desk { desk_row, figures, open_board }
-import ./door { mark_of, marking, school_with_door, undoing, wait_until }
+import ./desk { figures, open_board }
 import ./guardians
 import ./inbox
 import ./main { play }
-import ./notices { monday }
-import ./scenes/school { School, collected, says, walks, with_notice }
-import ./siblings { by_car, enroll_mio, history, standings }
+import ./notices
+import ./scenes/actions { by_car, desk_row, history, mark_of, marking, says, standings, undoing }
+import ./scenes/school {
+  School, collected, enroll_mio, monday, school_with_door, wait_until, walks, with_notice,
+}
 
 with scenarios, test_tabs
 

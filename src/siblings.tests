@@ -1,56 +1,21 @@
 // One call that's recorded for brothers and sisters.
-import calls { ExportCall }
+import calls
 import tasks
 import server/scenarios { checkpoint, kill, start }
 import ./alerts { counts }
-import ./children { enroll }
-import ./desk { Sibling, desk_row, seen_now }
-import ./door { marking, school_with_door }
+import ./desk { Sibling }
 import ./guardians
 import ./held_mail { end_outage, start_outage }
 import ./inbox
 import ./main { play }
-import ./notices { monday }
+import ./notices
 import ./scenes/accounts { invited }
-import ./scenes/school { School, answering, collected, says, walks, with_notice }
-import ./shown { Happening }
-import ./standing { Standing }
+import ./scenes/actions {
+  answering, as_shown, by_car, collecting, history, marking, says, seen_now, standings,
+}
+import ./scenes/school { collected, enroll_mio, monday, school_with_door, walks, with_notice }
 
 with scenarios
-
-fn as_shown(school: School, child_id: Str) -> Sibling {
-  Sibling { child_id, revision: desk_row(school, child_id).history.size }
-}
-
-// The call that Hana's sheet would make now, with these children ticked.
-pub fn collecting(school: School, spoke_with: Text?, ticked: [Text]) -> ExportCall<()> {
-  siblings = ticked.map(child_id => as_shown(school, child_id))
-  Server.desk.decide(
-    seen_now(school, school.hana),
-    collected,
-    spoke_with,
-    "Coming by car",
-    siblings,
-  )
-}
-
-pub fn history(school: School, child_id: Str) -> List<Happening> {
-  desk_row(school, child_id).history.map(event => event.what)
-}
-
-pub fn by_car() -> Happening { :decided(collected, some("Yuko"), "Coming by car") }
-
-// Hana's, Ren's and Sora's.
-pub fn standings(school: School) -> List<Standing> {
-  [school.hana, school.ren, school.sora].map(child_id => desk_row(school, child_id).standing)
-}
-
-// Gives Yuko a third child, who isn't on the notice.
-pub fn enroll_mio(school: School) -> Text {
-  mio = enroll(school.office, "Mio", "Grade 4")
-  school.office.send(Server.guardians.add(mio, school.yuko_id, :mother))
-  mio
-}
 
 test "one call is in each child's history, each guardian gets one mail, and it outlasts a restart" {
   play(() => {

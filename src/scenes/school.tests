@@ -1,15 +1,15 @@
 // The school that most scenes are set in. Yuko is the mother of Hana and Ren, and Ken is the father
 // of Hana alone. Sora is from another family, and Emi is his mother. Tonight's notice asks how all
 // three are going home.
-import calls { ExportCall, Seen }
-import time { Date }
-import server/scenarios { TestClient }
-import ../children { enroll }
+import time { Date, TimeOfDay }
+import server/scenarios { TestClient, wait }
+import ../../share/school_time
+import ../children { Details }
 import ../guardians
-import ../inbox { OwnRow }
-import ../notices { NewNotice, going_home }
-import ../rows { ChoiceLabel }
+import ../notices { Deadline, NewNotice }
+import ../rows { ChoiceLabel, ClassName, Name, Reading }
 import ./accounts { new_guardian, signed_in }
+import ./actions { marking, says }
 
 pub const walks = 0
 pub const collected = 1
@@ -45,6 +45,59 @@ pub fn open_school(
   School { office, yuko, ken, emi, yuko_id, ken_id, emi_id, hana, ren, sora, notice }
 }
 
+// Hana's parents have given different answers.
+pub fn divided_school() -> School {
+  school = open_school()
+  says(school.yuko, school.hana, walks)
+  says(school.ken, school.hana, collected)
+  school
+}
+
+// Tonight's notice has a door, and it's 19:00.
+pub fn school_with_door() -> School {
+  school = open_school(has_door: true)
+  wait_until(19, 0)
+  school
+}
+
+// Yuko has answered that Hana walks home, and Hana was checked out at 19:30.
+pub fn school_without_hana() -> School {
+  school = school_with_door()
+  says(school.yuko, school.hana, walks)
+  wait_until(19, 30)
+  school.office.send(marking(school, school.hana, :checked_out(walks)))
+  school
+}
+
+// ## More children and notices
+
+pub fn enroll(desk: TestClient, name: Name, class_name: ClassName, reading: Reading = "") -> Text {
+  desk.send(Server.children.add(Details { name, reading, class_name }))
+}
+
+// Gives Yuko a third child, who isn't on the notice.
+pub fn enroll_mio(school: School) -> Text {
+  mio = enroll(school.office, "Mio", "Grade 4")
+  school.office.send(Server.guardians.add(mio, school.yuko_id, :mother))
+  mio
+}
+
+pub fn due(day: Date, hour: Int) -> Deadline {
+  Deadline { day, of_day: TimeOfDay.of(hour, 0, 0) else panic("no such hour") }
+}
+
+pub fn going_home(child_ids: List<Text>, day: Date = monday, has_door: Bool = false) -> NewNotice {
+  NewNotice {
+    title: "Going home",
+    body: "",
+    choices: ["Walks home", "Collected"],
+    day,
+    deadline: due(day, 20),
+    child_ids,
+    has_door,
+  }
+}
+
 // Sends another notice, and returns the school with that as its notice.
 pub fn with_notice(
   school: School,
@@ -56,25 +109,14 @@ pub fn with_notice(
   School { ..school, notice: school.office.send(Server.notices.send(notice)) }
 }
 
-// A child's row on a guardian's first notice.
-pub fn own_row(guardian: TestClient, child_id: Str) -> OwnRow {
-  own_rows = guardian.send(Server.inbox.current())[0].rows
-  own_rows.first_where(own => own.row.child_id == child_id) else panic("it isn't their child")
-}
+// ## The calendar
 
-// The call that their page would make now, which a scene can hold back and send late.
-pub fn answering(guardian: TestClient, child_id: Str, choice: Int) -> ExportCall<()> {
-  Server.inbox.answer(Seen.of(own_row(guardian, child_id).basis), choice)
-}
+// A scene starts at 18:00 in Japan on this Monday.
+pub const monday = Date { year: 2027, month: 3, day: 1 }
 
-pub fn says(guardian: TestClient, child_id: Str, choice: Int) {
-  guardian.send(answering(guardian, child_id, choice))
-}
+pub fn march(day: Int) -> Date { monday.with_day(day) }
 
-// Answers the school's notice, where that may not be the guardian's first.
-pub fn says_on(school: School, guardian: TestClient, child_id: Str, choice: Int) {
-  own = guardian.send(Server.inbox.current())
-    .flat_map(letter => letter.rows)
-    .first_where(it => it.basis.notice_id == school.notice and it.basis.child_id == child_id)
-  guardian.send(Server.inbox.answer(Seen.of((own else panic("it isn't theirs")).basis), choice))
+pub fn wait_until(hour: Int, minute: Int) {
+  of_day = TimeOfDay.of(hour, minute, 0) else panic("no such time")
+  wait(school_time.moment(monday, of_day) - Clock.now())
 }
