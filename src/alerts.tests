@@ -1,38 +1,20 @@
 import test_tabs { css }
-import server/scenarios { Checkpoint, checkpoint, kill, set_peer, start, wait }
+import server/scenarios { checkpoint, kill, set_peer, start, wait }
 import ./desk { open_board }
 import ./guardians
 import ./main { play }
 import ./notices
 import ./scenes/actions { deciding, says, seen_now }
-import ./scenes/school { School, collected, going_home, march, open_school, walks }
+import ./scenes/mailboxes { let_mail_go, mail_counts, start_outage }
+import ./scenes/school { collected, going_home, march, open_school, walks }
 
 with scenarios
 
-// Returns the school once the mail from opening it has gone.
-fn quiet_school() -> School {
-  school = open_school()
-  wait(1m)
-  school
-}
-
-// How many mails each of these people has had for this reason.
-pub fn counts(
-  since: Checkpoint,
-  reason: Reason,
-  names: [Str] = ["yuko", "ken", "emi"],
-) -> List<Int> {
-  wait(30s)
-  names.map(name => {
-    since.outgoing_calls("MAIL {name}@example.com").count(it => it.body.contains(reason.english))
-  })
-}
-
 test "each guardian gets one mail about a notice, which names no child" {
   play(() => {
-    (school, since) = (quiet_school(), checkpoint())
+    (school, since) = (open_school(), let_mail_go())
     id = school.office.send(Server.notices.send(going_home([school.hana, school.ren], march(2))))
-    expect counts(since, :sent) == [1, 1, 0]
+    expect mail_counts(since, :sent) == [1, 1, 0]
     expect since.outgoing_calls("MAIL yuko@")[0].body.lines() == [
       "新しいお知らせがあります。",
       "There's a new notice.",
@@ -42,38 +24,38 @@ test "each guardian gets one mail about a notice, which names no child" {
     ]
 
     school.office.send(Server.notices.add_children(id, [school.hana, school.sora]))
-    expect counts(since, :sent) == [1, 1, 1]
+    expect mail_counts(since, :sent) == [1, 1, 1]
     school.office.send(Server.notices.cancel(id))
-    expect counts(since, :cancelled) == [1, 1, 1]
+    expect mail_counts(since, :cancelled) == [1, 1, 1]
   })
 }
 
 test "a guardian is told when another contradicts them, and when reception decides or replies" {
   play(() => {
-    (school, since) = (quiet_school(), checkpoint())
+    (school, since) = (open_school(), let_mail_go())
     says(school.yuko, school.hana, walks)
-    expect counts(since, :unsettled) == [0, 0, 0]
+    expect mail_counts(since, :unsettled) == [0, 0, 0]
     says(school.ken, school.hana, collected)
-    expect counts(since, :unsettled) == [1, 0, 0]
+    expect mail_counts(since, :unsettled) == [1, 0, 0]
     school.office.send(deciding(school, school.hana, collected))
-    expect counts(since, :decided) == [1, 1, 0]
+    expect mail_counts(since, :decided) == [1, 1, 0]
     says(school.yuko, school.hana, walks)
-    expect counts(since, :unsettled) == [1, 1, 0]
+    expect mail_counts(since, :unsettled) == [1, 1, 0]
     school.office.send(Server.desk.reply(seen_now(school, school.sora), "Thank you."))
-    expect counts(since, :replied) == [0, 0, 1]
+    expect mail_counts(since, :replied) == [0, 0, 1]
   })
 }
 
 test "a reminder goes only to the guardians of silent children, and not twice" with test_tabs {
   play(() => {
-    (school, since) = (quiet_school(), checkpoint())
+    (school, since) = (open_school(), let_mail_go())
     says(school.yuko, school.hana, walks)
     tab = open_board(school)
     tab.click("Remind those with no answer")
     expect tab.is_visible("Reminded 2 guardians.")
     tab.click("Remind those with no answer")
     expect tab.has_text(css("body"), "A reminder was sent less than ten minutes ago.")
-    expect counts(since, :reminder) == [1, 0, 1]
+    expect mail_counts(since, :reminder) == [1, 0, 1]
 
     tab.close()
     wait(2h)
@@ -84,8 +66,8 @@ test "a reminder goes only to the guardians of silent children, and not twice" w
 
 test "mail outlasts an outage and a restart, but not a guardianship" {
   play(() => {
-    school = quiet_school()
-    set_peer("smtp", :down)
+    school = open_school()
+    start_outage()
     school.office.send(deciding(school, school.hana, collected))
     wait(1m)
     school.office.send(Server.guardians.remove(school.hana, school.ken_id))
@@ -94,6 +76,6 @@ test "mail outlasts an outage and a restart, but not a guardianship" {
     set_peer("smtp", :ok)
     start([])
     wait(20m)
-    expect counts(since, :decided) == [1, 0, 0]
+    expect mail_counts(since, :decided) == [1, 0, 0]
   })
 }

@@ -1,7 +1,6 @@
 import calls
 import tasks
 import server/scenarios { checkpoint, kill, start, wait }
-import ./alerts { counts }
 import ./desk
 import ./guardians
 import ./inbox
@@ -11,6 +10,7 @@ import ./scenes/accounts { invited }
 import ./scenes/actions {
   answering, deciding, desk_row, mark_of, marking, own_row, says, seen_now, undoing,
 }
+import ./scenes/mailboxes { mail_counts }
 import ./scenes/school {
   collected, march, monday, school_with_door, school_without_hana, wait_until, walks, with_notice,
 }
@@ -244,7 +244,7 @@ test "a mark stays as it was recorded when its guardian is removed, and after a 
     since = checkpoint()
     school.office.send(Server.guardians.remove(school.hana, school.ken_id))
     for _ in 0..2 {
-      expect counts(since, :changed) == [1, 0, 0]
+      expect mail_counts(since, :changed) == [1, 0, 0]
       row = own_row(school.yuko, school.hana).row
       expect row.standing is :silent and row.marked?.mark == some(:checked_out(collected))
       expect school.yuko.send(answering(school.yuko, school.hana, walks)) fails e

@@ -1,14 +1,13 @@
 // What guardians are mailed about marks, and how marks affect reminders.
 import tasks
 import server/scenarios { checkpoint, set_peer, wait }
-import ./alerts { counts }
 import ./desk
 import ./guardians
-import ./held_mail { end_outage, start_outage }
 import ./main { play }
 import ./notices
 import ./scenes/accounts { invited }
 import ./scenes/actions { marking, says, undoing }
+import ./scenes/mailboxes { end_outage, mail_counts, start_outage }
 import ./scenes/school { school_with_door, wait_until, walks }
 
 with scenarios
@@ -21,7 +20,7 @@ test "of two check-outs at once each guardian hears once, with no name or choice
     press = marking(school, school.hana, :checked_out(walks))
     statuses = tasks.map_index(2, i => callers[i].post_call(press).status())
     expect statuses.count(status => status == 200) == 1
-    expect counts(since, :checked_out) == [1, 1, 0]
+    expect mail_counts(since, :checked_out) == [1, 1, 0]
     expect since.outgoing_calls("MAIL ken@").map(mail => mail.body.lines()) == [
       [
         "お子さまが退出しました。",
@@ -34,7 +33,7 @@ test "of two check-outs at once each guardian hears once, with no name or choice
 
     wait_until(19, 40)
     school.office.send(undoing(school, school.hana))
-    expect counts(since, :corrected) == [1, 1, 0]
+    expect mail_counts(since, :corrected) == [1, 1, 0]
     expect since.outgoing_calls("MAIL ken@")[1].body.lines()[1]
       == "Reception has corrected its record. Please check it."
     expect since.outgoing_calls("MAIL emi@").is_empty()
@@ -47,7 +46,7 @@ test "a mark that's refused mails nobody" {
     (since, stale) = (checkpoint(), marking(school, school.sora, :absent))
     says(school.emi, school.sora, walks)
     expect school.office.send(stale) fails _
-    expect counts(since, :absent) == [0, 0, 0]
+    expect mail_counts(since, :absent) == [0, 0, 0]
   })
 }
 
@@ -57,7 +56,7 @@ test "a guardian at reception isn't mailed about their own mark" {
     school.office.send(Server.guardians.add(school.sora, clerk_id, :father))
     since = checkpoint()
     clerk.send(marking(school, school.sora, :absent))
-    expect counts(since, :absent, names: ["emi", "clerk"]) == [1, 0]
+    expect mail_counts(since, :absent, names: ["emi", "clerk"]) == [1, 0]
   })
 }
 
@@ -73,8 +72,8 @@ test "a held mail about a mark is dropped once that's undone, though the child i
     }
 
     since = end_outage()
-    expect counts(since, :checked_out) == if is_marked_again { [1, 1, 0] } else { [0, 0, 0] }
-    expect counts(since, :corrected) == [1, 1, 0]
+    expect mail_counts(since, :checked_out) == if is_marked_again { [1, 1, 0] } else { [0, 0, 0] }
+    expect mail_counts(since, :corrected) == [1, 1, 0]
   })
 }
 
@@ -86,7 +85,7 @@ test "a marked child causes no reminder" {
     }
 
     expect school.office.send(Server.notices.remind(school.notice)) == 1
-    expect counts(since, :reminder) == [1, 0, 0]
+    expect mail_counts(since, :reminder) == [1, 0, 0]
   })
 }
 
@@ -104,9 +103,9 @@ test "held reminders go just for the unmarked, however long a mark stood during 
     wait_until(19, 10)
     set_peer("smtp", :ok)
     wait(20m)
-    expect counts(since, :reminder) == [1, 1, 0]
-    expect counts(since, :absent) == [0, 0, 1]
-    expect counts(since, :corrected) == [1, 1, 0]
+    expect mail_counts(since, :reminder) == [1, 1, 0]
+    expect mail_counts(since, :absent) == [0, 0, 1]
+    expect mail_counts(since, :corrected) == [1, 1, 0]
 
     board = school.office.send(Server.desk.board(school.notice))
     expect board.tally.silent == 3
@@ -121,12 +120,12 @@ test "a held reminder that a mark stopped goes after the undo, unless the deadli
     _ = school.office.send(Server.notices.remind(school.notice))
     school.office.send(marking(school, school.sora, :absent))
     since = end_outage()
-    expect counts(since, :reminder) == [1, 1, 0]
+    expect mail_counts(since, :reminder) == [1, 1, 0]
 
     if is_late { wait_until(20, 10) }
     school.office.send(undoing(school, school.sora))
-    expect counts(since, :corrected) == [0, 0, 1]
+    expect mail_counts(since, :corrected) == [0, 0, 1]
     wait(2m)
-    expect counts(since, :reminder) == [1, 1, if is_late { 0 } else { 1 }]
+    expect mail_counts(since, :reminder) == [1, 1, if is_late { 0 } else { 1 }]
   })
 }

@@ -2,13 +2,13 @@
 import random
 import test_tabs { BrowserTab, css, open_tab }
 import server/scenarios { TestClient, checkpoint, wait }
-import ./alerts { counts }
 import ./desk
 import ./guardians
 import ./inbox
 import ./main { play }
 import ./rows { Name }
 import ./scenes/actions { deciding, desk_row, mark_of, says }
+import ./scenes/mailboxes { mail_counts }
 import ./scenes/school {
   School, collected, enroll, monday, open_school, school_with_door, walks, with_notice,
 }
@@ -83,7 +83,8 @@ test "a second tap on Record decision checks nobody out, and a tap a second late
 
     tab.tap("Check out Mio: Walks home")
     expect mark_of(school, walkers[2]) == some(:checked_out(walks))
-    expect counts(since, :checked_out) == [0, 0, 1] and counts(since, :absent) == [0, 0, 0]
+    expect mail_counts(since, :checked_out) == [0, 0, 1]
+      and mail_counts(since, :absent) == [0, 0, 0]
   })
 }
 

@@ -1,11 +1,11 @@
 // One guardian mustn't be able to bury reception's board, or another guardian's mailbox.
-import server/scenarios { checkpoint, wait }
-import ./alerts { counts }
+import server/scenarios
 import ./desk
 import ./inbox
 import ./main { play }
 import ./notices
 import ./scenes/actions { deciding, desk_row, says, seen_now }
+import ./scenes/mailboxes { let_mail_go, mail_counts }
 import ./scenes/school { collected, going_home, march, open_school, walks }
 
 with scenarios
@@ -15,11 +15,10 @@ test "a guardian can answer fifty times about a child, and then has to phone" {
   play(() => {
     school = open_school()
     says(school.yuko, school.hana, walks)
-    wait(1m)
-    since = checkpoint()
+    since = let_mail_go()
     for i in 0..50 { says(school.ken, school.hana, i % 2) }
     expect says(school.ken, school.hana, walks) fails e and e.message.contains("phone reception")
-    expect counts(since, :unsettled) == [25, 0, 0]
+    expect mail_counts(since, :unsettled) == [25, 0, 0]
 
     // That stops nobody else, and nothing else of his.
     says(school.yuko, school.hana, collected)

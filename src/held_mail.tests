@@ -1,29 +1,15 @@
 // Which mail still goes once the relay is back.
-import server/scenarios { Checkpoint, checkpoint, set_peer, wait }
-import ./alerts { Reason, counts }
+import server/scenarios { wait }
+import ./alerts { Reason }
 import ./desk
 import ./guardians
 import ./main { play }
 import ./notices
 import ./scenes/actions { deciding, marking, says, seen_now, undoing }
+import ./scenes/mailboxes { end_outage, mail_counts, start_outage }
 import ./scenes/school { collected, enroll, march, open_school, walks, with_notice }
 
 with scenarios
-
-// Lets the mail so far go, and then takes the relay down.
-pub fn start_outage() {
-  wait(1m)
-  set_peer("smtp", :down)
-}
-
-// Returns the point from which the held mail went.
-pub fn end_outage() -> Checkpoint {
-  wait(1m)
-  since = checkpoint()
-  set_peer("smtp", :ok)
-  wait(20m)
-  since
-}
 
 test "a reminder that was held up doesn't go to a mother who has since answered" {
   play(() => {
@@ -31,7 +17,7 @@ test "a reminder that was held up doesn't go to a mother who has since answered"
     start_outage()
     _ = school.office.send(Server.notices.remind(school.notice))
     for child_id in [school.hana, school.ren] { says(school.yuko, child_id, walks) }
-    expect counts(end_outage(), :reminder) == [0, 0, 1]
+    expect mail_counts(end_outage(), :reminder) == [0, 0, 1]
   })
 }
 
@@ -87,7 +73,7 @@ test "a held reminder goes only if its child is still hers and silent, and she c
     }
 
     is_due = meanwhile is :nothing | :silent_again
-    expect counts(end_outage(), :reminder) == [if is_due { 1 } else { 0 }, 0, 0]
+    expect mail_counts(end_outage(), :reminder) == [if is_due { 1 } else { 0 }, 0, 0]
   })
 }
 
@@ -118,7 +104,7 @@ test "a cancellation stops all other held mail, and the deadline stops only a re
         reason is not :cancelled | :reminder
       }
 
-      expect counts(since, reason, names: ["yuko"]) == [if is_due { 1 } else { 0 }]
+      expect mail_counts(since, reason, names: ["yuko"]) == [if is_due { 1 } else { 0 }]
     }
   })
 }

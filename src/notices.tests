@@ -1,12 +1,12 @@
 import test_tabs { css }
 import server/scenarios { becomes_true, checkpoint, move_clock, wait }
-import ./alerts { counts }
 import ./children { Details }
 import ./desk { figures, open_board }
 import ./guardians
 import ./main { play }
 import ./scenes/accounts { invited, new_guardian, signed_in }
 import ./scenes/actions { answering, deciding, own_row, says }
+import ./scenes/mailboxes { let_mail_go, mail_counts }
 import ./scenes/school { due, enroll, going_home, march, monday, open_school, walks }
 
 test "reception sends a notice to a class and one more child" with scenarios, test_tabs {
@@ -284,13 +284,12 @@ test "a mistyped year is refused at the day's field, and nothing is saved or mai
     with scenarios, test_tabs {
   play(() => {
     school = open_school()
-    wait(1m)
-    (tab, since) = (school.office.open_tab("/desk/new"), checkpoint())
+    (since, tab) = (let_mail_go(), school.office.open_tab("/desk/new"))
     tab.click("Grade 5")
     tab.type("Day that it's about", "2206-03-01")
     tab.click("Send notice")
     expect school.office.send(Server.desk.current()).size == 1
-    expect counts(since, :sent) == [0, 0, 0]
+    expect mail_counts(since, :sent) == [0, 0, 0]
     at_the_day = css("div:has(> label > [name=day]) > .field-error")
     expect tab.texts(at_the_day) == ["Choose a day within 366 days of today."]
 
@@ -312,10 +311,10 @@ test "a notice's day can be 366 days after today in Japan, and no more" with sce
     expect office.send(Server.notices.send(going_home([hana], last_day.with_day(11)))) fails e
       and e.field == "day"
     expect office.send(Server.desk.current()).is_empty()
-    expect counts(since, :sent, names: ["yuko"]) == [0]
+    expect mail_counts(since, :sent, names: ["yuko"]) == [0]
 
     _ = office.send(Server.notices.send(going_home([hana], last_day)))
     expect office.send(Server.desk.current()).map(it => it.heading.day) == [last_day]
-    expect counts(since, :sent, names: ["yuko"]) == [1]
+    expect mail_counts(since, :sent, names: ["yuko"]) == [1]
   })
 }

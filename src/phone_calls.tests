@@ -1,7 +1,6 @@
 // How Hana stands after several calls, when her guardians are Yuko, Ken and Gran.
 import test_tabs { css }
-import server/scenarios { TestClient, becomes_true, checkpoint, wait }
-import ./alerts { counts }
+import server/scenarios { TestClient, becomes_true, wait }
 import ./desk { open_board }
 import ./guardians
 import ./main { play }
@@ -9,6 +8,7 @@ import ./notices { NewNotice }
 import ./people
 import ./scenes/accounts { new_guardian }
 import ./scenes/actions { answering, deciding, desk_row, says }
+import ./scenes/mailboxes { let_mail_go, mail_counts }
 import ./scenes/school { School, collected, going_home, march, open_school, walks }
 import ./standing { Standing, Step, whiteboard }
 
@@ -36,11 +36,10 @@ test "a call with the mother doesn't erase what the father said by phone" {
     phones(school, school.yuko_id, collected)
     expect hana_stands(school) == :decided(collected)
 
-    wait(1m)
-    since = checkpoint()
+    since = let_mail_go()
     says(school.yuko, school.hana, walks)
     expect hana_stands(school) is :unsettled
-    expect counts(since, :unsettled, names: ["yuko", "ken", "gran"]) == [0, 1, 1]
+    expect mail_counts(since, :unsettled, names: ["yuko", "ken", "gran"]) == [0, 1, 1]
 
     says(school.ken, school.hana, walks)
     expect hana_stands(school) == :agreed(walks)

@@ -6,16 +6,11 @@ import ./notices
 import ./people
 import ./scenes/accounts { id_of, invite_guardian, invited }
 import ./scenes/actions { deciding, desk_row, says }
+import ./scenes/mailboxes { let_mail_go }
 import ./scenes/school { School, collected, divided_school, march, open_school, walks, with_notice }
 import ./standing { Someone, Standing }
 
 with scenarios
-
-// Lets the mail so far go, so that only what comes next is counted.
-fn after_mail() -> Checkpoint {
-  wait(1m)
-  checkpoint()
-}
 
 // The notice's line in each mail that this person has had, all of which have to be about a change.
 fn changes_told(since: Checkpoint, name: Str) -> List<Text> {
@@ -37,7 +32,7 @@ test "a mother is mailed when the father's removal brings back her call" {
     school = open_school()
     school.office.send(deciding(school, school.hana, collected, school.yuko_id))
     school.office.send(deciding(school, school.hana, walks, school.ken_id))
-    since = after_mail()
+    since = let_mail_go()
     school.office.send(Server.guardians.remove(school.hana, school.ken_id))
     expect desk_row(school, school.hana).standing == :decided(collected)
     expect changes_told(since, "yuko") == [tonight] and changes_told(since, "ken").is_empty()
@@ -52,7 +47,7 @@ test "disabling a guardian sends one mail for each notice, however many children
     next = with_notice(school, both, march(2))
     for child_id in both { says(school.ken, child_id, walks) }
     says(school.ken, school.hana, walks, notice: next.notice)
-    since = after_mail()
+    since = let_mail_go()
     _ = school.office.send(Server.people.set_disabled(school.ken_id, true))
     for child_id in both {
       expect desk_row(school, child_id).standing is :silent
@@ -76,7 +71,7 @@ test "going from decided to agreed on the same choice mails nobody" {
     school = open_school()
     says(school.yuko, school.hana, walks)
     school.office.send(deciding(school, school.hana, walks, school.ken_id))
-    since = after_mail()
+    since = let_mail_go()
     school.office.send(Server.guardians.remove(school.hana, school.ken_id))
     expect desk_row(school, school.hana).standing == :agreed(walks)
     expect changes_told(since, "yuko").is_empty() and since.outgoing_calls("MAIL").is_empty()
@@ -102,7 +97,7 @@ test "a guardian at reception isn't mailed about a removal that they made" {
   play(() => {
     (school, (clerk, clerk_id)) = (divided_school(), invited("clerk", :reception))
     school.office.send(Server.guardians.add(school.hana, clerk_id, :other))
-    since = after_mail()
+    since = let_mail_go()
     clerk.send(Server.guardians.remove(school.hana, school.ken_id))
     expect changes_told(since, "yuko") == [tonight] and changes_told(since, "clerk").is_empty()
   })
@@ -165,7 +160,7 @@ test "however a guardianship ends, just those whose child's outcome changed are 
     }
 
     before = boards.map(board => children.map(child_id => outcome_of(board, child_id)))
-    (since, leaver_id) = (after_mail(), people[Int(leaver)])
+    (since, leaver_id) = (let_mail_go(), people[Int(leaver)])
     match ending {
       :removed(child) =>
         school.office.send(Server.guardians.remove(children[Int(child)], leaver_id))

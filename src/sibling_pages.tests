@@ -1,13 +1,13 @@
 // One call for brothers and sisters, through the page.
 import test_tabs { BrowserTab, css }
 import server/scenarios { becomes_true, checkpoint, wait }
-import ./alerts { counts }
 import ./desk { figures, open_board }
 import ./guardians
 import ./inbox
 import ./main { play }
 import ./notices
 import ./scenes/actions { by_car, desk_row, history, mark_of, marking, says, standings, undoing }
+import ./scenes/mailboxes { mail_counts }
 import ./scenes/school {
   School, collected, enroll_mio, monday, school_with_door, wait_until, walks, with_notice,
 }
@@ -64,7 +64,7 @@ test "one press records the call for both, even if its reply is lost, and names 
     expect figures(tab) == ["0", "1", "2"]
     expect tab.texts(css(".by-choice > span")) == ["Walks home 0", "Collected 2"]
     expect history(school, school.hana) == [by_car()] and history(school, school.ren) == [by_car()]
-    expect counts(since, :decided) == [1, 1, 0]
+    expect mail_counts(since, :decided) == [1, 1, 0]
   })
 }
 
@@ -100,7 +100,7 @@ test "at the door on a phone, one of two siblings is ticked, and both can then b
     expect not tab.overflows_horizontally(css("dialog"))
     tab.click("Record decision")
     expect tab.is_visible("Recorded for Hana and Mio.")
-    expect counts(since, :decided) == [1, 1, 0]
+    expect mail_counts(since, :decided) == [1, 1, 0]
     for (name, child_id) in [("Hana", school.hana), ("Mio", mio)] {
       tab.click("Check out {name}: Walks home")
       expect mark_of(school, child_id) == some(:checked_out(walks))
@@ -231,7 +231,7 @@ test "a ticked child's mark refuses the press by name, and unticking them lets i
     tab.click("Record decision")
     expect tab.has_text(css("dialog"), "Nothing was recorded, since Ren has a mark.")
     expect is_filled_in(tab) and history(school, school.hana) == []
-    expect counts(since, :decided) == [0, 0, 0]
+    expect mail_counts(since, :decided) == [0, 0, 0]
 
     pick(tab, "Also for Ren")
     tab.click("Record decision")

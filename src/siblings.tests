@@ -2,10 +2,8 @@
 import calls
 import tasks
 import server/scenarios { checkpoint, kill, start }
-import ./alerts { counts }
 import ./desk { Sibling }
 import ./guardians
-import ./held_mail { end_outage, start_outage }
 import ./inbox
 import ./main { play }
 import ./notices
@@ -13,6 +11,7 @@ import ./scenes/accounts { invited }
 import ./scenes/actions {
   answering, as_shown, by_car, collecting, history, marking, says, seen_now, standings,
 }
+import ./scenes/mailboxes { end_outage, mail_counts, start_outage }
 import ./scenes/school { collected, enroll_mio, monday, school_with_door, walks, with_notice }
 
 with scenarios
@@ -22,7 +21,7 @@ test "one call is in each child's history, each guardian gets one mail, and it o
     (school, since) = (school_with_door(), checkpoint())
     other = with_notice(school, [school.hana, school.ren], monday)
     school.office.send(collecting(school, school.yuko_id, [school.ren]))
-    expect counts(since, :decided) == [1, 1, 0]
+    expect mail_counts(since, :decided) == [1, 1, 0]
     for is_restarted in [false, true] {
       if is_restarted {
         kill()
@@ -64,7 +63,7 @@ test "a guardian of only the ticked child is mailed, and a held mail goes while 
     start_outage()
     school.office.send(collecting(school, school.yuko_id, [school.ren]))
     school.office.send(Server.guardians.remove(school.hana, school.yuko_id))
-    expect counts(end_outage(), :decided) == [1, 1, 1]
+    expect mail_counts(end_outage(), :decided) == [1, 1, 1]
   })
 }
 
@@ -93,7 +92,7 @@ test "if the last child can't have the call, nobody does, and nobody is mailed" 
     })
 
     expect history(school, school.hana) == [] and history(school, mio) == []
-    expect history(school, school.ren) == rens and counts(since, :decided) == [0, 0, 0]
+    expect history(school, school.ren) == rens and mail_counts(since, :decided) == [0, 0, 0]
   })
 }
 
@@ -163,7 +162,7 @@ test "two receptionists who record the same call from each child's sheet record 
     statuses = tasks.map_index(2, i => callers[i].post_call(presses[i]).status())
     expect statuses.count(status => status == 200) == 1
     expect history(school, school.hana) == [by_car()] and history(school, school.ren) == [by_car()]
-    expect counts(since, :decided) == [1, 1, 0]
+    expect mail_counts(since, :decided) == [1, 1, 0]
   })
 }
 
