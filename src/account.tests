@@ -1,14 +1,9 @@
-import test_tabs { BrowserTab, open_tab }
+import test_tabs { open_tab }
 import server/scenarios
 import ./main { play }
 import ./scenes/accounts { invited }
 import ./scenes/school { open_school }
-
-pub fn sign_in_by_form(tab: BrowserTab, name: Str, password: Str) {
-  tab.type("Email", "{name}@example.com")
-  tab.type("Password", password)
-  tab.click("Sign in")
-}
+import ./scenes/screens { board_address, sign_in_by_form }
 
 test "signing in takes the right password, which its owner can change" with scenarios, test_tabs {
   play(() => {
@@ -40,7 +35,7 @@ test "switching language, and back, keeps the rest of the address" with scenario
     (address, kept) = each(
       ("/reset#a-code", "#a-code"),
       ("/desk/earlier?page=2", "page=2"),
-      ("/desk/notices/{school.notice}?show=silent", "show=silent"),
+      ("{board_address(school)}?show=silent", "show=silent"),
     )
 
     tab = school.office.open_tab(address)

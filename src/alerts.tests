@@ -1,12 +1,13 @@
 import test_tabs { css }
 import server/scenarios { checkpoint, kill, set_peer, start, wait }
-import ./desk { open_board }
+import ./desk
 import ./guardians
 import ./main { play }
 import ./notices
 import ./scenes/actions { deciding, says, seen_now }
 import ./scenes/mailboxes { let_mail_go, mail_counts, start_outage }
 import ./scenes/school { collected, going_home, march, open_school, walks }
+import ./scenes/screens { open_board }
 
 with scenarios
 

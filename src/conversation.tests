@@ -1,11 +1,12 @@
 // Messages between guardians and reception.
 import test_tabs { BrowserTab, css }
 import server/scenarios { becomes_true, wait }
-import ./desk { open_board }
+import ./desk
 import ./inbox
 import ./main { play }
 import ./scenes/actions { deciding, desk_row, own_row, seen_now }
 import ./scenes/school { march, open_school, walks, with_notice }
+import ./scenes/screens { message_field, open_board, pick }
 
 with scenarios
 
@@ -32,7 +33,7 @@ test "a mother writes about one child, and reception reads it and replies" with 
     expect becomes_true(5s, () => mothers.is_visible("Read by reception"))
     expect becomes_true(5s, () => not desk_list.is_visible("Unread messages about 1 child"))
 
-    board.type("Message to the guardians", "We'll keep an eye on him.")
+    board.type(message_field, "We'll keep an eye on him.")
     board.click("Send")
     expect becomes_true(5s, () => mothers.texts(css(".bubble b")) == ["Yuko", "Admin at reception"])
   })
@@ -89,10 +90,8 @@ test "only a child's guardians write, until the notice closes" {
 
 // ## Reception's unsent message
 
-const message_field = "Message to the guardians"
-
 fn record_decision(board: BrowserTab) {
-  board.click(css("label", text: "Walks home"))
+  pick(board, "Walks home")
   board.click("Someone else")
   board.click("Record decision")
 }

@@ -1,14 +1,15 @@
 import calls
 import tasks
-import test_tabs { BrowserTab, css }
+import test_tabs { css }
 import server/scenarios { becomes_true, wait }
 import ./main { play }
 import ./notices
 import ./scenes/accounts { invited }
 import ./scenes/actions { answering, deciding, desk_row, own_row, says }
 import ./scenes/school {
-  School, collected, divided_school, enroll, going_home, march, open_school, walks, with_notice,
+  collected, divided_school, enroll, going_home, march, open_school, walks, with_notice,
 }
+import ./scenes/screens { board_address, door_address, figures, note_field, open_board, pick }
 import ./standing { Standing }
 
 with scenarios
@@ -93,13 +94,6 @@ test "reception can decide after the deadline, until the day is over" {
 
 // ## Through the page
 
-pub fn open_board(school: School) -> BrowserTab {
-  school.office.open_tab("/desk/notices/{school.notice}")
-}
-
-// Unsettled, silent and agreed.
-pub fn figures(tab: BrowserTab) -> List<Text> { tab.texts(css(".figure strong")) }
-
 test "the desk and the board count each group, and list those who need a call first"
     with test_tabs {
   play(() => {
@@ -159,9 +153,9 @@ test "reception phones about an unsettled child, and both parents see the decisi
     tab.click("Record decision")
     expect figures(tab) == ["1", "2", "0"]
 
-    tab.click(css("label", text: "Walks home"))
-    tab.click(css("label", text: "Ken"))
-    tab.type("Note, which the guardians will see", "Ken is working late.")
+    pick(tab, "Walks home")
+    pick(tab, "Ken")
+    tab.type(note_field, "Ken is working late.")
     tab.click("Record decision")
     expect figures(tab) == ["0", "2", "1"] and tab.is_visible("Recorded for Hana.")
 
@@ -181,8 +175,8 @@ test "after the deadline, the board says whom to phone and still takes a decisio
     expect tab.texts(css("td > span.muted"))
       == ["Waiting for Yuko and Ken", "Waiting for Emi", "Waiting for Yuko"]
     tab.click("Sora")
-    tab.click(css("label", text: "Collected"))
-    tab.click(css("label", text: "Emi"))
+    pick(tab, "Collected")
+    pick(tab, "Emi")
     tab.click("Record decision")
     expect figures(tab) == ["0", "2", "1"]
   })
@@ -210,7 +204,7 @@ test "an answer that comes during the call stops the decision once" with test_ta
     school = open_school()
     tab = open_board(school)
     tab.click("Hana")
-    tab.click(css("label", text: "Walks home"))
+    pick(tab, "Walks home")
     tab.click("Someone else")
     says(school.ken, school.hana, collected)
     expect becomes_true(5s, () => tab.is_visible("Ken answered “Collected”"))
@@ -230,8 +224,8 @@ test "no screen breaks under random presses" with test_tabs {
     says(school.yuko, school.ren, walks, notice: with_door.notice)
     (person, path) = each(
       (school.yuko, "/"),
-      (school.office, "/desk/notices/{school.notice}"),
-      (school.office, "/desk/notices/{with_door.notice}/door"),
+      (school.office, board_address(school)),
+      (school.office, door_address(with_door)),
       (school.office, "/desk/new"),
     )
     person.open_tab(path).run_random_steps(40)

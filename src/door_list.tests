@@ -1,21 +1,17 @@
 // The door list, through the page.
 import test_tabs { BrowserTab, css }
 import server/scenarios { becomes_true, wait }
-import ./desk { figures, open_board }
+import ./desk
 import ./inbox
 import ./main { play }
 import ./rows
 import ./scenes/actions { mark_of, marking, says, seen_now }
 import ./scenes/school {
-  School, collected, march, monday, school_with_door, school_without_hana, wait_until, walks,
-  with_notice,
+  collected, march, monday, school_with_door, school_without_hana, wait_until, walks, with_notice,
 }
+import ./scenes/screens { door_address, figures, note_field, open_board, open_door, pick }
 
 with scenarios, test_tabs
-
-fn open_door(school: School) -> BrowserTab {
-  school.office.open_tab("/desk/notices/{school.notice}/door")
-}
 
 // Still here, checked out and absent.
 fn door_figures(tab: BrowserTab) -> List<Text> { tab.texts(css(".door-counts dd")) }
@@ -63,9 +59,9 @@ test "an unsettled child is first, and shows the note of the decision that settl
     expect offers(tab) == [not_settled, not_settled, not_settled]
 
     tab.click("Hana")
-    tab.click(css("label", text: "Collected"))
-    tab.click(css("label", text: "Ken"))
-    tab.type("Note, which the guardians will see", "Grandmother is coming")
+    pick(tab, "Collected")
+    pick(tab, "Ken")
+    tab.type(note_field, "Grandmother is coming")
     tab.click("Record decision")
     expect names(tab) == ["Sora", "Ren", "Hana"]
     expect tab.texts(css(".note")) == ["Note: Grandmother is coming"]
@@ -175,10 +171,10 @@ test "the list can be read before its day and once it's closed, and only a door 
     doorless = with_notice(school, [school.hana], monday)
     board = open_board(doorless)
     expect not board.is_visible("Door list")
-    board.visit("/desk/notices/{doorless.notice}/door")
+    board.visit(door_address(doorless))
     expect board.is_visible("Children aren't checked out on this notice.") and names(board) == []
     board.close()
-    expect names(school.yuko.open_tab("/desk/notices/{school.notice}/door")) == []
+    expect names(school.yuko.open_tab(door_address(school))) == []
 
     says(school.yuko, school.hana, walks)
     wait_until(23, 50)

@@ -1,7 +1,6 @@
 // What the pages show of marks.
 import test_tabs { css }
 import server/scenarios { becomes_true, wait }
-import ./desk { figures, open_board }
 import ./main { play }
 import ./notices { NewNotice }
 import ./rows { ChoiceLabel }
@@ -9,6 +8,7 @@ import ./scenes/actions { marking, says, undoing }
 import ./scenes/school {
   going_home, march, monday, school_with_door, school_without_hana, walks, with_notice,
 }
+import ./scenes/screens { figures, open_board }
 
 with scenarios, test_tabs
 

@@ -12,6 +12,7 @@ import ./scenes/mailboxes { mail_counts }
 import ./scenes/school {
   School, collected, enroll, monday, open_school, school_with_door, walks, with_notice,
 }
+import ./scenes/screens { board_address, door_address, pick }
 import ./standing { Standing }
 
 with scenarios, test_tabs
@@ -71,10 +72,10 @@ test "a second tap on Record decision checks nobody out, and a tap a second late
   set_time_limit(2m)
   play(() => {
     (school, walkers) = school_of_walkers()
-    tab = on_phone(school.office, "/desk/notices/{school.notice}/door", width: 390)
+    tab = on_phone(school.office, door_address(school), width: 390)
     tab.click("Hana")
-    tab.click(css("label", text: "Collected"))
-    tab.click(css("label", text: "Yuko"))
+    pick(tab, "Collected")
+    pick(tab, "Yuko")
     since = checkpoint()
     tap_twice(tab, aim(tab, "Record decision", each(2.0, 18.0, 34.0)))
     wait(400ms)
@@ -135,8 +136,7 @@ test "wherever a double tap lands, its second tap records nothing" {
   play(() => {
     school = school_with_long_choice()
     says(school.emi, school.sora, walks)
-    (person, address) =
-      each((school.yuko, "/"), (school.office, "/desk/notices/{school.notice}/door"))
+    (person, address) = each((school.yuko, "/"), (school.office, door_address(school)))
     tab = on_phone(person, address)
     var draws = random.new(each(0..2))
     for _ in 0..12 {
@@ -167,7 +167,7 @@ test "a double tap that opens a sheet doesn't mark its message as read" {
   play(() => {
     (school, _) = school_of_walkers()
     school.yuko.send(Server.inbox.write(school.notice, school.hana, "I may be late."))
-    tab = on_phone(school.office, "/desk/notices/{school.notice}/door?child={school.hana}")
+    tab = on_phone(school.office, "{door_address(school)}?child={school.hana}")
     point = aim(tab, "Mark as read", 12.0)
     tab.click("Close")
     tab.scroll_by(css("h1"), 0.0, tab.bounding_box("Hana").y + 8.0 - point.y)
@@ -181,8 +181,8 @@ test "a double tap that opens a sheet doesn't mark its message as read" {
 test "a double tap doesn't get past the refusal of its first tap" {
   play(() => {
     school = school_with_door()
-    tab = on_phone(school.office, "/desk/notices/{school.notice}?child={school.hana}")
-    tab.click(css("label", text: "Walks home"))
+    tab = on_phone(school.office, "{board_address(school)}?child={school.hana}")
+    pick(tab, "Walks home")
     tab.click("Someone else")
     says(school.ken, school.hana, collected)
     wait(3s)
@@ -206,9 +206,12 @@ test "however a sheet closes, what's behind it records nothing for 0.7 seconds" 
   play(() => {
     school = school_with_door()
     says(school.emi, school.sora, walks)
-    (screen, behind) =
-      each(("/door", "Check out Sora: Walks home"), ("", "Remind those with no answer"))
-    tab = school.office.open_tab("/desk/notices/{school.notice}{screen}?child={school.hana}")
+    (address, behind) = each(
+      (door_address(school), "Check out Sora: Walks home"),
+      (board_address(school), "Remind those with no answer"),
+    )
+
+    tab = school.office.open_tab("{address}?child={school.hana}")
     if each(false, true) { tab.click("Close") } else { tab.press("escape") }
     wait(700ms)
     expect tab.is_disabled(behind)

@@ -4,13 +4,14 @@ import random
 import test_tabs { BrowserTab, css }
 import server/scenarios { becomes_true, wait }
 import ./account { Contact }
-import ./desk { open_board }
+import ./desk
 import ./guardians
 import ./inbox
 import ./main { play }
 import ./people
 import ./scenes/actions { mark_of, says, seen_now }
 import ./scenes/school { collected, school_with_door }
+import ./scenes/screens { open_board, open_door, pick }
 
 with scenarios, test_tabs
 
@@ -27,7 +28,7 @@ test "a row names who wrote its message, and says so once they're no longer a gu
     school = school_with_door()
     says(school.yuko, school.hana, collected)
     school.ken.send(Server.inbox.write(school.notice, school.hana, back_gate))
-    door = school.office.open_tab("/desk/notices/{school.notice}/door")
+    door = open_door(school)
     tabs = [door, open_board(school)]
     for tab in tabs { expect row_messages(tab) == ["Ken", "Unread {back_gate}"] }
 
@@ -126,7 +127,7 @@ fn check_labels_after(steps: [Step]) {
     office.send(Server.guardians.add(school.ren, school.emi_id, :grandparent))
     wait(3s)
     tab.click("Hana")
-    tab.click(css("label", text: "Emi"))
+    pick(tab, "Emi")
     tab.click("Also for Ren")
     expect writers(tab) == hanas + rens
 

@@ -2,12 +2,12 @@
 import random
 import test_tabs { BrowserTab, css }
 import server/scenarios
-import ./desk { open_board }
 import ./guardians { Newcomer }
 import ./main { play }
 import ./rows { ChoiceLabel, Name, Phone }
 import ./scenes/actions { deciding, marking, says }
 import ./scenes/school { School, collected, open_school }
+import ./scenes/screens { open_board, open_door, pick }
 
 with scenarios, test_tabs
 
@@ -22,7 +22,7 @@ fn check_whole(tab: BrowserTab, selector: Str) {
 }
 
 fn open_sheet(school: School, name: Str, width: Int) -> BrowserTab {
-  tab = school.office.open_tab("/desk/notices/{school.notice}/door")
+  tab = open_door(school)
   tab.resize(width, 800)
   tab.click(name)
   tab
@@ -64,7 +64,7 @@ test "so does a settled child's, with a brother ticked" {
     school = open_school(has_door: true, choices: [train, "Collected"])
     for child_id in [school.hana, school.ren] { says(school.yuko, child_id, 0) }
     tab = open_sheet(school, "Hana", each(360, 375))
-    tab.click(css("label", text: "Yuko"))
+    pick(tab, "Yuko")
     tab.click("Also for Ren")
     check_whole(tab, "dialog, dialog :is(h2, .badge, .phone, label, button)")
   })
@@ -180,7 +180,7 @@ test "all that's on a sheet, in the counts and on the door list fits the screen"
     check_at_each_width(tab, "dialog, dialog {anything}")
     tab.click("Close")
     tab.click("Hana")
-    tab.click(css("label", text: "Yuko"))
+    pick(tab, "Yuko")
     tab.click("Also for Ren")
     check_at_each_width(tab, "dialog, dialog {anything}")
   })

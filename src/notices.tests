@@ -1,13 +1,14 @@
 import test_tabs { css }
 import server/scenarios { becomes_true, checkpoint, move_clock, wait }
 import ./children { Details }
-import ./desk { figures, open_board }
+import ./desk
 import ./guardians
 import ./main { play }
 import ./scenes/accounts { invited, new_guardian, signed_in }
 import ./scenes/actions { answering, deciding, own_row, says }
 import ./scenes/mailboxes { let_mail_go, mail_counts }
 import ./scenes/school { due, enroll, going_home, march, monday, open_school, walks }
+import ./scenes/screens { figures, open_board }
 
 test "reception sends a notice to a class and one more child" with scenarios, test_tabs {
   play(() => {

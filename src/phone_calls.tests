@@ -1,7 +1,6 @@
 // How Hana stands after several calls, when her guardians are Yuko, Ken and Gran.
 import test_tabs { css }
 import server/scenarios { TestClient, becomes_true, wait }
-import ./desk { open_board }
 import ./guardians
 import ./main { play }
 import ./notices { NewNotice }
@@ -10,6 +9,7 @@ import ./scenes/accounts { new_guardian }
 import ./scenes/actions { answering, deciding, desk_row, says }
 import ./scenes/mailboxes { let_mail_go, mail_counts }
 import ./scenes/school { School, collected, going_home, march, open_school, walks }
+import ./scenes/screens { open_board }
 import ./standing { Standing, Step, whiteboard }
 
 with scenarios

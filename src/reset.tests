@@ -1,9 +1,10 @@
 import test_tabs { open_tab }
 import server/scenarios { anonymous, checkpoint }
-import ./account { sign_in_by_form }
+import ./account
 import ./main { play }
 import ./people
 import ./scenes/accounts { invited, mailed_code, signed_in }
+import ./scenes/screens { sign_in_by_form }
 
 test "a mailed link replaces a forgotten password, and works once" with scenarios, test_tabs {
   play(() => {

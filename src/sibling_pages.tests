@@ -1,7 +1,6 @@
 // One call for brothers and sisters, through the page.
 import test_tabs { BrowserTab, css }
 import server/scenarios { becomes_true, checkpoint, wait }
-import ./desk { figures, open_board }
 import ./guardians
 import ./inbox
 import ./main { play }
@@ -11,12 +10,10 @@ import ./scenes/mailboxes { mail_counts }
 import ./scenes/school {
   School, collected, enroll_mio, monday, school_with_door, wait_until, walks, with_notice,
 }
+import ./scenes/screens { figures, note_field, open_board, open_door, pick }
 
 with scenarios, test_tabs
 
-const note_field = "Note, which the guardians will see"
-
-fn pick(tab: BrowserTab, label: Str) { tab.click(css("label", text: label)) }
 fn offers(tab: BrowserTab) -> List<Text> { tab.texts(css(".also-for label")) }
 
 // Hana's sheet is filled in with Yuko's call, and Ren is ticked.
@@ -92,7 +89,7 @@ test "at the door on a phone, one of two siblings is ticked, and both can then b
     mio = enroll_mio(school)
     school.office.send(Server.notices.add_children(school.notice, [mio]))
     wait_until(20, 30)
-    (since, tab) = (checkpoint(), school.office.open_tab("/desk/notices/{school.notice}/door"))
+    (since, tab) = (checkpoint(), open_door(school))
     tab.resize(360, 740)
     tab.click("Hana")
     for label in ["Walks home", "Yuko", "Also for Mio"] { pick(tab, label) }
