@@ -12,7 +12,7 @@ import ./scenes/mailboxes { mail_counts }
 import ./scenes/school {
   School, collected, enroll, monday, open_school, school_with_door, walks, with_notice,
 }
-import ./scenes/screens { board_address, door_address, pick }
+import ./scenes/screens { board_address, door_address, open_door, pick }
 import ./standing { Standing }
 
 with scenarios, test_tabs
@@ -40,6 +40,14 @@ fn tap_at(tab: BrowserTab, point: Point) {
   box = tab.bounding_box(top)
   tab.finger_down(top, point.x - box.x, point.y - box.y)
   tab.finger_up()
+}
+
+// Clicks whatever is there now on a sheet, with a mouse.
+fn click_at(tab: BrowserTab, point: Point) {
+  box = tab.bounding_box(css("dialog"))
+  tab.point_at(css("dialog"), point.x - box.x, point.y - box.y)
+  tab.pointer_down()
+  tab.pointer_up()
 }
 
 // The test's browser holds a finger down for up to 0.1 seconds, on top of this gap.
@@ -284,5 +292,25 @@ test "a button that records nothing still takes quick taps" {
     tab.tap("Next page")
     tab.tap("Next page")
     expect tab.address() == "/earlier?page=3"
+  })
+}
+
+test "a quick click on a brother's box isn't taken for a double tap" {
+  play(() => {
+    tab = open_door(school_with_door())
+    tab.resize(1200, 500)
+    tab.click("Hana")
+    wait(1s)
+    (caller, brother) = (css("label", text: "Yuko"), css("label", text: "Also for Ren"))
+    tab.hover(caller)
+    (box, began) = (tab.bounding_box(caller), Clock.now())
+    point = Point { x: box.x + 30.0, y: box.y + 10.0 }
+    click_at(tab, point)
+
+    // Ren's box scrolls to just where the mouse has picked the caller.
+    tab.scroll_by(brother, 0.0, tab.bounding_box(brother).y - box.y)
+    wait(began + 600ms - Clock.now())
+    click_at(tab, point)
+    expect tab.is_checked("Also for Ren")
   })
 }

@@ -153,8 +153,7 @@ test "reception sees just the former guardians' messages labelled, and a guardia
   }))
 }
 
-// These messages scroll Ren's box to just where the mouse has picked the caller.
-test "a quick click on a brother's box isn't taken for a double tap" {
+test "the labels are right among many replies, once both parents have been removed" {
   check_labels_after([
     :reply(:hana), :reply(:hana), :writes(:dad, :hana), :removed(:mom, :hana), :reply(:ren),
     :writes(:dad, :hana), :removed(:dad, :hana), :reply(:ren), :reply(:hana),
