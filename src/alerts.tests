@@ -6,7 +6,9 @@ import ./main { play }
 import ./notices
 import ./scenes/actions { deciding, says, seen_now }
 import ./scenes/mailboxes { let_mail_go, mail_counts, start_outage }
-import ./scenes/school { collected, going_home, march, open_school, walks }
+import ./scenes/school {
+  collected, going_home, march, open_school, school_with_door, wait_until, walks,
+}
 import ./scenes/screens { open_board }
 
 with scenarios
@@ -62,6 +64,23 @@ test "a reminder goes only to the guardians of silent children, and not twice" w
     wait(2h)
     expect school.office.send(Server.notices.remind(school.notice)) fails e
       and e.message.contains("Move the deadline")
+  })
+}
+
+test "a second reminder waits ten minutes, and leaves out whoever has answered since" {
+  play(() => {
+    (school, since) = (school_with_door(), checkpoint())
+    reminding = Server.notices.remind(school.notice)
+    expect school.office.send(reminding) == 3
+    wait_until(19, 1)
+    says(school.emi, school.sora, walks)
+    wait_until(19, 9)
+    expect school.office.send(reminding) fails e
+      and e.message == "A reminder was sent less than ten minutes ago."
+
+    wait(61s)
+    expect school.office.send(reminding) == 2
+    expect mail_counts(since, :reminder) == [2, 2, 1]
   })
 }
 

@@ -2,11 +2,13 @@
 import test_tabs { BrowserTab, css }
 import server/scenarios { becomes_true, wait }
 import ./desk
+import ./guardians
 import ./inbox
 import ./main { play }
-import ./scenes/actions { deciding, desk_row, own_row, seen_now }
-import ./scenes/school { march, open_school, walks, with_notice }
-import ./scenes/screens { message_field, open_board, pick }
+import ./scenes/actions { deciding, desk_row, history, mark_of, own_row, seen_now }
+import ./scenes/mailboxes { let_mail_go, mail_counts }
+import ./scenes/school { collected, march, open_school, school_with_door, walks, with_notice }
+import ./scenes/screens { message_field, open_board, open_door, pick }
 
 with scenarios
 
@@ -88,6 +90,27 @@ test "only a child's guardians write, until the notice closes" {
   })
 }
 
+test "a guardian who is added later sees the message and the call's note, and can differ"
+    with test_tabs {
+  play(() => {
+    school = school_with_door()
+    school.yuko.send(Server.inbox.write(school.notice, school.ren, "He has a cold"))
+    seen = seen_now(school, school.ren)
+    school.office.send(Server.desk.decide(seen, collected, school.yuko_id, "Coming by car"))
+    school.office.send(Server.guardians.add(school.ren, school.ken_id, :father))
+
+    (since, fathers) = (let_mail_go(), school.ken.open_tab("/"))
+    expect fathers.count(css(".letter")) == 1
+    expect fathers.texts(css("h3")) == ["Hana Grade 5", "Ren Grade 6"]
+    expect fathers.texts(css("[aria-label=Ren] .bubble p")) == ["He has a cold"]
+    expect fathers.texts(css("[aria-label=Ren] .by-phone .typed")) == ["Coming by car"]
+
+    fathers.click("Ren: Walks home")
+    expect desk_row(school, school.ren).standing is :unsettled
+    expect mail_counts(since, :unsettled) == [1, 0, 0] and since.outgoing_calls("MAIL").size == 1
+  })
+}
+
 // ## Reception's unsent message
 
 fn record_decision(board: BrowserTab) {
@@ -144,6 +167,22 @@ test "each child keeps their own unsent message, however their sheet is closed" 
       // Stet quotes typing that it takes for lost, and the quote would stay over the next sheet.
       expect board.count(css(".child-sheet")) == 0 and not board.screen().contains("You had typed")
     }
+  })
+}
+
+test "an unsent message outlasts another child's mark on the door list" with test_tabs {
+  play(() => {
+    school = school_with_door()
+    tab = open_door(school)
+    tab.click("Hana")
+    tab.type(message_field, "Please bring an umbrella")
+    tab.click("Close")
+    wait(2s)
+    tab.click("Mark Sora absent")
+    wait(2s)
+    tab.click("Hana")
+    expect tab.value(message_field) == "Please bring an umbrella"
+    expect mark_of(school, school.sora) == some(:absent) and history(school, school.hana) == []
   })
 }
 

@@ -4,11 +4,12 @@ import server/scenarios { becomes_true, wait }
 import ./main { play }
 import ./notices { NewNotice }
 import ./rows { ChoiceLabel }
-import ./scenes/actions { marking, says, undoing }
+import ./scenes/actions { mark_of, marking, says, undoing }
+import ./scenes/mailboxes { let_mail_go }
 import ./scenes/school {
-  going_home, march, monday, school_with_door, school_without_hana, walks, with_notice,
+  enroll, going_home, march, monday, school_with_door, school_without_hana, walks, with_notice,
 }
-import ./scenes/screens { figures, open_board }
+import ./scenes/screens { figures, open_board, pick }
 
 with scenarios, test_tabs
 
@@ -127,5 +128,30 @@ test "the board shows the whole of a mark, even with the longest choice" {
         expect not tab.overflows_horizontally(part)
       }
     }
+  })
+}
+
+test "a child with no guardian is decided for and checked out, and nobody is mailed" {
+  play(() => {
+    tonight = school_with_door()
+    kai = enroll(tonight.office, "Kai", "Grade 4")
+    since = let_mail_go()
+    school = with_notice(tonight, [kai], monday, has_door: true)
+    tab = open_board(school)
+    expect tab.texts(css("td > span.muted")) == ["No guardian here"]
+    tab.click("Remind those with no answer")
+    expect tab.is_visible("There was no guardian to mail.")
+
+    tab.click("Kai")
+    expect tab.is_visible("This child has no guardian here.")
+    expect tab.texts(css("[name=spoke_with] label")) == ["Someone else"]
+    for label in ["Walks home", "Someone else"] { pick(tab, label) }
+    tab.click("Record decision")
+    tab.click("Door list")
+    wait(1s)
+    tab.click("Check out Kai: Walks home")
+    expect mark_of(school, kai) == some(:checked_out(walks))
+    _ = let_mail_go()
+    expect since.outgoing_calls("MAIL").is_empty()
   })
 }

@@ -4,9 +4,9 @@ import ./desk
 import ./inbox
 import ./main { play }
 import ./notices
-import ./scenes/actions { deciding, desk_row, says, seen_now }
+import ./scenes/actions { deciding, desk_row, history, says, seen_now }
 import ./scenes/mailboxes { let_mail_go, mail_counts }
-import ./scenes/school { collected, going_home, march, open_school, walks }
+import ./scenes/school { collected, going_home, march, open_school, school_with_door, walks }
 
 with scenarios
 
@@ -25,6 +25,21 @@ test "a guardian can answer fifty times about a child, and then has to phone" {
     school.ken.send(Server.inbox.write(school.notice, school.hana, "I'll phone."))
     school.office.send(deciding(school, school.hana, walks, school.ken_id))
     expect desk_row(school, school.hana).standing == :decided(walks)
+  })
+}
+
+test "after fifty answers, a press that only repeats the last is still accepted" {
+  set_time_limit(2m)
+  play(() => {
+    school = school_with_door()
+    for _ in 0..25 {
+      for choice in [walks, collected] { says(school.ken, school.hana, choice) }
+    }
+
+    says(school.ken, school.hana, collected)
+    expect history(school, school.hana).size == 50
+    expect says(school.ken, school.hana, walks) fails e
+      and e.message == "You've sent too many of these for this notice. Please phone reception."
   })
 }
 

@@ -9,7 +9,7 @@ import ./guardians
 import ./inbox
 import ./main { play }
 import ./people
-import ./scenes/actions { mark_of, says, seen_now }
+import ./scenes/actions { desk_row, history, mark_of, says, seen_now }
 import ./scenes/school { collected, school_with_door }
 import ./scenes/screens { open_board, open_door, pick }
 
@@ -53,6 +53,25 @@ test "a row names who wrote its message, and says so once they're no longer a gu
     for tab in tabs {
       expect becomes_true(5s, () => row_messages(tab) == ["Ken", back_gate])
     }
+  })
+}
+
+test "a removal after midnight labels the message on the closed notice, and withdraws nothing" {
+  play(() => {
+    school = school_with_door()
+    says(school.ken, school.hana, collected)
+    school.ken.send(Server.inbox.write(school.notice, school.hana, "Back gate"))
+    wait(301m)
+    school.office.send(Server.guardians.remove(school.hana, school.ken_id))
+    expect desk_row(school, school.hana).standing == :agreed(collected)
+    expect history(school, school.hana) == [:answered(collected), :wrote("Back gate")]
+
+    tab = open_board(school)
+    expect tab.is_visible("Closed") and tab.texts(css(".answer")) == ["Ken: Collected"]
+    expect row_messages(tab) == ["Ken no longer a guardian", "Unread Back gate"]
+    tab.click("Hana")
+    expect writers(tab) == ["Ken no longer a guardian"]
+    expect tab.texts(css(".bubble p")) == ["Back gate"]
   })
 }
 

@@ -7,8 +7,11 @@ import ./main { play }
 import ./scenes/accounts { invited, new_guardian, signed_in }
 import ./scenes/actions { answering, deciding, own_row, says }
 import ./scenes/mailboxes { let_mail_go, mail_counts }
-import ./scenes/school { due, enroll, going_home, march, monday, open_school, walks }
+import ./scenes/school {
+  due, enroll, going_home, march, monday, open_school, school_with_door, walks, with_notice,
+}
 import ./scenes/screens { figures, open_board }
+import ./inbox
 
 test "reception sends a notice to a class and one more child" with scenarios, test_tabs {
   play(() => {
@@ -253,6 +256,24 @@ test "a child who was left out is added, and the others keep their answers"
     expect tab.is_visible("1 child chosen")
     tab.click("Add")
     expect figures(tab) == ["0", "3", "1"] and own_row(school.emi, mei).row.standing is :silent
+  })
+}
+
+test "if one child has left, none is added and nobody is mailed" with scenarios {
+  play(() => {
+    school = school_with_door()
+    tomorrow = with_notice(school, [school.hana], march(2))
+    sora = Details { name: "Sora", reading: "", class_name: "Grade 5" }
+    leaving = Edit.of(sora, Details { ..sora, has_left: true })
+    _ = school.office.send(Server.children.update(school.sora, leaving))
+
+    since = let_mail_go()
+    adding = Server.notices.add_children(tomorrow.notice, [school.ren, school.sora])
+    expect school.office.send(adding) fails e and e.message == "Sora has left the school."
+    expect school.office.send(Server.desk.board(tomorrow.notice)).rows.size == 1
+    _ = let_mail_go()
+    expect since.outgoing_calls("MAIL").is_empty()
+    expect school.emi.send(Server.inbox.current()).map(it => it.heading.id) == [school.notice]
   })
 }
 

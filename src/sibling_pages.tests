@@ -11,6 +11,7 @@ import ./scenes/school {
   School, collected, enroll_mio, monday, school_with_door, wait_until, walks, with_notice,
 }
 import ./scenes/screens { figures, note_field, open_board, open_door, pick }
+import ./shown { Happening }
 
 with scenarios, test_tabs
 
@@ -250,6 +251,34 @@ test "a ticked child who is no longer the caller's refuses the press, and isn't 
     expect offers(tab) == []
     tab.click("Record decision")
     expect standings(school) == [:decided(collected), :silent, :silent]
+  })
+}
+
+test "a message and a note are limited by characters, and a long note records nothing for either" {
+  play(() => {
+    school = school_with_door()
+    mothers = school.yuko.open_tab("/")
+    for length in [1_000, 1_001] {
+      mothers.type("Message about Ren", "あ".repeat(length))
+      mothers.click(css("[aria-label=Ren] .message-form button"))
+    }
+
+    expect mothers.is_visible("Enter a message of up to 1,000 characters.")
+    message = Happening.wrote("あ".repeat(1_000))
+    expect history(school, school.ren) == [message]
+
+    tab = open_board(school)
+    tab.click("Ren")
+    for label in ["Collected", "Yuko", "Also for Hana"] { pick(tab, label) }
+    tab.type(note_field, "あ".repeat(501))
+    tab.click("Record decision")
+    expect tab.is_visible("Keep the note to 500 characters.")
+    expect history(school, school.ren) == [message] and history(school, school.hana) == []
+
+    tab.type(note_field, "あ".repeat(500))
+    tab.click("Record decision")
+    call = Happening.decided(collected, "Yuko", "あ".repeat(500))
+    expect history(school, school.ren) == [message, call] and history(school, school.hana) == [call]
   })
 }
 
