@@ -1,7 +1,7 @@
 // A second tap, and what it lands on.
 import random
 import test_tabs { BrowserTab, css, open_tab }
-import server/scenarios { TestClient, checkpoint, wait }
+import server/scenarios { TestClient, becomes_true, checkpoint, wait }
 import ./desk
 import ./guardians
 import ./inbox
@@ -225,6 +225,21 @@ test "however a sheet closes, what's behind it records nothing for 0.7 seconds" 
     expect tab.is_disabled(behind)
     wait(200ms)
     expect tab.is_enabled(behind)
+  })
+}
+
+test "the door list's buttons pause after a mark, even one that's refused" {
+  play(() => {
+    (school, is_refused) = (school_with_door(), each(false, true))
+    tab = open_door(school)
+    tab.set_network(:late_request(2s))
+    tab.click("Mark Sora absent")
+    if is_refused { says(school.emi, school.sora, walks) }
+    expect tab.is_enabled("Mark Ren absent")
+    expect becomes_true(10s, () => tab.is_disabled("Mark Ren absent"))
+    expect (mark_of(school, school.sora) is none) == is_refused
+    wait(1s)
+    expect tab.is_enabled("Mark Ren absent")
   })
 }
 

@@ -12,7 +12,7 @@ import ./conversation { MessageForm, Messages }
 import ./history { Calls, History }
 import ./layout { Field, PhoneLink }
 import ./notice_parts { MarkBadge, StandingBadge, is_over, label_of }
-import ./taps
+import ./taps/pause
 import ./words
 
 table Say              | text: Literal? {
@@ -75,8 +75,8 @@ view OpenSheet(
   var ticks = List<Sibling>()
 
   // However the sheet closes, it uncovers buttons for other children.
-  task settle_on_close {
-    on_exit(() => taps.let_settle())
+  task pause_on_close {
+    on_exit(() => pause.start())
     await until false
   }
 

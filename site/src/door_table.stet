@@ -10,7 +10,7 @@ import ../../src/shown { Basis, Heading, Row }
 import ./board_table { LatestMessage, NameCell, Outcome, lines_of }
 import ./classes
 import ./notice_parts { is_over, label_of }
-import ./taps
+import ./taps/pause
 
 table Say                                   | text: Literal? {
   children                                  | `Children on this notice`
@@ -83,22 +83,17 @@ view Details(heading: Heading, row: Row, on.open) {
   </div>
 }
 
-// Makes this mark, or with none undoes the one that stands. That moves its row, so the next child
-// comes under the finger.
+// Makes this mark, or with none undoes the one that stands.
 fn press(basis: Basis, given: Mark?) {
+  // That moves its row, and so may the news that refuses it.
+  on_exit(() => pause.start())
+
   // allow(unchecked-edit): The row changes as reception watches, and its button names the choice.
   seen = Seen.of(basis)
-  {
-    match given {
-      some(mark) => await Server.door.mark(seen, mark)
-      none => await Server.door.undo(seen)
-    }
-  } catch e {
-    taps.let_settle()
-    fail e
+  match given {
+    some(mark) => await Server.door.mark(seen, mark)
+    none => await Server.door.undo(seen)
   }
-
-  taps.let_settle()
 }
 
 view Buttons(heading: Heading, row: Row) {
@@ -107,37 +102,31 @@ view Buttons(heading: Heading, row: Row) {
   <div class="door-buttons">
     if row.marked is not none {
       if not is_over(heading) {
-        <button
-          aria-label={say(:undo_named(row.name))}
-          disabled={taps.let_settle.running}
-          on.click={await press(@basis, none)}
-        >
+        <pause.Button aria-label={say(:undo_named(row.name))} on.click={await press(@basis, none)}>
           <Icon name={icons.undo_2}/>{say(:undo)}
-        </button>
+        </pause.Button>
       }
     } else if obstacle(heading, row) is some(reason) {
       <span class="why">{say(reason)}</span>
     } else {
       if row.standing is :agreed(choice) | :decided(choice) {
         label = label_of(heading, choice)
-        <button
+        <pause.Button
           class="primary"
           aria-label={say(:check_out_named(row.name, label))}
-          disabled={taps.let_settle.running}
           on.click={await press(@basis, some(:checked_out(choice)))}
         >
           {say(:check_out(label))}
-        </button>
+        </pause.Button>
       } else {
         <span class="why">{say(:is_not_settled)}</span>
       }
-      <button
+      <pause.Button
         aria-label={say(:absent_named(row.name))}
-        disabled={taps.let_settle.running}
         on.click={await press(@basis, some(:absent))}
       >
         {say(:absent)}
-      </button>
+      </pause.Button>
     }
   </div>
 }

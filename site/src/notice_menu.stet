@@ -12,7 +12,7 @@ import ../../src/notices { Deadline }
 import ../../src/shown { Heading }
 import ./child_picker { ChildPicker }
 import ./layout { Field, IgnoreEnter }
-import ./taps
+import ./taps/pause
 import ./words
 
 table Say                 | text: Literal? {
@@ -39,15 +39,14 @@ pub view NoticeMenu(board: Board) {
 
   if board.heading.phase is :open
       and board.rows.any(row => row.standing is :silent and row.marked is none) {
-    <button
-      disabled={taps.let_settle.running}
+    <pause.Button
       on.click={
         count = await Server.notices.remind(board.heading.id)
         toasts.show(say(:reminded(count)))
       }
     >
       <Icon name={icons.bell}/>{say(:remind)}
-    </button>
+    </pause.Button>
   }
   <menus.Menu>
     view label() { {say(:change)} <Icon name={icons.chevron_down}/> }

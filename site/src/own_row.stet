@@ -8,7 +8,7 @@ import ../../src/shown { Heading, Row }
 import ./conversation { MessageForm, Messages }
 import ./history { Calls, History }
 import ./notice_parts { MarkBadge, StandingBadge, is_over, kind_of }
-import ./taps
+import ./taps/moved_buttons
 
 table Say                              | text: Literal? {
   choice_for(name: Text, choice: Text) | `{name}: {choice}`
@@ -69,7 +69,7 @@ view Choices(heading: Heading, own: OwnRow) {
 
   // An answer changes its row's height, which moves these choices and those of the other children.
   fn answer(choice: Int) {
-    await taps.minding_moves(() => await Server.inbox.answer(@decision.seen, choice))
+    await moved_buttons.watch_during(() => await Server.inbox.answer(@decision.seen, choice))
   }
 
   <form class="choices" on.submit={await answer(form)}>
