@@ -42,8 +42,6 @@
   "site/src/account_screen.Say.title: Your account": "アカウント",
   "site/src/app.Say.back: Back to the notices": "お知らせに戻る",
   "site/src/board_screen.Say.door: Door list": "退出リスト",
-  "site/src/board_screen.Say.read_about: Read the message about {name}": "{name}さんについてのメッセージを読む",
-  "site/src/board_screen.Say.unread: Unread messages about": "未読メッセージ：",
   "site/src/board_table.Say.answer: {name}: {choice}": "{name}：{choice}",
   "site/src/board_table.Say.answers: Guardians' answers": "保護者の回答",
   "site/src/board_table.Say.by_phone: By phone: {choice}": "電話：{choice}",
@@ -57,7 +55,6 @@
   "site/src/board_table.Say.open: Open": "開く",
   "site/src/board_table.Say.someone_else: Someone else": "その他の方",
   "site/src/board_table.Say.standing: Outcome": "状況",
-  "site/src/board_table.Say.unread: Unread": "未読",
   "site/src/board_table.Say.waiting_for: Waiting for {names}": "{names}さんの回答待ち",
   "site/src/child_picker.Say.chosen: {count, plural, one {# child} other {# children}} chosen": "{count}名を選択中",
   "site/src/child_picker.Say.classes: Whole classes": "クラスごとに選択",
@@ -74,11 +71,8 @@
   "site/src/child_sheet.Say.history: History": "履歴",
   "site/src/child_sheet.Say.mark_read: Mark as read": "既読にする",
   "site/src/child_sheet.Say.messages: Messages": "メッセージ",
-  "site/src/child_sheet.Say.no_answer: Hasn't answered": "未回答",
-  "site/src/child_sheet.Say.no_guardian: This child has no guardian here.": "この生徒には保護者が登録されていません。",
   "site/src/child_sheet.Say.note: Note, which the guardians will see": "メモ（保護者にも表示されます）",
   "site/src/child_sheet.Say.outcome: What was decided": "決定した内容",
-  "site/src/child_sheet.Say.phoned: By phone: {choice}": "電話：{choice}",
   "site/src/child_sheet.Say.record: Record decision": "決定を記録",
   "site/src/child_sheet.Say.recorded: Recorded for {name}.": "{name}さんの決定を記録しました。",
   "site/src/child_sheet.Say.someone_else: Someone else": "その他の方",
@@ -250,6 +244,12 @@
   "site/src/reset_screens.Say.sent: If that address has an account, a link is on its way. We send at most one every ten minutes. If your invitation has expired, ask to be invited again.": "ご登録のあるアドレスであれば、リンクをお送りしました。送信は10分に1回までです。招待の期限が切れた場合は、受付に再送をご依頼ください。",
   "site/src/reset_screens.Say.set_password: Set password": "パスワードを設定",
   "site/src/reset_screens.Say.sign_in: Sign in with it": "ログインへ進む",
+  "site/src/row_parts.Say.no_answer: Hasn't answered": "未回答",
+  "site/src/row_parts.Say.no_guardian: This child has no guardian here.": "この生徒には保護者が登録されていません。",
+  "site/src/row_parts.Say.phoned: By phone: {choice}": "電話：{choice}",
+  "site/src/row_parts.Say.read_about: Read the message about {name}": "{name}さんについてのメッセージを読む",
+  "site/src/row_parts.Say.unread: Unread": "未読",
+  "site/src/row_parts.Say.unread_about: Unread messages about": "未読メッセージ：",
   "site/src/sign_in.Say.about: Notices from the school, which any of a child's guardians can answer.": "塾からのお知らせに、保護者のどなたからでもご回答いただけます。",
   "site/src/sign_in.Say.app_name: One Reply for Each Child": "お子さまひとりに、ひとつの返事",
   "site/src/sign_in.Say.as_visitor: Continue as a visitor": "ログインせずに続ける",

@@ -2,18 +2,16 @@
 import icons { Icon }
 import messages
 import ../../src/desk
-import ../../src/shown { Row }
 import ./board_table { BoardTable }
 import ./child_sheet { ChildSheet }
 import ./layout { Shell }
 import ./notice_menu { NoticeMenu }
 import ./notice_parts { Kind, When, is_over }
+import ./row_parts { UnreadLinks }
 import ./tally_parts { TallyTiles }
 
-table Say                | text: Literal? {
-  door                   | `Door list`
-  unread                 | `Unread messages about`
-  read_about(name: Text) | `Read the message about {name}`
+table Say | text: Literal? {
+  door    | `Door list`
 }
 
 Say is translated
@@ -57,19 +55,4 @@ view BoardScreen(
       on.close={@child = none}
     />
   }
-}
-
-// An agreed child is far down the table, where a message about them could be missed.
-pub view UnreadLinks(rows: List<Row>, on.open: Text) {
-  live unread = rows.filter(row => row.has_unread)
-
-  if @unread.is_empty() { return }
-  <div class="alert primary unread">
-    <Icon name={icons.message_circle}/>{say(:unread)}
-    for row in @unread {
-      <button class="link" aria-label={say(:read_about(row.name))} on.click={on.open(row.child_id)}>
-        {row.name}
-      </button>
-    }
-  </div>
 }

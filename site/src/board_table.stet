@@ -1,5 +1,4 @@
 // The children on a notice, with those who need a call first.
-import fields
 import icons { Icon }
 import locale
 import messages
@@ -7,8 +6,9 @@ import extra/data_table { DataTable }
 import ../../src/desk { Board }
 import ../../src/shown { Heading, Row }
 import ./classes
-import ./conversation { Writer }
-import ./notice_parts { Kind, MarkBadge, StandingBadge, kind_of, label_of }
+import ./lines { lines_of }
+import ./notice_parts { Kind, label_of }
+import ./row_parts { LatestMessage, NameCell, Outcome }
 
 table Say                          | text: Literal? {
   children                         | `Children on this notice`
@@ -22,57 +22,12 @@ table Say                          | text: Literal? {
   someone_else                     | `Someone else`
   no_guardian                      | `No guardian here`
   message                          | `Latest message`
-  unread                           | `Unread`
   open                             | `Open`
   waiting_for(names: Text)         | `Waiting for {names}`
   nobody                           | `No child is in this group.`
 }
 
 Say is translated
-
-// What the table sorts and searches. `position` leads back to the board's row.
-pub data Line {
-  position: Int,
-  id: Text,
-  name: Text,
-  reading: Text,
-  class_name: Text,
-  class_key: Text,
-  kind: Kind,
-  has_unread: Bool,
-}
-
-pub Line is fields.Fields
-
-// The unsettled come first and then the silent. The rest go by what was agreed.
-fn rank_of(row: Row) -> Int {
-  match row.standing {
-    :unsettled => -2
-    :silent => -1
-    :agreed(choice) | :decided(choice) => choice
-  }
-}
-
-pub fn lines_of(rows: [Row], show: Kind?) -> List<Line> {
-  var lines = List<Line>()
-  for position, row in rows {
-    if show is some(kind) and kind != kind_of(row.standing) { continue }
-    Row { child_id, name, reading, class_name, class_key, .. } = row
-    lines.push(Line {
-      position,
-      id: child_id,
-      name,
-      reading: if reading.is_empty() { name } else { reading },
-      class_name,
-      class_key,
-      kind: kind_of(row.standing),
-      has_unread: row.has_unread,
-    })
-  }
-
-  lines.sort_by(line => (rank_of(rows[line.position]), line.class_key[..], line.reading[..]))
-  lines
-}
 
 pub view BoardTable(board: Board, show: Kind?, on.open: Text) {
   live lines = lines_of(board.rows, show)
@@ -116,18 +71,6 @@ pub view BoardTable(board: Board, show: Kind?, on.open: Text) {
   </DataTable>
 }
 
-pub view NameCell(row: Row, on.open) {
-  <button class="link row-link" on.click={on.open()}>{row.name}</button>
-  <small class="under">{row.reading}</small>
-}
-
-pub view Outcome(heading: Heading, row: Row) {
-  <div class="outcome">
-    <StandingBadge heading={heading} standing={row.standing}/>
-    if row.marked is some(marked) { <MarkBadge heading={heading} marked={marked}/> }
-  </div>
-}
-
 view Answers(heading: Heading, row: Row) {
   if row.guardians.is_empty() {
     <span class="muted">{say(:no_guardian)}</span>
@@ -146,20 +89,4 @@ view Answers(heading: Heading, row: Row) {
       <span class="answer">{say(:call(name, label_of(heading, choice)))}</span>
     }
   }
-}
-
-pub view LatestMessage(row: Row) {
-  latest = row.history.last_where(event => event.what is :wrote(_)) else return
-  :wrote(text) = latest.what else return
-
-  // The board shortens a long message, so its writer is outside that.
-  <div class="row-message">
-    <Writer message={latest}/>
-    <span class="latest" class.muted={not row.has_unread}>
-      if row.has_unread {
-        <span class="badge primary"><Icon name={icons.message_circle}/>{say(:unread)}</span>" "
-      }
-      {text}
-    </span>
-  </div>
 }

@@ -7,20 +7,16 @@ import widgets/dialog
 import widgets/toasts
 import ../../src/desk { Sibling }
 import ../../src/shown { Basis, Heading, Row }
-import ./board_table { Outcome }
 import ./conversation { MessageForm, Messages }
 import ./history { Calls, History }
-import ./layout { Field, PhoneLink }
-import ./notice_parts { MarkBadge, StandingBadge, is_over, label_of }
+import ./layout { Field }
+import ./notice_parts { MarkBadge, StandingBadge, is_over }
+import ./row_parts { Guardians, Outcome }
 import ./taps/pause
-import ./words
 
 table Say              | text: Literal? {
   close                | `Close`
   guardians            | `Guardians`
-  no_guardian          | `This child has no guardian here.`
-  no_answer            | `Hasn't answered`
-  phoned(choice: Text) | `By phone: {choice}`
   messages             | `Messages`
   write                | `Message to the guardians`
   mark_read            | `Mark as read`
@@ -134,27 +130,6 @@ view OpenSheet(
       <section><h3>{say(:history)}</h3><History heading={heading} events={row.history}/></section>
     }
   </dialog.Sheet>
-}
-
-view Guardians(heading: Heading, row: Row) {
-  if row.guardians.is_empty() { <p class="muted">{say(:no_guardian)}</p> }
-  <ul class="list">
-    for guardian in row.guardians {
-      answer = row.answers.first_where(it => it.guardian_id == guardian.id)
-      <li>
-        <div>
-          "{guardian.name} · {words.relation(guardian.relation)}"
-          if answer is some(given) { <small>{label_of(heading, given.choice)}</small> }
-          if guardian.by_phone is some(choice) {
-            <small>{say(:phoned(label_of(heading, choice)))}</small>
-          } else if answer is none {
-            <small>{say(:no_answer)}</small>
-          }
-        </div>
-        <PhoneLink number={guardian.phone}/>
-      </li>
-    }
-  </ul>
 }
 
 // Nothing is chosen at first, so that a hurried press can't record a guess.

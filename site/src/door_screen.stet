@@ -2,11 +2,11 @@
 import icons { Icon }
 import messages
 import ../../src/desk
-import ./board_screen { UnreadLinks }
 import ./child_sheet { ChildSheet }
 import ./door_table { DoorTable }
 import ./layout { Shell }
 import ./notice_parts { When }
+import ./row_parts { UnreadLinks }
 
 table Say     | text: Literal? {
   title       | `Door list`

@@ -7,9 +7,10 @@ import ../../src/desk { Board }
 import ../../src/door
 import ../../src/rows { Mark }
 import ../../src/shown { Basis, Heading, Row }
-import ./board_table { LatestMessage, NameCell, Outcome, lines_of }
 import ./classes
+import ./lines { lines_of }
 import ./notice_parts { is_over, label_of }
+import ./row_parts { LatestMessage, NameCell, Outcome }
 import ./taps/pause
 
 table Say                                   | text: Literal? {
