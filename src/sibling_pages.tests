@@ -200,6 +200,20 @@ test "a form with a tick keeps what was typed when the sheet's own child is mark
   })
 }
 
+test "a form with no tick goes when the sheet's child is marked, and comes back blank" {
+  play(() => {
+    school = school_with_door()
+    tab = open_board(school)
+    tab.click("Hana")
+    for label in ["Collected", "Yuko"] { pick(tab, label) }
+    school.office.send(marking(school, school.hana, :absent))
+    expect becomes_true(5s, () => not tab.is_visible("Record decision"))
+    school.office.send(undoing(school, school.hana))
+    expect becomes_true(5s, () => tab.is_visible("Record decision"))
+    expect offers(tab) == [] and tab.count(css("dialog input:checked")) == 0
+  })
+}
+
 test "a press that a message about a ticked child overtakes is refused, and the message shows" {
   play(() => {
     school = school_with_door()

@@ -12,6 +12,7 @@ import ./history { Calls, History }
 import ./layout { Field }
 import ./notice_parts { MarkBadge, StandingBadge, is_over }
 import ./row_parts { Guardians, Outcome }
+import ./shown_so_far { basis_of, revision_of }
 import ./taps/pause
 
 table Say              | text: Literal? {
@@ -62,11 +63,7 @@ view OpenSheet(
   on.sent: Text,
   on.close,
 ) {
-  live decision = calls.deciding_on(Basis {
-    notice_id: heading.id,
-    child_id: row.child_id,
-    revision: row.history.size,
-  })
+  live on_screen = calls.deciding_on(basis_of(heading, row))
 
   var ticks = List<Sibling>()
 
@@ -97,7 +94,7 @@ view OpenSheet(
       if not is_over(heading) {
         if row.has_unread {
           <div>
-            <button class="small" on.click={await Server.desk.mark_read(@decision.seen)}>
+            <button class="small" on.click={await Server.desk.mark_read(@on_screen.seen)}>
               <Icon name={icons.check_check}/>{say(:mark_read)}
             </button>
           </div>
@@ -106,7 +103,7 @@ view OpenSheet(
           label={say(:write)}
           value={edit @unsent}
           on.send={
-            await Server.desk.reply(@decision.seen, value)
+            await Server.desk.reply(@on_screen.seen, value)
             await on.sent(value)
           }
         />
@@ -121,7 +118,7 @@ view OpenSheet(
         heading={heading}
         row={row}
         all_rows={all_rows}
-        seen={@decision.seen}
+        seen={@on_screen.seen}
         ticks={edit @ticks}
         on.record={on.close()}
       />
@@ -235,7 +232,7 @@ view DecisionForm(
 fn is_ticked(ticks: [Sibling], row: Row) -> Bool { ticks.any(it => it.child_id == row.child_id) }
 
 fn as_shown(row: Row) -> Sibling {
-  Sibling { child_id: row.child_id, revision: row.history.size }
+  Sibling { child_id: row.child_id, revision: revision_of(row) }
 }
 
 // A decision overrides this child's answers and marks their messages as read, so a tick shows them.

@@ -11,6 +11,7 @@ import ./classes
 import ./lines { lines_of }
 import ./notice_parts { is_over, label_of }
 import ./row_parts { LatestMessage, NameCell, Outcome }
+import ./shown_so_far { basis_of, revision_of }
 import ./taps/pause
 
 table Say                                   | text: Literal? {
@@ -64,7 +65,7 @@ pub view DoorTable(board: Board, on.open: Text) {
         <Details heading={board.heading} row={row} on.open={on.open(line.id)}/>
       } else {
         // Each change makes new buttons, and Stet drops a press on one that has only just come.
-        <Buttons key={"{line.id} {row.history.size}"} heading={board.heading} row={row}/>
+        <Buttons key={"{line.id} {revision_of(row)}"} heading={board.heading} row={row}/>
       }
     }
   </data_table.Table>
@@ -98,7 +99,7 @@ fn press(basis: Basis, given: Mark?) {
 }
 
 view Buttons(heading: Heading, row: Row) {
-  live basis = Basis { notice_id: heading.id, child_id: row.child_id, revision: row.history.size }
+  live basis = basis_of(heading, row)
 
   <div class="door-buttons">
     if row.marked is not none {

@@ -65,11 +65,11 @@ pub view OwnRowCard(heading: Heading, own: OwnRow) {
 
 // These are one form's buttons, so that a second choice can't be pressed while the first is sent.
 view Choices(heading: Heading, own: OwnRow) {
-  live decision = calls.deciding_on(own.basis)
+  live on_screen = calls.deciding_on(own.basis)
 
   // An answer changes its row's height, which moves these choices and those of the other children.
   fn answer(choice: Int) {
-    await moved_buttons.watch_during(() => await Server.inbox.answer(@decision.seen, choice))
+    await moved_buttons.watch_during(() => await Server.inbox.answer(@on_screen.seen, choice))
   }
 
   <form class="choices" on.submit={await answer(form)}>
