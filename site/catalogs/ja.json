@@ -65,19 +65,10 @@
   "site/src/child_screen.Say.has_left: Has left the school, and gets no new notices": "退塾済み（新しいお知らせの対象にしない）",
   "site/src/child_screen.Say.name: Name": "氏名",
   "site/src/child_screen.Say.reading: Reading in kana": "ふりがな",
-  "site/src/child_sheet.Say.also_for: Also for {name}": "{name}さんにも記録する",
-  "site/src/child_sheet.Say.by_phone: Decision by phone": "電話での決定",
   "site/src/child_sheet.Say.close: Close": "閉じる",
   "site/src/child_sheet.Say.history: History": "履歴",
   "site/src/child_sheet.Say.mark_read: Mark as read": "既読にする",
   "site/src/child_sheet.Say.messages: Messages": "メッセージ",
-  "site/src/child_sheet.Say.note: Note, which the guardians will see": "メモ（保護者にも表示されます）",
-  "site/src/child_sheet.Say.outcome: What was decided": "決定した内容",
-  "site/src/child_sheet.Say.record: Record decision": "決定を記録",
-  "site/src/child_sheet.Say.recorded: Recorded for {name}.": "{name}さんの決定を記録しました。",
-  "site/src/child_sheet.Say.someone_else: Someone else": "その他の方",
-  "site/src/child_sheet.Say.spoke_with: Who you spoke with": "お話しした相手",
-  "site/src/child_sheet.Say.undo_first: To record a decision, first undo the mark on the door list.": "決定を記録するには、先に退出リストで記録を取り消してください。",
   "site/src/child_sheet.Say.write: Message to the guardians": "保護者へのメッセージ",
   "site/src/children_screen.Say.add: Add": "追加",
   "site/src/children_screen.Say.add_child: Add a child": "生徒を追加",
@@ -116,6 +107,15 @@
   "site/src/conversation.Say.read: Read by reception": "受付が確認しました",
   "site/src/conversation.Say.send: Send": "送信",
   "site/src/conversation.Say.unread: Reception hasn't read this yet": "受付はまだ読んでいません",
+  "site/src/decision_form.Say.also_for: Also for {name}": "{name}さんにも記録する",
+  "site/src/decision_form.Say.by_phone: Decision by phone": "電話での決定",
+  "site/src/decision_form.Say.note: Note, which the guardians will see": "メモ（保護者にも表示されます）",
+  "site/src/decision_form.Say.outcome: What was decided": "決定した内容",
+  "site/src/decision_form.Say.record: Record decision": "決定を記録",
+  "site/src/decision_form.Say.recorded: Recorded for {name}.": "{name}さんの決定を記録しました。",
+  "site/src/decision_form.Say.someone_else: Someone else": "その他の方",
+  "site/src/decision_form.Say.spoke_with: Who you spoke with": "お話しした相手",
+  "site/src/decision_form.Say.undo_first: To record a decision, first undo the mark on the door list.": "決定を記録するには、先に退出リストで記録を取り消してください。",
   "site/src/desk_screen.Say.earlier: Earlier notices": "過去のお知らせ",
   "site/src/desk_screen.Say.new_notice: New notice": "お知らせを作成",
   "site/src/desk_screen.Say.none_current: There are no notices for today or later.": "本日以降のお知らせはありません。",
