@@ -3,6 +3,7 @@ import server/scenarios { becomes_true, checkpoint, move_clock, wait }
 import ./children { Details }
 import ./desk
 import ./guardians
+import ./inbox
 import ./main { play }
 import ./scenes/accounts { invited, new_guardian, signed_in }
 import ./scenes/actions { answering, deciding, own_row, says }
@@ -11,7 +12,6 @@ import ./scenes/school {
   due, enroll, going_home, march, monday, open_school, school_with_door, walks, with_notice,
 }
 import ./scenes/screens { figures, open_board }
-import ./inbox
 
 test "reception sends a notice to a class and one more child" with scenarios, test_tabs {
   play(() => {

@@ -9,7 +9,7 @@ import ./main { play }
 import ./notices
 import ./scenes/accounts { invited }
 import ./scenes/actions {
-  answering, as_shown, by_car, collecting, history, marking, says, seen_now, standings,
+  answering, as_shown, by_car, collecting, history, marking, says, seen_now, standings, undoing,
 }
 import ./scenes/mailboxes { end_outage, mail_counts, start_outage }
 import ./scenes/school { collected, enroll_mio, monday, school_with_door, walks, with_notice }
@@ -93,6 +93,46 @@ test "if the last child can't have the call, nobody does, and nobody is mailed" 
 
     expect history(school, school.hana) == [] and history(school, mio) == []
     expect history(school, school.ren) == rens and mail_counts(since, :decided) == [0, 0, 0]
+  })
+}
+
+test "a press with several things wrong is refused for the sheet's child first, in a fixed order" {
+  play(() => {
+    school = school_with_door()
+    (office, ken) = (school.office, school.ken_id)
+    var seen = seen_now(school, school.sora), ren = as_shown(school, school.ren)
+    for child_id in [school.sora, school.ren] { office.send(marking(school, child_id, :absent)) }
+
+    // Each refusal's cause is mended in turn, which brings out the next.
+    var choice = 2, times = 2
+    for turn, refusal in [
+      "Something new has come in about this child. Please read it, and try again.",
+      "That isn't one of the choices.",
+      "This child has a mark. Undo it on the door list first.",
+      "They're no longer this child's guardian.",
+      "A child is listed twice.",
+      "Nothing was recorded, since the person you spoke with isn't Ren's guardian.",
+      "Nothing was recorded, since Ren has a mark. Untick them, or undo it on the door list.",
+      "Something new has come in about Ren. Please read it, and try again.",
+    ] {
+      press = Server.desk.decide(seen, choice, ken, "", List.filled(times, ren))
+      expect office.send(press) fails e and e.message == refusal
+      match turn {
+        0 => {}
+        1 => choice = walks
+        2 => office.send(undoing(school, school.sora))
+        3 => office.send(Server.guardians.add(school.sora, ken, :other))
+        4 => times = 1
+        5 => office.send(Server.guardians.add(school.ren, ken, :other))
+        6 => office.send(undoing(school, school.ren))
+        else => ren = as_shown(school, school.ren)
+      }
+
+      seen = seen_now(school, school.sora)
+    }
+
+    office.send(Server.desk.decide(seen, choice, ken, "", [ren]))
+    expect standings(school) == [:silent, :decided(walks), :decided(walks)]
   })
 }
 
