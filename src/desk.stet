@@ -15,4 +15,4 @@ import ./state { State }
 import ./tally { DoorTally, Tally }
 import ./threads
 
-part desk/reading, desk/acting
+part desk/reading, desk/acting, desk/deciding
