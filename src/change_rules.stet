@@ -54,32 +54,19 @@ fn is_withdrawn(db: State, person_id: Str, child_id: Str, now: Moment) -> Bool {
 
   db.recipients.all_with_key(it => it.child, child_id).keys().all(((notice_id, _)) => {
     db.notices.get(notice_id)?.phase(now) is some(:closed | :cancelled)
-      or not has_say(db, person_id, notice_id, child_id)
+      or not has_say(person_id, saved_thread(db, notice_id, child_id))
   })
 }
 
-fn has_say(db: State, person_id: Str, notice_id: Str, child_id: Str) -> Bool {
-  claim if threads.are_numbered(db.entries) {
-    result == standing.has_say(person_id, threads.of(db.entries, notice_id, child_id))
-  }
+fn has_say(person_id: Str, thread: [Entry]) -> Bool {
+  claim result == standing.has_say(person_id, thread)
 
-  spec thread = threads.of(db.entries, notice_id, child_id)
   var is_heard = false
-  for position in 0..db.entries.count_under((notice_id, child_id)) {
-    invariant if threads.are_numbered(db.entries) {
-      is_heard == standing.has_say(person_id, thread[..position])
-    }
+  for position, entry in thread {
+    invariant is_heard == standing.has_say(person_id, thread[..position])
 
-    stored = db.entries.get((notice_id, child_id, position)) else continue
-    entry = stored.read(private_rows.read_as(child_id)) else continue
-    prove if threads.are_numbered(db.entries) {
-      identical(thread[..position + 1], thread[..position] + [entry])
-    }
-
-    proof if threads.are_numbered(db.entries) {
-      standing.say_after(person_id, thread[..position], entry)
-    }
-
+    prove identical(thread[..position + 1], thread[..position] + [entry])
+    proof standing.say_after(person_id, thread[..position], entry)
     match entry.act {
       :answered(_) if entry.author_id == person_id => is_heard = true
       :decided(decision) if decision.spoke_with == person_id => is_heard = true
@@ -225,18 +212,7 @@ fn allowance_used(db: State, notice_id: Str, child_id: Str, added: Entry) -> Int
     result == thread.count(entry => entry.shares_allowance(added))
   }
 
-  var used = 0
-  for position in 0..db.entries.count_under((notice_id, child_id)) {
-    invariant if threads.are_numbered(db.entries) {
-      used == thread[..position].count(entry => entry.shares_allowance(added))
-    }
-
-    stored = db.entries.get((notice_id, child_id, position)) else continue
-    entry = stored.read(private_rows.read_as(child_id)) else continue
-    if entry.shares_allowance(added) { used += 1 }
-  }
-
-  used
+  saved_thread(db, notice_id, child_id).count(entry => entry.shares_allowance(added))
 }
 
 // ## The door
@@ -287,6 +263,17 @@ fn may_mark(thread: [Entry], mark: Mark) -> Bool {
     :checked_out(choice) => standing.of(thread).choice() == choice
     :absent => true
   }
+}
+
+// ## Reading the saved entries
+// The rules don't use access.stet for this, so that a slip there can't fool them too.
+
+fn saved_thread(db: State, notice_id: Str, child_id: Str) -> List<Entry> {
+  claim if threads.are_numbered(db.entries) {
+    identical(result, threads.of(db.entries, notice_id, child_id))
+  }
+
+  entries_before(db, (notice_id, child_id, db.entries.count_under((notice_id, child_id))))
 }
 
 // The part of a thread that comes before this key.
