@@ -137,9 +137,9 @@ export mutation set_role(
   }
 
   roles.check_at_least(staff.role, :admin)
-  suspect = if role is :admin { [] } else { suspect_without(tx, id) }
+  waiting = invitations_to_drop(tx, id, :given_role(role))
   give_role(edit tx, staff, id, role)
-  drop_invitations(db, edit tx, staff, suspect)
+  drop_invitations(db, edit tx, staff, waiting)
 }
 
 pub fn give_role(edit tx: Tx, staff: Staff, id: Str, role: Role) {
@@ -173,19 +173,31 @@ export mutation set_disabled(
     return []
   }
 
-  suspect = if tx.members.get(id)?.disabled == true { [] } else { suspect_without(tx, id) }
+  waiting = invitations_to_drop(tx, id, :disabled)
   members.disable(edit tx, id, members.as_staff(staff), database)
   guardians.end_guardianships(edit db, edit tx, staff, id, db.children_of(id))
-  drop_invitations(db, edit tx, staff, suspect)
+  drop_invitations(db, edit tx, staff, waiting)
 }
 
-// The invitations that can't be trusted once this person is disabled or demoted. An admin may have
+// ## When an admin leaves
+
+type AccountChange = given_role(Role) | disabled
+
+// `member` is the account as it is before the change.
+fn is_admin_leaving(member: Member, change: AccountChange) -> Bool {
+  member.role >= Role.admin.rank() and not member.invited and match change {
+    :given_role(role) => role is not :admin
+    :disabled => not member.disabled
+  }
+}
+
+// The invitations that can't be trusted once this change is made. An admin who leaves may have
 // invited another address of their own, and nothing records who sent an invitation or gave its
 // role.
-fn suspect_without(tx: Tx, leaver_id: Str) -> List<Member> {
-  leaver = tx.members.get(leaver_id) else return []
-  if leaver.role < Role.admin.rank() or leaver.invited { return [] }
-  tx.members.list().items.filter(member => member.invited and member.role > Role.guardian.rank())
+fn invitations_to_drop(tx: Tx, id: Str, change: AccountChange) -> List<Member> {
+  member = tx.members.get(id) else return []
+  if not is_admin_leaving(member, change) { return [] }
+  tx.members.list().items.filter(it => it.invited and it.role > Role.guardian.rank())
 }
 
 // The address is here too, since whoever sent the invitation chose the name.
