@@ -145,8 +145,11 @@ pub fn send_queued() {
   )
 }
 
-// A try may come long after the change, so this says whether the mail is still theirs and true.
-fn is_due(db: State, alert: Alert, notice: Notice, now: Moment) -> Bool {
+// What becomes of a mail when it's tried.
+type Fate = due | waits_for_undo | dropped
+
+// A try may come long after the change, so a mail is due only if it's still theirs and true.
+fn fate_of(db: State, alert: Alert, notice: Notice, now: Moment) -> Fate {
   spec is_theirs = any child_id in alert.child_ids {
     db.guardians.row((child_id, alert.person_id)) is not none
       and if alert.mark_position is some(at) {
@@ -162,52 +165,57 @@ fn is_due(db: State, alert: Alert, notice: Notice, now: Moment) -> Bool {
 
   // Nobody is asked for an answer that they've given or can't give, or told of a notice that's off.
   claim if threads.are_numbered(db.entries) and alert.reason is :reminder {
-    result == (is_awaited and notice.phase(now) is :open)
+    (result is :due) == (is_awaited and notice.phase(now) is :open)
   }
 
-  claim if notice.is_cancelled and alert.reason is not :cancelled { not result }
+  claim if notice.is_cancelled and alert.reason is not :cancelled { result is :dropped }
 
   // Any other mail goes until the notice's day is over, if it's still about their child, and any
   // mark that it tells of still stands.
   claim if (alert.reason is :cancelled
         or (alert.reason is not :reminder and not notice.is_cancelled))
       and (alert.mark_position is none or threads.are_numbered(db.entries)) {
-    result == (is_theirs and school_time.date(now) <= notice.wording.day)
+    (result is :due) == (is_theirs and school_time.date(now) <= notice.wording.day)
   }
 
   Alert { reason, person_id, notice_id, child_ids, mark_position } = alert
-  if notice.is_cancelled and reason is not :cancelled { return false }
-  if reason is :reminder {
-    return notice.phase(now) is :open and child_ids.any(child_id => {
-      access.is_own_and_silent(db, person_id, notice_id, child_id)
-        and access.own_mark_position(db, person_id, notice_id, child_id) is none
-    })
-  }
+  if notice.is_cancelled and reason is not :cancelled { return :dropped }
+  if reason is :reminder { return fate_of_reminder(db, alert, notice, now) }
 
-  child_ids.any(child_id => {
+  is_still_true = child_ids.any(child_id => {
     db.is_guardian(person_id, child_id)
       and (mark_position is none
         or access.own_mark_position(db, person_id, notice_id, child_id) == mark_position)
-  }) and school_time.date(now) <= notice.wording.day
+  })
+
+  if is_still_true and school_time.date(now) <= notice.wording.day { :due } else { :dropped }
 }
 
-// Whether it's a reminder that only a mark could be stopping. That waits, or else a mistaken mark
-// during an outage would cost a family its reminder whenever a try came before the undo.
-fn is_open_reminder(db: State, alert: Alert, notice: Notice, now: Moment) -> Bool {
-  alert.reason is :reminder and notice.phase(now) is :open and alert.child_ids.any(child_id => {
-    access.is_own_and_silent(db, alert.person_id, alert.notice_id, child_id)
-  })
+// A reminder waits while each of its silent children has a mark. Otherwise a mistaken mark during
+// an outage would cost a family its reminder whenever a try came before the undo.
+fn fate_of_reminder(db: State, alert: Alert, notice: Notice, now: Moment) -> Fate {
+  if notice.phase(now) is not :open { return :dropped }
+
+  Alert { person_id, notice_id, child_ids, .. } = alert
+  var fate = Fate.dropped
+  for child_id in child_ids {
+    if not access.is_own_and_silent(db, person_id, notice_id, child_id) { continue }
+    if access.own_mark_position(db, person_id, notice_id, child_id) is none { return :due }
+    fate = :waits_for_undo
+  }
+
+  fate
 }
 
 fn send(mailer: Mailer, site_url: Href, alert: Alert, key: Str) {
-  claim before mail.try_send(_, _) { last is_due(_, alert, _, _) returned true }
+  claim before mail.try_send(_, _) { last fate_of(_, alert, _, _) returned :due }
 
   db = database.state()
   notice = db.notices.get(alert.notice_id) else return
-  now = Clock.now()
-  if not is_due(db, alert, notice, now) {
-    if is_open_reminder(db, alert, notice, now) { fail jobs.again_in(1m) }
-    return
+  match fate_of(db, alert, notice, Clock.now()) {
+    :due => {}
+    :waits_for_undo => fail jobs.again_in(1m)
+    :dropped => return
   }
 
   wording = notice.wording
