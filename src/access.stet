@@ -126,7 +126,7 @@ pub fn is_own_and_silent(db: State, person_id: Str, notice_id: Str, child_id: St
   spec is_own = db.guardians.row((child_id, person_id)) is not none
   claim if result { is_own }
   claim if is_own and threads.are_numbered(db.entries) {
-    result == (standing.by_the_brief(threads.of(db.entries, notice_id, child_id)) is :silent)
+    result == (standing.by_the_rules(threads.of(db.entries, notice_id, child_id)) is :silent)
   }
 
   db.is_guardian(person_id, child_id)

@@ -159,7 +159,7 @@ fn fate_of(db: State, alert: Alert, notice: Notice, now: Moment) -> Fate {
 
   spec is_awaited = any child_id in alert.child_ids {
     db.guardians.row((child_id, alert.person_id)) is not none
-      and standing.by_the_brief(threads.of(db.entries, alert.notice_id, child_id)) is :silent
+      and standing.by_the_rules(threads.of(db.entries, alert.notice_id, child_id)) is :silent
       and not marks.is_marked(threads.of(db.entries, alert.notice_id, child_id))
   }
 

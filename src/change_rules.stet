@@ -3,6 +3,7 @@
 import server/private_rows
 import server/saved_state { Tx }
 import ../share/school_time
+import ./conversation
 import ./marks
 import ./roles { Role }
 import ./rows { Decision, Entry, Mark, guardian_allowance }
@@ -259,7 +260,7 @@ pub spec fn only_decides_unmarked(before: threads.Entries, after: threads.Entrie
 }
 
 fn may_mark(thread: [Entry], mark: Mark) -> Bool {
-  marks.current(thread) is none and not shown.has_unread(thread) and match mark {
+  marks.current(thread) is none and not conversation.has_unread(thread) and match mark {
     :checked_out(choice) => standing.of(thread).choice() == choice
     :absent => true
   }

@@ -6,6 +6,7 @@ import ../share/school_time
 import ./access
 import ./alerts
 import ./change_rules
+import ./conversation
 import ./marks
 import ./paging { Page }
 import ./rows { Act, Decision, Entry, Message, Note, Notice }

@@ -4,6 +4,7 @@ import server/backend { Staff, Tx }
 import ../share/school_time
 import ./access
 import ./alerts
+import ./conversation
 import ./desk
 import ./marks
 import ./rows { Mark }
@@ -32,8 +33,8 @@ export mutation mark(staff: Staff, edit db: State, edit tx: Tx, seen: Seen<Basis
         and notice.wording.day == school_time.date(old tx.now)
         and seen.value.revision == was.size
         and not marks.is_marked(was)
-        and not shown.has_unread(was)
-        and (if given is :checked_out(choice) { standing.by_the_brief(was).choice() == choice }))
+        and not conversation.has_unread(was)
+        and (if given is :checked_out(choice) { standing.by_the_rules(was).choice() == choice }))
   }
 
   // The harm to avoid is that a child leaves one way when a guardian has asked for another, here or
@@ -57,7 +58,7 @@ export mutation mark(staff: Staff, edit db: State, edit tx: Tx, seen: Seen<Basis
   }
 
   if marks.current(thread) is not none { fail calls.invalid("This child already has a mark.") }
-  if shown.has_unread(thread) {
+  if conversation.has_unread(thread) {
     fail calls.invalid("There's an unread message about this child. Please read it first.")
   }
 

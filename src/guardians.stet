@@ -148,20 +148,20 @@ pub fn end_guardianships(
   }
 
   (before, user) = (copy db, User.of_staff(staff))
-  answered = answered_by(db, user, person_id, child_ids, tx.now)
-  for done, (notice_id, child_id) in answered {
+  heard = where_still_heard(db, user, person_id, child_ids, tx.now)
+  for done, (notice_id, child_id) in heard {
     invariant every key: threads.Key {
       identical(db.entries.row(key), (old db).entries.row(key))
         or ((old db).entries.row(key) is none
           and identical(db.entries.row(key), some(Private(key.1, withdrawal)))
-          and answered.has((key.0, key.1)))
+          and heard.has((key.0, key.1)))
     }
 
     invariant if threads.are_numbered(old db.entries) {
       threads.are_numbered(db.entries) and every ids: (Text, Text) {
         if standing.has_say(person_id, threads.of(db.entries, ids.0, ids.1)) {
           standing.has_say(person_id, threads.of(old db.entries, ids.0, ids.1))
-            and not answered[..done].has(ids)
+            and not heard[..done].has(ids)
         }
       }
     }
@@ -171,7 +171,7 @@ pub fn end_guardianships(
   }
 
   for child_id in child_ids { db.guardians.remove((child_id, person_id)) }
-  tell_of_changes(before, db, edit tx, user, answered)
+  tell_of_changes(before, db, edit tx, user, heard)
 }
 
 // Mails the guardians of each of these children whose outcome has changed, once for each notice.
@@ -207,13 +207,14 @@ fn tell_of_changes(before: State, after: State, edit tx: Tx, user: User, touched
 
 // Whether the child is silent, unsettled or settled on a choice on that notice, just as they were.
 spec fn has_same_outcome(before: State, after: State, ids: (Text, Text)) -> Bool {
-  was = standing.by_the_brief(threads.of(before.entries, ids.0, ids.1))
-  now = standing.by_the_brief(threads.of(after.entries, ids.0, ids.1))
+  was = standing.by_the_rules(threads.of(before.entries, ids.0, ids.1))
+  now = standing.by_the_rules(threads.of(after.entries, ids.0, ids.1))
   was.choice() == now.choice() and (was is :silent) == (now is :silent)
 }
 
-// The notice and the child wherever a guardian's word still counts, unless that notice is closed.
-fn answered_by(
+// The notice and the child wherever a guardian has an answer or a call that hasn't been withdrawn,
+// unless that notice is closed.
+fn where_still_heard(
   db: State,
   user: User,
   person_id: Str,

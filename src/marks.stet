@@ -61,6 +61,6 @@ pub proof fn marks_change_no_standing(thread: [Entry], entry: Entry, with_entry:
   }
 
   choice = standing.of(thread).choice() else (standing.of(with_entry).choice() else 0)
-  standing.follows_the_brief(thread, choice)
-  standing.follows_the_brief(with_entry, choice)
+  standing.follows_the_rules(thread, choice)
+  standing.follows_the_rules(with_entry, choice)
 }

@@ -152,10 +152,10 @@ pub proof fn a_dropped_press_would_change_nothing(
 
   (was, now) = (standing.of(thread), standing.of(with_press))
   a_dropped_press_was_heard(press.author_id, thread, choice)
-  standing.follows_the_brief(thread, choice)
-  standing.follows_the_brief(with_press, choice)
+  standing.follows_the_rules(thread, choice)
+  standing.follows_the_rules(with_press, choice)
   prove now == :agreed(choice) or now is :unsettled by {
-    standing.follows_the_brief(with_press, now.choice() else choice)
+    standing.follows_the_rules(with_press, now.choice() else choice)
   }
 
   prove if was == :agreed(choice) { now == :agreed(choice) }

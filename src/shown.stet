@@ -5,6 +5,7 @@ import server/backend { User }
 import ../share/school_time
 import ./access
 import ./account
+import ./conversation
 import ./marks
 import ./rows { Entry, Mark, Phase, Relation }
 import ./spelling
@@ -128,14 +129,14 @@ pub fn row(db: State, user: User, screen: Screen, child_id: Str, thread: [Entry]
         and thread[position].act is :wrote(_)
         and not db.is_guardian(thread[position].author_id, child_id),
     }),
-    has_unread: has_unread(thread),
+    has_unread: conversation.has_unread(thread),
   }
 }
 
-// Whether the row has the standing that the brief gives, the mark that stands, and a history as
+// Whether the row has the standing that the rules give, the mark that stands, and a history as
 // long as the thread.
 pub spec fn Row.shows(self, thread: [Entry]) -> Bool {
-  @standing == standing.by_the_brief(thread)
+  @standing == standing.by_the_rules(thread)
     and @history.size == thread.size
     and @marked?.mark == marks.mark_of(thread)
 }
@@ -149,19 +150,6 @@ pub spec fn Row.flags_former_guardians(self, db: State, thread: [Entry]) -> Bool
       == (thread[at].act is :wrote(_)
         and db.guardians.row((@child_id, thread[at].author_id)) is none)
   }
-}
-
-// Reception can't reply or decide without having been shown the thread, so those count as reading.
-pub fn has_unread(thread: [Entry]) -> Bool {
-  // A mark waits for this, and the rule about marks calls it too.
-  claim result == any at in 0..thread.size {
-    thread[at].act is :wrote(_) and every later in at + 1..thread.size {
-      thread[later].act is not :replied(_) | :read | :decided(_)
-    }
-  }
-
-  latest = thread.last_where(entry => entry.act is :wrote(_) | :replied(_) | :read | :decided(_))
-  latest is some(entry) and entry.act is :wrote(_)
 }
 
 fn event(db: State, position: Int, entry: Entry) -> Event {

@@ -24,7 +24,7 @@ pub data Answer { position: Int, guardian_id: Text, choice: Int }
 pub data Call { position: Int, decision: Decision }
 
 pub fn of(thread: [Entry]) -> Standing {
-  claim result == by_the_brief(thread)
+  claim result == by_the_rules(thread)
 
   answers = current_answers(thread)
   if latest_decision(thread) is some(call)
@@ -138,7 +138,7 @@ pub fn decision_at(thread: [Entry], position: Size) -> Decision? {
   if is_withdrawn { none } else { decision }
 }
 
-// ## The rules, as the brief gives them
+// ## The rules, as SPEC.md and NOTES.md give them
 
 // The choice at `at`, if that's an answer which its guardian hasn't changed and still stands by.
 pub spec fn current_at(thread: [Entry], at: Int) -> Int? {
@@ -252,7 +252,7 @@ spec fn is_silent(thread: [Entry]) -> Bool {
   }
 }
 
-pub spec fn by_the_brief(thread: [Entry]) -> Standing {
+pub spec fn by_the_rules(thread: [Entry]) -> Standing {
   opaque
 
   decisions = thread.filter(entry => entry.act is :decided(it) and is_decided(thread, it.choice))
@@ -263,7 +263,7 @@ pub spec fn by_the_brief(thread: [Entry]) -> Standing {
 }
 
 // These say exactly when a child has each standing, so `unsettled` is every other case.
-pub proof fn follows_the_brief(thread: [Entry], choice: Int) {
+pub proof fn follows_the_rules(thread: [Entry], choice: Int) {
   claim (of(thread) == :decided(choice)) == is_decided(thread, choice)
   claim (of(thread) == :agreed(choice)) == is_agreed(thread, choice)
   claim (of(thread) is :silent) == is_silent(thread)
@@ -323,8 +323,8 @@ pub proof fn former_guardians_leave_no_trace(thread: [Entry], unsaid: [Entry]) {
   prove every at in 0..thread.size { current_call_at(thread, at) == current_call_at(unsaid, at) }
 
   choice = of(thread).choice() else (of(unsaid).choice() else 0)
-  follows_the_brief(thread, choice)
-  follows_the_brief(unsaid, choice)
+  follows_the_rules(thread, choice)
+  follows_the_rules(unsaid, choice)
 }
 
 // A say begins with a person's own answer or call, and ends with their withdrawal.

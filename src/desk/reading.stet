@@ -44,7 +44,7 @@ fn summary(db: State, user: User, id: Str, now: Moment) -> Summary {
     heading,
     tally: tally.of(standings, heading.choices.size),
     door: tally.at_door(all_marks),
-    unread: all_threads.count(thread => shown.has_unread(thread)),
+    unread: all_threads.count(thread => conversation.has_unread(thread)),
   }
 }
 
@@ -105,7 +105,7 @@ spec fn counts(figures: Tally, db: State, notice_id: Str, child_ids: [Text]) -> 
 }
 
 spec fn standings_of(db: State, notice_id: Str, child_ids: [Text]) -> [standing.Standing] {
-  child_ids.map(child_id => standing.by_the_brief(threads.of(db.entries, notice_id, child_id)))
+  child_ids.map(child_id => standing.by_the_rules(threads.of(db.entries, notice_id, child_id)))
 }
 
 spec fn marks_of(db: State, notice_id: Str, child_ids: [Text]) -> [rows.Mark?] {
