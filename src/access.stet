@@ -5,7 +5,7 @@ import server/backend { User }
 import server/members { Member }
 import server/private_rows { Private }
 import ./marks
-import ./roles { Role }
+import ./roles { Role, reception_rank }
 import ./rows { Child, Entry, Notice, Phone, Relation }
 import ./standing
 import ./state { State }
@@ -19,7 +19,7 @@ pub fn open<T>(db: State, user: User, stored: Private<T>) -> read T? {
   from stored
 
   claim (result is not none)
-    == (user.role >= 1 or db.guardians.row((stored.owner, user.id)) is not none)
+    == (user.role >= reception_rank or db.guardians.row((stored.owner, user.id)) is not none)
 
   if not (is_reception(user) or db.is_guardian(user.id, stored.owner)) { return none }
   stored.read(private_rows.read_as(stored.owner))
@@ -39,7 +39,7 @@ pub fn guardians(db: State, user: User, child_id: Str) -> List<(Text, Relation)>
 
 // Guardians may not be on speaking terms, so only reception sees another person's number.
 pub fn phone(db: State, user: User, person_id: Str) -> Phone {
-  claim result.is_empty() or user.role >= 1 or user.id == person_id
+  claim result.is_empty() or user.role >= reception_rank or user.id == person_id
 
   if not is_reception(user) and user.id != person_id { return "" }
   stored = db.phones.get(person_id) else return ""
@@ -52,7 +52,7 @@ pub fn children_on(db: State, user: User, notice_id: Str) -> List<Text> {
   claim every child_id: Text {
     result.has(child_id)
       == (db.recipients.row((notice_id, child_id)) is not none
-        and (user.role >= 1 or db.guardians.row((child_id, user.id)) is not none))
+        and (user.role >= reception_rank or db.guardians.row((child_id, user.id)) is not none))
   }
 
   if is_reception(user) {
@@ -76,7 +76,7 @@ pub fn own_children_on(db: State, user: User, notice_id: Str) -> List<Text> {
 
 // A guardian can't tell a notice for other families from one that doesn't exist.
 pub fn notice(db: State, user: User, id: Str) -> Notice {
-  claim if succeeds and user.role < 1 {
+  claim if succeeds and user.role < reception_rank {
     any child_id: Text {
       db.guardians.row((child_id, user.id)) is not none
         and db.recipients.row((id, child_id)) is not none
@@ -85,7 +85,7 @@ pub fn notice(db: State, user: User, id: Str) -> Notice {
 
   claim if succeeds { db.notices.row(id) == result }
   claim if fails and db.notices.row(id) is not none {
-    user.role < 1 and every child_id: Text {
+    user.role < reception_rank and every child_id: Text {
       db.guardians.row((child_id, user.id)) is none or db.recipients.row((id, child_id)) is none
     }
   }
@@ -112,7 +112,7 @@ pub fn thread(db: State, user: User, notice_id: Str, child_id: Str) -> List<Entr
   claim if threads.are_numbered(db.entries) and db.children.row(child_id)?.owner == child_id {
     succeeds
       == (db.recipients.row((notice_id, child_id)) is not none
-        and (user.role >= 1 or db.guardians.row((child_id, user.id)) is not none))
+        and (user.role >= reception_rank or db.guardians.row((child_id, user.id)) is not none))
   }
 
   _ = child(db, user, child_id)

@@ -9,6 +9,7 @@ import ./change_rules
 import ./conversation
 import ./marks
 import ./paging { Page }
+import ./roles { reception_rank }
 import ./rows { Act, Decision, Entry, Message, Note, Notice }
 import ./shown { Basis, Heading, Row }
 import ./standing

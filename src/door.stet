@@ -7,6 +7,7 @@ import ./alerts
 import ./conversation
 import ./desk
 import ./marks
+import ./roles { reception_rank }
 import ./rows { Mark }
 import ./shown { Basis }
 import ./standing
@@ -24,7 +25,7 @@ export mutation mark(staff: Staff, edit db: State, edit tx: Tx, seen: Seen<Basis
   // Just a proper mark is accepted.
   claim if threads.are_numbered(old db.entries)
       and (old db).children.row(ids.1)?.owner == ids.1
-      and staff.role >= 1 {
+      and staff.role >= reception_rank {
     succeeds
       == ((old db).recipients.row(ids) is not none
         and (old db).notices.row(ids.0) is some(notice)
@@ -78,7 +79,7 @@ export mutation undo(staff: Staff, edit db: State, edit tx: Tx, seen: Seen<Basis
   // Just a proper undo is accepted.
   claim if threads.are_numbered(old db.entries)
       and (old db).children.row(ids.1)?.owner == ids.1
-      and staff.role >= 1 {
+      and staff.role >= reception_rank {
     succeeds
       == ((old db).recipients.row(ids) is not none
         and (old db).notices.row(ids.0)?.phase(old tx.now) is some(:open | :past_deadline)

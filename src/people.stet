@@ -13,8 +13,7 @@ import ./access
 import ./account { Contact }
 import ./account_mail
 import ./guardians
-import ./roles
-import ./roles { Role }
+import ./roles { Role, admin_rank, guardian_rank }
 import ./rows { Name }
 import ./state { database, State }
 
@@ -133,7 +132,7 @@ export mutation set_role(
   role: Role,
 ) -> List<Invitee> {
   claim if succeeds and role is not :admin and (old tx).members.get(id) is some(was) {
-    if was.role >= 5 and not was.invited { are_invitations_dropped(old tx, tx) }
+    if was.role >= admin_rank and not was.invited { are_invitations_dropped(old tx, tx) }
   }
 
   roles.check_at_least(staff.role, :admin)
@@ -143,7 +142,7 @@ export mutation set_role(
 }
 
 pub fn give_role(edit tx: Tx, staff: Staff, id: Str, role: Role) {
-  proved require staff.role >= 5 or role is :guardian
+  proved require staff.role >= admin_rank or role is :guardian
 
   members.set_role(edit tx, id, role.rank(), members.as_staff(staff), database)
 }
@@ -163,7 +162,7 @@ export mutation set_disabled(
   }
 
   claim if succeeds and is_disabled and (old tx).members.get(id) is some(was) {
-    if was.role >= 5 and not was.invited and not was.disabled {
+    if was.role >= admin_rank and not was.invited and not was.disabled {
       are_invitations_dropped(old tx, tx)
     }
   }
@@ -221,10 +220,10 @@ fn drop_invitations(db: State, edit tx: Tx, staff: Staff, waiting: [Member]) -> 
 // Whether each invitation that was waiting with more than a guardian's role has been given that.
 spec fn are_invitations_dropped(before: Tx, after: Tx) -> Bool {
   every member in before.members.list().items {
-    if member.invited and member.role > 0 { is_made_guardian(after, member.id) }
+    if member.invited and member.role > guardian_rank { is_made_guardian(after, member.id) }
   }
 }
 
 spec fn is_made_guardian(tx: Tx, id: Text) -> Bool {
-  tx.members.new_roles().has(members.NewRole { id, role: 0 })
+  tx.members.new_roles().has(members.NewRole { id, role: guardian_rank })
 }

@@ -11,6 +11,12 @@ pub table Role.rank(self) -> Int {
   :admin     => 5
 }
 
+// The same ranks again, for claims alone. If a claim called `Role.rank` as the code does, a slip in
+// that table would change both, and the proof would still pass.
+pub const guardian_rank = 0
+pub const reception_rank = 1
+pub const admin_rank = 5
+
 pub fn with_rank(rank: Int) -> Role {
   Role.all.filter(role => role.rank() <= rank).max_by(role => role.rank()) else :guardian
 }

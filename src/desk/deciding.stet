@@ -48,7 +48,7 @@ export mutation decide(
   // Just a proper decision is accepted.
   claim if threads.are_numbered(old db.entries)
       and (every id in listed { (old db).children.row(id)?.owner == id })
-      and staff.role >= 1 {
+      and staff.role >= reception_rank {
     succeeds
       == ((old db).recipients.row(ids) is not none
         and (old db).notices.row(ids.0) is some(notice)
@@ -123,7 +123,7 @@ fn check_sibling(db: State, user: User, notice_id: Str, spoke_with: Text?, sibli
   claim if fails
       and threads.are_numbered(db.entries)
       and db.children.row(sibling.child_id)?.owner == sibling.child_id
-      and user.role >= 1 {
+      and user.role >= reception_rank {
     not sibling.may_share_call(db, notice_id, spoke_with)
   }
 

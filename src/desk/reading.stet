@@ -6,7 +6,7 @@ pub data Summary { heading: Heading, tally: Tally, door: DoorTally, unread: Int 
 
 // The notices for today and later, with the soonest first.
 export query current(staff: Staff, db: State, now: Now) -> List<Summary> {
-  claim if succeeds and threads.are_numbered(db.entries) and staff.role >= 1 {
+  claim if succeeds and threads.are_numbered(db.entries) and staff.role >= reception_rank {
     every it in result { it.is_counted_right(db) }
   }
 
@@ -16,7 +16,7 @@ export query current(staff: Staff, db: State, now: Now) -> List<Summary> {
 
 // The notices for days that have passed, with the latest first.
 export query earlier(staff: Staff, db: State, now: Now, page: Int) -> Page<Summary> {
-  claim if succeeds and threads.are_numbered(db.entries) and staff.role >= 1 {
+  claim if succeeds and threads.are_numbered(db.entries) and staff.role >= reception_rank {
     every it in result.items { it.is_counted_right(db) }
   }
 
@@ -25,7 +25,7 @@ export query earlier(staff: Staff, db: State, now: Now, page: Int) -> Page<Summa
 }
 
 fn summary(db: State, user: User, id: Str, now: Moment) -> Summary {
-  claim if succeeds and threads.are_numbered(db.entries) and user.role >= 1 {
+  claim if succeeds and threads.are_numbered(db.entries) and user.role >= reception_rank {
     result.heading.id == id and result.is_counted_right(db)
   }
 
@@ -39,7 +39,7 @@ fn summary(db: State, user: User, id: Str, now: Moment) -> Summary {
 
   all_marks = all_threads.map(thread => marks.current(thread)?.mark)
   prove if threads.are_numbered(db.entries) { identical(all_marks, marks_of(db, id, child_ids)) }
-  prove if user.role >= 1 { are_recipients(db, id, child_ids) }
+  prove if user.role >= reception_rank { are_recipients(db, id, child_ids) }
   Summary {
     heading,
     tally: tally.of(standings, heading.choices.size),
@@ -52,7 +52,7 @@ pub data Board { heading: Heading, tally: Tally, door: DoorTally, rows: List<Row
 
 export query board(staff: Staff, db: State, now: Now, id: Text) -> Board {
   // Each child on the notice has one row, and is counted once, as their saved thread has them.
-  claim if succeeds and threads.are_numbered(db.entries) and staff.role >= 1 {
+  claim if succeeds and threads.are_numbered(db.entries) and staff.role >= reception_rank {
     are_recipients(db, id, result.rows.map(row => row.child_id))
       and (every row in result.rows { row.shows(threads.of(db.entries, id, row.child_id)) })
       and counts(result.tally, db, id, result.rows.map(row => row.child_id))
