@@ -281,22 +281,11 @@ pub proof fn follows_the_rules(thread: [Entry], choice: Int) {
   }
 }
 
-// The harm to avoid is that a child is sent home one way when a guardian has asked for another,
-// and nobody at reception has looked at it since.
-pub proof fn nobody_is_overridden(thread: [Entry], at: Int) {
-  claim if current_at(thread, at) is some(asked)
-      and of(thread).choice() is some(settled)
-      and settled != asked {
-    any later in at + 1..thread.size {
-      thread[later].act is :decided(decision) and decision.choice == settled
-    }
-  }
-}
-
-// Nor is a child settled against anyone's last word, unless reception has decided so since then,
-// and since the last answer.
-pub proof fn every_last_word_is_heard(thread: [Entry], at: Int) {
-  claim if last_word_at(thread, at) is some(asked)
+// The harm to avoid is that a child is sent home one way when a guardian has asked for another, in
+// their current answer or their last word. That takes a decision since then, and since the last
+// answer.
+pub proof fn nobody_is_overridden(thread: [Entry], at: Int, asked: Int) {
+  claim if (current_at(thread, at) == asked or last_word_at(thread, at) == asked)
       and of(thread).choice() is some(settled)
       and settled != asked {
     any later in at + 1..thread.size {
