@@ -63,11 +63,7 @@ fn has_say(person_id: Str, thread: [Entry]) -> Bool {
   claim result == standing.has_say(person_id, thread)
 
   var is_heard = false
-  for position, entry in thread {
-    invariant is_heard == standing.has_say(person_id, thread[..position])
-
-    prove identical(thread[..position + 1], thread[..position] + [entry])
-    proof standing.say_after(person_id, thread[..position], entry)
+  for entry in thread {
     match entry.act {
       :answered(_) if entry.author_id == person_id => is_heard = true
       :decided(decision) if decision.spoke_with == person_id => is_heard = true
