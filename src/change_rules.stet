@@ -55,22 +55,35 @@ fn is_withdrawn(db: State, person_id: Str, child_id: Str, now: Moment) -> Bool {
 
   db.recipients.all_with_key(it => it.child, child_id).keys().all(((notice_id, _)) => {
     db.notices.get(notice_id)?.phase(now) is some(:closed | :cancelled)
-      or not has_say(person_id, saved_thread(db, notice_id, child_id))
+      or not has_say(db, person_id, notice_id, child_id)
   })
 }
 
-fn has_say(person_id: Str, thread: [Entry]) -> Bool {
-  claim result == standing.has_say(person_id, thread)
+fn has_say(db: State, person_id: Str, notice_id: Str, child_id: Str) -> Bool {
+  spec thread = threads.of(db.entries, notice_id, child_id)
+  claim if threads.are_numbered(db.entries) { result == standing.has_say(person_id, thread) }
 
   var is_heard = false
-  for entry in thread {
+  visit_before(db, end_of_thread(db, notice_id, child_id), (position, entry) => {
+    invariant if threads.are_numbered(db.entries) {
+      is_heard == standing.has_say(person_id, thread[..position])
+    }
+
+    prove if threads.are_numbered(db.entries) {
+      identical(thread[..position + 1], thread[..position] + [entry])
+    }
+
+    proof if threads.are_numbered(db.entries) {
+      standing.say_after(person_id, thread[..position], entry)
+    }
+
     match entry.act {
       :answered(_) if entry.author_id == person_id => is_heard = true
       :decided(decision) if decision.spoke_with == person_id => is_heard = true
       :withdrew(id) if id == person_id => is_heard = false
       else => {}
     }
-  }
+  })
 
   is_heard
 }
@@ -209,7 +222,12 @@ fn allowance_used(db: State, notice_id: Str, child_id: Str, added: Entry) -> Int
     result == thread.count(entry => entry.shares_allowance(added))
   }
 
-  saved_thread(db, notice_id, child_id).count(entry => entry.shares_allowance(added))
+  var used = 0
+  visit_before(db, end_of_thread(db, notice_id, child_id), (_, entry) => {
+    if entry.shares_allowance(added) { used += 1 }
+  })
+
+  used
 }
 
 // ## The door
@@ -265,14 +283,6 @@ fn may_mark(thread: [Entry], mark: Mark) -> Bool {
 // ## Reading the saved entries
 // The rules don't use access.stet for this, so that a slip there can't fool them too.
 
-fn saved_thread(db: State, notice_id: Str, child_id: Str) -> List<Entry> {
-  claim if threads.are_numbered(db.entries) {
-    identical(result, threads.of(db.entries, notice_id, child_id))
-  }
-
-  entries_before(db, (notice_id, child_id, db.entries.count_under((notice_id, child_id))))
-}
-
 // The part of a thread that comes before this key.
 fn entries_before(db: State, key: threads.Key) -> List<Entry> {
   spec thread = threads.of(db.entries, key.0, key.1)
@@ -280,18 +290,23 @@ fn entries_before(db: State, key: threads.Key) -> List<Entry> {
     identical(result, thread[..key.2])
   }
 
-  (notice_id, child_id, end) = key
   var earlier = List<Entry>()
-  for position in 0..end {
-    invariant if threads.are_numbered(db.entries) and end <= thread.size {
-      identical(earlier, thread[..position])
-    }
-
-    stored = db.entries.get((notice_id, child_id, position)) else continue
-    earlier.push(stored.read(private_rows.read_as(child_id)) else continue)
-  }
-
+  visit_before(db, key, (_, entry) => earlier.push(entry))
   earlier
+}
+
+// The key that the thread's next entry would have.
+fn end_of_thread(db: State, notice_id: Str, child_id: Str) -> threads.Key {
+  (notice_id, child_id, db.entries.count_under((notice_id, child_id)))
+}
+
+// Gives `visit` each entry of a thread that comes before this key, in order, with its position.
+fn visit_before(db: State, key: threads.Key, visit: fn(Int, Entry)) {
+  (notice_id, child_id, end) = key
+  for position in 0..end {
+    stored = db.entries.get((notice_id, child_id, position)) else continue
+    visit(position, stored.read(private_rows.read_as(child_id)) else continue)
+  }
 }
 
 // Whether each entry that has been saved belongs to the child in its key, and passes `rule`. That's
