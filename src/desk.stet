@@ -1,5 +1,5 @@
-// Reception's desk. Its files are parts of one module, since an export's address has the module's
-// name, and a page that's open during an upgrade still calls the old one.
+// Reception's desk. Its files are parts of one module, since an export's address has its module's
+// name in it. A new address would break any page that's left open during an upgrade.
 import calls { Seen }
 import server/backend { Now, Staff, Tx, User }
 import ../share/school_time

@@ -112,7 +112,8 @@ pub type Act =
   | marked(Mark)
   | unmarked  // Reception has undone the mark.
 
-// One thing that someone did about a child on a notice.
+// One thing that someone did about a child on a notice. All of those, in order, are the child's
+// *thread*, which the page and the documents call their history.
 pub data Entry { author_id: Text, at: Moment, act: Act }
 
 // How many answers, and how many messages, one guardian may add about one child on one notice.

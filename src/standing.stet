@@ -1,5 +1,6 @@
 // How a child stands on a notice. That's never saved, but is worked out from the child's *thread*,
-// which is every entry about them on that notice, oldest first.
+// which is every entry about them on that notice, oldest first. The page and the documents call
+// that their history.
 import ./rows { Decision, Entry }
 
 // `agreed` is by the guardians' answers and `decided` is by phone. Either one is settled.

@@ -1,5 +1,5 @@
-// What a proof means by a child's thread on a notice, in terms of the saved rows. None of this
-// runs.
+// What a proof means by a child's thread on a notice, which the documents call their history, in
+// terms of the saved rows. None of this runs.
 import server/private_rows { Private }
 import server/store
 import ./rows { Entry }
