@@ -1,63 +1,77 @@
 # One Reply for Each Child
 
-A message board for a Japanese cram school, in Japanese and English. Reception sends a notice with a choice, such as whether a child will walk home or be collected. Any one of a child's guardians can answer, and add a message. If two of them differ, the child is marked as unsettled and the others are mailed. Reception sees the agreed, unsettled and silent children as the answers come, and records what's decided by phone, with one press for brothers and sisters. If a notice has a door, reception marks each child as checked out or absent on its door list, and their guardians are mailed. NOTES.md has the rules.
+This is a message board for a Japanese cram school, in Japanese and English. Reception sends a notice with a choice, such as whether a child will walk home or be collected, and any one of the child's guardians can answer it. If two guardians answer differently, the child is *unsettled* until they agree or reception records a decision made by phone. At the end of the evening, reception checks each child out at the door, and their guardians are mailed.
 
-    ADMIN_EMAIL=you@example.com ADMIN_PASSWORD=a-long-password stet run --watch
+SPEC.md is the owner's brief, and NOTES.md has the rules in full.
 
-Open http://127.0.0.1:8081 and sign in. Add a child under Children, invite their guardians from the child's page, and send a notice from the Desk. With no mail settings, `stet run` prints each mail, including the invitations' links. Nobody can join without one. Admins invite colleagues under People, and can demote or disable each other.
+## Try it
+You need Stet, and Node 22.15 or later. Start the server from this folder. It saves in data/, and prints each mail in place of sending it.
+
+    ADMIN_EMAIL=you@example.com ADMIN_PASSWORD=a-long-password stet run
+
+1. Open http://127.0.0.1:8080, and press English if the page is in Japanese. Sign in with that address and password. You're an admin, so you can do all that reception does.
+2. Press **Children** and **Add a child**. Enter the name Hana and the class Grade 5, and press **Add**.
+3. Press **Add a guardian**, enter Yuko and yuko@example.com, and press **Send invitation**. Invite Ken at ken@example.com too, as the father. The server prints a link for each of them.
+4. Press **Desk** and **New notice**, which already asks how the children will get home today. Press **Grade 5**, and set **Time** to 23:59, since the deadline has to be later than it is now in Japan. Press **Send notice**.
+5. Open Yuko's link, set a password such as a-long-password, and press **Sign in with it**. Sign in as yuko@example.com, and answer **Walks home**.
+6. Do the same with Ken's link and address, but answer **Will be collected**. Hana is now unsettled, and the server prints a mail to Yuko.
+7. Press **Account** and **Sign out**, sign in as yourself again, and open the notice. Its board counts one unsettled child, and shows both answers.
+8. Say that you've phoned Yuko, and she agrees with Ken. Press **Hana**, pick **Will be collected** and **Yuko**, and press **Record decision**. Hana now counts as agreed.
+9. Press **Door list**, and then **Check out: Will be collected**. Hana is checked out, and the server prints a mail to each guardian.
+
+Nobody can join without an invitation. Admins invite their colleagues under People, and can demote or disable each other.
 
 **When an admin leaves, look through People.** Disabling or demoting them drops every waiting invitation to the guardian role, and you can give each role again. But it changes no account that has already joined, so a second address of theirs that has accepted keeps its role. Nor does it end anyone else's guardianship, or cover an admin who left under an earlier release.
 
-It needs Node 22.15 or later, and `stet test` needs Chromium too.
-
 ## What's proved
-`stet prove` shows these of the server, for every input. A child's *history* is all that has been recorded about them on one notice. A *mark* says that they're checked out or absent. A guardian's *last word* is their latest answer or phone call.
+`stet prove` shows what follows of the server, for every input. A child's *history* is all that has been recorded about them on one notice.
 
-- **How a child stands.** They're settled only if all current answers match, or reception has decided since the last one. One answer is enough, unless it contradicts a call that still stands. They're never settled against a guardian's current answer or last word, unless reception decided so after it and nobody's current answer is later. Whatever has been withdrawn makes no difference.
-- **The history.** It's read whole and in order. Each decision, message, mark and undo that's accepted goes at its end, as it was given. Nothing in it is edited or removed, and nobody's name is removed.
-- **Rows and counts.** The board has one row for each child on the notice. A guardian gets each of their notices for today or later once, with a row for each of their own children on it, and no other. Each row's standing and mark follow from the child's history. The board, the desk and the door list count each child once, in the right group.
-- **Answers.** An answer is accepted exactly when it's from the child's guardian, by the deadline, for one of the choices, for a child with no mark, and from a screen that's up to date. It also has to be within the guardian's allowance, or be a repeat. A decision that the screen hasn't shown makes it out of date, but another guardian's answer doesn't.
-- **Repeats.** An accepted answer is recorded, unless it's a repeat. That's when it's the guardian's current answer, and agrees with the last decision and with any other since that answer, leaving out withdrawn ones. A repeat is already their last word. Until they speak again or are removed, only a new decision can settle the child on anything else.
-- **Decisions.** A decision is accepted exactly when reception makes it before the notice closes, for one of the choices, naming a current guardian or nobody. The child has to have no mark, and nothing new in their history since the screen was drawn.
-- **One call for brothers and sisters.** It's accepted exactly when it would be for each child alone, every extra child is the caller's, and nobody is listed twice. It then adds the same decision once to each of their histories, and to no other.
-- **Marks.** A mark is accepted exactly when reception makes it on the day of a notice that has a door and isn't cancelled. The child has to have no mark, no unread message, and nothing new in their history since the screen was drawn. A message is unread until reception reads, replies or decides. A check-out also has to be on the choice that they're settled on. So no child is checked out against a guardian's last word, unless reception has decided so since.
-- **Undoing a mark.** That's accepted exactly when reception does it before the notice closes, a mark stands, and the screen has shown the whole history. Neither a mark nor an undo changes how the child stands.
-- **Former guardians.** Once a guardian is removed, none of their answers or calls counts on a notice that wasn't closed. Only a former guardian's are withdrawn. Disabling an account or withdrawing its invitation removes it as everyone's guardian, and a disabled account can't be made one.
-- **A former guardian's messages.** In the rows that the board, the door list and the sheet are sent, an entry in the history is flagged exactly when it's a guardian's message, and its writer isn't now that child's guardian.
-- **Who is mailed.** After a decision, a mail is queued for each guardian of each child that it's for. When a removal changes a child's outcome, one is queued for each remaining guardian. Neither has to go to whoever made the change. The second is proved of the one function that removing, disabling and withdrawing an invitation all call.
-- **Mail that was held up.** No mail about a notice goes without a check that it's still due. A reminder is due exactly when guardians can still answer, and one of its children is still silent, unmarked and that guardian's. Any other mail is due until the notice's day is over, if one of its children is still theirs, and any mark that it names still stands. Once a notice is cancelled, only the cancellation is due. A mail that the relay has begun to take can't be called back.
-- **Notices.** Unless it's cancelled, a notice is open up to and including its deadline, and closes at midnight in Japan at the end of its day. Nothing is added to a closed one. Its words, its choices and whether it has a door never change. A new one is for a day at most 366 days away. All of this goes by the server's clock, so setting that back can reopen a notice.
-- **Who can change what.** Only a child's guardian answers for them, in their own name and within their allowance. Only reception decides, makes or undoes a mark, withdraws a former guardian's answers, sends a notice, or changes the roster or a name. Only an admin raises someone's role, apart from the admin that ADMIN_EMAIL adds.
-- **An admin who leaves.** When one who has joined is disabled or demoted, each invitation that was waiting for reception or admin is given the guardian role in the same change.
-- **Who can read what.** A child's saved details and history open only for their guardians and reception, and a phone number only for its owner and reception. The code that sends mail learns only whether a guardian's own child is silent, and where in their history a mark is. The proof doesn't follow what's done with anything once it's been read.
+These are the brief's promises:
+- **A guardian gets each of their notices for today or later once,** with a row for each of their own children on it, and no other. A child's saved details and history open only for their guardians and reception.
+- **One guardian's answer is enough,** unless it contradicts a phone call that still stands.
+- **A child is settled only if all current answers match, or reception has decided since the last one.**
+- **A later answer never silently overrides another guardian's.** No child is settled against a guardian's current answer, or the last thing that they said here or by phone, unless reception has decided so since.
+- **Reception's counts have each child once,** as agreed, unsettled or silent, just as their history has them.
+- **Reception can record a decision made by phone,** but never over something that it hasn't been shown. A decision or an answer is accepted exactly when it meets the conditions in NOTES.md. It's then added to the history, unless it only repeats the guardian's own answer.
 
-Where these stop:
-- **They take Stet's store and sign-in on trust,** including that a refused change saves nothing.
-- **They end at the server's reply.** That the page shows it, tells the server truly how much it has shown, and lists just the ticked children is only tested.
-- **In a reply, a row's standing, mark and flags and the counts are proved.** The rest is only tested: that a guardian's page has no flags, the words of a notice and its choices, the names, answers, calls, messages and times in a row, and which notices the desk and the earlier pages list.
-- **They end where a mail is handed to the queue.** That it's then saved and sent, that each guardian gets just one and nobody else gets any, and that a held mail is checked against the latest data and the right mark are only tested.
-- **They don't say that every proper request works.** That's proved of answers, decisions, marks and undos, and only tested of the rest, such as loading a screen, sending a message or removing a guardian.
-- **Today's date in Japan comes from one function,** which the code and most of these rules share. That it changes at midnight is proved for closing a notice, until the year 10000, and tested at the door.
-- **They say nothing of what an earlier release saved,** except that a history has no gap in its numbering. That's proved of every change, and a new release refuses to start if it finds one.
+These are proved too:
+- Nothing in a history is edited or removed, a notice's words and choices never change, and nothing is added to a closed notice.
+- Only a child's guardian answers for them. Only reception decides, marks children at the door, sends notices or changes the roster, and only an admin raises a role, apart from the admin that ADMIN_EMAIL adds.
+- A child is checked out only on the choice that they're settled on, and never over an unread message.
+- A call for brothers and sisters is recorded once for each listed child, and for no other.
+- Once a guardian is removed, none of their answers or calls counts on a notice that wasn't closed, and their messages are flagged in what reception's screens are sent.
+- A decision, or a removal that changes a child's outcome, queues a mail for each of the child's guardians but whoever made it. No mail about a notice goes without a check that it's still due.
+- When an admin who has joined is disabled or demoted, each waiting invitation to a higher role is given the guardian role.
 
-Each rule in src/state.stet is also checked at run time on every change, and no change may skip the proofs.
+The proofs end at the server's reply and at the mail queue, and don't follow what's done with a row once it's been read. They take Stet's store and sign-in on trust, including that a refused change saves nothing. They go by the server's clock, and most share one function with the code for the date in Japan. Of what an earlier release saved, the server checks only that no history has a gap.
 
 ## What's only tested
-- That no reply tells a guardian about another family's child or notice, or another guardian's phone number or address. Scenes are played with each secret and without it, and every reply is compared.
-- That visitors see nothing, that the desk refuses guardians, and who may demote or disable whom.
-- That a guardian's allowance is 50 answers and 50 messages, and which entries use it up. The code and its rule share both.
-- That a class is one class, however its name is typed.
-- That an invitation changes no account that's already there.
-- That an invitation drops only when an admin leaves, that nothing else about anyone changes with it, that its link then gives only a guardian's access, and that the admin is told.
-- The rest of who is mailed about what, including that the others are mailed when an answer unsettles a child, and that a reminder which a mark has stopped waits for an undo.
-- That the board and the desk show which messages are unread.
+`stet test --scripts` runs the real page against the real server, and needs Chromium. It's the only check of these:
+- That no reply tells a guardian about another family's child or notice, or another guardian's phone number or address. That visitors see nothing, that the desk refuses guardians, and who may demote or disable whom.
+- The names, answers, messages and times in a row, which messages show as unread, and which notices the desk and the earlier pages list.
+- That proper requests work, other than answers, decisions, marks and their undoing.
+- The rest of who is mailed, such as when an answer unsettles a child, and that each mail goes once and is checked against the latest data.
+- That a guardian gets 50 answers and 50 messages, that a class is one class however it's typed, and the other rules about invitations.
 - Two people acting at once, lost replies, crashes, restarts, and a notice or a call for 1,000 children.
-- Everything on the page, including that a double tap records only once, the label on a former guardian's message, and that long choices fit from 360 pixels. The taps are emulated in Chromium, and haven't been tried on a real phone. A second tap that comes before a new page's script was only tried by hand. No native speaker has reviewed the Japanese, and it hasn't been seen in a Japanese font.
+- Everything on the page, including the example above, that a double tap records only once, and that the page tells the server truly what it has shown and who is ticked.
+
+Taps are emulated in Chromium, and haven't been tried on a real phone. A second tap that comes before a new page's script was only tried by hand. No native speaker has reviewed the Japanese, and it hasn't been seen in a Japanese font.
+
+## Known limits
+- A guardian who hasn't accepted their invitation looks like any other on the board, and is mailed. So check the child's page for a mistyped address, which would get even "Your child has been checked out".
+- Nobody is mailed when a deadline is brought forward, when they become the guardian of a child on an open notice, or when another guardian takes back their call without unsettling the child.
+- Reception isn't warned when its mail is of no use. A child who is added after the deadline brings a mail that their guardians can't answer, and if the mail settings are incomplete, only the server's log says that no reminder went.
+- One note goes to the guardians of every ticked brother and sister, so it shouldn't say anything that's private to one child.
+- A child can't be taken off a notice. One who has left the school still counts as silent there, and their guardians are reminded.
+- Hiragana and katakana are searched and sorted apart, and 山田花子 doesn't find 山田 花子.
+- Reception's unsent message is dropped with no warning when it leaves the screen, even to go from the board to the same notice's door list.
+- Two refusals are in English on the Japanese page: "You don't have permission to do that." and "There's nothing here."
+- Setting the server's clock back over midnight reopens a closed notice, and counts the answer of a guardian who was removed in between.
 
 ## The code
-- src/ is the server. Start with standing.stet, which works out how a child stands. rows.stet and state.stet have the saved data, change_rules.stet has its rules, and access.stet says who may see what. marks.stet works out which mark stands. inbox.stet serves guardians, with presses.stet saying what a press means, and desk.stet, door.stet and notices.stet serve reception. alerts.stet has the mail about notices. threads.stet is only for proofs, and says what a saved history is.
-- site/ is the page. Each file has a table of its own words, which site/catalogs/ja.json translates. taps.stet keeps a tap from pressing a button that has just come under the finger.
-- The page uses Stet's data table, dialogs, menus, tabs, toasts and comboboxes. The door list has the table's search and filter, but no sorting or column chooser, so the marked stay last and no message can be hidden. The page leaves out widgets/relative_time, since someone on the phone needs the time on the clock, and not "2 hours ago".
+The server is in src/, and the page is in site/. AGENTS.md says where to start. What these documents and the page call a child's history, the server's code calls a *thread*.
+
+The page uses Stet's data table, dialogs, menus, tabs, toasts and comboboxes. The door list has the table's search and filter, but no sorting or column chooser, so the marked stay last and no message can be hidden. The page leaves out widgets/relative_time, since someone on the phone needs the time on the clock, and not "2 hours ago".
 
 ## Putting it online
 Stet's pages are experimental, and `stet doc KNOWN.pages` lists their known bugs.
